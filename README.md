@@ -1,0 +1,3 @@
+# lunch-tally
+
+Builds a kitchen's prep sheet from a mailbox of emailed lunch orders. SPEC.md describes it.
