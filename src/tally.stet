@@ -1,0 +1,146 @@
+// Decides which orders count, and adds them up.
+import ./mail { Mail }
+
+// What became of one message.
+pub type Fate = counted | replaced | late | no_sender | no_receipt_time | not_an_order
+
+spec fn is_on_time_order(mail: Mail, cutoff: Moment) -> Bool {
+  mail.is_order and mail.sender is not none and mail.received_at is some(at) and at < cutoff
+}
+
+// Stamps only have seconds, so a tie goes to the message that the server filed later.
+spec fn came_after(mails: [Mail], later: Int, earlier: Int) -> Bool {
+  mails.get(later)?.received_at is some(a)
+    and mails.get(earlier)?.received_at is some(b)
+    and (a > b or (a == b and later > earlier))
+}
+
+spec fn is_last_on_time(mails: [Mail], cutoff: Moment, i: Int) -> Bool {
+  0 <= i < mails.size and is_on_time_order(mails[i], cutoff) and every j in 0..mails.size {
+    if is_on_time_order(mails[j], cutoff) and mails[j].sender == mails[i].sender {
+      not came_after(mails, j, i)
+    }
+  }
+}
+
+// Returns why a message is out of the running, or none if it's an order that came on time.
+fn exclusion(mail: Mail, cutoff: Moment) -> Fate? {
+  if mail.sender is none { return :no_sender }
+  received_at = mail.received_at else return :no_receipt_time
+  if received_at >= cutoff { return :late }
+  if not mail.is_order { return :not_an_order }
+  none
+}
+
+// Returns the receipt time and the position of each sender's last on-time order.
+fn last_orders(mails: [Mail], cutoff: Moment) -> Map<Text, (Moment, Size)> {
+  claim names_orders(result, mails, cutoff, mails.size)
+  claim misses_none(result, mails, cutoff, mails.size)
+
+  var last = Map<Text, (Moment, Size)>()
+  for i, mail in mails {
+    invariant names_orders(last, mails, cutoff, i)
+    invariant misses_none(last, mails, cutoff, i)
+
+    if exclusion(mail, cutoff) is not none { continue }
+    (some(sender), some(at)) = (mail.sender, mail.received_at) else panic("it wasn't excluded")
+    if last.get(sender) is some((latest, _)) and latest > at { continue }
+    last[sender] = (at, i)
+  }
+
+  last
+}
+
+// Each entry is an on-time order of that sender's, among the first `done` messages.
+spec fn names_orders(
+  last: Map<Text, (Moment, Size)>,
+  mails: [Mail],
+  cutoff: Moment,
+  done: Int,
+) -> Bool {
+  every sender, entry in last {
+    entry.1 < done
+      and entry.1 < mails.size
+      and is_on_time_order(mails[entry.1], cutoff)
+      and mails[entry.1].sender == sender
+      and mails[entry.1].received_at == entry.0
+  }
+}
+
+// No on-time order among the first `done` messages came after its sender's entry.
+spec fn misses_none(
+  last: Map<Text, (Moment, Size)>,
+  mails: [Mail],
+  cutoff: Moment,
+  done: Int,
+) -> Bool {
+  every j in 0..min(done, mails.size) {
+    if is_on_time_order(mails[j], cutoff) and mails[j].sender is some(sender) {
+      last.get(sender) is some(entry) and not came_after(mails, j, entry.1)
+    }
+  }
+}
+
+// Returns the fate of each message, in the same order.
+pub fn fates(mails: [Mail], cutoff: Moment) -> List<Fate> {
+  claim result.size == mails.size
+  claim every i in 0..mails.size { (result[i] == :counted) == is_last_on_time(mails, cutoff, i) }
+
+  // Nobody is counted twice.
+  claim every i in 0..mails.size {
+    every j in 0..i {
+      if result[i] == :counted and result[j] == :counted { mails[i].sender != mails[j].sender }
+    }
+  }
+
+  // Nobody who ordered on time is left out.
+  claim every i in 0..mails.size {
+    if is_on_time_order(mails[i], cutoff) {
+      any j in 0..mails.size { result[j] == :counted and mails[j].sender == mails[i].sender }
+    }
+  }
+
+  last = last_orders(mails, cutoff)
+  var all = List<Fate>()
+  for i, mail in mails {
+    invariant all.size == i
+    invariant every k in 0..i { (all[k] == :counted) == is_last_on_time(mails, cutoff, k) }
+
+    is_last =
+      mail.sender is some(sender) and last.get(sender) is some((_, position)) and position == i
+    prove is_last == is_last_on_time(mails, cutoff, i)
+    all.push(exclusion(mail, cutoff) else if is_last { :counted } else { :replaced })
+  }
+
+  all
+}
+
+// A late message, wherever it's filed, makes no difference to which of the others count.
+pub proof fn late_mail_changes_nothing(without: [Mail], mails: [Mail], late: Size, cutoff: Moment) {
+  require mails.size == without.size + 1, late < mails.size
+  require mails[late].received_at is some(at) and at >= cutoff
+  require every i in 0..without.size { without[i] == mails[skipping(late, i)] }
+
+  claim fates(mails, cutoff)[late] != :counted
+  claim every i in 0..without.size {
+    (fates(without, cutoff)[i] == :counted) == (fates(mails, cutoff)[skipping(late, i)] == :counted)
+  }
+
+  prove every j in 0..mails.size {
+    if j > late {
+      mails[j] == without[j - 1]
+    } else if j < late {
+      mails[j] == without[j]
+    } else {
+      true
+    }
+  }
+
+  prove every i in 0..without.size {
+    is_last_on_time(without, cutoff, i) == is_last_on_time(mails, cutoff, skipping(late, i))
+  }
+}
+
+spec fn skipping(gap: Int, i: Int) -> Int {
+  if i < gap { i } else { i + 1 }
+}
