@@ -1,0 +1,108 @@
+// Finds the dishes that one line of an order asks for. It never guesses at a spelling.
+import ./menu { Menu }
+import ./vocabulary { Role }
+import ./words
+
+pub data OrderLine {
+  text: Text,
+  dishes: List<Size>,   // what it asks for, as positions in the menu
+  is_understood: Bool,  // `dishes` is all that it has to tell the cook
+  is_decision: Bool,    // it names a dish, declines or takes something back
+}
+
+type Token = dish(Size) | known(Role) | unknown
+
+pub fn read(text: Str, menu: Menu) -> OrderLine {
+  tokens = tokenize(text, menu)
+  is_decision = tokens.any(token => {
+    token is :dish(_) | :known(:instead | :no | :unticked | :withdrawal)
+  })
+
+  if is_declined(tokens) {
+    return OrderLine { text, dishes: [], is_understood: true, is_decision }
+  }
+
+  // "Soup:" may be a form's field that was left blank.
+  is_blank_field = text.ends_with(":") and tokens.any(token => token is :dish(_))
+  if is_blank_field or tokens.any(token => token is :known(:withdrawal | :unticked)) {
+    return OrderLine { text, dishes: [], is_understood: false, is_decision }
+  }
+
+  (dishes, is_understood) = read_clauses(tokens)
+  OrderLine { text, dishes, is_understood, is_decision }
+}
+
+fn tokenize(text: Str, menu: Menu) -> List<Token> {
+  var marked = copy without_list_number(text)
+  for box in ["[ ]", "[]", "[_]", "( )"] { marked = marked.replace(box, "☐") }
+  sentence = words.split(marked)
+  var tokens = List<Token>(), at = 0
+  while at < sentence.size {
+    if menu.dish_at_start(sentence[at..]) is some(found) {
+      tokens.push(:dish(found.dish))
+      at += found.length
+    } else if vocabulary.phrase_at_start(sentence[at..]) is some(phrase) {
+      if phrase.role != :filler { tokens.push(:known(phrase.role)) }
+      at += phrase.length
+    } else {
+      tokens.push(:unknown)
+      at += 1
+    }
+  }
+
+  tokens
+}
+
+// The 2 in "2. Salad" isn't a quantity.
+fn without_list_number(text: Str) -> Str {
+  (first, some(rest)) = text.cut(' ') else return text
+  number = first.strip_suffix(".") else first.strip_suffix(")") else return text
+  if number.to_u64() is none { text } else { rest }
+}
+
+// Whether a line does nothing but decline, as "[ ] Soup", "Soup: 0" and "Dessert: none" do.
+fn is_declined(tokens: [Token]) -> Bool {
+  match tokens {
+    [:known(:no | :unticked), :dish(_)] | [:dish(_), :known(:no | :unticked)] => true
+    [:dish(_) | :known(:label), :known(:colon), :known(:no | :unticked)] => true
+    else => false
+  }
+}
+
+// Returns the dishes, and whether every word was understood. A clause counts only if it names one
+// dish and no unknown word, so "pea soup" isn't taken for "soup", nor "chicken salad" for two.
+fn read_clauses(tokens: [Token]) -> (List<Size>, Bool) {
+  var dishes = List<Size>(), is_understood = true, rest = tokens
+  while not rest.is_empty() {
+    (clause, ending, after) = cut_clause(rest)
+    rest = after
+    named = clause.filter_map(token => if token is :dish(dish) { dish } else { none })
+    is_clear = named.size <= 1
+      and not clause.has(:unknown)
+      and (ending == :colon or not clause.has(:known(:label)))
+    if is_clear { dishes.extend(named) }
+    if not is_clear or clause.has(:known(:extra)) { is_understood = false }
+
+    // What follows "Allergies:" isn't an order.
+    if ending == :limit or (ending == :colon and not is_clear) { return (dishes, false) }
+    if ending == :no {
+      // "Soup, no croutons" wants the soup, while "Soup? No, salad" takes it back.
+      if rest.first() is not (none | some(:known(:joiner))) { return (dishes, false) }
+      dishes.clear()
+      is_understood = false
+    }
+  }
+
+  (dishes, is_understood)
+}
+
+// Returns the first clause, the role of the word that ends it, and the tokens after that word.
+fn cut_clause(tokens: [Token]) -> ([Token], Role?, [Token]) {
+  for at, token in tokens {
+    if token is :known(role) and role is :joiner | :colon | :no | :limit {
+      return (tokens[..at], role, tokens[at + 1..])
+    }
+  }
+
+  (tokens, none, tokens[tokens.size..])
+}

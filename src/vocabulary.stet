@@ -1,0 +1,59 @@
+// The English words that may surround a dish's name in an order. Any other word gets its line
+// listed for the cook, so nothing here may be something to eat.
+
+pub type Role =
+  | filler  // means nothing to the kitchen
+  | label   // names a form's field, and is filler only before a colon
+  | joiner  // separates two dishes
+  | colon
+  | extra       // asks for more than one order can give
+  | instead     // is filler, but shows that the sender has changed their mind
+  | no          // declines what it's attached to
+  | unticked    // is a form's way of declining
+  | limit       // begins a condition or an exception, whose dishes aren't wanted
+  | withdrawal  // takes something back, and only a person can tell what
+
+// Entries are as `words.split` returns them, and + joins the words of a phrase.
+table entries(role: Role) -> Str {
+  :filler     => """
+    hi hello hey dear good morning there kitchen team all everyone
+    thanks thank you many much cheers regards kind best wishes please pls sorry oops actually
+    i id ill im we would will like love want have take get can could may what just
+    a an the some one 1 x my me for to it that make today todays lunch order form ps correction
+    yes true needed wanted required ☑ ☒ ✓ ✔ ✅ × go+with change+my+order change+to order+is
+    """
+  :label      => "dish dishes main course side starter dessert drink meal item choice quantity qty"
+  :joiner     => "and , ; . ! ? |"
+  :colon      => ":"
+  :extra      => "two three four five six seven eight nine ten also too another add as+well"
+  :instead    => "instead"
+  :no         => "no not none false"
+  :unticked   => "☐ 0 zero"
+  :limit      => "with without or if unless but except dont wont cant never instead+of rather+than"
+  :withdrawal => "cancel canceled cancelled remove change swap replace scratch skip forget ~"
+}
+
+const longest_phrase = 3
+const roles: Map<Text, Role> = index_roles()
+
+fn index_roles() -> Map<Text, Role> {
+  var index = Map<Text, Role>()
+  for role in Role.all {
+    for entry in entries(role).words() { index[entry] = role }
+  }
+
+  index["+"] = :joiner
+  index
+}
+
+pub data Phrase { role: Role, length: Size } where length > 0
+
+// Finds the longest known phrase that these words begin with.
+pub fn phrase_at_start(sentence: [Text]) -> Phrase? {
+  for length in reverse 1..min(longest_phrase, sentence.size) + 1 {
+    if roles.get(sentence[..length].join("+")) is some(role) { return Phrase { role, length } }
+  }
+
+  first = try sentence.first()
+  if first.bytes.all(byte => byte.is_digit()) { Phrase { role: :extra, length: 1 } } else { none }
+}
