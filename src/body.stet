@@ -1,0 +1,62 @@
+// Gets the lines of text out of a message's parts.
+import unicode
+import extra/mime { Part }
+
+pub data Body {
+  lines: List<Text> = [],
+  unread_files: List<Text> = [],  // the names of attachments
+  is_damaged: Bool = false,
+}
+
+pub fn read(message: Part) -> Body {
+  var body = Body {}
+  for part in message.body_parts("text/plain") {
+    if is_garbled(part) { body.is_damaged = true }
+    body.lines.append(lines_of(part))
+  }
+
+  for file in message.attachments() {
+    body.unread_files.push(file.headers.file_name() else file.headers.content_type())
+  }
+
+  body
+}
+
+// Flawed quoted-printable is common, and decoding it loses nothing.
+fn is_garbled(part: Part) -> Bool {
+  if part.headers.transfer_encoding() == :quoted_printable { return false }
+  _ = part.decoded_body_strict() catch _ { return true }
+  false
+}
+
+// Returns the lines that aren't blank, trimmed.
+fn lines_of(part: Part) -> List<Text> {
+  var text = part.text_lossy()
+  if has_parameter(part, "format", "flowed") {
+    text = unflow(text, deletes_space: has_parameter(part, "delsp", "yes"))
+  }
+
+  text.lines().map(line => copy unicode.trim(line)).filter(line => not line.is_empty())
+}
+
+fn has_parameter(part: Part, name: Str, value: Str) -> Bool {
+  part.headers.param_lossy("content-type", name) is some(found) and found.lower_ascii() == value
+}
+
+// Joins the lines that a mail program wrapped, which it marks by a space at the end (RFC 3676).
+fn unflow(text: Str, deletes_space: Bool) -> Text {
+  var joined = "", open_depth: Int? = none
+  for line in text.lines() {
+    depth = line.bytes.skip(0, ">")
+    content = line[depth..].trim_prefix(" ")
+    if open_depth != depth or content == "-- " { joined.add("\n{line[..depth]}") }
+    is_wrapped = content.ends_with(" ") and content != "-- "
+    joined.add(if is_wrapped and deletes_space { content.trim_suffix(" ") } else { content })
+    open_depth = if is_wrapped { depth } else { none }
+  }
+
+  joined
+}
+
+expect unflow("tomato \nsoup \n> a \n> b\n-- \nAnn", false) == "\ntomato soup \n>a b\n-- \nAnn"
+expect unflow("to \nmato  \nsoup", true) == "\ntomato soup"

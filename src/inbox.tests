@@ -1,0 +1,60 @@
+const soup = 0
+const salad = 1
+const creme = 2
+
+fn day_menu() -> Menu { Menu.parse("Tomato soup\nSalad\nCrème brûlée") }
+
+// Reads a message from Ann. `rest` has any further fields, then a blank line and the body.
+fn from_ann(rest: [u8]) -> Mail {
+  header = "Received: by kitchen; 7 Jan 2027 09:00 +0000\nFrom: Ann Lee <ann@example.com>\n"
+  read_message(concat([header, rest]), day_menu())
+}
+
+test "a plain order has dishes, and lines that didn't match" {
+  mail = from_ann("\r\nHi,\r\n\r\nTomato soup please\r\n  Pizza\r\nSalad\r\nsalad\r\nThanks")
+  expect mail.sender == "ann@example.com" and mail.is_order
+  expect mail.dishes == [soup, salad]
+  expect mail.unmatched == ["Pizza", "salad"]
+}
+
+test "encodings and wrapped lines are undone" {
+  expect from_ann(
+    each(
+      "Content-Transfer-Encoding: base64\n\nQ3LDqG1lIGJyw7tsw6ll",
+      "Content-Type: text/plain; charset=latin1\nContent-Transfer-Encoding: quoted-printable\n\nCr=E8me br=FB=\nl=E9e",
+      "Content-Type: text/plain; format=flowed\n\nCreme \nbrulee",
+    )
+  ).dishes == [creme]
+}
+
+test "a damaged order counts for nothing, and its lines are shown" {
+  mail = from_ann(
+    each(
+      "Content-Type: multipart/mixed; boundary=b\n\n--b\n\nSalad",
+      "Content-Transfer-Encoding: base64\n\nU2FsYWQK!",
+    )
+  )
+
+  expect mail.is_damaged and mail.is_order and mail.dishes.is_empty()
+  expect mail.unmatched == ["Salad"]
+}
+
+test "an attachment that can't be read is named" {
+  mail = from_ann("Content-Type: application/pdf; name=order.pdf\n\n%PDF")
+  expect mail.is_order and mail.unmatched == ["(attachment, not read: order.pdf)"]
+}
+
+test "thanks and automatic replies aren't orders, but a cancellation is" {
+  expect not from_ann(each("\nThanks!", "\n", "Auto-Submitted: auto-replied\n\nI'm away")).is_order
+  expect from_ann(
+    each("\nCancel", "\nNo salad", "Auto-Submitted: auto-generated\n\nSalad")
+  ).is_order
+}
+
+test "a mailbox is read in order, past a message that makes no sense" {
+  separator = "From x Thu Jan  7 09:00:00 2027\n"
+  mailbox = "{separator}From: a@x\n\nSalad\n\n{separator}???\n\n{separator}From: b@x\n\nSalad\n"
+  expect read(mailbox, day_menu()).map(mail => copy (mail.sender else "-")) == ["a@x", "-", "b@x"]
+  expect read("", day_menu()).is_empty()
+  expect read("Salad\n", day_menu()) fails mbox.FormatError {}
+}
