@@ -144,3 +144,37 @@ pub proof fn late_mail_changes_nothing(without: [Mail], mails: [Mail], late: Siz
 spec fn skipping(gap: Int, i: Int) -> Int {
   if i < gap { i } else { i + 1 }
 }
+
+// Returns how many counted orders there are for each dish on the menu.
+pub fn counts(mails: [Mail], all_fates: [Fate], menu_size: Size) -> List<Int> {
+  require all_fates.size == mails.size
+  claim result.size == menu_size
+  claim every dish in 0..menu_size {
+    result[dish] == range_list(0, mails.size)
+      .count(i => all_fates[i] == :counted and mails[i].dishes.has(dish))
+  }
+
+  var totals = List<Int>()
+  for dish in 0..menu_size {
+    var total = 0
+    for i, mail in mails {
+      if all_fates[i] == :counted and mail.dishes.has(dish) { total += 1 }
+    }
+
+    totals.push(total)
+  }
+
+  totals
+}
+
+// Returns the positions of each sender's messages.
+pub fn by_sender(mails: [Mail]) -> Map<Text?, List<Size>> {
+  claim every i in 0..mails.size { result.get(mails[i].sender) is some(own) and own.has(i) }
+  claim every sender, own in result {
+    every i in own { i < mails.size and mails[i].sender == sender }
+  }
+
+  var groups = Map<Text?, List<Size>>()
+  for i, mail in mails { groups.get_or_insert(mail.sender, []).push(i) }
+  groups
+}

@@ -32,3 +32,15 @@ test "only an order with a sender and a receipt time can count" {
 }
 
 expect fates([], cutoff).is_empty()
+
+test "only counted orders add to a dish's count" {
+  mails = [
+    Mail { ..order("ann", 1), dishes: [0] },
+    Mail { ..order("ann", 2), dishes: [1, 2] },
+    Mail { ..order("bob", 3), dishes: [1] },
+    Mail { ..order("bob", 1000), dishes: [3] },
+  ]
+
+  expect counts(mails, fates(mails, cutoff), 4) == [0, 2, 1, 0]
+  expect by_sender(mails).values() == [[0, 1], [2, 3]]
+}
