@@ -1,0 +1,77 @@
+const day = 1_799_280_000  // 7 January 2027
+
+fn at_hour(hour: Int) -> Moment { Moment.from_seconds(day + hour * 3600) }
+
+fn sheet_of(mails: [Mail]) -> Text {
+  menu = Menu.parse("Soup\nSalad")
+  render(Morning { menu, mails: copy mails, cutoff: at_hour(10), zone: Zone.new_utc() })
+}
+
+test "a sheet has the counts, and then everything that needs a look" {
+  mails = [
+    Mail { sender: "bob@x", received_at: at_hour(9), unmatched: ["Pizza"] },
+    Mail { sender: "bob@x", received_at: at_hour(-2), dishes: [1] },
+    Mail {
+      sender: "z@x",
+      name: "Ann",
+      received_at: at_hour(8),
+      dishes: [0, 1],
+      asides: ["a", "b"],
+    },
+    Mail { sender: "z@x", received_at: at_hour(11), dishes: [0], unmatched: ["Sushi"] },
+    Mail { sender: none, received_at: none, dishes: [0] },
+  ]
+
+  expect sheet_of(mails) == """
+    PREP SHEET for orders received before 10:00:00 UTC on Thu 7 Jan 2027
+        1  Soup
+        1  Salad
+
+    COULDN'T READ
+      (unknown sender), #5: it doesn't have exactly one From address
+      bob@x, #1 at 09:00:00: found no dish from the menu
+        Nothing is counted for them, since it's later than #2 at 22:00:00 on 6 Jan 2027, replaced: Salad
+
+    NOT ON THE MENU, OR NOT UNDERSTOOD
+      Ann <z@x>
+        #4 at 11:00:00, late: Soup
+          > Sushi
+      bob@x
+        #1 at 09:00:00, counted: no dish
+          > Pizza
+
+    ALL MAIL
+      (unknown sender)
+        #5, not counted: Soup
+      Ann <z@x>
+        #3 at 08:00:00, counted: Soup + Salad
+          other text: a / b
+        #4 at 11:00:00, late: Soup
+      bob@x
+        #2 at 22:00:00 on 6 Jan 2027, replaced: Salad
+        #1 at 09:00:00, counted: no dish
+
+    """
+}
+
+test "an empty mailbox gives counts of zero" {
+  expect sheet_of([]).contains("    0  Soup\n    0  Salad\n\nCOULDN'T READ\n  (none)\n")
+}
+
+test "each kind of unreadable message is listed with its reason" {
+  good = Mail { sender: "a@x", received_at: at_hour(9), dishes: [0] }
+  (mail, row) = each(
+    (Mail { ..good, received_at: none }, "a@x, #1: it has no receipt time"),
+    (Mail { ..good, is_order: false }, "a@x, #1 at 09:00:00: it doesn't look like an order"),
+    (Mail { ..good, is_damaged: true, dishes: [] }, "a@x, #1 at 09:00:00: it's damaged"),
+  )
+
+  expect sheet_of([mail]).contains("0  Soup\n    0  Salad\n\nCOULDN'T READ\n  {row}")
+}
+
+test "a sender can't forge a row or control the terminal" {
+  sheet = sheet_of([
+    Mail { sender: "a@x", name: "A\n   99  Soup", received_at: none, unmatched: ["\u{1b}[2J"] },
+  ])
+  expect not sheet.contains("\n   99") and not sheet.contains("\u{1b}")
+}
