@@ -1,0 +1,102 @@
+// These tests run the real main on a simulated machine.
+import server/scenarios { CommandResult, run_command }
+
+const arguments = "orders menu --cutoff 10:30 --date 2020-01-07"
+
+fn with_mailbox(mailbox: Str, scene: fn()) {
+  files = [("orders", mailbox.bytes), ("menu", "Soup\nSalad\n".bytes), ("blank", "\n".bytes)]
+  scenarios.run(main, autostart: false, settings: ["TZ=UTC"], files: files, scene)
+}
+
+// The separator line has the sender's time too, since it's no more to be trusted than Date.
+fn message(sender: Str, received: Str, dated: Str, text: Str) -> Text {
+  """
+    From {sender} Tue Jan  7 {dated} 2020
+    Received: by kitchen; Tue, 7 Jan 2020 {received} +0000
+    Received: by laptop; Tue, 7 Jan 2020 {dated} +0000
+    Date: Tue, 7 Jan 2020 {dated} +0000
+    From: {sender}
+
+    {text}
+
+
+    """
+}
+
+fn counts(soup: Int, salad: Int) -> Text { "\n    {soup}  Soup\n    {salad}  Salad\n\n" }
+
+test "the cutoff is in the kitchen's time zone" with scenarios {
+  mailbox =
+    message("a@x", "09:00:00", "11:00:00", "Soup") + message("a@x", "10:00:00", "08:00:00", "Salad")
+  with_mailbox(mailbox, () => {
+    expect run_command(arguments).stdout.contains(counts(soup: 0, salad: 1))
+    expect run_command("TZ=CET-1 {arguments}").stdout.contains(counts(soup: 1, salad: 0))
+  })
+}
+
+test "a run before the cutoff gets a warning" with scenarios {
+  with_mailbox("", () => {
+    expect run_command(arguments).stderr == ""
+    early = run_command("orders menu --cutoff 10:30 --date 2999-01-01")
+    expect early.exit_code == 0 and early.stderr.contains("the cutoff hasn't passed yet")
+  })
+}
+
+test "bad input prints no sheet, and exits with 2" with scenarios {
+  (command, complaint) = each(
+    ("orders menu", "--cutoff"),
+    ("orders menu --cutoff 25:00", "--cutoff"),
+    ("missing menu --cutoff 10:30", "no such file"),
+    ("menu menu --cutoff 10:30", "mbox"),
+    ("orders blank --cutoff 10:30", "the menu has no dishes"),
+    ("TZ=CET-1CEST,M3.5.0,M10.5.0/3 orders menu --cutoff 02:30 --date 2020-03-29", "clocks change"),
+  )
+
+  with_mailbox("", () => {
+    outcome = run_command(command)
+    expect outcome.stderr.contains(complaint)
+    expect outcome == CommandResult { exit_code: 2, stderr: outcome.stderr }
+  })
+}
+
+table Person | address: Str | written: Str {
+  ann        | "ann@x"      | "ann@x"
+  loud_ann   | "ann@x"      | "ANN@X"
+  bob        | "bob@x"      | "bob@x"
+  cat        | "cat@x"      | "cat@x"
+}
+
+table Stamp | clock: Str {
+  early     | "08:00:00"
+  just_in   | "10:29:59"
+  on_cutoff | "10:30:00"
+  late      | "11:00:00"
+}
+
+data Sent { person: Person, received: Stamp, dated: Stamp, soup: Bool, salad: Bool, pizza: Bool }
+
+test "the sheet agrees with a plain reading of the spec" (all: List<Sent>) with scenarios {
+  var mailbox = ""
+  for i, sent in all {
+    var text = "Cancel my last order\n"
+    if sent.soup { text.add("soup\n") }
+    if sent.pizza { text.add("pizza{i}\n") }
+    if sent.salad { text.add("Salad please\n") }
+    mailbox.add(message(sent.person.written, sent.received.clock, sent.dated.clock, text))
+  }
+
+  var last = Map<Text, Sent>()
+  for stamp in [Stamp.early, Stamp.just_in] {
+    for sent in all.filter(sent => sent.received == stamp) { last[sent.person.address] = sent }
+  }
+
+  with_mailbox(mailbox, () => {
+    printed = run_command(arguments).stdout
+    expect printed.contains(counts(last.count((_, s) => s.soup), last.count((_, s) => s.salad)))
+    for i, sent in all {
+      if not sent.pizza { continue }
+      (above, some(_)) = printed.cut_text("      > pizza{i}\n") else panic("a dish was dropped")
+      expect above.lines().last_where(row => row.ends_with("@x")) == "  {sent.person.address}"
+    }
+  })
+}
