@@ -1,6 +1,7 @@
 // Gets the lines of text out of a message's parts.
 import unicode
 import extra/mime { Part }
+import ./html_text
 
 pub data Body {
   lines: List<Text> = [],
@@ -10,7 +11,7 @@ pub data Body {
 
 pub fn read(message: Part) -> Body {
   var body = Body {}
-  for part in message.body_parts("text/plain") {
+  for part in text_parts(message) {
     if is_garbled(part) { body.is_damaged = true }
     body.lines.append(lines_of(part))
   }
@@ -20,6 +21,16 @@ pub fn read(message: Part) -> Body {
   }
 
   body
+}
+
+// The HTML version is preferred, since it shows what was struck out or left unticked.
+fn text_parts(message: Part) -> List<Part> {
+  parts = message.body_parts("text/html")
+  if parts.any(part => not lines_of(part).is_empty()) {
+    parts
+  } else {
+    message.body_parts("text/plain")
+  }
 }
 
 // Flawed quoted-printable is common, and decoding it loses nothing.
@@ -32,7 +43,9 @@ fn is_garbled(part: Part) -> Bool {
 // Returns the lines that aren't blank, trimmed.
 fn lines_of(part: Part) -> List<Text> {
   var text = part.text_lossy()
-  if has_parameter(part, "format", "flowed") {
+  if part.headers.content_type() == "text/html" {
+    text = html_text.render(text)
+  } else if has_parameter(part, "format", "flowed") {
     text = unflow(text, deletes_space: has_parameter(part, "delsp", "yes"))
   }
 

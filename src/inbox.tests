@@ -58,3 +58,24 @@ test "a mailbox is read in order, past a message that makes no sense" {
   expect read("", day_menu()).is_empty()
   expect read("Salad\n", day_menu()) fails mbox.FormatError {}
 }
+
+fn alternatives(plain: Str, page: Str) -> Text {
+  """
+    Content-Type: multipart/alternative; boundary=b
+
+    --b
+
+    {plain}
+    --b
+    Content-Type: text/html
+
+    {page}
+    --b--
+    """
+}
+
+test "one version of an order is read, and that's the HTML unless it's blank" {
+  mail = from_ann(alternatives("Tomato soup Salad", "<del>Tomato soup</del> Salad"))
+  expect mail.dishes == [salad] and mail.unmatched == ["~ Tomato soup"]
+  expect from_ann(alternatives("Salad", "<p></p>")).dishes == [salad]
+}

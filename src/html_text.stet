@@ -1,0 +1,135 @@
+// Turns an HTML message into the plain text that a person would read in it.
+import html { Tag }
+import unicode
+import html/appearance
+
+// What's written before the next text. It's held back so that tags in a row make only one gap.
+type Gap = nothing | new_line | next_cell
+
+// How text is shown inside an element.
+data Context {
+  is_hidden: Bool = false,
+  is_quoted: Bool = false,
+  is_struck: Bool = false,
+  keeps_lines: Bool = false,
+}
+
+data Element { name: Text, is_block: Bool, context: Context }
+
+type Page {
+  text: Text = "",
+  gap: Gap = :new_line,
+  open: List<Element> = [],
+  open_counts: Map<Text, Int> = Map(),  // so that a stray end tag needs no search
+  has_label: Bool = false,  // the current row of a table has text, so a further cell is its value
+}
+
+// A table's row becomes "label: value", a quoted line begins with >, and struck text with ~.
+pub fn render(source: Str) -> Text {
+  var page = Page {}
+  for token in html.tokenizer(source) {
+    match token {
+      :start(tag) => page.start(tag)
+      :end(name) => page.end(name)
+      :text(text) => page.add_text(text)
+      :comment(_) => {}
+    }
+  }
+
+  page.text
+}
+
+fn is_block(name: Str) -> Bool {
+  name is "p" | "div" | "br" | "hr" | "li" | "ul" | "ol" | "dl" | "dt" | "dd" | "pre" | "blockquote"
+    | "h1" | "h2" | "h3" | "h4" | "h5" | "h6" | "table" | "caption" | "form" | "fieldset" | "legend"
+    | "section" | "article" | "header" | "footer" | "address" | "center" | "option"
+}
+
+fn Page.context(self) -> Context { @open.last()?.context else Context {} }
+
+fn Page.start(edit self, tag: Tag) {
+  name = tag.name[..]
+  if name == "option" { @end(name) }  // Its end tag is often left out.
+  outer = @context()
+  style = appearance.read_style(tag.get("style") else "", tag.get("hidden"))
+  is_hidden = outer.is_hidden
+    or style.is_displayed == false
+    or style.is_invisible
+    or name is "style" | "script" | "title"
+    or (name == "option" and tag.get("selected") is none)
+  is_struck = style.is_struck or name is "s" | "strike" | "del"
+  breaks = not is_hidden and (is_block(name) or style.is_block or is_struck)
+
+  if name == "tr" { @end_row() }
+  if name is "td" | "th" and @has_label { @gap = :next_cell }
+
+  // Outlook puts a paragraph in every cell, which mustn't part a value from its label.
+  if breaks and @gap != :next_cell { @gap = :new_line }
+  if name == "input" and not is_hidden { @add_text(input_text(tag)) }
+  if html.is_void(name) { return }
+
+  context = Context {
+    is_hidden,
+    is_quoted: outer.is_quoted or name == "blockquote",
+    is_struck: outer.is_struck or is_struck,
+    keeps_lines: style.keeps_line_breaks else (outer.keeps_lines or name is "pre" | "textarea"),
+  }
+
+  @open.push(Element { name, is_block: breaks, context })
+  @open_counts.increment(name)
+}
+
+// Closes the innermost element of this name, and any that were left open inside it.
+fn Page.end(edit self, name: Str) {
+  if not (@open_counts.get(name) is some(count) and count > 0) { return }
+  if name is "tr" | "table" { @end_row() }
+  while @open.pop() is some(element) {
+    @open_counts[element.name] -= 1
+    if element.is_block and @gap != :next_cell { @gap = :new_line }
+    if element.name == name { return }
+  }
+}
+
+fn Page.end_row(edit self) {
+  if @gap == :next_cell and not @text.ends_with(":") { @text.add(":") }  // The value is blank.
+  @gap = :new_line
+  @has_label = false
+}
+
+fn input_text(tag: Tag) -> Text {
+  match (tag.get("type") else "text").lower_ascii()[..] {
+    "checkbox" | "radio" => if tag.get("checked") is none { " [ ] " } else { " [x] " }
+    "hidden" | "submit" | "reset" | "button" => ""
+    else => " {tag.get("value") else ""} "
+  }
+}
+
+fn Page.add_text(edit self, text: Str) {
+  context = @context()
+  if context.is_hidden { return }
+  if not context.keeps_lines { return @add_words(text, context) }
+  for index, line in text.split('\n').list() {
+    if index > 0 { @gap = :new_line }
+    @add_words(line, context)
+  }
+}
+
+fn Page.add_words(edit self, text: Str, context: Context) {
+  if @gap != :nothing and unicode.trim(text).is_empty() { return }
+  if @gap != :nothing {
+    @text.truncate(@text.trim_end().size)
+    if @gap == :new_line {
+      @text.add(if context.is_quoted { "\n>" } else { "\n" })
+    }
+
+    if @gap == :next_cell and not @text.ends_with(":") { @text.add(":") }
+    if context.is_struck { @text.add(" ~") }
+    @text.add(" ")
+    @gap = :nothing
+    @has_label = true
+  }
+
+  for c in text.chars {
+    if not c.is_space() { @text.push_char(c) } else if not @text.ends_with(" ") { @text.add(" ") }
+  }
+}

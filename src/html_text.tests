@@ -1,0 +1,32 @@
+fn shown(source: Str) -> Text {
+  render(source).lines().map(line => line.trim()).filter(line => line != "").join("|")
+}
+
+test "blocks become lines, and other markup disappears" {
+  expect shown("<p>To<b>mato</b>\n  soup<p>Mac&nbsp;&amp; cheese<br>Tea</i><ul><li>A<li>B</ul>")
+    == "Tomato soup|Mac & cheese|Tea|A|B"
+  expect shown("<pre>Soup\nSalad</pre>") == "Soup|Salad"
+}
+
+test "what a reader can't see is left out" {
+  head = "<head><title>Salad</title><style>p \{}</style></head><!-- Salad -->"
+  expect shown("{head}<div style='display:none'><div>a</div>Salad</div>Soup") == "Soup"
+}
+
+test "quoted and struck text is marked" {
+  expect shown("<s>Soup</s> Salad<blockquote>a<br>b</blockquote>c") == "~ Soup|Salad|> a|> b|c"
+}
+
+test "a table's row keeps its value beside its label" {
+  expect shown("<table><tr><th>Dish:<td>Soup<tr><td><p>Tea</p></td><td><p>0</p></td></table>a")
+    == "Dish: Soup|Tea: 0|a"
+  expect shown("a<table><tr><td>Soup</td><td>&nbsp;</td></tr><tr><td></td><td>Tea</td></tr>")
+    == "a|Soup:|Tea"
+}
+
+test "a form shows its answers" {
+  expect shown(
+    "<input type=checkbox checked>Soup<br><input type=radio>Tea<br>Side: <input value=Pie>"
+  ) == "[x] Soup|[ ] Tea|Side: Pie"
+  expect shown("<select><option>Soup<option selected>Salad<option>Tea</select>") == "Salad"
+}
