@@ -6,6 +6,7 @@ import ./envelope
 import ./mail { Mail }
 import ./menu { Menu }
 import ./order_line { OrderLine }
+import ./passages
 
 pub fn read(mailbox: [u8], menu: Menu) -> List<Mail> {
   messages = mbox.parse(mailbox)
@@ -30,13 +31,45 @@ fn read_message(bytes: [u8], menu: Menu) -> Mail {
     mail.asides.push("From: {field}")
   }
 
-  lines = content.lines.map(text => order_line.read(text, menu))
-  for line in lines { add_line(edit mail, line) }
+  subject = message.headers.get_text("subject") else ""
+  text = passages.split(content.lines)
+  var has_decision = add_passage(edit mail, text.own, menu)
   for name in content.unread_files { mail.unmatched.push("(attachment, not read: {name})") }
-  has_content =
-    mail.is_damaged or not mail.unmatched.is_empty() or lines.any(line => line.is_decision)
+
+  // Some people put their whole order in the subject.
+  subject_line = order_line.read(subject, menu)
+  if not has_decision and mail.unmatched.is_empty() and not passages.is_reply(subject) {
+    add_line(edit mail, subject_line)
+    has_decision = subject_line.is_decision
+  } else if not subject_line.is_courtesy() {
+    mail.asides.push("Subject: {subject}")
+  }
+
+  mail.asides.extend(text.asides)
+  has_content = has_decision or mail.is_damaged or not mail.unmatched.is_empty()
   mail.is_order = has_content and not envelope.is_automatic_reply(message.headers)
   mail
+}
+
+// Adds lines to the order, and returns whether any of them decides what the sender wants.
+fn add_passage(edit mail: Mail, texts: [Text], menu: Menu) -> Bool {
+  var has_decision = false
+  for text in texts {
+    line = order_line.read(text, menu)
+    if not line.is_decision and is_sign_off(text, mail.name, menu) {
+      mail.asides.push(text)
+    } else {
+      add_line(edit mail, line)
+    }
+
+    if line.is_decision { has_decision = true }
+  }
+
+  has_decision
+}
+
+fn is_sign_off(text: Str, name: Str, menu: Menu) -> Bool {
+  passages.before_name(text, name) is some(rest) and order_line.read(rest, menu).is_courtesy()
 }
 
 // An order counts once for a dish, so a line that repeats one is shown to the cook.

@@ -79,3 +79,39 @@ test "one version of an order is read, and that's the HTML unless it's blank" {
   expect mail.dishes == [salad] and mail.unmatched == ["~ Tomato soup"]
   expect from_ann(alternatives("Salad", "<p></p>")).dishes == [salad]
 }
+
+test "the order that a reply quotes isn't counted" {
+  quote = each(
+    "On Thu, 7 Jan 2027, Ann Lee\n<ann@example.com> wrote:\n> Tomato soup",
+    "-----Original Message-----\nTomato soup",
+    "________\nFrom: Ann Lee\nSent: Thursday\nSubject: Lunch\n\nTomato soup",
+  )
+
+  mail = from_ann("Subject: Re: Tomato soup\n\nSalad instead\n\n{quote}")
+  expect mail.dishes == [salad] and mail.unmatched.is_empty()
+  expect mail.asides.any(line => line.trim_prefix("> ") == "Tomato soup")
+  expect from_ann("Subject: Re: Tomato soup\n\nPizza\n\n{quote}").dishes.is_empty()
+  expect not from_ann("Subject: Re: Tomato soup\n\nThanks, Ann\n\n{quote}").is_order
+}
+
+test "an answer may come below the quote" {
+  expect from_ann("Subject: Re: Menu\n\n> Tomato soup\n> Salad\nSalad").dishes == [salad]
+}
+
+test "a signature is set aside, but kept" {
+  mail = from_ann("\nSalad\nAnn Lee\nSent from my phone\n-- \nAccounts\nPS pizza")
+  expect mail.dishes == [salad] and mail.unmatched.is_empty()
+  expect mail.asides == ["Ann Lee", "Sent from my phone", "Accounts", "PS pizza"]
+}
+
+test "the subject is the order only if the body has none" {
+  expect from_ann("Subject: Salad\n\nThanks").dishes == [salad]
+  expect from_ann("Subject: Pizza\n\n").unmatched == ["Pizza"]
+  mail = from_ann("Subject: Salad\n\nPizza")
+  expect mail.dishes.is_empty() and mail.asides == ["Subject: Salad"]
+}
+
+test "a line that begins like a quote's heading is still the sender's" {
+  mail = from_ann("\nOn second thoughts, salad\n\nOn Thu, Ann wrote:\n> Tomato soup")
+  expect mail.dishes == [salad]
+}

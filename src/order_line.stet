@@ -10,6 +10,9 @@ pub data OrderLine {
   is_decision: Bool,    // it names a dish, declines or takes something back
 }
 
+// Whether the line has nothing to tell the kitchen, as "Hi all," and "Thanks!" haven't.
+pub fn OrderLine.is_courtesy(self) -> Bool { @is_understood and not @is_decision }
+
 type Token = dish(Size) | known(Role) | unknown
 
 pub fn read(text: Str, menu: Menu) -> OrderLine {
