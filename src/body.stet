@@ -1,26 +1,42 @@
-// Gets the lines of text out of a message's parts.
+// Gets the text out of a message's parts, and out of any messages or text files attached to it.
 import unicode
 import extra/mime { Part }
 import ./html_text
+import ./passages { Passages }
 
 pub data Body {
-  lines: List<Text> = [],
+  text: Passages = Passages {},
   unread_files: List<Text> = [],  // the names of attachments
   is_damaged: Bool = false,
 }
 
 pub fn read(message: Part) -> Body {
   var body = Body {}
-  for part in text_parts(message) {
-    if is_garbled(part) { body.is_damaged = true }
-    body.lines.append(lines_of(part))
-  }
-
-  for file in message.attachments() {
-    body.unread_files.push(file.headers.file_name() else file.headers.content_type())
-  }
-
+  body.add_message(message)
   body
+}
+
+// The parser limits how deeply messages nest, and so how deeply this recurses.
+fn Body.add_message(edit self, message: Part) {
+  parts = text_parts(message)
+  @add_text(message.headers.get_text("subject") else "", parts)
+  for file in message.attachments() {
+    if parts.any(part => part.start == file.start) { continue }
+    if file.parts is [attached] {
+      subject = attached.headers.get_text("subject")
+      if subject is some(text) { @text.asides.push("Subject: {text}") }
+      @add_message(attached)
+    } else if file.headers.content_type()[..] is "text/plain" | "text/html" {
+      @add_text("", [file])
+    } else {
+      @unread_files.push(file.headers.file_name() else file.headers.content_type())
+    }
+  }
+}
+
+fn Body.add_text(edit self, subject: Str, parts: [Part]) {
+  if parts.any(is_garbled) { @is_damaged = true }
+  @text.add_message(subject, parts.flat_map(lines_of))
 }
 
 // The HTML version is preferred, since it shows what was struck out or left unticked.

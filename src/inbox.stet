@@ -31,21 +31,31 @@ fn read_message(bytes: [u8], menu: Menu) -> Mail {
     mail.asides.push("From: {field}")
   }
 
-  subject = message.headers.get_text("subject") else ""
-  text = passages.split(content.lines)
-  var has_decision = add_passage(edit mail, text.own, menu)
+  // A forwarded form is the order, unless what's written above it has already decided.
+  var has_decision = false
+  for layer in content.text.layers {
+    if has_decision {
+      for text in layer { mail.unmatched.push("(forwarded, not counted) {text}") }
+    } else {
+      has_decision = add_passage(edit mail, layer, menu)
+    }
+  }
+
   for name in content.unread_files { mail.unmatched.push("(attachment, not read: {name})") }
 
   // Some people put their whole order in the subject.
+  subject = message.headers.get_text("subject") else ""
   subject_line = order_line.read(subject, menu)
-  if not has_decision and mail.unmatched.is_empty() and not passages.is_reply(subject) {
+  if not has_decision
+      and mail.unmatched.is_empty()
+      and passages.relation_of(subject) == :unrelated {
     add_line(edit mail, subject_line)
     has_decision = subject_line.is_decision
   } else if not subject_line.is_courtesy() {
     mail.asides.push("Subject: {subject}")
   }
 
-  mail.asides.extend(text.asides)
+  mail.asides.extend(content.text.asides)
   has_content = has_decision or mail.is_damaged or not mail.unmatched.is_empty()
   mail.is_order = has_content and not envelope.is_automatic_reply(message.headers)
   mail

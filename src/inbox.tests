@@ -115,3 +115,78 @@ test "a line that begins like a quote's heading is still the sender's" {
   mail = from_ann("\nOn second thoughts, salad\n\nOn Thu, Ann wrote:\n> Tomato soup")
   expect mail.dishes == [salad]
 }
+
+const form = "Name: Ann Lee\nMain: Tomato soup\nSide: Pizza\n[ ] Salad"
+
+fn attached(note: Str, content_type: Str, content: Str) -> Text {
+  """
+    Content-Type: multipart/mixed; boundary=outer
+
+    --outer
+
+    {note}
+    --outer
+    Content-Type: {content_type}
+    Content-Disposition: attachment; filename=form
+
+    {content}
+    --outer--
+    """
+}
+
+// The form, as each kind of mail program forwards it under this note.
+fn forwards(note: Str) -> List<Text> {
+  header = "From: Forms <forms@example.com>\nDate: 7 Jan 2027\nSubject: Your form\n\n"
+  quoted = (header + form).replace("\n", "\n> ")
+  [
+    "\n{note}\n-- \nAnn\n---------- Forwarded message ---------\n{header}{form}",
+    "\n{note}\n-----Original Message-----\n{header}{form}",
+    "\n{note}\nBegin forwarded message:\n\n> {quoted}",
+    "\n{note}\n> Begin forwarded message:\n>\n> {quoted}",
+    "Content-Type: text/html\n\n{note}<blockquote><pre>{form}</pre></blockquote>",
+    attached(note, "message/rfc822", "Received: by x; 1 Jan 2020 00:00 +0000\n{header}{form}"),
+    attached(note, "text/html", "<pre>{form}</pre>"),
+  ]
+}
+
+test "a forwarded form is the order of whoever forwarded it" {
+  mail = from_ann("Subject: Fwd: Your form\n{each(forwards("See below"))}")
+  expect mail.dishes == [soup] and mail.unmatched == ["See below", "Side: Pizza"]
+  expect mail.sender == "ann@example.com" and mail.received_at == from_ann("").received_at
+}
+
+test "a note above a forwarded form overrules it, and the form is shown" {
+  (note, dishes) =
+    each(("Salad please", copy [salad][..]), ("Pizza instead", []), ("Cancel this", []))
+  mail = from_ann("Subject: Fwd: Your form\n{each(forwards(note))}")
+  expect mail.dishes == dishes and mail.unmatched.has("(forwarded, not counted) Side: Pizza")
+}
+
+test "what a forwarded reply quotes isn't counted" {
+  inner = "From: Ann\nSent: Thursday\nSubject: Re: Lunch\nPizza\n"
+  quote = each("> Salad", "From: Ann\nSent: Wednesday\nSalad")
+  mail = from_ann("Subject: FW: Lunch\n\n{inner}{quote}")
+  expect mail.dishes.is_empty() and mail.unmatched == ["Pizza"]
+}
+
+table Fragment | text: Str {
+  dish         | "Salad"
+  heading      | "Begin forwarded message:"
+  original     | "-----Original Message-----"
+  from         | "From: Ann"
+  sent         | "Sent: today"
+  reply        | "Subject: Re: lunch"
+  quote        | "> Thanks"
+  signature    | "--"
+  wrote        | "Ann wrote:"
+}
+
+test "a dish that isn't on the menu is kept, wherever it is" (
+  before: List<Fragment>,
+  after: List<Fragment>,
+) {
+  line = each("Pizza", "> Pizza", "Name: Pizza", "On pizza")
+  lines = before.map(part => part.text) + [line] + after.map(part => part.text)
+  mail = from_ann("Subject: {each("Lunch", "Re: x", "Fwd: x")}\n\n{lines.join("\n")}")
+  expect (mail.unmatched + mail.asides).any(text => text.contains("izza"))
+}

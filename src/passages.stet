@@ -2,25 +2,73 @@
 import unicode
 import ./words
 
-pub data Passages { own: List<Text> = [], asides: List<Text> = [] }
+pub data Passages {
+  layers: List<List<Text>> = [],  // the sender's own lines, then those of each forwarded message
+  asides: List<Text> = [],
+}
 
-// Where a line is. A signature and an unmarked quote both run to the end of the message.
+// Where a line is. A signature runs until a forwarded message, and an unmarked quote to the end.
 type Place = text | signature | quote
 
-pub fn split(lines: [Text]) -> Passages {
-  var passages = Passages {}, place = Place.text
-  for at, line in lines {
-    if line == "--" and place == :text { place = :signature }
-    if begins_other_message(lines[at..]) { place = :quote }
-    if words.split(line).is_empty() { continue }
-    if place != :text or line.starts_with(">") or is_boilerplate(lines[at..]) {
-      passages.asides.push(line)
+// How a message relates to the one that it includes.
+pub type Relation = reply | forward | unrelated
+
+pub fn relation_of(subject: Str) -> Relation {
+  prefix = field_name(subject) else return :unrelated
+  match prefix[..] {
+    "re" | "aw" | "sv" => :reply
+    "fw" | "fwd" | "wg" | "tr" => :forward
+    else => :unrelated
+  }
+}
+
+pub fn Passages.add_message(edit self, subject: Str, lines: [Text]) {
+  var relation = relation_of(subject), place = Place.text
+  var depth = 0  // Some programs quote all that they forward, and this is how many times.
+  @layers.push([])
+  for at, marked in lines {
+    (marks, line) = without_quote_marks(marked)
+    if line == "--" and marks == depth and place == :text { place = :signature }
+    line_words = words.split(line)
+    if line_words.is_empty() { continue }
+
+    rest = lines[at..].first_items(3).map(next => copy without_quote_marks(next).1)
+    is_heading = is_forward_heading(line_words)
+    is_forwarded_quote = marks > depth and relation == :forward
+    if place != :quote and (is_forwarded_quote or marks <= depth) {
+      if begins_other_message(rest) and relation == :reply {
+        place = :quote
+      } else if is_forwarded_quote or is_heading or begins_other_message(rest) {
+        @layers.push([])
+        place = :text
+        depth = marks
+        relation = if is_heading { :forward } else { :unrelated }
+      }
+    }
+
+    // A forwarded message may itself be a reply.
+    if marks == depth and line.strip_prefix("Subject:") is some(inner) {
+      relation = relation_of(inner)
+    }
+
+    if place != :text or marks > depth or is_heading or is_boilerplate(rest) {
+      @asides.push(marked)
     } else {
-      passages.own.push(line)
+      @layers[@layers.size - 1].push(line)
     }
   }
+}
 
-  passages
+// Returns how many times a line is quoted, and its text.
+fn without_quote_marks(line: Str) -> (Size, Str) {
+  start = line.bytes.skip(0, quote_marks)
+  (line[..start].count(">"), line[start..])
+}
+
+const quote_marks = ascii_set("> ")
+
+fn is_forward_heading(line_words: [Text]) -> Bool {
+  line_words.join(" ")[..] is "forwarded message" | "begin forwarded message :"
 }
 
 // Outlook doesn't mark each line of the message that it includes, but starts with its header.
@@ -38,6 +86,7 @@ fn is_boilerplate(rest: [Text]) -> Bool {
   line.starts_with("Sent from ")
     or line.starts_with("Get Outlook for ")
     or introduces_quote(rest)
+    or words.split(line) == ["original", "message"]
     or (field_name(line) is some(name) and is_detail(name))
 }
 
@@ -60,9 +109,6 @@ fn field_name(line: Str) -> Text? {
   (label, some(_)) = line.cut(':') else return none
   words.split(label).join(" ")
 }
-
-// Whether a subject begins with Re:, in which case the rest of it is an earlier message's.
-pub fn is_reply(subject: Str) -> Bool { field_name(subject) == "re" }
 
 // Returns what comes before the sender's full or first name, if the line ends with one of those.
 pub fn before_name(line: Str, name: Str) -> Str? {
