@@ -82,7 +82,8 @@ fn is_sign_off(text: Str, name: Str, menu: Menu) -> Bool {
   passages.before_name(text, name) is some(rest) and order_line.read(rest, menu).is_courtesy()
 }
 
-// An order counts once for a dish, so a line that repeats one is shown to the cook.
+// An order counts once for a dish, so a line that repeats one is shown to the cook. So is an
+// "instead" that may refer to another dish in the same order.
 fn add_line(edit mail: Mail, line: OrderLine) {
   var is_complete = line.is_understood
   for dish in line.dishes {
@@ -93,5 +94,6 @@ fn add_line(edit mail: Mail, line: OrderLine) {
     }
   }
 
+  if line.is_correction and mail.dishes.size > 1 { is_complete = false }
   if not is_complete { mail.unmatched.push(line.text) }
 }

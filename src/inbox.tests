@@ -190,3 +190,8 @@ test "a dish that isn't on the menu is kept, wherever it is" (
   mail = from_ann("Subject: {each("Lunch", "Re: x", "Fwd: x")}\n\n{lines.join("\n")}")
   expect (mail.unmatched + mail.asides).any(text => text.contains("izza"))
 }
+
+test "a second thought within one order is shown to the cook" {
+  afterthought = each("No tomato soup", "Quantity: 0", "Salad instead", "Actually make that salad")
+  expect from_ann("\nTomato soup\n{afterthought}").unmatched == [copy afterthought]
+}

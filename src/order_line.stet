@@ -8,6 +8,7 @@ pub data OrderLine {
   dishes: List<Size>,   // what it asks for, as positions in the menu
   is_understood: Bool,  // `dishes` is all that it has to tell the cook
   is_decision: Bool,    // it names a dish, declines or takes something back
+  is_correction: Bool,  // it says "instead", or the like
 }
 
 // Whether the line has nothing to tell the kitchen, as "Hi all," and "Thanks!" haven't.
@@ -17,22 +18,26 @@ type Token = dish(Size) | known(Role) | unknown
 
 pub fn read(text: Str, menu: Menu) -> OrderLine {
   tokens = tokenize(text, menu)
-  is_decision = tokens.any(token => {
-    token is :dish(_) | :known(:instead | :no | :unticked | :withdrawal)
-  })
-
-  if is_declined(tokens) {
-    return OrderLine { text, dishes: [], is_understood: true, is_decision }
+  (dishes, is_understood) = read_tokens(tokens, ends_in_colon: text.ends_with(":"))
+  OrderLine {
+    text,
+    dishes,
+    is_understood,
+    is_decision: tokens.any(
+      token => token is :dish(_) | :known(:instead | :no | :unticked | :withdrawal)
+    ),
+    is_correction: tokens.has(:known(:instead)),
   }
+}
+
+// Returns the dishes, and whether they're all that the line has to say.
+fn read_tokens(tokens: [Token], ends_in_colon: Bool) -> (List<Size>, Bool) {
+  if is_declined_field(tokens) { return ([], true) }
+  if tokens.any(token => token is :known(:withdrawal | :unticked)) { return ([], false) }
 
   // "Soup:" may be a form's field that was left blank.
-  is_blank_field = text.ends_with(":") and tokens.any(token => token is :dish(_))
-  if is_blank_field or tokens.any(token => token is :known(:withdrawal | :unticked)) {
-    return OrderLine { text, dishes: [], is_understood: false, is_decision }
-  }
-
-  (dishes, is_understood) = read_clauses(tokens)
-  OrderLine { text, dishes, is_understood, is_decision }
+  if ends_in_colon and tokens.any(token => token is :dish(_)) { return ([], false) }
+  read_clauses(tokens)
 }
 
 fn tokenize(text: Str, menu: Menu) -> List<Token> {
@@ -63,11 +68,13 @@ fn without_list_number(text: Str) -> Str {
   if number.to_u64() is none { text } else { rest }
 }
 
-// Whether a line does nothing but decline, as "[ ] Soup", "Soup: 0" and "Dessert: none" do.
-fn is_declined(tokens: [Token]) -> Bool {
+// Whether a line is a form's field that asks for nothing, such as "[ ] Soup" or "Dessert: none".
+// "No soup" and "Quantity: 0" aren't, since they may take back a dish on another line.
+fn is_declined_field(tokens: [Token]) -> Bool {
   match tokens {
-    [:known(:no | :unticked), :dish(_)] | [:dish(_), :known(:no | :unticked)] => true
-    [:dish(_) | :known(:label), :known(:colon), :known(:no | :unticked)] => true
+    [:known(:unticked), :dish(_)] | [:dish(_), :known(:unticked)] => true
+    [:dish(_), :known(:colon), :known(:no | :unticked)] => true
+    [:known(:label), :known(:colon), :known(:no)] => true
     else => false
   }
 }

@@ -17,16 +17,16 @@ pub type Role =
 table entries(role: Role) -> Str {
   :filler     => """
     hi hello hey dear good morning there kitchen team all everyone
-    thanks thank you many much cheers regards kind best wishes please pls sorry oops actually
+    thanks thank you many much cheers regards kind best wishes please pls sorry oops
     i id ill im we would will like love want have take get can could may what just
-    a an the some one 1 x my me for to it that make today todays lunch order form ps correction
-    yes true needed wanted required ☑ ☒ ✓ ✔ ✅ × go+with change+my+order change+to order+is
+    a an the some one 1 x my me for to it that make today todays lunch order form ps
+    yes true needed wanted required ☑ ☒ ✓ ✔ ✅ × go+with order+is
     """
   :label      => "dish dishes main course side starter dessert drink meal item choice quantity qty"
   :joiner     => "and , ; . ! ? |"
   :colon      => ":"
   :extra      => "two three four five six seven eight nine ten also too another add as+well"
-  :instead    => "instead"
+  :instead    => "instead actually correction make+that make+it change+to change+my+order"
   :no         => "no not none false"
   :unticked   => "☐ 0 zero"
   :limit      => "with without or if unless but except dont wont cant never instead+of rather+than"
