@@ -100,3 +100,35 @@ test "the sheet agrees with a plain reading of the spec" (all: List<Sent>) with 
     }
   })
 }
+
+const example_orders: [u8] = embed "../example/orders.mbox"
+const example_menu: [u8] = embed "../example/menu.txt"
+
+test "the example in README.md" with scenarios {
+  files = [("orders", example_orders), ("menu", example_menu)]
+  scenarios.run(main, autostart: false, settings: ["TZ=UTC"], files: files, () => {
+    printed = run_command("orders menu --cutoff 10:30 --date 2027-01-06").stdout
+    expect printed.starts_with("""
+      PREP SHEET for orders received before 10:30:00 UTC on Wed 6 Jan 2027
+          0  Tomato soup
+          2  Caesar salad
+          1  Fish and chips
+          1  Crème brûlée
+
+      COULDN'T READ
+        Dee Fox <dee@example.com>, #5 at 10:12:55: found no dish from the menu
+
+      NOT ON THE MENU, OR NOT UNDERSTOOD
+        Bob Roy <bob@example.com>
+          #2 at 09:05:40, counted: Fish and chips
+            > Lemon tart
+      """)
+  })
+}
+
+test "the cutoff is today's unless a date is given" with scenarios {
+  with_mailbox("", () => {
+    expect run_command("orders menu --cutoff 10:30")
+      == run_command("orders menu --cutoff 10:30 --date {time.date(Clock.now())}")
+  })
+}

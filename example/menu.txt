@@ -1,0 +1,5 @@
+# Thursday
+Tomato soup
+Caesar salad
+Fish and chips
+Crème brûlée
