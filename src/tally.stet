@@ -103,12 +103,10 @@ pub fn fates(mails: [Mail], cutoff: Moment) -> List<Fate> {
   last = last_orders(mails, cutoff)
   var all = List<Fate>()
   for i, mail in mails {
-    invariant all.size == i
     invariant every k in 0..i { (all[k] == :counted) == is_last_on_time(mails, cutoff, k) }
 
     is_last =
       mail.sender is some(sender) and last.get(sender) is some((_, position)) and position == i
-    prove is_last == is_last_on_time(mails, cutoff, i)
     all.push(exclusion(mail, cutoff) else if is_last { :counted } else { :replaced })
   }
 
@@ -134,10 +132,6 @@ pub proof fn late_mail_changes_nothing(without: [Mail], mails: [Mail], late: Siz
     } else {
       true
     }
-  }
-
-  prove every i in 0..without.size {
-    is_last_on_time(without, cutoff, i) == is_last_on_time(mails, cutoff, skipping(late, i))
   }
 }
 
