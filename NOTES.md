@@ -15,3 +15,40 @@
 3. Each count on the sheet is the number of counted orders for that dish.
 4. If I ask for something that isn't on the menu, the cook sees it under my name.
 5. No mail vanishes: one that can't be read is listed, and doesn't stop the rest being counted.
+
+## Other rules
+**Who and when**
+- A sender is the From address, in any case. It isn't authenticated. A message that doesn't have
+  exactly one is listed, and not counted.
+- The receipt time is the top Received field's, and needs a time zone. A message without one is
+  listed, and neither counts nor replaces anything.
+- Of two orders received in the same second, the one that's later in the file is the later.
+- Orders from earlier days count too, and are shown with their date.
+- A run before the cutoff prints a warning. A cutoff that the clocks skip or repeat is refused.
+
+**Which text is the order**
+- A later order replaces all of the earlier one, even if it says "also". "Cancel" leaves nothing.
+- An automatic reply, or a message with nothing but greetings and thanks, isn't an order. It's
+  listed, and replaces nothing.
+- The HTML version is read in preference to the plain one. Hidden text is left out, and struck text
+  is listed with a `~`, and not counted.
+- A forwarded or attached form is the order, unless the note above it names a dish from the menu,
+  declines or corrects something. Then the form's lines are listed, and not counted.
+- The subject is the order if the body has none, unless it begins with Re:, Fwd: or the like.
+- Quoted text, a signature after `--`, other subjects and fields such as "Name:" are never counted.
+  They're printed under their sender as "other text", in case they name a dish.
+- An attachment that isn't text, HTML or a message is named, and not read.
+- A damaged message counts for no dish, and the lines that can be read are listed.
+
+**Matching dishes**
+- An order may have several dishes. Names must match in full, apart from case, accents, apostrophes,
+  dashes, brackets and "&" for "and". Misspellings and plurals are listed, and not guessed at.
+- Two menu lines that match each other, a line with no name, or an empty menu is an error.
+- Greetings, "I'd like" and similar English words (src/vocabulary.stet) are passed over, and so are
+  a form's declined dishes, such as "[ ] Soup". A line with any other word is listed whole, even in
+  a replaced or late order.
+- A listed line's dish still counts if punctuation, "and", "with" or the like parts it from the
+  unknown words. So "soup, no croutons" counts and "pea soup" doesn't, but "ham and cheese sandwich"
+  counts as a cheese sandwich if only that is on the menu.
+- A dish isn't counted after "no", "or", "with" or "instead of", or on a line that says "cancel".
+  Each line is read by itself, so a dish on the next line is counted.
