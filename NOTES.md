@@ -1,13 +1,7 @@
 # Notes
 
 ## Open questions about the spec
-- **Can one person order two portions?** The spec says that a count is the number of counted
-  *orders* for a dish. So "2 x soup" counts once, and the line is listed for the cook to decide.
-- **Does a correction that can't be read replace the order before it?** It's the sender's last
-  order, so it does, and nothing is counted for them. The sheet says so, and shows what it replaced.
-- **Whose order is a forwarded form?** It's counted for the person who forwarded it, at the time the
-  forward was received. So someone who forwards forms for two colleagues has only the last counted.
-- **Is an order received exactly at the cutoff on time?** No, since the spec says "before".
+None.
 
 ## Rules that must always hold
 1. I'm counted once, for the last order of mine that the server received before the cutoff.
@@ -22,12 +16,17 @@
   exactly one is listed, and not counted.
 - The receipt time is the top Received field's, and needs a time zone. A message without one is
   listed, and neither counts nor replaces anything.
+- An order received exactly at the cutoff is late.
+- A forwarded form counts for whoever forwarded it, at the time the forward was received. So someone
+  who forwards forms for two colleagues has only the last counted.
 - Of two orders received in the same second, the one that's later in the file is the later.
 - Orders from earlier days count too, and are shown with their date.
 - A run before the cutoff prints a warning. A cutoff that the clocks skip or repeat is refused.
 
 **Which text is the order**
 - A later order replaces all of the earlier one, even if it says "also". "Cancel" leaves nothing.
+- A correction that can't be read replaces the earlier order too. The sheet says so, and shows what
+  it replaced.
 - An automatic reply, or a message with nothing but greetings and thanks, isn't an order. It's
   listed, and replaces nothing.
 - The HTML version is read in preference to the plain one. Hidden text is left out, and struck text
@@ -43,6 +42,7 @@
 **Matching dishes**
 - An order may have several dishes. Names must match in full, apart from case, accents, apostrophes,
   dashes, brackets and "&" for "and". Misspellings and plurals are listed, and not guessed at.
+- An order counts once for a dish. So "2 x soup" counts once, and is listed for the cook to decide.
 - Two menu lines that match each other, a line with no name, or an empty menu is an error.
 - Greetings, "I'd like" and similar English words (src/vocabulary.stet) are passed over, and so are
   a form's declined dishes, such as "[ ] Soup". A line with any other word is listed whole, even in
