@@ -132,3 +132,99 @@ test "the cutoff is today's unless a date is given" with scenarios {
       == run_command("orders menu --cutoff 10:30 --date {time.date(Clock.now())}")
   })
 }
+
+// A message that the server received at this time. `rest` has any further fields, then a blank line
+// and the body.
+fn office_mail(sender: Str, received: Str, subject: Str, rest: Str) -> Text {
+  """
+    From x Wed Jan  6 09:00:00 2027
+    Received: by mail.example.com; Wed, 6 Jan 2027 {received}:00 +0000
+    From: {sender}
+    Subject: {subject}
+    {rest}
+
+
+    """
+}
+
+const ann = "Ann Lee <ann@example.com>"
+const bob = "Bob Roy <bob@example.com>"
+
+fn soup_for_ann() -> Text { office_mail(ann, "09:00", "Lunch", "\nTomato soup please") }
+
+// `rows` is all of the sheet below its title.
+fn expect_sheet(mails: [Text], rows: Str) {
+  mailbox = mails.join("")
+  files = [("orders", mailbox.bytes), ("menu", "Tomato soup\nCaesar salad\nChicken curry\n".bytes)]
+  scenarios.run(main, autostart: false, settings: ["TZ=UTC"], files: files, () => {
+    outcome = run_command("orders menu --cutoff 10:30 --date 2027-01-06")
+    title = "PREP SHEET for orders received before 10:30:00 UTC on Wed 6 Jan 2027"
+    expect outcome.exit_code == 0
+    expect outcome.stdout == "{title}\n{rows}\n"
+  })
+}
+
+test "a correction is counted without the order that it quotes unmarked" with scenarios {
+  reply = office_mail(
+    ann,
+    "09:10",
+    "Re: Lunch",
+    each(
+      "\nCaesar salad instead\nOn Wednesday, {ann} wrote:\nTomato soup please",
+      """
+        Content-Type: text/html; charset=utf-8
+
+        <div>Caesar salad instead</div><div><div>On Wednesday, Ann Lee &lt;ann@example.com&gt; wrote:</div><div><br></div><div>Tomato soup please</div></div>
+        """,
+    ),
+  )
+
+  expect_sheet([soup_for_ann(), reply], """
+        0  Tomato soup
+        1  Caesar salad
+        0  Chicken curry
+
+    COULDN'T READ
+      (none)
+
+    NOT ON THE MENU, OR NOT UNDERSTOOD
+      (none)
+
+    ALL MAIL
+      Ann Lee <ann@example.com>
+        #1 at 09:00:00, replaced: Tomato soup
+        #2 at 09:10:00, counted: Caesar salad
+          other text: Subject: Re: Lunch / On Wednesday, Ann Lee <ann@example.com> wrote: / Tomato soup please
+    """)
+}
+
+test "an unmarked quote runs to the end, but a marked one may have an answer below it"
+    with scenarios {
+  wrote = "On Wednesday, Kitchen wrote:\n\n"
+  above = office_mail(ann, "09:00", "Lunch", "\nCaesar salad\n\n{wrote}Tomato soup\nChicken curry")
+  below = office_mail(
+    bob,
+    "09:05",
+    "Re: Menu",
+    "\n{wrote}> Tomato soup\n> Caesar salad\n\nChicken curry please",
+  )
+  expect_sheet([above, below], """
+        0  Tomato soup
+        1  Caesar salad
+        1  Chicken curry
+
+    COULDN'T READ
+      (none)
+
+    NOT ON THE MENU, OR NOT UNDERSTOOD
+      (none)
+
+    ALL MAIL
+      Ann Lee <ann@example.com>
+        #1 at 09:00:00, counted: Caesar salad
+          other text: On Wednesday, Kitchen wrote: / Tomato soup / Chicken curry
+      Bob Roy <bob@example.com>
+        #2 at 09:05:00, counted: Chicken curry
+          other text: Subject: Re: Menu / On Wednesday, Kitchen wrote: / > Tomato soup / > Caesar salad
+    """)
+}
