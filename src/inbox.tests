@@ -195,3 +195,54 @@ test "a second thought within one order is shown to the cook" {
   afterthought = each("No tomato soup", "Quantity: 0", "Salad instead", "Actually make that salad")
   expect from_ann("\nTomato soup\n{afterthought}").unmatched == [copy afterthought]
 }
+
+// A line that a sender types.
+table Typed | text: Str {
+  on_menu   | "Salad please"
+  off_menu  | "Lemon tart"
+  thanks    | "Thanks!"
+  cancel    | "Cancel my order"
+  name      | "Ann Lee"
+  dashes    | "--"
+}
+
+// A body of these lines, in plain text and in HTML.
+fn bodies(lines: [Str]) -> List<Text> {
+  blocks = lines.map(line => match line.strip_prefix("> ") {
+    some(quoted) => "<blockquote>{quoted}</blockquote>"
+    none => "<div>{line.replace("<", "&lt;")}<br></div>"
+  })
+
+  ["\n{lines.join("\n")}", "Content-Type: text/html\n\n{blocks.join("")}"]
+}
+
+// Expects a quote to change nothing in the order above it, and to be printed as other text.
+fn expect_only_quoted(subject: Str, typed: [Typed], quote: [Str]) {
+  own = typed.map(line => line.text)
+  alone = from_ann("Subject: {subject}\n\n{own.join("\n")}")
+  for text in bodies(own + quote) {
+    mail = from_ann("Subject: {subject}\n{text}")
+    expect mail == Mail { ..alone, asides: mail.asides }
+    expect quote.all(line => line is "" | "--" or mail.asides.any(aside => aside == line))
+  }
+}
+
+test "whatever an unmarked quote holds, the order is what was typed above it" (
+  typed: List<Typed>,
+  first: Fragment,
+  rest: List<Fragment>,
+) {
+  subject = each("Re: Lunch", "Lunch", "Creme brulee", "")
+  heading = each("On Thu, Ann Lee <ann@example.com> wrote:", "On Thu, Ann\n<a@x> wrote:\n\n--")
+
+  // A marked first line would make it the other kind of quote.
+  opening = if first is :quote | :signature { "Tomato soup" } else { first.text }
+  quoted = [opening] + rest.map(part => part.text) + ["Tomato soup"]
+  expect_only_quoted(subject, typed, heading.lines() + quoted)
+}
+
+test "whatever a marked quote holds, an answer below it counts" (quoted: List<Fragment>) {
+  marked = quoted.map(part => "> {part.text}")
+  lines = ["Ann wrote:", "> Tomato soup"] + marked.map(line => line[..]) + ["Salad"]
+  expect from_ann("Subject: {each("Re: Menu", "Lunch")}\n{each(bodies(lines))}").dishes == [salad]
+}
