@@ -9,6 +9,7 @@ None.
 3. Each count on the sheet is the number of counted orders for that dish.
 4. If I ask for something that isn't on the menu, the cook sees it under my name.
 5. No mail vanishes: one that can't be read is listed, and doesn't stop the rest being counted.
+6. A dish that appears only in my reply's quote is never counted for me.
 
 ## Other rules
 **Who and when**
@@ -36,6 +37,9 @@ None.
 - The subject is the order if the body has none, unless it begins with Re:, Fwd: or the like.
 - Quoted text, a signature after `--`, other subjects and fields such as "Name:" are never counted.
   They're printed under their sender as "other text", in case they name a dish.
+- If the first line of text after a line that ends in "wrote:" isn't marked as quoted, all the rest
+  is a quote. That doesn't hold under a forward's subject, except inside a forwarded reply. An answer
+  below a marked quote counts.
 - An attachment that isn't text, HTML or a message is named, and not read.
 - A damaged message counts for no dish, and the lines that can be read are listed.
 

@@ -143,6 +143,9 @@ fn forwards(note: Str) -> List<Text> {
     "\n{note}\n-----Original Message-----\n{header}{form}",
     "\n{note}\nBegin forwarded message:\n\n> {quoted}",
     "\n{note}\n> Begin forwarded message:\n>\n> {quoted}",
+    "\n{note}\n> On Thu, Forms wrote:\n> {quoted}",
+    "\n{note}\nOn Thu, Forms wrote:\n{header}{form}",
+    attached(note, "text/plain", "Ann Lee wrote:\n{form}"),
     "Content-Type: text/html\n\n{note}<blockquote><pre>{form}</pre></blockquote>",
     attached(note, "message/rfc822", "Received: by x; 1 Jan 2020 00:00 +0000\n{header}{form}"),
     attached(note, "text/html", "<pre>{form}</pre>"),
@@ -155,6 +158,10 @@ test "a forwarded form is the order of whoever forwarded it" {
   expect mail.sender == "ann@example.com" and mail.received_at == from_ann("").received_at
 }
 
+test "what follows an unmarked heading in a forward is no quote" {
+  expect from_ann("Subject: Fwd: Your form\n\nOn Thu, Forms wrote:\n{form}").dishes == [soup]
+}
+
 test "a note above a forwarded form overrules it, and the form is shown" {
   (note, dishes) =
     each(("Salad please", copy [salad][..]), ("Pizza instead", []), ("Cancel this", []))
@@ -164,7 +171,7 @@ test "a note above a forwarded form overrules it, and the form is shown" {
 
 test "what a forwarded reply quotes isn't counted" {
   inner = "From: Ann\nSent: Thursday\nSubject: Re: Lunch\nPizza\n"
-  quote = each("> Salad", "From: Ann\nSent: Wednesday\nSalad")
+  quote = each("> Salad", "From: Ann\nSent: Wednesday\nSalad", "Ann wrote:\nSalad")
   mail = from_ann("Subject: FW: Lunch\n\n{inner}{quote}")
   expect mail.dishes.is_empty() and mail.unmatched == ["Pizza"]
 }

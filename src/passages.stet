@@ -5,6 +5,7 @@ import ./words
 pub data Passages {
   layers: List<List<Text>> = [],  // the sender's own lines, then those of each forwarded message
   asides: List<Text> = [],
+  is_forward: Bool = false,  // by its subject, or by that of a message attached to it
 }
 
 // Where a line is. A signature runs until a forwarded message, and an unmarked quote to the end.
@@ -25,12 +26,15 @@ pub fn relation_of(subject: Str) -> Relation {
 pub fn Passages.add_message(edit self, subject: Str, lines: [Text]) {
   var relation = relation_of(subject), place = Place.text
   var depth = 0  // Some programs quote all that they forward, and this is how many times.
+  var expects_quote = false  // The last line of text said who "wrote:" what follows.
+  if relation == :forward { @is_forward = true }
   @layers.push([])
   for at, marked in lines {
     (marks, line) = without_quote_marks(marked)
     if line == "--" and marks == depth and place == :text { place = :signature }
     line_words = words.split(line)
     if line_words.is_empty() { continue }
+    if expects_quote and marks <= depth { place = :quote }
 
     rest = lines[at..].first_items(3).map(next => copy without_quote_marks(next).1)
     is_heading = is_forward_heading(line_words)
@@ -50,6 +54,10 @@ pub fn Passages.add_message(edit self, subject: Str, lines: [Text]) {
     if marks == depth and line.strip_prefix("Subject:") is some(inner) {
       relation = relation_of(inner)
     }
+
+    // What follows "wrote:" in a forward is the form, unless it's a reply that was forwarded.
+    expects_quote =
+      marks <= depth and line.ends_with("wrote:") and (relation == :reply or not @is_forward)
 
     if place != :text or marks > depth or is_heading or is_boilerplate(rest) {
       @asides.push(marked)
