@@ -228,3 +228,32 @@ test "an unmarked quote runs to the end, but a marked one may have an answer bel
           other text: Subject: Re: Menu / On Wednesday, Kitchen wrote: / > Tomato soup / > Caesar salad
     """)
 }
+
+test "a reply or a forward is still one when the server tags its subject" with scenarios {
+  menu_mail =
+    "From: Kitchen\nSent: Wednesday\nSubject: Menu\n\nTomato soup\nCaesar salad\nChicken curry"
+  form = "From: Forms\nSent: Wednesday\nSubject: Your form\n\nMain: Chicken curry"
+  reply = office_mail(ann, "09:00", "[EXTERNAL] RE: Menu", "\nPizza please\n\n{menu_mail}\n")
+  forward = office_mail(bob, "09:05", "[EXTERNAL] [Staff] FW: Your form", "\n{form}")
+  expect_sheet([reply, forward], """
+        0  Tomato soup
+        0  Caesar salad
+        1  Chicken curry
+
+    COULDN'T READ
+      Ann Lee <ann@example.com>, #1 at 09:00:00: found no dish from the menu
+
+    NOT ON THE MENU, OR NOT UNDERSTOOD
+      Ann Lee <ann@example.com>
+        #1 at 09:00:00, counted: no dish
+          > Pizza please
+
+    ALL MAIL
+      Ann Lee <ann@example.com>
+        #1 at 09:00:00, counted: no dish
+          other text: Subject: [EXTERNAL] RE: Menu / From: Kitchen / Sent: Wednesday / Subject: Menu / Tomato soup / Caesar salad / Chicken curry
+      Bob Roy <bob@example.com>
+        #2 at 09:05:00, counted: Chicken curry
+          other text: Subject: [EXTERNAL] [Staff] FW: Your form / From: Forms / Sent: Wednesday / Subject: Your form
+    """)
+}
