@@ -253,3 +253,48 @@ test "whatever a marked quote holds, an answer below it counts" (quoted: List<Fr
   lines = ["Ann wrote:", "> Tomato soup"] + marked.map(line => line[..]) + ["Salad"]
   expect from_ann("Subject: {each("Re: Menu", "Lunch")}\n{each(bodies(lines))}").dishes == [salad]
 }
+
+// What a server or a mailing list puts in front of a subject.
+table Tag  | text: Str {
+  external | "[EXTERNAL] "
+  unspaced | "[Staff]"
+  colon    | "[Caution: outside sender]\u{a0}"
+  prefix   | "[Fwd: list] "
+  nested   | "[ext [2]] "
+  empty    | "[] "
+}
+
+fn tagged(tags: [Tag], subject: Str) -> Text { tags.map(tag => tag.text).join("") + subject }
+
+test "tags make no difference to how a message's lines are read" (
+  tags: List<Tag>,
+  fragments: List<Fragment>,
+) {
+  subject = each("RE: Menu", "Fwd: Menu", "[Fwd: Menu]", "Menu")
+  text = "Pizza\n{fragments.map(part => part.text).join("\n")}"
+  plain = from_ann("Subject: {subject}\n\n{text}")
+  mail = from_ann("Subject: {tagged(tags, subject)}\n\n{text}")
+  expect mail == Mail { ..plain, asides: ["Subject: {tagged(tags, subject)}"] + plain.asides[1..] }
+}
+
+test "whatever a reply quotes below its header, the order is what was typed above it" (
+  tags: List<Tag>,
+  typed: List<Typed>,
+  rest: List<Fragment>,
+) {
+  header = each(
+    "From: Kitchen\nSent: Wednesday\nSubject: Menu",
+    "Subject: Menu\nFrom: Kitchen\nDate: Wednesday",
+    "-----Original Message-----",
+  )
+
+  quoted = ["Tomato soup"] + rest.map(part => part.text)
+  expect_only_quoted(tagged(tags, "RE: Menu"), typed, header.lines() + quoted)
+}
+
+test "tags make no difference to a forwarded reply" (tags: List<Tag>) {
+  inner = "Subject: {tagged(tags, "Re: Menu")}\n\nSalad\nFrom: Kitchen\nSent: today\nCreme brulee"
+  forward = each("\nFrom: Bob\nSent: today\n{inner}", attached("", "message/rfc822", inner))
+  mail = from_ann("Subject: FW: Menu\n{forward}")
+  expect mail.dishes == [salad] and mail.unmatched.is_empty()
+}
