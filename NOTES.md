@@ -35,6 +35,8 @@ None.
 - A forwarded or attached form is the order, unless the note above it names a dish from the menu,
   declines or corrects something. Then the form's lines are listed, and not counted.
 - The subject is the order if the body has none, unless it begins with Re:, Fwd: or the like.
+- Tags in square brackets at the start of a subject, such as "[EXTERNAL]", make no difference to
+  whether it's a reply or a forward. The subject is printed whole.
 - Quoted text, a signature after `--`, other subjects and fields such as "Name:" are never counted.
   They're printed under their sender as "other text", in case they name a dish.
 - If the first line of text after a line that ends in "wrote:" isn't marked as quoted, all the rest

@@ -15,12 +15,30 @@ type Place = text | signature | quote
 pub type Relation = reply | forward | unrelated
 
 pub fn relation_of(subject: Str) -> Relation {
-  prefix = field_name(subject) else return :unrelated
+  prefix = field_name(without_tags(subject)) else return :unrelated
   match prefix[..] {
     "re" | "aw" | "sv" => :reply
     "fw" | "fwd" | "wg" | "tr" => :forward
     else => :unrelated
   }
+}
+
+// Skips tags such as "[EXTERNAL]". Brackets with nothing after them are the subject itself, since
+// some programs forward as "[Fwd: Lunch]".
+fn without_tags(subject: Str) -> Str {
+  var depth = 0, last_start = 0
+  for (at, c) in unicode.char_indices(subject) {
+    if c == '[' {
+      if depth == 0 { last_start = at }
+      depth += 1
+    } else if depth == 0 and not c.is_space() {
+      return subject[at..]
+    } else if c == ']' {
+      depth -= 1
+    }
+  }
+
+  subject[last_start..]
 }
 
 pub fn Passages.add_message(edit self, subject: Str, lines: [Text]) {
@@ -50,8 +68,9 @@ pub fn Passages.add_message(edit self, subject: Str, lines: [Text]) {
       }
     }
 
-    // A forwarded message may itself be a reply.
-    if marks == depth and line.strip_prefix("Subject:") is some(inner) {
+    // A forwarded message may itself be a reply. A subject within a reply is that of what it
+    // quotes.
+    if relation != :reply and marks == depth and line.strip_prefix("Subject:") is some(inner) {
       relation = relation_of(inner)
     }
 
