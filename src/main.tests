@@ -257,3 +257,120 @@ test "a reply or a forward is still one when the server tags its subject" with s
           other text: Subject: [EXTERNAL] [Staff] FW: Your form / From: Forms / Sent: Wednesday / Subject: Your form
     """)
 }
+
+test "a thank-you with a signature doesn't cancel lunch" with scenarios {
+  text = "\nThanks!\n\nAnn Lee\nSenior Accountant\nPlease do not print this email"
+  expect_sheet([soup_for_ann(), office_mail(ann, "09:10", "Re: Lunch", text)], """
+        1  Tomato soup
+        0  Caesar salad
+        0  Chicken curry
+
+    COULDN'T READ
+      Ann Lee <ann@example.com>, #2 at 09:10:00: it doesn't look like an order, so it replaces nothing
+
+    NOT ON THE MENU, OR NOT UNDERSTOOD
+      Ann Lee <ann@example.com>
+        #2 at 09:10:00, not counted: no dish
+          > Senior Accountant
+          > Please do not print this email
+
+    ALL MAIL
+      Ann Lee <ann@example.com>
+        #1 at 09:00:00, counted: Tomato soup
+        #2 at 09:10:00, not counted: no dish
+          other text: Ann Lee / Subject: Re: Lunch
+    """)
+}
+
+test "a signature and its logo leave the subject as the order" with scenarios {
+  signed = """
+    Content-Type: multipart/related; boundary=b
+
+    --b
+
+    Kind regards,
+    Ann Lee
+    Senior Accountant
+    --b
+    Content-Type: image/png; name=logo.png
+    Content-Disposition: inline; filename=logo.png
+
+    x
+    --b--
+    """
+
+  expect_sheet([office_mail(ann, "09:00", "Chicken curry please", signed)], """
+        0  Tomato soup
+        0  Caesar salad
+        1  Chicken curry
+
+    COULDN'T READ
+      (none)
+
+    NOT ON THE MENU, OR NOT UNDERSTOOD
+      Ann Lee <ann@example.com>
+        #1 at 09:00:00, counted: Chicken curry
+          > Senior Accountant
+          > (attachment, not read: logo.png)
+
+    ALL MAIL
+      Ann Lee <ann@example.com>
+        #1 at 09:00:00, counted: Chicken curry
+          other text: Ann Lee
+    """)
+}
+
+test "a signature doesn't overrule the form below it" with scenarios {
+  note = "Thanks, Ann\nPlease do not print this email"
+  form = "---------- Forwarded message ---------\nMain: Chicken curry"
+  expect_sheet([office_mail(ann, "09:00", "Fwd: Your form", "\n{note}\n\n{form}")], """
+        0  Tomato soup
+        0  Caesar salad
+        1  Chicken curry
+
+    COULDN'T READ
+      (none)
+
+    NOT ON THE MENU, OR NOT UNDERSTOOD
+      Ann Lee <ann@example.com>
+        #1 at 09:00:00, counted: Chicken curry
+          > Please do not print this email
+
+    ALL MAIL
+      Ann Lee <ann@example.com>
+        #1 at 09:00:00, counted: Chicken curry
+          other text: Thanks, Ann / Subject: Fwd: Your form / ---------- Forwarded message ---------
+    """)
+}
+
+test "a request above a sign-off still decides, and so does a dish below one" with scenarios {
+  above = office_mail(ann, "09:10", "Lunch", "\nPizza please\n\nAnn Lee\nSenior Accountant")
+  below = office_mail(bob, "09:15", "Lunch", "\nBob Roy\nCaesar salad\nLemon tart")
+  expect_sheet([soup_for_ann(), above, below], """
+        0  Tomato soup
+        1  Caesar salad
+        0  Chicken curry
+
+    COULDN'T READ
+      Ann Lee <ann@example.com>, #2 at 09:10:00: found no dish from the menu
+        Nothing is counted for them, since it's later than #1 at 09:00:00, replaced: Tomato soup
+
+    NOT ON THE MENU, OR NOT UNDERSTOOD
+      Ann Lee <ann@example.com>
+        #2 at 09:10:00, counted: no dish
+          > Pizza please
+          > Senior Accountant
+      Bob Roy <bob@example.com>
+        #3 at 09:15:00, counted: Caesar salad
+          > Lemon tart
+
+    ALL MAIL
+      Ann Lee <ann@example.com>
+        #1 at 09:00:00, replaced: Tomato soup
+        #2 at 09:10:00, counted: no dish
+          other text: Ann Lee
+      Bob Roy <bob@example.com>
+        #3 at 09:15:00, counted: Caesar salad
+          other text: Bob Roy
+    """)
+}
