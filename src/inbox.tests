@@ -146,7 +146,7 @@ fn forwards(note: Str) -> List<Text> {
     "\n{note}\n> On Thu, Forms wrote:\n> {quoted}",
     "\n{note}\nOn Thu, Forms wrote:\n{header}{form}",
     attached(note, "text/plain", "Ann Lee wrote:\n{form}"),
-    "Content-Type: text/html\n\n{note}<blockquote><pre>{form}</pre></blockquote>",
+    "Content-Type: text/html\n\n<pre>{note}</pre><blockquote><pre>{form}</pre></blockquote>",
     attached(note, "message/rfc822", "Received: by x; 1 Jan 2020 00:00 +0000\n{header}{form}"),
     attached(note, "text/html", "<pre>{form}</pre>"),
   ]
@@ -297,4 +297,101 @@ test "tags make no difference to a forwarded reply" (tags: List<Tag>) {
   forward = each("\nFrom: Bob\nSent: today\n{inner}", attached("", "message/rfc822", inner))
   mail = from_ann("Subject: FW: Menu\n{forward}")
   expect mail.dishes == [salad] and mail.unmatched.is_empty()
+}
+
+// A line of a signature. None names a dish from the menu, though some have words that an order has.
+table Footer | text: Str {
+  title      | "Senior Accountant"
+  notice     | "Please do not print this email"
+  opt_out    | "To cancel, click here"
+  phone      | "Ext. 0 123"
+  away       | "If I'm away, call Bob instead"
+  off_menu   | "PS pizza"
+}
+
+table SignOff | text: Str {
+  full        | "Ann Lee"
+  first       | "- Ann"
+  thanks      | "Thanks, Ann"
+  stop        | "Thanks for lunch, Ann!"
+  regards     | "Kind regards Ann Lee"
+}
+
+const logo = "Content-Type: image/png; name=logo.png\nContent-Disposition: INLINE; size=1\n\nx"
+const listed_logo = "(attachment, not read: logo.png)"
+
+// A body of this text, followed by a part that has its own header.
+fn with_part(text: Str, part: Str) -> Text {
+  "Content-Type: multipart/mixed; boundary=m\n\n--m\n\n{text}\n--m\n{part}\n--m--"
+}
+
+// Each way for a message to go on below the sender's own lines.
+fn endings(own: Str) -> List<Text> {
+  quotes = ["", "Bob wrote:\n> Salad", "Bob wrote:\nSalad", "From: Bob\nSent: today\nSalad"]
+  quotes.map(quote => "\n{own}\n{quote}") + forwards(own)
+}
+
+test "whatever a signature says, it's listed and changes nothing, unless it names a dish" (
+  typed: List<Typed>,
+  sign_off: SignOff,
+  footers: List<Footer>,
+) {
+  subject = "Subject: {each("Re: Lunch", "Fwd: Your form", "Creme brulee", "Pizza", "Lunch")}\n"
+  note = typed.map(line => line.text).join("\n")
+  signature = "{sign_off.text}\n{footers.map(line => line.text).join("\n")}"
+  unsigned = endings(note)
+  for i, text in endings("{note}\n{signature}") {
+    (mail, alone) = (from_ann(subject + text), from_ann(subject + unsigned[i]))
+    expect mail.dishes == alone.dishes and mail.is_order == alone.is_order
+    expect alone.unmatched.all(line => mail.unmatched.has(line))
+    listed = if typed.has(:dashes) { mail.asides } else { mail.unmatched }
+    expect footers.all(line => listed.has(copy line.text))
+  }
+}
+
+test "a logo is listed and changes nothing in a message that has a sign-off" (
+  typed: List<Typed>,
+  sign_off: SignOff,
+) {
+  subject = "Subject: {each("Re: Lunch", "Creme brulee", "Lunch")}\n"
+  text = "{typed.map(line => line.text).join("\n")}\n{sign_off.text}"
+  (mail, alone) = (from_ann(subject + with_part(text, logo)), from_ann("{subject}\n{text}"))
+  expect mail == Mail { ..alone, unmatched: alone.unmatched + [listed_logo] }
+}
+
+test "a signature starts only at the sender's own sign-off" {
+  above = each(
+    "Thanks, Bob",
+    "Lee",
+    "Lunch for Ann",
+    "Name: Ann Lee",
+    "> Thanks, Ann",
+    "Begin forwarded message:\nThanks, Ann",
+  )
+
+  expect from_ann("Subject: Re: Lunch\n\n{above}\nPizza").is_order
+  expect from_ann("Subject: Re: Lunch\n{with_part(above, logo)}").is_order
+}
+
+test "a first name may follow the surname in From" {
+  mail = read_message("From: \"Lee, Ann\" <a@x>\n\n{each("Ann", "Lee, Ann")}\nAccounts", day_menu())
+  expect not mail.is_order and mail.unmatched == ["Accounts"]
+}
+
+test "a line of a signature that names a dish still decides" {
+  (line, dishes) = each(("PS: salad", copy [salad][..]), ("No salad", []), ("Pea salad", []))
+  mail = from_ann("Subject: Fwd: Your form\n{each(forwards("Thanks, Ann\nAccounts\n{line}"))}")
+  expect mail.is_order and mail.dishes == dishes
+}
+
+test "any other attachment may be an order, despite a sign-off" {
+  part = each(
+    "Content-Type: image/png\nContent-Disposition: attachment\n\nx",
+    "Content-Type: image/png\n\nx",
+    "Content-Type: application/pdf\nContent-Disposition: inline\n\nx",
+    "Content-Type: message/rfc822\n\n{logo}",
+  )
+
+  mail = from_ann("Subject: Salad\n{with_part("Thanks, Ann", part)}")
+  expect mail.is_order and mail.dishes.is_empty()
 }
