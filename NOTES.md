@@ -1,7 +1,9 @@
 # Notes
 
 ## Open questions about the spec
-None.
+- **Should a tag be passed over when the subject is the order?** So far, tags are only ignored in
+  telling a reply or a forward. So the subject "[EXTERNAL] Tomato soup" is listed and not counted,
+  and "[EXTERNAL] Lunch" above a bare "Thanks!" is an order that can't be read.
 
 ## Rules that must always hold
 1. I'm counted once, for the last order of mine that the server received before the cutoff.
@@ -10,6 +12,7 @@ None.
 4. If I ask for something that isn't on the menu, the cook sees it under my name.
 5. No mail vanishes: one that can't be read is listed, and doesn't stop the rest being counted.
 6. A dish that appears only in my reply's quote is never counted for me.
+7. A reply with only thanks, my sign-off and a signature that names no dish never changes what I get.
 
 ## Other rules
 **Who and when**
@@ -44,6 +47,14 @@ None.
   below a marked quote counts.
 - An attachment that isn't text, HTML or a message is named, and not read.
 - A damaged message counts for no dish, and the lines that can be read are listed.
+
+**Sign-offs** (README.md has the rule)
+- The name has to be in the same case as in From, and may have "." or "!" after it. The first name
+  in "Lee, Ann" is Ann. A sender whose From has no name has no sign-off.
+- "Lunch for Ann" isn't a sign-off, since it has no thanks or greeting.
+- A sign-off after `--` is one too, so a logo below it decides nothing.
+- A picture is marked inline only by its Content-Disposition. One inside an attached message is read
+  as any other attachment.
 
 **Matching dishes**
 - An order may have several dishes. Names must match in full, apart from case, accents, apostrophes,

@@ -31,6 +31,22 @@ became of each message. NOTES.md says how an order's words are read.
 It exits with 0 once it has printed a sheet, even if some orders couldn't be read, with 2 if an
 option or a file is wrong, and with 3 if the sheet couldn't be written.
 
+## Signatures
+A job title can't be told from a dish, so signatures are found by one rule. A sign-off is a line,
+outside any quote or forwarded form, with only the sender's full or first name as From gives it,
+perhaps after thanks or a greeting ("Thanks, Ann"). The signature runs from there to a forwarded
+message, or else to the end.
+
+A line of it that names no dish from the menu decides nothing. It doesn't make the message an order,
+keep the subject from being the order, or overrule a forwarded form. Nor does a picture that's
+marked inline, such as a logo, in a message that has a sign-off. Both are still listed as not
+understood. A line that does name a dish from the menu is read like any other.
+
+The rule has its limits:
+- "Pizza instead" or "Cancel" typed below the sign-off is listed, but the earlier order still counts.
+- A signature with no such sign-off, as under a nickname, is read as part of the order, so it can
+  replace an earlier one. A signature after `--` is always set aside.
+
 ## What's proved
 Given the sender, receipt time and dishes that were read from each message, and whether it's an
 order (src/tally.stet):

@@ -4,20 +4,26 @@ import extra/mime { Part }
 import ./html_text
 import ./passages { Passages }
 
+// An attachment that can't be read.
+pub data UnreadFile {
+  name: Text,
+  may_be_logo: Bool,  // it's a picture that's marked inline, and isn't in an attached message
+}
+
 pub data Body {
   text: Passages = Passages {},
-  unread_files: List<Text> = [],  // the names of attachments
+  unread_files: List<UnreadFile> = [],
   is_damaged: Bool = false,
 }
 
 pub fn read(message: Part) -> Body {
   var body = Body {}
-  body.add_message(message)
+  body.add_message(message, is_attached: false)
   body
 }
 
 // The parser limits how deeply messages nest, and so how deeply this recurses.
-fn Body.add_message(edit self, message: Part) {
+fn Body.add_message(edit self, message: Part, is_attached: Bool) {
   parts = text_parts(message)
   @add_text(message.headers.get_text("subject") else "", parts)
   for file in message.attachments() {
@@ -25,11 +31,14 @@ fn Body.add_message(edit self, message: Part) {
     if file.parts is [attached] {
       subject = attached.headers.get_text("subject")
       if subject is some(text) { @text.asides.push("Subject: {text}") }
-      @add_message(attached)
+      @add_message(attached, is_attached: true)
     } else if file.headers.content_type()[..] is "text/plain" | "text/html" {
       @add_text("", [file])
     } else {
-      @unread_files.push(file.headers.file_name() else file.headers.content_type())
+      @unread_files.push(UnreadFile {
+        name: file.headers.file_name() else file.headers.content_type(),
+        may_be_logo: not is_attached and is_inline_picture(file),
+      })
     }
   }
 }
@@ -47,6 +56,12 @@ fn text_parts(message: Part) -> List<Part> {
   } else {
     message.body_parts("text/plain")
   }
+}
+
+fn is_inline_picture(file: Part) -> Bool {
+  (disposition, _) = (file.headers.get("content-disposition") else []).cut(';')
+  file.headers.content_type().starts_with("image/")
+    and disposition.trim().equals_no_case_ascii("inline")
 }
 
 // Flawed quoted-printable is common, and decoding it loses nothing.

@@ -7,6 +7,18 @@ import ./mail { Mail }
 import ./menu { Menu }
 import ./order_line { OrderLine }
 import ./passages
+import ./vocabulary
+import ./words
+
+// How much a piece of a message says about what its sender wants, from least to most.
+type Weight =
+  | nothing
+  | unclear   // it may be an order, so the message is one, and its subject isn't
+  | decision  // it also overrules a form that's forwarded below it
+
+fn Weight.at_least(self, other: Weight) -> Weight {
+  if Int(self) < Int(other) { other } else { self }
+}
 
 pub fn read(mailbox: [u8], menu: Menu) -> List<Mail> {
   messages = mbox.parse(mailbox)
@@ -31,60 +43,74 @@ fn read_message(bytes: [u8], menu: Menu) -> Mail {
     mail.asides.push("From: {field}")
   }
 
+  own_lines = content.text.layers[0]
+  sign_off_at = own_lines.find_where(text => is_sign_off(text, mail.name, menu))
+  var weight = add_passage(edit mail, own_lines, menu, signature_at: sign_off_at)
+
   // A forwarded form is the order, unless what's written above it has already decided.
-  var has_decision = false
-  for layer in content.text.layers {
-    if has_decision {
+  for layer in content.text.layers[1..] {
+    if weight == :decision {
       for text in layer { mail.unmatched.push("(forwarded, not counted) {text}") }
     } else {
-      has_decision = add_passage(edit mail, layer, menu)
+      weight = weight.at_least(add_passage(edit mail, layer, menu, signature_at: none))
     }
   }
 
-  for name in content.unread_files { mail.unmatched.push("(attachment, not read: {name})") }
+  has_sign_off = sign_off_at is not none
+    or content.text.below_dashes.any(text => is_sign_off(text, mail.name, menu))
+  for file in content.unread_files {
+    mail.unmatched.push("(attachment, not read: {file.name})")
+    if not (file.may_be_logo and has_sign_off) { weight = weight.at_least(:unclear) }
+  }
 
   // Some people put their whole order in the subject.
   subject = message.headers.get_text("subject") else ""
   subject_line = order_line.read(subject, menu)
-  if not has_decision
-      and mail.unmatched.is_empty()
-      and passages.relation_of(subject) == :unrelated {
-    add_line(edit mail, subject_line)
-    has_decision = subject_line.is_decision
+  if weight == :nothing and passages.relation_of(subject) == :unrelated {
+    weight = add_line(edit mail, subject_line)
   } else if not subject_line.is_courtesy() {
     mail.asides.push("Subject: {subject}")
   }
 
   mail.asides.extend(content.text.asides)
-  has_content = has_decision or mail.is_damaged or not mail.unmatched.is_empty()
+  has_content = weight != :nothing or mail.is_damaged
   mail.is_order = has_content and not envelope.is_automatic_reply(message.headers)
   mail
 }
 
-// Adds lines to the order, and returns whether any of them decides what the sender wants.
-fn add_passage(edit mail: Mail, texts: [Text], menu: Menu) -> Bool {
-  var has_decision = false
-  for text in texts {
+// Adds lines to the order, and returns the greatest of their weights. A line of a signature is
+// listed like any other, in case it's a dish, but has no weight unless it names one from the menu.
+fn add_passage(edit mail: Mail, texts: [Text], menu: Menu, signature_at: Size?) -> Weight {
+  var weight = Weight.nothing
+  for at, text in texts {
     line = order_line.read(text, menu)
-    if not line.is_decision and is_sign_off(text, mail.name, menu) {
+    if not line.is_decision and only_names_sender(text, mail.name, menu) {
       mail.asides.push(text)
-    } else {
-      add_line(edit mail, line)
+      continue
     }
 
-    if line.is_decision { has_decision = true }
+    line_weight = add_line(edit mail, line)
+    is_in_signature = signature_at is some(start) and at >= start
+    if line.names_dish or not is_in_signature { weight = weight.at_least(line_weight) }
   }
 
-  has_decision
+  weight
 }
 
-fn is_sign_off(text: Str, name: Str, menu: Menu) -> Bool {
+fn only_names_sender(text: Str, name: Str, menu: Menu) -> Bool {
   passages.before_name(text, name) is some(rest) and order_line.read(rest, menu).is_courtesy()
+}
+
+// "Ann" and "Thanks, Ann" are sign-offs. "Lunch for Ann" isn't, since her order follows it.
+fn is_sign_off(text: Str, name: Str, menu: Menu) -> Bool {
+  opening = words.split(passages.before_name(text, name) else return false)
+  (opening.is_empty() or opening.any(word => vocabulary.is_greeting(word)))
+    and only_names_sender(text, name, menu)
 }
 
 // An order counts once for a dish, so a line that repeats one is shown to the cook. So is an
 // "instead" that may refer to another dish in the same order.
-fn add_line(edit mail: Mail, line: OrderLine) {
+fn add_line(edit mail: Mail, line: OrderLine) -> Weight {
   var is_complete = line.is_understood
   for dish in line.dishes {
     if mail.is_damaged or mail.dishes.has(dish) {
@@ -96,4 +122,5 @@ fn add_line(edit mail: Mail, line: OrderLine) {
 
   if line.is_correction and mail.dishes.size > 1 { is_complete = false }
   if not is_complete { mail.unmatched.push(line.text) }
+  if line.is_decision { :decision } else if is_complete { :nothing } else { :unclear }
 }

@@ -374,7 +374,8 @@ test "a signature starts only at the sender's own sign-off" {
 }
 
 test "a first name may follow the surname in From" {
-  mail = read_message("From: \"Lee, Ann\" <a@x>\n\n{each("Ann", "Lee, Ann")}\nAccounts", day_menu())
+  sign_off = each("Ann", "Ann.", "Lee, Ann Jr.")
+  mail = read_message("From: \"Lee, Ann Jr.\" <a@x>\n\n{sign_off}\nAccounts", day_menu())
   expect not mail.is_order and mail.unmatched == ["Accounts"]
 }
 

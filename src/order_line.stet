@@ -7,6 +7,7 @@ pub data OrderLine {
   text: Text,
   dishes: List<Size>,   // what it asks for, as positions in the menu
   is_understood: Bool,  // `dishes` is all that it has to tell the cook
+  names_dish: Bool,     // a dish from the menu is in it, whether or not it's wanted
   is_decision: Bool,    // it names a dish, declines or takes something back
   is_correction: Bool,  // it says "instead", or the like
 }
@@ -23,6 +24,7 @@ pub fn read(text: Str, menu: Menu) -> OrderLine {
     text,
     dishes,
     is_understood,
+    names_dish: tokens.any(token => token is :dish(_)),
     is_decision: tokens.any(
       token => token is :dish(_) | :known(:instead | :no | :unticked | :withdrawal)
     ),
@@ -50,7 +52,7 @@ fn tokenize(text: Str, menu: Menu) -> List<Token> {
       tokens.push(:dish(found.dish))
       at += found.length
     } else if vocabulary.phrase_at_start(sentence[at..]) is some(phrase) {
-      if phrase.role != :filler { tokens.push(:known(phrase.role)) }
+      if phrase.role is not (:filler | :greeting) { tokens.push(:known(phrase.role)) }
       at += phrase.length
     } else {
       tokens.push(:unknown)

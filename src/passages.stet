@@ -5,7 +5,8 @@ import ./words
 pub data Passages {
   layers: List<List<Text>> = [],  // the sender's own lines, then those of each forwarded message
   asides: List<Text> = [],
-  is_forward: Bool = false,  // by its subject, or by that of a message attached to it
+  below_dashes: List<Text> = [],  // those of the asides that are the sender's own, after `--`
+  is_forward: Bool = false,       // by its subject, or by that of a message attached to it
 }
 
 // Where a line is. A signature runs until a forwarded message, and an unmarked quote to the end.
@@ -78,6 +79,7 @@ pub fn Passages.add_message(edit self, subject: Str, lines: [Text]) {
     expects_quote =
       marks <= depth and line.ends_with("wrote:") and (relation == :reply or not @is_forward)
 
+    if place == :signature and marks == 0 and @layers.size == 1 { @below_dashes.push(line) }
     if place != :text or marks > depth or is_heading or is_boilerplate(rest) {
       @asides.push(marked)
     } else {
@@ -139,6 +141,18 @@ fn field_name(line: Str) -> Text? {
 
 // Returns what comes before the sender's full or first name, if the line ends with one of those.
 pub fn before_name(line: Str, name: Str) -> Str? {
-  first_name = try unicode.words(name).first()
-  line.strip_suffix(name) else line.strip_suffix(first_name)
+  first_name = match unicode.words(name) {
+    [surname, given, ..] if surname.ends_with(",") => given
+    [given, ..] => given
+    [] => return none
+  }
+
+  // The full stop in "Thanks, Ann." isn't part of the name, while the one in "Ann Lee Jr." is.
+  for text in [line, line.trim_end_chars(full_stops)] {
+    if (text.strip_suffix(name) else text.strip_suffix(first_name)) is some(rest) { return rest }
+  }
+
+  none
 }
+
+const full_stops = ascii_set(".!")

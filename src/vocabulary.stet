@@ -2,9 +2,10 @@
 // listed for the cook, so nothing here may be something to eat.
 
 pub type Role =
-  | filler  // means nothing to the kitchen
-  | label   // names a form's field, and is filler only before a colon
-  | joiner  // separates two dishes
+  | filler    // means nothing to the kitchen
+  | greeting  // is filler, but may come before the name in a sign-off
+  | label     // names a form's field, and is filler only before a colon
+  | joiner    // separates two dishes
   | colon
   | extra       // asks for more than one order can give
   | instead     // is filler, but shows that the sender has changed their mind
@@ -16,12 +17,12 @@ pub type Role =
 // Entries are as `words.split` returns them, and + joins the words of a phrase.
 table entries(role: Role) -> Str {
   :filler     => """
-    hi hello hey dear good morning there kitchen team all everyone
-    thanks thank you many much cheers regards kind best wishes please pls sorry oops
-    i id ill im we would will like love want have take get can could may what just
+    there kitchen team all everyone you many much kind please pls sorry oops
+    i id ill im we would will like want have take get can could may what just
     a an the some one 1 x my me for to it that make today todays lunch order form ps
     yes true needed wanted required ☑ ☒ ✓ ✔ ✅ × go+with order+is
     """
+  :greeting   => "hi hello hey dear good morning thanks thank cheers regards best wishes love"
   :label      => "dish dishes main course side starter dessert drink meal item choice quantity qty"
   :joiner     => "and , ; . ! ? |"
   :colon      => ":"
@@ -45,6 +46,8 @@ fn index_roles() -> Map<Text, Role> {
   index["+"] = :joiner
   index
 }
+
+pub fn is_greeting(word: Str) -> Bool { roles.get(word) is some(:greeting) }
 
 pub data Phrase { role: Role, length: Size } where length > 0
 
