@@ -58,5 +58,6 @@ order (src/tally.stet):
 
 ## What's only tested
 Reading the mail, matching dishes, working out the cutoff and printing the sheet. That includes the
-rules that a dish that isn't on the menu is always listed, and that an unreadable message is too.
+rules that a dish that isn't on the menu is always listed, and that an unreadable message is too. It also
+includes telling a sender's own words from quotes and signatures, which is tried on generated mail.
 The whole command is compared with a plain model on generated mailboxes, and run on 90,000 messages.

@@ -374,3 +374,43 @@ test "a request above a sign-off still decides, and so does a dish below one" wi
           other text: Bob Roy
     """)
 }
+
+table Colleague | from: Str                   | first_name: Str {
+  ann           | "Ann Lee <ann@example.com>" | "Ann"
+  bob           | "Bob Roy <bob@example.com>" | "Bob"
+}
+
+table Answer | text: Str {
+  thanks     | "Thanks!"
+  soup       | "Soup please"
+  salad      | "Salad instead"
+  pizza      | "Pizza please"
+}
+
+table Quoting | text: Str {
+  marked      | "On Wednesday, Kitchen wrote:\n> Soup\n> Salad"
+  unmarked    | "On Wednesday, Kitchen wrote:\nSoup\nSalad"
+  header      | "From: Kitchen\nSent: Wednesday\nSubject: Menu\n\nSoup\nSalad"
+}
+
+data Reply { sender: Colleague, answer: Answer, quoting: Quoting, is_tagged: Bool, is_signed: Bool }
+
+test "in a morning of replies, only what was typed above the sign-off counts" (replies: List<Reply>)
+    with scenarios {
+  var mailbox = "", last = Map<Colleague, Answer>()
+  for reply in replies {
+    subject = if reply.is_tagged { "[EXTERNAL] RE: Menu" } else { "Re: Menu" }
+    signature = if reply.is_signed { "{reply.sender.first_name}\nSenior Accountant" } else { "" }
+    text = "\n{reply.answer.text}\n{signature}\n{reply.quoting.text}"
+    mailbox.add(office_mail(reply.sender.from, "09:00", subject, text))
+    if reply.answer != :thanks { last[reply.sender] = reply.answer }
+  }
+
+  with_mailbox(mailbox, () => {
+    printed = run_command("orders menu --cutoff 10:30 --date 2027-01-06").stdout
+    expect printed.contains(
+      counts(last.count((_, a) => a == :soup), last.count((_, a) => a == :salad))
+    )
+    expect printed.count("      > Pizza please\n") == replies.count(reply => reply.answer == :pizza)
+  })
+}
