@@ -12,7 +12,8 @@
 4. If I ask for something that isn't on the menu, the cook sees it under my name.
 5. No mail vanishes: one that can't be read is listed, and doesn't stop the rest being counted.
 6. A dish that appears only in my reply's quote is never counted for me.
-7. A reply with only thanks, my sign-off and a signature that names no dish never changes what I get.
+7. A reply with only thanks, my sign-off and a signature that names no dish never changes what
+   I get.
 
 ## Other rules
 **Who and when**
@@ -31,8 +32,8 @@
 - A later order replaces all of the earlier one, even if it says "also". "Cancel" leaves nothing.
 - A correction that can't be read replaces the earlier order too. The sheet says so, and shows what
   it replaced.
-- An automatic reply, or a message with nothing but greetings and thanks, isn't an order. It's
-  listed, and replaces nothing.
+- An automatic reply, or a message with nothing but greetings, thanks and a signature, isn't an
+  order. It's listed, and replaces nothing.
 - The HTML version is read in preference to the plain one. Hidden text is left out, and struck text
   is listed with a `~`, and not counted.
 - A forwarded or attached form is the order, unless the note above it names a dish from the menu,
@@ -43,8 +44,8 @@
 - Quoted text, a signature after `--`, other subjects and fields such as "Name:" are never counted.
   They're printed under their sender as "other text", in case they name a dish.
 - If the first line of text after a line that ends in "wrote:" isn't marked as quoted, all the rest
-  is a quote. That doesn't hold under a forward's subject, except inside a forwarded reply. An answer
-  below a marked quote counts.
+  is a quote. That doesn't hold under a forward's subject, except inside a forwarded reply. An
+  answer below a marked quote counts.
 - An attachment that isn't text, HTML or a message is named, and not read.
 - A damaged message counts for no dish, and the lines that can be read are listed.
 
@@ -52,7 +53,8 @@
 - The name has to be in the same case as in From, and may have "." or "!" after it. The first name
   in "Lee, Ann" is Ann. A sender whose From has no name has no sign-off.
 - "Lunch for Ann" isn't a sign-off, since it has no thanks or greeting.
-- A sign-off after `--` is one too, so a logo below it decides nothing.
+- A sign-off after `--` is one too, so a logo below it decides nothing. A name below a
+  forwarded message is taken as part of that message.
 - A picture is marked inline only by its Content-Disposition. One inside an attached message is read
   as any other attachment.
 

@@ -43,7 +43,7 @@ marked inline, such as a logo, in a message that has a sign-off. Both are still 
 understood. A line that does name a dish from the menu is read like any other.
 
 The rule has its limits:
-- "Pizza instead" or "Cancel" typed below the sign-off is listed, but the earlier order still counts.
+- "Pizza instead" or "Cancel" typed below the sign-off is listed, but an earlier order stands.
 - A signature with no such sign-off, as under a nickname, is read as part of the order, so it can
   replace an earlier one. A signature after `--` is always set aside.
 
@@ -58,6 +58,6 @@ order (src/tally.stet):
 
 ## What's only tested
 Reading the mail, matching dishes, working out the cutoff and printing the sheet. That includes the
-rules that a dish that isn't on the menu is always listed, and that an unreadable message is too. It also
-includes telling a sender's own words from quotes and signatures, which is tried on generated mail.
+rules that a dish that isn't on the menu is always listed, and that an unreadable message is too.
+Telling a sender's own words from quotes and signatures is tested on generated mail.
 The whole command is compared with a plain model on generated mailboxes, and run on 90,000 messages.
