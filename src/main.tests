@@ -1,5 +1,7 @@
 // These tests run the real main on a simulated machine.
+import extra/mbox
 import server/scenarios { CommandResult, run_command }
+import ./drawn_mail { Shape }
 
 const arguments = "orders menu --cutoff 10:30 --date 2020-01-07"
 
@@ -412,5 +414,161 @@ test "in a morning of replies, only what was typed above the sign-off counts" (r
       counts(last.count((_, a) => a == :soup), last.count((_, a) => a == :salad))
     )
     expect printed.count("      > Pizza please\n") == replies.count(reply => reply.answer == :pizza)
+  })
+}
+
+// A message of any shape. It has no From without a person, and no Received without a stamp.
+data Posted {
+  person: Person?,
+  received: Stamp?,
+  dated: Stamp,
+  shape: Shape,
+  is_automatic: Bool,
+  soup: Bool,
+  salad: Bool,
+}
+
+// Every message asks for a dish of its own that isn't on the menu.
+fn off_menu_dish(position: Int) -> Text { "Lemon tart {position}b" }
+
+fn Posted.write(self, position: Int) -> Text {
+  var fields = "", lines = List<Text>()
+  if @received is some(at) {
+    fields.add("Received: by kitchen; 7 Jan 2020 {at.clock} +0000\n")
+  }
+
+  fields.add("Date: 7 Jan 2020 {@dated.clock} +0000\n")
+  if @person is some(person) { fields.add("From: {person.written}\n") }
+  if @is_automatic { fields.add("Auto-Submitted: auto-replied\n") }
+  if @soup { lines.push("Soup") }
+  lines.push(off_menu_dish(position))
+  if @salad { lines.push("Salad please") }
+  fields + @shape.write(lines)
+}
+
+fn mailbox_of(messages: [Text]) -> Text {
+  var file = List<u8>()
+  for text in messages {
+    mbox.write(mbox.Message { bytes: copy text.bytes }, edit file)
+  }
+
+  file.into_text() else panic("the messages were text")
+}
+
+// Returns what should become of each message, from the spec and NOTES.md alone.
+fn expected_labels(all: [Posted]) -> List<Str> {
+  var labels = List.filled(all.size, "not counted"[..]), last = Map<Text, Size>()
+  for stamp in Stamp.all {
+    for i, posted in all {
+      person = posted.person else continue
+      if posted.received != stamp { continue }
+      if stamp is :on_cutoff | :late {
+        labels[i] = "late"
+      } else if not posted.is_automatic {
+        if last.get(person.address) is some(earlier) { labels[earlier] = "replaced" }
+        labels[i] = "counted"
+        last[person.address] = i
+      }
+    }
+  }
+
+  labels
+}
+
+fn rows_under(heading: Str, printed: Str) -> List<Str> {
+  (_, some(rest)) = printed.cut_text("\n\n{heading}\n") else panic("a section is missing")
+  rest.cut_text("\n\n").0.lines()
+}
+
+// Returns the nearest row above this one that's indented less.
+fn parent_of(row: Size, rows: [Str]) -> Str {
+  indent = rows[row].bytes.skip(0, " ")
+  rows[..row].last_where(above => above.bytes.skip(0, " ") < indent) else ""
+}
+
+// Expects a morning's counts, and every message with its dish that isn't on the menu.
+fn expect_all_shown(all: [Posted]) {
+  labels = expected_labels(all)
+  var messages = List<Text>(), soups = 0, salads = 0
+  for i, posted in all {
+    messages.push(posted.write(i))
+    if labels[i] != "counted" or posted.shape.damage != :intact { continue }
+    if posted.soup { soups += 1 }
+    if posted.salad { salads += 1 }
+  }
+
+  with_mailbox(mailbox_of(messages), () => {
+    printed = run_command(arguments).stdout
+    expect printed.contains(counts(soups, salads))
+    for i, posted in all { expect_shown(printed, posted, i, labels[i]) }
+  })
+}
+
+fn expect_shown(printed: Str, posted: Posted, position: Int, label: Str) {
+  sender = posted.person?.address else "(unknown sender)"
+  stamp = "#{position + 1}{posted.received.map(at => " at {at.clock}") else ""}"
+  summary = "    {stamp}, {label}: "
+
+  mail_rows = rows_under("ALL MAIL", printed)
+  expect mail_rows.count(row => row.starts_with(summary)) == 1
+  listed = mail_rows.find_where(row => row.starts_with(summary)) else panic("it was counted above")
+  expect parent_of(listed, mail_rows) == "  {sender}"
+
+  rows = rows_under("NOT ON THE MENU, OR NOT UNDERSTOOD", printed)
+  dish =
+    rows.find_where(row => row.contains(off_menu_dish(position))) else panic("a dish was dropped")
+  expect parent_of(dish, rows).starts_with(summary)
+  expect parent_of(rows.find(parent_of(dish, rows)) else 0, rows) == "  {sender}"
+
+  is_readable = posted.person is not none
+    and posted.received is not none
+    and not posted.is_automatic
+    and posted.shape.damage == :intact
+    and (posted.soup or posted.salad)
+  flags = rows_under("COULDN'T READ", printed)
+    .count(row => [":", " ("].any(next => row.starts_with("  {sender}, {stamp}{next}")))
+  expect flags == if is_readable { 0 } else { 1 }
+}
+
+test "no message or dish vanishes from a morning of mail of any shape" (all: List<Posted>)
+    with scenarios {
+  expect_all_shown(all)
+}
+
+test "an order is counted in every shape, unless it's damaged" with scenarios {
+  var all = List<Posted>()
+  damage = each(drawn_mail.Damage.all)
+  layout = each(drawn_mail.Layout.all)
+  for i, carrier in drawn_mail.Carrier.all {
+    all.push(Posted {
+      person: Person.all[i],
+      received: :just_in,
+      dated: :late,
+      shape: Shape { layout, carrier, damage },
+      is_automatic: false,
+      soup: true,
+      salad: true,
+    })
+  }
+
+  expect_all_shown(all)
+}
+
+test "a message that's cut or scrambled anywhere is listed, and the others still count" (
+  shape: Shape,
+  at: u16,
+  noise: Text,
+  keeps_rest: Bool,
+) with scenarios {
+  header = "Received: by kitchen; 7 Jan 2020 09:00 +0000\nFrom: "
+  whole = "{header}bob@x\n{shape.write(["Lemon tart"])}"
+  start = whole.first_bytes(Int(at) % whole.size)
+  broken = "{start}{noise}{if keeps_rest { whole[start.size..] } else { "" }}"
+  mailbox = mailbox_of(["{header}ann@x\n\nSoup", broken, "{header}cat@x\n\nSoup"])
+  with_mailbox(mailbox, () => {
+    rows = rows_under("ALL MAIL", run_command(arguments).stdout)
+    expect rows.has("    #1 at 09:00:00, counted: Soup")
+    expect rows.count(row => row.starts_with("    #2")) == 1
+    expect rows.has("    #3 at 09:00:00, counted: Soup")
   })
 }

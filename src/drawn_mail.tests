@@ -1,0 +1,68 @@
+// Builds the many forms that one order can arrive in, for tests to draw from.
+import codec
+
+// How an order's lines are written in one part of a message.
+pub type Layout = plain | base64 | quoted_printable | paragraphs | table_rows | both_versions
+
+// Where that part is in the message.
+pub type Carrier = body | beside_pdf | forwarded | attached_message
+
+pub type Damage = intact | cut_short | garbled_part
+
+pub data Shape { layout: Layout, carrier: Carrier, damage: Damage }
+
+// Returns a message's Subject and Content fields, then a blank line and its body.
+pub fn Shape.write(self, lines: [Text]) -> Text {
+  form_header = "From: Forms <forms@x>\nDate: 1 Jan 2020 00:00 +0000\nSubject: Your form"
+  part = laid_out(@layout, lines)
+  (subject, content) = match @carrier {
+    :body => ("Lunch", part)
+    :beside_pdf => ("Lunch", multipart("mixed", "outer", [part, pdf]))
+    :forwarded => {
+      heading = "---------- Forwarded message ---------\n{form_header}"
+      ("Fwd: Your form", laid_out(@layout, heading.lines().map(line => copy line) + lines))
+    }
+    :attached_message => {
+      attached = "Content-Type: message/rfc822\n\n{form_header}\n{part}"
+      ("Fwd: Your form", multipart("mixed", "outer", ["\nHi", attached]))
+    }
+  }
+
+  "Subject: {subject}\n{damaged(@damage, content)}"
+}
+
+const pdf = "Content-Type: application/pdf; name=order.pdf\n\n%PDF"
+
+fn laid_out(layout: Layout, lines: [Text]) -> Text {
+  text = lines.join("\n")
+  match layout {
+    :plain => "Content-Type: text/plain\n\n{text}"
+    :base64 => "Content-Transfer-Encoding: base64\n\n{codec.base64(text)}"
+    :quoted_printable =>
+      "Content-Transfer-Encoding: quoted-printable\n\n{text.replace("a", "=\n=61")}"
+    :paragraphs => page(lines, "<p>", "</p>")
+    :table_rows => page(lines, "<table><tr><td><b>", "</b></td></tr></table>")
+    :both_versions => versions([laid_out(:plain, lines), laid_out(:paragraphs, lines)])
+  }
+}
+
+fn page(lines: [Text], before: Str, after: Str) -> Text {
+  blocks = lines.map(line => "{before}{line.replace("<", "&lt;")}{after}")
+  "Content-Type: text/html\n\n{blocks.join("\n")}"
+}
+
+fn versions(parts: [Text]) -> Text { multipart("alternative", "versions", parts) }
+
+fn damaged(damage: Damage, part: Str) -> Text {
+  match damage {
+    :intact => copy part
+    :cut_short => copy multipart("mixed", "broken", [part]).trim_suffix("--broken--")
+    :garbled_part => multipart("mixed", "broken", [part, "Content-Transfer-Encoding: base64\n\n!"])
+  }
+}
+
+// Each part has its own fields, then a blank line and its body.
+pub fn multipart(kind: Str, boundary: Str, parts: [Text]) -> Text {
+  content = parts.map(part => "--{boundary}\n{part}\n").join("")
+  "Content-Type: multipart/{kind}; boundary={boundary}\n\n{content}--{boundary}--"
+}
