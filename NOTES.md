@@ -36,6 +36,9 @@
   order. It's listed, and replaces nothing.
 - The HTML version is read in preference to the plain one. Hidden text is left out, and struck text
   is listed with a `~`, and not counted.
+- A line that's only in a version that isn't read is listed as "(other version, not counted)", or as
+  other text if it's a quote or the like. It decides nothing. Versions that have the same words in
+  the same order agree, however their lines are broken.
 - A forwarded or attached form is the order, unless the note above it names a dish from the menu,
   declines or corrects something. Then the form's lines are listed, and not counted.
 - The subject is the order if the body has none, unless it begins with Re:, Fwd: or the like.

@@ -3,6 +3,7 @@ import unicode
 import extra/mime { Part }
 import ./html_text
 import ./passages { Passages }
+import ./words
 
 // An attachment that can't be read.
 pub data UnreadFile {
@@ -12,6 +13,7 @@ pub data UnreadFile {
 
 pub data Body {
   text: Passages = Passages {},
+  other_versions: Passages = Passages {},  // the lines that only a version that isn't read has
   unread_files: List<UnreadFile> = [],
   is_damaged: Bool = false,
 }
@@ -25,8 +27,11 @@ pub fn read(message: Part) -> Body {
 // The parser limits how deeply messages nest, and so how deeply this recurses.
 fn Body.add_message(edit self, message: Part, is_attached: Bool) {
   parts = text_parts(message)
-  @add_text(message.headers.get_text("subject") else "", parts)
-  for file in message.attachments() {
+  files = message.attachments()
+  own_subject = message.headers.get_text("subject") else ""
+  @add_text(own_subject, parts)
+  @add_other_versions(own_subject, unread_parts(message, parts + files), parts)
+  for file in files {
     if parts.any(part => part.start == file.start) { continue }
     if file.parts is [attached] {
       subject = attached.headers.get_text("subject")
@@ -46,6 +51,42 @@ fn Body.add_message(edit self, message: Part, is_attached: Bool) {
 fn Body.add_text(edit self, subject: Str, parts: [Part]) {
   if parts.any(is_garbled) { @is_damaged = true }
   @text.add_message(subject, parts.flat_map(lines_of))
+}
+
+// Versions of a message should agree, but nothing makes them. Each is sorted into passages whole,
+// since a line's neighbors tell whether it's quoted, and then what has been read is taken out.
+fn Body.add_other_versions(edit self, subject: Str, versions: [Part], read_parts: [Part]) {
+  if versions.is_empty() { return }
+  read_lines = read_parts.flat_map(lines_of)
+  read_words = read_lines.flat_map(line => unmarked_words(line))
+  known = Set.of(read_lines.map(line => unmarked_words(line)))
+  for version in versions {
+    lines = lines_of(version)
+
+    // Only the wrapping differs.
+    if lines.flat_map(line => unmarked_words(line)) == read_words { continue }
+    var sorted = Passages {}
+    sorted.add_message(subject, lines)
+    for layer in sorted.layers {
+      @other_versions.layers.push(layer.filter(line => not known.has(unmarked_words(line))))
+    }
+
+    @other_versions.asides.extend(sorted.asides.filter(line => not known.has(unmarked_words(line))))
+  }
+}
+
+// A line's words, without the marks that stand for HTML's quotes, struck text and table cells.
+fn unmarked_words(line: Str) -> List<Text> {
+  words.split(line).filter(word => word[..] is not (">" | "~" | ":"))
+}
+
+// Returns the parts that have none of `taken` in them, which are a message's other versions.
+fn unread_parts(part: Part, taken: [Part]) -> List<Part> {
+  if part.is_multipart {
+    return part.parts.flat_map(inner => unread_parts(inner, taken))
+  }
+
+  if taken.any(piece => part.start <= piece.start <= part.end) { [] } else { [part] }
 }
 
 // The HTML version is preferred, since it shows what was struck out or left unticked.

@@ -2,7 +2,15 @@
 import codec
 
 // How an order's lines are written in one part of a message.
-pub type Layout = plain | base64 | quoted_printable | paragraphs | table_rows | both_versions
+pub type Layout =
+  | plain
+  | base64
+  | quoted_printable
+  | paragraphs
+  | table_rows
+  | both_versions
+  | tart_in_plain_version
+  | tart_in_first_of_three
 
 // Where that part is in the message.
 pub type Carrier = body | beside_pdf | forwarded | attached_message
@@ -35,6 +43,7 @@ const pdf = "Content-Type: application/pdf; name=order.pdf\n\n%PDF"
 
 fn laid_out(layout: Layout, lines: [Text]) -> Text {
   text = lines.join("\n")
+  tartless = lines.filter(line => not line.contains("tart"))
   match layout {
     :plain => "Content-Type: text/plain\n\n{text}"
     :base64 => "Content-Transfer-Encoding: base64\n\n{codec.base64(text)}"
@@ -43,6 +52,12 @@ fn laid_out(layout: Layout, lines: [Text]) -> Text {
     :paragraphs => page(lines, "<p>", "</p>")
     :table_rows => page(lines, "<table><tr><td><b>", "</b></td></tr></table>")
     :both_versions => versions([laid_out(:plain, lines), laid_out(:paragraphs, lines)])
+    :tart_in_plain_version => versions([laid_out(:plain, lines), laid_out(:paragraphs, tartless)])
+    :tart_in_first_of_three => versions([
+      laid_out(:paragraphs, lines),
+      laid_out(:plain, tartless),
+      laid_out(:paragraphs, tartless),
+    ])
   }
 }
 

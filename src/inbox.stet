@@ -73,6 +73,16 @@ fn read_message(bytes: [u8], menu: Menu) -> Mail {
   }
 
   mail.asides.extend(content.text.asides)
+
+  // These have no weight, since a plain version may only say that the message needs HTML.
+  for layer in content.other_versions.layers {
+    for text in layer {
+      if order_line.read(text, menu).is_courtesy() { continue }
+      mail.unmatched.push("(other version, not counted) {text}")
+    }
+  }
+
+  mail.asides.extend(content.other_versions.asides)
   has_content = weight != :nothing or mail.is_damaged
   mail.is_order = has_content and not envelope.is_automatic_reply(message.headers)
   mail

@@ -80,6 +80,33 @@ test "one version of an order is read, and that's the HTML unless it's blank" {
   expect from_ann(alternatives("Salad", "<p></p>")).dishes == [salad]
 }
 
+test "a line that's only in the version that isn't read is listed, and not counted" {
+  (plain, page) = each(
+    ("Lemon tart", "Tomato soup"),
+    ("Salad", "Tomato soup"),
+    ("Soup", "Tomato soup"),
+    ("Lemon tart", "Tomato soup<p hidden>Lemon tart"),
+  )
+
+  mail = from_ann(alternatives("Hi,\nTomato soup\n{plain}", page))
+  expect mail.dishes == [soup] and mail.unmatched == ["(other version, not counted) {plain}"]
+}
+
+test "versions that differ only in their layout add nothing to the sheet" {
+  (plain, page) = each(
+    ("I'd like the tomato\nsoup, *please*", "I'd like the tomato soup, <b>please</b>"),
+    ("Main    Salad", "<table><tr><td>Main<td>Salad</table>"),
+    ("Salad\n> Pizza,\n> please", "Salad<blockquote>Pizza, please</blockquote>"),
+  )
+
+  expect from_ann(alternatives(plain, page)) == from_ann("Content-Type: text/html\n\n{page}")
+}
+
+test "a quote or a signature that's only in the other version is other text" {
+  mail = from_ann(alternatives("Salad\n> Pizza\n-- \nAccounts", "Salad"))
+  expect mail.unmatched.is_empty() and mail.asides == ["> Pizza", "Accounts"]
+}
+
 test "the order that a reply quotes isn't counted" {
   quote = each(
     "On Thu, 7 Jan 2027, Ann Lee\n<ann@example.com> wrote:\n> Tomato soup",
@@ -395,4 +422,18 @@ test "any other attachment may be an order, despite a sign-off" {
 
   mail = from_ann("Subject: Salad\n{with_part("Thanks, Ann", part)}")
   expect mail.is_order and mail.dishes.is_empty()
+}
+
+test "whatever the other version says, it changes no order, and its own dish is kept" (
+  typed: List<Typed>,
+  before: List<Fragment>,
+  after: List<Fragment>,
+) {
+  subject = "Subject: {each("Re: Lunch", "Fwd: Your form", "Creme brulee")}\n"
+  page = "<p>Hi<p>{typed.map(line => line.text).join("<p>")}"
+  lines = before.map(part => part.text) + ["Pizza"] + after.map(part => part.text)
+  mail = from_ann(subject + alternatives(lines.join("\n"), page))
+  alone = from_ann("{subject}Content-Type: text/html\n\n{page}")
+  expect mail.dishes == alone.dishes and mail.is_order == alone.is_order
+  expect (mail.unmatched + mail.asides).any(text => text.ends_with("Pizza"))
 }

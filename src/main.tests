@@ -377,6 +377,28 @@ test "a request above a sign-off still decides, and so does a dish below one" wi
     """)
 }
 
+test "a dish that's only in the plain version is listed" with scenarios {
+  versions = ["\nTomato soup\nLemon tart", "Content-Type: text/html\n\n<p>Tomato soup</p>"]
+  order = drawn_mail.multipart("alternative", "b", versions.map(part => copy part))
+  expect_sheet([office_mail(ann, "09:00", "Lunch", order)], """
+        1  Tomato soup
+        0  Caesar salad
+        0  Chicken curry
+
+    COULDN'T READ
+      (none)
+
+    NOT ON THE MENU, OR NOT UNDERSTOOD
+      Ann Lee <ann@example.com>
+        #1 at 09:00:00, counted: Tomato soup
+          > (other version, not counted) Lemon tart
+
+    ALL MAIL
+      Ann Lee <ann@example.com>
+        #1 at 09:00:00, counted: Tomato soup
+    """)
+}
+
 table Colleague | from: Str                   | first_name: Str {
   ann           | "Ann Lee <ann@example.com>" | "Ann"
   bob           | "Bob Roy <bob@example.com>" | "Bob"
@@ -432,7 +454,7 @@ data Posted {
 fn off_menu_dish(position: Int) -> Text { "Lemon tart {position}b" }
 
 fn Posted.write(self, position: Int) -> Text {
-  var fields = "", lines = List<Text>()
+  var fields = "", lines: List<Text> = ["Hello,"]
   if @received is some(at) {
     fields.add("Received: by kitchen; 7 Jan 2020 {at.clock} +0000\n")
   }
