@@ -21,6 +21,8 @@
   exactly one is listed, and not counted.
 - The receipt time is the top Received field's, and needs a time zone. A message without one is
   listed, and neither counts nor replaces anything.
+- The entry in which a mail server keeps a folder's own data isn't mail, and isn't listed or
+  numbered. It's the first in the file, with an X-IMAP field and no Received.
 - An order received exactly at the cutoff is late.
 - A forwarded form counts for whoever forwarded it, at the time the forward was received. So someone
   who forwards forms for two colleagues has only the last counted.

@@ -24,8 +24,14 @@ pub fn read(mailbox: [u8], menu: Menu) -> List<Mail> {
   messages = mbox.parse(mailbox)
 
   // Only the first message can be the folder's own. A later one that looks like it is someone's.
-  skipped = if messages.first() is some(first) and first.is_folder_data() { 1 } else { 0 }
+  skipped = if messages.first() is some(first) and is_folder_data(first) { 1 } else { 0 }
   messages[skipped..].map(message => read_message(message.bytes, menu))
+}
+
+// A sender can write the fields that mark a folder's own data, but can't keep the server from
+// stamping their message.
+fn is_folder_data(message: mbox.Message) -> Bool {
+  message.is_folder_data() and mime.Headers.parse(message.bytes).get("received") is none
 }
 
 fn read_message(bytes: [u8], menu: Menu) -> Mail {

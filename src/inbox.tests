@@ -59,6 +59,16 @@ test "a mailbox is read in order, past a message that makes no sense" {
   expect read("Salad\n", day_menu()) fails mbox.FormatError {}
 }
 
+test "only a first message that the server never received is the folder's own data" {
+  separator = "From x Thu Jan  7 09:00:00 2027\n"
+  rest = "X-IMAP: 1234 0000000001\nFrom: a@x\n\nSalad\n\n"
+  own = "{separator}{rest}"
+  received = "{separator}Received: by kitchen; 7 Jan 2027 09:00 +0000\n{rest}"
+  expect read(own, day_menu()).is_empty()
+  expect read(own + own, day_menu()).size == 1
+  expect read(received, day_menu()).map(mail => copy mail.dishes) == [[salad]]
+}
+
 fn alternatives(plain: Str, page: Str) -> Text {
   """
     Content-Type: multipart/alternative; boundary=b
