@@ -52,7 +52,9 @@
   is a quote. That doesn't hold under a forward's subject, except inside a forwarded reply. An
   answer below a marked quote counts.
 - An attachment that isn't text, HTML or a message is named, and not read.
-- A damaged message counts for no dish, and the lines that can be read are listed.
+- A damaged message counts for no dish, and the lines that can be read are listed. Any that
+  the damage left in none of its parts are other text, and aren't decoded. In a message that isn't
+  damaged, text outside the parts is left out, as it is by mail programs.
 
 **Sign-offs** (README.md has the rule)
 - The name has to be in the same case as in From, and may have "." or "!" after it. The first name

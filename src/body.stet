@@ -1,4 +1,5 @@
 // Gets the text out of a message's parts, and out of any messages or text files attached to it.
+import codec
 import unicode
 import extra/mime { Part }
 import ./html_text
@@ -88,6 +89,41 @@ fn unread_parts(part: Part, taken: [Part]) -> List<Part> {
 
   if taken.any(piece => part.start <= piece.start <= part.end) { [] } else { [part] }
 }
+
+// Returns the lines of a malformed message that the parser put in no part's body, because they ran
+// into a header, or a boundary was missing or came too soon.
+pub fn loose_lines(part: Part) -> List<Text> {
+  var lines = List<Text>()
+  for field in part.headers.fields() {
+    for at, line in field.raw.utf8_lossy().lines() {
+      if at > 0 and line == line.trim_start() { lines.push(line) }
+    }
+  }
+
+  if not part.headers.content_type().starts_with("multipart/") {
+    return lines + part.parts.flat_map(loose_lines)
+  }
+
+  var done = 0
+  for inner in part.parts {
+    lines.extend(lines_between_parts(part.body[done..inner.start - part.body_start]))
+    lines.extend(loose_lines(inner))
+    done = inner.end - part.body_start
+  }
+
+  lines + lines_between_parts(part.body[done..])
+}
+
+// Leaves out boundaries, and the full lines of Base64, of which a picture would have thousands.
+fn lines_between_parts(bytes: [u8]) -> List<Text> {
+  bytes.utf8_lossy().lines().map(line => copy unicode.trim(line)).filter(line => {
+    is_boundary = line.starts_with("--") and not line.has(' ')
+    is_base64 = line.size >= base64_line_size and codec.from_base64(line) is not none
+    not (line.is_empty() or is_boundary or is_base64)
+  })
+}
+
+const base64_line_size = 60  // Mail programs wrap it at 60 to 76 characters.
 
 // The HTML version is preferred, since it shows what was struck out or left unticked.
 fn text_parts(message: Part) -> List<Part> {

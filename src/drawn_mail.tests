@@ -15,9 +15,12 @@ pub type Layout =
 // Where that part is in the message.
 pub type Carrier = body | beside_pdf | forwarded | attached_message
 
-pub type Damage = intact | cut_short | garbled_part
+pub type Damage = intact | cut_short | garbled_part | wrong_boundary | ended_too_soon
 
 pub data Shape { layout: Layout, carrier: Carrier, damage: Damage }
+
+// Whether the order is left in no part of the message, so that it can only be shown as it was sent.
+pub fn Shape.is_loose(self) -> Bool { @damage is :wrong_boundary | :ended_too_soon }
 
 // Returns a message's Subject and Content fields, then a blank line and its body.
 pub fn Shape.write(self, lines: [Text]) -> Text {
@@ -73,6 +76,8 @@ fn damaged(damage: Damage, part: Str) -> Text {
     :intact => copy part
     :cut_short => copy multipart("mixed", "broken", [part]).trim_suffix("--broken--")
     :garbled_part => multipart("mixed", "broken", [part, "Content-Transfer-Encoding: base64\n\n!"])
+    :wrong_boundary => multipart("mixed", "broken", [part]).replace("=broken", "=wrong")
+    :ended_too_soon => "{multipart("mixed", "broken", ["\nHi"])}\n--broken\n{part}\n--broken--"
   }
 }
 

@@ -89,6 +89,7 @@ fn read_message(bytes: [u8], menu: Menu) -> Mail {
   }
 
   mail.asides.extend(content.other_versions.asides)
+  if not problems.is_empty() { mail.asides.extend(body.loose_lines(message)) }
   has_content = weight != :nothing or mail.is_damaged
   mail.is_order = has_content and not envelope.is_automatic_reply(message.headers)
   mail

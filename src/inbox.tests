@@ -39,6 +39,29 @@ test "a damaged order counts for nothing, and its lines are shown" {
   expect mail.unmatched == ["Salad"]
 }
 
+test "a damaged order's lines are shown even if they're in none of its parts" {
+  mixed = "Content-Type: multipart/mixed; boundary=b\n\n"
+  picture = "{"QUJD".repeat(19)}\n".repeat(3)
+  mail = from_ann(
+    each(
+      "{mixed}Lemon tart",
+      "{mixed}--other\n\nLemon tart\n{picture}--other--",
+      "{mixed}Lemon tart\n--b\n\nSalad",
+      "{mixed}--b\n\nSalad\n--b--\n--b\n\nLemon tart\n--b--",
+      "X-Mailer: a\n folded\nLemon tart\nNote: thanks\n\nSalad",
+      attached("Salad", "message/rfc822", "{mixed}--b\n\nHi\n--b--\n--b\n\nLemon tart"),
+    )
+  )
+
+  expect mail.is_damaged and mail.dishes.is_empty() and mail.asides == ["Lemon tart"]
+}
+
+test "an attached message whose parts can't be found is named like any unread attachment" {
+  inner = "Content-Type: multipart/mixed; boundary=b\n\nLemon tart"
+  mail = from_ann(attached("Salad", "message/rfc822", inner))
+  expect mail.dishes == [salad] and mail.unmatched == ["(attachment, not read: multipart/mixed)"]
+}
+
 test "an attachment that can't be read is named" {
   mail = from_ann("Content-Type: application/pdf; name=order.pdf\n\n%PDF")
   expect mail.is_order and mail.unmatched == ["(attachment, not read: order.pdf)"]

@@ -468,6 +468,13 @@ fn Posted.write(self, position: Int) -> Text {
   fields + @shape.write(lines)
 }
 
+// A dish that's only in another version decides nothing, so it leaves a bare "Hello,".
+fn Posted.is_order(self) -> Bool {
+  reads_tart = @shape.layout is not (:tart_in_plain_version | :tart_in_first_of_three)
+  not @is_automatic
+    and (reads_tart or @soup or @salad or @shape.carrier == :beside_pdf or @shape.damage != :intact)
+}
+
 fn mailbox_of(messages: [Text]) -> Text {
   var file = List<u8>()
   for text in messages {
@@ -486,7 +493,7 @@ fn expected_labels(all: [Posted]) -> List<Str> {
       if posted.received != stamp { continue }
       if stamp is :on_cutoff | :late {
         labels[i] = "late"
-      } else if not posted.is_automatic {
+      } else if posted.is_order() {
         if last.get(person.address) is some(earlier) { labels[earlier] = "replaced" }
         labels[i] = "counted"
         last[person.address] = i
@@ -536,11 +543,18 @@ fn expect_shown(printed: Str, posted: Posted, position: Int, label: Str) {
   listed = mail_rows.find_where(row => row.starts_with(summary)) else panic("it was counted above")
   expect parent_of(listed, mail_rows) == "  {sender}"
 
-  rows = rows_under("NOT ON THE MENU, OR NOT UNDERSTOOD", printed)
-  dish =
-    rows.find_where(row => row.contains(off_menu_dish(position))) else panic("a dish was dropped")
-  expect parent_of(dish, rows).starts_with(summary)
-  expect parent_of(rows.find(parent_of(dish, rows)) else 0, rows) == "  {sender}"
+  if not posted.shape.is_loose() {
+    rows = rows_under("NOT ON THE MENU, OR NOT UNDERSTOOD", printed)
+    dish =
+      rows.find_where(row => row.contains(off_menu_dish(position))) else panic("a dish was dropped")
+    expect parent_of(dish, rows).starts_with(summary)
+    expect parent_of(rows.find(parent_of(dish, rows)) else 0, rows) == "  {sender}"
+  } else if posted.shape.layout is not (:base64 | :quoted_printable) {
+    // Loose text isn't decoded, so an encoded order is only flagged as damaged.
+    other_text = mail_rows[listed + 1]
+    expect other_text.starts_with("      other text: ")
+    expect other_text.contains(off_menu_dish(position))
+  }
 
   is_readable = posted.person is not none
     and posted.received is not none
