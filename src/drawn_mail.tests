@@ -8,6 +8,7 @@ pub type Layout =
   | quoted_printable
   | paragraphs
   | table_rows
+  | unclosed_items
   | both_versions
   | tart_in_plain_version
   | tart_in_first_of_three
@@ -54,6 +55,7 @@ fn laid_out(layout: Layout, lines: [Text]) -> Text {
       "Content-Transfer-Encoding: quoted-printable\n\n{text.replace("a", "=\n=61")}"
     :paragraphs => page(lines, "<p>", "</p>")
     :table_rows => page(lines, "<table><tr><td><b>", "</b></td></tr></table>")
+    :unclosed_items => page(lines, "<li hidden>Soup<li>", "")
     :both_versions => versions([laid_out(:plain, lines), laid_out(:paragraphs, lines)])
     :tart_in_plain_version => versions([laid_out(:plain, lines), laid_out(:paragraphs, tartless)])
     :tart_in_first_of_three => versions([

@@ -45,11 +45,28 @@ fn is_block(name: Str) -> Bool {
     | "section" | "article" | "header" | "footer" | "address" | "center" | "option"
 }
 
+// Whether a start tag ends the innermost element, whose end tag HTML lets an author leave out. If
+// it stayed open and were hidden, it would hide all the text after it.
+fn is_ended_by(open: Str, next: Str) -> Bool {
+  is_row_group = next is "thead" | "tbody" | "tfoot"
+  is_table_part = is_row_group or next is "tr" | "td" | "th"
+  match open {
+    "p" => is_table_part or (is_block(next) and next is not ("br" | "option"))
+    "li" => next == "li"
+    "dt" | "dd" => next is "dt" | "dd"
+    "td" | "th" | "caption" => is_table_part
+    "tr" => is_row_group or next == "tr"
+    "thead" | "tbody" => is_row_group
+    else => false
+  }
+}
+
 fn Page.context(self) -> Context { @open.last()?.context else Context {} }
 
 fn Page.start(edit self, tag: Tag) {
   name = tag.name[..]
   if name == "option" { @end(name) }  // Its end tag is often left out.
+  while @open.last() is some(element) and is_ended_by(element.name, name) { @end(element.name) }
   outer = @context()
   style = appearance.read_style(tag.get("style") else "", tag.get("hidden"))
   is_hidden = outer.is_hidden
@@ -81,7 +98,12 @@ fn Page.start(edit self, tag: Tag) {
 
 // Closes the innermost element of this name, and any that were left open inside it.
 fn Page.end(edit self, name: Str) {
-  if not (@open_counts.get(name) is some(count) and count > 0) { return }
+  if not (@open_counts.get(name) is some(count) and count > 0) {
+    // A paragraph that another block has ended still has a line break at its own end tag.
+    if name == "p" and @gap == :nothing and not @context().is_hidden { @gap = :new_line }
+    return
+  }
+
   if name is "tr" | "table" { @end_row() }
   while @open.pop() is some(element) {
     @open_counts[element.name] -= 1

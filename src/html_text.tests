@@ -13,6 +13,22 @@ test "what a reader can't see is left out" {
   expect shown("{head}<div style='display:none'><div>a</div>Salad</div>Soup") == "Soup"
 }
 
+test "a hidden element hides nothing more if its end tag is left out" {
+  expect shown(
+    each(
+      "<p hidden>Salad<p>Tart",
+      "<p hidden>Salad<br>Soup<div>Tart</div>",
+      "<ul><li hidden><p>Salad<ul><li>Soup</ul><li>Tart</ul>",
+      "<dl><dt hidden>Salad<dd>Tart</dl>",
+      "<table><tr><td hidden><p>Salad<td>Tart</table>",
+      "<table><tr hidden><td>Salad<tr><td>Tart</table>",
+      "<table><thead hidden><tr><th>Salad<tbody><tr><td>Tart</table>",
+    )
+  ) == "Tart"
+}
+
+expect shown("<p>a<div>b</div>c</p>d") == "a|b|c|d"
+
 test "quoted and struck text is marked" {
   expect shown("<s>Soup</s> Salad<blockquote>a<br>b</blockquote>c") == "~ Soup|Salad|> a|> b|c"
 }
