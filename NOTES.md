@@ -72,7 +72,8 @@
 - Two menu lines that match each other, a line with no name, or an empty menu is an error.
 - Greetings, "I'd like" and similar English words (src/vocabulary.stet) are passed over, and so are
   a form's declined dishes, such as "[ ] Soup". A line with any other word is listed whole, even in
-  a replaced or late order.
+  a replaced or late order. So is a field that's filled in without naming a dish, as "Dessert: yes"
+  is.
 - A listed line's dish still counts if punctuation, "and", "with" or the like parts it from the
   unknown words. So "soup, no croutons" counts and "pea soup" doesn't, but "ham and cheese sandwich"
   counts as a cheese sandwich if only that is on the menu.

@@ -23,7 +23,7 @@ pub fn read(text: Str, menu: Menu) -> OrderLine {
   OrderLine {
     text,
     dishes,
-    is_understood,
+    is_understood: is_understood and not has_field_without_dish(tokens, text),
     names_dish: tokens.any(token => token is :dish(_)),
     is_decision: tokens.any(
       token => token is :dish(_) | :known(:instead | :no | :unticked | :withdrawal)
@@ -76,9 +76,23 @@ fn is_declined_field(tokens: [Token]) -> Bool {
   match tokens {
     [:known(:unticked), :dish(_)] | [:dish(_), :known(:unticked)] => true
     [:dish(_), :known(:colon), :known(:no | :unticked)] => true
-    [:known(:label), :known(:colon), :known(:no)] => true
+    [:known(:label | :quantity), :known(:colon), :known(:no)] => true
     else => false
   }
+}
+
+// "Dessert: yes" and "Main: 1" ask for something, though they have no unknown word. A field that's
+// blank doesn't.
+fn has_field_without_dish(tokens: [Token], text: Str) -> Bool {
+  for at in 0..tokens.size {
+    match tokens[at..] {
+      [:known(:label), :known(:colon)] => return words.split(text).last() != ":"
+      [:known(:label), :known(:colon), :known(:joiner | :label), ..] => return true
+      else => {}
+    }
+  }
+
+  false
 }
 
 // Returns the dishes, and whether every word was understood. A clause counts only if it names one
@@ -91,7 +105,7 @@ fn read_clauses(tokens: [Token]) -> (List<Size>, Bool) {
     named = clause.filter_map(token => if token is :dish(dish) { dish } else { none })
     is_clear = named.size <= 1
       and not clause.has(:unknown)
-      and (ending == :colon or not clause.has(:known(:label)))
+      and (ending == :colon or not clause.any(token => token is :known(:label | :quantity)))
     if is_clear { dishes.extend(named) }
     if not is_clear or clause.has(:known(:extra)) { is_understood = false }
 

@@ -71,6 +71,12 @@ test "a greeting or a declined field needs nobody's attention" {
     == ""
 }
 
+test "a field that asks for something without naming it is shown to the cook" {
+  expect reading(each("Dessert: yes", "Drink: ✓", "Main course: 1", "Side: yes, please")) == "?"
+  expect reading(each("Main: soup, dessert: yes", "Dessert: yes Main: soup")) == "Soup ?"
+  expect reading(each("Dessert:", "Dessert: ____", "Quantity: 1", "Qty: none")) == ""
+}
+
 // Random text rarely names a dish, so lines are built from these.
 table Piece | text: Str {
   soup      | "soup"

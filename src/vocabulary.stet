@@ -5,6 +5,7 @@ pub type Role =
   | filler    // means nothing to the kitchen
   | greeting  // is filler, but may come before the name in a sign-off
   | label     // names a form's field, and is filler only before a colon
+  | quantity  // is a label whose field needn't name a dish
   | joiner    // separates two dishes
   | colon
   | extra       // asks for more than one order can give
@@ -23,7 +24,8 @@ table entries(role: Role) -> Str {
     yes true needed wanted required ☑ ☒ ✓ ✔ ✅ × go+with order+is
     """
   :greeting   => "hi hello hey dear good morning thanks thank cheers regards best wishes love"
-  :label      => "dish dishes main course side starter dessert drink meal item choice quantity qty"
+  :label      => "dish dishes main course side starter dessert drink meal item choice"
+  :quantity   => "quantity qty"
   :joiner     => "and , ; . ! ? |"
   :colon      => ":"
   :extra      => "two three four five six seven eight nine ten also too another add as+well"
