@@ -15,11 +15,25 @@ spec fn came_after(mails: [Mail], later: Int, earlier: Int) -> Bool {
     and (a > b or (a == b and later > earlier))
 }
 
-spec fn is_last_on_time(mails: [Mail], cutoff: Moment, i: Int) -> Bool {
+pub spec fn is_last_on_time(mails: [Mail], cutoff: Moment, i: Int) -> Bool {
   0 <= i < mails.size and is_on_time_order(mails[i], cutoff) and every j in 0..mails.size {
     if is_on_time_order(mails[j], cutoff) and mails[j].sender == mails[i].sender {
       not came_after(mails, j, i)
     }
+  }
+}
+
+// Whether `fate` is true of message i. Exactly one is, since each rules out the others.
+pub spec fn has_fate(mails: [Mail], cutoff: Moment, i: Int, fate: Fate) -> Bool {
+  mail = mails.get(i) else return false
+  match fate {
+    :counted => is_last_on_time(mails, cutoff, i)
+    :replaced => is_on_time_order(mail, cutoff) and not is_last_on_time(mails, cutoff, i)
+    :late => mail.sender is not none and mail.received_at is some(at) and at >= cutoff
+    :no_sender => mail.sender is none
+    :no_receipt_time => mail.sender is not none and mail.received_at is none
+    :not_an_order =>
+      mail.sender is not none and mail.received_at is some(at) and at < cutoff and not mail.is_order
   }
 }
 
@@ -85,6 +99,18 @@ spec fn misses_none(
 pub fn fates(mails: [Mail], cutoff: Moment) -> List<Fate> {
   claim result.size == mails.size
   claim every i in 0..mails.size { (result[i] == :counted) == is_last_on_time(mails, cutoff, i) }
+  claim every i in 0..mails.size {
+    every fate: Fate { (result[i] == fate) == has_fate(mails, cutoff, i, fate) }
+  }
+
+  // No order is called replaced unless a later one of its sender's is counted in its place.
+  claim every i in 0..mails.size {
+    if result[i] == :replaced {
+      any j in 0..mails.size {
+        result[j] == :counted and mails[j].sender == mails[i].sender and came_after(mails, j, i)
+      }
+    }
+  }
 
   // Nobody is counted twice.
   claim every i in 0..mails.size {
@@ -104,6 +130,7 @@ pub fn fates(mails: [Mail], cutoff: Moment) -> List<Fate> {
   var all = List<Fate>()
   for i, mail in mails {
     invariant every k in 0..i { (all[k] == :counted) == is_last_on_time(mails, cutoff, k) }
+    invariant every k in 0..i { has_fate(mails, cutoff, k, all[k]) }
 
     is_last =
       mail.sender is some(sender) and last.get(sender) is some((_, position)) and position == i
@@ -113,7 +140,7 @@ pub fn fates(mails: [Mail], cutoff: Moment) -> List<Fate> {
   all
 }
 
-// A late message, wherever it's filed, makes no difference to which of the others count.
+// A late message, wherever it's filed, makes no difference to what becomes of the others.
 pub proof fn late_mail_changes_nothing(without: [Mail], mails: [Mail], late: Size, cutoff: Moment) {
   require mails.size == without.size + 1, late < mails.size
   require mails[late].received_at is some(at) and at >= cutoff
@@ -121,7 +148,7 @@ pub proof fn late_mail_changes_nothing(without: [Mail], mails: [Mail], late: Siz
 
   claim fates(mails, cutoff)[late] != :counted
   claim every i in 0..without.size {
-    (fates(without, cutoff)[i] == :counted) == (fates(mails, cutoff)[skipping(late, i)] == :counted)
+    fates(without, cutoff)[i] == fates(mails, cutoff)[skipping(late, i)]
   }
 
   prove every j in 0..mails.size {
