@@ -10,6 +10,15 @@ pub data Morning { menu: Menu, mails: List<Mail>, cutoff: Moment, zone: Zone }
 // One sender's messages, as positions in the mailbox, in the order they were received.
 data Sender { title: Text, positions: List<Size> }
 
+// The rows of each section. After the counts, there's a list of rows for each sender.
+data Sheet {
+  title: Text,
+  counts: List<Text>,
+  unreadable: List<List<Text>>,
+  unmatched: List<List<Text>>,
+  all_mail: List<List<Text>>,
+}
+
 table fate_label(fate: Fate) -> Str {
   :counted         => "counted"
   :replaced        => "replaced"
@@ -20,28 +29,80 @@ table fate_label(fate: Fate) -> Str {
 }
 
 pub fn render(morning: Morning) -> Text {
-  fates = tally.fates(morning.mails, morning.cutoff)
-  senders = morning.senders()
-  cutoff = morning.zone.format("%H:%M:%S %Z on %a %-d %b %Y", morning.cutoff)
-  sections = [
-    section("PREP SHEET for orders received before {cutoff}", morning.count_rows(fates)),
-    section("COULDN'T READ", morning.unreadable_rows(senders, fates)),
-    section("NOT ON THE MENU, OR NOT UNDERSTOOD", morning.unmatched_rows(senders, fates)),
-    section("ALL MAIL", morning.mail_rows(senders, fates)),
-  ]
+  // Every row is printed, in its place, and nothing else is.
+  spec rows = morning.sheet()
+  claim result.bytes
+    == section_text(rows.title, rows.counts)
+      + "\n"
+      + section_text("COULDN'T READ", rows.unreadable.flat_map(own => own))
+      + "\n"
+      + section_text("NOT ON THE MENU, OR NOT UNDERSTOOD", rows.unmatched.flat_map(own => own))
+      + "\n"
+      + section_text("ALL MAIL", rows.all_mail.flat_map(own => own))
 
-  sections.join("\n")
+  sheet = morning.sheet()
+  section(sheet.title, sheet.counts)
+    + "\n"
+    + section("COULDN'T READ", sheet.unreadable.flat_map(own => own))
+    + "\n"
+    + section("NOT ON THE MENU, OR NOT UNDERSTOOD", sheet.unmatched.flat_map(own => own))
+    + "\n"
+    + section("ALL MAIL", sheet.all_mail.flat_map(own => own))
+}
+
+spec fn section_text(heading: [u8], rows: [Text]) -> [u8] {
+  heading
+    + "\n"
+    + if rows.size == 0 {
+      "  (none)\n".bytes
+    } else {
+      rows.flat_map(row => "  {printable(row)}\n".bytes)
+    }
+}
+
+fn Morning.sheet(self) -> Sheet {
+  // Each dish has one row, in the menu's order, with its own count beside its name.
+  claim result.counts.size == @menu.dishes.size
+  claim every dish in 0..@menu.dishes.size {
+    count = signed_decimal(orders_for(self, dish)).pad_start(3, ' ')
+    result.counts[dish].bytes == count + "  " + @menu.dishes[dish].name.bytes
+  }
+
+  fates = tally.fates(@mails, @cutoff)
+  senders = @senders()
+  cutoff = @zone.format("%H:%M:%S %Z on %a %-d %b %Y", @cutoff)
+  Sheet {
+    title: "PREP SHEET for orders received before {cutoff}",
+    counts: @count_rows(fates),
+    unreadable: senders.map(sender => @unreadable_rows(sender, fates)),
+    unmatched: senders.map(sender => @unmatched_rows(sender, fates)),
+    all_mail: senders.map(sender => @mail_rows(sender, fates)),
+  }
+}
+
+// How many people asked for this dish in their last order before the cutoff.
+spec fn orders_for(morning: Morning, dish: Size) -> Int {
+  range_list(0, morning.mails.size).count(i => {
+    tally.is_last_on_time(morning.mails, morning.cutoff, i) and morning.mails[i].dishes.has(dish)
+  })
+}
+
+fn section(heading: Str, rows: [Text]) -> Text {
+  claim result.bytes == section_text(heading.bytes, rows)
+
+  var text = "{heading}\n"
+  for row in rows { text.add("  {printable(row)}\n") }
+  if rows.is_empty() { text.add("  (none)\n") }
+  text
 }
 
 // Every row goes through here, so that a sender's text can't forge a row or control the terminal.
-fn section(heading: Str, rows: [Text]) -> Text {
-  var text = "{heading}\n"
-  for row in rows {
-    text.add("  {printf.replace_control_chars(row.replace("\t", " "))}\n")
-  }
+fn printable(row: Str) -> Text {
+  claim every byte in result.bytes { byte >= ' ' and byte != 127 }
+  spec spaced = row.replace("\t", " ")
+  claim result == spaced or spaced.chars.remaining().any(c => c.is_unsafe_to_print())
 
-  if rows.is_empty() { text.add("  (none)\n") }
-  text
+  printf.replace_control_chars(row.replace("\t", " "))
 }
 
 fn Morning.senders(self) -> List<Sender> {
@@ -83,17 +144,15 @@ fn trouble_with(mail: Mail) -> Str? {
   none
 }
 
-fn Morning.unreadable_rows(self, senders: [Sender], fates: [Fate]) -> List<Text> {
+fn Morning.unreadable_rows(self, sender: Sender, fates: [Fate]) -> List<Text> {
   var rows = List<Text>()
-  for sender in senders {
-    replaced = sender.positions.last_where(i => fates[i] == :replaced)
-    for i in sender.positions {
-      trouble = trouble_with(@mails[i]) else continue
-      status = if fates[i] is :replaced | :late { " ({fate_label(fates[i])})" } else { "" }
-      rows.push("{sender.title}, {@stamp(i)}{status}: {trouble}")
-      if fates[i] == :counted and replaced is some(earlier) {
-        rows.push("  Nothing is counted for them, since it's later than {@summary(earlier, fates)}")
-      }
+  replaced = sender.positions.last_where(i => fates[i] == :replaced)
+  for i in sender.positions {
+    trouble = trouble_with(@mails[i]) else continue
+    status = if fates[i] is :replaced | :late { " ({fate_label(fates[i])})" } else { "" }
+    rows.push("{sender.title}, {@stamp(i)}{status}: {trouble}")
+    if fates[i] == :counted and replaced is some(earlier) {
+      rows.push("  Nothing is counted for them, since it's later than {@summary(earlier, fates)}")
     }
   }
 
@@ -101,29 +160,24 @@ fn Morning.unreadable_rows(self, senders: [Sender], fates: [Fate]) -> List<Text>
 }
 
 // This covers replaced and late orders too, since a dish that isn't on the menu is always listed.
-fn Morning.unmatched_rows(self, senders: [Sender], fates: [Fate]) -> List<Text> {
+fn Morning.unmatched_rows(self, sender: Sender, fates: [Fate]) -> List<Text> {
   var rows = List<Text>()
-  for sender in senders {
-    positions = sender.positions.filter(i => not @mails[i].unmatched.is_empty())
-    if not positions.is_empty() { rows.push(sender.title) }
-    for i in positions {
-      rows.push("  {@summary(i, fates)}")
-      for line in @mails[i].unmatched { rows.push("    > {line}") }
-    }
+  positions = sender.positions.filter(i => not @mails[i].unmatched.is_empty())
+  if not positions.is_empty() { rows.push(sender.title) }
+  for i in positions {
+    rows.push("  {@summary(i, fates)}")
+    for line in @mails[i].unmatched { rows.push("    > {line}") }
   }
 
   rows
 }
 
-fn Morning.mail_rows(self, senders: [Sender], fates: [Fate]) -> List<Text> {
-  var rows = List<Text>()
-  for sender in senders {
-    rows.push(sender.title)
-    for i in sender.positions {
-      rows.push("  {@summary(i, fates)}")
-      asides = @mails[i].asides
-      if not asides.is_empty() { rows.push("    other text: {asides.join(" / ")}") }
-    }
+fn Morning.mail_rows(self, sender: Sender, fates: [Fate]) -> List<Text> {
+  var rows: List<Text> = [sender.title]
+  for i in sender.positions {
+    rows.push("  {@summary(i, fates)}")
+    asides = @mails[i].asides
+    if not asides.is_empty() { rows.push("    other text: {asides.join(" / ")}") }
   }
 
   rows
