@@ -68,6 +68,39 @@ fn Morning.sheet(self) -> Sheet {
     result.counts[dish].bytes == count + "  " + @menu.dishes[dish].name.bytes
   }
 
+  // Every message is under its sender, with what became of it and any other text.
+  spec all_fates = tally.fates(@mails, @cutoff)
+  claim every i in 0..@mails.size {
+    any rows in result.all_mail {
+      is_headed_by(rows, @mails[i].sender)
+        and rows.has("  {@summary(i, all_fates)}")
+        and (@mails[i].asides.is_empty() or rows.has(other_text_row(@mails[i])))
+    }
+  }
+
+  // So is every line that wasn't understood, whatever became of its message.
+  claim every i in 0..@mails.size {
+    if not @mails[i].unmatched.is_empty() {
+      any rows in result.unmatched {
+        is_headed_by(rows, @mails[i].sender)
+          and lists(rows, "  {@summary(i, all_fates)}".bytes, @mails[i].unmatched)
+      }
+    }
+  }
+
+  // A message that couldn't be read is flagged too.
+  claim every i in 0..@mails.size {
+    if is_unreadable(@mails[i]) {
+      any rows in result.unreadable {
+        any row in rows {
+          any title: Text {
+            is_title_of(title, @mails[i].sender) and row.starts_with("{title}, {@stamp(i)}")
+          }
+        }
+      }
+    }
+  }
+
   fates = tally.fates(@mails, @cutoff)
   senders = @senders()
   cutoff = @zone.format("%H:%M:%S %Z on %a %-d %b %Y", @cutoff)
@@ -85,6 +118,36 @@ spec fn orders_for(morning: Morning, dish: Size) -> Int {
   range_list(0, morning.mails.size).count(i => {
     tally.is_last_on_time(morning.mails, morning.cutoff, i) and morning.mails[i].dishes.has(dish)
   })
+}
+
+spec fn is_title_of(title: [u8], address: Text?) -> Bool {
+  match address {
+    some(at) => title == at.bytes or title.ends_with(" <" + at.bytes + ">")
+    none => title == "(unknown sender)"
+  }
+}
+
+spec fn is_headed_by(rows: [Text], address: Text?) -> Bool {
+  rows.first() is some(title) and is_title_of(title.bytes, address)
+}
+
+// One of the rows is `summary`, and the next ones quote each of the lines.
+spec fn lists(rows: [Text], summary: [u8], lines: [Text]) -> Bool {
+  any at in 0..rows.size - lines.size { lists_at(rows, at, summary, lines) }
+}
+
+spec fn lists_at(rows: [Text], at: Int, summary: [u8], lines: [Text]) -> Bool {
+  0 <= at < rows.size - lines.size
+    and rows[at].bytes == summary
+    and every k in 0..lines.size { rows[at + 1 + k].bytes == "    > " + lines[k].bytes }
+}
+
+spec fn is_unreadable(mail: Mail) -> Bool {
+  mail.sender is none
+    or mail.received_at is none
+    or not mail.is_order
+    or mail.is_damaged
+    or mail.dishes.size == 0
 }
 
 fn section(heading: Str, rows: [Text]) -> Text {
@@ -106,8 +169,23 @@ fn printable(row: Str) -> Text {
 }
 
 fn Morning.senders(self) -> List<Sender> {
+  claim every i in 0..@mails.size {
+    any sender in result { sender.positions.has(i) }
+  }
+
+  claim every sender in result {
+    every i in sender.positions {
+      i < @mails.size and is_title_of(sender.title.bytes, @mails[i].sender)
+    }
+  }
+
   var senders = List<Sender>()
-  for address, positions in tally.by_sender(@mails) {
+  groups = tally.by_sender(@mails)
+  for address, positions in groups {
+    invariant every i in 0..@mails.size {
+      _rest.has(@mails[i].sender) or any sender in senders { sender.positions.has(i) }
+    }
+
     name = positions.map(i => @mails[i].name[..]).first_where(name => not name.is_empty())
     title = match (name, address) {
       (some(known), some(at)) => "{known} <{at}>"
@@ -117,6 +195,7 @@ fn Morning.senders(self) -> List<Sender> {
 
     // Messages that have no receipt time come first.
     in_order = positions.sorted_by(i => @mails[i].received_at else Moment.epoch())
+    prove every i in positions { in_order.has(i) }
     senders.push(Sender { title, positions: in_order })
   }
 
@@ -145,6 +224,12 @@ fn trouble_with(mail: Mail) -> Str? {
 }
 
 fn Morning.unreadable_rows(self, sender: Sender, fates: [Fate]) -> List<Text> {
+  claim every i in sender.positions {
+    if is_unreadable(@mails[i]) {
+      any row in result { row.starts_with("{sender.title}, {@stamp(i)}") }
+    }
+  }
+
   var rows = List<Text>()
   replaced = sender.positions.last_where(i => fates[i] == :replaced)
   for i in sender.positions {
@@ -161,29 +246,62 @@ fn Morning.unreadable_rows(self, sender: Sender, fates: [Fate]) -> List<Text> {
 
 // This covers replaced and late orders too, since a dish that isn't on the menu is always listed.
 fn Morning.unmatched_rows(self, sender: Sender, fates: [Fate]) -> List<Text> {
+  claim result.is_empty() or result[0] == sender.title
+  claim every i in sender.positions {
+    @mails[i].unmatched.is_empty()
+      or lists(result, "  {@summary(i, fates)}".bytes, @mails[i].unmatched)
+  }
+
   var rows = List<Text>()
   positions = sender.positions.filter(i => not @mails[i].unmatched.is_empty())
   if not positions.is_empty() { rows.push(sender.title) }
-  for i in positions {
+  for done, i in positions {
+    invariant positions.is_empty() or rows.first() == sender.title
+    invariant every j in positions[..done] {
+      lists(rows, "  {@summary(j, fates)}".bytes, @mails[j].unmatched)
+    }
+
+    spec before = rows
     rows.push("  {@summary(i, fates)}")
-    for line in @mails[i].unmatched { rows.push("    > {line}") }
+    rows.extend(@mails[i].unmatched.map(line => "    > {line}"))
+    prove lists_at(rows, before.size, "  {@summary(i, fates)}".bytes, @mails[i].unmatched)
   }
 
   rows
 }
 
 fn Morning.mail_rows(self, sender: Sender, fates: [Fate]) -> List<Text> {
+  claim result.first() == sender.title
+  claim every i in sender.positions {
+    result.has("  {@summary(i, fates)}")
+      and (@mails[i].asides.is_empty() or result.has(other_text_row(@mails[i])))
+  }
+
   var rows: List<Text> = [sender.title]
   for i in sender.positions {
     rows.push("  {@summary(i, fates)}")
-    asides = @mails[i].asides
-    if not asides.is_empty() { rows.push("    other text: {asides.join(" / ")}") }
+    if not @mails[i].asides.is_empty() { rows.push(other_text_row(@mails[i])) }
   }
 
   rows
 }
 
+fn other_text_row(mail: Mail) -> Text {
+  claim result.bytes == "    other text: " + mail.asides.join(" / ").bytes
+
+  "    other text: {mail.asides.join(" / ")}"
+}
+
 fn Morning.summary(self, position: Size, fates: [Fate]) -> Text {
+  spec label = match fates[position] {
+    :counted => "counted"
+    :replaced => "replaced"
+    :late => "late"
+    else => "not counted"
+  }
+
+  claim result.starts_with("{@stamp(position)}, {label}: ")
+
   names = @mails[position].dishes.map(dish => @menu.dishes[dish].name[..])
   dishes = if names.is_empty() { "no dish" } else { names.join(" + ") }
   "{@stamp(position)}, {fate_label(fates[position])}: {dishes}"
@@ -191,6 +309,8 @@ fn Morning.summary(self, position: Size, fates: [Fate]) -> Text {
 
 // A message's number in the mailbox and its receipt time, with the date if it's another day's.
 fn Morning.stamp(self, position: Size) -> Text {
+  claim result == "#{position + 1}" or result.starts_with("#{position + 1} at ")
+
   number = "#{position + 1}"
   at = @mails[position].received_at else return number
   is_same_day = @zone.to_local(at).date == @zone.to_local(@cutoff).date
