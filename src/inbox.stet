@@ -21,6 +21,17 @@ fn Weight.at_least(self, other: Weight) -> Weight {
 }
 
 pub fn read(mailbox: [u8], menu: Menu) -> List<Mail> {
+  // Whatever is in them, every message is read, apart from a first that the server never received.
+  claim if mbox.parse(mailbox) returns found {
+    succeeds
+      and (result.size == found.size
+        or (result.size == found.size - 1
+          and mime.Headers.parse(found[0].bytes).get("received") is none))
+      and every i in 0..result.size {
+        result[i] == read_message(found[found.size - result.size + i].bytes, menu)
+      }
+  }
+
   messages = mbox.parse(mailbox)
 
   // Only the first message can be the folder's own. A later one that looks like it is someone's.
@@ -35,6 +46,28 @@ fn is_folder_data(message: mbox.Message) -> Bool {
 }
 
 fn read_message(bytes: [u8], menu: Menu) -> Mail {
+  spec parsed = mime.parse(bytes, mime.Limits {}).0
+  spec found = body.read(parsed)
+  claim result.sender == envelope.sender(parsed.headers)?.address
+  claim result.received_at == envelope.received_at(parsed.headers)
+  claim if result.is_damaged { result.dishes.is_empty() }
+
+  // No line is dropped unless all of its words were understood.
+  spec title = parsed.headers.get_text("subject") else ""
+  claim order_line.read(title, menu).is_understood
+    or result.unmatched.has(title)
+    or result.asides.has("Subject: {title}")
+  claim every layer in found.text.layers + found.other_versions.layers {
+    every text in layer {
+      order_line.read(text, menu).is_understood or shows(result, text)
+    }
+  }
+
+  claim every text in found.text.asides + found.other_versions.asides { result.asides.has(text) }
+  claim every file in found.unread_files {
+    result.unmatched.has("(attachment, not read: {file.name})")
+  }
+
   (message, problems) = mime.parse(bytes, mime.Limits {})
   sender = envelope.sender(message.headers)
   content = body.read(message)
@@ -49,19 +82,8 @@ fn read_message(bytes: [u8], menu: Menu) -> Mail {
     mail.asides.push("From: {field}")
   }
 
-  own_lines = content.text.layers[0]
-  sign_off_at = own_lines.find_where(text => is_sign_off(text, mail.name, menu))
-  var weight = add_passage(edit mail, own_lines, menu, signature_at: sign_off_at)
-
-  // A forwarded form is the order, unless what's written above it has already decided.
-  for layer in content.text.layers[1..] {
-    if weight == :decision {
-      for text in layer { mail.unmatched.push("(forwarded, not counted) {text}") }
-    } else {
-      weight = weight.at_least(add_passage(edit mail, layer, menu, signature_at: none))
-    }
-  }
-
+  sign_off_at = content.text.layers[0].find_where(text => is_sign_off(text, mail.name, menu))
+  var weight = add_layers(edit mail, content.text.layers, menu, sign_off_at)
   has_sign_off = sign_off_at is not none
     or content.text.below_dashes.any(text => is_sign_off(text, mail.name, menu))
   for file in content.unread_files {
@@ -79,15 +101,7 @@ fn read_message(bytes: [u8], menu: Menu) -> Mail {
   }
 
   mail.asides.extend(content.text.asides)
-
-  // These have no weight, since a plain version may only say that the message needs HTML.
-  for layer in content.other_versions.layers {
-    for text in layer {
-      if order_line.read(text, menu).is_courtesy() { continue }
-      mail.unmatched.push("(other version, not counted) {text}")
-    }
-  }
-
+  add_other_versions(edit mail, content.other_versions.layers, menu)
   mail.asides.extend(content.other_versions.asides)
   if not problems.is_empty() { mail.asides.extend(body.loose_lines(message)) }
   has_content = weight != :nothing or mail.is_damaged
@@ -95,9 +109,71 @@ fn read_message(bytes: [u8], menu: Menu) -> Mail {
   mail
 }
 
+// The line is kept for the sheet, perhaps with a note before it.
+spec fn shows(mail: Mail, line: Text) -> Bool {
+  mail.asides.has(line)
+    or mail.unmatched.has(line)
+    or mail.unmatched.has("(forwarded, not counted) {line}")
+    or mail.unmatched.has("(other version, not counted) {line}")
+}
+
+// Only the order's dishes and lines have changed, and none of its lines is lost.
+spec fn adds_to(before: Mail, after: Mail) -> Bool {
+  after.sender == before.sender
+    and after.received_at == before.received_at
+    and after.is_damaged == before.is_damaged
+    and (not before.is_damaged or after.dishes == before.dishes)
+    and before.unmatched.is_prefix_of(after.unmatched)
+    and before.asides.is_prefix_of(after.asides)
+}
+
+// Adds the sender's own lines and those of each forwarded message, and returns their weight. A
+// forwarded form is the order, unless what's written above it has already decided.
+fn add_layers(edit mail: Mail, layers: [List<Text>], menu: Menu, sign_off_at: Size?) -> Weight {
+  claim adds_to(old mail, mail)
+  claim every layer in layers {
+    every text in layer {
+      order_line.read(text, menu).is_understood or shows(mail, text)
+    }
+  }
+
+  var weight = add_passage(edit mail, layers[0], menu, signature_at: sign_off_at)
+  for layer in layers[1..] {
+    if weight == :decision {
+      for text in layer { mail.unmatched.push("(forwarded, not counted) {text}") }
+    } else {
+      weight = weight.at_least(add_passage(edit mail, layer, menu, signature_at: none))
+    }
+  }
+
+  weight
+}
+
+// These lines have no weight, since a plain version may only say that the message needs HTML.
+fn add_other_versions(edit mail: Mail, layers: [List<Text>], menu: Menu) {
+  claim adds_to(old mail, mail) and mail.dishes == old mail.dishes
+  claim every layer in layers {
+    every text in layer {
+      order_line.read(text, menu).is_understood or shows(mail, text)
+    }
+  }
+
+  for layer in layers {
+    for text in layer {
+      if order_line.read(text, menu).is_courtesy() { continue }
+      mail.unmatched.push("(other version, not counted) {text}")
+    }
+  }
+}
+
 // Adds lines to the order, and returns the greatest of their weights. A line of a signature is
 // listed like any other, in case it's a dish, but has no weight unless it names one from the menu.
 fn add_passage(edit mail: Mail, texts: [Text], menu: Menu, signature_at: Size?) -> Weight {
+  claim adds_to(old mail, mail)
+  claim every text in texts {
+    order_line.read(text, menu).is_understood or shows(mail, text)
+  }
+
   var weight = Weight.nothing
   for at, text in texts {
     line = order_line.read(text, menu)
@@ -128,6 +204,9 @@ fn is_sign_off(text: Str, name: Str, menu: Menu) -> Bool {
 // An order counts once for a dish, so a line that repeats one is shown to the cook. So is an
 // "instead" that may refer to another dish in the same order.
 fn add_line(edit mail: Mail, line: OrderLine) -> Weight {
+  claim adds_to(old mail, mail)
+  claim line.is_understood or mail.unmatched.has(line.text)
+
   var is_complete = line.is_understood
   for dish in line.dishes {
     if mail.is_damaged or mail.dishes.has(dish) {

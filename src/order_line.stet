@@ -18,6 +18,8 @@ pub fn OrderLine.is_courtesy(self) -> Bool { @is_understood and not @is_decision
 type Token = dish(Size) | known(Role) | unknown
 
 pub fn read(text: Str, menu: Menu) -> OrderLine {
+  claim result.text == text
+
   tokens = tokenize(text, menu)
   (dishes, is_understood) = read_tokens(tokens, ends_in_colon: text.ends_with(":"))
   OrderLine {
