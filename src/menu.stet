@@ -41,6 +41,19 @@ pub data Match { dish: Size, length: Size } where length > 0
 // Finds the dish whose name these words begin with. The longest name wins, so "fish and chips" is
 // one dish even if the menu has "fish" too.
 pub fn Menu.dish_at_start(self, sentence: [Text]) -> Match? {
+  // A dish is found exactly when its whole name is there, so nothing else is taken for it.
+  claim if result is some(found) {
+    found.dish < @dishes.size
+      and found.length <= sentence.size
+      and sentence[..found.length] == @dishes[found.dish].words
+  }
+
+  claim every dish in @dishes {
+    if dish.words.is_prefix_of(sentence) {
+      result is some(found) and found.length >= dish.words.size
+    }
+  }
+
   var best: Match? = none
   for position, dish in @dishes {
     length = dish.words.size

@@ -20,7 +20,13 @@ type Token = dish(Size) | known(Role) | unknown
 pub fn read(text: Str, menu: Menu) -> OrderLine {
   claim result.text == text
 
-  tokens = tokenize(text, menu)
+  // A line is understood only if each word is part of a dish's name or of a known phrase.
+  spec sentence = sentence_of(text)
+  claim if result.is_understood {
+    every word in 0..sentence.size { is_known(sentence, word, menu) }
+  }
+
+  tokens = tokenize(sentence_of(text), menu)
   (dishes, is_understood) = read_tokens(tokens, ends_in_colon: text.ends_with(":"))
   OrderLine {
     text,
@@ -34,8 +40,18 @@ pub fn read(text: Str, menu: Menu) -> OrderLine {
   }
 }
 
+spec fn is_known(sentence: [Text], word: Int, menu: Menu) -> Bool {
+  any start in 0..min(word + 1, sentence.size) {
+    (menu.dish_at_start(sentence[start..]) is some(found) and word < start + found.length)
+      or (vocabulary.phrase_at_start(sentence[start..]) is some(phrase)
+        and word < start + phrase.length)
+  }
+}
+
 // Returns the dishes, and whether they're all that the line has to say.
 fn read_tokens(tokens: [Token], ends_in_colon: Bool) -> (List<Size>, Bool) {
+  claim if tokens.has(:unknown) { not result.1 }
+
   if is_declined_field(tokens) { return ([], true) }
   if tokens.any(token => token is :known(:withdrawal | :unticked)) { return ([], false) }
 
@@ -44,12 +60,20 @@ fn read_tokens(tokens: [Token], ends_in_colon: Bool) -> (List<Size>, Bool) {
   read_clauses(tokens)
 }
 
-fn tokenize(text: Str, menu: Menu) -> List<Token> {
+fn sentence_of(text: Str) -> List<Text> {
   var marked = copy without_list_number(text)
   for box in ["[ ]", "[]", "[_]", "( )"] { marked = marked.replace(box, "☐") }
-  sentence = words.split(marked)
+  words.split(marked)
+}
+
+fn tokenize(sentence: [Text], menu: Menu) -> List<Token> {
+  claim result.has(:unknown) or every word in 0..sentence.size { is_known(sentence, word, menu) }
+
   var tokens = List<Token>(), at = 0
   while at < sentence.size {
+    invariant tokens.has(:unknown)
+      or every word in 0..min(at, sentence.size) { is_known(sentence, word, menu) }
+
     if menu.dish_at_start(sentence[at..]) is some(found) {
       tokens.push(:dish(found.dish))
       at += found.length
@@ -100,8 +124,12 @@ fn has_field_without_dish(tokens: [Token], text: Str) -> Bool {
 // Returns the dishes, and whether every word was understood. A clause counts only if it names one
 // dish and no unknown word, so "pea soup" isn't taken for "soup", nor "chicken salad" for two.
 fn read_clauses(tokens: [Token]) -> (List<Size>, Bool) {
+  claim if tokens.has(:unknown) { not result.1 }
+
   var dishes = List<Size>(), is_understood = true, rest = tokens
   while not rest.is_empty() {
+    invariant if tokens.has(:unknown) { rest.has(:unknown) or not is_understood }
+
     (clause, ending, after) = cut_clause(rest)
     rest = after
     named = clause.filter_map(token => if token is :dish(dish) { dish } else { none })

@@ -42,7 +42,22 @@ fn without_tags(subject: Str) -> Str {
   subject[last_start..]
 }
 
+// Whether a line is among the asides as it was written, or in a layer without its quote marks.
+spec fn Passages.keeps(self, marked: Text) -> Bool {
+  line = without_quote_marks(marked).1
+  @asides.has(marked) or any layer in @layers {
+    any text in layer { text == line }
+  }
+}
+
 pub fn Passages.add_message(edit self, subject: Str, lines: [Text]) {
+  // However a line is sorted, it's kept if it has any words, and so is all that came before.
+  claim every marked in lines {
+    words.split(without_quote_marks(marked).1).is_empty() or @keeps(marked)
+  }
+
+  claim (old @layers).is_prefix_of(@layers) and (old @asides).is_prefix_of(@asides)
+
   var relation = relation_of(subject), place = Place.text
   var depth = 0  // Some programs quote all that they forward, and this is how many times.
   var expects_quote = false  // The last line of text said who "wrote:" what follows.
@@ -90,6 +105,9 @@ pub fn Passages.add_message(edit self, subject: Str, lines: [Text]) {
 
 // Returns how many times a line is quoted, and its text.
 fn without_quote_marks(line: Str) -> (Size, Str) {
+  claim line.ends_with(result.1)
+  claim every k in 0..line.size - result.1.size { line[k] is '>' | ' ' }
+
   start = line.bytes.skip(0, quote_marks)
   (line[..start].count(">"), line[start..])
 }
