@@ -74,6 +74,16 @@ test "thanks and automatic replies aren't orders, but a cancellation is" {
   ).is_order
 }
 
+test "a From that isn't one address is shown, so the cook can tell whose order it is" {
+  mail = read_message("From: a@x, b@x\n\nPizza", day_menu())
+  expect mail.sender is none and mail.asides == ["From: a@x, b@x"] and mail.unmatched == ["Pizza"]
+}
+
+test "text that has a file name is read once" {
+  mail = from_ann("Content-Type: text/plain; name=order.txt\n\nSalad\nPizza")
+  expect mail.dishes == [salad] and mail.unmatched == ["Pizza"]
+}
+
 test "a mailbox is read in order, past a message that makes no sense" {
   separator = "From x Thu Jan  7 09:00:00 2027\n"
   mailbox = "{separator}From: a@x\n\nSalad\n\n{separator}???\n\n{separator}From: b@x\n\nSalad\n"

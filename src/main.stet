@@ -36,6 +36,15 @@ fn cutoff_of(options: Options, local: Zone, now: Moment) -> Moment {
 }
 
 fn make_sheet(options: Options) -> Text {
+  // The sheet has all the mail that was read, the menu it was read by, and the cutoff asked for.
+  claim if succeeds {
+    any sheet.render(morning) returned text {
+      result == text
+        and any cutoff_of(asked, _, _) returned at { asked == options and at == morning.cutoff }
+        and any inbox.read(_, used) returned read { read == morning.mails and used == morning.menu }
+    }
+  }
+
   local = zone.local(system.time_zone())
   now = Clock.now()
   cutoff = cutoff_of(options, local, now)
@@ -49,6 +58,14 @@ fn make_sheet(options: Options) -> Text {
 }
 
 fn main() -> u8 {
+  claim before io.write_stdout(bytes) {
+    any make_sheet(_) returned text { bytes == text.bytes }
+  }
+
+  claim if result == 0 {
+    after make_sheet(_) returned _ { io.write_stdout returned _ }
+  }
+
   options = cli.read<Options>("lunch-tally") catch e { return cli.report(e) }
   text = make_sheet(options) catch e { return io.report(2, "lunch-tally: {e}") }
   io.write_stdout(text) catch e { return io.report(3, "lunch-tally: output was lost: {e}") }

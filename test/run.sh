@@ -40,3 +40,11 @@ code=0
 [ "$code" = 2 ]
 [ ! -s sheet ]
 grep -q 'no such file' errors
+
+# A sheet that can't be written is never reported as printed.
+if [ -w /dev/full ]; then
+  code=0
+  "$PROGRAM" orders menu --cutoff 10:30 --date 2027-01-06 > /dev/full 2> errors || code=$?
+  [ "$code" = 3 ]
+  grep -q 'output was lost' errors
+fi
