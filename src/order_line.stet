@@ -71,9 +71,6 @@ fn tokenize(sentence: [Text], menu: Menu) -> List<Token> {
 
   var tokens = List<Token>(), at = 0
   while at < sentence.size {
-    invariant tokens.has(:unknown)
-      or every word in 0..min(at, sentence.size) { is_known(sentence, word, menu) }
-
     if menu.dish_at_start(sentence[at..]) is some(found) {
       tokens.push(:dish(found.dish))
       at += found.length

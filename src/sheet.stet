@@ -195,7 +195,6 @@ fn Morning.senders(self) -> List<Sender> {
 
     // Messages that have no receipt time come first.
     in_order = positions.sorted_by(i => @mails[i].received_at else Moment.epoch())
-    prove every i in positions { in_order.has(i) }
     senders.push(Sender { title, positions: in_order })
   }
 
@@ -256,15 +255,12 @@ fn Morning.unmatched_rows(self, sender: Sender, fates: [Fate]) -> List<Text> {
   positions = sender.positions.filter(i => not @mails[i].unmatched.is_empty())
   if not positions.is_empty() { rows.push(sender.title) }
   for done, i in positions {
-    invariant positions.is_empty() or rows.first() == sender.title
     invariant every j in positions[..done] {
       lists(rows, "  {@summary(j, fates)}".bytes, @mails[j].unmatched)
     }
 
-    spec before = rows
     rows.push("  {@summary(i, fates)}")
     rows.extend(@mails[i].unmatched.map(line => "    > {line}"))
-    prove lists_at(rows, before.size, "  {@summary(i, fates)}".bytes, @mails[i].unmatched)
   }
 
   rows

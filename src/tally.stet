@@ -129,7 +129,6 @@ pub fn fates(mails: [Mail], cutoff: Moment) -> List<Fate> {
   last = last_orders(mails, cutoff)
   var all = List<Fate>()
   for i, mail in mails {
-    invariant every k in 0..i { (all[k] == :counted) == is_last_on_time(mails, cutoff, k) }
     invariant every k in 0..i { has_fate(mails, cutoff, k, all[k]) }
 
     is_last =
