@@ -4,6 +4,9 @@
 - **Should a tag be passed over when the subject is the order?** So far, tags are only ignored in
   telling a reply or a forward. So the subject "[EXTERNAL] Tomato soup" is listed and not counted,
   and "[EXTERNAL] Lunch" above a bare "Thanks!" is an order that can't be read.
+- **Does the kitchen's server remove a sender's own Content-Length field?** It's trusted if it ends
+  exactly at another message, as Dovecot's and Mutt's files need. If the server keeps the field, a
+  sender who guessed the next message's size would have that message read as part of theirs.
 
 ## Rules that must always hold
 1. I'm counted once, for the last order of mine that the server received before the cutoff.
@@ -38,6 +41,8 @@
   order. It's listed, and replaces nothing.
 - The HTML version is read in preference to the plain one. Hidden text is left out, and struck text
   is listed with a `~`, and not counted.
+- A picture's description in HTML isn't read, and nor is a drop-down's choice unless it's marked as
+  selected.
 - A line that's only in a version that isn't read is listed as "(other version, not counted)", or as
   other text if it's a quote or the like. It decides nothing. Versions that have the same words in
   the same order agree, however their lines are broken.

@@ -48,16 +48,51 @@ The rule has its limits:
   replace an earlier one. A signature after `--` is always set aside.
 
 ## What's proved
-Given the sender, receipt time and dishes that were read from each message, and whether it's an
-order (src/tally.stet):
+**The tally** (src/tally.stet), given the sender, receipt time and dishes that were read from each
+message, and whether it's an order:
 - An order is counted exactly when it's its sender's last one received before the cutoff.
 - Nobody is counted twice, and everyone who ordered on time has a counted order.
-- A late message is never counted, and makes no difference to which of the others are.
-- Each dish's count is the number of counted orders that have that dish.
-- Grouping by sender puts every message under its own sender, and under no other.
+- A message is late exactly when it has a sender and was received at the cutoff or after it. It's
+  replaced exactly when it's an on-time order and a later one of its sender's is counted. All the
+  rest are "not counted": they have no sender or no receipt time, or aren't orders.
+- A late message makes no difference to what becomes of the others.
+
+**The printed sheet** (src/sheet.stet), given the same, and the lines that were kept for the cook:
+- Each dish has one row of the counts, with the number of counted orders for it beside its name.
+- Every message is printed under its sender's address, or "(unknown sender)", with its number, what
+  became of it and its other text.
+- Every line that was listed as not understood is printed below its own message, under its sender,
+  even if the order was late or replaced.
+- A message is under COULDN'T READ if it has no sender, receipt time or dish, is damaged, or isn't
+  an order.
+- No row has a line break or an escape in it. A row is printed as it is, unless it has a control
+  character or the like, which is replaced.
+- The command's sheet is made from all the messages that it read. Once it has made one, it exits
+  with 0 only if that was written.
+
+**Reading** (src/inbox.stet, src/passages.stet, src/order_line.stet and src/menu.stet), given the
+messages that were found in the file, and the lines of text that were found in each:
+- Every message goes on to the sheet, except perhaps a first one that has no Received field.
+- Sorting lines into the order, quotes and signatures keeps every line that has a word.
+- A line or a subject is kept for the sheet unless each of its words is part of a dish's whole name
+  or of a known phrase, such as "please". An attachment that was found unreadable is named.
+- A message that was found to be damaged has no dishes.
+
+The proofs are about runs that finish. They don't rule out a crash.
 
 ## What's only tested
-Reading the mail, matching dishes, working out the cutoff and printing the sheet. That includes the
-rules that a dish that isn't on the menu is always listed, and that an unreadable message is too.
-Telling a sender's own words from quotes and signatures is tested on generated mail.
-The whole command is compared with a plain model on generated mailboxes, and run on 90,000 messages.
+- Splitting the mailbox into messages, and finding each one's sender, receipt time, attachments and
+  damage.
+- Getting the lines out of a message: decoding, HTML, attached messages, and which lines of another
+  version are new. So "a dish that isn't on the menu is always listed" is proved from those lines
+  on, and tested before them. NOTES.md says what isn't read at all, such as hidden text.
+- Splitting a line into words, and which phrases are known.
+- Which of the dishes that a message names are wanted, and whether it's an order. That includes the
+  rules on quotes, thank-yous and signatures, which are tested on generated mail.
+- Reading the two files and the menu's lines, and working out the cutoff.
+- The names, times and dishes beside each message on the sheet, the order of the messages, and that
+  none is printed twice in ALL MAIL.
+
+The whole command is compared with a plain model on generated mailboxes, which have plain, encoded
+and HTML text, versions that disagree, forwarded forms, attachments, automatic replies and damaged
+mail. It's also run on messages that are cut or scrambled at random, and on 90,000 messages.
