@@ -608,3 +608,28 @@ test "a message that's cut or scrambled anywhere is listed, and the others still
     expect rows.has("    #3 at 09:00:00, counted: Soup")
   })
 }
+
+// Expects the counts of a morning's soup, salad and curry.
+fn expect_cooked(mails: [Text], soup: Int, salad: Int, curry: Int) {
+  mailbox = mails.join("")
+  files = [("orders", mailbox.bytes), ("menu", "Tomato soup\nCaesar salad\nChicken curry\n".bytes)]
+  scenarios.run(main, autostart: false, settings: ["TZ=UTC"], files: files, () => {
+    rows =
+      run_command("orders menu --cutoff 10:30 --date 2027-01-06").stdout.lines()[1..4].join("|")
+    expect rows == "    {soup}  Tomato soup|    {salad}  Caesar salad|    {curry}  Chicken curry"
+  })
+}
+
+const quoted_menu = "Tomato soup\nCaesar salad\nChicken curry"
+
+test "a reply whose subject was changed doesn't order the menu that it quotes" with scenarios {
+  quote = "From: Kitchen\nSent: Wednesday\nSubject: Menu\n\n{quoted_menu}"
+  reply = office_mail(ann, "09:00", "Caesar salad", "In-Reply-To: <menu@x>\n\n{quote}")
+  expect_cooked([reply], soup: 0, salad: 1, curry: 0)
+}
+
+test "a reply doesn't order the menu that it quotes below another kind of header" with scenarios {
+  quote = "From: Kitchen\nTo: Staff\nSubject: Menu\nDate: Wednesday\n\n{quoted_menu}"
+  reply = office_mail(ann, "09:00", "Re: Menu", "\nCaesar salad\n\n{quote}")
+  expect_cooked([reply], soup: 0, salad: 1, curry: 0)
+}
