@@ -480,3 +480,105 @@ test "whatever the other version says, it changes no order, and its own dish is 
   expect mail.dishes == alone.dishes and mail.is_order == alone.is_order
   expect (mail.unmatched + mail.asides).any(text => text.ends_with("Pizza"))
 }
+
+// What shows that a message is a reply.
+table ReplyMark | subject: Str       | fields: Str {
+  prefix        | "Re: Menu"         | ""
+  numbered      | "Re[2]: Menu"      | ""
+  warned        | "EXTERNAL: RE: Hi" | ""
+  starred       | "*EXT* Re: Menu"   | ""
+  unknown       | "Odp: Menu"        | "In-Reply-To: <menu@x>\n"
+  changed       | "Creme brulee"     | "In-Reply-To: <menu@x>\n"
+  blank         | ""                 | "In-Reply-To: <menu@x>\n"
+}
+
+// A field that a quoted header may have, besides its sender and its date.
+table QuotedField | text: Str {
+  to              | "To: Ann <ann@x>,\nBob <bob@x>,\nCat <cat@x>"
+  cc              | "Cc: Staff"
+  reply_to        | "Reply-To: orders@x"
+  subject         | "Subject: Menu"
+}
+
+// Returns a header that has these fields in this order, with From and Date anywhere among them.
+fn quoted_header(fields: [QuotedField], from_at: u8, date_at: u8) -> List<Str> {
+  var texts = List<Str>()
+  for field in fields { texts.push_unique(field.text) }
+  texts.insert(Int(from_at) % (texts.size + 1), "From: Kitchen")
+  texts.insert(Int(date_at) % (texts.size + 1), "Date: Wednesday")
+  texts.flat_map(text => text.lines())
+}
+
+// Expects a reply to order what it would without its quote, and the quote's dish to be printed.
+fn expect_quote_unread(mark: ReplyMark, own: Str, rest: Str) {
+  header = "Subject: {mark.subject}\n{mark.fields}"
+  (mail, alone) = (from_ann(header + rest), from_ann("{header}\n{own}"))
+  expect mail == Mail { ..alone, asides: mail.asides }
+  expect mail.asides.has("Tomato soup")
+}
+
+test "whatever marks a reply, and however its quote's header is arranged, the quote isn't ordered" (
+  mark: ReplyMark,
+  typed: List<Typed>,
+  fields: List<QuotedField>,
+  from_at: u8,
+  date_at: u8,
+) {
+  own = typed.map(line => line.text)
+  lines = own + quoted_header(fields, from_at, date_at) + ["Tomato soup"]
+  expect_quote_unread(mark, own.join("\n"), each(bodies(lines)))
+}
+
+test "however a reply introduces its quote, the quote isn't ordered" (
+  mark: ReplyMark,
+  typed: List<Typed>,
+) {
+  heading = each(
+    "-----Original Message-----",
+    "---- Kitchen wrote ----",
+    "Von: Kitchen\nGesendet: Mittwoch",
+    "De : Kitchen\nEnvoyé : mercredi",
+    "Från: Kitchen\nSkickat: onsdag",
+    "Fra: Kitchen\nSendt: onsdag",
+  )
+
+  own = typed.map(line => line.text).join("\n")
+  expect_quote_unread(mark, own, "\n{own}\n{heading}\nTomato soup")
+}
+
+const attached_menu = "Message-ID: <menu@x>\nSubject: Menu\n\nTomato soup"
+
+test "a reply that attaches the message it answers is only quoting it" (typed: List<Typed>) {
+  own = typed.map(line => line.text).join("\n")
+  rest = "In-Reply-To: <menu@x>\n{attached(own, "message/rfc822", attached_menu)}"
+  expect_quote_unread(:prefix, own, rest)
+}
+
+test "any other attached message is a form" {
+  header = each(
+    "Subject: Re: Menu\nIn-Reply-To: <other@x>",
+    "Subject: Fwd: Menu\nIn-Reply-To: <menu@x>",
+    "Subject: Lunch\nIn-Reply-To: <menu@x>",
+  )
+
+  expect from_ann("{header}\n{attached("", "message/rfc822", attached_menu)}").dishes == [soup]
+}
+
+// Mail programs put In-Reply-To on forwards too.
+test "however a forward's header is arranged, its form is the order" (
+  fields: List<QuotedField>,
+  from_at: u8,
+  date_at: u8,
+) {
+  (subject, heading) = each(
+    ("FW: Form", ""),
+    ("EXTERNAL: FW: Form", ""),
+    ("*EXT* Fwd: Re: Form", ""),
+    ("Lunch", "---------- Forwarded message ---------"),
+  )
+
+  header =
+    quoted_header(fields, from_at, date_at).join("\n").replace("Menu", each("Form", "Re: Form"))
+  mail = from_ann("Subject: {subject}\nIn-Reply-To: <form@x>\n\n{heading}\n{header}\n{form}")
+  expect mail.dishes == [soup]
+}
