@@ -2,8 +2,9 @@
 import codec
 import unicode
 import extra/mime { Part }
+import ./envelope
 import ./html_text
-import ./passages { Passages }
+import ./passages { Passages, Relation }
 import ./words
 
 // An attachment that can't be read.
@@ -29,17 +30,21 @@ pub fn read(message: Part) -> Body {
 fn Body.add_message(edit self, message: Part, is_attached: Bool) {
   parts = text_parts(message)
   files = message.attachments()
-  own_subject = message.headers.get_text("subject") else ""
-  @add_text(own_subject, parts)
-  @add_other_versions(own_subject, unread_parts(message, parts + files), parts)
+  relation = envelope.relation(message.headers)
+  @add_text(relation, parts)
+  @add_other_versions(relation, unread_parts(message, parts + files), parts)
   for file in files {
     if parts.any(part => part.start == file.start) { continue }
     if file.parts is [attached] {
       subject = attached.headers.get_text("subject")
       if subject is some(text) { @text.asides.push("Subject: {text}") }
-      @add_message(attached, is_attached: true)
+      if envelope.is_reply_to(message.headers, attached.headers) {
+        @add_quote(read(attached))
+      } else {
+        @add_message(attached, is_attached: true)
+      }
     } else if file.headers.content_type()[..] is "text/plain" | "text/html" {
-      @add_text("", [file])
+      @add_text(:unrelated, [file])
     } else {
       @unread_files.push(UnreadFile {
         name: file.headers.file_name() else file.headers.content_type(),
@@ -49,14 +54,23 @@ fn Body.add_message(edit self, message: Part, is_attached: Bool) {
   }
 }
 
-fn Body.add_text(edit self, subject: Str, parts: [Part]) {
+// Some mail programs quote the message that's answered by attaching it.
+fn Body.add_quote(edit self, quoted: Body) {
+  for passages in [quoted.text, quoted.other_versions] {
+    @text.asides.extend(passages.layers.flat_map(layer => layer) + passages.asides)
+  }
+
+  @text.asides.extend(quoted.unread_files.map(file => copy file.name))
+}
+
+fn Body.add_text(edit self, relation: Relation, parts: [Part]) {
   if parts.any(is_garbled) { @is_damaged = true }
-  @text.add_message(subject, parts.flat_map(lines_of))
+  @text.add_message(relation, parts.flat_map(lines_of))
 }
 
 // Versions of a message should agree, but nothing makes them. Each is sorted into passages whole,
 // since a line's neighbors tell whether it's quoted, and then what has been read is taken out.
-fn Body.add_other_versions(edit self, subject: Str, versions: [Part], read_parts: [Part]) {
+fn Body.add_other_versions(edit self, relation: Relation, versions: [Part], read_parts: [Part]) {
   if versions.is_empty() { return }
   read_lines = read_parts.flat_map(lines_of)
   read_words = read_lines.flat_map(line => unmarked_words(line))
@@ -67,7 +81,7 @@ fn Body.add_other_versions(edit self, subject: Str, versions: [Part], read_parts
     // Only the wrapping differs.
     if lines.flat_map(line => unmarked_words(line)) == read_words { continue }
     var sorted = Passages {}
-    sorted.add_message(subject, lines)
+    sorted.add_message(relation, lines)
     for layer in sorted.layers {
       @other_versions.layers.push(layer.filter(line => not known.has(unmarked_words(line))))
     }

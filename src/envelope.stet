@@ -1,7 +1,8 @@
-// Reads who sent a message, and when the server received it.
+// Reads who sent a message, when the server received it, and what it answers.
 import unicode
 import zone
 import extra/mime { Headers, Mailbox }
+import ./passages { Relation }
 
 // Returns none unless From names exactly one address.
 pub fn sender(headers: Headers) -> Mailbox? {
@@ -20,6 +21,25 @@ pub fn received_at(headers: Headers) -> Moment? {
   (_, date) = stamp.cut_last(';')
   parsed = try zone.parse_email_date((try date).utf8_lossy().trim())
   parsed.moment()
+}
+
+// A reply is still one if its sender changed the subject. The subject comes first, because forwards
+// have In-Reply-To too.
+pub fn relation(headers: Headers) -> Relation {
+  by_subject = passages.relation_of(headers.get_text("subject") else "")
+  if by_subject == :unrelated and headers.get("in-reply-to") is not none {
+    :reply
+  } else {
+    by_subject
+  }
+}
+
+// Whether a message is a reply to this very one. A forward may name its attachment in the same way,
+// so only the subject can tell.
+pub fn is_reply_to(headers: Headers, original: Headers) -> Bool {
+  answered = mime.parse_message_ids(headers.get("in-reply-to") else [])
+  passages.relation_of(headers.get_text("subject") else "") == :reply
+    and mime.parse_message_ids(original.get("message-id") else []).any(id => answered.has(id))
 }
 
 pub fn is_automatic_reply(headers: Headers) -> Bool {

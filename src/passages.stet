@@ -15,13 +15,24 @@ type Place = text | signature | quote
 // How a message relates to the one that it includes.
 pub type Relation = reply | forward | unrelated
 
+// The first prefix that's known decides, since a server may put its own, such as "EXTERNAL:",
+// first.
 pub fn relation_of(subject: Str) -> Relation {
-  prefix = field_name(without_tags(subject)) else return :unrelated
-  match prefix[..] {
-    "re" | "aw" | "sv" => :reply
-    "fw" | "fwd" | "wg" | "tr" => :forward
-    else => :unrelated
+  (labels, some(_)) = without_tags(subject).cut_last(':') else return :unrelated
+  for label in labels.split(':') {
+    match prefix_in(label)[..] {
+      "re" | "aw" | "sv" => return :reply
+      "fw" | "fwd" | "wg" | "tr" => return :forward
+      else => {}
+    }
   }
+
+  :unrelated
+}
+
+// Leaves out the server's mark in "*EXT* Re", and the count in "Re[2]".
+fn prefix_in(label: Str) -> Text {
+  words.split(label.cut_last('*').1 else label).filter(word => word.to_u64() is none).join(" ")
 }
 
 // Skips tags such as "[EXTERNAL]". Brackets with nothing after them are the subject itself, since
@@ -50,7 +61,7 @@ spec fn Passages.keeps(self, marked: Text) -> Bool {
   }
 }
 
-pub fn Passages.add_message(edit self, subject: Str, lines: [Text]) {
+pub fn Passages.add_message(edit self, own_relation: Relation, lines: [Text]) {
   // However a line is sorted, it's kept if it has any words, and so is all that came before.
   claim every marked in lines {
     words.split(without_quote_marks(marked).1).is_empty() or @keeps(marked)
@@ -58,9 +69,10 @@ pub fn Passages.add_message(edit self, subject: Str, lines: [Text]) {
 
   claim (old @layers).is_prefix_of(@layers) and (old @asides).is_prefix_of(@asides)
 
-  var relation = relation_of(subject), place = Place.text
+  var relation = own_relation, place = Place.text
   var depth = 0  // Some programs quote all that they forward, and this is how many times.
   var expects_quote = false  // The last line of text said who "wrote:" what follows.
+  var header_end = 0  // The lines before this one can't begin another header.
   if relation == :forward { @is_forward = true }
   @layers.push([])
   for at, marked in lines {
@@ -70,13 +82,16 @@ pub fn Passages.add_message(edit self, subject: Str, lines: [Text]) {
     if line_words.is_empty() { continue }
     if expects_quote and marks <= depth { place = :quote }
 
-    rest = lines[at..].first_items(3).map(next => copy without_quote_marks(next).1)
+    rest = lines[at..].first_items(2).map(next => copy without_quote_marks(next).1)
+    header_size = if at < header_end { 0 } else { header_size_of(lines[at..]) }
+    if header_size > 0 { header_end = at + header_size }
+    begins_other_message = header_size > 0 or line_words == ["original", "message"]
     is_heading = is_forward_heading(line_words)
     is_forwarded_quote = marks > depth and relation == :forward
     if place != :quote and (is_forwarded_quote or marks <= depth) {
-      if begins_other_message(rest) and relation == :reply {
+      if begins_other_message and relation == :reply {
         place = :quote
-      } else if is_forwarded_quote or is_heading or begins_other_message(rest) {
+      } else if is_forwarded_quote or is_heading or begins_other_message {
         @layers.push([])
         place = :text
         depth = marks
@@ -92,7 +107,7 @@ pub fn Passages.add_message(edit self, subject: Str, lines: [Text]) {
 
     // What follows "wrote:" in a forward is the form, unless it's a reply that was forwarded.
     expects_quote =
-      marks <= depth and line.ends_with("wrote:") and (relation == :reply or not @is_forward)
+      marks <= depth and says_who_wrote(line) and (relation == :reply or not @is_forward)
 
     if place == :signature and marks == 0 and @layers.size == 1 { @below_dashes.push(line) }
     if place != :text or marks > depth or is_heading or is_boilerplate(rest) {
@@ -118,12 +133,37 @@ fn is_forward_heading(line_words: [Text]) -> Bool {
   line_words.join(" ")[..] is "forwarded message" | "begin forwarded message :"
 }
 
+type HeaderField = sender | date | to | cc | reply_to | subject
+
+// The sender and the date are also known in the languages whose "Re:" is.
+table header_field(name: Str) -> HeaderField? {
+  "from" or "von" or "de" or "fran" or "fra" => :sender
+  "sent" or "date" or "gesendet" or "datum" or "envoye" or "skickat" or "sendt" or "dato" => :date
+  "to"                                       => :to
+  "cc"                                       => :cc
+  "reply to"                                 => :reply_to
+  "subject"                                  => :subject
+  else                                       => none
+}
+
 // Outlook doesn't mark each line of the message that it includes, but starts with its header.
-fn begins_other_message(rest: [Text]) -> Bool {
-  words.split(rest[0]) == ["original", "message"]
-    or (field_name(rest[0]) == "from" and rest.first_items(3).any(line => {
-      field_name(line) is some(name) and name[..] is "sent" | "date"
-    }))
+// Returns how many of these lines are such a header, which has a sender and a date in any order.
+fn header_size_of(lines: [Text]) -> Size {
+  var fields = List<HeaderField>(), size = 0
+  for at, line in lines {
+    if header_field(field_name(without_quote_marks(line).1) else "") is some(field) {
+      if fields.has(field) { break }
+      fields.push(field)
+      size = at + 1
+    } else {
+      // A list of addresses may be wrapped onto many lines, and a sender's name onto a second.
+      is_wrapped =
+        (fields.last() is some(:to | :cc) and line.has('@')) or (at == 1 and fields == [:sender])
+      if not is_wrapped { break }
+    }
+  }
+
+  if fields.has(:sender) and fields.has(:date) { size } else { 0 }
 }
 
 // Whether the first of these lines was added by a mail program, or is a form's field about a
@@ -139,11 +179,16 @@ fn is_boilerplate(rest: [Text]) -> Bool {
 
 // "On Thu, 7 Jan 2027, Ann Lee wrote:" is often wrapped onto a second line.
 fn introduces_quote(rest: [Text]) -> Bool {
-  rest[0].ends_with("wrote:")
+  says_who_wrote(rest[0])
     or (rest[0].starts_with("On ")
       and rest.get(1) is some(next)
       and next.ends_with("wrote:")
       and not next.starts_with("On "))
+}
+
+fn says_who_wrote(line: Str) -> Bool {
+  line.ends_with("wrote:")
+    or (line.starts_with("--") and line.trim_end_chars("-").ends_with("wrote "))
 }
 
 table is_detail(field: Str) -> Bool {
