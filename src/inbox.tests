@@ -582,3 +582,12 @@ test "however a forward's header is arranged, its form is the order" (
   mail = from_ann("Subject: {subject}\nIn-Reply-To: <form@x>\n\n{heading}\n{header}\n{form}")
   expect mail.dishes == [soup]
 }
+
+test "an HTML quote is one in a table's cell, and inside another quote" {
+  page = "Content-Type: text/html\n\n"
+  in_cell = "<table><tr><td>Salad<td><blockquote>Tomato soup</blockquote></table>"
+  reply =
+    "From: Ann<br>Date: today<br>Subject: Re: Menu<p>Salad<blockquote>Tomato soup</blockquote>"
+  text = each("Re: Menu\n{page}{in_cell}", "Fwd: Menu\n{page}<blockquote>{reply}</blockquote>")
+  expect from_ann("Subject: {text}").dishes == [salad]
+}
