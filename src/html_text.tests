@@ -46,3 +46,26 @@ test "a form shows its answers" {
   ) == "[x] Soup|[ ] Tea|Side: Pie"
   expect shown("<select><option>Soup<option selected>Salad<option>Tea</select>") == "Salad"
 }
+
+table Wrapper | start: Str           | end: Str {
+  paragraph   | "<p>"                | "</p>"
+  inline      | "<b>"                | "</b>"
+  cell        | "<table><tr><td><p>" | "</td></tr></table>"
+  next_cell   | "<td>"               | "</td>"
+  quote       | "<blockquote>"       | "</blockquote>"
+}
+
+test "each word has a mark for every quote that it's in" (pieces: List<[Wrapper; 3]>) {
+  var source = ""
+  for i, wrappers in pieces {
+    for wrapper in wrappers { source.add(wrapper.start) }
+    source.add("word{i}.")
+    for wrapper in wrappers.reversed() { source.add(wrapper.end) }
+  }
+
+  lines = shown(source).split('|').list().map(line => copy line)
+  for i, wrappers in pieces {
+    line = lines.first_where(line => line.contains("word{i}.")) else panic("a word was lost")
+    expect line.count(">") == wrappers.count(wrapper => wrapper == :quote)
+  }
+}
