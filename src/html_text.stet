@@ -9,22 +9,27 @@ type Gap = nothing | new_line | next_cell
 // How text is shown inside an element.
 data Context {
   is_hidden: Bool = false,
-  is_quoted: Bool = false,
+  quote_depth: Size = 0,
   is_struck: Bool = false,
   keeps_lines: Bool = false,
 }
+
+// Each line is marked once for each level, so without a limit the text could dwarf its source.
+const max_quote_depth = 50
 
 data Element { name: Text, is_block: Bool, context: Context }
 
 type Page {
   text: Text = "",
   gap: Gap = :new_line,
+  quote_depth: Size = 0,  // of the last line
   open: List<Element> = [],
   open_counts: Map<Text, Int> = Map(),  // so that a stray end tag needs no search
   has_label: Bool = false,  // the current row of a table has text, so a further cell is its value
 }
 
-// A table's row becomes "label: value", a quoted line begins with >, and struck text with ~.
+// A table's row becomes "label: value", a line begins with > for each quote that it's in, and
+// struck text with ~.
 pub fn render(source: Str) -> Text {
   var page = Page {}
   for token in html.tokenizer(source) {
@@ -85,9 +90,10 @@ fn Page.start(edit self, tag: Tag) {
   if name == "input" and not is_hidden { @add_text(input_text(tag)) }
   if html.is_void(name) { return }
 
+  quote_depth = outer.quote_depth + if name == "blockquote" { 1 } else { 0 }
   context = Context {
     is_hidden,
-    is_quoted: outer.is_quoted or name == "blockquote",
+    quote_depth: min(quote_depth, max_quote_depth),
     is_struck: outer.is_struck or is_struck,
     keeps_lines: style.keeps_line_breaks else (outer.keeps_lines or name is "pre" | "textarea"),
   }
@@ -138,10 +144,12 @@ fn Page.add_text(edit self, text: Str) {
 
 fn Page.add_words(edit self, text: Str, context: Context) {
   if @gap != :nothing and unicode.trim(text).is_empty() { return }
+  if context.quote_depth != @quote_depth { @gap = :new_line }  // This parts even a row's cells.
   if @gap != :nothing {
     @text.truncate(@text.trim_end().size)
     if @gap == :new_line {
-      @text.add(if context.is_quoted { "\n>" } else { "\n" })
+      @text.add("\n{">".repeat(context.quote_depth)}")
+      @quote_depth = context.quote_depth
     }
 
     if @gap == :next_cell and not @text.ends_with(":") { @text.add(":") }
