@@ -633,3 +633,12 @@ test "a reply doesn't order the menu that it quotes below another kind of header
   reply = office_mail(ann, "09:00", "Re: Menu", "\nCaesar salad\n\n{quote}")
   expect_cooked([reply], soup: 0, salad: 1, curry: 0)
 }
+
+test "the dishes that a form leaves blank aren't cooked" with scenarios {
+  form = each(
+    "\nTomato soup: ____\nCaesar salad: 1\nChicken curry: -",
+    "\n[  ] Tomato soup\n[x] Caesar salad\n[\u{a0}] Chicken curry",
+  )
+
+  expect_cooked([office_mail(ann, "09:00", "Lunch", form)], soup: 0, salad: 1, curry: 0)
+}
