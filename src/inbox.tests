@@ -591,3 +591,50 @@ test "an HTML quote is one in a table's cell, and inside another quote" {
   text = each("Re: Menu\n{page}{in_cell}", "Fwd: Menu\n{page}<blockquote>{reply}</blockquote>")
   expect from_ann("Subject: {text}").dishes == [salad]
 }
+
+// A form's row, as it's left and as it's filled in. DISH stands for the dish's name.
+table Row      | blank: Str               | filled: Str {
+  box          | "[ ] DISH"               | "[x] DISH"
+  wide_box     | "[   ] DISH"             | "[ X ] DISH"
+  fixed_box    | "[\u{a0}] DISH"          | "[*] DISH"
+  ruled_box    | "DISH [__]"              | "DISH [_1_]"
+  circle       | "(  ) DISH"              | "(•) DISH"
+  rule_before  | "___ DISH"               | "_x_ DISH"
+  rule_after   | "DISH ____"              | "DISH __1__"
+  ruled_field  | "DISH: ____"             | "DISH: _yes_"
+  dotted_field | "DISH: ....."            | "DISH: 1"
+  dash         | "DISH: –"                | "DISH: ✓"
+  bold_field   | "*DISH:*"                | "*DISH:* yes"
+  wide_colon   | "DISH："                 | "DISH：1"
+  not_wanted   | "DISH: N/A"              | "DISH: yes :)"
+  input        | "DISH <input>"           | "DISH <input value=1>"
+  cells        | "<tr><td>DISH<td>-</tr>" | "<tr><td>DISH<td>1</tr>"
+  label_block  | "<label><input type=radio><div>DISH</div></label>" | "<label><input type=radio checked><div>DISH</div></label>"
+}
+
+test "however a form's rows are drawn, the order is the ones that were filled in" (
+  rows: [(Row, Bool); 3],
+) {
+  var lines = List<Text>(), wanted = List<Size>()
+  for dish, (row, is_wanted) in rows {
+    if is_wanted { wanted.push(dish) }
+    text = if is_wanted { row.filled } else { row.blank }
+    lines.push(text.replace("DISH", day_menu().dishes[dish].name))
+  }
+
+  expect from_ann("Content-Type: text/html\n\n<div>{lines.join("</div><div>")}").dishes == wanted
+  if lines.all(line => not line.has('<')) {
+    expect from_ann("\n\n{lines.join("\n")}").dishes == wanted
+  }
+}
+
+test "a form whose dishes head its columns is listed, and not counted" (marks: [Bool; 2]) {
+  cells = marks.map(is_wanted => if is_wanted { "<td>x" } else { "<td>" }).join("")
+  mail = from_ann("Content-Type: text/html\n\n<table><tr><th>Tomato soup<th>Salad<tr>{cells}")
+  expect mail.is_order and mail.dishes.is_empty() and mail.unmatched.has("Tomato soup: Salad")
+}
+
+test "an empty box that's apart from its dish is shown to the cook" {
+  text = each("\nSalad\n[ ]", "Content-Type: text/html\n\n<p>Salad<p><input type=checkbox></p>Hi")
+  expect from_ann(text).unmatched == ["[ ]"]
+}
