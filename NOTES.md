@@ -82,6 +82,8 @@
   a form's declined dishes, such as "[ ] Soup". A line with any other word is listed whole, even in
   a replaced or late order. So is a field that's filled in without naming a dish, as "Dessert: yes"
   is.
+- A dish with a blank beside it, as in "Soup: ___", "Soup: -" or "___ Soup", is listed and not
+  counted. So are dishes in neighboring cells of a table, which may only be its headings.
 - A listed line's dish still counts if punctuation, "and", "with" or the like parts it from the
   unknown words. So "soup, no croutons" counts and "pea soup" doesn't, but "ham and cheese sandwich"
   counts as a cheese sandwich if only that is on the menu.

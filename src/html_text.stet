@@ -17,7 +17,8 @@ data Context {
 // Each line is marked once for each level, so without a limit the text could dwarf its source.
 const max_quote_depth = 50
 
-data Element { name: Text, is_block: Bool, context: Context }
+// `start` is how much text the page had before it.
+data Element { name: Text, is_block: Bool, context: Context, start: Size }
 
 type Page {
   text: Text = "",
@@ -26,6 +27,7 @@ type Page {
   open: List<Element> = [],
   open_counts: Map<Text, Int> = Map(),  // so that a stray end tag needs no search
   has_label: Bool = false,  // the current row of a table has text, so a further cell is its value
+  box_depth: Size? = none,  // how many elements are open around a box that has no label yet
 }
 
 // A table's row becomes "label: value", a line begins with > for each quote that it's in, and
@@ -87,7 +89,7 @@ fn Page.start(edit self, tag: Tag) {
 
   // Outlook puts a paragraph in every cell, which mustn't part a value from its label.
   if breaks and @gap != :next_cell { @gap = :new_line }
-  if name == "input" and not is_hidden { @add_text(input_text(tag)) }
+  if name == "input" and not is_hidden { @add_input(tag) }
   if html.is_void(name) { return }
 
   quote_depth = outer.quote_depth + if name == "blockquote" { 1 } else { 0 }
@@ -98,7 +100,7 @@ fn Page.start(edit self, tag: Tag) {
     keeps_lines: style.keeps_line_breaks else (outer.keeps_lines or name is "pre" | "textarea"),
   }
 
-  @open.push(Element { name, is_block: breaks, context })
+  @open.push(Element { name, is_block: breaks, context, start: @text.size })
   @open_counts.increment(name)
 }
 
@@ -113,6 +115,7 @@ fn Page.end(edit self, name: Str) {
   if name is "tr" | "table" { @end_row() }
   while @open.pop() is some(element) {
     @open_counts[element.name] -= 1
+    if @box_depth is some(depth) and @open.size < depth { @box_depth = none }
     if element.is_block and @gap != :next_cell { @gap = :new_line }
     if element.name == name { return }
   }
@@ -124,11 +127,17 @@ fn Page.end_row(edit self) {
   @has_label = false
 }
 
-fn input_text(tag: Tag) -> Text {
+fn Page.add_input(edit self, tag: Tag) {
+  value = tag.get("value") else ""
   match (tag.get("type") else "text").lower_ascii()[..] {
-    "checkbox" | "radio" => if tag.get("checked") is none { " [ ] " } else { " [x] " }
-    "hidden" | "submit" | "reset" | "button" => ""
-    else => " {tag.get("value") else ""} "
+    "checkbox" | "radio" => {
+      // If a box begins its element, the next text in there is its label, even in another block.
+      is_first = @open.last()?.start == @text.size
+      @add_text(if tag.get("checked") is none { " [ ] " } else { " [x] " })
+      if is_first { @box_depth = @open.size }
+    }
+    "hidden" | "submit" | "reset" | "button" => {}
+    else => @add_text(if value.is_blank() { " ___ " } else { " {value} " })
   }
 }
 
@@ -143,7 +152,9 @@ fn Page.add_text(edit self, text: Str) {
 }
 
 fn Page.add_words(edit self, text: Str, context: Context) {
-  if @gap != :nothing and unicode.trim(text).is_empty() { return }
+  is_blank = unicode.trim(text).is_empty()
+  if @gap != :nothing and is_blank { return }
+  if not is_blank and @box_depth.take() is not none { @gap = :nothing }
   if context.quote_depth != @quote_depth { @gap = :new_line }  // This parts even a row's cells.
   if @gap != :nothing {
     @text.truncate(@text.trim_end().size)

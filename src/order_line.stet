@@ -1,4 +1,5 @@
 // Finds the dishes that one line of an order asks for. It never guesses at a spelling.
+import unicode
 import ./menu { Menu }
 import ./vocabulary { Role }
 import ./words
@@ -27,7 +28,7 @@ pub fn read(text: Str, menu: Menu) -> OrderLine {
   }
 
   tokens = tokenize(sentence_of(text), menu)
-  (dishes, is_understood) = read_tokens(tokens, ends_in_colon: text.ends_with(":"))
+  (dishes, is_understood) = read_tokens(tokens, may_be_blank: may_be_blank_field(tokens, text))
   OrderLine {
     text,
     dishes,
@@ -49,22 +50,16 @@ spec fn is_known(sentence: [Text], word: Int, menu: Menu) -> Bool {
 }
 
 // Returns the dishes, and whether they're all that the line has to say.
-fn read_tokens(tokens: [Token], ends_in_colon: Bool) -> (List<Size>, Bool) {
+fn read_tokens(tokens: [Token], may_be_blank: Bool) -> (List<Size>, Bool) {
   claim if tokens.has(:unknown) { not result.1 }
 
   if is_declined_field(tokens) { return ([], true) }
   if tokens.any(token => token is :known(:withdrawal | :unticked)) { return ([], false) }
-
-  // "Soup:" may be a form's field that was left blank.
-  if ends_in_colon and tokens.any(token => token is :dish(_)) { return ([], false) }
+  if may_be_blank { return ([], false) }
   read_clauses(tokens)
 }
 
-fn sentence_of(text: Str) -> List<Text> {
-  var marked = copy without_list_number(text)
-  for box in ["[ ]", "[]", "[_]", "( )"] { marked = marked.replace(box, "☐") }
-  words.split(marked)
-}
+fn sentence_of(text: Str) -> List<Text> { words.split(without_list_number(text)) }
 
 fn tokenize(sentence: [Text], menu: Menu) -> List<Token> {
   claim result.has(:unknown) or every word in 0..sentence.size { is_known(sentence, word, menu) }
@@ -103,6 +98,31 @@ fn is_declined_field(tokens: [Token]) -> Bool {
     else => false
   }
 }
+
+// Whether a dish may only be the label of a form's field that has no answer, as in "Soup:",
+// "Soup: ___" and "___ Soup". In "Soup: Salad", the answer is missing or is in the next row.
+fn may_be_blank_field(tokens: [Token], text: Str) -> Bool {
+  if tokens is [:dish(_)] and has_line_to_write_on(unicode.words(text)) { return true }
+  for at in 0..tokens.size {
+    match tokens[at..] {
+      [:dish(_), :known(:colon), :dish(_), ..] => return true
+      [:dish(_), :known(:colon), ..] if not tokens[at + 2..].has(:known(:colon)) => {
+        plain = unicode.nfkd(text)
+        if plain.cut_last(':').1 is some(rest) and rest.chars.all(is_blank_mark) { return true }
+      }
+      else => {}
+    }
+  }
+
+  text.ends_with(":") and tokens.any(token => token is :dish(_))
+}
+
+// Underscores on one side are a line to write on. On both sides, they've been written on.
+fn has_line_to_write_on(pieces: [Str]) -> Bool {
+  pieces.count(piece => piece.trim_chars("_").is_empty()) == 1
+}
+
+fn is_blank_mark(c: Char) -> Bool { c.is_space() or c is '_' | '.' | '*' | '-' | '–' | '—' }
 
 // "Dessert: yes" and "Main: 1" ask for something, though they have no unknown word. A field that's
 // blank doesn't.

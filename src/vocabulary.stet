@@ -30,7 +30,7 @@ table entries(role: Role) -> Str {
   :colon      => ":"
   :extra      => "two three four five six seven eight nine ten also too another add as+well"
   :instead    => "instead actually correction make+that make+it change+to change+my+order"
-  :no         => "no not none false"
+  :no         => "no not none false n+/+a"
   :unticked   => "☐ 0 zero"
   :limit      => "with without or if unless but except dont wont cant never instead+of rather+than"
   :withdrawal => "cancel canceled cancelled remove change swap replace scratch skip forget ~"

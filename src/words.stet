@@ -17,14 +17,15 @@ fn kind_of(c: Char) -> Kind {
 }
 
 // Returns each run of letters, run of digits and other symbol, in lower case. Symbols are kept
-// because they have meaning: "chicken, salad" isn't "chicken salad", and 🍕 is a dish.
+// because they have meaning: "chicken, salad" isn't "chicken salad", and 🍕 is a dish. Brackets
+// around a blank are a form's empty box, and become ☐.
 pub fn split(text: Str) -> List<Text> {
-  var words = List<Text>(), previous = Kind.gap
+  var words = List<Text>(), previous = Kind.gap, is_in_box = false
   for c in unicode.nfkd(unicode.fold_full(text)).chars {
     kind = kind_of(c)
     match kind {
       :ignored => continue
-      :gap => {}
+      :gap => if is_in_box and c is ']' | ')' { words.push("☐") }
       :symbol => words.push(if c == '&' { "and" } else { "{c}" })
       :letter | :digit => {
         if kind != previous { words.push("") }
@@ -33,6 +34,7 @@ pub fn split(text: Str) -> List<Text> {
     }
 
     previous = kind
+    is_in_box = c is '[' | '(' or (is_in_box and (c.is_space() or c == '_'))
   }
 
   words
@@ -41,4 +43,5 @@ pub fn split(text: Str) -> List<Text> {
 expect split("  Crème-BRÛLÉE\u{a0}(large) ") == ["creme", "brulee", "large"]
 expect split("I’d like 2x mac & cheese!") == ["id", "like", "2", "x", "mac", "and", "cheese", "!"]
 expect split("* so\u{ad}up, 🍕") == ["soup", ",", "🍕"]
+expect split("[] (_ ) [*] (a )") == ["☐", "☐", "a"]
 expect split("").is_empty()
