@@ -642,3 +642,9 @@ test "the dishes that a form leaves blank aren't cooked" with scenarios {
 
   expect_cooked([office_mail(ann, "09:00", "Lunch", form)], soup: 0, salad: 1, curry: 0)
 }
+
+test "a warmer thank-you doesn't cancel lunch" with scenarios {
+  (subject, text) = each(("Re: Lunch", "Thank you very much!"), ("Thanks, Ann", ""))
+  thanks = office_mail(ann, "09:10", subject, "\n{text}")
+  expect_cooked([soup_for_ann(), thanks], soup: 1, salad: 0, curry: 0)
+}
