@@ -638,3 +638,48 @@ test "an empty box that's apart from its dish is shown to the cook" {
   text = each("\nSalad\n[ ]", "Content-Type: text/html\n\n<p>Salad<p><input type=checkbox></p>Hi")
   expect from_ann(text).unmatched == ["[ ]"]
 }
+
+// Ways to say thanks or goodbye, taken from office mail and not from the vocabulary.
+table Courtesy | text: Str {
+  so_much      | "Thanks so much"
+  very_much    | "Thank you very much"
+  a_lot        | "Thanks a lot"
+  again        | "Thanks again"
+  in_advance   | "Thanks in advance"
+  short        | "Thx"
+  okay         | "OK, thanks"
+  great        | "Great, thank you"
+  perfect      | "Perfect thanks"
+  appreciated  | "Much appreciated"
+  smiling      | "Thanks 🙂"
+  thumb        | "Cheers 👍🏽"
+  warm         | "Warm regards"
+  sincerely    | "Yours sincerely"
+  nice_day     | "Have a nice day"
+  afternoon    | "Good afternoon"
+}
+
+test "thanks change no order, however they're put and wherever they are" (
+  courtesies: List<Courtesy>,
+  last: Courtesy,
+  typed: List<Typed>,
+) {
+  own = typed.map(line => line.text).join("\n")
+  thanks = "{courtesies.map(line => line.text).join("!\n")}\n{own}"
+  signed = "{last.text}, Ann"
+  (subject, text) = each(
+    ("Re: Lunch", thanks),
+    ("Re: Lunch", "{own}\n{signed}\nSenior Accountant"),
+    (last.text, thanks),
+    (signed[..], thanks),
+  )
+
+  (mail, alone) = (from_ann("Subject: {subject}\n\n{text}"), from_ann("\n{own}"))
+  expect mail.dishes == alone.dishes and mail.is_order == alone.is_order
+}
+
+test "thanks hide no dish" {
+  line = "{each(Courtesy.all).text} pizza"
+  mail = from_ann(each("\n{line}", "Subject: {line}\n\n"))
+  expect mail.is_order and mail.unmatched == [line]
+}
