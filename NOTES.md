@@ -48,7 +48,8 @@
   the same order agree, however their lines are broken.
 - A forwarded or attached form is the order, unless the note above it names a dish from the menu,
   declines or corrects something. Then the form's lines are listed, and not counted.
-- The subject is the order if the body has none, unless it begins with Re:, Fwd: or the like.
+- The subject is the order if the body has none, unless it begins with Re:, Fwd: or the like, or
+  has only a courtesy and the sender's name.
 - Tags in square brackets at the start of a subject, such as "[EXTERNAL]", make no difference to
   whether it's a reply or a forward, and nor do "EXTERNAL:" or "*EXT*". The subject is printed whole.
 - A message that has In-Reply-To is a reply, whatever its subject, unless that's a forward's.

@@ -94,7 +94,8 @@ fn read_message(bytes: [u8], menu: Menu) -> Mail {
   // Some people put their whole order in the subject.
   subject = message.headers.get_text("subject") else ""
   subject_line = order_line.read(subject, menu)
-  if weight == :nothing and passages.relation_of(subject) == :unrelated {
+  is_only_name = not subject_line.is_decision and only_names_sender(subject, mail.name, menu)
+  if weight == :nothing and passages.relation_of(subject) == :unrelated and not is_only_name {
     weight = add_line(edit mail, subject_line)
   } else if not subject_line.is_courtesy() {
     mail.asides.push("Subject: {subject}")
@@ -197,8 +198,7 @@ fn only_names_sender(text: Str, name: Str, menu: Menu) -> Bool {
 // "Ann" and "Thanks, Ann" are sign-offs. "Lunch for Ann" isn't, since her order follows it.
 fn is_sign_off(text: Str, name: Str, menu: Menu) -> Bool {
   opening = words.split(passages.before_name(text, name) else return false)
-  (opening.is_empty() or opening.any(word => vocabulary.is_greeting(word)))
-    and only_names_sender(text, name, menu)
+  (opening.is_empty() or vocabulary.has_greeting(opening)) and only_names_sender(text, name, menu)
 }
 
 // An order counts once for a dish, so a line that repeats one is shown to the cook. So is an

@@ -22,8 +22,12 @@ table entries(role: Role) -> Str {
     i id ill im we would will like want have take get can could may what just
     a an the some one 1 x my me for to it that make today todays lunch order form ps
     yes true needed wanted required ☑ ☒ ✓ ✔ ✅ × go+with order+is
+    ok okay great perfect so+much very+much a+lot in+advance yours 🙂 😊 😀 ☺ 👍 🙏 🏻 🏼 🏽 🏾 🏿
     """
-  :greeting   => "hi hello hey dear good morning thanks thank cheers regards best wishes love"
+  :greeting   => """
+    hi hello hey dear good morning afternoon regards warm+regards best wishes love sincerely
+    thanks thank thanks+again thank+you+again thx cheers appreciated nice+day good+day great+day
+    """
   :label      => "dish dishes main course side starter dessert drink meal item choice"
   :quantity   => "quantity qty"
   :joiner     => "and , ; . ! ? |"
@@ -49,7 +53,13 @@ fn index_roles() -> Map<Text, Role> {
   index
 }
 
-pub fn is_greeting(word: Str) -> Bool { roles.get(word) is some(:greeting) }
+pub fn has_greeting(sentence: [Text]) -> Bool {
+  for at in 0..sentence.size {
+    if phrase_at_start(sentence[at..])?.role == :greeting { return true }
+  }
+
+  false
+}
 
 pub data Phrase { role: Role, length: Size } where length > 0
 
