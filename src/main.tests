@@ -648,3 +648,9 @@ test "a warmer thank-you doesn't cancel lunch" with scenarios {
   thanks = office_mail(ann, "09:10", subject, "\n{text}")
   expect_cooked([soup_for_ann(), thanks], soup: 1, salad: 0, curry: 0)
 }
+
+test "an out-of-office notice doesn't cancel lunch" with scenarios {
+  rest = "Auto-Submitted: auto-generated\nIn-Reply-To: <menu@x>\n\nI'm in a workshop until noon."
+  notice = office_mail(ann, "09:10", "Automatic reply: Menu", rest)
+  expect_cooked([soup_for_ann(), notice], soup: 1, salad: 0, curry: 0)
+}
