@@ -683,3 +683,33 @@ test "thanks hide no dish" {
   mail = from_ann(each("\n{line}", "Subject: {line}\n\n"))
   expect mail.is_order and mail.unmatched == [line]
 }
+
+// The ways that servers mark an answer that they wrote themselves.
+table Automatic | fields: Str {
+  standard      | "Subject: Away\nAuto-Submitted: Auto-Replied (vacation)"
+  generated     | "Subject: Abwesend: Menu\nAuto-Submitted: auto-generated\nIn-Reply-To: <menu@x>"
+  subject       | "Subject: [EXTERNAL] Automatic reply: Menu"
+  autoreply     | "Subject: Re: Menu\nX-Autoreply: yes"
+  autorespond   | "Subject: Re: Menu\nX-Autorespond: Menu"
+  precedence    | "Subject: Re: Menu\nPrecedence: auto_reply"
+}
+
+test "whatever an automatic reply says, it's no order, and its lines are kept" (
+  mark: Automatic,
+  typed: List<Typed>,
+) {
+  text = each(bodies(["Pizza"] + typed.map(line => line.text)))
+  mail = from_ann("{mark.fields}\n{text}")
+  expect not mail.is_order and mail.unmatched.has("Pizza")
+}
+
+test "a form's own mail, an automatic forward and a person who's away are still orders" {
+  fields = each(
+    "Subject: Your form\nAuto-Submitted: auto-generated",
+    "Subject: FW: Your form\nAuto-Submitted: auto-generated\nIn-Reply-To: <form@x>",
+    "Subject: Re: Menu\nAuto-Submitted: no\nIn-Reply-To: <menu@x>",
+    "Subject: Out of office: cancel my lunch",
+  )
+
+  expect from_ann("{fields}\n\nSalad").is_order
+}
