@@ -38,7 +38,8 @@
 - A correction that can't be read replaces the earlier order too. The sheet says so, and shows what
   it replaced.
 - An automatic reply, or a message with nothing but greetings, thanks and a signature, isn't an
-  order. It's listed, and replaces nothing.
+  order. It's listed, and replaces nothing. An automatic reply is known by its server's fields, or
+  by a subject that begins "Automatic reply:".
 - The HTML version is read in preference to the plain one. Hidden text is left out, and struck text
   is listed with a `~`, and not counted.
 - A picture's description in HTML isn't read, and nor is a drop-down's choice unless it's marked as

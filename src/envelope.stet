@@ -43,7 +43,14 @@ pub fn is_reply_to(headers: Headers, original: Headers) -> Bool {
 }
 
 pub fn is_automatic_reply(headers: Headers) -> Bool {
-  submitted = headers.get("auto-submitted") else []
-  submitted.lower_ascii().starts_with("auto-replied")
+  submitted = (headers.get("auto-submitted") else []).lower_ascii()
+
+  // Forms are auto-generated too, but they answer no message.
+  is_answer = headers.get("in-reply-to") is not none and relation(headers) == :reply
+  submitted.starts_with("auto-replied")
+    or (submitted.starts_with("auto-generated") and is_answer)
+    or passages.subject_label(headers.get_text("subject") else "") == "automatic reply"
+    or ["x-autoreply", "x-autorespond"].any(name => headers.get(name) is not none)
+    or (headers.get("precedence") else []).equals_no_case_ascii("auto_reply")
     or headers.content_type() == "multipart/report"
 }

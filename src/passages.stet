@@ -35,6 +35,9 @@ fn prefix_in(label: Str) -> Text {
   words.split(label.cut_last('*').1 else label).filter(word => word.to_u64() is none).join(" ")
 }
 
+// Returns the words before a subject's first colon.
+pub fn subject_label(subject: Str) -> Text? { field_name(without_tags(subject)) }
+
 // Skips tags such as "[EXTERNAL]". Brackets with nothing after them are the subject itself, since
 // some programs forward as "[Fwd: Lunch]".
 fn without_tags(subject: Str) -> Str {
