@@ -654,3 +654,24 @@ test "an out-of-office notice doesn't cancel lunch" with scenarios {
   notice = office_mail(ann, "09:10", "Automatic reply: Menu", rest)
   expect_cooked([soup_for_ann(), notice], soup: 1, salad: 0, curry: 0)
 }
+
+test "a dish in a drop-down or a picture's description is on the sheet" with scenarios {
+  side = each("Side: <select><option>Lemon tart</select>", "<img alt='Lemon tart'>")
+  order = office_mail(ann, "09:00", "Lunch", "Content-Type: text/html\n\n<p>Tomato soup<p>{side}")
+  expect_sheet([order], """
+        1  Tomato soup
+        0  Caesar salad
+        0  Chicken curry
+
+    COULDN'T READ
+      (none)
+
+    NOT ON THE MENU, OR NOT UNDERSTOOD
+      (none)
+
+    ALL MAIL
+      Ann Lee <ann@example.com>
+        #1 at 09:00:00, counted: Tomato soup
+          other text: (not shown) Lemon tart
+    """)
+}
