@@ -1,3 +1,5 @@
+import ./drawn_mail
+
 const soup = 0
 const salad = 1
 const creme = 2
@@ -712,4 +714,41 @@ test "a form's own mail, an automatic forward and a person who's away are still 
   )
 
   expect from_ann("{fields}\n\nSalad").is_order
+}
+
+// Markup that keeps the text after it from being read, or may. TEXT stands for that text.
+table Veil    | markup: Str {
+  hidden      | "<p hidden>TEXT</p>"
+  undisplayed | "<div style='display:none'><b>TEXT</b></div>"
+  shown_again | "<div style='visibility:hidden'><p style='visibility:visible'>TEXT</div>"
+  unclosed    | "<p><span hidden>x<p>TEXT</span>"
+  choice      | "<select><option>TEXT<option>Pie</select>"
+  picture     | "<img alt='TEXT'>"
+  field       | "<div hidden><input value='TEXT'></div>"
+  title       | "<title>TEXT</title>"
+}
+
+test "whatever HTML hides, it's kept for the cook and decides nothing" (
+  typed: List<Typed>,
+  veils: List<Veil>,
+) {
+  dish = each("Salad", "Lemon tart")
+  page = typed.map(line => "<div>{line.text}</div>").join("")
+  var veiled = copy page
+  for i, veil in veils {
+    veiled.add("<div>{veil.markup.replace("TEXT", "{dish} {i}.")}</div>")
+  }
+
+  html = "Content-Type: text/html\n\n"
+  parts: List<Text> = [html + page, html + veiled]
+  forms = each(
+    parts,
+    parts.map(part => attached("", "message/rfc822", part)),
+    parts.map(part => drawn_mail.multipart("alternative", "b", [part, "{html}Hi"])),
+    [alternatives("Hi", page), alternatives("Hi", veiled)],
+  )
+
+  (alone, mail) = (from_ann(forms[0]), from_ann(forms[1]))
+  expect mail == Mail { ..alone, asides: mail.asides }
+  for i in 0..veils.size { expect mail.asides.any(text => text.contains("{dish} {i}.")) }
 }
