@@ -40,10 +40,10 @@
 - An automatic reply, or a message with nothing but greetings, thanks and a signature, isn't an
   order. It's listed, and replaces nothing. An automatic reply is known by its server's fields, or
   by a subject that begins "Automatic reply:".
-- The HTML version is read in preference to the plain one. Hidden text is left out, and struck text
-  is listed with a `~`, and not counted.
-- A picture's description in HTML isn't read, and nor is a drop-down's choice unless it's marked as
-  selected.
+- The HTML version is read in preference to the plain one. Struck text is listed with a `~`, and not
+  counted.
+- Hidden text, a page's title, a picture's description and a drop-down's choices that aren't marked
+  as selected are other text, after "(not shown)". They decide nothing.
 - A line that's only in a version that isn't read is listed as "(other version, not counted)", or as
   other text if it's a quote or the like. It decides nothing. Versions that have the same words in
   the same order agree, however their lines are broken.

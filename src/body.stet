@@ -65,18 +65,21 @@ fn Body.add_quote(edit self, quoted: Body) {
 
 fn Body.add_text(edit self, relation: Relation, parts: [Part]) {
   if parts.any(is_garbled) { @is_damaged = true }
-  @text.add_message(relation, parts.flat_map(lines_of))
+  contents = parts.map(content_of)
+  @text.add_message(relation, contents.flat_map(content => content.lines))
+  @text.asides.extend(contents.flat_map(content => content.unseen))
 }
 
 // Versions of a message should agree, but nothing makes them. Each is sorted into passages whole,
 // since a line's neighbors tell whether it's quoted, and then what has been read is taken out.
 fn Body.add_other_versions(edit self, relation: Relation, versions: [Part], read_parts: [Part]) {
   if versions.is_empty() { return }
-  read_lines = read_parts.flat_map(lines_of)
+  read_lines = read_parts.flat_map(part => content_of(part).lines)
   read_words = read_lines.flat_map(line => unmarked_words(line))
   known = Set.of(read_lines.map(line => unmarked_words(line)))
   for version in versions {
-    lines = lines_of(version)
+    Content { lines, unseen } = content_of(version)
+    @other_versions.asides.extend(unseen)
 
     // Only the wrapping differs.
     if lines.flat_map(line => unmarked_words(line)) == read_words { continue }
@@ -142,7 +145,7 @@ const base64_line_size = 60  // Mail programs wrap it at 60 to 76 characters.
 // The HTML version is preferred, since it shows what was struck out or left unticked.
 fn text_parts(message: Part) -> List<Part> {
   parts = message.body_parts("text/html")
-  if parts.any(part => not lines_of(part).is_empty()) {
+  if parts.any(part => not content_of(part).lines.is_empty()) {
     parts
   } else {
     message.body_parts("text/plain")
@@ -162,16 +165,23 @@ fn is_garbled(part: Part) -> Bool {
   false
 }
 
-// Returns the lines that aren't blank, trimmed.
-fn lines_of(part: Part) -> List<Text> {
-  var text = part.text_lossy()
+data Content {
+  lines: List<Text>,   // trimmed, and without those that are blank
+  unseen: List<Text>,  // text that the sender may never have seen, so it's no part of an order
+}
+
+fn content_of(part: Part) -> Content {
+  var text = part.text_lossy(), unseen = List<Text>()
   if part.headers.content_type() == "text/html" {
-    text = html_text.render(text)
+    page = html_text.render(text)
+    text = page.text
+    unseen = page.unseen.map(line => "(not shown) {line}")
   } else if has_parameter(part, "format", "flowed") {
     text = unflow(text, deletes_space: has_parameter(part, "delsp", "yes"))
   }
 
-  text.lines().map(line => copy unicode.trim(line)).filter(line => not line.is_empty())
+  lines = text.lines().map(line => copy unicode.trim(line)).filter(line => not line.is_empty())
+  Content { lines, unseen }
 }
 
 fn has_parameter(part: Part, name: Str, value: Str) -> Bool {

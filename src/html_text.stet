@@ -9,6 +9,7 @@ type Gap = nothing | new_line | next_cell
 // How text is shown inside an element.
 data Context {
   is_hidden: Bool = false,
+  is_code: Bool = false,
   quote_depth: Size = 0,
   is_struck: Bool = false,
   keeps_lines: Bool = false,
@@ -20,8 +21,14 @@ const max_quote_depth = 50
 // `start` is how much text the page had before it.
 data Element { name: Text, is_block: Bool, context: Context, start: Size }
 
+pub data Rendered {
+  text: Text,
+  unseen: List<Text>,  // hidden text, pictures' descriptions and choices that weren't selected
+}
+
 type Page {
   text: Text = "",
+  unseen: List<Text> = [""],
   gap: Gap = :new_line,
   quote_depth: Size = 0,  // of the last line
   open: List<Element> = [],
@@ -32,18 +39,19 @@ type Page {
 
 // A table's row becomes "label: value", a line begins with > for each quote that it's in, and
 // struck text with ~.
-pub fn render(source: Str) -> Text {
+pub fn render(source: Str) -> Rendered {
   var page = Page {}
   for token in html.tokenizer(source) {
     match token {
       :start(tag) => page.start(tag)
       :end(name) => page.end(name)
-      :text(text) => page.add_text(text)
+      :text(text) => page.add_text(text, page.context())
       :comment(_) => {}
     }
   }
 
-  page.text
+  unseen = page.unseen.map(line => unicode.words(line).join(" ")).filter(line => line != "")
+  Rendered { text: page.text, unseen }
 }
 
 fn is_block(name: Str) -> Bool {
@@ -89,17 +97,20 @@ fn Page.start(edit self, tag: Tag) {
 
   // Outlook puts a paragraph in every cell, which mustn't part a value from its label.
   if breaks and @gap != :next_cell { @gap = :new_line }
-  if name == "input" and not is_hidden { @add_input(tag) }
-  if html.is_void(name) { return }
+  if is_hidden and (not outer.is_hidden or appearance.separates_words(name)) { @unseen.push("") }
 
   quote_depth = outer.quote_depth + if name == "blockquote" { 1 } else { 0 }
   context = Context {
     is_hidden,
+    is_code: name is "style" | "script",
     quote_depth: min(quote_depth, max_quote_depth),
     is_struck: outer.is_struck or is_struck,
     keeps_lines: style.keeps_line_breaks else (outer.keeps_lines or name is "pre" | "textarea"),
   }
 
+  if name == "input" { @add_input(tag, context) }
+  if tag.get("alt") is some(description) { @unseen.extend([copy description, ""]) }
+  if html.is_void(name) { return }
   @open.push(Element { name, is_block: breaks, context, start: @text.size })
   @open_counts.increment(name)
 }
@@ -116,6 +127,7 @@ fn Page.end(edit self, name: Str) {
   while @open.pop() is some(element) {
     @open_counts[element.name] -= 1
     if @box_depth is some(depth) and @open.size < depth { @box_depth = none }
+    if element.context.is_hidden and appearance.separates_words(element.name) { @unseen.push("") }
     if element.is_block and @gap != :next_cell { @gap = :new_line }
     if element.name == name { return }
   }
@@ -127,23 +139,23 @@ fn Page.end_row(edit self) {
   @has_label = false
 }
 
-fn Page.add_input(edit self, tag: Tag) {
+fn Page.add_input(edit self, tag: Tag, context: Context) {
   value = tag.get("value") else ""
   match (tag.get("type") else "text").lower_ascii()[..] {
     "checkbox" | "radio" => {
       // If a box begins its element, the next text in there is its label, even in another block.
-      is_first = @open.last()?.start == @text.size
-      @add_text(if tag.get("checked") is none { " [ ] " } else { " [x] " })
+      is_first = not context.is_hidden and @open.last()?.start == @text.size
+      @add_text(if tag.get("checked") is none { " [ ] " } else { " [x] " }, context)
       if is_first { @box_depth = @open.size }
     }
     "hidden" | "submit" | "reset" | "button" => {}
-    else => @add_text(if value.is_blank() { " ___ " } else { " {value} " })
+    else => @add_text(if value.is_blank() { " ___ " } else { " {value} " }, context)
   }
 }
 
-fn Page.add_text(edit self, text: Str) {
-  context = @context()
-  if context.is_hidden { return }
+fn Page.add_text(edit self, text: Str, context: Context) {
+  if context.is_code { return }
+  if context.is_hidden { return @unseen[@unseen.size - 1].add(text) }
   if not context.keeps_lines { return @add_words(text, context) }
   for index, line in text.split('\n').list() {
     if index > 0 { @gap = :new_line }

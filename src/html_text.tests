@@ -1,5 +1,5 @@
 fn shown(source: Str) -> Text {
-  render(source).lines().map(line => line.trim()).filter(line => line != "").join("|")
+  render(source).text.lines().map(line => line.trim()).filter(line => line != "").join("|")
 }
 
 test "blocks become lines, and other markup disappears" {
