@@ -675,3 +675,10 @@ test "a dish in a drop-down or a picture's description is on the sheet" with sce
           other text: (not shown) Lemon tart
     """)
 }
+
+test "a dish that a style sheet strikes out or hides isn't cooked" with scenarios {
+  sheet = "<style>.old \{ text-decoration: line-through } .unused \{ display: none }</style>"
+  page = "{sheet}<p class=old>Tomato soup<p>Caesar salad<p class=unused>Chicken curry"
+  order = office_mail(ann, "09:00", "Lunch", "Content-Type: text/html\n\n{page}")
+  expect_cooked([order], soup: 0, salad: 1, curry: 0)
+}
