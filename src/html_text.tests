@@ -69,3 +69,37 @@ test "each word has a mark for every quote that it's in" (pieces: List<[Wrapper;
     expect line.count(">") == wrappers.count(wrapper => wrapper == :quote)
   }
 }
+
+table Look | declaration: Str {
+  struck   | "text-decoration: line-through"
+  hidden   | "display: none"
+  unseen   | "visibility: hidden"
+  block    | "display: block"
+  bold     | "font-weight: bold"
+}
+
+test "a page reads the same whether its styles are in classes or on its elements" (
+  looks: List<Look>,
+) {
+  selector = each(".", "span.")
+  var css = "", by_class = "", inline = ""
+  for i, look in looks {
+    css.add("{selector}c{i} \{ {look.declaration} }")
+    by_class.add("<span class='other c{i}'>word{i}</span> and ")
+    inline.add("<span style='{look.declaration}'>word{i}</span> and ")
+  }
+
+  expect render("<style>{css}</style>{by_class}") == render(inline)
+}
+
+test "a class hides nothing if its rule is for print, or is overridden" {
+  expect shown(
+    each(
+      "<style media=print>.a \{ display: none }</style><p class=a>Soup",
+      "<style>@media print \{ .a \{ display: none } }</style><p class=a>Soup",
+      "<style>.a \{ display: none }</style><style>.a \{ display: block }</style><p class=a>Soup",
+      "<style>.a \{ display: none } .b \{ display: block }</style><p class='a b'>Soup",
+      "<style>.a \{ display: none }</style><p class=a style='display: block'>Soup",
+    )
+  ) == "Soup"
+}
