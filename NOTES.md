@@ -44,6 +44,7 @@
   counted.
 - Hidden text, a page's title, a picture's description and a drop-down's choices that aren't marked
   as selected are other text, after "(not shown)". They decide nothing.
+- A style sheet strikes out or hides text only by a plain class, as in `.old` or `td.old`.
 - A line that's only in a version that isn't read is listed as "(other version, not counted)", or as
   other text if it's a quote or the like. It decides nothing. Versions that have the same words in
   the same order agree, however their lines are broken.

@@ -2,6 +2,7 @@
 import html { Tag }
 import unicode
 import html/appearance
+import ./page_styles { PageStyles }
 
 // What's written before the next text. It's held back so that tags in a row make only one gap.
 type Gap = nothing | new_line | next_cell
@@ -9,7 +10,6 @@ type Gap = nothing | new_line | next_cell
 // How text is shown inside an element.
 data Context {
   is_hidden: Bool = false,
-  is_code: Bool = false,
   quote_depth: Size = 0,
   is_struck: Bool = false,
   keeps_lines: Bool = false,
@@ -29,6 +29,8 @@ pub data Rendered {
 type Page {
   text: Text = "",
   unseen: List<Text> = [""],
+  styles: PageStyles,
+  media: Text = "",  // of the last style element
   gap: Gap = :new_line,
   quote_depth: Size = 0,  // of the last line
   open: List<Element> = [],
@@ -40,7 +42,7 @@ type Page {
 // A table's row becomes "label: value", a line begins with > for each quote that it's in, and
 // struck text with ~.
 pub fn render(source: Str) -> Rendered {
-  var page = Page {}
+  var page = Page { styles: PageStyles.new() }
   for token in html.tokenizer(source) {
     match token {
       :start(tag) => page.start(tag)
@@ -83,7 +85,7 @@ fn Page.start(edit self, tag: Tag) {
   if name == "option" { @end(name) }  // Its end tag is often left out.
   while @open.last() is some(element) and is_ended_by(element.name, name) { @end(element.name) }
   outer = @context()
-  style = appearance.read_style(tag.get("style") else "", tag.get("hidden"))
+  style = @styles.style_of(tag)
   is_hidden = outer.is_hidden
     or style.is_displayed == false
     or style.is_invisible
@@ -102,12 +104,12 @@ fn Page.start(edit self, tag: Tag) {
   quote_depth = outer.quote_depth + if name == "blockquote" { 1 } else { 0 }
   context = Context {
     is_hidden,
-    is_code: name is "style" | "script",
     quote_depth: min(quote_depth, max_quote_depth),
     is_struck: outer.is_struck or is_struck,
     keeps_lines: style.keeps_line_breaks else (outer.keeps_lines or name is "pre" | "textarea"),
   }
 
+  if name == "style" { @media = tag.get("media") else "" }
   if name == "input" { @add_input(tag, context) }
   if tag.get("alt") is some(description) { @unseen.extend([copy description, ""]) }
   if html.is_void(name) { return }
@@ -154,7 +156,11 @@ fn Page.add_input(edit self, tag: Tag, context: Context) {
 }
 
 fn Page.add_text(edit self, text: Str, context: Context) {
-  if context.is_code { return }
+  if @open.last() is some(element) and element.name[..] is "style" | "script" {
+    if element.name == "style" { @styles.add(text, @media) }
+    return
+  }
+
   if context.is_hidden { return @unseen[@unseen.size - 1].add(text) }
   if not context.keeps_lines { return @add_words(text, context) }
   for index, line in text.split('\n').list() {
