@@ -33,12 +33,13 @@ fn Body.add_message(edit self, message: Part, is_attached: Bool) {
   relation = envelope.relation(message.headers)
   @add_text(relation, parts)
   @add_other_versions(relation, unread_parts(message, parts + files), parts)
+  answered = envelope.answered_ids(message.headers)
   for file in files {
     if parts.any(part => part.start == file.start) { continue }
     if file.parts is [attached] {
       subject = attached.headers.get_text("subject")
       if subject is some(text) { @text.asides.push("Subject: {text}") }
-      if envelope.is_reply_to(message.headers, attached.headers) {
+      if envelope.message_ids(attached.headers).any(id => answered.has(id)) {
         @add_quote(read(attached))
       } else {
         @add_message(attached, is_attached: true)

@@ -34,12 +34,15 @@ pub fn relation(headers: Headers) -> Relation {
   }
 }
 
-// Whether a message is a reply to this very one. A forward may name its attachment in the same way,
-// so only the subject can tell.
-pub fn is_reply_to(headers: Headers, original: Headers) -> Bool {
-  answered = mime.parse_message_ids(headers.get("in-reply-to") else [])
-  passages.relation_of(headers.get_text("subject") else "") == :reply
-    and mime.parse_message_ids(original.get("message-id") else []).any(id => answered.has(id))
+pub fn message_ids(headers: Headers) -> List<Text> {
+  mime.parse_message_ids(headers.get("message-id") else [])
+}
+
+// Returns the IDs of the messages that a reply answers. A forward may name its attachment in the
+// same way, so only the subject can tell them apart.
+pub fn answered_ids(headers: Headers) -> Set<Text> {
+  if passages.relation_of(headers.get_text("subject") else "") != :reply { return Set() }
+  Set.of(mime.parse_message_ids(headers.get("in-reply-to") else []))
 }
 
 pub fn is_automatic_reply(headers: Headers) -> Bool {

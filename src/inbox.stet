@@ -82,10 +82,11 @@ fn read_message(bytes: [u8], menu: Menu) -> Mail {
     mail.asides.push("From: {field}")
   }
 
-  sign_off_at = content.text.layers[0].find_where(text => is_sign_off(text, mail.name, menu))
-  var weight = add_layers(edit mail, content.text.layers, menu, sign_off_at)
-  has_sign_off = sign_off_at is not none
-    or content.text.below_dashes.any(text => is_sign_off(text, mail.name, menu))
+  names = passages.signed_names(mail.name)
+  sign_off_at = content.text.layers[0].find_where(text => is_sign_off(text, names, menu))
+  var weight = add_layers(edit mail, content.text.layers, names, menu, sign_off_at)
+  has_sign_off =
+    sign_off_at is not none or content.text.below_dashes.any(text => is_sign_off(text, names, menu))
   for file in content.unread_files {
     mail.unmatched.push("(attachment, not read: {file.name})")
     if not (file.may_be_logo and has_sign_off) { weight = weight.at_least(:unclear) }
@@ -94,7 +95,7 @@ fn read_message(bytes: [u8], menu: Menu) -> Mail {
   // Some people put their whole order in the subject.
   subject = message.headers.get_text("subject") else ""
   subject_line = order_line.read(subject, menu)
-  is_only_name = not subject_line.is_decision and only_names_sender(subject, mail.name, menu)
+  is_only_name = not subject_line.is_decision and only_names_sender(subject, names, menu)
   if weight == :nothing and passages.relation_of(subject) == :unrelated and not is_only_name {
     weight = add_line(edit mail, subject_line)
   } else if not subject_line.is_courtesy() {
@@ -130,7 +131,13 @@ spec fn adds_to(before: Mail, after: Mail) -> Bool {
 
 // Adds the sender's own lines and those of each forwarded message, and returns their weight. A
 // forwarded form is the order, unless what's written above it has already decided.
-fn add_layers(edit mail: Mail, layers: [List<Text>], menu: Menu, sign_off_at: Size?) -> Weight {
+fn add_layers(
+  edit mail: Mail,
+  layers: [List<Text>],
+  names: [Text],
+  menu: Menu,
+  sign_off_at: Size?,
+) -> Weight {
   claim adds_to(old mail, mail)
   claim every layer in layers {
     every text in layer {
@@ -138,12 +145,12 @@ fn add_layers(edit mail: Mail, layers: [List<Text>], menu: Menu, sign_off_at: Si
     }
   }
 
-  var weight = add_passage(edit mail, layers[0], menu, signature_at: sign_off_at)
+  var weight = add_passage(edit mail, layers[0], names, menu, signature_at: sign_off_at)
   for layer in layers[1..] {
     if weight == :decision {
       for text in layer { mail.unmatched.push("(forwarded, not counted) {text}") }
     } else {
-      weight = weight.at_least(add_passage(edit mail, layer, menu, signature_at: none))
+      weight = weight.at_least(add_passage(edit mail, layer, names, menu, signature_at: none))
     }
   }
 
@@ -169,7 +176,13 @@ fn add_other_versions(edit mail: Mail, layers: [List<Text>], menu: Menu) {
 
 // Adds lines to the order, and returns the greatest of their weights. A line of a signature is
 // listed like any other, in case it's a dish, but has no weight unless it names one from the menu.
-fn add_passage(edit mail: Mail, texts: [Text], menu: Menu, signature_at: Size?) -> Weight {
+fn add_passage(
+  edit mail: Mail,
+  texts: [Text],
+  names: [Text],
+  menu: Menu,
+  signature_at: Size?,
+) -> Weight {
   claim adds_to(old mail, mail)
   claim every text in texts {
     order_line.read(text, menu).is_understood or shows(mail, text)
@@ -178,7 +191,7 @@ fn add_passage(edit mail: Mail, texts: [Text], menu: Menu, signature_at: Size?) 
   var weight = Weight.nothing
   for at, text in texts {
     line = order_line.read(text, menu)
-    if not line.is_decision and only_names_sender(text, mail.name, menu) {
+    if not line.is_decision and only_names_sender(text, names, menu) {
       mail.asides.push(text)
       continue
     }
@@ -191,14 +204,14 @@ fn add_passage(edit mail: Mail, texts: [Text], menu: Menu, signature_at: Size?) 
   weight
 }
 
-fn only_names_sender(text: Str, name: Str, menu: Menu) -> Bool {
-  passages.before_name(text, name) is some(rest) and order_line.read(rest, menu).is_courtesy()
+fn only_names_sender(text: Str, names: [Text], menu: Menu) -> Bool {
+  passages.before_name(text, names) is some(rest) and order_line.read(rest, menu).is_courtesy()
 }
 
 // "Ann" and "Thanks, Ann" are sign-offs. "Lunch for Ann" isn't, since her order follows it.
-fn is_sign_off(text: Str, name: Str, menu: Menu) -> Bool {
-  opening = words.split(passages.before_name(text, name) else return false)
-  (opening.is_empty() or vocabulary.has_greeting(opening)) and only_names_sender(text, name, menu)
+fn is_sign_off(text: Str, names: [Text], menu: Menu) -> Bool {
+  opening = words.split(passages.before_name(text, names) else return false)
+  (opening.is_empty() or vocabulary.has_greeting(opening)) and only_names_sender(text, names, menu)
 }
 
 // An order counts once for a dish, so a line that repeats one is shown to the cook. So is an

@@ -205,17 +205,22 @@ fn field_name(line: Str) -> Text? {
   words.split(label).join(" ")
 }
 
-// Returns what comes before the sender's full or first name, if the line ends with one of those.
-pub fn before_name(line: Str, name: Str) -> Str? {
-  first_name = match unicode.words(name) {
-    [surname, given, ..] if surname.ends_with(",") => given
-    [given, ..] => given
-    [] => return none
+// Returns the names that a sender may sign with, which are their full and first names.
+pub fn signed_names(name: Str) -> List<Text> {
+  match unicode.words(name) {
+    [surname, given, ..] if surname.ends_with(",") => [copy name, copy given]
+    [given, ..] => [copy name, copy given]
+    [] => []
   }
+}
 
+// Returns what comes before one of these names, if the line ends with it.
+pub fn before_name(line: Str, names: [Text]) -> Str? {
   // The full stop in "Thanks, Ann." isn't part of the name, while the one in "Ann Lee Jr." is.
   for text in [line, line.trim_end_chars(full_stops)] {
-    if (text.strip_suffix(name) else text.strip_suffix(first_name)) is some(rest) { return rest }
+    for name in names {
+      if text.strip_suffix(name) is some(rest) { return rest }
+    }
   }
 
   none
