@@ -76,23 +76,28 @@ messages that were found in the file, and the lines of text that were found in e
 - Sorting lines into the order, quotes and signatures keeps every line that has a word.
 - A line or a subject is kept for the sheet unless each of its words is part of a dish's whole name
   or of a known phrase, such as "please". An attachment that was found unreadable is named.
-- A message that was found to be damaged has no dishes.
+- A dish is counted only if it's read from the subject, or from a line that was sorted into the
+  order or a forwarded form. None comes from a line that was sorted as a quote.
+- A message that was found to be damaged is marked so, and has no dishes. One that was found to be
+  an automatic reply isn't an order.
 
 The proofs are about runs that finish. They don't rule out a crash.
 
 ## What's only tested
 - Splitting the mailbox into messages, and finding each one's sender, receipt time, attachments and
-  damage.
+  damage, and whether it's an automatic reply.
 - Getting the lines out of a message: decoding, HTML, attached messages, and which lines of another
   version are new. So "a dish that isn't on the menu is always listed" is proved from those lines
-  on, and tested before them. NOTES.md says what isn't read at all, such as hidden text.
+  on, and tested before them. NOTES.md says what isn't read at all, such as a PDF.
 - Splitting a line into words, and which phrases are known.
 - Which of the dishes that a message names are wanted, and whether it's an order. That includes the
-  rules on quotes, thank-yous and signatures, which are tested on generated mail.
+  rules on quotes, thank-yous, signatures and a form's blank rows, which are tested on generated
+  mail.
 - Reading the two files and the menu's lines, and working out the cutoff.
 - The names, times and dishes beside each message on the sheet, the order of the messages, and that
   none is printed twice in ALL MAIL.
 
 The whole command is compared with a plain model on generated mailboxes, which have plain, encoded
 and HTML text, versions that disagree, forwarded forms, attachments, automatic replies and damaged
-mail. It's also run on messages that are cut or scrambled at random, and on 90,000 messages.
+mail. It's also run on messages that are cut or scrambled at random, on very large ones, and on
+90,000 small ones.

@@ -50,7 +50,9 @@ fn read_message(bytes: [u8], menu: Menu) -> Mail {
   spec found = body.read(parsed)
   claim result.sender == envelope.sender(parsed.headers)?.address
   claim result.received_at == envelope.received_at(parsed.headers)
+  claim result.is_damaged == (found.is_damaged or mime.parse(bytes, mime.Limits {}).1.size > 0)
   claim if result.is_damaged { result.dishes.is_empty() }
+  claim if envelope.is_automatic_reply(parsed.headers) { not result.is_order }
 
   // No line is dropped unless all of its words were understood.
   spec title = parsed.headers.get_text("subject") else ""
@@ -66,6 +68,11 @@ fn read_message(bytes: [u8], menu: Menu) -> Mail {
   claim every text in found.text.asides + found.other_versions.asides { result.asides.has(text) }
   claim every file in found.unread_files {
     result.unmatched.has("(attachment, not read: {file.name})")
+  }
+
+  // No dish comes from a quote, hidden text or another version.
+  claim every dish in result.dishes {
+    order_line.read(title, menu).dishes.has(dish) or is_asked_for(dish, found.text.layers, menu)
   }
 
   (message, problems) = mime.parse(bytes, mime.Limits {})
@@ -119,6 +126,12 @@ spec fn shows(mail: Mail, line: Text) -> Bool {
     or mail.unmatched.has("(other version, not counted) {line}")
 }
 
+spec fn is_asked_for(dish: Size, layers: [List<Text>], menu: Menu) -> Bool {
+  any layer in layers {
+    any text in layer { order_line.read(text, menu).dishes.has(dish) }
+  }
+}
+
 // Only the order's dishes and lines have changed, and none of its lines is lost.
 spec fn adds_to(before: Mail, after: Mail) -> Bool {
   after.sender == before.sender
@@ -139,6 +152,10 @@ fn add_layers(
   sign_off_at: Size?,
 ) -> Weight {
   claim adds_to(old mail, mail)
+  claim every dish in mail.dishes {
+    (old mail).dishes.has(dish) or is_asked_for(dish, layers, menu)
+  }
+
   claim every layer in layers {
     every text in layer {
       order_line.read(text, menu).is_understood or shows(mail, text)
@@ -184,6 +201,11 @@ fn add_passage(
   signature_at: Size?,
 ) -> Weight {
   claim adds_to(old mail, mail)
+  claim every dish in mail.dishes {
+    (old mail).dishes.has(dish)
+      or any text in texts { order_line.read(text, menu).dishes.has(dish) }
+  }
+
   claim every text in texts {
     order_line.read(text, menu).is_understood or shows(mail, text)
   }
@@ -218,6 +240,7 @@ fn is_sign_off(text: Str, names: [Text], menu: Menu) -> Bool {
 // "instead" that may refer to another dish in the same order.
 fn add_line(edit mail: Mail, line: OrderLine) -> Weight {
   claim adds_to(old mail, mail)
+  claim every dish in mail.dishes { (old mail).dishes.has(dish) or line.dishes.has(dish) }
   claim line.is_understood or mail.unmatched.has(line.text)
 
   var is_complete = line.is_understood
