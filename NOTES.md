@@ -7,6 +7,29 @@
 - **Does the kitchen's server remove a sender's own Content-Length field?** It's trusted if it ends
   exactly at another message, as Dovecot's and Mutt's files need. If the server keeps the field, a
   sender who guessed the next message's size would have that message read as part of theirs.
+  Its dishes would count for them, and its header would be listed under their name.
+- **Should a message that names no dish, and takes nothing back, replace an order?** It does, since
+  it may be asking for something that isn't on the menu, and the sheet says so. But that cancels
+  lunch after "Thanks, you're a star", a server's "CAUTION" banner, or a signature under a nickname,
+  under "Ann Lee" when From has "Lee, Ann", or on one line with a job title. So does "Thanks, Ann"
+  with a digital signature, a contact card or a logo that isn't marked inline. The alternative is to
+  keep the earlier order and flag the message.
+- **Should "Cancel" or "Pizza instead" below a sign-off count?** It's listed, but the earlier order
+  is cooked. That includes a message that opens with "Hi, Ann" and is from an Ann.
+- **Does the server add a banner to outside mail?** "Do not click links" above a forwarded form is
+  taken for a note that declines it, as "no rush" is. The form is then listed, and not counted.
+- **What does the kitchen's form look like?** Each line is read by itself. So a dish counts if its
+  "No" or its empty box is on the next line, and only that line is listed. It counts with nothing
+  listed if its box is a picture or "[-]", its cell is an empty "| |", or plain text strikes it out.
+  A sample of the real form would settle which of these matter.
+- **Should lines that a mail program wrapped be joined?** Only format=flowed ones are. "Salad
+  instead of the" above "soup" counts both, and lists the first line. "Fish and" above "chips"
+  counts as two dishes, with nothing listed, if the menu has each alone.
+- **Is a forward whose subject was replaced a reply?** Without a "Forwarded message" line the two
+  look alike. It's read as a reply, so its form is other text and the message is flagged. Reading it
+  as a forward would cook the whole menu for someone who retitles their reply.
+- **Should text outside an undamaged message's parts be shown?** It's left out, as it is by mail
+  programs, since it's nearly always "This is a multi-part message". A dish there would be dropped.
 
 ## Rules that must always hold
 1. I'm counted once, for the last order of mine that the server received before the cutoff.
@@ -62,17 +85,17 @@
 - If the first line of text after a line that ends in "wrote:" isn't marked as quoted, all the rest
   is a quote. That doesn't hold under a forward's subject, except inside a forwarded reply. An
   answer below a marked quote counts.
-- An attachment that isn't text, HTML or a message is named, and not read.
+- An attachment that isn't text, HTML or a message is named, and not read. So is a message that's
+  attached in Base64.
 - A damaged message counts for no dish, and the lines that can be read are listed. Any that
-  the damage left in none of its parts are other text, and aren't decoded. In a message that isn't
-  damaged, text outside the parts is left out, as it is by mail programs.
+  the damage left in none of its parts are other text, and aren't decoded.
 
 **Sign-offs** (README.md has the rule)
 - The name has to be in the same case as in From, and may have "." or "!" after it. The first name
   in "Lee, Ann" is Ann. A sender whose From has no name has no sign-off.
 - "Lunch for Ann" isn't a sign-off, since it has no thanks or greeting.
-- A sign-off after `--` is one too, so a logo below it decides nothing. A name below a
-  forwarded message is taken as part of that message.
+- A sign-off after `--` is one too, so a logo below it decides nothing. A name or a dish
+  below a forwarded message is taken as part of that message.
 - A picture is marked inline only by its Content-Disposition. One inside an attached message is read
   as any other attachment.
 
