@@ -76,7 +76,8 @@
 - The subject is the order if the body has none, unless it begins with Re:, Fwd: or the like, or
   has only a courtesy and the sender's name.
 - Tags in square brackets at the start of a subject, such as "[EXTERNAL]", make no difference to
-  whether it's a reply or a forward, and nor do "EXTERNAL:" or "*EXT*". The subject is printed whole.
+  whether it's a reply or a forward, and nor do "EXTERNAL:" or "*EXT*". The subject is printed
+  whole.
 - A message that has In-Reply-To is a reply, whatever its subject, unless that's a forward's.
 - In a reply, a header with a sender and a date, in any order, begins a quote that runs to the end.
   Under "Re:", an attached copy of the message that's answered is a quote too.
