@@ -151,6 +151,7 @@ fn office_mail(sender: Str, received: Str, subject: Str, rest: Str) -> Text {
 
 const ann = "Ann Lee <ann@example.com>"
 const bob = "Bob Roy <bob@example.com>"
+const cai = "Cai Wu <cai@example.com>"
 
 fn soup_for_ann() -> Text { office_mail(ann, "09:00", "Lunch", "\nTomato soup please") }
 
@@ -681,4 +682,46 @@ test "a dish that a style sheet strikes out or hides isn't cooked" with scenario
   page = "{sheet}<p class=old>Tomato soup<p>Caesar salad<p class=unused>Chicken curry"
   order = office_mail(ann, "09:00", "Lunch", "Content-Type: text/html\n\n{page}")
   expect_cooked([order], soup: 0, salad: 1, curry: 0)
+}
+
+test "a form's empty cells and dashed boxes are listed, and not cooked" with scenarios {
+  forms = [
+    office_mail(
+      ann,
+      "09:00",
+      "Lunch",
+      "\n| Tomato soup | |\n| Caesar salad | x |\n| Chicken curry | |",
+    ),
+    office_mail(bob, "09:05", "Lunch", "\n[-] Tomato soup\n[x] Chicken curry"),
+    office_mail(cai, "09:06", "Lunch", "\n| x | Tomato soup | |\n| | Caesar salad | |"),
+  ]
+
+  expect_sheet(forms, """
+        1  Tomato soup
+        1  Caesar salad
+        1  Chicken curry
+
+    COULDN'T READ
+      (none)
+
+    NOT ON THE MENU, OR NOT UNDERSTOOD
+      Ann Lee <ann@example.com>
+        #1 at 09:00:00, counted: Caesar salad
+          > | Tomato soup | |
+          > | Chicken curry | |
+      Bob Roy <bob@example.com>
+        #2 at 09:05:00, counted: Chicken curry
+          > [-] Tomato soup
+      Cai Wu <cai@example.com>
+        #3 at 09:06:00, counted: Tomato soup
+          > | | Caesar salad | |
+
+    ALL MAIL
+      Ann Lee <ann@example.com>
+        #1 at 09:00:00, counted: Caesar salad
+      Bob Roy <bob@example.com>
+        #2 at 09:05:00, counted: Chicken curry
+      Cai Wu <cai@example.com>
+        #3 at 09:06:00, counted: Tomato soup
+    """)
 }
