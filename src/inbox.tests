@@ -595,22 +595,30 @@ test "an HTML quote is one in a table's cell, and inside another quote" {
 }
 
 // A form's row, as it's left and as it's filled in. DISH stands for the dish's name.
-table Row      | blank: Str               | filled: Str {
-  box          | "[ ] DISH"               | "[x] DISH"
-  wide_box     | "[   ] DISH"             | "[ X ] DISH"
-  fixed_box    | "[\u{a0}] DISH"          | "[*] DISH"
-  ruled_box    | "DISH [__]"              | "DISH [_1_]"
-  circle       | "(  ) DISH"              | "(•) DISH"
-  rule_before  | "___ DISH"               | "_x_ DISH"
-  rule_after   | "DISH ____"              | "DISH __1__"
-  ruled_field  | "DISH: ____"             | "DISH: _yes_"
-  dotted_field | "DISH: ....."            | "DISH: 1"
-  dash         | "DISH: –"                | "DISH: ✓"
-  bold_field   | "*DISH:*"                | "*DISH:* yes"
-  wide_colon   | "DISH："                 | "DISH：1"
-  not_wanted   | "DISH: N/A"              | "DISH: yes :)"
-  input        | "DISH <input>"           | "DISH <input value=1>"
-  cells        | "<tr><td>DISH<td>-</tr>" | "<tr><td>DISH<td>1</tr>"
+table Row      | blank: Str                     | filled: Str {
+  box          | "[ ] DISH"                     | "[x] DISH"
+  wide_box     | "[   ] DISH"                   | "[ X ] DISH"
+  fixed_box    | "[\u{a0}] DISH"                | "[*] DISH"
+  ruled_box    | "DISH [__]"                    | "DISH [_1_]"
+  circle       | "(  ) DISH"                    | "(•) DISH"
+  rule_before  | "___ DISH"                     | "_x_ DISH"
+  rule_after   | "DISH ____"                    | "DISH __1__"
+  ruled_field  | "DISH: ____"                   | "DISH: _yes_"
+  dotted_field | "DISH: ....."                  | "DISH: 1"
+  dash         | "DISH: –"                      | "DISH: ✓"
+  bold_field   | "*DISH:*"                      | "*DISH:* yes"
+  wide_colon   | "DISH："                       | "DISH：1"
+  not_wanted   | "DISH: N/A"                    | "DISH: yes :)"
+  dashed_box   | "[-] DISH"                     | "- [x] DISH"
+  dashed_round | "DISH ( – )"                   | "DISH - (x)"
+  dashed_field | "DISH: [——]"                   | "DISH: [-x-]"
+  bars         | "| DISH | |"                   | "| DISH |"
+  open_bars    | "DISH | |"                     | "DISH | x"
+  wide_bars    | "｜　｜DISH｜"                 | "｜x｜DISH｜"
+  first_cell   | "<tr><td><td>DISH</tr>"        | "<tr><td>x<td>DISH</tr>"
+  first_input  | "<tr><td><input><td>DISH</tr>" | "<tr><td><input value=1><td>DISH</tr>"
+  input        | "DISH <input>"                 | "DISH <input value=1>"
+  cells        | "<tr><td>DISH<td>-</tr>"       | "<tr><td>DISH<td>1</tr>"
   label_block  | "<label><input type=radio><div>DISH</div></label>" | "<label><input type=radio checked><div>DISH</div></label>"
 }
 
@@ -628,6 +636,47 @@ test "however a form's rows are drawn, the order is the ones that were filled in
   if lines.all(line => not line.has('<')) {
     expect from_ann("\n\n{lines.join("\n")}").dishes == wanted
   }
+}
+
+// What a form's cell may hold beside a dish's.
+table Cell  | text: Str        | is_answer: Bool {
+  closed    | ""               | false
+  spaces    | "   "            | false
+  invisible | "\u{a0}\u{200b}" | false
+  dash      | " – "            | false
+  rule      | " ____ "         | false
+  cross     | " x "            | true
+  tick      | "✓"              | true
+  one       | " 1 "            | true
+  star      | " * "            | true
+}
+
+test "a row between bars is cooked if it has an answer or no cell for one, and else is listed" (
+  before: List<Cell>,
+  after: List<Cell>,
+) {
+  cells = before.map(cell => cell.text) + [" Salad "] + after.map(cell => cell.text)
+  row = "|{cells.join("|")}|"
+  mail = from_ann(each(bodies([row[..]]) + ["Subject: Fwd: Your form\n\n> {row}"]))
+  others = before + after
+  is_wanted = others.is_empty() or others.any(cell => cell.is_answer)
+  expect mail.is_order and mail.dishes.has(salad) == is_wanted
+  expect mail.unmatched.size == if is_wanted { 0 } else { 1 }
+}
+
+test "an empty cell that only lays out a page takes no dish away" {
+  cells = each(
+    "<td><td>Salad<td>x",
+    "<td><td>Main: Salad",
+    "<td><td>Hi,<br>Salad",
+    "<td><td><input type=checkbox checked>Salad",
+    "<td><img src=bullet><td>Salad",
+    "<td hidden><td>Salad",
+    "<td><tr><td>Salad",
+  )
+
+  mail = from_ann("Content-Type: text/html\n\n<table><tr>{cells}</table>")
+  expect mail.dishes == [salad] and mail.unmatched.is_empty()
 }
 
 test "a form whose dishes head its columns is listed, and not counted" (marks: [Bool; 2]) {
