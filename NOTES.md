@@ -20,7 +20,7 @@
   taken for a note that declines it, as "no rush" is. The form is then listed, and not counted.
 - **What does the kitchen's form look like?** Each line is read by itself. So a dish counts if its
   "No" or its empty box is on the next line, and only that line is listed. It counts with nothing
-  listed if its box is a picture or "[-]", its cell is an empty "| |", or plain text strikes it out.
+  listed if its box is a picture, or plain text strikes it out.
   A sample of the real form would settle which of these matter.
 - **Should lines that a mail program wrapped be joined?** Only format=flowed ones are. "Salad
   instead of the" above "soup" counts both, and lists the first line. "Fish and" above "chips"
@@ -40,6 +40,7 @@
 6. A dish that appears only in my reply's quote is never counted for me.
 7. A reply with only thanks, my sign-off and a signature that names no dish never changes what
    I get.
+8. A row that I left blank on a form is never cooked for me.
 
 ## Other rules
 **Who and when**
@@ -110,7 +111,11 @@
   a replaced or late order. So is a field that's filled in without naming a dish, as "Dessert: yes"
   is.
 - A dish with a blank beside it, as in "Soup: ___", "Soup: -" or "___ Soup", is listed and not
-  counted. So are dishes in neighboring cells of a table, which may only be its headings.
+  counted. So are dishes in neighboring cells of an HTML table, which may only be its headings.
+- So is any dish on a line that has a box with only a dash in it, as in "[-] Soup" or "Soup (-)".
+- So is a row between bars whose other cells, one or more, are all empty, as in "| Soup | |". A cell
+  with only dashes, dots or underscores is empty. "| Soup |" and "| x | Soup | |" count.
+- An HTML row that has just an empty cell and then a dish is blank too, and is listed as "___ Soup".
 - A listed line's dish still counts if punctuation, "and", "with" or the like parts it from the
   unknown words. So "soup, no croutons" counts and "pea soup" doesn't, but "ham and cheese sandwich"
   counts as a cheese sandwich if only that is on the menu.

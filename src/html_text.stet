@@ -26,6 +26,13 @@ pub data Rendered {
   unseen: List<Text>,  // hidden text, pictures' descriptions and choices that weren't selected
 }
 
+// What a table's row has before its first text.
+type Lead =
+  | nothing
+  | open_cell         // which has nothing in it so far
+  | empty_cell        // and then another cell has begun
+  | unanswered(Size)  // an empty cell, and the row's only text so far begins here
+
 type Page {
   text: Text = "",
   unseen: List<Text> = [""],
@@ -36,11 +43,12 @@ type Page {
   open: List<Element> = [],
   open_counts: Map<Text, Int> = Map(),  // so that a stray end tag needs no search
   has_label: Bool = false,  // the current row of a table has text, so a further cell is its value
+  lead: Lead = :nothing,
   box_depth: Size? = none,  // how many elements are open around a box that has no label yet
 }
 
-// A table's row becomes "label: value", a line begins with > for each quote that it's in, and
-// struck text with ~.
+// A table's row becomes "label: value", or "___ label" if it has only an empty cell before that. A
+// line begins with > for each quote that it's in, and struck text with ~.
 pub fn render(source: Str) -> Rendered {
   var page = Page { styles: PageStyles.new() }
   for token in html.tokenizer(source) {
@@ -96,6 +104,11 @@ fn Page.start(edit self, tag: Tag) {
 
   if name == "tr" { @end_row() }
   if name is "td" | "th" and @has_label { @gap = :next_cell }
+  if name is "td" | "th" and not @has_label and not is_hidden {
+    @lead = if @lead == :nothing { :open_cell } else { :empty_cell }
+  }
+
+  if name == "img" and not @has_label { @lead = :nothing }  // It may be a bullet or a tick.
 
   // Outlook puts a paragraph in every cell, which mustn't part a value from its label.
   if breaks and @gap != :next_cell { @gap = :new_line }
@@ -137,6 +150,8 @@ fn Page.end(edit self, name: Str) {
 
 fn Page.end_row(edit self) {
   if @gap == :next_cell and not @text.ends_with(":") { @text.add(":") }  // The value is blank.
+  if @gap != :next_cell and @lead is :unanswered(at) { @text.insert(at, " ___") }
+  @lead = :nothing
   @gap = :new_line
   @has_label = false
 }
@@ -150,9 +165,11 @@ fn Page.add_input(edit self, tag: Tag, context: Context) {
       @add_text(if tag.get("checked") is none { " [ ] " } else { " [x] " }, context)
       if is_first { @box_depth = @open.size }
     }
-    "hidden" | "submit" | "reset" | "button" => {}
+    "hidden" | "submit" | "reset" | "button" => return
     else => @add_text(if value.is_blank() { " ___ " } else { " {value} " }, context)
   }
+
+  if @lead is :unanswered(_) { @lead = :nothing }  // The control has the row's answer.
 }
 
 fn Page.add_text(edit self, text: Str, context: Context) {
@@ -182,6 +199,7 @@ fn Page.add_words(edit self, text: Str, context: Context) {
     }
 
     if @gap == :next_cell and not @text.ends_with(":") { @text.add(":") }
+    @lead = if @lead == :empty_cell { :unanswered(@text.size) } else { :nothing }
     if context.is_struck { @text.add(" ~") }
     @text.add(" ")
     @gap = :nothing

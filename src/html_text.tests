@@ -37,7 +37,7 @@ test "a table's row keeps its value beside its label" {
   expect shown("<table><tr><th>Dish:<td>Soup<tr><td><p>Tea</p></td><td><p>0</p></td></table>a")
     == "Dish: Soup|Tea: 0|a"
   expect shown("a<table><tr><td>Soup</td><td>&nbsp;</td></tr><tr><td></td><td>Tea</td></tr>")
-    == "a|Soup:|Tea"
+    == "a|Soup:|___ Tea"
 }
 
 test "a form shows its answers" {

@@ -100,29 +100,57 @@ fn is_declined_field(tokens: [Token]) -> Bool {
 }
 
 // Whether a dish may only be the label of a form's field that has no answer, as in "Soup:",
-// "Soup: ___" and "___ Soup". In "Soup: Salad", the answer is missing or is in the next row.
+// "Soup: ___", "___ Soup", "[-] Soup" and "| Soup | |". In "Soup: Salad", the answer is missing or
+// is in the next row.
 fn may_be_blank_field(tokens: [Token], text: Str) -> Bool {
+  if not tokens.any(token => token is :dish(_)) { return false }
+  plain = unicode.nfkd(text)
+  if has_blank_box(plain) or is_blank_row(without_list_number(plain)) { return true }
   if tokens is [:dish(_)] and has_line_to_write_on(unicode.words(text)) { return true }
+  if tokens is [:known(:colon), :dish(_)] and is_line_to_write_on(plain.cut(':').0) { return true }
   for at in 0..tokens.size {
     match tokens[at..] {
       [:dish(_), :known(:colon), :dish(_), ..] => return true
       [:dish(_), :known(:colon), ..] if not tokens[at + 2..].has(:known(:colon)) => {
-        plain = unicode.nfkd(text)
         if plain.cut_last(':').1 is some(rest) and rest.chars.all(is_blank_mark) { return true }
       }
       else => {}
     }
   }
 
-  text.ends_with(":") and tokens.any(token => token is :dish(_))
+  text.ends_with(":")
+}
+
+fn has_blank_box(text: Str) -> Bool {
+  var is_in_box = false
+  for c in text.chars {
+    if is_in_box and c is ']' | ')' { return true }
+    is_in_box = c is '[' | '(' or (is_in_box and is_no_answer(c))
+  }
+
+  false
+}
+
+// Whether bars part a line into several cells, of which only one has anything in it.
+fn is_blank_row(text: Str) -> Bool {
+  cells = text.trim_prefix("|").trim_suffix("|").split('|').list()
+  cells.size > 1 and cells.count(cell => cell.chars.any(c => not is_no_answer(c) and c != '.')) == 1
 }
 
 // Underscores on one side are a line to write on. On both sides, they've been written on.
-fn has_line_to_write_on(pieces: [Str]) -> Bool {
-  pieces.count(piece => piece.trim_chars("_").is_empty()) == 1
+fn has_line_to_write_on(pieces: [Str]) -> Bool { pieces.count(is_line_to_write_on) == 1 }
+
+fn is_line_to_write_on(piece: Str) -> Bool { piece.has('_') and piece.trim_chars("_").is_empty() }
+
+fn is_no_answer(c: Char) -> Bool {
+  c.is_space()
+    or c == '_'
+    or unicode.category(c) == :dash_punctuation
+    or unicode.is_default_ignorable(c)
 }
 
-fn is_blank_mark(c: Char) -> Bool { c.is_space() or c is '_' | '.' | '*' | '-' | '–' | '—' }
+// A star after a colon may only end bold text, while one in a box or a cell is a tick.
+fn is_blank_mark(c: Char) -> Bool { is_no_answer(c) or c is '.' | '*' }
 
 // "Dessert: yes" and "Main: 1" ask for something, though they have no unknown word. A field that's
 // blank doesn't.
