@@ -12,7 +12,7 @@
   it may be asking for something that isn't on the menu, and the sheet says so. But that cancels
   lunch after "Thanks, you're a star", a server's "CAUTION" banner, or a signature under a nickname,
   under "Ann Lee" when From has "Lee, Ann", or on one line with a job title. So does "Thanks, Ann"
-  with a digital signature, a contact card or a logo that isn't marked inline. The alternative is to
+  with a logo that isn't marked inline. The alternative is to
   keep the earlier order and flag the message.
 - **Should "Cancel" or "Pizza instead" below a sign-off count?** It's listed, but the earlier order
   is cooked. That includes a message that opens with "Hi, Ann" and is from an Ann.
@@ -41,6 +41,7 @@
 7. A reply with only thanks, my sign-off and a signature that names no dish never changes what
    I get.
 8. A row that I left blank on a form is never cooked for me.
+9. A digital signature or a contact card never changes what I get.
 
 ## Other rules
 **Who and when**
@@ -89,6 +90,9 @@
   answer below a marked quote counts.
 - An attachment that isn't text, HTML or a message is named, and not read. So is a message that's
   attached in Base64.
+- A detached S/MIME or PGP signature, or a contact card (text/vcard or text/x-vcard), is named too,
+  but decides nothing, even with no sign-off or in an attached message. It's known by its declared
+  type, never by its file name. Encrypted mail is like any other attachment.
 - A damaged message counts for no dish, and the lines that can be read are listed. Any that
   the damage left in none of its parts are other text, and aren't decoded.
 

@@ -8,10 +8,12 @@ import ./passages { Passages, Relation }
 import ./words
 
 // An attachment that can't be read.
-pub data UnreadFile {
-  name: Text,
-  may_be_logo: Bool,  // it's a picture that's marked inline, and isn't in an attached message
-}
+pub data UnreadFile { name: Text, kind: FileKind }
+
+pub type FileKind =
+  | credential      // a detached digital signature or a contact card
+  | inline_picture  // one that isn't in an attached message, so it may be the sender's logo
+  | other
 
 pub data Body {
   text: Passages = Passages {},
@@ -49,7 +51,7 @@ fn Body.add_message(edit self, message: Part, is_attached: Bool) {
     } else {
       @unread_files.push(UnreadFile {
         name: file.headers.file_name() else file.headers.content_type(),
-        may_be_logo: not is_attached and is_inline_picture(file),
+        kind: kind_of(file, is_attached),
       })
     }
   }
@@ -150,6 +152,14 @@ fn text_parts(message: Part) -> List<Part> {
     parts
   } else {
     message.body_parts("text/plain")
+  }
+}
+
+fn kind_of(file: Part, is_attached: Bool) -> FileKind {
+  match file.headers.content_type()[..] {
+    "application/pkcs7-signature" | "application/x-pkcs7-signature" => :credential
+    "application/pgp-signature" | "text/vcard" | "text/x-vcard" => :credential
+    else => if not is_attached and is_inline_picture(file) { :inline_picture } else { :other }
   }
 }
 

@@ -96,7 +96,8 @@ fn read_message(bytes: [u8], menu: Menu) -> Mail {
     sign_off_at is not none or content.text.below_dashes.any(text => is_sign_off(text, names, menu))
   for file in content.unread_files {
     mail.unmatched.push("(attachment, not read: {file.name})")
-    if not (file.may_be_logo and has_sign_off) { weight = weight.at_least(:unclear) }
+    is_logo = file.kind == :inline_picture and has_sign_off
+    if not (is_logo or file.kind == :credential) { weight = weight.at_least(:unclear) }
   }
 
   // Some people put their whole order in the subject.
