@@ -1,9 +1,6 @@
 # Notes
 
 ## Open questions about the spec
-- **Should a tag be passed over when the subject is the order?** So far, tags are only ignored in
-  telling a reply or a forward. So the subject "[EXTERNAL] Tomato soup" is listed and not counted,
-  and "[EXTERNAL] Lunch" above a bare "Thanks!" is an order that can't be read.
 - **Does the kitchen's server remove a sender's own Content-Length field?** It's trusted if it ends
   exactly at another message, as Dovecot's and Mutt's files need. If the server keeps the field, a
   sender who guessed the next message's size would have that message read as part of theirs.
@@ -41,7 +38,7 @@
 7. A reply with only thanks, my sign-off and a signature that names no dish never changes what
    I get.
 8. A row that I left blank on a form is never cooked for me.
-9. A digital signature or a contact card never changes what I get.
+9. A digital signature, a contact card or the server's tag never changes what I get.
 
 ## Other rules
 **Who and when**
@@ -77,9 +74,12 @@
   declines or corrects something. Then the form's lines are listed, and not counted.
 - The subject is the order if the body has none, unless it begins with Re:, Fwd: or the like, or
   has only a courtesy and the sender's name.
-- Tags in square brackets at the start of a subject, such as "[EXTERNAL]", make no difference to
-  whether it's a reply or a forward, and nor do "EXTERNAL:" or "*EXT*". The subject is printed
-  whole.
+- The server's tag at the start of a subject is passed over, even if it's repeated. It's EXTERNAL or
+  EXT, in any case, in square brackets, between stars or before a colon. The subject is printed
+  whole, once: as not understood if it's read as the order and the rest of it isn't understood, and
+  otherwise as other text.
+- Any other tag in square brackets, such as "[Staff]", makes no difference to whether a message is a
+  reply or a forward. It's read as part of an order in the subject, since it could be a dish.
 - A message that has In-Reply-To is a reply, whatever its subject, unless that's a forward's.
 - In a reply, a header with a sender and a date, in any order, begins a quote that runs to the end.
   Under "Re:", an attached copy of the message that's answered is a quote too.

@@ -70,9 +70,10 @@ fn read_message(bytes: [u8], menu: Menu) -> Mail {
     result.unmatched.has("(attachment, not read: {file.name})")
   }
 
-  // No dish comes from a quote, hidden text or another version.
+  // No dish comes from a quote, hidden text, another version or the server's tag.
   claim every dish in result.dishes {
-    order_line.read(title, menu).dishes.has(dish) or is_asked_for(dish, found.text.layers, menu)
+    order_line.read(passages.without_server_tag(title), menu).dishes.has(dish)
+      or is_asked_for(dish, found.text.layers, menu)
   }
 
   (message, problems) = mime.parse(bytes, mime.Limits {})
@@ -102,11 +103,16 @@ fn read_message(bytes: [u8], menu: Menu) -> Mail {
 
   // Some people put their whole order in the subject.
   subject = message.headers.get_text("subject") else ""
-  subject_line = order_line.read(subject, menu)
-  is_only_name = not subject_line.is_decision and only_names_sender(subject, names, menu)
+  untagged = passages.without_server_tag(subject)
+  subject_line = OrderLine { ..order_line.read(untagged, menu), text: subject }
+  is_only_name = not subject_line.is_decision and only_names_sender(untagged, names, menu)
   if weight == :nothing and passages.relation_of(subject) == :unrelated and not is_only_name {
+    listed = mail.unmatched.size
     weight = add_line(edit mail, subject_line)
-  } else if not subject_line.is_courtesy() {
+    if untagged != subject and mail.unmatched.size == listed {
+      mail.asides.push("Subject: {subject}")
+    }
+  } else if untagged != subject or not subject_line.is_courtesy() {
     mail.asides.push("Subject: {subject}")
   }
 

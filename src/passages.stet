@@ -38,9 +38,34 @@ fn prefix_in(label: Str) -> Text {
 // Returns the words before a subject's first colon.
 pub fn subject_label(subject: Str) -> Text? { field_name(without_tags(subject)) }
 
-// Skips tags such as "[EXTERNAL]". Brackets with nothing after them are the subject itself, since
-// some programs forward as "[Fwd: Lunch]".
-fn without_tags(subject: Str) -> Str {
+// Returns the subject that the sender wrote. Each server on the way may have added a tag.
+pub fn without_server_tag(subject: Str) -> Str {
+  var rest = subject
+  while after_server_tag(unicode.trim(rest)) is some(after) { rest = unicode.trim(after) }
+  rest
+}
+
+// The tag is EXTERNAL or EXT, in square brackets, between stars or before a colon.
+fn after_server_tag(subject: Str) -> Str? {
+  stars = subject.bytes.skip(0, "*")
+  (word, rest) = if stars > 0 {
+    (inside, after) = subject[stars..].cut('*')
+    (inside, (try after).trim_prefix("*".repeat(stars - 1)))
+  } else if subject.strip_prefix("[") is some(opened) {
+    (inside, after) = opened.cut(']')
+    (inside, try after)
+  } else {
+    (before, after) = subject.cut(':')
+    (before, try after)
+  }
+
+  if word.trim().lower_ascii()[..] is "external" | "ext" { rest.trim_prefix(":") } else { none }
+}
+
+// Skips the server's tag, and others such as "[Staff]". Brackets with nothing after them are the
+// subject itself, since some programs forward as "[Fwd: Lunch]".
+fn without_tags(tagged: Str) -> Str {
+  subject = without_server_tag(tagged)
   var depth = 0, last_start = 0
   for (at, c) in unicode.char_indices(subject) {
     if c == '[' {
