@@ -886,3 +886,31 @@ test "a tagged subject that isn't understood is listed whole, and another tag ma
         #2 at 09:05:00, counted: no dish
     """)
 }
+
+test "a Content-Length that reaches over the next message doesn't swallow it" with scenarios {
+  mails = [
+    office_mail(ann, "09:00", "Lunch", "Content-Length: 169\n\nTomato soup"),
+    office_mail(bob, "09:05", "Lunch", "\nChicken curry"),
+    office_mail(cai, "09:06", "Lunch", "\nCaesar salad"),
+  ]
+
+  expect_sheet(mails, """
+        1  Tomato soup
+        1  Caesar salad
+        1  Chicken curry
+
+    COULDN'T READ
+      (none)
+
+    NOT ON THE MENU, OR NOT UNDERSTOOD
+      (none)
+
+    ALL MAIL
+      Ann Lee <ann@example.com>
+        #1 at 09:00:00, counted: Tomato soup
+      Bob Roy <bob@example.com>
+        #2 at 09:05:00, counted: Chicken curry
+      Cai Wu <cai@example.com>
+        #3 at 09:06:00, counted: Caesar salad
+    """)
+}
