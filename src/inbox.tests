@@ -104,6 +104,49 @@ test "only a first message that the server never received is the folder's own da
   expect read(received, day_menu()).map(mail => copy mail.dishes) == [[salad]]
 }
 
+// What a sender may write, in a header or a body, in the hope of running into the next message.
+table Lure  | text: Str {
+  dish      | "Salad"
+  blank     | ""
+  separator | "From x Thu Jan  7 09:00:00 2027"
+  quoted    | ">From here"
+  multipart | "Content-Type: multipart/mixed; boundary=b"
+  boundary  | "--b"
+  chunked   | "Transfer-Encoding: chunked"
+  lines     | "Lines: 99"
+  folder    | "X-IMAP: 1234 0000000001"
+  returns   | "a\rb\r"
+}
+
+// `reach` is how many of the later messages its Content-Length takes in, if it has one.
+data Lured { fields: List<Lure>, body: List<Lure>, reach: u8? }
+
+test "each message is read as it would be alone, whatever the others hold" (all: List<Lured>) {
+  var mailbox = "", alone = List<Mail>(), sizes = List<Int>()
+  for i, lured in reverse all {
+    content = lured.body.map(lure => "{lure.text}\n").join("")
+
+    // The server keeps the sender's fields, and quotes any line that could pass for a separator.
+    stored = "\n{content}".replace("\n>From ", "\n>>From ").replace("\nFrom ", "\n>From ")
+    var header = "Received: by kitchen; 7 Jan 2027 09:00 +0000\nFrom: {i}@x\n"
+    if lured.reach is some(reach) {
+      length = stored.size - 1 + sizes.last_items(Int(reach) % (sizes.size + 1)).sum()
+      header.add("Content-Length: {length}\n")
+    }
+
+    for lure in lured.fields {
+      if lure.text.contains(": ") { header.add("{lure.text}\n") }
+    }
+
+    entry = "From x Thu Jan  7 09:00:00 2027\n{header}{stored}\n"
+    mailbox.insert(0, entry)
+    sizes.push(entry.size)
+    alone.insert(0, read_message("{header}\n{content}", day_menu()))
+  }
+
+  expect read(mailbox, day_menu()) == alone
+}
+
 fn alternatives(plain: Str, page: Str) -> Text {
   """
     Content-Type: multipart/alternative; boundary=b
