@@ -1,10 +1,6 @@
 # Notes
 
 ## Open questions about the spec
-- **Does the kitchen's server remove a sender's own Content-Length field?** It's trusted if it ends
-  exactly at another message, as Dovecot's and Mutt's files need. If the server keeps the field, a
-  sender who guessed the next message's size would have that message read as part of theirs.
-  Its dishes would count for them, and its header would be listed under their name.
 - **Should a message that names no dish, and takes nothing back, replace an order?** It does, since
   it may be asking for something that isn't on the menu, and the sheet says so. But that cancels
   lunch after "Thanks, you're a star", a server's "CAUTION" banner, or a signature under a nickname,
@@ -39,6 +35,7 @@
    I get.
 8. A row that I left blank on a form is never cooked for me.
 9. A digital signature, a contact card or the server's tag never changes what I get.
+10. Nothing in someone else's message can make mine a part of theirs.
 
 ## Other rules
 **Who and when**

@@ -31,6 +31,15 @@ became of each message. NOTES.md says how an order's words are read.
 It exits with 0 once it has printed a sheet, even if some orders couldn't be read, with 2 if an
 option or a file is wrong, and with 3 if the sheet couldn't be written.
 
+## The mailbox
+The server that writes the mailbox must put `>From ` for any line of a body that begins `From `.
+A message ends at the next separator line, and its Content-Length field makes no difference.
+
+So don't use a mailbox that relies on Content-Length in place of that quoting, as Dovecot's and
+Mutt's may. There a sender could type a separator line in their body, and what followed would be
+read as another message, with any From and Received that they chose. They could order after the
+cutoff, or replace or cancel someone else's order.
+
 ## Signatures
 A job title can't be told from a dish, so signatures are found by one rule. A sign-off is a line,
 outside any quote or forwarded form, with only the sender's full or first name as From gives it,

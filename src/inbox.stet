@@ -1,4 +1,5 @@
 // Reads each message of a mailbox as an order.
+import system
 import extra/mbox
 import extra/mime
 import ./body
@@ -22,7 +23,7 @@ fn Weight.at_least(self, other: Weight) -> Weight {
 
 pub fn read(mailbox: [u8], menu: Menu) -> List<Mail> {
   // Whatever is in them, every message is read, apart from a first that the server never received.
-  claim if mbox.parse(mailbox) returns found {
+  claim if split(mailbox) returns found {
     succeeds
       and (result.size == found.size
         or (result.size == found.size - 1
@@ -32,11 +33,21 @@ pub fn read(mailbox: [u8], menu: Menu) -> List<Mail> {
       }
   }
 
-  messages = mbox.parse(mailbox)
+  messages = split(mailbox)
 
   // Only the first message can be the folder's own. A later one that looks like it is someone's.
   skipped = if messages.first() is some(first) and is_folder_data(first) { 1 } else { 0 }
   messages[skipped..].map(message => read_message(message.bytes, menu))
+}
+
+// Only the server's separator lines end a message. A sender can write Content-Length, and could
+// make it reach over someone else's.
+fn split(mailbox: [u8]) -> List<mbox.Message> {
+  var reader = mbox.Reader.new(), unread: List<u8>? = copy mailbox, messages = List<mbox.Message>()
+  reader.trusts_content_length = false
+  reader.max_message_bytes = system.no_limit  // The file is in memory already.
+  while reader.next(() => unread.take()) is some(message) { messages.push(message) }
+  messages
 }
 
 // A sender can write the fields that mark a folder's own data, but can't keep the server from
