@@ -67,9 +67,7 @@ fn read_message(bytes: [u8], menu: Menu) -> Mail {
 
   // No line is dropped unless all of its words were understood.
   spec title = parsed.headers.get_text("subject") else ""
-  claim order_line.read(title, menu).is_understood
-    or result.unmatched.has(title)
-    or result.asides.has("Subject: {title}")
+  claim keeps_subject(result, title, menu)
   claim every layer in found.text.layers + found.other_versions.layers {
     every text in layer {
       order_line.read(text, menu).is_understood or shows(result, text)
@@ -112,21 +110,8 @@ fn read_message(bytes: [u8], menu: Menu) -> Mail {
     if not (is_logo or file.kind == :credential) { weight = weight.at_least(:unclear) }
   }
 
-  // Some people put their whole order in the subject.
   subject = message.headers.get_text("subject") else ""
-  untagged = passages.without_server_tag(subject)
-  subject_line = OrderLine { ..order_line.read(untagged, menu), text: subject }
-  is_only_name = not subject_line.is_decision and only_names_sender(untagged, names, menu)
-  if weight == :nothing and passages.relation_of(subject) == :unrelated and not is_only_name {
-    listed = mail.unmatched.size
-    weight = add_line(edit mail, subject_line)
-    if untagged != subject and mail.unmatched.size == listed {
-      mail.asides.push("Subject: {subject}")
-    }
-  } else if untagged != subject or not subject_line.is_courtesy() {
-    mail.asides.push("Subject: {subject}")
-  }
-
+  weight = weight.at_least(add_subject(edit mail, subject, names, menu, body_weight: weight))
   mail.asides.extend(content.text.asides)
   add_other_versions(edit mail, content.other_versions.layers, menu)
   mail.asides.extend(content.other_versions.asides)
@@ -142,6 +127,13 @@ spec fn shows(mail: Mail, line: Text) -> Bool {
     or mail.unmatched.has(line)
     or mail.unmatched.has("(forwarded, not counted) {line}")
     or mail.unmatched.has("(other version, not counted) {line}")
+}
+
+// A subject that has the server's tag is kept whole, even if the rest of it was understood.
+spec fn keeps_subject(mail: Mail, subject: Text, menu: Menu) -> Bool {
+  (order_line.read(subject, menu).is_understood and passages.without_server_tag(subject) == subject)
+    or mail.unmatched.has(subject)
+    or mail.asides.has("Subject: {subject}")
 }
 
 spec fn is_asked_for(dish: Size, layers: [List<Text>], menu: Menu) -> Bool {
@@ -189,6 +181,34 @@ fn add_layers(
     }
   }
 
+  weight
+}
+
+// Some people put their whole order in the subject. Returns its weight.
+fn add_subject(
+  edit mail: Mail,
+  subject: Text,
+  names: [Text],
+  menu: Menu,
+  body_weight: Weight,
+) -> Weight {
+  claim adds_to(old mail, mail) and keeps_subject(mail, subject, menu)
+  claim every dish in mail.dishes {
+    (old mail).dishes.has(dish)
+      or order_line.read(passages.without_server_tag(subject), menu).dishes.has(dish)
+  }
+
+  untagged = passages.without_server_tag(subject)
+  is_tagged = untagged != subject
+  line = OrderLine { ..order_line.read(untagged, menu), text: subject }
+  is_only_name = not line.is_decision and only_names_sender(untagged, names, menu)
+  if body_weight != :nothing or passages.relation_of(subject) != :unrelated or is_only_name {
+    if is_tagged or not line.is_courtesy() { mail.asides.push("Subject: {subject}") }
+    return :nothing
+  }
+
+  weight = add_line(edit mail, line)
+  if is_tagged and not mail.unmatched.has(subject) { mail.asides.push("Subject: {subject}") }
   weight
 }
 
