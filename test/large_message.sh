@@ -17,10 +17,13 @@ envelope() {
 long_name() { printf 'From: '; repeat 100000 'A '; printf '<a@x>\n'; }
 long_word() { printf 'From: '; repeat 500000 'A'; printf ' <a@x>\n'; }
 long_subject() { printf 'From: a@x\nSubject: '; repeat 300000 'a '; printf ': Re: x\n'; }
+many_tags() { printf 'From: a@x\nSubject: '; repeat 50000 '[EXT] *EXT* EXT: '; echo Pizza; }
 many_answered() { printf 'From: a@x\nSubject: Re: x\nIn-Reply-To:'; repeat 80000 ' <%d>'; echo; }
 
 many_lines() { echo; repeat 100000 'Pizza\n'; }
 many_headers() { echo; repeat 30000 'To: a@x\nb@x\nFrom: a\n'; }
+wide_row() { echo; printf '| Tomato soup '; repeat 200000 '| [ - '; echo '|'; }
+many_rows() { printf 'Content-Type: text/html\n\n'; repeat 30000 '<tr><td><td>Tomato soup'; }
 deep_html() {
   printf 'Content-Type: text/html\n\n'
   repeat 30000 '<style>.a%d { display: none }</style><blockquote class=a>x'
@@ -35,8 +38,8 @@ parts() {
 many_versions() { parts alternative '\nPizza %d'; }
 many_messages() { parts mixed 'Content-Type: message/rfc822\n\nMessage-ID: <m%d>\n\nPizza'; }
 
-for header in long_name long_word long_subject many_answered; do
-  for body in many_lines many_headers deep_html many_versions many_messages; do
+for header in long_name long_word long_subject many_tags many_answered; do
+  for body in many_lines many_headers wide_row many_rows deep_html many_versions many_messages; do
     { envelope; $header; $body; echo; envelope; printf 'From: b@x\n\nSalad\n'; } > orders
     if ! timeout 20 "$PROGRAM" orders menu --cutoff 10:30 --date 2027-01-06 > sheet; then
       echo "no sheet within 20 seconds for $header with $body" >&2
