@@ -1,29 +1,5 @@
 # Notes
 
-## Open questions about the spec
-- **Should a message that names no dish, and takes nothing back, replace an order?** It does, since
-  it may be asking for something that isn't on the menu, and the sheet says so. But that cancels
-  lunch after "Thanks, you're a star", a server's "CAUTION" banner, or a signature under a nickname,
-  under "Ann Lee" when From has "Lee, Ann", or on one line with a job title. So does "Thanks, Ann"
-  with a logo that isn't marked inline. The alternative is to
-  keep the earlier order and flag the message.
-- **Should "Cancel" or "Pizza instead" below a sign-off count?** It's listed, but the earlier order
-  is cooked. That includes a message that opens with "Hi, Ann" and is from an Ann.
-- **Does the server add a banner to outside mail?** "Do not click links" above a forwarded form is
-  taken for a note that declines it, as "no rush" is. The form is then listed, and not counted.
-- **What does the kitchen's form look like?** Each line is read by itself. So a dish counts if its
-  "No" or its empty box is on the next line, and only that line is listed. It counts with nothing
-  listed if its box is a picture, or plain text strikes it out.
-  A sample of the real form would settle which of these matter.
-- **Should lines that a mail program wrapped be joined?** Only format=flowed ones are. "Salad
-  instead of the" above "soup" counts both, and lists the first line. "Fish and" above "chips"
-  counts as two dishes, with nothing listed, if the menu has each alone.
-- **Is a forward whose subject was replaced a reply?** Without a "Forwarded message" line the two
-  look alike. It's read as a reply, so its form is other text and the message is flagged. Reading it
-  as a forward would cook the whole menu for someone who retitles their reply.
-- **Should text outside an undamaged message's parts be shown?** It's left out, as it is by mail
-  programs, since it's nearly always "This is a multi-part message". A dish there would be dropped.
-
 ## Rules that must always hold
 1. I'm counted once, for the last order of mine that the server received before the cutoff.
 2. An order of mine that came too late never changes what I get, whatever its Date says.

@@ -56,6 +56,17 @@ The rule has its limits:
 - A signature with no such sign-off, as under a nickname, is read as part of the order, so it can
   replace an earlier one. A signature after `--` is always set aside.
 
+## Other limits
+- A later message that can't be understood still replaces an order, and is flagged, since it may ask
+  for something that isn't on the menu.
+- A banner that a server adds is read as the sender's own words.
+- A form needs each answer on its dish's own line, as text or an HTML control. Boxes that are
+  pictures, and striking out in plain text by dashes, aren't seen.
+- Anything else in a row between bars, such as a price or a second dish, is taken for its answer.
+- Only format=flowed lines are joined.
+- A forward whose subject was replaced is read as a reply, unless it has a "Forwarded message" line.
+- Text outside an undamaged message's parts isn't read.
+
 ## What's proved
 **The tally** (src/tally.stet), given the sender, receipt time and dishes that were read from each
 message, and whether it's an order:
@@ -84,7 +95,8 @@ messages that were found in the file, and the lines of text that were found in e
 - Every message goes on to the sheet, except perhaps a first one that has no Received field.
 - Sorting lines into the order, quotes and signatures keeps every line that has a word.
 - A line or a subject is kept for the sheet unless each of its words is part of a dish's whole name
-  or of a known phrase, such as "please". An attachment that was found unreadable is named.
+  or of a known phrase, such as "please". A subject in which the server's tag was found is always
+  kept, whole. An attachment that was found unreadable is named.
 - A dish is counted only if it's read from the subject, or from a line that was sorted into the
   order or a forwarded form. None comes from a line that was sorted as a quote.
 - A message that was found to be damaged is marked so, and has no dishes. One that was found to be
@@ -93,15 +105,15 @@ messages that were found in the file, and the lines of text that were found in e
 The proofs are about runs that finish. They don't rule out a crash.
 
 ## What's only tested
-- Splitting the mailbox into messages, and finding each one's sender, receipt time, attachments and
-  damage, and whether it's an automatic reply.
+- Splitting the mailbox into messages, so that none runs into another. Finding each one's sender,
+  receipt time, attachments and damage, and whether it's an automatic reply.
 - Getting the lines out of a message: decoding, HTML, attached messages, and which lines of another
   version are new. So "a dish that isn't on the menu is always listed" is proved from those lines
   on, and tested before them. NOTES.md says what isn't read at all, such as a PDF.
 - Splitting a line into words, and which phrases are known.
 - Which of the dishes that a message names are wanted, and whether it's an order. That includes the
-  rules on quotes, thank-yous, signatures and a form's blank rows, which are tested on generated
-  mail.
+  rules on quotes, thank-yous, signatures, digital signatures, contact cards, the server's tag and a
+  form's blank rows, which are tested on generated mail.
 - Reading the two files and the menu's lines, and working out the cutoff.
 - The names, times and dishes beside each message on the sheet, the order of the messages, and that
   none is printed twice in ALL MAIL.
