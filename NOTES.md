@@ -6,12 +6,15 @@
 3. Each count on the sheet is the number of counted orders for that dish.
 4. If I ask for something that isn't on the menu, the cook sees it under my name.
 5. No mail vanishes: one that can't be read is listed, and doesn't stop the rest being counted.
-6. A dish that appears only in my reply's quote is never counted for me.
+6. A dish that appears only in my reply's quote is never counted for me, unless the cook rules so.
 7. A reply with only thanks, my sign-off and a signature that names no dish never changes what
-   I get.
-8. A row that I left blank on a form is never cooked for me.
+   I get, unless the cook rules so.
+8. A row that I left blank on a form is never cooked for me, unless the cook rules so.
 9. A digital signature, a contact card or the server's tag never changes what I get.
 10. Nothing in someone else's message can make mine a part of theirs.
+11. A ruling on someone else's message never changes what I get.
+12. No ruling gets a late order counted, or anyone counted twice.
+13. Every ruling is on the sheet, or there's no sheet.
 
 ## Other rules
 **Who and when**
@@ -98,3 +101,23 @@
   counts as a cheese sandwich if only that is on the menu.
 - A dish isn't counted after "no", "or", "with" or "instead of", or on a line that says "cancel".
   Each line is read by itself, so a dish on the next line is counted.
+
+**Rulings** (`--rulings FILE`)
+- A ruling makes its message an order for the dishes that it gives, an order for "nothing", or "not
+  an order". It overrides every rule above on how a message's words are read, even for a damaged
+  message or an automatic reply. It never changes the sender or the receipt time.
+- It names its message exactly as the sheet does, with the date only if the sheet has one. "is" is
+  in lower case. Spaces at the ends of a line, or around "is" and "+", make no difference.
+- Its dishes are matched as an order's are, and may have closing punctuation. No other word, such as
+  "please", is passed over, and only "+" parts two dishes. "2x Soup" is "2 x Soup".
+- Dishes are read from the left. Each is the longest name that ends at a "+" or at the line's end,
+  even if the rest of the line then can't be read.
+- "nothing" and "not an order" never name a dish. One with such a name is written "1 x Nothing".
+- A count is of orders. Its row gives the portions too where they add up to more. An order with no
+  ruling is one portion of each dish.
+- A ruled message is shown with the ruling's dishes and "(ruled)". It leaves COULDN'T READ unless it
+  has no sender or no receipt time. Its lines and other text are still listed.
+- With the option, even for an empty file, the sheet has a RULINGS section. Each ruling has a row
+  there, by message number, which ends with the dishes that were read from the message.
+- The first bad line is named, blank lines being numbered too, and there's no sheet. A rulings file
+  that isn't UTF-8 can't be read.
