@@ -1,5 +1,11 @@
 // What's known of one message once it has been read. It has no Date, so no rule can depend on that.
 
+pub type Portions = Int where 1 <= it <= 99
+pub data Serving { dish: Size, portions: Portions }  // `dish` is a position in the menu.
+
+// What the cook says that a message is. An order for nothing has no servings.
+pub type Ruling = order(List<Serving>) | not_an_order
+
 pub data Mail {
   sender: Text?,               // the address, in lower case
   name: Text = "",             // the sender's name, if they give one
@@ -9,4 +15,22 @@ pub data Mail {
   dishes: List<Size> = [],     // positions in the menu
   unmatched: List<Text> = [],  // lines that say more than `dishes` does
   asides: List<Text> = [],     // text that isn't part of the order, such as a signature
+  ruling: Ruling? = none,      // overrides `is_order` and `dishes`, which stay as they were read
+}
+
+pub fn Mail.is_taken_as_order(self) -> Bool {
+  match @ruling {
+    some(:order(_)) => true
+    some(:not_an_order) => false
+    none => @is_order
+  }
+}
+
+// How much of a dish its sender gets if this message is counted.
+pub fn Mail.portions_of(self, dish: Size) -> Portions? {
+  match @ruling {
+    some(:order(servings)) => servings.first_where(serving => serving.dish == dish)?.portions
+    some(:not_an_order) => none
+    none => if @dishes.has(dish) { 1 } else { none }
+  }
 }

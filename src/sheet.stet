@@ -116,7 +116,8 @@ fn Morning.sheet(self) -> Sheet {
 // How many people asked for this dish in their last order before the cutoff.
 spec fn orders_for(morning: Morning, dish: Size) -> Int {
   range_list(0, morning.mails.size).count(i => {
-    tally.is_last_on_time(morning.mails, morning.cutoff, i) and morning.mails[i].dishes.has(dish)
+    tally.is_last_on_time(morning.mails, morning.cutoff, i)
+      and morning.mails[i].portions_of(dish) is not none
   })
 }
 

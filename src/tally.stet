@@ -5,7 +5,10 @@ import ./mail { Mail }
 pub type Fate = counted | replaced | late | no_sender | no_receipt_time | not_an_order
 
 spec fn is_on_time_order(mail: Mail, cutoff: Moment) -> Bool {
-  mail.is_order and mail.sender is not none and mail.received_at is some(at) and at < cutoff
+  mail.is_taken_as_order()
+    and mail.sender is not none
+    and mail.received_at is some(at)
+    and at < cutoff
 }
 
 // Stamps only have seconds, so a tie goes to the message that the server filed later.
@@ -32,8 +35,10 @@ pub spec fn has_fate(mails: [Mail], cutoff: Moment, i: Int, fate: Fate) -> Bool 
     :late => mail.sender is not none and mail.received_at is some(at) and at >= cutoff
     :no_sender => mail.sender is none
     :no_receipt_time => mail.sender is not none and mail.received_at is none
-    :not_an_order =>
-      mail.sender is not none and mail.received_at is some(at) and at < cutoff and not mail.is_order
+    :not_an_order => mail.sender is not none
+      and mail.received_at is some(at)
+      and at < cutoff
+      and not mail.is_taken_as_order()
   }
 }
 
@@ -42,7 +47,7 @@ fn exclusion(mail: Mail, cutoff: Moment) -> Fate? {
   if mail.sender is none { return :no_sender }
   received_at = mail.received_at else return :no_receipt_time
   if received_at >= cutoff { return :late }
-  if not mail.is_order { return :not_an_order }
+  if not mail.is_taken_as_order() { return :not_an_order }
   none
 }
 
@@ -171,20 +176,32 @@ pub fn counts(mails: [Mail], all_fates: [Fate], menu_size: Size) -> List<Int> {
   claim result.size == menu_size
   claim every dish in 0..menu_size {
     result[dish] == range_list(0, mails.size)
-      .count(i => all_fates[i] == :counted and mails[i].dishes.has(dish))
+      .count(i => all_fates[i] == :counted and mails[i].portions_of(dish) is not none)
   }
 
   var totals = List<Int>()
   for dish in 0..menu_size {
     var total = 0
     for i, mail in mails {
-      if all_fates[i] == :counted and mail.dishes.has(dish) { total += 1 }
+      if all_fates[i] == :counted and mail.portions_of(dish) is not none { total += 1 }
     }
 
     totals.push(total)
   }
 
   totals
+}
+
+// Returns how many portions of a dish the counted orders add up to.
+pub fn portions(mails: [Mail], all_fates: [Fate], dish: Size) -> Int {
+  require all_fates.size == mails.size
+
+  var total = 0
+  for i, mail in mails {
+    if all_fates[i] == :counted and mail.portions_of(dish) is some(wanted) { total += wanted }
+  }
+
+  total
 }
 
 // Returns the positions of each sender's messages.
