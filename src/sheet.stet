@@ -1,7 +1,7 @@
 // Lays out the prep sheet.
 import printf
 import zone { Zone }
-import ./mail { Mail }
+import ./mail { Mail, Ruling, Serving }
 import ./menu { Menu }
 import ./tally { Fate }
 
@@ -61,11 +61,18 @@ spec fn section_text(heading: [u8], rows: [Text]) -> [u8] {
 }
 
 fn Morning.sheet(self) -> Sheet {
-  // Each dish has one row, in the menu's order, with its own count beside its name.
+  // Each dish has one row, in the menu's order, with its own count beside its name, and then its
+  // portions if there are more of those.
   claim result.counts.size == @menu.dishes.size
   claim every dish in 0..@menu.dishes.size {
     count = signed_decimal(orders_for(self, dish)).pad_start(3, ' ')
-    result.counts[dish].bytes == count + "  " + @menu.dishes[dish].name.bytes
+    row = count + "  " + @menu.dishes[dish].name.bytes
+    result.counts[dish].bytes
+      == if portions_for(self, dish) > orders_for(self, dish) {
+        row + " (" + signed_decimal(portions_for(self, dish)) + " portions)"
+      } else {
+        row
+      }
   }
 
   // Every message is under its sender, with what became of it and any other text.
@@ -121,6 +128,14 @@ spec fn orders_for(morning: Morning, dish: Size) -> Int {
   })
 }
 
+// How many portions of it those orders add up to.
+spec fn portions_for(morning: Morning, dish: Size) -> Int {
+  range_list(0, morning.mails.size).sum(i => {
+    is_counted = tally.is_last_on_time(morning.mails, morning.cutoff, i)
+    if is_counted and morning.mails[i].portions_of(dish) is some(wanted) { wanted } else { 0 }
+  })
+}
+
 spec fn is_title_of(title: [u8], address: Text?) -> Bool {
   match address {
     some(at) => title == at.bytes or title.ends_with(" <" + at.bytes + ">")
@@ -146,9 +161,7 @@ spec fn lists_at(rows: [Text], at: Int, summary: [u8], lines: [Text]) -> Bool {
 spec fn is_unreadable(mail: Mail) -> Bool {
   mail.sender is none
     or mail.received_at is none
-    or not mail.is_order
-    or mail.is_damaged
-    or mail.dishes.size == 0
+    or (mail.ruling is none and (not mail.is_order or mail.is_damaged or mail.dishes.size == 0))
 }
 
 fn section(heading: Str, rows: [Text]) -> Text {
@@ -205,7 +218,9 @@ fn Morning.senders(self) -> List<Sender> {
 fn Morning.count_rows(self, fates: [Fate]) -> List<Text> {
   var rows = List<Text>()
   for dish, count in tally.counts(@mails, fates, @menu.dishes.size) {
-    rows.push("{"{count}".pad_start(3)}  {@menu.dishes[dish].name}")
+    portions = tally.portions(@mails, fates, dish)
+    total = if portions > count { " ({portions} portions)" } else { "" }
+    rows.push("{"{count}".pad_start(3)}  {@menu.dishes[dish].name}{total}")
   }
 
   rows
@@ -214,6 +229,7 @@ fn Morning.count_rows(self, fates: [Fate]) -> List<Text> {
 fn trouble_with(mail: Mail) -> Str? {
   if mail.sender is none { return "it doesn't have exactly one From address" }
   if mail.received_at is none { return "it has no receipt time from the server" }
+  if mail.ruling is not none { return none }
   if not mail.is_order {
     return "it doesn't look like an order, so it replaces nothing"
   }
@@ -299,9 +315,32 @@ fn Morning.summary(self, position: Size, fates: [Fate]) -> Text {
 
   claim result.starts_with("{@stamp(position)}, {label}: ")
 
-  names = @mails[position].dishes.map(dish => @menu.dishes[dish].name[..])
-  dishes = if names.is_empty() { "no dish" } else { names.join(" + ") }
+  dishes = match @mails[position].ruling {
+    some(ruling) => "{@ruling_text(ruling)} (ruled)"
+    none => @dishes_as_read(position)
+  }
+
   "{@stamp(position)}, {fate_label(fates[position])}: {dishes}"
+}
+
+fn Morning.dishes_as_read(self, position: Size) -> Text {
+  dish_list(@mails[position].dishes.map(dish => copy @menu.dishes[dish].name))
+}
+
+fn Morning.ruling_text(self, ruling: Ruling) -> Text {
+  match ruling {
+    :order(servings) => dish_list(servings.map(serving => @serving_text(serving)))
+    :not_an_order => "not an order"
+  }
+}
+
+fn Morning.serving_text(self, serving: Serving) -> Text {
+  name = @menu.dishes[serving.dish].name
+  if serving.portions == 1 { name } else { "{serving.portions} x {name}" }
+}
+
+fn dish_list(names: [Text]) -> Text {
+  if names.is_empty() { "no dish" } else { names.join(" + ") }
 }
 
 // A message's number in the mailbox and its receipt time, with the date if it's another day's.

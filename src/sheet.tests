@@ -75,3 +75,42 @@ test "a sender can't forge a row or control the terminal" {
   ])
   expect not sheet.contains("\n   99") and not sheet.contains("\u{1b}")
 }
+
+const salad_and_two_soups =
+  Ruling.order([Serving { dish: 1, portions: 1 }, Serving { dish: 0, portions: 2 }])
+
+test "a count has its portions too, where they add up to more" {
+  mails = [
+    Mail { sender: "a@x", received_at: at_hour(9), ruling: salad_and_two_soups },
+    Mail { sender: "b@x", received_at: at_hour(9), dishes: [0, 1] },
+  ]
+
+  expect sheet_of(mails).contains("\n    2  Soup (3 portions)\n    2  Salad\n\n")
+}
+
+test "a ruled message is shown with the ruling's dishes, and keeps its lines" {
+  (ruling, summary) = each(
+    (salad_and_two_soups, "counted: Salad + 2 x Soup"),
+    (Ruling.order([]), "counted: no dish"),
+    (Ruling.not_an_order, "not counted: not an order"),
+  )
+
+  mail = Mail { sender: "a@x", received_at: at_hour(9), dishes: [0], ruling }
+  sheet = sheet_of([Mail { ..mail, unmatched: ["Pizza"], asides: ["Ann"] }])
+  expect sheet.contains("    #1 at 09:00:00, {summary} (ruled)\n      > Pizza\n")
+  expect sheet.contains("    #1 at 09:00:00, {summary} (ruled)\n      other text: Ann\n")
+}
+
+test "a ruled message is only unreadable if it has no sender or no receipt time" {
+  ruling = each(salad_and_two_soups, Ruling.order([]), Ruling.not_an_order)
+  ruled = Mail { sender: "a@x", received_at: at_hour(9), ruling }
+  (mail, row) = each(
+    (ruled, "(none)"),
+    (Mail { ..ruled, is_order: false }, "(none)"),
+    (Mail { ..ruled, is_damaged: true }, "(none)"),
+    (Mail { ..ruled, received_at: none }, "a@x, #1: it has no receipt time"),
+    (Mail { ..ruled, sender: none }, "(unknown sender), #1 at 09:00:00: it doesn't have exactly"),
+  )
+
+  expect sheet_of([mail]).contains("COULDN'T READ\n  {row}")
+}

@@ -195,6 +195,9 @@ pub fn counts(mails: [Mail], all_fates: [Fate], menu_size: Size) -> List<Int> {
 // Returns how many portions of a dish the counted orders add up to.
 pub fn portions(mails: [Mail], all_fates: [Fate], dish: Size) -> Int {
   require all_fates.size == mails.size
+  claim result == range_list(0, mails.size).sum(i => {
+    if all_fates[i] == :counted and mails[i].portions_of(dish) is some(wanted) { wanted } else { 0 }
+  })
 
   var total = 0
   for i, mail in mails {
