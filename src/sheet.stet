@@ -5,17 +5,24 @@ import ./mail { Mail, Ruling, Serving }
 import ./menu { Menu }
 import ./tally { Fate }
 
-pub data Morning { menu: Menu, mails: List<Mail>, cutoff: Moment, zone: Zone }
+pub data Morning {
+  menu: Menu,
+  mails: List<Mail>,
+  cutoff: Moment,
+  zone: Zone,
+  has_rulings_file: Bool = false,  // even an empty one gets a section
+}
 
 // One sender's messages, as positions in the mailbox, in the order they were received.
-data Sender { title: Text, positions: List<Size> }
+data Sender { address: Text?, title: Text, positions: List<Size> }
 
-// The rows of each section. After the counts, there's a list of rows for each sender.
+// The rows of each section. A list of lists has one for each sender.
 data Sheet {
   title: Text,
   counts: List<Text>,
   unreadable: List<List<Text>>,
   unmatched: List<List<Text>>,
+  rulings: List<Text>,
   all_mail: List<List<Text>>,
 }
 
@@ -38,6 +45,7 @@ pub fn render(morning: Morning) -> Text {
       + "\n"
       + section_text("NOT ON THE MENU, OR NOT UNDERSTOOD", rows.unmatched.flat_map(own => own))
       + "\n"
+      + (if morning.has_rulings_file { section_text("RULINGS", rows.rulings) + "\n" } else { [] })
       + section_text("ALL MAIL", rows.all_mail.flat_map(own => own))
 
   sheet = morning.sheet()
@@ -47,6 +55,7 @@ pub fn render(morning: Morning) -> Text {
     + "\n"
     + section("NOT ON THE MENU, OR NOT UNDERSTOOD", sheet.unmatched.flat_map(own => own))
     + "\n"
+    + (if morning.has_rulings_file { section("RULINGS", sheet.rulings) + "\n" } else { "" })
     + section("ALL MAIL", sheet.all_mail.flat_map(own => own))
 }
 
@@ -116,6 +125,7 @@ fn Morning.sheet(self) -> Sheet {
     counts: @count_rows(fates),
     unreadable: senders.map(sender => @unreadable_rows(sender, fates)),
     unmatched: senders.map(sender => @unmatched_rows(sender, fates)),
+    rulings: @ruling_rows(senders, fates),
     all_mail: senders.map(sender => @mail_rows(sender, fates)),
   }
 }
@@ -209,7 +219,7 @@ fn Morning.senders(self) -> List<Sender> {
 
     // Messages that have no receipt time come first.
     in_order = positions.sorted_by(i => @mails[i].received_at else Moment.epoch())
-    senders.push(Sender { title, positions: in_order })
+    senders.push(Sender { address, title, positions: in_order })
   }
 
   senders.sorted_by(sender => sender.title.lower_ascii())
@@ -278,6 +288,18 @@ fn Morning.unmatched_rows(self, sender: Sender, fates: [Fate]) -> List<Text> {
 
     rows.push("  {@summary(i, fates)}")
     rows.extend(@mails[i].unmatched.map(line => "    > {line}"))
+  }
+
+  rows
+}
+
+fn Morning.ruling_rows(self, senders: [Sender], fates: [Fate]) -> List<Text> {
+  titles = Map.of(senders, sender => (sender.address, sender.title))
+  var rows = List<Text>()
+  for i, mail in @mails {
+    if mail.ruling is none { continue }
+    title = titles.get(mail.sender) else panic("every message has a Sender")
+    rows.push("{title}, {@summary(i, fates)}; read as: {@dishes_as_read(i)}")
   }
 
   rows

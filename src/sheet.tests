@@ -2,9 +2,15 @@ const day = 1_799_280_000  // 7 January 2027
 
 fn at_hour(hour: Int) -> Moment { Moment.from_seconds(day + hour * 3600) }
 
-fn sheet_of(mails: [Mail]) -> Text {
+fn sheet_of(mails: [Mail], has_rulings_file: Bool = false) -> Text {
   menu = Menu.parse("Soup\nSalad")
-  render(Morning { menu, mails: copy mails, cutoff: at_hour(10), zone: Zone.new_utc() })
+  render(Morning {
+    menu,
+    mails: copy mails,
+    cutoff: at_hour(10),
+    zone: Zone.new_utc(),
+    has_rulings_file,
+  })
 }
 
 test "a sheet has the counts, and then everything that needs a look" {
@@ -113,4 +119,29 @@ test "a ruled message is only unreadable if it has no sender or no receipt time"
   )
 
   expect sheet_of([mail]).contains("COULDN'T READ\n  {row}")
+}
+
+test "the rulings are listed by message number, with what was read" {
+  mails = [
+    Mail { sender: "z@x", received_at: at_hour(11), ruling: salad_and_two_soups },
+    Mail { sender: "z@x", name: "Zoe", received_at: at_hour(9), dishes: [0] },
+    Mail { sender: "a@x", received_at: at_hour(-2), dishes: [0, 1], ruling: :not_an_order },
+    Mail { sender: none, received_at: none, dishes: [1], ruling: :order([]) },
+  ]
+
+  expect sheet_of(mails, has_rulings_file: true).contains("""
+      (none)
+
+    RULINGS
+      Zoe <z@x>, #1 at 11:00:00, late: Salad + 2 x Soup (ruled); read as: no dish
+      a@x, #3 at 22:00:00 on 6 Jan 2027, not counted: not an order (ruled); read as: Soup + Salad
+      (unknown sender), #4, not counted: no dish (ruled); read as: Salad
+
+    ALL MAIL
+    """)
+}
+
+test "there's a section for rulings just when there's a file of them" {
+  expect sheet_of([], has_rulings_file: true).contains("\n\nRULINGS\n  (none)\n\nALL MAIL\n")
+  expect not sheet_of([]).contains("RULINGS")
 }
