@@ -23,7 +23,7 @@ pub fn Menu.parse(text: Str) -> Menu {
   for index, line in text.trim_prefix("\u{feff}").lines() {
     name = unicode.trim(line)
     if name.is_empty() or name.starts_with("#") { continue }
-    name_words = words.split(name.trim_chars(closing_punctuation))
+    name_words = words_of(name)
     if name_words.is_empty() { fail MenuError.no_name(index + 1) }
     if not seen.add(name_words) { fail MenuError.repeated(index + 1) }
     dishes.push(Dish { name, words: name_words })
@@ -34,6 +34,17 @@ pub fn Menu.parse(text: Str) -> Menu {
 }
 
 const closing_punctuation = ascii_set(".,;:!")
+
+fn words_of(name: Str) -> List<Text> { words.split(name.trim_chars(closing_punctuation)) }
+
+// Returns the position of the dish whose name is the whole of this text.
+pub fn Menu.dish_named(self, text: Str) -> Size? {
+  name_words = words_of(unicode.trim(text))
+  @dishes.find_where(dish => dish.words == name_words)
+}
+
+// How many words the longest name has.
+pub fn Menu.most_words(self) -> Size { @dishes.map(dish => dish.words.size).max() else 0 }
 
 // A dish's position in the menu, and how many words its name has.
 pub data Match { dish: Size, length: Size } where length > 0
