@@ -366,7 +366,7 @@ fn dish_list(names: [Text]) -> Text {
 }
 
 // A message's number in the mailbox and its receipt time, with the date if it's another day's.
-fn Morning.stamp(self, position: Size) -> Text {
+pub fn Morning.stamp(self, position: Size) -> Text {
   claim result == "#{position + 1}" or result.starts_with("#{position + 1} at ")
 
   number = "#{position + 1}"
