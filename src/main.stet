@@ -1,4 +1,4 @@
-// Reads the command line and the two files, and prints the sheet.
+// Reads the command line and the files, and prints the sheet.
 import cli
 import io
 import system
@@ -6,6 +6,7 @@ import time
 import zone { Zone }
 import ./inbox
 import ./menu { Menu }
+import ./rulings
 import ./sheet
 
 // Prints the kitchen's prep sheet from a mailbox of lunch orders.
@@ -14,10 +15,15 @@ data Options {
   menu: cli.File,          // the day's dishes, one on each line
   cutoff: time.TimeOfDay,  // orders must be received before this local time, such as 10:30
   date: time.Date?,        // the cutoff's day, such as 2027-01-07, if it isn't today
+  rulings: cli.File?,      // what the cook says that messages are, as in "#2 at 09:05:00 is Soup"
 }
 
 Options is cli.Cli {
-  mailbox as "MAILBOX", menu as "MENU", cutoff as "--cutoff HH:MM", date as "--date YYYY-MM-DD"
+  mailbox as "MAILBOX",
+  menu as "MENU",
+  cutoff as "--cutoff HH:MM",
+  date as "--date YYYY-MM-DD",
+  rulings as "--rulings FILE"
 }
 
 type UnclearCutoff {}
@@ -41,7 +47,11 @@ fn make_sheet(options: Options) -> Text {
     any sheet.render(morning) returned text {
       result == text
         and any cutoff_of(asked, _, _) returned at { asked == options and at == morning.cutoff }
-        and any inbox.read(_, used) returned read { read == morning.mails and used == morning.menu }
+        and any inbox.read(_, used) returned read {
+          rulings.differ_only_in_rulings(read, morning.mails)
+            and (options.rulings is not none or read == morning.mails)
+            and used == morning.menu
+        }
     }
   }
 
@@ -50,11 +60,13 @@ fn make_sheet(options: Options) -> Text {
   cutoff = cutoff_of(options, local, now)
   menu = Menu.parse(io.read_text(options.menu.path()))
   mails = inbox.read(io.read(options.mailbox.path()), menu)
+  var morning = sheet.Morning { menu, mails, cutoff, zone: local }
+  if options.rulings is some(file) { morning = rulings.apply(io.read_text(file.path()), morning) }
   if now < cutoff {
     io.print_error("lunch-tally: warning: the cutoff hasn't passed yet")
   }
 
-  sheet.render(sheet.Morning { menu, mails, cutoff, zone: local })
+  sheet.render(morning)
 }
 
 fn main() -> u8 {

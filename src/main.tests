@@ -49,6 +49,7 @@ test "bad input prints no sheet, and exits with 2" with scenarios {
     ("orders menu", "--cutoff"),
     ("orders menu --cutoff 25:00", "--cutoff"),
     ("missing menu --cutoff 10:30", "no such file"),
+    ("orders menu --cutoff 10:30 --rulings missing", "no such file"),
     ("menu menu --cutoff 10:30", "mbox"),
     ("orders blank --cutoff 10:30", "the menu has no dishes"),
     ("TZ=CET-1CEST,M3.5.0,M10.5.0/3 orders menu --cutoff 02:30 --date 2020-03-29", "clocks change"),
@@ -155,12 +156,25 @@ const cai = "Cai Wu <cai@example.com>"
 
 fn soup_for_ann() -> Text { office_mail(ann, "09:00", "Lunch", "\nTomato soup please") }
 
-// `rows` is all of the sheet below its title.
-fn expect_sheet(mails: [Text], rows: Str) {
+fn run_office(mails: [Text], rulings_text: Str?, check: fn(CommandResult)) {
   mailbox = mails.join("")
   files = [("orders", mailbox.bytes), ("menu", "Tomato soup\nCaesar salad\nChicken curry\n".bytes)]
   scenarios.run(main, autostart: false, settings: ["TZ=UTC"], files: files, () => {
-    outcome = run_command("orders menu --cutoff 10:30 --date 2027-01-06")
+    var command = "orders menu --cutoff 10:30 --date 2027-01-06"
+    if rulings_text is some(text) {
+      scenarios.write_file("rulings", text)
+      command.add(" --rulings rulings")
+    }
+
+    check(run_command(command))
+  })
+}
+
+fn expect_sheet(mails: [Text], rows: Str) { expect_ruled_sheet(mails, none, rows) }
+
+// `rows` is all of the sheet below its title.
+fn expect_ruled_sheet(mails: [Text], rulings_text: Str?, rows: Str) {
+  run_office(mails, rulings_text, outcome => {
     title = "PREP SHEET for orders received before 10:30:00 UTC on Wed 6 Jan 2027"
     expect outcome.exit_code == 0
     expect outcome.stdout == "{title}\n{rows}\n"
@@ -913,4 +927,232 @@ test "a Content-Length that reaches over the next message doesn't swallow it" wi
       Cai Wu <cai@example.com>
         #3 at 09:06:00, counted: Caesar salad
     """)
+}
+
+fn unclear_morning() -> List<Text> {
+  [
+    soup_for_ann(),
+    office_mail(bob, "09:05", "Lunch", "\nThe curry please"),
+    office_mail(ann, "09:10", "Lunch", "\nWhat time is pickup?"),
+    office_mail(cai, "09:15", "Lunch", "\nPizza please"),
+  ]
+}
+
+test "the cook can name a dish, and let an earlier order stand" with scenarios {
+  text = "#3 at 09:10:00 is not an order\n\n#2 at 09:05:00 is chicken CURRY\n"
+  expect_ruled_sheet(unclear_morning(), text, """
+        1  Tomato soup
+        0  Caesar salad
+        1  Chicken curry
+
+    COULDN'T READ
+      Cai Wu <cai@example.com>, #4 at 09:15:00: found no dish from the menu
+
+    NOT ON THE MENU, OR NOT UNDERSTOOD
+      Ann Lee <ann@example.com>
+        #3 at 09:10:00, not counted: not an order (ruled)
+          > What time is pickup?
+      Bob Roy <bob@example.com>
+        #2 at 09:05:00, counted: Chicken curry (ruled)
+          > The curry please
+      Cai Wu <cai@example.com>
+        #4 at 09:15:00, counted: no dish
+          > Pizza please
+
+    RULINGS
+      Bob Roy <bob@example.com>, #2 at 09:05:00, counted: Chicken curry (ruled); read as: no dish
+      Ann Lee <ann@example.com>, #3 at 09:10:00, not counted: not an order (ruled); read as: no dish
+
+    ALL MAIL
+      Ann Lee <ann@example.com>
+        #1 at 09:00:00, counted: Tomato soup
+        #3 at 09:10:00, not counted: not an order (ruled)
+      Bob Roy <bob@example.com>
+        #2 at 09:05:00, counted: Chicken curry (ruled)
+      Cai Wu <cai@example.com>
+        #4 at 09:15:00, counted: no dish
+    """)
+}
+
+test "only a counted ruling adds portions" with scenarios {
+  mails = [
+    office_mail(ann, "09:00", "Lunch", "\n2 x Tomato soup"),
+    office_mail(bob, "09:05", "Lunch", "\nTomato soup"),
+    office_mail(cai, "09:10", "Lunch", "\n3 x Chicken curry"),
+    office_mail(cai, "09:20", "Lunch", "\nChicken curry"),
+  ]
+
+  text =
+    "#1 at 09:00:00 is 1 x Caesar salad + 2 x Tomato soup\n#3 at 09:10:00 is 3 x Chicken curry\n"
+  expect_ruled_sheet(mails, text, """
+        2  Tomato soup (3 portions)
+        1  Caesar salad
+        1  Chicken curry
+
+    COULDN'T READ
+      (none)
+
+    NOT ON THE MENU, OR NOT UNDERSTOOD
+      Ann Lee <ann@example.com>
+        #1 at 09:00:00, counted: Caesar salad + 2 x Tomato soup (ruled)
+          > 2 x Tomato soup
+      Cai Wu <cai@example.com>
+        #3 at 09:10:00, replaced: 3 x Chicken curry (ruled)
+          > 3 x Chicken curry
+
+    RULINGS
+      Ann Lee <ann@example.com>, #1 at 09:00:00, counted: Caesar salad + 2 x Tomato soup (ruled); read as: Tomato soup
+      Cai Wu <cai@example.com>, #3 at 09:10:00, replaced: 3 x Chicken curry (ruled); read as: Chicken curry
+
+    ALL MAIL
+      Ann Lee <ann@example.com>
+        #1 at 09:00:00, counted: Caesar salad + 2 x Tomato soup (ruled)
+      Bob Roy <bob@example.com>
+        #2 at 09:05:00, counted: Tomato soup
+      Cai Wu <cai@example.com>
+        #3 at 09:10:00, replaced: 3 x Chicken curry (ruled)
+        #4 at 09:20:00, counted: Chicken curry
+    """)
+}
+
+test "a ruled message that's late or has no receipt time isn't counted" with scenarios {
+  mails = [
+    office_mail(ann, "09:00", "Lunch", "\nTomato soup"),
+    "From x Wed Jan  6 09:00:00 2027\nFrom: {bob}\nSubject: Lunch\n\nThe curry please\n\n",
+    office_mail(ann, "10:30", "Lunch", "\nThe salad please"),
+  ]
+
+  expect_ruled_sheet(
+    mails,
+    "#2 is Chicken curry\n#3 at 10:30:00 is 2 x Caesar salad\n",
+    """
+          1  Tomato soup
+          0  Caesar salad
+          0  Chicken curry
+
+      COULDN'T READ
+        Bob Roy <bob@example.com>, #2: it has no receipt time from the server
+
+      NOT ON THE MENU, OR NOT UNDERSTOOD
+        Ann Lee <ann@example.com>
+          #3 at 10:30:00, late: 2 x Caesar salad (ruled)
+            > The salad please
+        Bob Roy <bob@example.com>
+          #2, not counted: Chicken curry (ruled)
+            > The curry please
+
+      RULINGS
+        Bob Roy <bob@example.com>, #2, not counted: Chicken curry (ruled); read as: no dish
+        Ann Lee <ann@example.com>, #3 at 10:30:00, late: 2 x Caesar salad (ruled); read as: no dish
+
+      ALL MAIL
+        Ann Lee <ann@example.com>
+          #1 at 09:00:00, counted: Tomato soup
+          #3 at 10:30:00, late: 2 x Caesar salad (ruled)
+        Bob Roy <bob@example.com>
+          #2, not counted: Chicken curry (ruled)
+      """,
+  )
+}
+
+test "a ruling overrides the rules on quotes, thanks and signatures" with scenarios {
+  menu_mail = office_mail("Kitchen <kitchen@example.com>", "16:00", "Lunch", "\n{quoted_menu}")
+  mails = [
+    menu_mail.replace("Wed, 6 Jan", "Tue, 5 Jan"),
+    office_mail(ann, "09:00", "Lunch", "\nTomato soup"),
+    office_mail(ann, "09:30", "Lunch", "\nThanks\nAnn\nCancel"),
+    office_mail(bob, "09:40", "Lunch", "\nThanks!\n\n> Caesar salad"),
+  ]
+
+  text = """
+    #1 at 16:00:00 on 5 Jan 2027 is not an order
+    #3 at 09:30:00 is Nothing
+    #4 at 09:40:00 is Caesar salad
+    """
+
+  expect_ruled_sheet(mails, text, """
+        0  Tomato soup
+        1  Caesar salad
+        0  Chicken curry
+
+    COULDN'T READ
+      (none)
+
+    NOT ON THE MENU, OR NOT UNDERSTOOD
+      Ann Lee <ann@example.com>
+        #3 at 09:30:00, counted: no dish (ruled)
+          > Cancel
+
+    RULINGS
+      Kitchen <kitchen@example.com>, #1 at 16:00:00 on 5 Jan 2027, not counted: not an order (ruled); read as: Tomato soup + Caesar salad + Chicken curry
+      Ann Lee <ann@example.com>, #3 at 09:30:00, counted: no dish (ruled); read as: no dish
+      Bob Roy <bob@example.com>, #4 at 09:40:00, counted: Caesar salad (ruled); read as: no dish
+
+    ALL MAIL
+      Ann Lee <ann@example.com>
+        #2 at 09:00:00, replaced: Tomato soup
+        #3 at 09:30:00, counted: no dish (ruled)
+          other text: Ann
+      Bob Roy <bob@example.com>
+        #4 at 09:40:00, counted: Caesar salad (ruled)
+          other text: > Caesar salad
+      Kitchen <kitchen@example.com>
+        #1 at 16:00:00 on 5 Jan 2027, not counted: not an order (ruled)
+    """)
+}
+
+test "a later message that can't be read replaces a ruled one" with scenarios {
+  mails = [
+    office_mail(ann, "09:00", "Lunch", "\nThe curry please"),
+    office_mail(ann, "09:10", "Lunch", "\nPizza please"),
+  ]
+
+  expect_ruled_sheet(
+    mails,
+    "#1 at 09:00:00 is Chicken curry\n",
+    """
+          0  Tomato soup
+          0  Caesar salad
+          0  Chicken curry
+
+      COULDN'T READ
+        Ann Lee <ann@example.com>, #2 at 09:10:00: found no dish from the menu
+          Nothing is counted for them, since it's later than #1 at 09:00:00, replaced: Chicken curry (ruled)
+
+      NOT ON THE MENU, OR NOT UNDERSTOOD
+        Ann Lee <ann@example.com>
+          #1 at 09:00:00, replaced: Chicken curry (ruled)
+            > The curry please
+          #2 at 09:10:00, counted: no dish
+            > Pizza please
+
+      RULINGS
+        Ann Lee <ann@example.com>, #1 at 09:00:00, replaced: Chicken curry (ruled); read as: no dish
+
+      ALL MAIL
+        Ann Lee <ann@example.com>
+          #1 at 09:00:00, replaced: Chicken curry (ruled)
+          #2 at 09:10:00, counted: no dish
+      """,
+  )
+}
+
+test "a bad ruling prints no sheet, and exits with 2" with scenarios {
+  (text, line) = each(
+    ("#3 at 09:10:00 is not an order\n\n#2 at 09:05:01 is Chicken curry\n", 3),
+    ("#4 at 09:15:00 is Tomato soup + Pizza\n#9 at 09:05:00 is nothing\n", 1),
+    ("#2 at 09:05:00 is 99 x Chicken curry\n#2 at 09:05:00 is Tomato soup\n", 2),
+  )
+
+  run_office(unclear_morning(), text, outcome => {
+    expect outcome.stderr.contains("line {line} of the rulings")
+    expect outcome == CommandResult { exit_code: 2, stderr: outcome.stderr }
+  })
+}
+
+test "an empty file of rulings only adds an empty section" with scenarios {
+  with_mailbox(message("a@x", "09:00:00", "09:00:00", "Soup\nPizza"), () => {
+    expect run_command("{arguments} --rulings blank").stdout
+      == run_command(arguments).stdout.replace("ALL MAIL", "RULINGS\n  (none)\n\nALL MAIL")
+  })
 }

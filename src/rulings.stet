@@ -19,6 +19,11 @@ pub BadLine is Shown {
   }
 }
 
+pub spec fn differ_only_in_rulings(before: [Mail], after: [Mail]) -> Bool {
+  after.size == before.size
+    and every i in 0..before.size { after[i] == Mail { ..before[i], ruling: after[i].ruling } }
+}
+
 pub fn apply(text: Str, take morning: Morning) -> Morning {
   for position, ruling in read(text, morning) { morning.mails[position].ruling = ruling }
   morning.has_rulings_file = true
