@@ -454,6 +454,15 @@ test "in a morning of replies, only what was typed above the sign-off counts" (r
   })
 }
 
+// What the cook may rule, how the sheet gives it, and its portions of each dish.
+table Verdict  | written: Str       | shown: Str         | soups: Int | salads: Int {
+  soup         | "1 x SOUP"         | "Soup"             | 1          | 0
+  many_salads  | "99 x salad"       | "99 x Salad"       | 0          | 99
+  both         | "salad + 2 x soup" | "Salad + 2 x Soup" | 2          | 1
+  nothing      | "Nothing"          | "no dish"          | 0          | 0
+  not_an_order | "not an order"     | "not an order"     | 0          | 0
+}
+
 // A message of any shape. It has no From without a person, and no Received without a stamp.
 data Posted {
   person: Person?,
@@ -463,6 +472,7 @@ data Posted {
   is_automatic: Bool,
   soup: Bool,
   salad: Bool,
+  verdict: Verdict? = none,
 }
 
 // Every message asks for a dish of its own that isn't on the menu.
@@ -485,9 +495,21 @@ fn Posted.write(self, position: Int) -> Text {
 
 // A dish that's only in another version decides nothing, so it leaves a bare "Hello,".
 fn Posted.is_order(self) -> Bool {
+  if @verdict is some(verdict) { return verdict != :not_an_order }
   reads_tart = @shape.layout is not (:tart_in_plain_version | :tart_in_first_of_three)
   not @is_automatic
     and (reads_tart or @soup or @salad or @shape.carrier == :beside_pdf or @shape.damage != :intact)
+}
+
+fn Posted.stamp(self, position: Int) -> Text {
+  "#{position + 1}{@received.map(at => " at {at.clock}") else ""}"
+}
+
+// Returns its portions of soup and of salad.
+fn Posted.portions(self) -> (Int, Int) {
+  if @verdict is some(verdict) { return (verdict.soups, verdict.salads) }
+  if @shape.damage != :intact { return (0, 0) }
+  (if @soup { 1 } else { 0 }, if @salad { 1 } else { 0 })
 }
 
 fn mailbox_of(messages: [Text]) -> Text {
@@ -533,24 +555,57 @@ fn parent_of(row: Size, rows: [Str]) -> Str {
 // Expects a morning's counts, and every message with its dish that isn't on the menu.
 fn expect_all_shown(all: [Posted]) {
   labels = expected_labels(all)
-  var messages = List<Text>(), soups = 0, salads = 0
+  var messages = List<Text>(), counted = List<(Int, Int)>(), lines = List<Text>()
   for i, posted in all {
     messages.push(posted.write(i))
-    if labels[i] != "counted" or posted.shape.damage != :intact { continue }
-    if posted.soup { soups += 1 }
-    if posted.salad { salads += 1 }
+    if labels[i] == "counted" { counted.push(posted.portions()) }
+    if posted.verdict is some(verdict) { lines.push("{posted.stamp(i)} is {verdict.written}") }
   }
 
+  soup_row = count_row("Soup", counted.map(portions => portions.0))
+  salad_row = count_row("Salad", counted.map(portions => portions.1))
   with_mailbox(mailbox_of(messages), () => {
-    printed = run_command(arguments).stdout
-    expect printed.contains(counts(soups, salads))
+    scenarios.write_file("rulings", lines.reversed().join("\n"))
+    option = if lines.is_empty() { "" } else { " --rulings rulings" }
+    printed = run_command("{arguments}{option}").stdout
+    expect printed.contains("\n{soup_row}\n{salad_row}\n\n")
     for i, posted in all { expect_shown(printed, posted, i, labels[i]) }
+    if not lines.is_empty() { expect_rulings_shown(printed, all, labels) }
   })
+}
+
+fn count_row(dish: Str, portions: [Int]) -> Text {
+  total = if portions.any(each_order => each_order > 1) {
+    " ({portions.sum()} portions)"
+  } else {
+    ""
+  }
+
+  "    {portions.count(each_order => each_order > 0)}  {dish}{total}"
+}
+
+fn expect_rulings_shown(printed: Str, all: [Posted], labels: [Str]) {
+  var rows = List<Text>()
+  for i, posted in all {
+    verdict = posted.verdict else continue
+    read_as = match Posted { ..posted, verdict: none }.portions() {
+      (0, 0) => "no dish"
+      (_, 0) => "Soup"
+      (0, _) => "Salad"
+      else => "Soup + Salad"
+    }
+
+    summary = "{posted.stamp(i)}, {labels[i]}: {verdict.shown} (ruled)"
+    expect rows_under("ALL MAIL", printed).has("    {summary}")
+    rows.push("  {posted.person?.address else "(unknown sender)"}, {summary}; read as: {read_as}")
+  }
+
+  expect rows_under("RULINGS", printed).join("\n") == rows.join("\n")
 }
 
 fn expect_shown(printed: Str, posted: Posted, position: Int, label: Str) {
   sender = posted.person?.address else "(unknown sender)"
-  stamp = "#{position + 1}{posted.received.map(at => " at {at.clock}") else ""}"
+  stamp = posted.stamp(position)
   summary = "    {stamp}, {label}: "
 
   mail_rows = rows_under("ALL MAIL", printed)
@@ -573,15 +628,21 @@ fn expect_shown(printed: Str, posted: Posted, position: Int, label: Str) {
 
   is_readable = posted.person is not none
     and posted.received is not none
-    and not posted.is_automatic
-    and posted.shape.damage == :intact
-    and (posted.soup or posted.salad)
+    and (posted.verdict is not none
+      or (not posted.is_automatic
+        and posted.shape.damage == :intact
+        and (posted.soup or posted.salad)))
   flags = rows_under("COULDN'T READ", printed)
     .count(row => [":", " ("].any(next => row.starts_with("  {sender}, {stamp}{next}")))
   expect flags == if is_readable { 0 } else { 1 }
 }
 
 test "no message or dish vanishes from a morning of mail of any shape" (all: List<Posted>)
+    with scenarios {
+  expect_all_shown(all.map(posted => Posted { ..posted, verdict: none }))
+}
+
+test "the cook can rule on mail of any shape, and every ruling is shown" (all: List<Posted>)
     with scenarios {
   expect_all_shown(all)
 }
