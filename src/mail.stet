@@ -19,6 +19,8 @@ pub data Mail {
 }
 
 pub fn Mail.is_taken_as_order(self) -> Bool {
+  claim result == if @ruling is none { @is_order } else { @ruling != :not_an_order }
+
   match @ruling {
     some(:order(_)) => true
     some(:not_an_order) => false
@@ -28,9 +30,25 @@ pub fn Mail.is_taken_as_order(self) -> Bool {
 
 // How much of a dish its sender gets if this message is counted.
 pub fn Mail.portions_of(self, dish: Size) -> Portions? {
+  claim if @ruling is none {
+    if @dishes.has(dish) { result == 1 } else { result is none }
+  }
+
+  claim if @ruling is some(:order(servings)) {
+    match result {
+      some(portions) => servings.has(Serving { dish, portions })
+      none => every serving in servings { serving.dish != dish }
+    }
+  }
+
   match @ruling {
     some(:order(servings)) => servings.first_where(serving => serving.dish == dish)?.portions
     some(:not_an_order) => none
     none => if @dishes.has(dish) { 1 } else { none }
   }
+}
+
+pub spec fn differ_only_in_rulings(before: [Mail], after: [Mail]) -> Bool {
+  after.size == before.size
+    and every i in 0..before.size { after[i] == Mail { ..before[i], ruling: after[i].ruling } }
 }

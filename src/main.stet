@@ -5,6 +5,7 @@ import system
 import time
 import zone { Zone }
 import ./inbox
+import ./mail { differ_only_in_rulings }
 import ./menu { Menu }
 import ./rulings
 import ./sheet
@@ -48,10 +49,19 @@ fn make_sheet(options: Options) -> Text {
       result == text
         and any cutoff_of(asked, _, _) returned at { asked == options and at == morning.cutoff }
         and any inbox.read(_, used) returned read {
-          rulings.differ_only_in_rulings(read, morning.mails)
+          differ_only_in_rulings(read, morning.mails)
             and (options.rulings is not none or read == morning.mails)
             and used == morning.menu
         }
+    }
+  }
+
+  // If there's a file of rulings, they were all accepted, and the sheet is made from the outcome.
+  claim before sheet.render(morning) {
+    if options.rulings is not none {
+      any rulings.apply(_, _) returned ruled {
+        identical(ruled, morning) and morning.has_rulings_file
+      }
     }
   }
 

@@ -17,6 +17,14 @@ pub BadRuling is Shown {
 }
 
 pub fn read(text: Str, menu: Menu) -> Ruling {
+  // Each dish is on the menu, and is there once, so the counts miss none of its portions.
+  claim if succeeds and result is :order(servings) {
+    every i in 0..servings.size {
+      servings[i].dish < menu.dishes.size
+        and every j in 0..i { servings[j].dish != servings[i].dish }
+    }
+  }
+
   match unicode.words(text.lower_ascii()) {
     ["nothing"] => :order([])
     ["not", "an", "order"] => :not_an_order

@@ -1,6 +1,6 @@
 // Reads the cook's file of rulings, and puts each one on its message.
 import unicode
-import ./mail { Mail, Ruling }
+import ./mail { Ruling, differ_only_in_rulings }
 import ./ruling_text { BadRuling }
 import ./sheet { Morning }
 
@@ -19,12 +19,30 @@ pub BadLine is Shown {
   }
 }
 
-pub spec fn differ_only_in_rulings(before: [Mail], after: [Mail]) -> Bool {
-  after.size == before.size
-    and every i in 0..before.size { after[i] == Mail { ..before[i], ruling: after[i].ruling } }
-}
-
 pub fn apply(text: Str, take morning: Morning) -> Morning {
+  // No sender, receipt time or line is changed, and nor is the menu or the cutoff.
+  claim if succeeds {
+    differ_only_in_rulings((old morning).mails, result.mails)
+      and identical(result, Morning { ..old morning, mails: result.mails, has_rulings_file: true })
+  }
+
+  // Every line's ruling is on the message that it names, so none is lost or overwritten.
+  claim if succeeds {
+    every line in text.lines() {
+      unicode.trim(line).is_empty()
+        or (read_line(line, old morning) returns (i, ruling) and result.mails[i].ruling == ruling)
+    }
+  }
+
+  // A message that no line names is left alone.
+  claim if succeeds {
+    every i in 0..result.mails.size {
+      result.mails[i] == (old morning).mails[i] or any line in text.lines() {
+        read_line(line, old morning) returns (named, _) and named == i
+      }
+    }
+  }
+
   for position, ruling in read(text, morning) { morning.mails[position].ruling = ruling }
   morning.has_rulings_file = true
   morning
@@ -32,6 +50,19 @@ pub fn apply(text: Str, take morning: Morning) -> Morning {
 
 // Returns the rulings by their messages' positions.
 fn read(text: Str, morning: Morning) -> Map<Size, Ruling> {
+  claim if succeeds {
+    every line in text.lines() {
+      unicode.trim(line).is_empty()
+        or (read_line(line, morning) returns (i, ruling) and result.get(i) == ruling)
+    }
+  }
+
+  claim if succeeds {
+    every i, _ in result {
+      any line in text.lines() { read_line(line, morning) returns (named, _) and named == i }
+    }
+  }
+
   var rulings = Map<Size, Ruling>()
   for index, line in text.lines() {
     if unicode.trim(line).is_empty() { continue }
@@ -48,6 +79,14 @@ fn read(text: Str, morning: Morning) -> Map<Size, Ruling> {
 }
 
 fn read_line(line: Str, morning: Morning) -> (Size, Ruling) {
+  claim if succeeds {
+    result.0 < morning.mails.size
+      and line.cut_text(" is ") is (name, some(said))
+      and unicode.trim(name) == morning.stamp(result.0)
+      and ruling_text.read(said, morning.menu) returns ruling
+      and result.1 == ruling
+  }
+
   (before, some(after)) = line.cut_text(" is ") else fail Problem.no_form
   name = unicode.trim(before)
   position = message_named(name, morning) else fail Problem.no_message(name)

@@ -1,5 +1,5 @@
 import zone { Zone }
-import ./mail { Serving }
+import ./mail { Mail, Serving }
 import ./menu { Menu }
 
 const day = 1_799_280_000  // 7 January 2027

@@ -117,6 +117,11 @@ fn Morning.sheet(self) -> Sheet {
     }
   }
 
+  // Each ruling has one row, in the mailbox's order.
+  spec ruled = ruled_positions(@mails, @mails.size)
+  claim result.rulings.size == ruled.size
+  claim every k in 0..ruled.size { is_ruling_row(result.rulings[k], self, ruled[k], all_fates) }
+
   fates = tally.fates(@mails, @cutoff)
   senders = @senders()
   cutoff = @zone.format("%H:%M:%S %Z on %a %-d %b %Y", @cutoff)
@@ -144,6 +149,18 @@ spec fn portions_for(morning: Morning, dish: Size) -> Int {
     is_counted = tally.is_last_on_time(morning.mails, morning.cutoff, i)
     if is_counted and morning.mails[i].portions_of(dish) is some(wanted) { wanted } else { 0 }
   })
+}
+
+// Which of the first `done` messages have a ruling.
+spec fn ruled_positions(mails: [Mail], done: Int) -> [Int] {
+  range_list(0, done).filter(i => mails.get(i)?.ruling is not none)
+}
+
+spec fn is_ruling_row(row: Text, morning: Morning, position: Size, fates: [Fate]) -> Bool {
+  any title: Text {
+    is_title_of(title, morning.mails[position].sender)
+      and row.starts_with("{title}, {morning.summary(position, fates)}; read as: ")
+  }
 }
 
 spec fn is_title_of(title: [u8], address: Text?) -> Bool {
@@ -202,6 +219,8 @@ fn Morning.senders(self) -> List<Sender> {
       i < @mails.size and is_title_of(sender.title.bytes, @mails[i].sender)
     }
   }
+
+  claim every sender in result { is_title_of(sender.title.bytes, sender.address) }
 
   var senders = List<Sender>()
   groups = tally.by_sender(@mails)
@@ -294,15 +313,32 @@ fn Morning.unmatched_rows(self, sender: Sender, fates: [Fate]) -> List<Text> {
 }
 
 fn Morning.ruling_rows(self, senders: [Sender], fates: [Fate]) -> List<Text> {
+  proved require every sender in senders { is_title_of(sender.title.bytes, sender.address) }
+  spec ruled = ruled_positions(@mails, @mails.size)
+  claim result.size == ruled.size
+  claim every k in 0..ruled.size { is_ruling_row(result[k], self, ruled[k], fates) }
+
   titles = Map.of(senders, sender => (sender.address, sender.title))
   var rows = List<Text>()
   for i, mail in @mails {
+    invariant rows.size == ruled_positions(@mails, i).size
+    invariant every k in 0..rows.size {
+      is_ruling_row(rows[k], self, ruled_positions(@mails, i)[k], fates)
+    }
+
     if mail.ruling is none { continue }
     title = titles.get(mail.sender) else panic("every message has a Sender")
-    rows.push("{title}, {@summary(i, fates)}; read as: {@dishes_as_read(i)}")
+    rows.push(@ruling_row(title, i, fates))
   }
 
   rows
+}
+
+fn Morning.ruling_row(self, title: Text, position: Size, fates: [Fate]) -> Text {
+  proved require position < @mails.size and is_title_of(title.bytes, @mails[position].sender)
+  claim is_ruling_row(result, self, position, fates)
+
+  "{title}, {@summary(position, fates)}; read as: {@dishes_as_read(position)}"
 }
 
 fn Morning.mail_rows(self, sender: Sender, fates: [Fate]) -> List<Text> {

@@ -1,5 +1,5 @@
 // Decides which orders count, and adds them up.
-import ./mail { Mail }
+import ./mail { Mail, differ_only_in_rulings }
 
 // What became of one message.
 pub type Fate = counted | replaced | late | no_sender | no_receipt_time | not_an_order
@@ -117,6 +117,11 @@ pub fn fates(mails: [Mail], cutoff: Moment) -> List<Fate> {
     }
   }
 
+  // Nothing late is counted, whatever the cook has ruled.
+  claim every i in 0..mails.size {
+    if result[i] == :counted { mails[i].received_at is some(at) and at < cutoff }
+  }
+
   // Nobody is counted twice.
   claim every i in 0..mails.size {
     every j in 0..i {
@@ -168,6 +173,25 @@ pub proof fn late_mail_changes_nothing(without: [Mail], mails: [Mail], late: Siz
 
 spec fn skipping(gap: Int, i: Int) -> Int {
   if i < gap { i } else { i + 1 }
+}
+
+// However the cook rules on other people's messages, the same becomes of each of mine.
+pub proof fn others_rulings_change_nothing(
+  before: [Mail],
+  after: [Mail],
+  me: Text,
+  cutoff: Moment,
+) {
+  require differ_only_in_rulings(before, after)
+  require every i in 0..before.size {
+    if before[i].sender == me { after[i].ruling == before[i].ruling }
+  }
+
+  claim every i in 0..before.size {
+    if before[i].sender == me {
+      after[i] == before[i] and fates(after, cutoff)[i] == fates(before, cutoff)[i]
+    }
+  }
 }
 
 // Returns how many counted orders there are for each dish on the menu.
