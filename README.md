@@ -31,6 +31,31 @@ became of each message. NOTES.md says how an order's words are read.
 It exits with 0 once it has printed a sheet, even if some orders couldn't be read, with 2 if an
 option or a file is wrong, and with 3 if the sheet couldn't be written.
 
+## Rulings
+Where a message was misread, or couldn't be read, the cook can say what it is in a file, and run the
+command again with `--rulings FILE`. The file has one ruling on each line, in any order. It may have
+blank lines, but no comments.
+
+    #2 at 09:05:00 is Chicken curry
+    #4 at 09:20:00 is 2 x Tomato soup + Caesar salad
+    #5 at 09:30:00 is nothing
+    #1 at 16:00:00 on 5 Jan 2027 is not an order
+
+Name the message exactly as the sheet does. Each dish is a whole name from the menu, with 1 to 99
+portions. "nothing" cancels the sender's earlier order, while "not an order" lets it stand. A ruling
+never changes the sender or the receipt time, so a ruled message may still be late or replaced.
+
+With `--rulings example/rulings.txt`, the example's sheet has these rows:
+
+        1  Tomato soup (2 portions)
+        3  Caesar salad
+
+    RULINGS
+      Dee Fox <dee@example.com>, #5 at 10:12:55, counted: 2 x Tomato soup + Caesar salad (ruled); read as: no dish
+
+If a line is wrong, there's no sheet, and the error gives its number. A message with no receipt time
+is named by its number alone, so an old ruling can match it. Such a message is never counted.
+
 ## The mailbox
 The server that writes the mailbox must put `>From ` for any line of a body that begins `From `.
 A message ends at the next separator line, and its Content-Length field makes no difference.
@@ -69,26 +94,36 @@ The rule has its limits:
 
 ## What's proved
 **The tally** (src/tally.stet), given the sender, receipt time and dishes that were read from each
-message, and whether it's an order:
+message, whether it's an order, and any ruling on it, which overrides the last two:
 - An order is counted exactly when it's its sender's last one received before the cutoff.
 - Nobody is counted twice, and everyone who ordered on time has a counted order.
 - A message is late exactly when it has a sender and was received at the cutoff or after it. It's
   replaced exactly when it's an on-time order and a later one of its sender's is counted. All the
   rest are "not counted": they have no sender or no receipt time, or aren't orders.
 - A late message makes no difference to what becomes of the others.
+- No ruling gets a late order counted, or anyone counted twice. A ruling on someone else's message
+  makes no difference to what becomes of mine.
 
 **The printed sheet** (src/sheet.stet), given the same, and the lines that were kept for the cook:
 - Each dish has one row of the counts, with the number of counted orders for it beside its name.
+  Their portions follow just when they add up to more.
 - Every message is printed under its sender's address, or "(unknown sender)", with its number, what
   became of it and its other text.
 - Every line that was listed as not understood is printed below its own message, under its sender,
   even if the order was late or replaced.
-- A message is under COULDN'T READ if it has no sender, receipt time or dish, is damaged, or isn't
-  an order.
+- A message is under COULDN'T READ if it has no sender or receipt time. So is one with no ruling
+  that has no dish, is damaged, or isn't an order.
+- With a file of rulings, RULINGS has one row for each ruled message, in the mailbox's order, with
+  its sender, its number and what became of it.
 - No row has a line break or an escape in it. A row is printed as it is, unless it has a control
   character or the like, which is replaced.
 - The command's sheet is made from all the messages that it read. Once it has made one, it exits
   with 0 only if that was written.
+
+**Rulings** (src/rulings.stet and src/ruling_text.stet), given the file's text:
+- If there's a sheet, every line that isn't blank has put its ruling on the message that the sheet
+  calls by that name. No other message is changed, and nor is anything else about that one.
+- A ruling's dishes are on the menu, and none is there twice.
 
 **Reading** (src/inbox.stet, src/passages.stet, src/order_line.stet and src/menu.stet), given the
 messages that were found in the file, and the lines of text that were found in each:
@@ -114,11 +149,13 @@ The proofs are about runs that finish. They don't rule out a crash.
 - Which of the dishes that a message names are wanted, and whether it's an order. That includes the
   rules on quotes, thank-yous, signatures, digital signatures, contact cards, the server's tag and a
   form's blank rows, which are tested on generated mail.
-- Reading the two files and the menu's lines, and working out the cutoff.
+- Reading the files and the menu's lines, and working out the cutoff.
+- Which dishes and portions a ruling's words mean, that a good file of rulings is accepted, and
+  which line an error names. That a ruled message leaves COULDN'T READ.
 - The names, times and dishes beside each message on the sheet, the order of the messages, and that
   none is printed twice in ALL MAIL.
 
 The whole command is compared with a plain model on generated mailboxes, which have plain, encoded
 and HTML text, versions that disagree, forwarded forms, attachments, automatic replies and damaged
-mail. It's also run on messages that are cut or scrambled at random, on very large ones, and on
-90,000 small ones.
+mail, with and without rulings. It's also run on messages that are cut or scrambled at random, on
+very large ones, and on 90,000 small ones, with and without a ruling on each.

@@ -106,6 +106,7 @@ test "the sheet agrees with a plain reading of the spec" (all: List<Sent>) with 
 
 const example_orders: [u8] = embed "../example/orders.mbox"
 const example_menu: [u8] = embed "../example/menu.txt"
+const example_rulings: [u8] = embed "../example/rulings.txt"
 
 test "the example in README.md" with scenarios {
   files = [("orders", example_orders), ("menu", example_menu)]
@@ -125,6 +126,18 @@ test "the example in README.md" with scenarios {
         Bob Roy <bob@example.com>
           #2 at 09:05:40, counted: Fish and chips
             > Lemon tart
+      """)
+  })
+}
+
+test "the example of a ruling in README.md" with scenarios {
+  files = [("orders", example_orders), ("menu", example_menu), ("rulings", example_rulings)]
+  scenarios.run(main, autostart: false, settings: ["TZ=UTC"], files: files, () => {
+    printed = run_command("orders menu --cutoff 10:30 --date 2027-01-06 --rulings rulings").stdout
+    expect printed.contains("\n    1  Tomato soup (2 portions)\n    3  Caesar salad\n")
+    expect printed.contains("""
+      RULINGS
+        Dee Fox <dee@example.com>, #5 at 10:12:55, counted: 2 x Tomato soup + Caesar salad (ruled); read as: no dish
       """)
   })
 }
