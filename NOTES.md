@@ -1,5 +1,11 @@
 # Notes
 
+## Open questions
+- **Should a sender's own name ever be a dish?** With the short names "curry" and "caesar", "Thanks,
+  Tim Curry" would cancel his lunch, and "Thanks, Caesar" would order a salad, against rule 7. So a
+  short name in a sign-off is listed and decides nothing, and Caesar has to write "Caesar please". A
+  dish's full name there is still read as the dish, as README.md says of any line of a signature.
+
 ## Rules that must always hold
 1. I'm counted once, for the last order of mine that the server received before the cutoff.
 2. An order of mine that came too late never changes what I get, whatever its Date says.
@@ -15,6 +21,8 @@
 11. A ruling on someone else's message never changes what I get.
 12. No ruling gets a late order counted, or anyone counted twice.
 13. Every ruling is on the sheet, or there's no sheet.
+14. Each name on the menu means just one dish.
+15. Whichever names I use for a dish, my order counts once for it.
 
 ## Other rules
 **Who and when**
@@ -76,16 +84,31 @@
 - The name has to be in the same case as in From, and may have "." or "!" after it. The first name
   in "Lee, Ann" is Ann. A sender whose From has no name has no sign-off.
 - "Lunch for Ann" isn't a sign-off, since it has no thanks or greeting.
+- A sign-off that has a dish's short name in it, and no full one, is listed and decides nothing. A
+  subject like that isn't the order, and is other text.
 - A sign-off after `--` is one too, so a logo below it decides nothing. A name or a dish
   below a forwarded message is taken as part of that message.
 - A picture is marked inline only by its Content-Disposition. One inside an attached message is read
   as any other attachment.
 
+**The menu**
+- An "=" ends a dish's full name, and commas part the short names after it. A comma before the "=",
+  or on a line that has none, is part of the full name.
+- A line is wrong if it has a second "=", an empty name, or a name that matches another on that line
+  or an earlier one. A name with no words, such as "-", is empty. The first wrong line is named,
+  blank lines and comments being numbered too, and there's no sheet. An empty menu is an error too.
+- The counts, and the dishes beside each message, give only full names.
+
 **Matching dishes**
-- An order may have several dishes. Names must match in full, apart from case, accents, apostrophes,
-  dashes, brackets and "&" for "and". Misspellings and plurals are listed, and not guessed at.
+- An order may have several dishes. Each needs the whole of its full name or of a short one, apart
+  from case, accents, apostrophes, dashes, brackets and "&" for "and". Misspellings and plurals are
+  listed, and not guessed at.
+- The longest name wins, whether it's full or short. Any name wins over a word that would be passed
+  over, such as "lunch".
 - An order counts once for a dish. So "2 x soup" counts once, and is listed for the cook to decide.
-- Two menu lines that match each other, a line with no name, or an empty menu is an error.
+  So does a line that repeats a dish, by any of its names, even side by side as in "Salad (Caesar)".
+- "Salad: Caesar" and "Salad (Caesar) ___" may be a form's blank rows, so they're listed and not
+  counted.
 - Greetings, "I'd like" and similar English words (src/vocabulary.stet) are passed over, and so are
   a form's declined dishes, such as "[ ] Soup". A line with any other word is listed whole, even in
   a replaced or late order. So is a field that's filled in without naming a dish, as "Dessert: yes"
@@ -110,6 +133,7 @@
   in lower case. Spaces at the ends of a line, or around "is" and "+", make no difference.
 - Its dishes are matched as an order's are, and may have closing punctuation. No other word, such as
   "please", is passed over, and only "+" parts two dishes. "2x Soup" is "2 x Soup".
+- A ruling that has a dish twice is refused, even if it uses two names for it.
 - Dishes are read from the left. Each is the longest name that ends at a "+" or at the line's end,
   even if the rest of the line then can't be read.
 - "nothing" and "not an order" never name a dish. One with such a name is written "1 x Nothing".
