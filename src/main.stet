@@ -13,7 +13,7 @@ import ./sheet
 // Prints the kitchen's prep sheet from a mailbox of lunch orders.
 data Options {
   mailbox: cli.File,       // the morning's orders, as an mbox file
-  menu: cli.File,          // the day's dishes, one on each line
+  menu: cli.File,          // the day's dishes, one on each line, as in "Tomato soup = soup"
   cutoff: time.TimeOfDay,  // orders must be received before this local time, such as 10:30
   date: time.Date?,        // the cutoff's day, such as 2027-01-07, if it isn't today
   rulings: cli.File?,      // what the cook says that messages are, as in "#2 at 09:05:00 is Soup"

@@ -2,74 +2,109 @@
 import unicode
 import ./words
 
-pub type Dish { pub readonly name: Text, words: List<Text> } where words.size > 0
-pub type Menu { pub readonly dishes: List<Dish> }
+pub type Dish { pub readonly name: Text }  // This is its full name.
 
-pub type MenuError = empty | no_name(Size) | repeated(Size)  // These hold a line's number.
+pub type Menu {
+  pub readonly dishes: List<Dish>,
+  names: Map<List<Text>, Size>,  // the words of each name, full or short, and its dish's position
+}
+  claim every name, dish in @names { name.size > 0 and dish < @dishes.size }
+
+// Each number is a line's.
+pub type MenuError =
+  | empty
+  | second_equals(Size)
+  | no_name(Size)
+  | repeated(Size)
+  | empty_short_name(Size)
+  | repeated_short_name(Size, Text)
 
 pub MenuError is Shown {
   fn text(self) -> LogLine {
     match self {
       :empty => "the menu has no dishes"
+      :second_equals(line) => "line {line} of the menu has a second \"=\""
       :no_name(line) => "line {line} of the menu has no dish's name"
-      :repeated(line) => "line {line} of the menu repeats an earlier dish"
+      :repeated(line) => "line {line} of the menu repeats an earlier dish or short name"
+      :empty_short_name(line) => "line {line} of the menu has an empty short name"
+      :repeated_short_name(line, name) => "line {line} of the menu repeats the name {name}"
     }
   }
 }
 
 // Reads one dish from each line, apart from blank lines and those that begin with #.
 pub fn Menu.parse(text: Str) -> Menu {
-  var dishes = List<Dish>(), seen = Set<List<Text>>()
+  var menu = Menu { dishes: [], names: Map() }
   for index, line in text.trim_prefix("\u{feff}").lines() {
-    name = unicode.trim(line)
-    if name.is_empty() or name.starts_with("#") { continue }
-    name_words = words_of(name)
-    if name_words.is_empty() { fail MenuError.no_name(index + 1) }
-    if not seen.add(name_words) { fail MenuError.repeated(index + 1) }
-    dishes.push(Dish { name, words: name_words })
+    entry = unicode.trim(line)
+    if entry.is_empty() or entry.starts_with("#") { continue }
+    menu.add_dish(entry, line: index + 1)
   }
 
-  if dishes.is_empty() { fail MenuError.empty }
-  Menu { dishes }
+  if menu.dishes.is_empty() { fail MenuError.empty }
+  menu
+}
+
+// An entry is "Tomato soup", or "Caesar salad = salad, caesar".
+fn Menu.add_dish(edit self, entry: Str, line: Size) {
+  if entry.count("=") > 1 { fail MenuError.second_equals(line) }
+  (full_name, short_names) = names_in(entry)
+  dish = @dishes.size
+  @dishes.push(Dish { name: unicode.trim(full_name) })
+
+  full_words = words_of(full_name)
+  if full_words.is_empty() { fail MenuError.no_name(line) }
+  if @names.has(full_words) { fail MenuError.repeated(line) }
+  @names[full_words] = dish
+
+  for name in short_names {
+    short_words = words_of(name)
+    if short_words.is_empty() { fail MenuError.empty_short_name(line) }
+    if @names.has(short_words) { fail MenuError.repeated_short_name(line, unicode.trim(name)) }
+    @names[short_words] = dish
+  }
+}
+
+// Returns the full name and the short ones, with any spaces that are around them.
+fn names_in(entry: Str) -> (Str, List<Str>) {
+  (full_name, some(rest)) = entry.cut('=') else return (entry, [])
+  (full_name, rest.split(',').list())
 }
 
 const closing_punctuation = ascii_set(".,;:!")
 
-fn words_of(name: Str) -> List<Text> { words.split(name.trim_chars(closing_punctuation)) }
-
-// Returns the position of the dish whose name is the whole of this text.
-pub fn Menu.dish_named(self, text: Str) -> Size? {
-  name_words = words_of(unicode.trim(text))
-  @dishes.find_where(dish => dish.words == name_words)
+fn words_of(name: Str) -> List<Text> {
+  words.split(unicode.trim(name).trim_chars(closing_punctuation))
 }
 
-// How many words the longest name has.
-pub fn Menu.most_words(self) -> Size { @dishes.map(dish => dish.words.size).max() else 0 }
+// Returns the position of the dish that has the whole of this text as a name.
+pub fn Menu.dish_named(self, text: Str) -> Size? { @names.get(words_of(text)) }
 
-// A dish's position in the menu, and how many words its name has.
+// How many words the longest name has.
+pub fn Menu.most_words(self) -> Size { @names.map((name, _) => name.size).max() else 0 }
+
+// A dish's position in the menu, and how many words the name that was used for it has.
 pub data Match { dish: Size, length: Size } where length > 0
 
-// Finds the dish whose name these words begin with. The longest name wins, so "fish and chips" is
-// one dish even if the menu has "fish" too.
+// Finds the dish whose name these words begin with. The longest name wins, full or short, so "fish
+// and chips" is one dish even if the menu has "fish" too.
 pub fn Menu.dish_at_start(self, sentence: [Text]) -> Match? {
-  // A dish is found exactly when its whole name is there, so nothing else is taken for it.
+  // A dish is found exactly when the whole of a name is there, so nothing else is taken for it.
   claim if result is some(found) {
     found.dish < @dishes.size
       and found.length <= sentence.size
-      and sentence[..found.length] == @dishes[found.dish].words
+      and @names.get(sentence[..found.length]) == found.dish
   }
 
-  claim every dish in @dishes {
-    if dish.words.is_prefix_of(sentence) {
-      result is some(found) and found.length >= dish.words.size
-    }
+  claim every name, _ in @names {
+    if name.is_prefix_of(sentence) { result is some(found) and found.length >= name.size }
   }
 
   var best: Match? = none
-  for position, dish in @dishes {
-    length = dish.words.size
-    if length > (best?.length else 0) and sentence.first_items(length) == dish.words[..] {
-      best = Match { dish: position, length }
+  for name, dish in @names {
+    length = name.size
+    if length > (best?.length else 0) and sentence.first_items(length) == name[..] {
+      best = Match { dish, length }
     }
   }
 

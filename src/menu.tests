@@ -15,3 +15,52 @@ test "the longest name wins" {
   expect menu.dish_at_start(words.split("fish, chips")) == Match { dish: 0, length: 1 }
   expect menu.dish_at_start(words.split(each("fishcake", "no fish", ""))) is none
 }
+
+test "a dish may have short names, which aren't part of its own" {
+  menu = Menu.parse("""
+    # dish = short names = optional
+    Tomato soup=soup
+    Rice, peas and beans
+    Fish, chips and peas \u{a0}=  fish ,Cod & chips\t,\u{a0}brûlée!
+    """)
+
+  expect menu.dishes.map(dish => copy dish.name)
+    == ["Tomato soup", "Rice, peas and beans", "Fish, chips and peas"]
+  expect menu.dish_named(each("tomato soup", "SOUP")) == 0
+  expect menu.dish_named(each("fish, chips & peas", "Fish", "cod and chips", "brulee")) == 2
+  expect menu.dish_named(each("optional", "tomato", "Tomato soup=soup", "rice", "cod", "")) is none
+}
+
+test "the longest name wins, whether it's full or short" {
+  menu = Menu.parse("Fish pie = fish\nFish and chips\nPlatter = fish and chips and peas")
+  expect menu.dish_at_start(words.split("fish and peas")) == Match { dish: 0, length: 1 }
+  expect menu.dish_at_start(words.split("fish pie")) == Match { dish: 0, length: 2 }
+  expect menu.dish_at_start(words.split("fish and chips")) == Match { dish: 1, length: 3 }
+  expect menu.dish_at_start(words.split("fish & chips & peas")) == Match { dish: 2, length: 5 }
+}
+
+test "the first wrong line is named, with what's wrong with it" {
+  (line, complaint) = each(
+    ("Pea soup = pea = green", "has a second \"=\""),
+    ("Pea soup ==", "has a second \"=\""),
+    ("= pea", "has no dish's name"),
+    ("--- = pea", "has no dish's name"),
+    ("Pea soup =", "has an empty short name"),
+    ("Pea soup = pea,", "has an empty short name"),
+    ("Pea soup = pea, , green", "has an empty short name"),
+    ("Pea soup = -", "has an empty short name"),
+    ("Soup.", "repeats an earlier dish or short name"),
+    ("Tomato-soup = red", "repeats an earlier dish or short name"),
+    ("Pea soup = pea, SOUP", "repeats the name SOUP"),
+    ("Pea soup = tomato soup", "repeats the name \"tomato soup\""),
+    ("Pea soup = pea, Péa", "repeats the name \"Péa\""),
+    ("Peas = peas", "repeats the name peas"),
+  )
+
+  _ = Menu.parse("# Wednesday\nTomato soup = soup\n\n{line}\nChicken curry =\n") catch e {
+    expect "{e}" == "line 4 of the menu {complaint}"
+    return
+  }
+
+  panic("the menu was accepted")
+}

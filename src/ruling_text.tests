@@ -84,3 +84,13 @@ test "dishes with awkward names read back as they were written" (wanted: Map<Awk
   text = wanted.map((dish, portions) => "{portions} x {dish.written}").join(" + ")
   expect served(text, menu) == wanted.map((dish, portions) => "{dish.written}: {portions}")
 }
+
+test "a short name stands for its dish, and two names for one are refused" {
+  menu = "Soup = broth\nBread = roll, 2 x bun\nPlatter = broth + roll + jam + tea"
+  expect served("2 x BROTH + roll.", menu) == ["Soup: 2", "Bread: 1"]
+  expect served("3 x broth + roll + jam + tea + 2 x bun", menu) == ["Platter: 3", "Bread: 1"]
+  expect served(
+    each("roll + Bread", "Bread + 2 x roll", "roll + 2 x bun"),
+    menu,
+  ) fails BadRuling.repeated("Bread")
+}
