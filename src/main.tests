@@ -166,12 +166,16 @@ fn office_mail(sender: Str, received: Str, subject: Str, rest: Str) -> Text {
 const ann = "Ann Lee <ann@example.com>"
 const bob = "Bob Roy <bob@example.com>"
 const cai = "Cai Wu <cai@example.com>"
+const dee = "Dee Fox <dee@example.com>"
+const eli = "Eli Orr <eli@example.com>"
 
 fn soup_for_ann() -> Text { office_mail(ann, "09:00", "Lunch", "\nTomato soup please") }
 
-fn run_office(mails: [Text], rulings_text: Str?, check: fn(CommandResult)) {
+const office_menu = "Tomato soup\nCaesar salad\nChicken curry\n"
+
+fn run_office(menu_text: Str, mails: [Text], rulings_text: Str?, check: fn(CommandResult)) {
   mailbox = mails.join("")
-  files = [("orders", mailbox.bytes), ("menu", "Tomato soup\nCaesar salad\nChicken curry\n".bytes)]
+  files = [("orders", mailbox.bytes), ("menu", menu_text.bytes)]
   scenarios.run(main, autostart: false, settings: ["TZ=UTC"], files: files, () => {
     var command = "orders menu --cutoff 10:30 --date 2027-01-06"
     if rulings_text is some(text) {
@@ -185,9 +189,13 @@ fn run_office(mails: [Text], rulings_text: Str?, check: fn(CommandResult)) {
 
 fn expect_sheet(mails: [Text], rows: Str) { expect_ruled_sheet(mails, none, rows) }
 
-// `rows` is all of the sheet below its title.
 fn expect_ruled_sheet(mails: [Text], rulings_text: Str?, rows: Str) {
-  run_office(mails, rulings_text, outcome => {
+  expect_sheet_for(office_menu, mails, rulings_text, rows)
+}
+
+// `rows` is all of the sheet below its title.
+fn expect_sheet_for(menu_text: Str, mails: [Text], rulings_text: Str?, rows: Str) {
+  run_office(menu_text, mails, rulings_text, outcome => {
     title = "PREP SHEET for orders received before 10:30:00 UTC on Wed 6 Jan 2027"
     expect outcome.exit_code == 0
     expect outcome.stdout == "{title}\n{rows}\n"
@@ -1218,7 +1226,7 @@ test "a bad ruling prints no sheet, and exits with 2" with scenarios {
     ("#2 at 09:05:00 is 99 x Chicken curry\n#2 at 09:05:00 is Tomato soup\n", 2),
   )
 
-  run_office(unclear_morning(), text, outcome => {
+  run_office(office_menu, unclear_morning(), text, outcome => {
     expect outcome.stderr.contains("line {line} of the rulings")
     expect outcome == CommandResult { exit_code: 2, stderr: outcome.stderr }
   })
@@ -1228,5 +1236,203 @@ test "an empty file of rulings only adds an empty section" with scenarios {
   with_mailbox(message("a@x", "09:00:00", "09:00:00", "Soup\nPizza"), () => {
     expect run_command("{arguments} --rulings blank").stdout
       == run_command(arguments).stdout.replace("ALL MAIL", "RULINGS\n  (none)\n\nALL MAIL")
+  })
+}
+
+const short_menu = "Tomato soup = soup\nCaesar salad = salad, caesar\nChicken curry = curry\n"
+
+test "a short name orders its dish, in text, in HTML or in the subject" with scenarios {
+  mails = [
+    office_mail(ann, "09:00", "Lunch", "\nThe curry please"),
+    office_mail(bob, "09:05", "Soup", "\n"),
+    office_mail(
+      cai,
+      "09:10",
+      "Lunch",
+      "Content-Type: text/html; charset=utf-8\n\n<p>CAESAR &amp; soup</p>",
+    ),
+    office_mail(dee, "09:15", "Lunch", "\nChicken curry"),
+  ]
+
+  expect_sheet_for(short_menu, mails, none, """
+        2  Tomato soup
+        1  Caesar salad
+        2  Chicken curry
+
+    COULDN'T READ
+      (none)
+
+    NOT ON THE MENU, OR NOT UNDERSTOOD
+      (none)
+
+    ALL MAIL
+      Ann Lee <ann@example.com>
+        #1 at 09:00:00, counted: Chicken curry
+      Bob Roy <bob@example.com>
+        #2 at 09:05:00, counted: Tomato soup
+      Cai Wu <cai@example.com>
+        #3 at 09:10:00, counted: Caesar salad + Tomato soup
+      Dee Fox <dee@example.com>
+        #4 at 09:15:00, counted: Chicken curry
+    """)
+}
+
+test "an order by a short name is replaced or late like any other" with scenarios {
+  menu_text = """
+    # dish = short names = optional
+    Tomato soup=soup
+
+    Caesar salad  =  caesar ,salad
+    Chicken curry = curry
+    Rice, peas and beans
+    """
+
+  mails = [
+    office_mail(ann, "09:00", "Lunch", "\nSoup please"),
+    office_mail(ann, "09:10", "Lunch", "\nActually, salad please"),
+    office_mail(ann, "10:30", "Lunch", "\nCurry"),
+  ]
+
+  expect_sheet_for(menu_text, mails, none, """
+        0  Tomato soup
+        1  Caesar salad
+        0  Chicken curry
+        0  Rice, peas and beans
+
+    COULDN'T READ
+      (none)
+
+    NOT ON THE MENU, OR NOT UNDERSTOOD
+      (none)
+
+    ALL MAIL
+      Ann Lee <ann@example.com>
+        #1 at 09:00:00, replaced: Tomato soup
+        #2 at 09:10:00, counted: Caesar salad
+        #3 at 10:30:00, late: Chicken curry
+    """)
+}
+
+test "the longest name wins, and nothing more is guessed" with scenarios {
+  menu_text = """
+    Fish pie = fish
+    Fish and chips = cod and chips
+    Chicken curry = curry
+    Crème brûlée = brûlée
+    """
+
+  mails = [
+    office_mail(ann, "09:00", "Lunch", "\nfish and chips"),
+    office_mail(bob, "09:05", "Lunch", "\nFish please"),
+    office_mail(cai, "09:10", "Lunch", "\nCod & chips and a brulee"),
+    office_mail(dee, "09:15", "Lunch", "\nLamb curry"),
+    office_mail(eli, "09:20", "Lunch", "\nCurries please"),
+  ]
+
+  expect_sheet_for(menu_text, mails, none, """
+        1  Fish pie
+        2  Fish and chips
+        0  Chicken curry
+        1  Crème brûlée
+
+    COULDN'T READ
+      Dee Fox <dee@example.com>, #4 at 09:15:00: found no dish from the menu
+      Eli Orr <eli@example.com>, #5 at 09:20:00: found no dish from the menu
+
+    NOT ON THE MENU, OR NOT UNDERSTOOD
+      Dee Fox <dee@example.com>
+        #4 at 09:15:00, counted: no dish
+          > Lamb curry
+      Eli Orr <eli@example.com>
+        #5 at 09:20:00, counted: no dish
+          > Curries please
+
+    ALL MAIL
+      Ann Lee <ann@example.com>
+        #1 at 09:00:00, counted: Fish and chips
+      Bob Roy <bob@example.com>
+        #2 at 09:05:00, counted: Fish pie
+      Cai Wu <cai@example.com>
+        #3 at 09:10:00, counted: Fish and chips + Crème brûlée
+      Dee Fox <dee@example.com>
+        #4 at 09:15:00, counted: no dish
+      Eli Orr <eli@example.com>
+        #5 at 09:20:00, counted: no dish
+    """)
+}
+
+test "two names for a dish count once, and a listed line stays as it was written" with scenarios {
+  mails = [
+    office_mail(ann, "09:00", "Lunch", "\nCaesar salad\nsalad"),
+    office_mail(bob, "09:05", "Lunch", "\nSoup, no croutons"),
+  ]
+
+  expect_sheet_for(short_menu, mails, none, """
+        1  Tomato soup
+        1  Caesar salad
+        0  Chicken curry
+
+    COULDN'T READ
+      (none)
+
+    NOT ON THE MENU, OR NOT UNDERSTOOD
+      Ann Lee <ann@example.com>
+        #1 at 09:00:00, counted: Caesar salad
+          > salad
+      Bob Roy <bob@example.com>
+        #2 at 09:05:00, counted: Tomato soup
+          > Soup, no croutons
+
+    ALL MAIL
+      Ann Lee <ann@example.com>
+        #1 at 09:00:00, counted: Caesar salad
+      Bob Roy <bob@example.com>
+        #2 at 09:05:00, counted: Tomato soup
+    """)
+}
+
+test "a ruling may use short names, and is shown with full ones" with scenarios {
+  mails = [office_mail(ann, "09:00", "Lunch", "\nTwo curries, and soup")]
+  expect_sheet_for(
+    short_menu,
+    mails,
+    "#1 at 09:00:00 is 2 x curry + Soup\n",
+    """
+          1  Tomato soup
+          0  Caesar salad
+          1  Chicken curry (2 portions)
+
+      COULDN'T READ
+        (none)
+
+      NOT ON THE MENU, OR NOT UNDERSTOOD
+        Ann Lee <ann@example.com>
+          #1 at 09:00:00, counted: 2 x Chicken curry + Tomato soup (ruled)
+            > Two curries, and soup
+
+      RULINGS
+        Ann Lee <ann@example.com>, #1 at 09:00:00, counted: 2 x Chicken curry + Tomato soup (ruled); read as: Tomato soup
+
+      ALL MAIL
+        Ann Lee <ann@example.com>
+          #1 at 09:00:00, counted: 2 x Chicken curry + Tomato soup (ruled)
+      """,
+  )
+}
+
+test "a wrong menu, or a ruling with two names for a dish, prints no sheet" with scenarios {
+  (menu_text, complaint) = each(
+    (short_menu, "line 1 of the rulings has \"Chicken curry\" twice"),
+    (
+      "# Wednesday\nTomato soup = soup\nPea soup = pea, SOUP\nChicken curry =\n",
+      "line 3 of the menu",
+    ),
+    ("Tomato soup = soup\nChicken curry = curry,\n", "line 2 of the menu"),
+  )
+
+  mails = [office_mail(ann, "09:00", "Lunch", "\nTwo curries, and soup")]
+  run_office(menu_text, mails, "#1 at 09:00:00 is curry + Chicken curry\n", outcome => {
+    expect outcome.stderr.contains(complaint)
+    expect outcome == CommandResult { exit_code: 2, stderr: outcome.stderr }
   })
 }
