@@ -4,7 +4,9 @@ const soup = 0
 const salad = 1
 const creme = 2
 
-fn day_menu() -> Menu { Menu.parse("Tomato soup\nSalad\nCrème brûlée") }
+fn day_menu() -> Menu {
+  Menu.parse("Tomato soup = broth\nSalad = caesar, mixed leaves\nCrème brûlée = custard")
+}
 
 // Reads a message from Ann. `rest` has any further fields, then a blank line and the body.
 fn from_ann(rest: [u8]) -> Mail {
@@ -976,4 +978,38 @@ test "whatever HTML hides, it's kept for the cook and decides nothing" (
   (alone, mail) = (from_ann(forms[0]), from_ann(forms[1]))
   expect mail == Mail { ..alone, asides: mail.asides }
   for i in 0..veils.size { expect mail.asides.any(text => text.contains("{dish} {i}.")) }
+}
+
+table Name | text: Str      | dish: Size {
+  tomato   | "Tomato soup"  | 0
+  broth    | "broth"        | 0
+  salad    | "salad"        | 1
+  caesar   | "CAESAR"       | 1
+  leaves   | "mixed-leaves" | 1
+  creme    | "creme brulee" | 2
+  custard  | "Custard"      | 2
+}
+
+test "whichever names an order uses for a dish, it counts once, and a repeat is listed" (
+  dish_names: List<Name>,
+) {
+  gap = each("\n", ", ", " and ")
+  mail = from_ann("\n{dish_names.map(name => name.text).join(gap)}")
+  expect mail.dishes == Set.of(dish_names.map(name => name.dish)).keys()
+  expect mail.unmatched.is_empty() == (mail.dishes.size == dish_names.size)
+}
+
+test "two names side by side count once if they're one dish's, and else not at all" {
+  (first, second) = (each(Name.all), each(Name.all))
+  line = each("ONE TWO", "ONE (TWO) please", "Main: ONE - TWO", "[x] ONE (TWO)", "ONE also TWO")
+    .replace("ONE", first.text)
+    .replace("TWO", second.text)
+  mail = from_ann("\n{line}")
+  expect mail.dishes == if first.dish == second.dish { [first.dish] } else { List<Size>() }
+  expect mail.unmatched == [line]
+}
+
+test "a row that's left blank isn't cooked, whichever names it has" {
+  row = each(Row.all).blank.replace("DISH", each("Caesar", "Salad (Caesar)", "Salad: Caesar"))
+  expect from_ann("Content-Type: text/html\n\n<div>{row}</div>").dishes.is_empty()
 }

@@ -100,16 +100,18 @@ fn is_declined_field(tokens: [Token]) -> Bool {
 }
 
 // Whether a dish may only be the label of a form's field that has no answer, as in "Soup:",
-// "Soup: ___", "___ Soup", "[-] Soup" and "| Soup | |". In "Soup: Salad", the answer is missing or
-// is in the next row.
+// "Soup: ___", "___ Soup", "Salad (Caesar) ___", "[-] Soup" and "| Soup | |". In "Soup: Salad", the
+// answer is missing or is in the next row.
 fn may_be_blank_field(tokens: [Token], text: Str) -> Bool {
   if not tokens.any(token => token is :dish(_)) { return false }
   plain = unicode.nfkd(text)
   if has_blank_box(plain) or is_blank_row(without_list_number(plain)) { return true }
   if tokens is [:dish(_)] and has_line_to_write_on(unicode.words(text)) { return true }
   if tokens is [:known(:colon), :dish(_)] and is_line_to_write_on(plain.cut(':').0) { return true }
+  has_underscore = plain.has('_')
   for at in 0..tokens.size {
     match tokens[at..] {
+      [:dish(first), :dish(second), ..] if first == second and has_underscore => return true
       [:dish(_), :known(:colon), :dish(_), ..] => return true
       [:dish(_), :known(:colon), ..] if not tokens[at + 2..].has(:known(:colon)) => {
         if plain.cut_last(':').1 is some(rest) and rest.chars.all(is_blank_mark) { return true }
@@ -167,7 +169,8 @@ fn has_field_without_dish(tokens: [Token], text: Str) -> Bool {
 }
 
 // Returns the dishes, and whether every word was understood. A clause counts only if it names one
-// dish and no unknown word, so "pea soup" isn't taken for "soup", nor "chicken salad" for two.
+// dish and no unknown word, so "pea soup" isn't taken for "soup", nor "chicken salad" for two. It
+// may name that dish again, as "salad (Caesar)" does, and then the dish is returned twice.
 fn read_clauses(tokens: [Token]) -> (List<Size>, Bool) {
   claim if tokens.has(:unknown) { not result.1 }
 
@@ -178,7 +181,7 @@ fn read_clauses(tokens: [Token]) -> (List<Size>, Bool) {
     (clause, ending, after) = cut_clause(rest)
     rest = after
     named = clause.filter_map(token => if token is :dish(dish) { dish } else { none })
-    is_clear = named.size <= 1
+    is_clear = named.all(dish => dish == named[0])
       and not clause.has(:unknown)
       and (ending == :colon or not clause.any(token => token is :known(:label | :quantity)))
     if is_clear { dishes.extend(named) }
