@@ -201,7 +201,8 @@ fn add_subject(
   untagged = passages.without_server_tag(subject)
   is_tagged = untagged != subject
   line = OrderLine { ..order_line.read(untagged, menu), text: subject }
-  is_only_name = not line.is_decision and only_names_sender(untagged, names, menu)
+  is_only_name = (not line.is_decision and only_names_sender(untagged, names, menu))
+    or (line.names_dish and is_namesake_sign_off(untagged, names, menu))
   if body_weight != :nothing or passages.relation_of(subject) != :unrelated or is_only_name {
     if is_tagged or not line.is_courtesy() { mail.asides.push("Subject: {subject}") }
     return :nothing
@@ -256,8 +257,13 @@ fn add_passage(
       continue
     }
 
-    line_weight = add_line(edit mail, line)
     is_in_signature = signature_at is some(start) and at >= start
+    if is_in_signature and line.names_dish and is_namesake_sign_off(text, names, menu) {
+      mail.unmatched.push(text)
+      continue
+    }
+
+    line_weight = add_line(edit mail, line)
     if line.names_dish or not is_in_signature { weight = weight.at_least(line_weight) }
   }
 
@@ -272,6 +278,11 @@ fn only_names_sender(text: Str, names: [Text], menu: Menu) -> Bool {
 fn is_sign_off(text: Str, names: [Text], menu: Menu) -> Bool {
   opening = words.split(passages.before_name(text, names) else return false)
   (opening.is_empty() or vocabulary.has_greeting(opening)) and only_names_sender(text, names, menu)
+}
+
+// A short name may be the sender's own too, but "Thanks, Tim Curry" mustn't change his lunch.
+fn is_namesake_sign_off(text: Str, names: [Text], menu: Menu) -> Bool {
+  is_sign_off(text, names, menu) and not menu.has_full_name_in(words.split(text))
 }
 
 // An order counts once for a dish, so a line that repeats one is shown to the cook. So is an

@@ -1013,3 +1013,42 @@ test "a row that's left blank isn't cooked, whichever names it has" {
   row = each(Row.all).blank.replace("DISH", each("Caesar", "Salad (Caesar)", "Salad: Caesar"))
   expect from_ann("Content-Type: text/html\n\n<div>{row}</div>").dishes.is_empty()
 }
+
+fn from_name(name: Str, rest: Str) -> Mail {
+  read_message("From: {name} <a@x>\n{rest}", day_menu())
+}
+
+test "a sign-off decides nothing, though the sender's name is a dish's short one" (
+  typed: List<Typed>,
+  sign_off: SignOff,
+  footers: List<Footer>,
+) {
+  (first, last) = each(("Caesar", "Lee"), ("Ann", "Custard"))
+  subject = "Subject: {each("Re: Lunch", "Fwd: Your form", "Creme brulee")}\n"
+  lines = typed.map(line => line.text) + [sign_off.text] + footers.map(line => line.text)
+  for text in endings(lines.join("\n")) {
+    renamed = text.replace("Ann", first).replace("Lee", last)
+    (mail, plain) = (from_name("{first} {last}", subject + renamed), from_ann(subject + text))
+    expect mail.dishes == plain.dishes and mail.is_order == plain.is_order
+  }
+}
+
+test "such a sign-off is shown to the cook, in case it was meant as the dish" {
+  mail = from_name("Caesar Lee", "Subject: Thanks, Caesar\n\nCaesar")
+  expect not mail.is_order and mail.dishes.is_empty()
+  expect mail.unmatched == ["Caesar"] and mail.asides == ["Subject: Thanks, Caesar"]
+}
+
+test "a dish's namesake can still order it" {
+  expect from_name(
+    "Caesar Lee",
+    each(
+      "\nCaesar please\nCaesar",
+      "\nThe Caesar",
+      "\nThanks, Caesar\nPS: mixed leaves",
+      "Subject: Caesar please\n\nCaesar Lee",
+      "Subject: Fwd: Your form\n\nBegin forwarded message:\nCaesar",
+    ),
+  ).dishes == [salad]
+  expect from_name("Salad Lee", "\nSalad").dishes == [salad]
+}

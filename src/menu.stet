@@ -80,6 +80,18 @@ fn words_of(name: Str) -> List<Text> {
 // Returns the position of the dish that has the whole of this text as a name.
 pub fn Menu.dish_named(self, text: Str) -> Size? { @names.get(words_of(text)) }
 
+// Whether a dish's full name is anywhere among these words.
+pub fn Menu.has_full_name_in(self, sentence: [Text]) -> Bool {
+  for dish in @dishes {
+    name = words_of(dish.name)
+    for at in 0..sentence.size {
+      if sentence[at..].first_items(name.size) == name[..] { return true }
+    }
+  }
+
+  false
+}
+
 // How many words the longest name has.
 pub fn Menu.most_words(self) -> Size { @names.map((name, _) => name.size).max() else 0 }
 
