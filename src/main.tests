@@ -6,7 +6,8 @@ import ./drawn_mail { Shape }
 const arguments = "orders menu --cutoff 10:30 --date 2020-01-07"
 
 fn with_mailbox(mailbox: Str, scene: fn()) {
-  files = [("orders", mailbox.bytes), ("menu", "Soup\nSalad\n".bytes), ("blank", "\n".bytes)]
+  menu_text = "Soup = broth\nSalad = greens, mixed leaves\n"
+  files = [("orders", mailbox.bytes), ("menu", menu_text.bytes), ("blank", "\n".bytes)]
   scenarios.run(main, autostart: false, settings: ["TZ=UTC"], files: files, scene)
 }
 
@@ -476,12 +477,13 @@ test "in a morning of replies, only what was typed above the sign-off counts" (r
 }
 
 // What the cook may rule, how the sheet gives it, and its portions of each dish.
-table Verdict  | written: Str       | shown: Str         | soups: Int | salads: Int {
-  soup         | "1 x SOUP"         | "Soup"             | 1          | 0
-  many_salads  | "99 x salad"       | "99 x Salad"       | 0          | 99
-  both         | "salad + 2 x soup" | "Salad + 2 x Soup" | 2          | 1
-  nothing      | "Nothing"          | "no dish"          | 0          | 0
-  not_an_order | "not an order"     | "not an order"     | 0          | 0
+table Verdict  | written: Str         | shown: Str         | soups: Int | salads: Int {
+  soup         | "1 x SOUP"           | "Soup"             | 1          | 0
+  many_salads  | "99 x salad"         | "99 x Salad"       | 0          | 99
+  both         | "salad + 2 x soup"   | "Salad + 2 x Soup" | 2          | 1
+  short_names  | "3 x broth + greens" | "3 x Soup + Salad" | 3          | 1
+  nothing      | "Nothing"            | "no dish"          | 0          | 0
+  not_an_order | "not an order"       | "not an order"     | 0          | 0
 }
 
 // A message of any shape. It has no From without a person, and no Received without a stamp.
@@ -493,6 +495,7 @@ data Posted {
   is_automatic: Bool,
   soup: Bool,
   salad: Bool,
+  uses_short_names: Bool = false,
   verdict: Verdict? = none,
 }
 
@@ -508,9 +511,15 @@ fn Posted.write(self, position: Int) -> Text {
   fields.add("Date: 7 Jan 2020 {@dated.clock} +0000\n")
   if @person is some(person) { fields.add("From: {person.written}\n") }
   if @is_automatic { fields.add("Auto-Submitted: auto-replied\n") }
-  if @soup { lines.push("Soup") }
+  if @soup {
+    lines.push(if @uses_short_names { "Broth" } else { "Soup" })
+  }
+
   lines.push(off_menu_dish(position))
-  if @salad { lines.push("Salad please") }
+  if @salad {
+    lines.push(if @uses_short_names { "Mixed leaves" } else { "Salad please" })
+  }
+
   fields + @shape.write(lines)
 }
 

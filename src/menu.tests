@@ -39,6 +39,11 @@ test "the longest name wins, whether it's full or short" {
   expect menu.dish_at_start(words.split("fish & chips & peas")) == Match { dish: 2, length: 5 }
 }
 
+fn complaint_about(text: Str) -> Text {
+  _ = Menu.parse(text) catch e { return "{e}" }
+  panic("the menu was accepted")
+}
+
 test "the first wrong line is named, with what's wrong with it" {
   (line, complaint) = each(
     ("Pea soup = pea = green", "has a second \"=\""),
@@ -57,10 +62,44 @@ test "the first wrong line is named, with what's wrong with it" {
     ("Peas = peas", "repeats the name peas"),
   )
 
-  _ = Menu.parse("# Wednesday\nTomato soup = soup\n\n{line}\nChicken curry =\n") catch e {
-    expect "{e}" == "line 4 of the menu {complaint}"
-    return
-  }
+  expect complaint_about("# Wednesday\nTomato soup = soup\n\n{line}\nChicken curry =\n")
+    == "line 4 of the menu {complaint}"
+}
 
-  panic("the menu was accepted")
+// Names that are spelled differently match if they have the same key. One with no key is empty.
+table Name | text: Str        | key: Str {
+  soup     | "Soup"           | "soup"
+  loud     | " SOUP! "        | "soup"
+  pea_soup | "Pea soup"       | "pea soup"
+  pea      | "pea"            | "pea"
+  mac      | "Mac & cheese"   | "mac"
+  dashed   | "mac-and-cheese" | "mac"
+  creme    | "Crème"          | "creme"
+  salad    | "salad"          | "salad"
+  fish     | "fish"           | "fish"
+  dash     | " - "            | ""
+}
+
+test "a menu is refused at its first wrong line, or else each name means its own line's dish" (
+  first: (Name, List<Name>),
+  more: List<(Name, List<Name>)>,
+) {
+  var text = "", meanings = Map<Text, Size>()
+  for dish, (full, short) in [first] + more {
+    text.add(full.text)
+    if not short.is_empty() { text.add("={short.map(name => name.text).join(",")}") }
+    text.add("\n")
+    for name in [full] + short {
+      if name.key == "" or meanings.has(name.key) {
+        expect complaint_about(text + "==").starts_with("line {dish + 1} of the menu ")
+        return
+      }
+
+      meanings[name.key] = dish
+    }
+
+    menu = Menu.parse(text)
+    expect menu.dishes.size == dish + 1 and menu.dishes[dish].name == full.text.trim()
+    expect Name.all.all(name => menu.dish_named(name.text) == meanings.get(name.key))
+  }
 }
