@@ -63,6 +63,7 @@ fn read_message(bytes: [u8], menu: Menu) -> Mail {
   claim result.received_at == envelope.received_at(parsed.headers)
   claim result.is_damaged == (found.is_damaged or mime.parse(bytes, mime.Limits {}).1.size > 0)
   claim if result.is_damaged { result.dishes.is_empty() }
+  claim has_each_dish_once(result)
   claim if envelope.is_automatic_reply(parsed.headers) { not result.is_order }
 
   // No line is dropped unless all of its words were understood.
@@ -142,12 +143,19 @@ spec fn is_asked_for(dish: Size, layers: [List<Text>], menu: Menu) -> Bool {
   }
 }
 
-// Only the order's dishes and lines have changed, and none of its lines is lost.
+spec fn has_each_dish_once(mail: Mail) -> Bool {
+  every i in 0..mail.dishes.size {
+    every j in 0..i { mail.dishes[j] != mail.dishes[i] }
+  }
+}
+
+// Only the order's dishes and lines have changed. No dish is added twice, and no line is lost.
 spec fn adds_to(before: Mail, after: Mail) -> Bool {
   after.sender == before.sender
     and after.received_at == before.received_at
     and after.is_damaged == before.is_damaged
     and (not before.is_damaged or after.dishes == before.dishes)
+    and (not has_each_dish_once(before) or has_each_dish_once(after))
     and before.unmatched.is_prefix_of(after.unmatched)
     and before.asides.is_prefix_of(after.asides)
 }

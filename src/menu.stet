@@ -34,8 +34,15 @@ pub MenuError is Shown {
 
 // Reads one dish from each line, apart from blank lines and those that begin with #.
 pub fn Menu.parse(text: Str) -> Menu {
+  // Each dish comes from its own line, and every name on that line means it. So no two lines share
+  // a name, and there are no other names.
+  spec lines = text.trim_prefix("\u{feff}").lines()
+  claim if succeeds { result.is_made_of(entries_in(lines)) }
+
   var menu = Menu { dishes: [], names: Map() }
   for index, line in text.trim_prefix("\u{feff}").lines() {
+    invariant menu.is_made_of(entries_in(lines[..index]))
+
     entry = unicode.trim(line)
     if entry.is_empty() or entry.starts_with("#") { continue }
     menu.add_dish(entry, line: index + 1)
@@ -45,8 +52,40 @@ pub fn Menu.parse(text: Str) -> Menu {
   menu
 }
 
+spec fn entries_in(lines: [Str]) -> [Str] {
+  lines.map(line => unicode.trim(line)).filter(line => line != "" and not line.starts_with("#"))
+}
+
+spec fn Menu.is_made_of(self, entries: [Str]) -> Bool {
+  @dishes.size == entries.size
+    and (every dish in 0..entries.size { @has_entry(entries[dish], dish) })
+    and every name, dish in @names { 0 <= dish < entries.size and gives_name(entries[dish], name) }
+}
+
+spec fn Menu.has_entry(self, entry: Str, dish: Int) -> Bool {
+  (full_name, short_names) = names_in(entry)
+  @dishes.get(dish)?.name == unicode.trim(full_name)
+    and @names.get(words_of(full_name)) == dish
+    and every name in short_names { @names.get(words_of(name)) == dish }
+}
+
+spec fn gives_name(entry: Str, name: [Text]) -> Bool {
+  (full_name, short_names) = names_in(entry)
+  words_of(full_name) == name or any short in short_names { words_of(short) == name }
+}
+
 // An entry is "Tomato soup", or "Caesar salad = salad, caesar".
 fn Menu.add_dish(edit self, entry: Str, line: Size) {
+  spec added = old @dishes.size
+  claim if succeeds {
+    @dishes.size == added + 1 and (old @dishes).is_prefix_of(@dishes) and @has_entry(entry, added)
+  }
+
+  claim every name, dish in old @names { @names.get(name) == dish }
+  claim every name, dish in @names {
+    (old @names).get(name) == dish or (dish == added and gives_name(entry, name))
+  }
+
   if entry.count("=") > 1 { fail MenuError.second_equals(line) }
   (full_name, short_names) = names_in(entry)
   dish = @dishes.size
