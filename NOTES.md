@@ -5,6 +5,9 @@
   Tim Curry" would cancel his lunch, and "Thanks, Caesar" would order a salad, against rule 7. So a
   short name in a sign-off is listed and decides nothing, and Caesar has to write "Caesar please". A
   dish's full name there is still read as the dish, as README.md says of any line of a signature.
+  So is a short name on its other lines, as in "tim.curry@example.com".
+- **Do any forms have headings such as "Soup"?** If that's a short name, the heading is read as an
+  order, even if the rows below it are blank, since it can't be told from one. "Soup:" is safe.
 
 ## Rules that must always hold
 1. I'm counted once, for the last order of mine that the server received before the cutoff.

@@ -31,6 +31,25 @@ became of each message. NOTES.md says how an order's words are read.
 It exits with 0 once it has printed a sheet, even if some orders couldn't be read, with 2 if an
 option or a file is wrong, and with 3 if the sheet couldn't be written.
 
+## Short names
+A line of the menu may give short names after an "=", with commas between them:
+
+    Tomato soup = soup
+    Caesar salad = salad, caesar
+    Chicken curry = curry
+
+A short name stands for its dish in any message or ruling, so "The curry please" is counted. The
+longest name wins, and nothing more is guessed: "Lamb curry" and "curries" are listed, and not
+counted. The counts, and the dishes beside each message, give only full names.
+
+If a line has a second "=", an empty name or a name that's already taken, there's no sheet, and the
+error gives the line's number.
+
+A short name is read wherever the full one would be, so choose words that only mean the dish. With
+"lunch" as one, "Thanks for lunch" is an order. With "soup", so is a form's heading that only says
+"Soup". The one exception is a sender's own name in their sign-off, as in "Thanks, Tim Curry", which
+is listed and decides nothing.
+
 ## Rulings
 Where a message was misread, or couldn't be read, the cook can say what it is in a file, and run the
 command again with `--rulings FILE`. The file has one ruling on each line, in any order. It may have
@@ -41,9 +60,10 @@ blank lines, but no comments.
     #5 at 09:30:00 is nothing
     #1 at 16:00:00 on 5 Jan 2027 is not an order
 
-Name the message exactly as the sheet does. Each dish is a whole name from the menu, with 1 to 99
-portions. "nothing" cancels the sender's earlier order, while "not an order" lets it stand. A ruling
-never changes the sender or the receipt time, so a ruled message may still be late or replaced.
+Name the message exactly as the sheet does. Each dish is a full or short name from the menu, with 1
+to 99 portions. "nothing" cancels the sender's earlier order, while "not an order" lets it stand. A
+ruling never changes the sender or the receipt time, so a ruled message may still be late or
+replaced.
 
 With `--rulings example/rulings.txt`, the example's sheet has these rows:
 
@@ -74,7 +94,8 @@ message, or else to the end.
 A line of it that names no dish from the menu decides nothing. It doesn't make the message an order,
 keep the subject from being the order, or overrule a forwarded form. Nor does a picture that's
 marked inline, such as a logo, in a message that has a sign-off. Both are still listed as not
-understood. A line that does name a dish from the menu is read like any other.
+understood. A line that does name a dish from the menu is read like any other, unless it's a
+sign-off that only has a short name.
 
 The rule has its limits:
 - "Pizza instead" or "Cancel" typed below the sign-off is listed, but an earlier order stands.
@@ -125,15 +146,22 @@ message, whether it's an order, and any ruling on it, which overrides the last t
   calls by that name. No other message is changed, and nor is anything else about that one.
 - A ruling's dishes are on the menu, and none is there twice.
 
+**The menu** (src/menu.stet), given the names that were found on each line, and their words:
+- If the menu is accepted, each line that isn't blank or a comment is one dish, under its full name.
+  Every name on that line means that dish and no other, and there are no other names.
+- Wherever a dish is looked for in a message's line, it's found only by the whole of one of its
+  names, and the longest name that begins there wins.
+
 **Reading** (src/inbox.stet, src/passages.stet, src/order_line.stet and src/menu.stet), given the
 messages that were found in the file, and the lines of text that were found in each:
 - Every message goes on to the sheet, except perhaps a first one that has no Received field.
 - Sorting lines into the order, quotes and signatures keeps every line that has a word.
-- A line or a subject is kept for the sheet unless each of its words is part of a dish's whole name
-  or of a known phrase, such as "please". A subject in which the server's tag was found is always
-  kept, whole. An attachment that was found unreadable is named.
+- A line or a subject is kept for the sheet unless each of its words is part of a dish's full or
+  short name, or of a known phrase, such as "please". A subject in which the server's tag was found
+  is always kept, whole. An attachment that was found unreadable is named.
 - A dish is counted only if it's read from the subject, or from a line that was sorted into the
   order or a forwarded form. None comes from a line that was sorted as a quote.
+- No message has a dish twice, whichever names it uses for it.
 - A message that was found to be damaged is marked so, and has no dishes. One that was found to be
   an automatic reply isn't an order.
 
@@ -149,7 +177,10 @@ The proofs are about runs that finish. They don't rule out a crash.
 - Which of the dishes that a message names are wanted, and whether it's an order. That includes the
   rules on quotes, thank-yous, signatures, digital signatures, contact cards, the server's tag and a
   form's blank rows, which are tested on generated mail.
-- Reading the files and the menu's lines, and working out the cutoff.
+- That a dish which is named twice is still counted, and that the line which repeats it is listed.
+- Reading the files, and working out the cutoff.
+- Cutting a line of the menu into names, that a good menu is accepted, that a line which repeats its
+  own name is refused, and which line an error names.
 - Which dishes and portions a ruling's words mean, that a good file of rulings is accepted, and
   which line an error names. That a ruled message leaves COULDN'T READ.
 - The names, times and dishes beside each message on the sheet, the order of the messages, and that
@@ -157,5 +188,6 @@ The proofs are about runs that finish. They don't rule out a crash.
 
 The whole command is compared with a plain model on generated mailboxes, which have plain, encoded
 and HTML text, versions that disagree, forwarded forms, attachments, automatic replies and damaged
-mail, with and without rulings. It's also run on messages that are cut or scrambled at random, on
-very large ones, and on 90,000 small ones, with and without a ruling on each.
+mail, with and without rulings and short names. It's also run on messages that are cut or scrambled
+at random, on very large ones, on 90,000 small ones, with and without a ruling on each, and with a
+menu of 1,000 short names.

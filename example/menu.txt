@@ -1,5 +1,5 @@
 # Thursday
-Tomato soup
-Caesar salad
+Tomato soup = soup
+Caesar salad = salad, caesar
 Fish and chips
 Crème brûlée

@@ -21,7 +21,7 @@ Date: Wed, 6 Jan 2027 09:10:01 +0000
 From: Ann Lee <ann@example.com>
 Subject: Re: Lunch
 
-Sorry, Caesar salad instead.
+Sorry, the salad instead.
 
 > Tomato soup please
 
