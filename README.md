@@ -114,8 +114,11 @@ The rule has its limits:
 - Text outside an undamaged message's parts isn't read.
 
 ## What's proved
-**The tally** (src/tally.stet), given the sender, receipt time and dishes that were read from each
-message, whether it's an order, and any ruling on it, which overrides the last two:
+The proofs mostly cover how orders are tallied and printed once they've been read. Working out which
+dishes a sender asked for is only tested. The proofs don't rule out a crash, either.
+
+**The tally** (src/tally.stet), given what was read from each message (its sender, its receipt time,
+its dishes and whether it's an order) and the cook's ruling on it, if any:
 - An order is counted exactly when it's its sender's last one received before the cutoff.
 - Nobody is counted twice, and everyone who ordered on time has a counted order.
 - A message is late exactly when it has a sender and was received at the cutoff or after it. It's
@@ -136,8 +139,9 @@ message, whether it's an order, and any ruling on it, which overrides the last t
   that has no dish, is damaged, or isn't an order.
 - With a file of rulings, RULINGS has one row for each ruled message, in the mailbox's order, with
   its sender, its number and what became of it.
-- No row has a line break or an escape in it. A row is printed as it is, unless it has a control
-  character or the like, which is replaced.
+- No row has an ASCII line break or escape in it. A row with no control character or the like is
+  printed as it is. Such a character is replaced, but it isn't proved that the rest of its row
+  is kept.
 - The command's sheet is made from all the messages that it read. Once it has made one, it exits
   with 0 only if that was written.
 
@@ -149,23 +153,23 @@ message, whether it's an order, and any ruling on it, which overrides the last t
 **The menu** (src/menu.stet), given the names that were found on each line, and their words:
 - If the menu is accepted, each line that isn't blank or a comment is one dish, under its full name.
   Every name on that line means that dish and no other, and there are no other names.
-- Wherever a dish is looked for in a message's line, it's found only by the whole of one of its
-  names, and the longest name that begins there wins.
+- Looking up a dish in a line finds only a whole name, and the longest one that begins at that word.
 
 **Reading** (src/inbox.stet, src/passages.stet, src/order_line.stet and src/menu.stet), given the
 messages that were found in the file, and the lines of text that were found in each:
 - Every message goes on to the sheet, except perhaps a first one that has no Received field.
-- Sorting lines into the order, quotes and signatures keeps every line that has a word.
-- A line or a subject is kept for the sheet unless each of its words is part of a dish's full or
-  short name, or of a known phrase, such as "please". A subject in which the server's tag was found
-  is always kept, whole. An attachment that was found unreadable is named.
-- A dish is counted only if it's read from the subject, or from a line that was sorted into the
-  order or a forwarded form. None comes from a line that was sorted as a quote.
+- Telling a sender's own lines from quotes and other text loses no line that has a word.
+- A line or a subject is kept for the sheet if it has an unknown word, which is one that isn't part
+  of a dish's name or of a known phrase, such as "please". A line with only known words may be left
+  off, even if it names a dish that wasn't counted.
+- A subject in which the server's tag was found is kept whole. An attachment that was found
+  unreadable is named.
+- Dishes are read only from the subject, from lines taken as the sender's own, and from forwarded
+  forms. None is read from a line that was recognized as a quote. The sender's own lines include a
+  signature, unless it comes after `--`.
 - No message has a dish twice, whichever names it uses for it.
 - A message that was found to be damaged is marked so, and has no dishes. One that was found to be
   an automatic reply isn't an order.
-
-The proofs are about runs that finish. They don't rule out a crash.
 
 ## What's only tested
 - Splitting the mailbox into messages, so that none runs into another. Finding each one's sender,
@@ -174,9 +178,9 @@ The proofs are about runs that finish. They don't rule out a crash.
   version are new. So "a dish that isn't on the menu is always listed" is proved from those lines
   on, and tested before them. NOTES.md says what isn't read at all, such as a PDF.
 - Splitting a line into words, and which phrases are known.
-- Which of the dishes that a message names are wanted, and whether it's an order. That includes the
-  rules on quotes, thank-yous, signatures, digital signatures, contact cards, the server's tag and a
-  form's blank rows, which are tested on generated mail.
+- Which dishes a message asks for, and whether it's an order. That includes the rules on quotes,
+  thank-yous, signatures, digital signatures, contact cards, the server's tag and a form's blank
+  rows, which are tested on generated mail.
 - That a dish which is named twice is still counted, and that the line which repeats it is listed.
 - Reading the files, and working out the cutoff.
 - Cutting a line of the menu into names, that a good menu is accepted, that a line which repeats its
