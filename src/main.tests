@@ -1445,3 +1445,47 @@ test "a wrong menu, or a ruling with two names for a dish, prints no sheet" with
     expect outcome == CommandResult { exit_code: 2, stderr: outcome.stderr }
   })
 }
+
+const one_word_menu =
+  "Tomato soup = soup\nCaesar salad = salad\nChicken curry = curry\nFish pie = fish\n"
+
+test "a row that offers both yes and no is listed" with scenarios {
+  mails = [
+    office_mail(ann, "09:00", "Lunch", "\nCurry\nTomato soup: yes _x_ no ___"),
+    office_mail(bob, "09:01", "Lunch", "\nTomato soup [x] [ ]\nFish pie: X Yes __ No"),
+    office_mail(cai, "09:02", "Lunch", "\nSalad\nDessert: yes _x_ no __"),
+    office_mail(dee, "09:03", "Lunch", "\n[ ] Tomato soup\nFish pie: no\n[x] Chicken curry"),
+  ]
+
+  expect_sheet_for(one_word_menu, mails, none, """
+        0  Tomato soup
+        1  Caesar salad
+        2  Chicken curry
+        0  Fish pie
+
+    COULDN'T READ
+      Bob Roy <bob@example.com>, #2 at 09:01:00: found no dish from the menu
+
+    NOT ON THE MENU, OR NOT UNDERSTOOD
+      Ann Lee <ann@example.com>
+        #1 at 09:00:00, counted: Chicken curry
+          > Tomato soup: yes _x_ no ___
+      Bob Roy <bob@example.com>
+        #2 at 09:01:00, counted: no dish
+          > Tomato soup [x] [ ]
+          > Fish pie: X Yes __ No
+      Cai Wu <cai@example.com>
+        #3 at 09:02:00, counted: Caesar salad
+          > Dessert: yes _x_ no __
+
+    ALL MAIL
+      Ann Lee <ann@example.com>
+        #1 at 09:00:00, counted: Chicken curry
+      Bob Roy <bob@example.com>
+        #2 at 09:01:00, counted: no dish
+      Cai Wu <cai@example.com>
+        #3 at 09:02:00, counted: Caesar salad
+      Dee Fox <dee@example.com>
+        #4 at 09:03:00, counted: Chicken curry
+    """)
+}
