@@ -1052,3 +1052,82 @@ test "a dish's namesake can still order it" {
   ).dishes == [salad]
   expect from_name("Salad Lee", "\nSalad").dishes == [salad]
 }
+
+// What may be beside one of a row's two answers.
+table Slot   | text: Str {
+  bare       | ""
+  cross      | "X"
+  tick       | "✓"
+  rule       | "___"
+  ruled_tick | "_x_"
+  box        | "[ ]"
+  ticked_box | "[x]"
+  dotted     | "(•)"
+}
+
+test "a row that offers both answers is listed and not counted, whichever is marked" (
+  yes_slot: Slot,
+  no_slot: Slot,
+  is_yes_first: Bool,
+  are_slots_first: Bool,
+) {
+  answers = [("Yes", yes_slot.text), ("No", no_slot.text)].map(((word, slot)) => {
+    if are_slots_first { "{slot} {word}" } else { "{word} {slot}" }
+  })
+
+  label = each("Salad:", "Tomato soup", "Caesar?", "Salad, £3:", "Dessert:")
+  ordered = if is_yes_first { copy answers } else { answers.reversed() }
+  row = "{label} {ordered.join(each(" ", " / ", " or ", " | "))}".trim()
+  mail = from_ann("\nCustard\n{row}")
+  expect mail.dishes == [creme] and mail.unmatched == [copy row]
+}
+
+// A piece of a row, and whether it's a sign that the dish is wanted.
+table Scrap | text: Str | asks: Bool {
+  colon     | ":"       | false
+  no        | "no"      | false
+  zero      | "0"       | false
+  box       | "[ ]"     | false
+  today     | "today"   | false
+  yes       | "yes"     | true
+  please    | "please"  | true
+  one       | "1"       | true
+  cross     | "[x]"     | true
+  tick      | "✔️"      | true
+  star      | "[*]"     | true
+  dotted    | "( • )"   | true
+}
+
+test "a line that names a dish is counted or listed, unless it only declines the dish" {
+  scraps = [each(Scrap.all), each(Scrap.all), each(Scrap.all)]
+  for at in 0..=scraps.size {
+    var pieces = scraps.map(scrap => scrap.text)
+    pieces.insert(at, "Salad")
+    line = pieces.join(" ")
+    mail = from_ann("\n{line}")
+    only_declines =
+      scraps.any(scrap => scrap is :no | :zero | :box) and not scraps.any(scrap => scrap.asks)
+    expect mail.dishes == [salad] or mail.unmatched == [line] or only_declines
+  }
+}
+
+test "a line that only declines a dish is passed over" {
+  line = each(
+    "Salad: no thanks",
+    "*Salad:* not today",
+    "Salad: not needed",
+    "Salad: __no__",
+    "0 x Salad",
+    "• [ ] Salad",
+    "1. [_] Salad",
+  )
+
+  mail = from_ann("\n{line}")
+  expect mail.is_order and mail.dishes.is_empty() and mail.unmatched.is_empty()
+}
+
+test "a remark after a yes isn't a second answer" {
+  line = each("Salad: yes, no croutons", "Salad: yes - no croutons", "Salad? Yes, not the soup")
+  mail = from_ann("\n{line}")
+  expect mail.dishes == [salad] and mail.unmatched == [copy line]
+}
