@@ -26,6 +26,8 @@
 13. Every ruling is on the sheet, or there's no sheet.
 14. Each name on the menu means just one dish.
 15. Whichever names I use for a dish, my order counts once for it.
+16. A line of mine that names a dish is counted or is on the sheet, unless all that it does is
+    decline the dish.
 
 ## Other rules
 **Who and when**
@@ -116,6 +118,10 @@
   a form's declined dishes, such as "[ ] Soup". A line with any other word is listed whole, even in
   a replaced or late order. So is a field that's filled in without naming a dish, as "Dessert: yes"
   is.
+- A declined dish is listed if its line also has a tick, "yes", "please" or the like, as
+  "Soup [x] [ ]" and "[ ] Soup please" have.
+- A row that has "yes" beside "no", or "Y" beside "N", is listed and counts for no dish, whichever
+  is marked. "Soup: yes, no croutons" isn't one.
 - A dish with a blank beside it, as in "Soup: ___", "Soup: -" or "___ Soup", is listed and not
   counted. So are dishes in neighboring cells of an HTML table, which may only be its headings.
 - So is any dish on a line that has a box with only a dash in it, as in "[-] Soup" or "Soup (-)".

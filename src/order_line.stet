@@ -18,6 +18,8 @@ pub fn OrderLine.is_courtesy(self) -> Bool { @is_understood and not @is_decision
 
 type Token = dish(Size) | known(Role) | unknown
 
+fn says_yes(token: Token) -> Bool { token is :known(:yes | :tick) }
+
 pub fn read(text: Str, menu: Menu) -> OrderLine {
   claim result.text == text
 
@@ -27,8 +29,12 @@ pub fn read(text: Str, menu: Menu) -> OrderLine {
     every word in 0..sentence.size { is_known(sentence, word, menu) }
   }
 
-  tokens = tokenize(sentence_of(text), menu)
-  (dishes, is_understood) = read_tokens(tokens, may_be_blank: may_be_blank_field(tokens, text))
+  line_words = sentence_of(text)
+  all_tokens = tokenize(line_words, menu)
+  tokens = all_tokens.filter(token => not says_yes(token))
+  is_declined = is_declined_field(tokens) and not all_tokens.any(says_yes) and not has_mark(text)
+  may_be_blank = may_be_blank_field(tokens, text) or offers_both_answers(line_words)
+  (dishes, is_understood) = read_tokens(tokens, is_declined, may_be_blank)
   OrderLine {
     text,
     dishes,
@@ -50,10 +56,10 @@ spec fn is_known(sentence: [Text], word: Int, menu: Menu) -> Bool {
 }
 
 // Returns the dishes, and whether they're all that the line has to say.
-fn read_tokens(tokens: [Token], may_be_blank: Bool) -> (List<Size>, Bool) {
-  claim if tokens.has(:unknown) { not result.1 }
+fn read_tokens(tokens: [Token], is_declined: Bool, may_be_blank: Bool) -> (List<Size>, Bool) {
+  claim if tokens.has(:unknown) and not is_declined { not result.1 }
 
-  if is_declined_field(tokens) { return ([], true) }
+  if is_declined { return ([], true) }
   if tokens.any(token => token is :known(:withdrawal | :unticked)) { return ([], false) }
   if may_be_blank { return ([], false) }
   read_clauses(tokens)
@@ -97,6 +103,37 @@ fn is_declined_field(tokens: [Token]) -> Bool {
     [:known(:label | :quantity), :known(:colon), :known(:no)] => true
     else => false
   }
+}
+
+// Whether a box or a blank has one character in it, which may be no word, as in "[*]" and "(•)".
+fn has_mark(text: Str) -> Bool {
+  chars = text.char_list().filter(c => not c.is_space())
+  for at in 0..chars.size {
+    if chars[at..] is ['[' | '(' | '_', c, ']' | ')' | '_', ..] {
+      if not is_no_answer(c) and c is not ('0' | '[' | ']' | '(' | ')') { return true }
+    }
+  }
+
+  false
+}
+
+// Whether a row has "yes" beside "no". A mark between them could belong to either.
+fn offers_both_answers(sentence: [Text]) -> Bool {
+  unmarked = sentence
+    .map(word => word[..])
+    .filter(word => word is not ("☐" | ":" | "|") and not vocabulary.is_tick(word))
+  for at in 0..unmarked.size {
+    match unmarked[at..] {
+      ["no" | "n", "yes" | "y", ..] | ["no" | "n", "/" | "or", "yes" | "y", ..] => return true
+      ["yes" | "y", "no" | "n"] | ["yes" | "y", "/" | "or", "no" | "n", ..] => return true
+
+      // "Yes - no croutons" has only one answer.
+      ["yes" | "y", "no" | "n", next, ..] if not next.chars.any(unicode.is_letter) => return true
+      else => {}
+    }
+  }
+
+  false
 }
 
 // Whether a dish may only be the label of a form's field that has no answer, as in "Soup:",

@@ -4,6 +4,8 @@
 pub type Role =
   | filler    // means nothing to the kitchen
   | greeting  // is filler, but may come before the name in a sign-off
+  | yes       // is filler, but shows that something is wanted
+  | tick      // is a form's way of saying yes
   | label     // names a form's field, and is filler only before a colon
   | quantity  // is a label whose field needn't name a dish
   | joiner    // separates two dishes
@@ -18,16 +20,18 @@ pub type Role =
 // Entries are as `words.split` returns them, and + joins the words of a phrase.
 table entries(role: Role) -> Str {
   :filler     => """
-    there kitchen team all everyone you many much kind please pls sorry oops
-    i id ill im we would will like want have take get can could may what just
-    a an the some one 1 x my me for to it that make today todays lunch order form ps
-    yes true needed wanted required ☑ ☒ ✓ ✔ ✅ × go+with order+is
-    ok okay great perfect so+much very+much a+lot in+advance yours 🙂 😊 😀 ☺ 👍 🙏 🏻 🏼 🏽 🏾 🏿
+    there kitchen team all everyone you many much kind sorry oops
+    i id ill im we would will can could may what just
+    a an the some my me for to it that make today todays lunch order form ps
+    needed wanted required order+is
+    great perfect so+much very+much a+lot in+advance yours 🙂 😊 😀 ☺ 🙏 🏻 🏼 🏽 🏾 🏿
     """
   :greeting   => """
     hi hello hey dear good morning afternoon regards warm+regards best wishes love sincerely
     thanks thank thanks+again thank+you+again thx cheers appreciated nice+day good+day great+day
     """
+  :yes        => "yes true ok okay please pls like want have take get go+with one 1 👍"
+  :tick       => "x × ☑ ☒ ✓ ✔ ✅"
   :label      => "dish dishes main course side starter dessert drink meal item choice"
   :quantity   => "quantity qty"
   :joiner     => "and , ; . ! ? |"
@@ -35,7 +39,7 @@ table entries(role: Role) -> Str {
   :extra      => "two three four five six seven eight nine ten also too another add as+well"
   :instead    => "instead actually correction make+that make+it change+to change+my+order"
   :no         => "no not none false n+/+a"
-  :unticked   => "☐ 0 zero"
+  :unticked   => "☐ 0 zero 0+x 0+×"
   :limit      => "with without or if unless but except dont wont cant never instead+of rather+than"
   :withdrawal => "cancel canceled cancelled remove change swap replace scratch skip forget ~"
 }
@@ -60,6 +64,8 @@ pub fn has_greeting(sentence: [Text]) -> Bool {
 
   false
 }
+
+pub fn is_tick(word: Str) -> Bool { roles.get(word) == :tick }
 
 pub data Phrase { role: Role, length: Size } where length > 0
 
