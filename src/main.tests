@@ -1489,3 +1489,65 @@ test "a row that offers both yes and no is listed" with scenarios {
         #4 at 09:03:00, counted: Chicken curry
     """)
 }
+
+test "a row with an unfilled blank is listed, and not cooked" with scenarios {
+  mails = [
+    office_mail(
+      ann,
+      "09:00",
+      "Lunch",
+      """
+
+        Tomato soup________
+        Caesar salad________
+        Chicken curry___x____
+        """,
+    ),
+    office_mail(
+      bob,
+      "09:01",
+      "Lunch",
+      """
+
+        ____Tomato soup
+        Caesar salad ..........
+        Starter: Tomato soup ___
+        Fish pie, £3 ___
+        \{ } Salad
+        Main: __Chicken curry__
+        """,
+    ),
+    office_mail(cai, "09:02", "Lunch", "\nTomato soup...\nFish pie ___x"),
+  ]
+
+  expect_sheet_for(one_word_menu, mails, none, """
+        1  Tomato soup
+        0  Caesar salad
+        2  Chicken curry
+        1  Fish pie
+
+    COULDN'T READ
+      (none)
+
+    NOT ON THE MENU, OR NOT UNDERSTOOD
+      Ann Lee <ann@example.com>
+        #1 at 09:00:00, counted: Chicken curry
+          > Tomato soup________
+          > Caesar salad________
+      Bob Roy <bob@example.com>
+        #2 at 09:01:00, counted: Chicken curry
+          > ____Tomato soup
+          > Caesar salad ..........
+          > Starter: Tomato soup ___
+          > Fish pie, £3 ___
+          > \{ } Salad
+
+    ALL MAIL
+      Ann Lee <ann@example.com>
+        #1 at 09:00:00, counted: Chicken curry
+      Bob Roy <bob@example.com>
+        #2 at 09:01:00, counted: Chicken curry
+      Cai Wu <cai@example.com>
+        #3 at 09:02:00, counted: Tomato soup + Fish pie
+    """)
+}
