@@ -1131,3 +1131,122 @@ test "a remark after a yes isn't a second answer" {
   mail = from_ann("\n{line}")
   expect mail.dishes == [salad] and mail.unmatched == [copy line]
 }
+
+// Somewhere to answer, as it's left and as it's filled in. One with a tag is for HTML.
+table Blank | unfilled: Str              | filled: Str {
+  rule      | "________"                 | "___x____"
+  short     | "__"                       | "_ ✓ _"
+  spaced    | "_ _ _ _"                  | "_ _ 1 _ _"
+  wide      | "＿＿"                     | "＿1＿"
+  dots      | "...."                     | "....yes...."
+  ellipses  | "……"                       | "……x……"
+  leader    | ". . . . ."                | ". . . . x . . . ."
+  braces    | "\{ }"                     | "\{x}"
+  closed    | "\{}"                      | "\{ 1 }"
+  input     | "<input type=number>"      | "<input type=number value=1>"
+  textarea  | "<textarea>\n </textarea>" | "<textarea>yes</textarea>"
+}
+
+const empty_drop_downs: List<Text> = [
+  "<select><option>0<option>1</select>",
+  "<select><option selected>--<option>Yes</select>",
+  "<select><option selected>Please select…<option>Yes</select>",
+  "<select><option selected value=''>How many?<option>1</select>",
+]
+
+// Where a row has it. DISH stands for the dish's name, and ? for the blank.
+table Placing | text: Str {
+  before      | "? DISH"
+  touching    | "?DISH"
+  after       | "DISH?"
+  field       | "DISH: ?"
+  labeled     | "Starter: DISH ?"
+  priced      | "DISH, £3 ?"
+  at_price    | "DISH, £3.50?"
+  then_price  | "DISH: ?3.50"
+  quantity    | "DISH, Qty: ?"
+  numbered    | "?1. DISH"
+  twice       | "? DISH, Qty: ?"
+  with_other  | "DISH: ?, Custard: x"
+  two_rows    | "DISH, £3 ? Custard ?"
+  cells       | "<table><tr><td>DISH<td>£3<td>?</table>"
+}
+
+// A row of HTML, and of plain text too if it has no tag.
+fn row_bodies(row: Str) -> List<Text> {
+  page = "Content-Type: text/html\n\n<p>{row}</p>"
+  if row.has('<') { [page] } else { [page, "\n{row}"] }
+}
+
+test "whatever the blank and wherever it is, a row that leaves it unfilled is only listed" {
+  blanks = Blank.all.map(blank => copy blank.unfilled) + empty_drop_downs
+  row = each(Placing.all).text.replace("?", each(blanks))
+  for text in row_bodies(row.replace("DISH", "Salad")) {
+    mail = from_ann(text)
+    expect mail.is_order and not mail.dishes.has(salad)
+    expect mail.unmatched.any(line => line.contains("Salad"))
+  }
+}
+
+test "whatever the blank, a row that fills it in is cooked" {
+  placing = each(Placing.before, :field, :labeled, :priced, :quantity, :cells)
+  row = placing.text.replace("?", each(Blank.all).filled).replace("DISH", "Salad")
+  expect row_bodies(row).all(text => from_ann(text).dishes == [salad])
+}
+
+test "a blank is filled by a tick or a number that touches it, or an answer that's inside it" {
+  row = each(
+    "Salad ___x",
+    "Salad✔️____",
+    "Salad: ....2",
+    "___1 Salad",
+    "X___ Salad",
+    "Salad __*__",
+    "Salad: __large__",
+    "Main: __Salad__",
+    "Main: __Salad, no croutons__",
+    "____ Salad please ____",
+    "Starter: ___ Salad ___ Dessert: __Pie__",
+    "Custard and _salad_",
+    "Salad...",
+    "mixed_leaves",
+    "Salad, says ann_lee@example.com",
+  )
+
+  expect from_ann("\n{row}").dishes.has(salad)
+}
+
+test "nothing else fills a blank" {
+  row = each(
+    "Salad ___ x",
+    "Salad: ___yes",
+    "Main: ___Salad",
+    "Salad __-__",
+    "Salad _x_ ___",
+    "Salad (1)___",
+    "Salad, 3 €___",
+    "Salad, € 3___",
+    "Salad: ___/___",
+    "Salad: small ___ large ___",
+    "Custard ___x, Salad___",
+    "___ Salad, ___ Custard",
+    "___ Salad, 3.50 ___",
+    "\{ } Salad \{ }",
+    "<input> Salad <input>",
+    "<tr><td><td>Salad ___</tr>",
+    "Salad <select><option>0<option>1",
+    "Salad: no ___",
+    "[ ] Salad ___",
+  )
+
+  for text in row_bodies(row) {
+    mail = from_ann(text)
+    expect mail.dishes.is_empty() and mail.unmatched.size == 1
+  }
+}
+
+test "a part of a dish's name doesn't fill a blank" {
+  menu = Menu.parse("Meal 1\n7up\nTex mex\nBrand X")
+  row = each("Meal 1___", "___7up", "Tex mex___", "Brand X___")
+  expect read_message("\n{row}", menu).dishes.is_empty()
+}
