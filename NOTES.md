@@ -112,8 +112,7 @@
   over, such as "lunch".
 - An order counts once for a dish. So "2 x soup" counts once, and is listed for the cook to decide.
   So does a line that repeats a dish, by any of its names, even side by side as in "Salad (Caesar)".
-- "Salad: Caesar" and "Salad (Caesar) ___" may be a form's blank rows, so they're listed and not
-  counted.
+- "Salad: Caesar" may be a form's blank row, so it's listed and not counted.
 - Greetings, "I'd like" and similar English words (src/vocabulary.stet) are passed over, and so are
   a form's declined dishes, such as "[ ] Soup". A line with any other word is listed whole, even in
   a replaced or late order. So is a field that's filled in without naming a dish, as "Dessert: yes"
@@ -122,12 +121,21 @@
   "Soup [x] [ ]" and "[ ] Soup please" have.
 - A row that has "yes" beside "no", or "Y" beside "N", is listed and counts for no dish, whichever
   is marked. "Soup: yes, no croutons" isn't one.
-- A dish with a blank beside it, as in "Soup: ___", "Soup: -" or "___ Soup", is listed and not
-  counted. So are dishes in neighboring cells of an HTML table, which may only be its headings.
+- A line with a dish and an unfilled blank is listed, and counts for no dish. README.md says what a
+  blank is. "…" is three dots, and "_ _ _" is one blank. The underscores in "ann_lee" and "[__]"
+  aren't blanks. An empty control is listed as "___", or as "{ }" after another.
+- A price, a row's number or a part of a dish's name doesn't fill a blank that it touches.
+- Text between two blanks isn't an answer if it has a label or a colon, or if one of the blanks may
+  be another dish's. If spaces part it from them, it has to be dishes, a tick, a number or "yes".
+- A drop-down is empty if no choice is selected, or the selected one has an empty value, has no
+  words, or begins "Select" or "Choose". That one is other text, after "(not shown)".
+- A dish whose field has no answer, as in "Soup:" or "Soup: -", is listed and not counted. So are
+  dishes in neighboring cells of an HTML table, which may only be its headings.
 - So is any dish on a line that has a box with only a dash in it, as in "[-] Soup" or "Soup (-)".
 - So is a row between bars whose other cells, one or more, are all empty, as in "| Soup | |". A cell
   with only dashes, dots or underscores is empty. "| Soup |" and "| x | Soup | |" count.
 - An HTML row that has just an empty cell and then a dish is blank too, and is listed as "___ Soup".
+  It isn't if the dish's cell has its own colon, underscores, box or tick, as "Main: Soup" has.
 - A listed line's dish still counts if punctuation, "and", "with" or the like parts it from the
   unknown words. So "soup, no croutons" counts and "pea soup" doesn't, but "ham and cheese sandwich"
   counts as a cheese sandwich if only that is on the menu.

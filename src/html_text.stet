@@ -3,6 +3,8 @@ import html { Tag }
 import unicode
 import html/appearance
 import ./page_styles { PageStyles }
+import ./vocabulary
+import ./words
 
 // What's written before the next text. It's held back so that tags in a row make only one gap.
 type Gap = nothing | new_line | next_cell
@@ -44,11 +46,13 @@ type Page {
   open_counts: Map<Text, Int> = Map(),  // so that a stray end tag needs no search
   has_label: Bool = false,  // the current row of a table has text, so a further cell is its value
   lead: Lead = :nothing,
-  box_depth: Size? = none,  // how many elements are open around a box that has no label yet
+  box_depth: Size? = none,      // how many elements are open around a box that has no label yet
+  awaits_answer: Bool = false,  // a drop-down or a text area is open, and has shown nothing so far
 }
 
 // A table's row becomes "label: value", or "___ label" if it has only an empty cell before that. A
-// line begins with > for each quote that it's in, and struck text with ~.
+// line begins with > for each quote that it's in, and struck text with ~. An empty control is a
+// blank.
 pub fn render(source: Str) -> Rendered {
   var page = Page { styles: PageStyles.new() }
   for token in html.tokenizer(source) {
@@ -60,6 +64,7 @@ pub fn render(source: Str) -> Rendered {
     }
   }
 
+  for name in ["select", "textarea"] { page.end(name) }
   unseen = page.unseen.map(line => unicode.words(line).join(" ")).filter(line => line != "")
   Rendered { text: page.text, unseen }
 }
@@ -67,7 +72,7 @@ pub fn render(source: Str) -> Rendered {
 fn is_block(name: Str) -> Bool {
   name is "p" | "div" | "br" | "hr" | "li" | "ul" | "ol" | "dl" | "dt" | "dd" | "pre" | "blockquote"
     | "h1" | "h2" | "h3" | "h4" | "h5" | "h6" | "table" | "caption" | "form" | "fieldset" | "legend"
-    | "section" | "article" | "header" | "footer" | "address" | "center" | "option"
+    | "section" | "article" | "header" | "footer" | "address" | "center"
 }
 
 // Whether a start tag ends the innermost element, whose end tag HTML lets an author leave out. If
@@ -76,7 +81,7 @@ fn is_ended_by(open: Str, next: Str) -> Bool {
   is_row_group = next is "thead" | "tbody" | "tfoot"
   is_table_part = is_row_group or next is "tr" | "td" | "th"
   match open {
-    "p" => is_table_part or (is_block(next) and next is not ("br" | "option"))
+    "p" => is_table_part or (is_block(next) and next != "br")
     "li" => next == "li"
     "dt" | "dd" => next is "dt" | "dd"
     "td" | "th" | "caption" => is_table_part
@@ -98,7 +103,7 @@ fn Page.start(edit self, tag: Tag) {
     or style.is_displayed == false
     or style.is_invisible
     or name is "style" | "script" | "title"
-    or (name == "option" and tag.get("selected") is none)
+    or (name == "option" and (tag.get("selected") is none or tag.get("value") == ""))
   is_struck = style.is_struck or name is "s" | "strike" | "del"
   breaks = not is_hidden and (is_block(name) or style.is_block or is_struck)
 
@@ -110,8 +115,7 @@ fn Page.start(edit self, tag: Tag) {
 
   if name == "img" and not @has_label { @lead = :nothing }  // It may be a bullet or a tick.
 
-  // Outlook puts a paragraph in every cell, which mustn't part a value from its label.
-  if breaks and @gap != :next_cell { @gap = :new_line }
+  if breaks { @break_line() }
   if is_hidden and (not outer.is_hidden or appearance.separates_words(name)) { @unseen.push("") }
 
   quote_depth = outer.quote_depth + if name == "blockquote" { 1 } else { 0 }
@@ -124,6 +128,7 @@ fn Page.start(edit self, tag: Tag) {
 
   if name == "style" { @media = tag.get("media") else "" }
   if name == "input" { @add_input(tag, context) }
+  if name is "select" | "textarea" and not is_hidden { @awaits_answer = true }
   if tag.get("alt") is some(description) { @unseen.extend([copy description, ""]) }
   if html.is_void(name) { return }
   @open.push(Element { name, is_block: breaks, context, start: @text.size })
@@ -141,19 +146,28 @@ fn Page.end(edit self, name: Str) {
   if name is "tr" | "table" { @end_row() }
   while @open.pop() is some(element) {
     @open_counts[element.name] -= 1
+    if element.name[..] is "select" | "textarea" and @awaits_answer { @add_blank(element.context) }
     if @box_depth is some(depth) and @open.size < depth { @box_depth = none }
     if element.context.is_hidden and appearance.separates_words(element.name) { @unseen.push("") }
-    if element.is_block and @gap != :next_cell { @gap = :new_line }
+    if element.is_block { @break_line() }
     if element.name == name { return }
   }
 }
 
 fn Page.end_row(edit self) {
   if @gap == :next_cell and not @text.ends_with(":") { @text.add(":") }  // The value is blank.
-  if @gap != :next_cell and @lead is :unanswered(at) { @text.insert(at, " ___") }
+  if @gap != :next_cell and @lead is :unanswered(at) and not has_own_field(@text[at..]) {
+    @text.insert(at, " ___")
+  }
+
   @lead = :nothing
   @gap = :new_line
   @has_label = false
+}
+
+// If a cell has its own place for an answer, an empty one before it only lays out the page.
+fn has_own_field(cell: Str) -> Bool {
+  cell.has('_') or words.split(cell).any(word => word[..] is ":" | "☐" or vocabulary.is_tick(word))
 }
 
 fn Page.add_input(edit self, tag: Tag, context: Context) {
@@ -166,10 +180,35 @@ fn Page.add_input(edit self, tag: Tag, context: Context) {
       if is_first { @box_depth = @open.size }
     }
     "hidden" | "submit" | "reset" | "button" => return
-    else => @add_text(if value.is_blank() { " ___ " } else { " {value} " }, context)
+    else => if value.is_blank() { @add_blank(context) } else { @add_text(" {value} ", context) }
   }
 
   if @lead is :unanswered(_) { @lead = :nothing }  // The control has the row's answer.
+}
+
+const field_marks = ascii_set("_\{:\n")
+
+// Two lines of underscores would read as one, with the text between them written on it.
+fn Page.add_blank(edit self, context: Context) {
+  follows_rule = @gap == :nothing and @text.bytes.last_where(byte => field_marks.has(byte)) == '_'
+  @add_text(if follows_rule { " \{ } " } else { " ___ " }, context)
+}
+
+// A drop-down's selected choice is on a line of its own, unless it only asks for one to be made.
+fn Page.add_choice(edit self, text: Str, context: Context) {
+  if is_prompt(words.split(text)) { return @unseen.extend([copy text, ""]) }
+  @break_line()
+  @add_words(text, context)
+  @break_line()
+}
+
+fn is_prompt(choice: [Text]) -> Bool {
+  choice.first_where(word => word != "please") is none | some("select" | "choose" | ".")
+}
+
+// Outlook puts a paragraph in every cell, which mustn't part a value from its label.
+fn Page.break_line(edit self) {
+  if @gap != :next_cell { @gap = :new_line }
 }
 
 fn Page.add_text(edit self, text: Str, context: Context) {
@@ -179,6 +218,8 @@ fn Page.add_text(edit self, text: Str, context: Context) {
   }
 
   if context.is_hidden { return @unseen[@unseen.size - 1].add(text) }
+  if @awaits_answer and unicode.trim(text).is_empty() { return }
+  if @open.last()?.name == "option" { return @add_choice(text, context) }
   if not context.keeps_lines { return @add_words(text, context) }
   for index, line in text.split('\n').list() {
     if index > 0 { @gap = :new_line }
@@ -189,6 +230,7 @@ fn Page.add_text(edit self, text: Str, context: Context) {
 fn Page.add_words(edit self, text: Str, context: Context) {
   is_blank = unicode.trim(text).is_empty()
   if @gap != :nothing and is_blank { return }
+  if not is_blank { @awaits_answer = false }
   if not is_blank and @box_depth.take() is not none { @gap = :nothing }
   if context.quote_depth != @quote_depth { @gap = :new_line }  // This parts even a row's cells.
   if @gap != :nothing {

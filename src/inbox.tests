@@ -829,7 +829,7 @@ table Cell  | text: Str        | is_answer: Bool {
   star      | " * "            | true
 }
 
-test "a row between bars is cooked if it has an answer or no cell for one, and else is listed" (
+test "a row between bars is listed if it lacks an answer or has a blank, and else is cooked" (
   before: List<Cell>,
   after: List<Cell>,
 ) {
@@ -837,7 +837,7 @@ test "a row between bars is cooked if it has an answer or no cell for one, and e
   row = "|{cells.join("|")}|"
   mail = from_ann(each(bodies([row[..]]) + ["Subject: Fwd: Your form\n\n> {row}"]))
   others = before + after
-  is_wanted = others.is_empty() or others.any(cell => cell.is_answer)
+  is_wanted = others.is_empty() or (others.any(cell => cell.is_answer) and not others.has(:rule))
   expect mail.is_order and mail.dishes.has(salad) == is_wanted
   expect mail.unmatched.size == if is_wanted { 0 } else { 1 }
 }

@@ -1,4 +1,6 @@
 // Finds the dishes that one line of an order asks for. It never guesses at a spelling.
+part blanks
+
 import unicode
 import ./menu { Menu }
 import ./vocabulary { Role }
@@ -18,6 +20,8 @@ pub fn OrderLine.is_courtesy(self) -> Bool { @is_understood and not @is_decision
 
 type Token = dish(Size) | known(Role) | unknown
 
+fn has_dish(tokens: [Token]) -> Bool { tokens.any(token => token is :dish(_)) }
+
 fn says_yes(token: Token) -> Bool { token is :known(:yes | :tick) }
 
 pub fn read(text: Str, menu: Menu) -> OrderLine {
@@ -32,14 +36,16 @@ pub fn read(text: Str, menu: Menu) -> OrderLine {
   line_words = sentence_of(text)
   all_tokens = tokenize(line_words, menu)
   tokens = all_tokens.filter(token => not says_yes(token))
-  is_declined = is_declined_field(tokens) and not all_tokens.any(says_yes) and not has_mark(text)
-  may_be_blank = may_be_blank_field(tokens, text) or offers_both_answers(line_words)
+  is_unfilled = has_dish(tokens) and has_unfilled_blank(text, menu)
+  is_declined = is_declined_field(tokens)
+    and not (is_unfilled or all_tokens.any(says_yes) or has_marked_box(text))
+  may_be_blank = is_unfilled or may_be_blank_field(tokens, text) or offers_both_answers(line_words)
   (dishes, is_understood) = read_tokens(tokens, is_declined, may_be_blank)
   OrderLine {
     text,
     dishes,
     is_understood: is_understood and not has_field_without_dish(tokens, text),
-    names_dish: tokens.any(token => token is :dish(_)),
+    names_dish: has_dish(tokens),
     is_decision: tokens.any(
       token => token is :dish(_) | :known(:instead | :no | :unticked | :withdrawal)
     ),
@@ -106,7 +112,7 @@ fn is_declined_field(tokens: [Token]) -> Bool {
 }
 
 // Whether a box or a blank has one character in it, which may be no word, as in "[*]" and "(•)".
-fn has_mark(text: Str) -> Bool {
+fn has_marked_box(text: Str) -> Bool {
   chars = text.char_list().filter(c => not c.is_space())
   for at in 0..chars.size {
     if chars[at..] is ['[' | '(' | '_', c, ']' | ')' | '_', ..] {
@@ -137,18 +143,14 @@ fn offers_both_answers(sentence: [Text]) -> Bool {
 }
 
 // Whether a dish may only be the label of a form's field that has no answer, as in "Soup:",
-// "Soup: ___", "___ Soup", "Salad (Caesar) ___", "[-] Soup" and "| Soup | |". In "Soup: Salad", the
-// answer is missing or is in the next row.
+// "Soup: -", "[-] Soup" and "| Soup | |". In "Soup: Salad", the answer is missing or is in the next
+// row.
 fn may_be_blank_field(tokens: [Token], text: Str) -> Bool {
-  if not tokens.any(token => token is :dish(_)) { return false }
+  if not has_dish(tokens) { return false }
   plain = unicode.nfkd(text)
   if has_blank_box(plain) or is_blank_row(without_list_number(plain)) { return true }
-  if tokens is [:dish(_)] and has_line_to_write_on(unicode.words(text)) { return true }
-  if tokens is [:known(:colon), :dish(_)] and is_line_to_write_on(plain.cut(':').0) { return true }
-  has_underscore = plain.has('_')
   for at in 0..tokens.size {
     match tokens[at..] {
-      [:dish(first), :dish(second), ..] if first == second and has_underscore => return true
       [:dish(_), :known(:colon), :dish(_), ..] => return true
       [:dish(_), :known(:colon), ..] if not tokens[at + 2..].has(:known(:colon)) => {
         if plain.cut_last(':').1 is some(rest) and rest.chars.all(is_blank_mark) { return true }
@@ -175,11 +177,6 @@ fn is_blank_row(text: Str) -> Bool {
   cells = text.trim_prefix("|").trim_suffix("|").split('|').list()
   cells.size > 1 and cells.count(cell => cell.chars.any(c => not is_no_answer(c) and c != '.')) == 1
 }
-
-// Underscores on one side are a line to write on. On both sides, they've been written on.
-fn has_line_to_write_on(pieces: [Str]) -> Bool { pieces.count(is_line_to_write_on) == 1 }
-
-fn is_line_to_write_on(piece: Str) -> Bool { piece.has('_') and piece.trim_chars("_").is_empty() }
 
 fn is_no_answer(c: Char) -> Bool {
   c.is_space()
