@@ -1551,3 +1551,43 @@ test "a row with an unfilled blank is listed, and not cooked" with scenarios {
         #3 at 09:02:00, counted: Tomato soup + Fish pie
     """)
 }
+
+test "a heading above its dish's unticked row is listed, and not cooked" with scenarios {
+  mails = [
+    office_mail(ann, "09:00", "Lunch", "\nSoup\n[ ] Tomato soup\n[x] Chicken curry"),
+    office_mail(
+      bob,
+      "09:01",
+      "RE: Order form",
+      """
+        In-Reply-To: <menu@example.com>
+
+        Soup
+
+        > [ ] Tomato soup
+        """,
+    ),
+  ]
+
+  expect_sheet_for(one_word_menu, mails, none, """
+        1  Tomato soup
+        0  Caesar salad
+        1  Chicken curry
+        0  Fish pie
+
+    COULDN'T READ
+      (none)
+
+    NOT ON THE MENU, OR NOT UNDERSTOOD
+      Ann Lee <ann@example.com>
+        #1 at 09:00:00, counted: Chicken curry
+          > Soup
+
+    ALL MAIL
+      Ann Lee <ann@example.com>
+        #1 at 09:00:00, counted: Chicken curry
+      Bob Roy <bob@example.com>
+        #2 at 09:01:00, counted: Tomato soup
+          other text: Subject: RE: Order form / > [ ] Tomato soup
+    """)
+}
