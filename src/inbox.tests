@@ -1250,3 +1250,36 @@ test "a part of a dish's name doesn't fill a blank" {
   row = each("Meal 1___", "___7up", "Tex mex___", "Brand X___")
   expect read_message("\n{row}", menu).dishes.is_empty()
 }
+
+test "headings that are short names add nothing to the rows that were filled in" (
+  rows: [(Row, Bool); 3],
+  are_headings_first: Bool,
+) {
+  headings = each(["Broth", "Caesar", "Custard"], ["*BROTH*", "2. Mixed leaves", "- custard -"])
+  var lines = List<Text>(), wanted = List<Size>()
+  for dish, (row, is_wanted) in rows {
+    if is_wanted { wanted.push(dish) }
+    lines.insert(if are_headings_first { dish } else { lines.size }, headings[dish])
+    text = if is_wanted { row.filled } else { row.blank }
+    lines.push(text.replace("DISH", day_menu().dishes[dish].name))
+  }
+
+  page = "Content-Type: text/html\n\n<div>{lines.join("</div><div>")}"
+  mail = from_ann(each(page, attached("", "message/rfc822", page)))
+  expect mail.dishes == wanted
+  for dish, heading in headings { expect mail.unmatched.has(heading) != wanted.has(dish) }
+}
+
+test "a name is a heading only if it's short, alone, and above its own dish's row in the same text" {
+  text = each(
+    "Tomato soup\n[ ] Tomato soup",
+    "Broth please\n[ ] Tomato soup",
+    "(•) Broth\n[ ] Tomato soup",
+    "[ ] Tomato soup\nBroth",
+    "Broth\n[ ] Salad",
+    "Broth\n> [ ] Tomato soup",
+    "Broth\nBegin forwarded message:\n[ ] Tomato soup",
+  )
+
+  expect from_ann("\n{text}").dishes == [soup]
+}
