@@ -6,8 +6,6 @@
   short name in a sign-off is listed and decides nothing, and Caesar has to write "Caesar please". A
   dish's full name there is still read as the dish, as README.md says of any line of a signature.
   So is a short name on its other lines, as in "tim.curry@example.com".
-- **Do any forms have headings such as "Soup"?** If that's a short name, the heading is read as an
-  order, even if the rows below it are blank, since it can't be told from one. "Soup:" is safe.
 
 ## Rules that must always hold
 1. I'm counted once, for the last order of mine that the server received before the cutoff.
@@ -136,6 +134,9 @@
   with only dashes, dots or underscores is empty. "| Soup |" and "| x | Soup | |" count.
 - An HTML row that has just an empty cell and then a dish is blank too, and is listed as "___ Soup".
   It isn't if the dish's cell has its own colon, underscores, box or tick, as "Main: Soup" has.
+- A short name alone on its line is a heading if that dish has a blank, unticked or declined row
+  anywhere below it in the same text. It's listed and not counted. A quote, a forwarded message and
+  an attachment are each another text.
 - A listed line's dish still counts if punctuation, "and", "with" or the like parts it from the
   unknown words. So "soup, no croutons" counts and "pea soup" doesn't, but "ham and cheese sandwich"
   counts as a cheese sandwich if only that is on the menu.

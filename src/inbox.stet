@@ -210,7 +210,7 @@ fn add_subject(
   is_tagged = untagged != subject
   line = OrderLine { ..order_line.read(untagged, menu), text: subject }
   is_only_name = (not line.is_decision and only_names_sender(untagged, names, menu))
-    or (line.names_dish and is_namesake_sign_off(untagged, names, menu))
+    or (line.names_dish() and is_namesake_sign_off(untagged, names, menu))
   if body_weight != :nothing or passages.relation_of(subject) != :unrelated or is_only_name {
     if is_tagged or not line.is_courtesy() { mail.asides.push("Subject: {subject}") }
     return :nothing
@@ -257,22 +257,35 @@ fn add_passage(
     order_line.read(text, menu).is_understood or shows(mail, text)
   }
 
+  lines = texts.map(text => order_line.read(text, menu))
+  var unchosen_at = Map<Size, Size>()  // each dish's last row that wasn't filled in
+  for at, line in lines {
+    if not line.is_unchosen { continue }
+    for dish in line.named { unchosen_at[dish] = at }
+  }
+
   var weight = Weight.nothing
-  for at, text in texts {
-    line = order_line.read(text, menu)
+  for at, line in lines {
+    text = line.text
     if not line.is_decision and only_names_sender(text, names, menu) {
       mail.asides.push(text)
       continue
     }
 
     is_in_signature = signature_at is some(start) and at >= start
-    if is_in_signature and line.names_dish and is_namesake_sign_off(text, names, menu) {
+    if is_in_signature and line.names_dish() and is_namesake_sign_off(text, names, menu) {
+      mail.unmatched.push(text)
+      continue
+    }
+
+    is_heading = line.is_short_name and unchosen_at.get(line.named[0]) is some(row) and at < row
+    if is_heading {
       mail.unmatched.push(text)
       continue
     }
 
     line_weight = add_line(edit mail, line)
-    if line.names_dish or not is_in_signature { weight = weight.at_least(line_weight) }
+    if line.names_dish() or not is_in_signature { weight = weight.at_least(line_weight) }
   }
 
   weight

@@ -119,6 +119,10 @@ fn words_of(name: Str) -> List<Text> {
 // Returns the position of the dish that has the whole of this text as a name.
 pub fn Menu.dish_named(self, text: Str) -> Size? { @names.get(words_of(text)) }
 
+pub fn Menu.is_short_name(self, text: Str) -> Bool {
+  @dish_named(text) is some(dish) and words_of(text) != words_of(@dishes[dish].name)
+}
+
 // Whether a dish's full name is anywhere among these words.
 pub fn Menu.has_full_name_in(self, sentence: [Text]) -> Bool {
   for dish in @dishes {

@@ -10,10 +10,14 @@ pub data OrderLine {
   text: Text,
   dishes: List<Size>,   // what it asks for, as positions in the menu
   is_understood: Bool,  // `dishes` is all that it has to tell the cook
-  names_dish: Bool,     // a dish from the menu is in it, whether or not it's wanted
+  named: List<Size>,    // each dish from the menu that's in it, whether or not it's wanted
   is_decision: Bool,    // it names a dish, declines or takes something back
   is_correction: Bool,  // it says "instead", or the like
+  is_unchosen: Bool,    // it's a form's row that's blank, unticked or declined
+  is_short_name: Bool,  // it has a dish's short name, and nothing else
 }
+
+pub fn OrderLine.names_dish(self) -> Bool { not @named.is_empty() }
 
 // Whether the line has nothing to tell the kitchen, as "Hi all," and "Thanks!" haven't.
 pub fn OrderLine.is_courtesy(self) -> Bool { @is_understood and not @is_decision }
@@ -21,6 +25,10 @@ pub fn OrderLine.is_courtesy(self) -> Bool { @is_understood and not @is_decision
 type Token = dish(Size) | known(Role) | unknown
 
 fn has_dish(tokens: [Token]) -> Bool { tokens.any(token => token is :dish(_)) }
+
+fn dishes_in(tokens: [Token]) -> List<Size> {
+  tokens.filter_map(token => if token is :dish(dish) { dish } else { none })
+}
 
 fn says_yes(token: Token) -> Bool { token is :known(:yes | :tick) }
 
@@ -45,11 +53,15 @@ pub fn read(text: Str, menu: Menu) -> OrderLine {
     text,
     dishes,
     is_understood: is_understood and not has_field_without_dish(tokens, text),
-    names_dish: has_dish(tokens),
+    named: dishes_in(tokens),
     is_decision: tokens.any(
       token => token is :dish(_) | :known(:instead | :no | :unticked | :withdrawal)
     ),
     is_correction: tokens.has(:known(:instead)),
+    is_unchosen: is_declined_field(tokens) or may_be_blank or tokens.has(:known(:unticked)),
+    is_short_name: has_dish(tokens)
+      and menu.is_short_name(without_list_number(text))
+      and not has_marked_box(text),
   }
 }
 
@@ -214,7 +226,7 @@ fn read_clauses(tokens: [Token]) -> (List<Size>, Bool) {
 
     (clause, ending, after) = cut_clause(rest)
     rest = after
-    named = clause.filter_map(token => if token is :dish(dish) { dish } else { none })
+    named = dishes_in(clause)
     is_clear = named.all(dish => dish == named[0])
       and not clause.has(:unknown)
       and (ending == :colon or not clause.any(token => token is :known(:label | :quantity)))
