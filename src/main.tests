@@ -1591,3 +1591,50 @@ test "a heading above its dish's unticked row is listed, and not cooked" with sc
           other text: Subject: RE: Order form / > [ ] Tomato soup
     """)
 }
+
+test "drop-downs and Word's boxes order the dishes that were chosen" with scenarios {
+  mails = [
+    office_mail(
+      ann,
+      "09:00",
+      "Lunch",
+      """
+        Content-Type: text/html; charset=utf-8
+
+        <p>Tomato soup <select><option>Yes<option selected>No</select></p>
+        <p>Chicken curry: <select><option selected>Yes<option>No</select></p>
+        """,
+    ),
+    office_mail(
+      bob,
+      "09:01",
+      "Lunch",
+      """
+        Content-Type: text/html; charset=utf-8
+
+        <p><span style="font-family:Wingdings">&uml;</span> Tomato soup</p>
+        <p><span style="font-family:Wingdings">&thorn;</span> Chicken curry</p>
+        """,
+    ),
+  ]
+
+  expect_sheet_for(one_word_menu, mails, none, """
+        0  Tomato soup
+        0  Caesar salad
+        2  Chicken curry
+        0  Fish pie
+
+    COULDN'T READ
+      (none)
+
+    NOT ON THE MENU, OR NOT UNDERSTOOD
+      (none)
+
+    ALL MAIL
+      Ann Lee <ann@example.com>
+        #1 at 09:00:00, counted: Chicken curry
+          other text: (not shown) Yes / (not shown) No
+      Bob Roy <bob@example.com>
+        #2 at 09:01:00, counted: Chicken curry
+    """)
+}
