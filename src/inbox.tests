@@ -1283,3 +1283,50 @@ test "a name is a heading only if it's short, alone, and above its own dish's ro
 
   expect from_ann("\n{text}").dishes == [soup]
 }
+
+// A row of an HTML form, as it declines its dish and as it chooses it.
+table Control  | declined: Str                                        | chosen: Str {
+  yes_or_no    | "DISH <select><option>Yes<option selected>No</select>" | "DISH <select><option selected>Yes<option>No</select>"
+  quantity     | "DISH: <select><option selected>0</option></select>" | "DISH: <select> <option selected> 1 </option> </select>"
+  polite       | "DISH<select><option selected>No thanks</select>"    | "DISH<select><option selected>Yes please</select>"
+  choice_first | "<select><option selected>No</select> DISH"          | "<select><option selected>Yes</select> DISH"
+  choice_cell  | "<table><tr><td>DISH<td><select><option selected>None</select></table>" | "<table><tr><td>DISH<td><select><option selected>1</select></table>"
+  wingdings    | "<span style='font-family:Wingdings'>&uml;</span> DISH" | "<span style='font-family:Wingdings'>&thorn;</span> DISH"
+  font_tag     | "DISH <font face='wingdings, serif'><b>o</b></font>" | "DISH <font face='wingdings, serif'><b>&yacute;</b></font>"
+  private_use  | "<span class=boxes>&#xf0a8;</span>DISH"              | "<span class=boxes>&#xf0fe;</span>DISH"
+  whole_line   | "<span class=boxes>&uml; DISH</span>"                | "<span class=boxes>&thorn; DISH</span>"
+  wingdings_2  | "<font face='Wingdings 2'>&pound;</font> DISH"       | "<font face='Wingdings 2'>R</font> DISH"
+}
+
+test "whatever its controls, a form orders the chosen dishes and passes over the rest" (
+  rows: [(Control, Bool); 3],
+) {
+  price = each("", ", £3")
+  var page = "<style>.boxes \{ font-family: Wingdings }</style>", wanted = List<Size>()
+  for dish, (control, is_wanted) in rows {
+    if is_wanted { wanted.push(dish) }
+    row = if is_wanted { control.chosen } else { control.declined }
+    page.add("<div>{row.replace("DISH", day_menu().dishes[dish].name + price)}</div>")
+  }
+
+  mail = from_ann("Content-Type: text/html\n\n{page}")
+  expect mail.is_order and mail.dishes == wanted
+  expect mail.unmatched.size == if price == "" { 0 } else { 3 }
+}
+
+test "a drop-down's choice may be the dish itself, whatever its label" {
+  label = each("Main:", "Caesar:", "Choose your dish")
+  row = "{label} <select><option selected>Salad</select> Dessert: <select><option selected>None"
+  mail = from_ann("Content-Type: text/html\n\n{row}")
+  expect mail.dishes == [salad]
+}
+
+test "only a font of symbols makes a letter a box" {
+  row = each(
+    "<font face=Arial>o</font>",
+    "<font face=Wingdings><font face=Arial>o</font></font>",
+    "<font face=Wingdings></font>o",
+  )
+
+  expect from_ann("Content-Type: text/html\n\n{row} Salad").unmatched == ["o Salad"]
+}
