@@ -127,6 +127,11 @@
   be another dish's. If spaces part it from them, it has to be dishes, a tick, a number or "yes".
 - A drop-down is empty if no choice is selected, or the selected one has an empty value, has no
   words, or begins "Select" or "Choose". That one is other text, after "(not shown)".
+- A drop-down's choice that only answers, as "Yes", "2" and "No thanks" do, belongs to the text
+  before it on its line, or else to the text after it. Where "No" wouldn't decline the whole row, as
+  after a price, it's listed as "[ ]". Any other choice is read as a line of its own.
+- In Wingdings and Wingdings 2, a lone character that's an empty box, a ticked box or a tick is read
+  as one.
 - A dish whose field has no answer, as in "Soup:" or "Soup: -", is listed and not counted. So are
   dishes in neighboring cells of an HTML table, which may only be its headings.
 - So is any dish on a line that has a box with only a dash in it, as in "[-] Soup" or "Soup (-)".

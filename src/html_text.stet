@@ -2,8 +2,9 @@
 import html { Tag }
 import unicode
 import html/appearance
+import unicode/symbol_fonts { Font }
 import ./page_styles { PageStyles }
-import ./vocabulary
+import ./vocabulary { Role }
 import ./words
 
 // What's written before the next text. It's held back so that tags in a row make only one gap.
@@ -15,6 +16,7 @@ data Context {
   quote_depth: Size = 0,
   is_struck: Bool = false,
   keeps_lines: Bool = false,
+  font: Font = :ordinary,
 }
 
 // Each line is marked once for each level, so without a limit the text could dwarf its source.
@@ -59,7 +61,7 @@ pub fn render(source: Str) -> Rendered {
     match token {
       :start(tag) => page.start(tag)
       :end(name) => page.end(name)
-      :text(text) => page.add_text(text, page.context())
+      :text(text) => page.add_text(with_boxes(text, page.context().font), page.context())
       :comment(_) => {}
     }
   }
@@ -67,6 +69,22 @@ pub fn render(source: Str) -> Rendered {
   for name in ["select", "textarea"] { page.end(name) }
   unseen = page.unseen.map(line => unicode.words(line).join(" ")).filter(line => line != "")
   Rendered { text: page.text, unseen }
+}
+
+// Word writes a box or a tick as a letter in a font of symbols. The words beside it are often left
+// in that font too, so only a letter that stands alone is taken for one.
+fn with_boxes(text: Str, font: Font) -> Text {
+  if font is not (:wingdings | :wingdings_2) { return text }
+  chars = " {text} ".char_list()
+  var boxed = ""
+  for at in 1..chars.size - 1 {
+    symbol = appearance.translate_symbols("{chars[at]}", font) else ""
+    is_alone = chars[at - 1].is_space() and chars[at + 1].is_space()
+    is_box = is_alone and (symbol == "☐" or vocabulary.is_tick(symbol))
+    if is_box { boxed.add(symbol) } else { boxed.push_char(chars[at]) }
+  }
+
+  boxed
 }
 
 fn is_block(name: Str) -> Bool {
@@ -124,6 +142,7 @@ fn Page.start(edit self, tag: Tag) {
     quote_depth: min(quote_depth, max_quote_depth),
     is_struck: outer.is_struck or is_struck,
     keeps_lines: style.keeps_line_breaks else (outer.keeps_lines or name is "pre" | "textarea"),
+    font: style.font else appearance.first_font(tag.get("face") else "") else outer.font,
   }
 
   if name == "style" { @media = tag.get("media") else "" }
@@ -194,12 +213,28 @@ fn Page.add_blank(edit self, context: Context) {
   @add_text(if follows_rule { " \{ } " } else { " ___ " }, context)
 }
 
-// A drop-down's selected choice is on a line of its own, unless it only asks for one to be made.
+// A drop-down's selected choice stays on its dish's line if it's an answer, such as "No". Any other
+// may be a dish itself, and has its own line.
 fn Page.add_choice(edit self, text: Str, context: Context) {
-  if is_prompt(words.split(text)) { return @unseen.extend([copy text, ""]) }
-  @break_line()
-  @add_words(text, context)
-  @break_line()
+  choice = words.split(text)
+  if is_prompt(choice) { return @unseen.extend([copy text, ""]) }
+  answer = vocabulary.answer_in(choice)
+  if answer is none { @break_line() }
+  if @gap == :nothing { @gap = :next_cell }
+  precedes_dish = answer is not none and @gap == :new_line
+
+  // "Soup, £3: No" would only decline the price, while an empty box declines its whole row.
+  needs_box = answer == :no and (precedes_dish or choice == ["n"] or has_several_clauses(@text))
+  @add_words(if needs_box { "[ ] " } else { "{text} " }, context)
+  if precedes_dish { @lead = :nothing } else { @break_line() }
+}
+
+// Whether the last line of this text has more than one clause, apart from a colon at its end.
+fn has_several_clauses(text: Str) -> Bool {
+  label = text.trim_end().trim_suffix(":")
+  start = label.bytes.find_last_where(byte => byte is ':' | '\n') else 0
+  sentence = words.split(label[start..])
+  [Role.colon, :joiner, :limit].any(role => vocabulary.has_role(sentence, role))
 }
 
 fn is_prompt(choice: [Text]) -> Bool {

@@ -298,7 +298,8 @@ fn only_names_sender(text: Str, names: [Text], menu: Menu) -> Bool {
 // "Ann" and "Thanks, Ann" are sign-offs. "Lunch for Ann" isn't, since her order follows it.
 fn is_sign_off(text: Str, names: [Text], menu: Menu) -> Bool {
   opening = words.split(passages.before_name(text, names) else return false)
-  (opening.is_empty() or vocabulary.has_greeting(opening)) and only_names_sender(text, names, menu)
+  (opening.is_empty() or vocabulary.has_role(opening, :greeting))
+    and only_names_sender(text, names, menu)
 }
 
 // A short name may be the sender's own too, but "Thanks, Tim Curry" mustn't change his lunch.

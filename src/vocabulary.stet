@@ -57,12 +57,34 @@ fn index_roles() -> Map<Text, Role> {
   index
 }
 
-pub fn has_greeting(sentence: [Text]) -> Bool {
+pub fn has_role(sentence: [Text], role: Role) -> Bool {
   for at in 0..sentence.size {
-    if phrase_at_start(sentence[at..])?.role == :greeting { return true }
+    if phrase_at_start(sentence[at..])?.role == role { return true }
   }
 
   false
+}
+
+pub type Answer = yes | no
+
+// Returns none if these words say any more than "Yes please", "2" or "No thanks" does.
+pub fn answer_in(sentence: [Text]) -> Answer? {
+  if sentence is ["y"] { return :yes }
+  if sentence is ["n"] { return :no }
+  var answer: Answer? = none, at = 0
+  while at < sentence.size {
+    phrase = try phrase_at_start(sentence[at..])
+    match phrase.role {
+      :no | :unticked => answer = :no
+      :yes | :tick | :extra => if answer is none { answer = :yes }
+      :filler | :greeting | :joiner => {}
+      else => return none
+    }
+
+    at += phrase.length
+  }
+
+  answer
 }
 
 pub fn is_tick(word: Str) -> Bool { roles.get(word) == :tick }
