@@ -1638,3 +1638,31 @@ test "drop-downs and Word's boxes order the dishes that were chosen" with scenar
         #2 at 09:01:00, counted: Chicken curry
     """)
 }
+
+test "a table with Yes and No columns orders the dishes that are marked Yes" with scenarios {
+  form = """
+    Content-Type: text/html
+
+    <table><tr><th>Dish<th>Yes<th>No
+    <tr><td>Tomato soup<td><td>X
+    <tr><td>Chicken curry<td>X<td></table>
+    """
+
+  expect_sheet([office_mail(ann, "09:00", "Lunch", form)], """
+        0  Tomato soup
+        0  Caesar salad
+        1  Chicken curry
+
+    COULDN'T READ
+      (none)
+
+    NOT ON THE MENU, OR NOT UNDERSTOOD
+      Ann Lee <ann@example.com>
+        #1 at 09:00:00, counted: Chicken curry
+          > Dish: Yes: No
+
+    ALL MAIL
+      Ann Lee <ann@example.com>
+        #1 at 09:00:00, counted: Chicken curry
+    """)
+}
