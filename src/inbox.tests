@@ -1330,3 +1330,67 @@ test "only a font of symbols makes a letter a box" {
 
   expect from_ann("Content-Type: text/html\n\n{row} Salad").unmatched == ["o Salad"]
 }
+
+// What a cell under Yes or No holds when it's marked, and when it isn't.
+table Marking | marked: Str                     | unmarked: Str {
+  cross       | "X"                             | ""
+  outlook     | "<p><b>✓</b></p>"               | "<p>&nbsp;</p>"
+  dashes      | "1"                             | "-"
+  typed_box   | "[x]"                           | "[ ]"
+  ruled       | "_x_"                           | "___"
+  radio       | "<input type=radio checked>"    | "<input type=radio>"
+  input       | "<input value=x>"               | "<input>"
+  wingdings   | "<font face=Wingdings>þ</font>" | "<font face=Wingdings>¨</font>"
+}
+
+// A table's row. DISH, YES and NO stand for what's in those columns.
+table Columns | row: Str {
+  usual       | "<td>DISH<td>YES<td>NO"
+  no_first    | "<td>DISH<td>NO<td>YES"
+  dish_last   | "<td>YES<td>NO<td>DISH"
+  spaced      | "<td><td colspan=2>DISH</td><td>YES</td><td></td><td>NO</td><td></td>"
+  priced      | "<td>DISH<td>£3<td>YES<td>NO"
+}
+
+fn Columns.write(self, dish: Str, yes: Str, no: Str) -> Text {
+  "<tr>{@row.replace("YES", yes).replace("NO", no).replace("DISH", dish)}</tr>"
+}
+
+// Each row has whether its Yes is marked, and whether its No is.
+test "under Yes and No, a dish is cooked if just Yes is marked, and listed unless just No is" (
+  marking: Marking,
+  rows: [(Bool, Bool); 3],
+) {
+  columns = each(Columns.all)
+  var page = columns.write("Dish", "<b>Yes</b>", "NO")
+  for dish, (is_yes, is_no) in rows {
+    cells =
+      [is_yes, is_no].map(is_marked => if is_marked { marking.marked } else { marking.unmarked })
+    page.add(columns.write(day_menu().dishes[dish].name, cells[0], cells[1]))
+  }
+
+  grid = "<table>{page}</table>"
+  mail = from_ann("Content-Type: text/html\n\n{each(grid, "<table><tr><td><td>{grid}</table>")}")
+  for dish, (is_yes, is_no) in rows {
+    is_listed = mail.unmatched.any(line => line.contains(day_menu().dishes[dish].name))
+    expect mail.dishes.has(dish) == (is_yes and not is_no)
+    if is_yes == is_no { expect is_listed }
+    if is_yes != is_no and columns is :usual | :no_first | :spaced { expect not is_listed }
+  }
+}
+
+test "Yes and No columns end with their table, and any words in them are kept" {
+  grid = "<table><tr><th>Dish<th>Yes<th>No<tr><td>Tomato soup<td><td>Pie instead</table>"
+  mail = from_ann("Content-Type: text/html\n\n{grid}<table><tr><td>Salad<td><td>X</table>")
+  expect mail.dishes == [salad] and mail.unmatched.any(line => line.ends_with("Pie instead"))
+}
+
+test "rows that a tall cell may have moved out of their columns are listed, and not cooked" {
+  rows = each(
+    "<th>Course<th>Dish<th>Yes<th>No<tr><td rowspan=2>Main<td>Custard<td><td>X<tr>",
+    "<th rowspan=2>Dish<th colspan=2>Wanted<tr><th>No<th>Yes<tr>",
+  )
+
+  mail = from_ann("Content-Type: text/html\n\n<table><tr>{rows}<td>Salad<td><td>X</table>")
+  expect mail.dishes.is_empty() and mail.unmatched.any(line => line.contains("Salad"))
+}
