@@ -130,6 +130,10 @@
 - A drop-down's choice that only answers, as "Yes", "2" and "No thanks" do, belongs to the text
   before it on its line, or else to the text after it. Where "No" wouldn't decline the whole row, as
   after a price, it's listed as "[ ]". Any other choice is read as a line of its own.
+- An HTML table's row with a cell that only says Yes and another that only says No (or Y and N, or
+  "Yes please" and "No thanks") heads those columns, and is listed. Below it, a mark under No is read
+  as "[ ]", and a row with both marked or neither is listed. So is every row from one with a cell
+  that spans rows, since its columns may have moved.
 - In Wingdings and Wingdings 2, a lone character that's an empty box, a ticked box or a tick is read
   as one.
 - A dish whose field has no answer, as in "Soup:" or "Soup: -", is listed and not counted. So are

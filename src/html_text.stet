@@ -3,6 +3,7 @@ import html { Tag }
 import unicode
 import html/appearance
 import unicode/symbol_fonts { Font }
+import ./answer_columns { RowAnswer, Table }
 import ./page_styles { PageStyles }
 import ./vocabulary { Role }
 import ./words
@@ -46,6 +47,7 @@ type Page {
   quote_depth: Size = 0,  // of the last line
   open: List<Element> = [],
   open_counts: Map<Text, Int> = Map(),  // so that a stray end tag needs no search
+  tables: List<Table> = [],  // those that are open
   has_label: Bool = false,  // the current row of a table has text, so a further cell is its value
   lead: Lead = :nothing,
   box_depth: Size? = none,      // how many elements are open around a box that has no label yet
@@ -66,7 +68,7 @@ pub fn render(source: Str) -> Rendered {
     }
   }
 
-  for name in ["select", "textarea"] { page.end(name) }
+  for name in ["select", "textarea", "table"] { page.end(name) }
   unseen = page.unseen.map(line => unicode.words(line).join(" ")).filter(line => line != "")
   Rendered { text: page.text, unseen }
 }
@@ -125,7 +127,12 @@ fn Page.start(edit self, tag: Tag) {
   is_struck = style.is_struck or name is "s" | "strike" | "del"
   breaks = not is_hidden and (is_block(name) or style.is_block or is_struck)
 
+  if name == "table" { @tables.push(Table.new()) }
   if name == "tr" { @end_row() }
+  if name is "td" | "th" and style.is_displayed != false and edit @tables.last() is some(grid) {
+    grid.start_cell(tag)
+  }
+
   if name is "td" | "th" and @has_label { @gap = :next_cell }
   if name is "td" | "th" and not @has_label and not is_hidden {
     @lead = if @lead == :nothing { :open_cell } else { :empty_cell }
@@ -165,6 +172,7 @@ fn Page.end(edit self, name: Str) {
   if name is "tr" | "table" { @end_row() }
   while @open.pop() is some(element) {
     @open_counts[element.name] -= 1
+    if element.name == "table" { _ = @tables.pop() }
     if element.name[..] is "select" | "textarea" and @awaits_answer { @add_blank(element.context) }
     if @box_depth is some(depth) and @open.size < depth { @box_depth = none }
     if element.context.is_hidden and appearance.separates_words(element.name) { @unseen.push("") }
@@ -174,7 +182,14 @@ fn Page.end(edit self, name: Str) {
 }
 
 fn Page.end_row(edit self) {
-  if @gap == :next_cell and not @text.ends_with(":") { @text.add(":") }  // The value is blank.
+  answer = if edit @tables.last() is some(grid) { grid.end_row() } else { RowAnswer.not_asked }
+  is_blank = match answer {
+    :not_asked => @gap == :next_cell
+    :missing => @has_label
+    :given => false
+  }
+
+  if is_blank and not @text.ends_with(":") { @text.add(":") }
   if @gap != :next_cell and @lead is :unanswered(at) and not has_own_field(@text[at..]) {
     @text.insert(at, " ___")
   }
@@ -263,9 +278,14 @@ fn Page.add_text(edit self, text: Str, context: Context) {
 }
 
 fn Page.add_words(edit self, text: Str, context: Context) {
+  if unicode.trim(text).is_empty() { return @write(text, context) }
+  @awaits_answer = false
+  @write(if edit @tables.last() is some(grid) { grid.read(text) } else { text }, context)
+}
+
+fn Page.write(edit self, text: Str, context: Context) {
   is_blank = unicode.trim(text).is_empty()
   if @gap != :nothing and is_blank { return }
-  if not is_blank { @awaits_answer = false }
   if not is_blank and @box_depth.take() is not none { @gap = :nothing }
   if context.quote_depth != @quote_depth { @gap = :new_line }  // This parts even a row's cells.
   if @gap != :nothing {
