@@ -69,7 +69,9 @@
   reply or a forward. It's read as part of an order in the subject, since it could be a dish.
 - A message that has In-Reply-To is a reply, whatever its subject, unless that's a forward's.
 - In a reply, a header with a sender and a date, in any order, begins a quote that runs to the end.
-  Under "Re:", an attached copy of the message that's answered is a quote too.
+  So does "Original Message", or GroupWise's header, which is one line between ">>>" and ">>>" with a
+  time or an address in it. Under "Re:", an attached copy of the message that's answered is a quote
+  too. README.md gives the languages. A forwarded header that isn't in English is listed.
 - Quoted text, a signature after `--`, other subjects and fields such as "Name:" are never counted.
   They're printed under their sender as "other text", in case they name a dish.
 - If the first line of text after a line that ends in "wrote:" isn't marked as quoted, all the rest

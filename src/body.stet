@@ -4,7 +4,8 @@ import unicode
 import extra/mime { Part }
 import ./envelope
 import ./html_text
-import ./passages { Passages, Relation }
+import ./languages { Relation }
+import ./passages { Passages }
 import ./words
 
 // An attachment that can't be read.

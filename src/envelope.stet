@@ -2,7 +2,8 @@
 import unicode
 import zone
 import extra/mime { Headers, Mailbox }
-import ./passages { Relation }
+import ./languages { Relation }
+import ./passages
 
 // Returns none unless From names exactly one address.
 pub fn sender(headers: Headers) -> Mailbox? {

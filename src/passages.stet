@@ -1,5 +1,6 @@
 // Separates what a sender wrote from the text around it, such as a quoted order or a signature.
 import unicode
+import ./languages { HeaderField, Relation }
 import ./words
 
 pub data Passages {
@@ -12,23 +13,20 @@ pub data Passages {
 // Where a line is. A signature runs until a forwarded message, and an unmarked quote to the end.
 type Place = text | signature | quote
 
-// How a message relates to the one that it includes.
-pub type Relation = reply | forward | unrelated
-
 // The first prefix that's known decides, since a server may put its own, such as "EXTERNAL:",
 // first.
 pub fn relation_of(subject: Str) -> Relation {
-  (labels, some(_)) = without_tags(subject).cut_last(':') else return :unrelated
+  untagged = with_plain_colons(without_tags(subject))
+  (labels, some(_)) = untagged.cut_last(':') else return :unrelated
   for label in labels.split(':') {
-    match prefix_in(label)[..] {
-      "re" | "aw" | "sv" => return :reply
-      "fw" | "fwd" | "wg" | "tr" => return :forward
-      else => {}
-    }
+    relation = languages.relation_by(prefix_in(label))
+    if relation != :unrelated { return relation }
   }
 
   :unrelated
 }
+
+fn with_plain_colons(text: Str) -> Text { text.replace("：", ":") }
 
 // Leaves out the server's mark in "*EXT* Re", and the count in "Re[2]".
 fn prefix_in(label: Str) -> Text {
@@ -104,7 +102,9 @@ pub fn Passages.add_message(edit self, own_relation: Relation, lines: [Text]) {
   if relation == :forward { @is_forward = true }
   @layers.push([])
   for at, marked in lines {
-    (marks, line) = without_quote_marks(marked)
+    (all_marks, line) = without_quote_marks(marked)
+    is_one_line_header = all_marks >= 3 and ends_groupwise_header(line)
+    marks = if is_one_line_header { all_marks - 3 } else { all_marks }
     if line == "--" and marks == depth and place == :text { place = :signature }
     line_words = words.split(line)
     if line_words.is_empty() { continue }
@@ -113,7 +113,8 @@ pub fn Passages.add_message(edit self, own_relation: Relation, lines: [Text]) {
     rest = lines[at..].first_items(2).map(next => copy without_quote_marks(next).1)
     header_size = if at < header_end { 0 } else { header_size_of(lines[at..]) }
     if header_size > 0 { header_end = at + header_size }
-    begins_other_message = header_size > 0 or line_words == ["original", "message"]
+    is_divider = is_one_line_header or languages.says_original_message(line_words.join(" "))
+    begins_other_message = header_size > 0 or is_divider
     is_heading = is_forward_heading(line_words)
     is_forwarded_quote = marks > depth and relation == :forward
     if place != :quote and (is_forwarded_quote or marks <= depth) {
@@ -129,8 +130,9 @@ pub fn Passages.add_message(edit self, own_relation: Relation, lines: [Text]) {
 
     // A forwarded message may itself be a reply. A subject within a reply is that of what it
     // quotes.
-    if relation != :reply and marks == depth and line.strip_prefix("Subject:") is some(inner) {
-      relation = relation_of(inner)
+    has_subject = line.starts_with("Subject:") or (at < header_end and field_of(line) == :subject)
+    if relation != :reply and marks == depth and has_subject {
+      relation = relation_of(with_plain_colons(line).cut(':').1 else panic("a field has a colon"))
     }
 
     // What follows "wrote:" in a forward is the form, unless it's a reply that was forwarded.
@@ -138,7 +140,7 @@ pub fn Passages.add_message(edit self, own_relation: Relation, lines: [Text]) {
       marks <= depth and says_who_wrote(line) and (relation == :reply or not @is_forward)
 
     if place == :signature and marks == 0 and @layers.size == 1 { @below_dashes.push(line) }
-    if place != :text or marks > depth or is_heading or is_boilerplate(rest) {
+    if place != :text or marks > depth or is_heading or is_divider or is_boilerplate(rest) {
       @asides.push(marked)
     } else {
       @layers[@layers.size - 1].push(line)
@@ -161,25 +163,25 @@ fn is_forward_heading(line_words: [Text]) -> Bool {
   line_words.join(" ")[..] is "forwarded message" | "begin forwarded message :"
 }
 
-type HeaderField = sender | date | to | cc | reply_to | subject
+// GroupWise's header is ">>> Ann Lee <ann@example.com> 1/6/2027 9:00 AM >>>". Its first three marks
+// aren't a quote's, and the lines that follow it have none.
+fn ends_groupwise_header(line: Str) -> Bool {
+  line.ends_with(">>>")
+    and line.bytes.any(byte => byte.is_digit())
+    and (line.has(':') or line.has('@'))
+}
 
-// The sender and the date are also known in the languages whose "Re:" is.
-table header_field(name: Str) -> HeaderField? {
-  "from" or "von" or "de" or "fran" or "fra" => :sender
-  "sent" or "date" or "gesendet" or "datum" or "envoye" or "skickat" or "sendt" or "dato" => :date
-  "to"                                       => :to
-  "cc"                                       => :cc
-  "reply to"                                 => :reply_to
-  "subject"                                  => :subject
-  else                                       => none
+fn field_of(line: Str) -> HeaderField? {
+  languages.header_field(try field_name(with_plain_colons(line)))
 }
 
 // Outlook doesn't mark each line of the message that it includes, but starts with its header.
 // Returns how many of these lines are such a header, which has a sender and a date in any order.
 fn header_size_of(lines: [Text]) -> Size {
+  if lines[0].starts_with("A:") { return 0 }  // It's an answer, since no header begins that way.
   var fields = List<HeaderField>(), size = 0
   for at, line in lines {
-    if header_field(field_name(without_quote_marks(line).1) else "") is some(field) {
+    if field_of(without_quote_marks(line).1) is some(field) {
       if fields.has(field) { break }
       fields.push(field)
       size = at + 1
@@ -201,7 +203,6 @@ fn is_boilerplate(rest: [Text]) -> Bool {
   line.starts_with("Sent from ")
     or line.starts_with("Get Outlook for ")
     or introduces_quote(rest)
-    or words.split(line) == ["original", "message"]
     or (field_name(line) is some(name) and is_detail(name))
 }
 
