@@ -169,6 +169,7 @@ const bob = "Bob Roy <bob@example.com>"
 const cai = "Cai Wu <cai@example.com>"
 const dee = "Dee Fox <dee@example.com>"
 const eli = "Eli Orr <eli@example.com>"
+const tim = "Tim Curry <tim.curry@example.com>"
 
 fn soup_for_ann() -> Text { office_mail(ann, "09:00", "Lunch", "\nTomato soup please") }
 
@@ -1793,5 +1794,110 @@ test "another language's \"Re:\" doesn't make thanks an order" with scenarios {
         #3 at 09:06:00, counted: Caesar salad
         #5 at 09:11:00, not counted: no dish
           other text: Subject: Antw: Lunch / > Caesar salad
+    """)
+}
+
+test "a signature that has a dish's short name in it changes no lunch" with scenarios {
+  mails = [
+    office_mail(ann, "09:00", "Lunch", "\nTomato soup"),
+    office_mail(tim, "09:01", "Lunch", "\nTomato soup"),
+    office_mail(
+      ann,
+      "09:10",
+      "Re: Lunch",
+      """
+        In-Reply-To: <menu@example.com>
+
+        Thanks,
+        Ann
+        Fish and Wildlife Division
+        """,
+    ),
+    office_mail(
+      tim,
+      "09:11",
+      "Re: Lunch",
+      """
+        In-Reply-To: <menu@example.com>
+
+        Thanks,
+        Tim
+        tim.curry@example.com
+        """,
+    ),
+    office_mail(bob, "09:12", "Lunch", "\nBob Roy\nChicken curry, no rice\nSalad please"),
+  ]
+
+  expect_sheet_for(one_word_menu, mails, none, """
+        2  Tomato soup
+        1  Caesar salad
+        1  Chicken curry
+        0  Fish pie
+
+    COULDN'T READ
+      Ann Lee <ann@example.com>, #3 at 09:10:00: it doesn't look like an order, so it replaces nothing
+      Tim Curry <tim.curry@example.com>, #4 at 09:11:00: it doesn't look like an order, so it replaces nothing
+
+    NOT ON THE MENU, OR NOT UNDERSTOOD
+      Ann Lee <ann@example.com>
+        #3 at 09:10:00, not counted: no dish
+          > Fish and Wildlife Division
+      Bob Roy <bob@example.com>
+        #5 at 09:12:00, counted: Chicken curry + Caesar salad
+          > Chicken curry, no rice
+      Tim Curry <tim.curry@example.com>
+        #4 at 09:11:00, not counted: no dish
+          > tim.curry@example.com
+
+    ALL MAIL
+      Ann Lee <ann@example.com>
+        #1 at 09:00:00, counted: Tomato soup
+        #3 at 09:10:00, not counted: no dish
+          other text: Ann / Subject: Re: Lunch
+      Bob Roy <bob@example.com>
+        #5 at 09:12:00, counted: Chicken curry + Caesar salad
+          other text: Bob Roy
+      Tim Curry <tim.curry@example.com>
+        #2 at 09:01:00, counted: Tomato soup
+        #4 at 09:11:00, not counted: no dish
+          other text: Tim / Subject: Re: Lunch
+    """)
+}
+
+test "a sign-off changes no lunch, even if it has a dish's full name in it" with scenarios {
+  mails = [
+    office_mail(tim, "09:00", "Lunch", "\nSoup"),
+    office_mail(
+      tim,
+      "09:10",
+      "Re: Lunch",
+      """
+        In-Reply-To: <menu@example.com>
+
+        Thanks,
+        Tim Curry
+        Tim Curry | Accounts
+        """,
+    ),
+  ]
+
+  expect_sheet_for("Soup\nCurry\n", mails, none, """
+        1  Soup
+        0  Curry
+
+    COULDN'T READ
+      Tim Curry <tim.curry@example.com>, #2 at 09:10:00: it doesn't look like an order, so it replaces nothing
+
+    NOT ON THE MENU, OR NOT UNDERSTOOD
+      Tim Curry <tim.curry@example.com>
+        #2 at 09:10:00, not counted: no dish
+          > Tim Curry
+          > Tim Curry | Accounts
+
+    ALL MAIL
+      Tim Curry <tim.curry@example.com>
+        #1 at 09:00:00, counted: Soup
+        #2 at 09:10:00, not counted: no dish
+          other text: Subject: Re: Lunch
     """)
 }
