@@ -1018,12 +1018,12 @@ fn from_name(name: Str, rest: Str) -> Mail {
   read_message("From: {name} <a@x>\n{rest}", day_menu())
 }
 
-test "a sign-off decides nothing, though the sender's name is a dish's short one" (
+test "a sign-off decides nothing, though the sender's name is a dish's" (
   typed: List<Typed>,
   sign_off: SignOff,
   footers: List<Footer>,
 ) {
-  (first, last) = each(("Caesar", "Lee"), ("Ann", "Custard"))
+  (first, last) = each(("Caesar", "Lee"), ("Ann", "Custard"), ("Ann", "Salad"), ("Tomato", "Soup"))
   subject = "Subject: {each("Re: Lunch", "Fwd: Your form", "Creme brulee")}\n"
   lines = typed.map(line => line.text) + [sign_off.text] + footers.map(line => line.text)
   for text in endings(lines.join("\n")) {
@@ -1462,4 +1462,33 @@ test "a line that only looks like part of a header begins no quote" {
 
   expect from_ann("Subject: Re: Menu\n\n{text}").dishes == [salad]
   expect from_ann("Subject: Re: Menu\n\nA: Salad\nFrom: Bob\nSent: today").dishes == [salad]
+}
+
+// A line of a signature that has a dish's name by chance. DISH stands for that one word.
+table Namesake | text: Str {
+  division     | "DISH and Wildlife Division"
+  address      | "ann.DISH@example.com"
+  title        | "Ann DISH | Accounts"
+  street       | "12 DISH Street, Ext. 0"
+  rule         | "Friends of DISH ________"
+  notice       | "If I'm away, ask Bob DISH instead"
+  two_dishes   | "DISH, Broth & Partners"
+}
+
+test "below a sign-off, a one-word name among unknown words is listed and changes nothing" (
+  typed: List<Typed>,
+  sign_off: SignOff,
+  footers: List<Namesake>,
+) {
+  subject = "Subject: {each("Re: Lunch", "Fwd: Your form", "Creme brulee")}\n"
+  name = each("Caesar", "Salad")
+  note = "{each("", "Caesar\n")}{typed.map(line => line.text).join("\n")}\n{sign_off.text}"
+  signature = footers.map(line => line.text.replace("DISH", name))
+  unsigned = endings(note)
+  for i, text in endings("{note}\n{signature.join("\n")}") {
+    (mail, alone) = (from_ann(subject + text), from_ann(subject + unsigned[i]))
+    expect mail.dishes == alone.dishes and mail.is_order == alone.is_order
+    listed = if typed.has(:dashes) { mail.asides } else { mail.unmatched }
+    expect signature.all(line => listed.has(line))
+  }
 }
