@@ -1,11 +1,7 @@
 # Notes
 
 ## Open questions
-- **Should a sender's own name ever be a dish?** With the short names "curry" and "caesar", "Thanks,
-  Tim Curry" would cancel his lunch, and "Thanks, Caesar" would order a salad, against rule 7. So a
-  short name in a sign-off is listed and decides nothing, and Caesar has to write "Caesar please". A
-  dish's full name there is still read as the dish, as README.md says of any line of a signature.
-  So is a short name on its other lines, as in "tim.curry@example.com".
+None.
 
 ## Rules that must always hold
 1. I'm counted once, for the last order of mine that the server received before the cutoff.
@@ -14,8 +10,8 @@
 4. If I ask for something that isn't on the menu, the cook sees it under my name.
 5. No mail vanishes: one that can't be read is listed, and doesn't stop the rest being counted.
 6. A dish that appears only in my reply's quote is never counted for me, unless the cook rules so.
-7. A reply with only thanks, my sign-off and a signature that names no dish never changes what
-   I get, unless the cook rules so.
+7. A reply with only thanks, my sign-off and a signature never changes what I get, unless the cook
+   rules so, or a line below the sign-off names a dish in several words or with no unknown word.
 8. A row that I left blank on a form is never cooked for me, unless the cook rules so.
 9. A digital signature, a contact card or the server's tag never changes what I get.
 10. Nothing in someone else's message can make mine a part of theirs.
@@ -89,8 +85,8 @@
 - The name has to be in the same case as in From, and may have "." or "!" after it. The first name
   in "Lee, Ann" is Ann. A sender whose From has no name has no sign-off.
 - "Lunch for Ann" isn't a sign-off, since it has no thanks or greeting.
-- A sign-off that has a dish's short name in it, and no full one, is listed and decides nothing. A
-  subject like that isn't the order, and is other text.
+- A subject that's only a sign-off isn't the order, even if it names a dish, and is other text.
+- A name's words are counted as they're matched, so "stir-fry" and "7up" each have two.
 - A sign-off after `--` is one too, so a logo below it decides nothing. A name or a dish
   below a forwarded message is taken as part of that message.
 - A picture is marked inline only by its Content-Disposition. One inside an attached message is read

@@ -210,7 +210,7 @@ fn add_subject(
   is_tagged = untagged != subject
   line = OrderLine { ..order_line.read(untagged, menu), text: subject }
   is_only_name = (not line.is_decision and only_names_sender(untagged, names, menu))
-    or (line.names_dish() and is_namesake_sign_off(untagged, names, menu))
+    or (line.names_dish() and is_sign_off(untagged, names, menu))
   if body_weight != :nothing or passages.relation_of(subject) != :unrelated or is_only_name {
     if is_tagged or not line.is_courtesy() { mail.asides.push("Subject: {subject}") }
     return :nothing
@@ -239,7 +239,8 @@ fn add_other_versions(edit mail: Mail, layers: [List<Text>], menu: Menu) {
 }
 
 // Adds lines to the order, and returns the greatest of their weights. A line of a signature is
-// listed like any other, in case it's a dish, but has no weight unless it names one from the menu.
+// listed like any other, in case it's a dish, but has no weight unless it's about one from the
+// menu.
 fn add_passage(
   edit mail: Mail,
   texts: [Text],
@@ -258,9 +259,13 @@ fn add_passage(
   }
 
   lines = texts.map(text => order_line.read(text, menu))
+  signature_start = signature_at else lines.size
   var unchosen_at = Map<Size, Size>()  // each dish's last row that wasn't filled in
   for at, line in lines {
-    if not line.is_unchosen { continue }
+    if not line.is_unchosen or (at >= signature_start and is_namesake(line, names, menu)) {
+      continue
+    }
+
     for dish in line.named { unchosen_at[dish] = at }
   }
 
@@ -272,14 +277,9 @@ fn add_passage(
       continue
     }
 
-    is_in_signature = signature_at is some(start) and at >= start
-    if is_in_signature and line.names_dish() and is_namesake_sign_off(text, names, menu) {
-      mail.unmatched.push(text)
-      continue
-    }
-
+    is_in_signature = at >= signature_start
     is_heading = line.is_short_name and unchosen_at.get(line.named[0]) is some(row) and at < row
-    if is_heading {
+    if is_heading or (is_in_signature and is_namesake(line, names, menu)) {
       mail.unmatched.push(text)
       continue
     }
@@ -302,9 +302,10 @@ fn is_sign_off(text: Str, names: [Text], menu: Menu) -> Bool {
     and only_names_sender(text, names, menu)
 }
 
-// A short name may be the sender's own too, but "Thanks, Tim Curry" mustn't change his lunch.
-fn is_namesake_sign_off(text: Str, names: [Text], menu: Menu) -> Bool {
-  is_sign_off(text, names, menu) and not menu.has_full_name_in(words.split(text))
+// Whether a line of a signature has a dish in it only as "Thanks, Tim Curry" and "Fish and Wildlife
+// Division" have.
+fn is_namesake(line: OrderLine, names: [Text], menu: Menu) -> Bool {
+  line.names_dish() and (line.may_be_chance or is_sign_off(line.text, names, menu))
 }
 
 // An order counts once for a dish, so a line that repeats one is shown to the cook. So is an

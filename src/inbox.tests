@@ -569,8 +569,14 @@ test "a first name may follow the surname in From" {
   expect not mail.is_order and mail.unmatched == ["Accounts"]
 }
 
-test "a line of a signature that names a dish still decides" {
-  (line, dishes) = each(("PS: salad", copy [salad][..]), ("No salad", []), ("Pea salad", []))
+test "a line of a signature still decides if it names a dish in two words, or has no unknown word" {
+  (line, dishes) = each(
+    ("PS: salad", copy [salad][..]),
+    ("Mixed leaves, no croutons", [salad]),
+    ("No salad", []),
+    ("Spicy tomato soup", []),
+  )
+
   mail = from_ann("Subject: Fwd: Your form\n{each(forwards("Thanks, Ann\nAccounts\n{line}"))}")
   expect mail.is_order and mail.dishes == dishes
 }
@@ -1050,7 +1056,7 @@ test "a dish's namesake can still order it" {
       "Subject: Fwd: Your form\n\nBegin forwarded message:\nCaesar",
     ),
   ).dishes == [salad]
-  expect from_name("Salad Lee", "\nSalad").dishes == [salad]
+  expect from_name("Salad Lee", "\nSalad please").dishes == [salad]
 }
 
 // What may be beside one of a row's two answers.

@@ -123,18 +123,6 @@ pub fn Menu.is_short_name(self, text: Str) -> Bool {
   @dish_named(text) is some(dish) and words_of(text) != words_of(@dishes[dish].name)
 }
 
-// Whether a dish's full name is anywhere among these words.
-pub fn Menu.has_full_name_in(self, sentence: [Text]) -> Bool {
-  for dish in @dishes {
-    name = words_of(dish.name)
-    for at in 0..sentence.size {
-      if sentence[at..].first_items(name.size) == name[..] { return true }
-    }
-  }
-
-  false
-}
-
 // How many words the longest name has.
 pub fn Menu.most_words(self) -> Size { @names.map((name, _) => name.size).max() else 0 }
 

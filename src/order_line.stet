@@ -2,7 +2,7 @@
 part blanks
 
 import unicode
-import ./menu { Menu }
+import ./menu { Match, Menu }
 import ./vocabulary { Role }
 import ./words
 
@@ -15,6 +15,7 @@ pub data OrderLine {
   is_correction: Bool,  // it says "instead", or the like
   is_unchosen: Bool,    // it's a form's row that's blank, unticked or declined
   is_short_name: Bool,  // it has a dish's short name, and nothing else
+  may_be_chance: Bool,  // it has an unknown word, and names dishes only by one-word names
 }
 
 pub fn OrderLine.names_dish(self) -> Bool { not @named.is_empty() }
@@ -22,12 +23,12 @@ pub fn OrderLine.names_dish(self) -> Bool { not @named.is_empty() }
 // Whether the line has nothing to tell the kitchen, as "Hi all," and "Thanks!" haven't.
 pub fn OrderLine.is_courtesy(self) -> Bool { @is_understood and not @is_decision }
 
-type Token = dish(Size) | known(Role) | unknown
+type Token = dish(Match) | known(Role) | unknown
 
 fn has_dish(tokens: [Token]) -> Bool { tokens.any(token => token is :dish(_)) }
 
 fn dishes_in(tokens: [Token]) -> List<Size> {
-  tokens.filter_map(token => if token is :dish(dish) { dish } else { none })
+  tokens.filter_map(token => if token is :dish(found) { found.dish } else { none })
 }
 
 fn says_yes(token: Token) -> Bool { token is :known(:yes | :tick) }
@@ -62,6 +63,8 @@ pub fn read(text: Str, menu: Menu) -> OrderLine {
     is_short_name: has_dish(tokens)
       and menu.is_short_name(without_list_number(text))
       and not has_marked_box(text),
+    may_be_chance: tokens.has(:unknown)
+      and not tokens.any(token => token is :dish(found) and found.length > 1),
   }
 }
 
@@ -91,7 +94,7 @@ fn tokenize(sentence: [Text], menu: Menu) -> List<Token> {
   var tokens = List<Token>(), at = 0
   while at < sentence.size {
     if menu.dish_at_start(sentence[at..]) is some(found) {
-      tokens.push(:dish(found.dish))
+      tokens.push(:dish(found))
       at += found.length
     } else if vocabulary.phrase_at_start(sentence[at..]) is some(phrase) {
       if phrase.role is not (:filler | :greeting) { tokens.push(:known(phrase.role)) }
