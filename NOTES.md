@@ -132,8 +132,8 @@ None.
   "Yes please" and "No thanks") heads those columns, and is listed. Below it, a mark under No is read
   as "[ ]", and a row with both marked or neither is listed. So is every row from one with a cell
   that spans rows, since its columns may have moved.
-- In Wingdings and Wingdings 2, a lone character that's an empty box, a ticked box or a tick is read
-  as one.
+- In Wingdings and Wingdings 2, a character that's an empty box, a ticked box or a tick is read as
+  one, unless it may be part of a word.
 - A dish whose field has no answer, as in "Soup:" or "Soup: -", is listed and not counted. So are
   dishes in neighboring cells of an HTML table, which may only be its headings.
 - So is any dish on a line that has a box with only a dash in it, as in "[-] Soup" or "Soup (-)".

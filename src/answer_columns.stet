@@ -71,7 +71,7 @@ pub fn Table.end_row(edit self) -> RowAnswer {
 }
 
 fn heading_in(text: Str) -> Answer? {
-  match unicode.trim(text).lower_ascii()[..] {
+  match unicode.trim(text).trim_suffix(":").lower_ascii()[..] {
     "yes" | "y" | "yes please" => :yes
     "no" | "n" | "no thanks" => :no
     else => none

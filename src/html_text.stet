@@ -82,7 +82,8 @@ fn with_boxes(text: Str, font: Font) -> Text {
   for at in 1..chars.size - 1 {
     symbol = appearance.translate_symbols("{chars[at]}", font) else ""
     is_alone = chars[at - 1].is_space() and chars[at + 1].is_space()
-    is_box = is_alone and (symbol == "☐" or vocabulary.is_tick(symbol))
+    may_be_text = chars[at].utf8_size() == 1 or unicode.is_letter(chars[at])
+    is_box = (is_alone or not may_be_text) and (symbol == "☐" or vocabulary.is_tick(symbol))
     if is_box { boxed.add(symbol) } else { boxed.push_char(chars[at]) }
   }
 

@@ -1498,3 +1498,14 @@ test "below a sign-off, a one-word name among unknown words is listed and change
     expect signature.all(line => listed.has(line))
   }
 }
+
+test "a row isn't cooked because of how its form words its instructions or draws its boxes" {
+  text = each(
+    "\nSalad: Yes No (circle one)",
+    "\nSalad: Yes No (please delete one)",
+    "Content-Type: text/html\n\n<font face=Wingdings>&uml;Salad</font>",
+    "Content-Type: text/html\n\n<table><tr><th>Dish<th>Yes:<th>No:<tr><td>Salad<td><td>X</table>",
+  )
+
+  expect from_ann(text).dishes.is_empty()
+}

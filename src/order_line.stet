@@ -147,6 +147,7 @@ fn offers_both_answers(sentence: [Text]) -> Bool {
     match unmarked[at..] {
       ["no" | "n", "yes" | "y", ..] | ["no" | "n", "/" | "or", "yes" | "y", ..] => return true
       ["yes" | "y", "no" | "n"] | ["yes" | "y", "/" | "or", "no" | "n", ..] => return true
+      ["yes" | "y", "no" | "n", "circle" | "delete" | "tick" | "please", ..] => return true
 
       // "Yes - no croutons" has only one answer.
       ["yes" | "y", "no" | "n", next, ..] if not next.chars.any(unicode.is_letter) => return true
