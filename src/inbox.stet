@@ -75,6 +75,11 @@ fn read_message(bytes: [u8], menu: Menu) -> Mail {
     }
   }
 
+  // Every dish that a line names is counted, unless the line is kept or only declines it.
+  claim every layer in found.text.layers + found.other_versions.layers {
+    every text in layer { accounts_for(result, text, menu) }
+  }
+
   claim every text in found.text.asides + found.other_versions.asides { result.asides.has(text) }
   claim every file in found.unread_files {
     result.unmatched.has("(attachment, not read: {file.name})")
@@ -130,6 +135,12 @@ spec fn shows(mail: Mail, line: Text) -> Bool {
     or mail.unmatched.has("(other version, not counted) {line}")
 }
 
+spec fn accounts_for(mail: Mail, line: Text, menu: Menu) -> Bool {
+  shows(mail, line)
+    or order_line.only_declines(line, menu)
+    or every dish in order_line.read(line, menu).named { mail.dishes.has(dish) }
+}
+
 // A subject that has the server's tag is kept whole, even if the rest of it was understood.
 spec fn keeps_subject(mail: Mail, subject: Text, menu: Menu) -> Bool {
   (order_line.read(subject, menu).is_understood and passages.without_server_tag(subject) == subject)
@@ -156,6 +167,7 @@ spec fn adds_to(before: Mail, after: Mail) -> Bool {
     and after.is_damaged == before.is_damaged
     and (not before.is_damaged or after.dishes == before.dishes)
     and (not has_each_dish_once(before) or has_each_dish_once(after))
+    and before.dishes.is_prefix_of(after.dishes)
     and before.unmatched.is_prefix_of(after.unmatched)
     and before.asides.is_prefix_of(after.asides)
 }
@@ -176,20 +188,28 @@ fn add_layers(
 
   claim every layer in layers {
     every text in layer {
-      order_line.read(text, menu).is_understood or shows(mail, text)
+      (order_line.read(text, menu).is_understood or shows(mail, text))
+        and accounts_for(mail, text, menu)
     }
   }
 
   var weight = add_passage(edit mail, layers[0], names, menu, signature_at: sign_off_at)
   for layer in layers[1..] {
     if weight == :decision {
-      for text in layer { mail.unmatched.push("(forwarded, not counted) {text}") }
+      add_overruled(edit mail, layer)
     } else {
       weight = weight.at_least(add_passage(edit mail, layer, names, menu, signature_at: none))
     }
   }
 
   weight
+}
+
+fn add_overruled(edit mail: Mail, texts: [Text]) {
+  claim adds_to(old mail, mail) and mail.dishes == old mail.dishes
+  claim every text in texts { shows(mail, text) }
+
+  for text in texts { mail.unmatched.push("(forwarded, not counted) {text}") }
 }
 
 // Some people put their whole order in the subject. Returns its weight.
@@ -226,7 +246,8 @@ fn add_other_versions(edit mail: Mail, layers: [List<Text>], menu: Menu) {
   claim adds_to(old mail, mail) and mail.dishes == old mail.dishes
   claim every layer in layers {
     every text in layer {
-      order_line.read(text, menu).is_understood or shows(mail, text)
+      (order_line.read(text, menu).is_understood or shows(mail, text))
+        and accounts_for(mail, text, menu)
     }
   }
 
@@ -255,7 +276,8 @@ fn add_passage(
   }
 
   claim every text in texts {
-    order_line.read(text, menu).is_understood or shows(mail, text)
+    (order_line.read(text, menu).is_understood or shows(mail, text))
+      and accounts_for(mail, text, menu)
   }
 
   lines = texts.map(text => order_line.read(text, menu))
@@ -314,6 +336,7 @@ fn add_line(edit mail: Mail, line: OrderLine) -> Weight {
   claim adds_to(old mail, mail)
   claim every dish in mail.dishes { (old mail).dishes.has(dish) or line.dishes.has(dish) }
   claim line.is_understood or mail.unmatched.has(line.text)
+  claim mail.unmatched.has(line.text) or every dish in line.dishes { mail.dishes.has(dish) }
 
   var is_complete = line.is_understood
   for dish in line.dishes {

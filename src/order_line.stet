@@ -42,6 +42,21 @@ pub fn read(text: Str, menu: Menu) -> OrderLine {
     every word in 0..sentence.size { is_known(sentence, word, menu) }
   }
 
+  // Nor is it understood if a dish in it is left out, unless that's all that it says.
+  spec found = tokenize(sentence, menu)
+  claim every token in found {
+    if token is :dish(name) { result.named.has(name.dish) and result.is_decision }
+  }
+
+  claim if result.is_understood and not only_declines(text, menu) {
+    every dish in result.named { result.dishes.has(dish) }
+  }
+
+  claim result.named.is_empty() or result.is_decision
+  claim if result.names_dish() and has_unfilled_blank(text, menu) {
+    result.dishes.is_empty() and not result.is_understood
+  }
+
   line_words = sentence_of(text)
   all_tokens = tokenize(line_words, menu)
   tokens = all_tokens.filter(token => not says_yes(token))
@@ -66,6 +81,13 @@ pub fn read(text: Str, menu: Menu) -> OrderLine {
     may_be_chance: tokens.has(:unknown)
       and not tokens.any(token => token is :dish(found) and found.length > 1),
   }
+}
+
+// The line has "no" or an empty box, and no unknown word, and nothing in it says yes.
+pub spec fn only_declines(text: Str, menu: Menu) -> Bool {
+  tokens = tokenize(sentence_of(text), menu)
+  (tokens.has(:known(:no)) or tokens.has(:known(:unticked)))
+    and every token in tokens { token is not (:unknown | :known(:yes | :tick)) }
 }
 
 spec fn is_known(sentence: [Text], word: Int, menu: Menu) -> Bool {
@@ -223,10 +245,20 @@ fn has_field_without_dish(tokens: [Token], text: Str) -> Bool {
 // may name that dish again, as "salad (Caesar)" does, and then the dish is returned twice.
 fn read_clauses(tokens: [Token]) -> (List<Size>, Bool) {
   claim if tokens.has(:unknown) { not result.1 }
+  claim if result.1 {
+    every token in tokens {
+      if token is :dish(found) { result.0.has(found.dish) }
+    }
+  }
 
   var dishes = List<Size>(), is_understood = true, rest = tokens
   while not rest.is_empty() {
     invariant if tokens.has(:unknown) { rest.has(:unknown) or not is_understood }
+    invariant if is_understood {
+      every token in tokens {
+        if token is :dish(found) { dishes.has(found.dish) or rest.has(token) }
+      }
+    }
 
     (clause, ending, after) = cut_clause(rest)
     rest = after
