@@ -52,6 +52,7 @@ type Page {
   lead: Lead = :nothing,
   box_depth: Size? = none,      // how many elements are open around a box that has no label yet
   awaits_answer: Bool = false,  // a drop-down or a text area is open, and has shown nothing so far
+  follows_rule: Bool = false,   // the last cell or line has underscores, and no braces after them
 }
 
 // A table's row becomes "label: value", or "___ label" if it has only an empty cell before that. A
@@ -174,7 +175,10 @@ fn Page.end(edit self, name: Str) {
   while @open.pop() is some(element) {
     @open_counts[element.name] -= 1
     if element.name == "table" { _ = @tables.pop() }
-    if element.name[..] is "select" | "textarea" and @awaits_answer { @add_blank(element.context) }
+    if element.name[..] is "select" | "textarea" and replace(edit @awaits_answer, false) {
+      @add_blank(element.context)
+    }
+
     if @box_depth is some(depth) and @open.size < depth { @box_depth = none }
     if element.context.is_hidden and appearance.separates_words(element.name) { @unseen.push("") }
     if element.is_block { @break_line() }
@@ -221,12 +225,9 @@ fn Page.add_input(edit self, tag: Tag, context: Context) {
   if @lead is :unanswered(_) { @lead = :nothing }  // The control has the row's answer.
 }
 
-const field_marks = ascii_set("_\{:\n")
-
 // Two lines of underscores would read as one, with the text between them written on it.
 fn Page.add_blank(edit self, context: Context) {
-  follows_rule = @gap == :nothing and @text.bytes.last_where(byte => field_marks.has(byte)) == '_'
-  @add_text(if follows_rule { " \{ } " } else { " ___ " }, context)
+  @add_text(if @follows_rule and @gap == :nothing { " \{ } " } else { " ___ " }, context)
 }
 
 // A drop-down's selected choice stays on its dish's line if it's an answer, such as "No". Any other
@@ -239,9 +240,14 @@ fn Page.add_choice(edit self, text: Str, context: Context) {
   if @gap == :nothing { @gap = :next_cell }
   precedes_dish = answer is not none and @gap == :new_line
 
-  // "Soup, £3: No" would only decline the price, while an empty box declines its whole row.
-  needs_box = answer == :no and (precedes_dish or choice == ["n"] or has_several_clauses(@text))
-  @add_words(if needs_box { "[ ] " } else { "{text} " }, context)
+  if answer == :no {
+    // "Soup, £3: No" would only decline the price, while an empty box declines its whole row.
+    needs_box = precedes_dish or choice == ["n"] or has_several_clauses(@text)
+    @write(if needs_box { "[ ] " } else { "{text} " }, context)
+  } else {
+    @add_words("{text} ", context)
+  }
+
   if precedes_dish { @lead = :nothing } else { @break_line() }
 }
 
@@ -279,14 +285,17 @@ fn Page.add_text(edit self, text: Str, context: Context) {
 }
 
 fn Page.add_words(edit self, text: Str, context: Context) {
-  if unicode.trim(text).is_empty() { return @write(text, context) }
-  @awaits_answer = false
-  @write(if edit @tables.last() is some(grid) { grid.read(text) } else { text }, context)
+  if not unicode.trim(text).is_empty() and edit @tables.last() is some(grid) {
+    return @write(grid.read(text), context)
+  }
+
+  @write(text, context)
 }
 
 fn Page.write(edit self, text: Str, context: Context) {
   is_blank = unicode.trim(text).is_empty()
   if @gap != :nothing and is_blank { return }
+  if not is_blank { @awaits_answer = false }
   if not is_blank and @box_depth.take() is not none { @gap = :nothing }
   if context.quote_depth != @quote_depth { @gap = :new_line }  // This parts even a row's cells.
   if @gap != :nothing {
@@ -302,9 +311,11 @@ fn Page.write(edit self, text: Str, context: Context) {
     @text.add(" ")
     @gap = :nothing
     @has_label = true
+    @follows_rule = false
   }
 
   for c in text.chars {
+    if c is '_' | '{' { @follows_rule = c == '_' }
     if not c.is_space() { @text.push_char(c) } else if not @text.ends_with(" ") { @text.add(" ") }
   }
 }
