@@ -1,7 +1,9 @@
 # Notes
 
 ## Open questions
-None.
+- **Does anyone's mail lay out its text in a table, after an empty cell?** Such a row can't be told
+  from a form's blank one, so it's written with "___" before it. By the rule on blanks, even "Soup
+  and salad" there is listed and not counted.
 
 ## Rules that must always hold
 1. I'm counted once, for the last order of mine that the server received before the cutoff.
@@ -65,9 +67,9 @@ None.
   reply or a forward. It's read as part of an order in the subject, since it could be a dish.
 - A message that has In-Reply-To is a reply, whatever its subject, unless that's a forward's.
 - In a reply, a header with a sender and a date, in any order, begins a quote that runs to the end.
-  So does "Original Message", or GroupWise's header, which is one line between ">>>" and ">>>" with a
-  time or an address in it. Under "Re:", an attached copy of the message that's answered is a quote
-  too. README.md gives the languages. A forwarded header that isn't in English is listed.
+  So does "Original Message", or GroupWise's header, which is one line between ">>>" and ">>>" with
+  a time or an address in it. Under "Re:", an attached copy of the message that's answered is a
+  quote too. README.md gives the languages. A forwarded header that isn't in English is listed.
 - Quoted text, a signature after `--`, other subjects and fields such as "Name:" are never counted.
   They're printed under their sender as "other text", in case they name a dish.
 - If the first line of text after a line that ends in "wrote:" isn't marked as quoted, all the rest
@@ -129,9 +131,9 @@ None.
   before it on its line, or else to the text after it. Where "No" wouldn't decline the whole row, as
   after a price, it's listed as "[ ]". Any other choice is read as a line of its own.
 - An HTML table's row with a cell that only says Yes and another that only says No (or Y and N, or
-  "Yes please" and "No thanks") heads those columns, and is listed. Below it, a mark under No is read
-  as "[ ]", and a row with both marked or neither is listed. So is every row from one with a cell
-  that spans rows, since its columns may have moved.
+  "Yes please" and "No thanks") heads those columns, and is listed. Below it, a mark under No is
+  read as "[ ]", and a row with both marked or neither is listed. So is every row from one with a
+  cell that spans rows, since its columns may have moved.
 - In Wingdings and Wingdings 2, a character that's an empty box, a ticked box or a tick is read as
   one, unless it may be part of a word.
 - A dish whose field has no answer, as in "Soup:" or "Soup: -", is listed and not counted. So are

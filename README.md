@@ -46,9 +46,8 @@ If a line has a second "=", an empty name or a name that's already taken, there'
 error gives the line's number.
 
 A short name is read wherever the full one would be, so choose words that only mean the dish. With
-"lunch" as one, "Thanks for lunch" is an order. With "soup", so is a form's heading that only says
-"Soup". The one exception is a sender's own name in their sign-off, as in "Thanks, Tim Curry", which
-is listed and decides nothing.
+"lunch" as one, "Thanks for lunch" is an order. The exceptions are a form's headings and a sender's
+signature, which are described below.
 
 ## Rulings
 Where a message was misread, or couldn't be read, the cook can say what it is in a file, and run the
@@ -85,6 +84,59 @@ Mutt's may. There a sender could type a separator line in their body, and what f
 read as another message, with any From and Received that they chose. They could order after the
 cutoff, or replace or cancel someone else's order.
 
+## Forms
+A line with a dish and an unfilled blank is listed, and counts for no dish. A blank is underscores,
+four or more dots, empty braces, or an empty HTML input, text area or drop-down. It's filled if a
+tick or a number touches it, as in "Soup ___x", or it's on both sides of the answer, as in
+"Main: __Soup__". A row that only declines its dish, such as "[ ] Soup", is passed over.
+
+A row that offers both answers, such as "Soup: yes _x_ no ___" or "Soup [x] [ ]", is listed and
+counts for no dish, whichever is marked. So is a short name that's alone on its line, above that
+dish's blank or unticked row in the same text, since it's a heading.
+
+HTML forms may also have Yes and No columns, drop-downs beside their dishes, and Word's boxes in
+Wingdings.
+
+These rules have their limits:
+- A form needs each answer and each blank on its dish's own line, as text or an HTML control. Boxes
+  that are pictures, and striking out in plain text by dashes, aren't seen.
+- Any unfilled blank keeps its whole line from being counted, even one that's for a remark. "Soup
+  please...." and "Soup ___ x" are listed too.
+- Dashes and three dots aren't blanks, so "Soup ----" is counted. A bare number that touches a blank
+  fills it, even if it's a price. A blank on each side of a dish is taken as filled.
+- An empty cell isn't a blank if its row has something else, such as a price, which may be taken for
+  the answer. That doesn't apply under Yes and No.
+- Yes and No columns are only followed in HTML and in English. If such a table has a cell that spans
+  rows, its rows are listed from there on, and not counted.
+- A heading is still an order if it's the dish's full name, or has any other word.
+
+## Replies and forwards
+A reply's quote is never counted, while a forwarded form is. They're told apart by the subject's
+prefix, whose colon may be full-width, or else by In-Reply-To. A quote that isn't marked by `>` is
+found by its header's sender and date, in any of these languages:
+
+| Language | Reply | Forward | Sender | Date |
+|-|-|-|-|-|
+| English | Re | Fw, Fwd | From | Sent, Date |
+| Chinese (simplified) | 回复, 答复 | 转发 | 发件人 | 发送时间, 日期 |
+| Danish, Norwegian | SV | | Fra | Sendt, Dato |
+| Dutch | Antw | Doorst | Van | Verzonden, Datum |
+| French | Re | TR | De | Envoyé, Date |
+| German | AW | WG | Von | Gesendet, Datum |
+| Italian | R | I | Da | Inviato, Data |
+| Polish | Odp | PD | Od | Wysłano, Wysłane, Data |
+| Portuguese | RES | ENC | De | Enviado, Enviado em, Enviada em, Data |
+| Spanish | Re | RV | De | Enviado, Enviado el, Fecha |
+| Swedish | SV | | Från | Skickat, Datum |
+
+GroupWise's header, `>>> Ann Lee <ann@example.com> 1/6/2027 9:00 AM >>>`, is known if it's on one
+line. "… wrote:" and "Forwarded message" are only known in English, as are an order's own words.
+
+Under any other header, an unmarked quote is read as the sender's own words, so its dishes are
+counted. A subject with any other prefix may be read as the order. A forward that has In-Reply-To,
+and whose prefix is unknown or was removed, is read as a reply unless it has a "Forwarded message"
+line.
+
 ## Signatures
 A job title can't be told from a dish, so signatures are found by one rule. A sign-off is a line,
 outside any quote or forwarded form, with only the sender's full or first name as From gives it,
@@ -94,11 +146,17 @@ message, or else to the end.
 A line of it that names no dish from the menu decides nothing. It doesn't make the message an order,
 keep the subject from being the order, or overrule a forwarded form. Nor does a picture that's
 marked inline, such as a logo, in a message that has a sign-off. Both are still listed as not
-understood. A line that does name a dish from the menu is read like any other, unless it's a
-sign-off that only has a short name.
+understood.
+
+The same goes for a line that has an unknown word and names dishes only by one-word names, such as
+"Fish and Wildlife Division" or "tim.curry@example.com". It also goes for a sign-off that names a
+dish, such as "Thanks, Tim Curry". Any other line that names a dish is read as usual.
 
 The rule has its limits:
-- "Pizza instead" or "Cancel" typed below the sign-off is listed, but an earlier order stands.
+- "Pizza instead", "Cancel" or "Soup, no croutons" typed below the sign-off is listed, but an
+  earlier order stands. Someone whose first name is Caesar has to write "Caesar please".
+- A line of a signature still decides if it has a name of several words, as "Fish and Chips
+  Division" may, or if it has no unknown word, as "Curry" alone hasn't.
 - A signature with no such sign-off, as under a nickname, is read as part of the order, so it can
   replace an earlier one. A signature after `--` is always set aside.
 
@@ -106,11 +164,7 @@ The rule has its limits:
 - A later message that can't be understood still replaces an order, and is flagged, since it may ask
   for something that isn't on the menu.
 - A banner that a server adds is read as the sender's own words.
-- A form needs each answer on its dish's own line, as text or an HTML control. Boxes that are
-  pictures, and striking out in plain text by dashes, aren't seen.
-- Anything else in a row between bars, such as a price or a second dish, is taken for its answer.
 - Only format=flowed lines are joined.
-- A forward whose subject was replaced is read as a reply, unless it has a "Forwarded message" line.
 - Text outside an undamaged message's parts isn't read.
 
 ## What's proved
@@ -160,8 +214,12 @@ messages that were found in the file, and the lines of text that were found in e
 - Every message goes on to the sheet, except perhaps a first one that has no Received field.
 - Telling a sender's own lines from quotes and other text loses no line that has a word.
 - A line or a subject is kept for the sheet if it has an unknown word, which is one that isn't part
-  of a dish's name or of a known phrase, such as "please". A line with only known words may be left
-  off, even if it names a dish that wasn't counted.
+  of a dish's name or of a known phrase, such as "please".
+- Each dish that was found in a line is among its message's dishes, or else the line is kept for the
+  sheet. The one exception is a line that has a word for no or an empty box, no unknown word, and no
+  tick or word for yes. That such a line does no more than decline its dish is only tested.
+- A line in which a dish and an unfilled blank were found is kept, and gives no dish. Finding the
+  blanks, and whether they're filled, is only tested.
 - A subject in which the server's tag was found is kept whole. An attachment that was found
   unreadable is named.
 - Dishes are read only from the subject, from lines taken as the sender's own, and from forwarded
@@ -179,8 +237,8 @@ messages that were found in the file, and the lines of text that were found in e
   on, and tested before them. NOTES.md says what isn't read at all, such as a PDF.
 - Splitting a line into words, and which phrases are known.
 - Which dishes a message asks for, and whether it's an order. That includes the rules on quotes,
-  thank-yous, signatures, digital signatures, contact cards, the server's tag and a form's blank
-  rows, which are tested on generated mail.
+  thank-yous, signatures, digital signatures, contact cards, the server's tag, other languages, and
+  a form's blanks, headings, columns and controls, which are tested on generated mail.
 - That a dish which is named twice is still counted, and that the line which repeats it is listed.
 - Reading the files, and working out the cutoff.
 - Cutting a line of the menu into names, that a good menu is accepted, that a line which repeats its
