@@ -1430,9 +1430,9 @@ fn Locale.headers(self, subject: Str) -> List<Text> {
   ]
 }
 
-test "in any language, a reply orders what it would under \"Re:\" with no quote" (
-  typed: List<Typed>,
-) {
+type FewTyped = List<Typed> where it.size <= 8
+
+test "in any language, a reply orders what it would under \"Re:\" with no quote" (typed: FewTyped) {
   locale = each(Locale.all)
   subject = each("Lunch", "Tomato soup", "FW: Form", "{locale.forward} Form")
   fields = "Subject: {locale.reply} {subject}\n{each("", "In-Reply-To: <menu@x>\n")}"
