@@ -1,10 +1,5 @@
 # Notes
 
-## Open questions
-- **Does anyone's mail lay out its text in a table, after an empty cell?** Such a row can't be told
-  from a form's blank one, so it's written with "___" before it. By the rule on blanks, even "Soup
-  and salad" there is listed and not counted.
-
 ## Rules that must always hold
 1. I'm counted once, for the last order of mine that the server received before the cutoff.
 2. An order of mine that came too late never changes what I get, whatever its Date says.
@@ -142,7 +137,8 @@
 - So is a row between bars whose other cells, one or more, are all empty, as in "| Soup | |". A cell
   with only dashes, dots or underscores is empty. "| Soup |" and "| x | Soup | |" count.
 - An HTML row that has just an empty cell and then a dish is blank too, and is listed as "___ Soup".
-  It isn't if the dish's cell has its own colon, underscores, box or tick, as "Main: Soup" has.
+  So is free text after a cell that only lays out the page, such as "Soup and salad". Neither is if
+  its cell has its own colon, underscores, box or tick, as "Main: Soup" has.
 - A short name alone on its line is a heading if that dish has a blank, unticked or declined row
   anywhere below it in the same text. It's listed and not counted. A quote, a forwarded message and
   an attachment are each another text.
