@@ -1901,3 +1901,405 @@ test "a sign-off changes no lunch, even if it has a dish's full name in it" with
           other text: Subject: Re: Lunch
     """)
 }
+
+const three_dishes = "Tomato soup = soup\nCaesar salad = salad\nChicken curry = curry\n"
+
+test "a row with no mark under Yes or No is listed, and so is text after an empty cell"
+    with scenarios {
+  mails = [
+    office_mail(
+      ann,
+      "09:00",
+      "Lunch",
+      """
+        Content-Type: text/html; charset=utf-8
+
+        <table><tr><th>Dish<th>Yes<th>No
+        <tr><td>Tomato soup<td><td>X
+        <tr><td>Caesar salad<td><td>
+        <tr><td>Chicken curry<td>X<td></table>
+        """,
+    ),
+    office_mail(
+      bob,
+      "09:05",
+      "Lunch",
+      """
+        Content-Type: text/html; charset=utf-8
+
+        <table><tr><td></td><td>Soup and salad</td></tr></table>
+        """,
+    ),
+  ]
+
+  expect_sheet_for(three_dishes, mails, none, """
+        0  Tomato soup
+        0  Caesar salad
+        1  Chicken curry
+
+    COULDN'T READ
+      Bob Roy <bob@example.com>, #2 at 09:05:00: found no dish from the menu
+
+    NOT ON THE MENU, OR NOT UNDERSTOOD
+      Ann Lee <ann@example.com>
+        #1 at 09:00:00, counted: Chicken curry
+          > Dish: Yes: No
+          > Caesar salad:
+      Bob Roy <bob@example.com>
+        #2 at 09:05:00, counted: no dish
+          > ___ Soup and salad
+
+    ALL MAIL
+      Ann Lee <ann@example.com>
+        #1 at 09:00:00, counted: Chicken curry
+      Bob Roy <bob@example.com>
+        #2 at 09:05:00, counted: no dish
+    """)
+}
+
+test "an HTML form's inputs, drop-downs and checkboxes order what was filled in" with scenarios {
+  mails = [
+    office_mail(
+      ann,
+      "09:00",
+      "Lunch",
+      """
+        Content-Type: text/html; charset=utf-8
+
+        <p>Tomato soup <input></p>
+        <p>Caesar salad <textarea></textarea></p>
+        <p>Chicken curry <input value=1></p>
+        """,
+    ),
+    office_mail(
+      bob,
+      "09:05",
+      "Lunch",
+      """
+        Content-Type: text/html; charset=utf-8
+
+        <p>Tomato soup <select><option selected>0<option>1</select></p>
+        <p>Caesar salad <select><option>0<option selected>1</select></p>
+        """,
+    ),
+    office_mail(
+      cai,
+      "09:10",
+      "Lunch",
+      """
+        Content-Type: text/html; charset=utf-8
+
+        <p><input type=checkbox> Tomato soup</p>
+        <p><input type=checkbox checked> Chicken curry</p>
+        """,
+    ),
+  ]
+
+  expect_sheet_for(three_dishes, mails, none, """
+        0  Tomato soup
+        1  Caesar salad
+        2  Chicken curry
+
+    COULDN'T READ
+      (none)
+
+    NOT ON THE MENU, OR NOT UNDERSTOOD
+      Ann Lee <ann@example.com>
+        #1 at 09:00:00, counted: Chicken curry
+          > Tomato soup ___
+          > Caesar salad ___
+
+    ALL MAIL
+      Ann Lee <ann@example.com>
+        #1 at 09:00:00, counted: Chicken curry
+      Bob Roy <bob@example.com>
+        #2 at 09:05:00, counted: Caesar salad
+          other text: (not shown) 1 / (not shown) 0
+      Cai Wu <cai@example.com>
+        #3 at 09:10:00, counted: Chicken curry
+    """)
+}
+
+test "struck text, hidden text and another version are shown, and a flowed line is joined"
+    with scenarios {
+  mails = [
+    office_mail(
+      ann,
+      "09:00",
+      "Lunch",
+      """
+        Content-Type: text/html; charset=utf-8
+
+        <style>.unused \{ display: none }</style>
+        <p><del>Tomato soup</del> Caesar salad</p>
+        <p class=unused>Chicken curry</p>
+        """,
+    ),
+    office_mail(
+      bob,
+      "09:05",
+      "Lunch",
+      """
+        Content-Type: multipart/alternative; boundary=b
+
+        --b
+
+        Soup
+        Lemon tart
+        --b
+        Content-Type: text/html
+
+        <p>Soup</p>
+        --b--
+        """,
+    ),
+    office_mail(
+      cai,
+      "09:10",
+      "Lunch",
+      "Content-Type: text/plain; format=flowed\n\nI'd like the chicken \ncurry please",
+    ),
+  ]
+
+  expect_sheet_for(three_dishes, mails, none, """
+        1  Tomato soup
+        1  Caesar salad
+        1  Chicken curry
+
+    COULDN'T READ
+      (none)
+
+    NOT ON THE MENU, OR NOT UNDERSTOOD
+      Ann Lee <ann@example.com>
+        #1 at 09:00:00, counted: Caesar salad
+          > ~ Tomato soup
+      Bob Roy <bob@example.com>
+        #2 at 09:05:00, counted: Tomato soup
+          > (other version, not counted) Lemon tart
+
+    ALL MAIL
+      Ann Lee <ann@example.com>
+        #1 at 09:00:00, counted: Caesar salad
+          other text: (not shown) Chicken curry
+      Bob Roy <bob@example.com>
+        #2 at 09:05:00, counted: Tomato soup
+      Cai Wu <cai@example.com>
+        #3 at 09:10:00, counted: Chicken curry
+    """)
+}
+
+test "a Dutch forward is the order, and an unknown prefix is a reply by its In-Reply-To"
+    with scenarios {
+  mails = [
+    office_mail(
+      ann,
+      "09:00",
+      "Doorst: Order form",
+      """
+        In-Reply-To: <menu@example.com>
+
+        Van: Forms
+        Verzonden: woensdag
+        Onderwerp: Order form
+
+        Main: Chicken curry
+        """,
+    ),
+    office_mail(
+      bob,
+      "09:05",
+      "Ynt: Menu",
+      """
+        In-Reply-To: <menu@example.com>
+
+        Salad please
+
+        From: Kitchen
+        Sent: Wednesday
+        Subject: Menu
+
+        Tomato soup
+        Chicken curry
+        """,
+    ),
+  ]
+
+  expect_sheet_for(three_dishes, mails, none, """
+        0  Tomato soup
+        1  Caesar salad
+        1  Chicken curry
+
+    COULDN'T READ
+      (none)
+
+    NOT ON THE MENU, OR NOT UNDERSTOOD
+      Ann Lee <ann@example.com>
+        #1 at 09:00:00, counted: Chicken curry
+          > Van: Forms
+          > Verzonden: woensdag
+          > Onderwerp: Order form
+
+    ALL MAIL
+      Ann Lee <ann@example.com>
+        #1 at 09:00:00, counted: Chicken curry
+          other text: Subject: Doorst: Order form
+      Bob Roy <bob@example.com>
+        #2 at 09:05:00, counted: Caesar salad
+          other text: Subject: Ynt: Menu / From: Kitchen / Sent: Wednesday / Subject: Menu / Tomato soup / Chicken curry
+    """)
+}
+
+test "an attached form is the order, unless the note above it corrects it" with scenarios {
+  mails = [
+    office_mail(
+      ann,
+      "09:00",
+      "Fwd: Your form",
+      """
+        Content-Type: multipart/mixed; boundary=b
+
+        --b
+
+        Hi
+        --b
+        Content-Type: message/rfc822
+
+        From: Forms <forms@example.com>
+        Subject: Your form
+
+        Main: Chicken curry
+        --b--
+        """,
+    ),
+    office_mail(
+      bob,
+      "09:05",
+      "Fwd: Your form",
+      """
+        Content-Type: multipart/mixed; boundary=b
+
+        --b
+
+        Salad instead
+        --b
+        Content-Type: message/rfc822
+
+        From: Forms <forms@example.com>
+        Subject: Your form
+
+        Main: Chicken curry
+        --b--
+        """,
+    ),
+  ]
+
+  expect_sheet_for(three_dishes, mails, none, """
+        0  Tomato soup
+        1  Caesar salad
+        1  Chicken curry
+
+    COULDN'T READ
+      (none)
+
+    NOT ON THE MENU, OR NOT UNDERSTOOD
+      Bob Roy <bob@example.com>
+        #2 at 09:05:00, counted: Caesar salad
+          > (forwarded, not counted) Main: Chicken curry
+
+    ALL MAIL
+      Ann Lee <ann@example.com>
+        #1 at 09:00:00, counted: Chicken curry
+          other text: Subject: Fwd: Your form / Subject: Your form
+      Bob Roy <bob@example.com>
+        #2 at 09:05:00, counted: Caesar salad
+          other text: Subject: Fwd: Your form / Subject: Your form
+    """)
+}
+
+test "the server's stamp decides in any time zone, and a tie goes to the later message"
+    with scenarios {
+  mails = [
+    office_mail(ann, "11:29", "Lunch", "Date: Wed, 6 Jan 2027 12:00:00 +0000\n\nSoup")
+      .replace("11:29:00 +0000", "11:29:59 +0100"),
+    office_mail(ann, "10:30", "Lunch", "Date: Wed, 6 Jan 2027 08:00:00 +0000\n\nCurry"),
+    office_mail(bob, "09:05", "Lunch", "Date: Wed, 6 Jan 2027 09:04:00 +0000\n\nSoup"),
+    office_mail(
+      "Bob Roy <BOB@example.com>",
+      "09:05",
+      "Lunch",
+      "Date: Wed, 6 Jan 2027 09:01:00 +0000\n\nSalad",
+    ),
+  ]
+
+  expect_sheet_for(three_dishes, mails, none, """
+        1  Tomato soup
+        1  Caesar salad
+        0  Chicken curry
+
+    COULDN'T READ
+      (none)
+
+    NOT ON THE MENU, OR NOT UNDERSTOOD
+      (none)
+
+    ALL MAIL
+      Ann Lee <ann@example.com>
+        #1 at 10:29:59, counted: Tomato soup
+        #2 at 10:30:00, late: Chicken curry
+      Bob Roy <bob@example.com>
+        #3 at 09:05:00, replaced: Tomato soup
+        #4 at 09:05:00, counted: Caesar salad
+    """)
+}
+
+test "an automatic reply, a damaged message and one with two senders are each flagged"
+    with scenarios {
+  mails = [
+    office_mail(ann, "09:00", "Lunch", "\nSoup"),
+    office_mail(
+      ann,
+      "09:10",
+      "Automatic reply: Menu",
+      "In-Reply-To: <menu@example.com>\n\nI'm away",
+    ),
+    office_mail(bob, "09:15", "Lunch", "Content-Type: multipart/mixed; boundary=b\n\n--b\n\nSalad"),
+    office_mail("cai@example.com, dee@example.com", "09:20", "Lunch", "\nCurry"),
+  ]
+
+  expect_sheet_for(three_dishes, mails, none, """
+        1  Tomato soup
+        0  Caesar salad
+        0  Chicken curry
+
+    COULDN'T READ
+      (unknown sender), #4 at 09:20:00: it doesn't have exactly one From address
+      Ann Lee <ann@example.com>, #2 at 09:10:00: it doesn't look like an order, so it replaces nothing
+      Bob Roy <bob@example.com>, #3 at 09:15:00: it's damaged
+
+    NOT ON THE MENU, OR NOT UNDERSTOOD
+      Ann Lee <ann@example.com>
+        #2 at 09:10:00, not counted: no dish
+          > I'm away
+      Bob Roy <bob@example.com>
+        #3 at 09:15:00, counted: no dish
+          > Salad
+
+    ALL MAIL
+      (unknown sender)
+        #4 at 09:20:00, not counted: Chicken curry
+          other text: From: cai@example.com, dee@example.com
+      Ann Lee <ann@example.com>
+        #1 at 09:00:00, counted: Tomato soup
+        #2 at 09:10:00, not counted: no dish
+          other text: Subject: Automatic reply: Menu
+      Bob Roy <bob@example.com>
+        #3 at 09:15:00, counted: no dish
+    """)
+}
+
+test "a menu that has only a comment prints no sheet" with scenarios {
+  run_office("# Wednesday\n\n", [office_mail(ann, "09:00", "Lunch", "\nSoup")], none, outcome => {
+    expect outcome.stderr.contains("the menu has no dishes")
+    expect outcome == CommandResult { exit_code: 2, stderr: outcome.stderr }
+  })
+}
