@@ -4,27 +4,13 @@ import unicode
 import html/appearance
 import unicode/symbol_fonts { Font }
 import ./answer_columns { RowAnswer, Table }
+import ./open_elements { Context, Element, OpenElements }
 import ./page_styles { PageStyles }
 import ./vocabulary { Role }
 import ./words
 
 // What's written before the next text. It's held back so that tags in a row make only one gap.
 type Gap = nothing | new_line | next_cell
-
-// How text is shown inside an element.
-data Context {
-  is_hidden: Bool = false,
-  quote_depth: Size = 0,
-  is_struck: Bool = false,
-  keeps_lines: Bool = false,
-  font: Font = :ordinary,
-}
-
-// Each line is marked once for each level, so without a limit the text could dwarf its source.
-const max_quote_depth = 50
-
-// `start` is how much text the page had before it.
-data Element { name: Text, is_block: Bool, context: Context, start: Size }
 
 pub data Rendered {
   text: Text,
@@ -42,13 +28,11 @@ type Page {
   text: Text = "",
   unseen: List<Text> = [""],
   styles: PageStyles,
-  media: Text = "",  // of the last style element
   gap: Gap = :new_line,
   quote_depth: Size = 0,  // of the last line
-  open: List<Element> = [],
-  open_counts: Map<Text, Int> = Map(),  // so that a stray end tag needs no search
+  elements: OpenElements = OpenElements.new(),
   tables: List<Table> = [],  // those that are open
-  has_label: Bool = false,  // the current row of a table has text, so a further cell is its value
+  has_label: Bool = false,   // the current row of a table has text, so a further cell is its value
   lead: Lead = :nothing,
   box_depth: Size? = none,      // how many elements are open around a box that has no label yet
   awaits_answer: Bool = false,  // a drop-down or a text area is open, and has shown nothing so far
@@ -64,7 +48,10 @@ pub fn render(source: Str) -> Rendered {
     match token {
       :start(tag) => page.start(tag)
       :end(name) => page.end(name)
-      :text(text) => page.add_text(with_boxes(text, page.context().font), page.context())
+      :text(text) => {
+        context = page.elements.context()
+        page.add_text(with_boxes(text, context.font), context)
+      }
       :comment(_) => {}
     }
   }
@@ -91,43 +78,15 @@ fn with_boxes(text: Str, font: Font) -> Text {
   boxed
 }
 
-fn is_block(name: Str) -> Bool {
-  name is "p" | "div" | "br" | "hr" | "li" | "ul" | "ol" | "dl" | "dt" | "dd" | "pre" | "blockquote"
-    | "h1" | "h2" | "h3" | "h4" | "h5" | "h6" | "table" | "caption" | "form" | "fieldset" | "legend"
-    | "section" | "article" | "header" | "footer" | "address" | "center"
-}
-
-// Whether a start tag ends the innermost element, whose end tag HTML lets an author leave out. If
-// it stayed open and were hidden, it would hide all the text after it.
-fn is_ended_by(open: Str, next: Str) -> Bool {
-  is_row_group = next is "thead" | "tbody" | "tfoot"
-  is_table_part = is_row_group or next is "tr" | "td" | "th"
-  match open {
-    "p" => is_table_part or (is_block(next) and next != "br")
-    "li" => next == "li"
-    "dt" | "dd" => next is "dt" | "dd"
-    "td" | "th" | "caption" => is_table_part
-    "tr" => is_row_group or next == "tr"
-    "thead" | "tbody" => is_row_group
-    else => false
-  }
-}
-
-fn Page.context(self) -> Context { @open.last()?.context else Context {} }
-
 fn Page.start(edit self, tag: Tag) {
   name = tag.name[..]
   if name == "option" { @end(name) }  // Its end tag is often left out.
-  while @open.last() is some(element) and is_ended_by(element.name, name) { @end(element.name) }
-  outer = @context()
+  while @elements.innermost() is some(element) and element.is_ended_by(name) { @end(element.name) }
+  outer = @elements.context()
   style = @styles.style_of(tag)
-  is_hidden = outer.is_hidden
-    or style.is_displayed == false
-    or style.is_invisible
-    or name is "style" | "script" | "title"
-    or (name == "option" and (tag.get("selected") is none or tag.get("value") == ""))
-  is_struck = style.is_struck or name is "s" | "strike" | "del"
-  breaks = not is_hidden and (is_block(name) or style.is_block or is_struck)
+  context = outer.inside(tag, style)
+  is_hidden = context.is_hidden
+  breaks_line = not is_hidden and open_elements.has_own_line(name, style)
 
   if name == "table" { @tables.push(Table.new()) }
   if name == "tr" { @end_row() }
@@ -142,46 +101,35 @@ fn Page.start(edit self, tag: Tag) {
 
   if name == "img" and not @has_label { @lead = :nothing }  // It may be a bullet or a tick.
 
-  if breaks { @break_line() }
+  if breaks_line { @break_line() }
   if is_hidden and (not outer.is_hidden or appearance.separates_words(name)) { @unseen.push("") }
 
-  quote_depth = outer.quote_depth + if name == "blockquote" { 1 } else { 0 }
-  context = Context {
-    is_hidden,
-    quote_depth: min(quote_depth, max_quote_depth),
-    is_struck: outer.is_struck or is_struck,
-    keeps_lines: style.keeps_line_breaks else (outer.keeps_lines or name is "pre" | "textarea"),
-    font: style.font else appearance.first_font(tag.get("face") else "") else outer.font,
-  }
-
-  if name == "style" { @media = tag.get("media") else "" }
+  if name == "style" { @styles.start_sheet(tag) }
   if name == "input" { @add_input(tag, context) }
   if name is "select" | "textarea" and not is_hidden { @awaits_answer = true }
   if tag.get("alt") is some(description) { @unseen.extend([copy description, ""]) }
   if html.is_void(name) { return }
-  @open.push(Element { name, is_block: breaks, context, start: @text.size })
-  @open_counts.increment(name)
+  @elements.push(Element { name, breaks_line, context, start: @text.size })
 }
 
 // Closes the innermost element of this name, and any that were left open inside it.
 fn Page.end(edit self, name: Str) {
-  if not (@open_counts.get(name) is some(count) and count > 0) {
+  if not @elements.has(name) {
     // A paragraph that another block has ended still has a line break at its own end tag.
-    if name == "p" and @gap == :nothing and not @context().is_hidden { @gap = :new_line }
+    if name == "p" and @gap == :nothing and not @elements.context().is_hidden { @gap = :new_line }
     return
   }
 
   if name is "tr" | "table" { @end_row() }
-  while @open.pop() is some(element) {
-    @open_counts[element.name] -= 1
+  while @elements.pop() is some(element) {
     if element.name == "table" { _ = @tables.pop() }
     if element.name[..] is "select" | "textarea" and replace(edit @awaits_answer, false) {
       @add_blank(element.context)
     }
 
-    if @box_depth is some(depth) and @open.size < depth { @box_depth = none }
+    if @box_depth is some(depth) and @elements.depth() < depth { @box_depth = none }
     if element.context.is_hidden and appearance.separates_words(element.name) { @unseen.push("") }
-    if element.is_block { @break_line() }
+    if element.breaks_line { @break_line() }
     if element.name == name { return }
   }
 }
@@ -214,9 +162,9 @@ fn Page.add_input(edit self, tag: Tag, context: Context) {
   match (tag.get("type") else "text").lower_ascii()[..] {
     "checkbox" | "radio" => {
       // If a box begins its element, the next text in there is its label, even in another block.
-      is_first = not context.is_hidden and @open.last()?.start == @text.size
+      is_first = not context.is_hidden and @elements.innermost()?.start == @text.size
       @add_text(if tag.get("checked") is none { " [ ] " } else { " [x] " }, context)
-      if is_first { @box_depth = @open.size }
+      if is_first { @box_depth = @elements.depth() }
     }
     "hidden" | "submit" | "reset" | "button" => return
     else => if value.is_blank() { @add_blank(context) } else { @add_text(" {value} ", context) }
@@ -269,14 +217,14 @@ fn Page.break_line(edit self) {
 }
 
 fn Page.add_text(edit self, text: Str, context: Context) {
-  if @open.last() is some(element) and element.name[..] is "style" | "script" {
-    if element.name == "style" { @styles.add(text, @media) }
+  if @elements.innermost() is some(element) and element.name[..] is "style" | "script" {
+    if element.name == "style" { @styles.add(text) }
     return
   }
 
   if context.is_hidden { return @unseen[@unseen.size - 1].add(text) }
   if @awaits_answer and unicode.trim(text).is_empty() { return }
-  if @open.last()?.name == "option" { return @add_choice(text, context) }
+  if @elements.innermost()?.name == "option" { return @add_choice(text, context) }
   if not context.keeps_lines { return @add_words(text, context) }
   for index, line in text.split('\n').list() {
     if index > 0 { @gap = :new_line }

@@ -5,14 +5,17 @@ import html/appearance { HidingProperty, Style, StyleSheet }
 pub type PageStyles {
   sheet: StyleSheet,
   hides: Map<(Text, HidingProperty), Bool>,  // by the last rule for each selector
+  media: Text = "",                          // of the last style element
 }
 
 pub fn PageStyles.new() -> PageStyles { PageStyles { sheet: StyleSheet.new(), hides: Map() } }
 
-// Adds the rules of a `<style>` element, which has this `media` attribute.
-pub fn PageStyles.add(edit self, css: Str, media: Str) {
+pub fn PageStyles.start_sheet(edit self, tag: Tag) { @media = tag.get("media") else "" }
+
+// Adds the rules of the `<style>` element that was started last.
+pub fn PageStyles.add(edit self, css: Str) {
   done = @sheet.showings.size
-  @sheet.add_with_showings(css, media)
+  @sheet.add_with_showings(css, @media)
   for (selector, showing) in @sheet.showings[done..] {
     @hides[(selector, showing.property)] = showing.hides
   }
