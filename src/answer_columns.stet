@@ -10,22 +10,18 @@ data Heading { start: Int, end: Int, answer: Answer }
 
 data Cell { start: Int = 0, end: Int = 0, is_empty: Bool = true, under: Answer? = none }
 
-// What a row has under Yes and No.
-pub type RowAnswer = not_asked | missing | given
-
-pub type Table {
+pub type Columns {
   headings: List<Heading> = [],      // from left to right
   row_headings: List<Heading> = [],  // the cells of this row that only say Yes or No
-  row_answer: RowAnswer = :not_asked,
   cell: Cell = Cell {},
   has_tall_cell: Bool = false,  // so a cell's column can't be told by counting along its row
 }
 
-pub fn Table.new() -> Table { Table {} }
+pub fn Columns.new() -> Columns { Columns {} }
 
 const widest_cell = 1000  // HTML sets this limit.
 
-pub fn Table.start_cell(edit self, tag: Tag) {
+pub fn Columns.start_cell(edit self, tag: Tag) {
   if tag.get("rowspan") is some(rows) and appearance.parse_integer(rows) != 1 {
     @has_tall_cell = true
   }
@@ -36,14 +32,19 @@ pub fn Table.start_cell(edit self, tag: Tag) {
   heading = @headings.get(@headings.partition_point(left => left.end <= start))
   if heading is some(above) and above.start <= start and not @has_tall_cell {
     @cell.under = above.answer
-    if @row_answer == :not_asked { @row_answer = :missing }
   }
 }
 
-// Takes some of a cell's text that isn't blank, and returns what it means without its heading. A
-// mark under No is an empty box, which declines its whole row.
-pub fn Table.read(edit self, text: Str) -> Text {
-  if @cell.under is not none and is_unmarked(text) { return " " }
+// Whether the current cell is under Yes or No.
+pub fn Columns.is_under_heading(self) -> Bool { @cell.under is not none }
+
+// Whether a tall cell may have moved this row's cells out from under their headings.
+pub fn Columns.may_have_moved(self) -> Bool { @has_tall_cell and not @headings.is_empty() }
+
+// Takes some of a cell's text that isn't blank, and returns what it means without its heading, or
+// none if it's only a place for a mark. A mark under No is an empty box, which declines its row.
+pub fn Columns.read(edit self, text: Str) -> Text? {
+  if @is_under_heading() and is_unmarked(text) { return none }
   is_first = replace(edit @cell.is_empty, false)
   if is_first and heading_in(text) is some(answer) {
     @row_headings.push(Heading { start: @cell.start, end: @cell.end, answer })
@@ -52,7 +53,6 @@ pub fn Table.read(edit self, text: Str) -> Text {
   }
 
   column = @cell.under else return text
-  @row_answer = :given
   if not is_first { return text }
   match (column, vocabulary.answer_in(words.split(text))) {
     (_, some(:no)) | (:no, some(:yes)) => "[ ] "
@@ -61,13 +61,10 @@ pub fn Table.read(edit self, text: Str) -> Text {
   }
 }
 
-pub fn Table.end_row(edit self) -> RowAnswer {
-  answer = replace(edit @row_answer, :not_asked)
-  is_unclear = @has_tall_cell and not @headings.is_empty()
+pub fn Columns.end_row(edit self) {
   found = replace(edit @row_headings, [])
   if Answer.all.all(word => found.any(heading => heading.answer == word)) { @headings = found }
   @cell = Cell {}
-  if is_unclear { :missing } else { answer }
 }
 
 fn heading_in(text: Str) -> Answer? {

@@ -3,47 +3,33 @@ import html { Tag }
 import unicode
 import html/appearance
 import unicode/symbol_fonts { Font }
-import ./answer_columns { RowAnswer, Table }
 import ./open_elements { Context, Element, OpenElements }
 import ./page_styles { PageStyles }
+import ./page_text { Gap, PageText }
+import ./table_rows { Rows }
 import ./vocabulary { Role }
 import ./words
-
-// What's written before the next text. It's held back so that tags in a row make only one gap.
-type Gap = nothing | new_line | next_cell
 
 pub data Rendered {
   text: Text,
   unseen: List<Text>,  // hidden text, pictures' descriptions and choices that weren't selected
 }
 
-// What a table's row has before its first text.
-type Lead =
-  | nothing
-  | open_cell         // which has nothing in it so far
-  | empty_cell        // and then another cell has begun
-  | unanswered(Size)  // an empty cell, and the row's only text so far begins here
-
 type Page {
-  text: Text = "",
+  shown: PageText = PageText.new(),
   unseen: List<Text> = [""],
-  styles: PageStyles,
-  gap: Gap = :new_line,
-  quote_depth: Size = 0,  // of the last line
+  styles: PageStyles = PageStyles.new(),
   elements: OpenElements = OpenElements.new(),
-  tables: List<Table> = [],  // those that are open
-  has_label: Bool = false,   // the current row of a table has text, so a further cell is its value
-  lead: Lead = :nothing,
+  rows: Rows = Rows.new(),
   box_depth: Size? = none,      // how many elements are open around a box that has no label yet
   awaits_answer: Bool = false,  // a drop-down or a text area is open, and has shown nothing so far
-  follows_rule: Bool = false,   // the last cell or line has underscores, and no braces after them
 }
 
 // A table's row becomes "label: value", or "___ label" if it has only an empty cell before that. A
 // line begins with > for each quote that it's in, and struck text with ~. An empty control is a
 // blank.
 pub fn render(source: Str) -> Rendered {
-  var page = Page { styles: PageStyles.new() }
+  var page = Page {}
   for token in html.tokenizer(source) {
     match token {
       :start(tag) => page.start(tag)
@@ -58,7 +44,7 @@ pub fn render(source: Str) -> Rendered {
 
   for name in ["select", "textarea", "table"] { page.end(name) }
   unseen = page.unseen.map(line => unicode.words(line).join(" ")).filter(line => line != "")
-  Rendered { text: page.text, unseen }
+  Rendered { text: page.shown.text, unseen }
 }
 
 // Word writes a box or a tick as a letter in a font of symbols. The words beside it are often left
@@ -85,71 +71,58 @@ fn Page.start(edit self, tag: Tag) {
   outer = @elements.context()
   style = @styles.style_of(tag)
   context = outer.inside(tag, style)
-  is_hidden = context.is_hidden
-  breaks_line = not is_hidden and open_elements.has_own_line(name, style)
-
-  if name == "table" { @tables.push(Table.new()) }
-  if name == "tr" { @end_row() }
-  if name is "td" | "th" and style.is_displayed != false and edit @tables.last() is some(grid) {
-    grid.start_cell(tag)
+  breaks_line = not context.is_hidden and open_elements.has_own_line(name, style)
+  if breaks_line { @shown.end_line() }
+  if context.is_hidden and (not outer.is_hidden or appearance.separates_words(name)) {
+    @unseen.push("")
   }
 
-  if name is "td" | "th" and @has_label { @gap = :next_cell }
-  if name is "td" | "th" and not @has_label and not is_hidden {
-    @lead = if @lead == :nothing { :open_cell } else { :empty_cell }
+  match name {
+    "table" => @rows.start_table()
+    "tr" => @end_row()
+    "td" | "th" => @rows.start_cell(tag, style.is_displayed != false, context.is_hidden)
+    "img" => @rows.add_picture()
+    "input" => @add_input(tag, context)
+    "select" | "textarea" => if not context.is_hidden { @awaits_answer = true }
+    "style" => @styles.start_sheet(tag)
+    else => {}
   }
 
-  if name == "img" and not @has_label { @lead = :nothing }  // It may be a bullet or a tick.
-
-  if breaks_line { @break_line() }
-  if is_hidden and (not outer.is_hidden or appearance.separates_words(name)) { @unseen.push("") }
-
-  if name == "style" { @styles.start_sheet(tag) }
-  if name == "input" { @add_input(tag, context) }
-  if name is "select" | "textarea" and not is_hidden { @awaits_answer = true }
   if tag.get("alt") is some(description) { @unseen.extend([copy description, ""]) }
   if html.is_void(name) { return }
-  @elements.push(Element { name, breaks_line, context, start: @text.size })
+  @elements.push(Element { name, breaks_line, context, start: @shown.text.size })
 }
 
 // Closes the innermost element of this name, and any that were left open inside it.
 fn Page.end(edit self, name: Str) {
   if not @elements.has(name) {
     // A paragraph that another block has ended still has a line break at its own end tag.
-    if name == "p" and @gap == :nothing and not @elements.context().is_hidden { @gap = :new_line }
+    if name == "p" and not @elements.context().is_hidden { @shown.end_line() }
     return
   }
 
   if name is "tr" | "table" { @end_row() }
   while @elements.pop() is some(element) {
-    if element.name == "table" { _ = @tables.pop() }
+    if element.name == "table" { @rows.end_table() }
     if element.name[..] is "select" | "textarea" and replace(edit @awaits_answer, false) {
       @add_blank(element.context)
     }
 
     if @box_depth is some(depth) and @elements.depth() < depth { @box_depth = none }
     if element.context.is_hidden and appearance.separates_words(element.name) { @unseen.push("") }
-    if element.breaks_line { @break_line() }
+    if element.breaks_line { @shown.end_line() }
     if element.name == name { return }
   }
 }
 
 fn Page.end_row(edit self) {
-  answer = if edit @tables.last() is some(grid) { grid.end_row() } else { RowAnswer.not_asked }
-  is_blank = match answer {
-    :not_asked => @gap == :next_cell
-    :missing => @has_label
-    :given => false
+  match @rows.end_row() {
+    some(:after_text) => @shown.add_colon()
+    some(:before_text(at)) => if not has_own_field(@shown.text[at..]) { @shown.insert_blank(at) }
+    none => {}
   }
 
-  if is_blank and not @text.ends_with(":") { @text.add(":") }
-  if @gap != :next_cell and @lead is :unanswered(at) and not has_own_field(@text[at..]) {
-    @text.insert(at, " ___")
-  }
-
-  @lead = :nothing
-  @gap = :new_line
-  @has_label = false
+  @shown.end_line()
 }
 
 // If a cell has its own place for an answer, an empty one before it only lays out the page.
@@ -162,7 +135,7 @@ fn Page.add_input(edit self, tag: Tag, context: Context) {
   match (tag.get("type") else "text").lower_ascii()[..] {
     "checkbox" | "radio" => {
       // If a box begins its element, the next text in there is its label, even in another block.
-      is_first = not context.is_hidden and @elements.innermost()?.start == @text.size
+      is_first = not context.is_hidden and @elements.innermost()?.start == @shown.text.size
       @add_text(if tag.get("checked") is none { " [ ] " } else { " [x] " }, context)
       if is_first { @box_depth = @elements.depth() }
     }
@@ -170,12 +143,12 @@ fn Page.add_input(edit self, tag: Tag, context: Context) {
     else => if value.is_blank() { @add_blank(context) } else { @add_text(" {value} ", context) }
   }
 
-  if @lead is :unanswered(_) { @lead = :nothing }  // The control has the row's answer.
+  @rows.add_input()
 }
 
 // Two lines of underscores would read as one, with the text between them written on it.
 fn Page.add_blank(edit self, context: Context) {
-  @add_text(if @follows_rule and @gap == :nothing { " \{ } " } else { " ___ " }, context)
+  @add_text(if @shown.follows_rule and @gap() == :nothing { " \{ } " } else { " ___ " }, context)
 }
 
 // A drop-down's selected choice stays on its dish's line if it's an answer, such as "No". Any other
@@ -184,19 +157,19 @@ fn Page.add_choice(edit self, text: Str, context: Context) {
   choice = words.split(text)
   if is_prompt(choice) { return @unseen.extend([copy text, ""]) }
   answer = vocabulary.answer_in(choice)
-  if answer is none { @break_line() }
-  if @gap == :nothing { @gap = :next_cell }
-  precedes_dish = answer is not none and @gap == :new_line
+  if answer is none { @shown.end_line() }
+  if @gap() == :nothing { @rows.start_value() }
+  precedes_dish = answer is not none and @gap() == :new_line
 
   if answer == :no {
     // "Soup, £3: No" would only decline the price, while an empty box declines its whole row.
-    needs_box = precedes_dish or choice == ["n"] or has_several_clauses(@text)
+    needs_box = precedes_dish or choice == ["n"] or has_several_clauses(@shown.text)
     @write(if needs_box { "[ ] " } else { "{text} " }, context)
   } else {
     @add_words("{text} ", context)
   }
 
-  if precedes_dish { @lead = :nothing } else { @break_line() }
+  if precedes_dish { @rows.add_leading_answer() } else { @shown.end_line() }
 }
 
 // Whether the last line of this text has more than one clause, apart from a colon at its end.
@@ -212,8 +185,14 @@ fn is_prompt(choice: [Text]) -> Bool {
 }
 
 // Outlook puts a paragraph in every cell, which mustn't part a value from its label.
-fn Page.break_line(edit self) {
-  if @gap != :next_cell { @gap = :new_line }
+fn Page.gap(self) -> Gap {
+  if @rows.awaits_value() {
+    :next_cell
+  } else if @shown.is_line_ended {
+    :new_line
+  } else {
+    :nothing
+  }
 }
 
 fn Page.add_text(edit self, text: Str, context: Context) {
@@ -223,47 +202,34 @@ fn Page.add_text(edit self, text: Str, context: Context) {
   }
 
   if context.is_hidden { return @unseen[@unseen.size - 1].add(text) }
-  if @awaits_answer and unicode.trim(text).is_empty() { return }
+  if @awaits_answer and is_blank(text) { return }
   if @elements.innermost()?.name == "option" { return @add_choice(text, context) }
   if not context.keeps_lines { return @add_words(text, context) }
   for index, line in text.split('\n').list() {
-    if index > 0 { @gap = :new_line }
+    if index > 0 {
+      @shown.end_line()
+      @rows.fill_cell()
+    }
+
     @add_words(line, context)
   }
 }
 
 fn Page.add_words(edit self, text: Str, context: Context) {
-  if not unicode.trim(text).is_empty() and edit @tables.last() is some(grid) {
-    return @write(grid.read(text), context)
-  }
-
-  @write(text, context)
+  if is_blank(text) { @write(text, context) } else { @write(@rows.read(text), context) }
 }
 
 fn Page.write(edit self, text: Str, context: Context) {
-  is_blank = unicode.trim(text).is_empty()
-  if @gap != :nothing and is_blank { return }
-  if not is_blank { @awaits_answer = false }
-  if not is_blank and @box_depth.take() is not none { @gap = :nothing }
-  if context.quote_depth != @quote_depth { @gap = :new_line }  // This parts even a row's cells.
-  if @gap != :nothing {
-    @text.truncate(@text.trim_end().size)
-    if @gap == :new_line {
-      @text.add("\n{">".repeat(context.quote_depth)}")
-      @quote_depth = context.quote_depth
-    }
-
-    if @gap == :next_cell and not @text.ends_with(":") { @text.add(":") }
-    @lead = if @lead == :empty_cell { :unanswered(@text.size) } else { :nothing }
-    if context.is_struck { @text.add(" ~") }
-    @text.add(" ")
-    @gap = :nothing
-    @has_label = true
-    @follows_rule = false
+  if is_blank(text) {
+    if @gap() == :nothing { @shown.add(text) }
+    return
   }
 
-  for c in text.chars {
-    if c is '_' | '{' { @follows_rule = c == '_' }
-    if not c.is_space() { @text.push_char(c) } else if not @text.ends_with(" ") { @text.add(" ") }
-  }
+  @awaits_answer = false
+  gap = if @box_depth.take() is none { @gap() } else { Gap.nothing }
+  if @shown.add_gap(gap, context) is some(start) { @rows.start_text(start) }
+  @shown.add(text)
+  @rows.fill_cell()
 }
+
+fn is_blank(text: Str) -> Bool { unicode.trim(text).is_empty() }
