@@ -2,12 +2,12 @@
 import html { Tag }
 import unicode
 import html/appearance
-import unicode/symbol_fonts { Font }
+import ./form_controls { Controls }
 import ./open_elements { Context, Element, OpenElements }
 import ./page_styles { PageStyles }
 import ./page_text { Gap, PageText }
 import ./table_rows { Rows }
-import ./vocabulary { Role }
+import ./vocabulary
 import ./words
 
 pub data Rendered {
@@ -21,8 +21,7 @@ type Page {
   styles: PageStyles = PageStyles.new(),
   elements: OpenElements = OpenElements.new(),
   rows: Rows = Rows.new(),
-  box_depth: Size? = none,      // how many elements are open around a box that has no label yet
-  awaits_answer: Bool = false,  // a drop-down or a text area is open, and has shown nothing so far
+  controls: Controls = Controls.new(),
 }
 
 // A table's row becomes "label: value", or "___ label" if it has only an empty cell before that. A
@@ -36,7 +35,7 @@ pub fn render(source: Str) -> Rendered {
       :end(name) => page.end(name)
       :text(text) => {
         context = page.elements.context()
-        page.add_text(with_boxes(text, context.font), context)
+        page.add_text(form_controls.with_boxes(text, context.font), context)
       }
       :comment(_) => {}
     }
@@ -45,23 +44,6 @@ pub fn render(source: Str) -> Rendered {
   for name in ["select", "textarea", "table"] { page.end(name) }
   unseen = page.unseen.map(line => unicode.words(line).join(" ")).filter(line => line != "")
   Rendered { text: page.shown.text, unseen }
-}
-
-// Word writes a box or a tick as a letter in a font of symbols. The words beside it are often left
-// in that font too, so only a letter that stands alone is taken for one.
-fn with_boxes(text: Str, font: Font) -> Text {
-  if font is not (:wingdings | :wingdings_2) { return text }
-  chars = " {text} ".char_list()
-  var boxed = ""
-  for at in 1..chars.size - 1 {
-    symbol = appearance.translate_symbols("{chars[at]}", font) else ""
-    is_alone = chars[at - 1].is_space() and chars[at + 1].is_space()
-    may_be_text = chars[at].utf8_size() == 1 or unicode.is_letter(chars[at])
-    is_box = (is_alone or not may_be_text) and (symbol == "☐" or vocabulary.is_tick(symbol))
-    if is_box { boxed.add(symbol) } else { boxed.push_char(chars[at]) }
-  }
-
-  boxed
 }
 
 fn Page.start(edit self, tag: Tag) {
@@ -80,10 +62,10 @@ fn Page.start(edit self, tag: Tag) {
   match name {
     "table" => @rows.start_table()
     "tr" => @end_row()
-    "td" | "th" => @rows.start_cell(tag, style.is_displayed != false, context.is_hidden)
+    "td" | "th" => @rows.start_cell(tag, style, context)
     "img" => @rows.add_picture()
     "input" => @add_input(tag, context)
-    "select" | "textarea" => if not context.is_hidden { @awaits_answer = true }
+    "select" | "textarea" => if not context.is_hidden { @controls.start_field() }
     "style" => @styles.start_sheet(tag)
     else => {}
   }
@@ -104,11 +86,11 @@ fn Page.end(edit self, name: Str) {
   if name is "tr" | "table" { @end_row() }
   while @elements.pop() is some(element) {
     if element.name == "table" { @rows.end_table() }
-    if element.name[..] is "select" | "textarea" and replace(edit @awaits_answer, false) {
+    if element.name[..] is "select" | "textarea" and @controls.end_field() {
       @add_blank(element.context)
     }
 
-    if @box_depth is some(depth) and @elements.depth() < depth { @box_depth = none }
+    @controls.end_element(@elements.depth())
     if element.context.is_hidden and appearance.separates_words(element.name) { @unseen.push("") }
     if element.breaks_line { @shown.end_line() }
     if element.name == name { return }
@@ -131,16 +113,15 @@ fn has_own_field(cell: Str) -> Bool {
 }
 
 fn Page.add_input(edit self, tag: Tag, context: Context) {
-  value = tag.get("value") else ""
-  match (tag.get("type") else "text").lower_ascii()[..] {
-    "checkbox" | "radio" => {
-      // If a box begins its element, the next text in there is its label, even in another block.
-      is_first = not context.is_hidden and @elements.innermost()?.start == @shown.text.size
-      @add_text(if tag.get("checked") is none { " [ ] " } else { " [x] " }, context)
-      if is_first { @box_depth = @elements.depth() }
+  match form_controls.input_of(tag) {
+    :box(text) => {
+      begins_element = not context.is_hidden and @elements.innermost()?.start == @shown.text.size
+      @add_text(text, context)
+      if begins_element { @controls.await_label(@elements.depth()) }
     }
-    "hidden" | "submit" | "reset" | "button" => return
-    else => if value.is_blank() { @add_blank(context) } else { @add_text(" {value} ", context) }
+    :filled(value) => @add_text(" {value} ", context)
+    :empty => @add_blank(context)
+    :no_answer => return
   }
 
   @rows.add_input()
@@ -155,7 +136,7 @@ fn Page.add_blank(edit self, context: Context) {
 // may be a dish itself, and has its own line.
 fn Page.add_choice(edit self, text: Str, context: Context) {
   choice = words.split(text)
-  if is_prompt(choice) { return @unseen.extend([copy text, ""]) }
+  if form_controls.is_prompt(choice) { return @unseen.extend([copy text, ""]) }
   answer = vocabulary.answer_in(choice)
   if answer is none { @shown.end_line() }
   if @gap() == :nothing { @rows.start_value() }
@@ -163,25 +144,13 @@ fn Page.add_choice(edit self, text: Str, context: Context) {
 
   if answer == :no {
     // "Soup, £3: No" would only decline the price, while an empty box declines its whole row.
-    needs_box = precedes_dish or choice == ["n"] or has_several_clauses(@shown.text)
+    needs_box = precedes_dish or choice == ["n"] or form_controls.has_several_clauses(@shown.text)
     @write(if needs_box { "[ ] " } else { "{text} " }, context)
   } else {
     @add_words("{text} ", context)
   }
 
   if precedes_dish { @rows.add_leading_answer() } else { @shown.end_line() }
-}
-
-// Whether the last line of this text has more than one clause, apart from a colon at its end.
-fn has_several_clauses(text: Str) -> Bool {
-  label = text.trim_end().trim_suffix(":")
-  start = label.bytes.find_last_where(byte => byte is ':' | '\n') else 0
-  sentence = words.split(label[start..])
-  [Role.colon, :joiner, :limit].any(role => vocabulary.has_role(sentence, role))
-}
-
-fn is_prompt(choice: [Text]) -> Bool {
-  choice.first_where(word => word != "please") is none | some("select" | "choose" | ".")
 }
 
 // Outlook puts a paragraph in every cell, which mustn't part a value from its label.
@@ -202,7 +171,7 @@ fn Page.add_text(edit self, text: Str, context: Context) {
   }
 
   if context.is_hidden { return @unseen[@unseen.size - 1].add(text) }
-  if @awaits_answer and is_blank(text) { return }
+  if @controls.is_field_empty and is_blank(text) { return }
   if @elements.innermost()?.name == "option" { return @add_choice(text, context) }
   if not context.keeps_lines { return @add_words(text, context) }
   for index, line in text.split('\n').list() {
@@ -219,17 +188,18 @@ fn Page.add_words(edit self, text: Str, context: Context) {
   if is_blank(text) { @write(text, context) } else { @write(@rows.read(text), context) }
 }
 
+// All text that's shown goes through here, so that the row and the controls hear of it.
 fn Page.write(edit self, text: Str, context: Context) {
   if is_blank(text) {
     if @gap() == :nothing { @shown.add(text) }
     return
   }
 
-  @awaits_answer = false
-  gap = if @box_depth.take() is none { @gap() } else { Gap.nothing }
+  gap = if @controls.awaits_label() { Gap.nothing } else { @gap() }
   if @shown.add_gap(gap, context) is some(start) { @rows.start_text(start) }
   @shown.add(text)
   @rows.fill_cell()
+  @controls.fill()
 }
 
 fn is_blank(text: Str) -> Bool { unicode.trim(text).is_empty() }

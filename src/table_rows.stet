@@ -1,6 +1,8 @@
 // Follows the rows of a page's tables, to tell which of them lack an answer.
 import html { Tag }
+import html/appearance { Style }
 import ./answer_columns { Columns }
+import ./open_elements { Context }
 
 // How a row begins.
 type Opening =
@@ -52,16 +54,16 @@ pub fn Rows.end_table(edit self) {
   @row.marks = ended.outer_marks
 }
 
-// A cell that's invisible still takes up its columns, unlike one that isn't displayed.
-pub fn Rows.start_cell(edit self, tag: Tag, takes_columns: Bool, is_hidden: Bool) {
-  if takes_columns and edit @tables.last() is some(grid) {
+pub fn Rows.start_cell(edit self, tag: Tag, style: Style, context: Context) {
+  // A cell that's invisible still takes up its columns, unlike one that isn't displayed.
+  if style.is_displayed != false and edit @tables.last() is some(grid) {
     grid.columns.start_cell(tag)
     if grid.columns.is_under_heading() and @row.marks == :not_asked { @row.marks = :missing }
   }
 
   if @row.has_text() {
     @start_value()
-  } else if not is_hidden {
+  } else if not context.is_hidden {
     @row.opening = if @row.opening == :nothing { :first_cell } else { :empty_cell }
   }
 }
