@@ -84,9 +84,7 @@ fn end_of_strokes(text: Str, start: Size, stroke: Str) -> Size {
 // The underscores in "ann_lee" join two words, and those in "[__]" are an unticked box.
 fn is_line_to_write_on(before: Str, strokes: Str, after: Str) -> Bool {
   joins_words = strokes == "_" and is_in_word(before.bytes.last()) and is_in_word(after.get(0))
-  is_in_box = before.trim_end().bytes.last() is some('[' | '(')
-    and after.trim_start().get(0) is some(']' | ')')
-  not joins_words and not is_in_box
+  not joins_words and not boxes.is_between(before, after)
 }
 
 fn is_in_word(byte: u8?) -> Bool {

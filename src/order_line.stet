@@ -2,6 +2,7 @@
 part blanks
 
 import unicode
+import ./boxes
 import ./menu { Match, Menu }
 import ./vocabulary { Role }
 import ./words
@@ -62,7 +63,7 @@ pub fn read(text: Str, menu: Menu) -> OrderLine {
   tokens = all_tokens.filter(token => not says_yes(token))
   is_unfilled = has_dish(tokens) and has_unfilled_blank(text, menu)
   is_declined = is_declined_field(tokens)
-    and not (is_unfilled or all_tokens.any(says_yes) or has_marked_box(text))
+    and not (is_unfilled or all_tokens.any(says_yes) or boxes.has_marked(text))
   may_be_blank = is_unfilled or may_be_blank_field(tokens, text) or offers_both_answers(line_words)
   (dishes, is_understood) = read_tokens(tokens, is_declined, may_be_blank)
   OrderLine {
@@ -77,7 +78,7 @@ pub fn read(text: Str, menu: Menu) -> OrderLine {
     is_unchosen: is_declined_field(tokens) or may_be_blank or tokens.has(:known(:unticked)),
     is_short_name: has_dish(tokens)
       and menu.is_short_name(without_list_number(text))
-      and not has_marked_box(text),
+      and not boxes.has_marked(text),
     may_be_chance: tokens.has(:unknown)
       and not tokens.any(token => token is :dish(found) and found.length > 1),
   }
@@ -148,18 +149,6 @@ fn is_declined_field(tokens: [Token]) -> Bool {
   }
 }
 
-// Whether a box or a blank has one character in it, which may be no word, as in "[*]" and "(•)".
-fn has_marked_box(text: Str) -> Bool {
-  chars = text.char_list().filter(c => not c.is_space())
-  for at in 0..chars.size {
-    if chars[at..] is ['[' | '(' | '_', c, ']' | ')' | '_', ..] {
-      if not is_no_answer(c) and c is not ('0' | '[' | ']' | '(' | ')') { return true }
-    }
-  }
-
-  false
-}
-
 // Whether a row has "yes" beside "no". A mark between them could belong to either.
 fn offers_both_answers(sentence: [Text]) -> Bool {
   unmarked = sentence
@@ -186,7 +175,7 @@ fn offers_both_answers(sentence: [Text]) -> Bool {
 fn may_be_blank_field(tokens: [Token], text: Str) -> Bool {
   if not has_dish(tokens) { return false }
   plain = unicode.nfkd(text)
-  if has_blank_box(plain) or is_blank_row(without_list_number(plain)) { return true }
+  if boxes.has_unmarked(plain) or is_blank_row(without_list_number(plain)) { return true }
   for at in 0..tokens.size {
     match tokens[at..] {
       [:dish(_), :known(:colon), :dish(_), ..] => return true
@@ -200,31 +189,15 @@ fn may_be_blank_field(tokens: [Token], text: Str) -> Bool {
   text.ends_with(":")
 }
 
-fn has_blank_box(text: Str) -> Bool {
-  var is_in_box = false
-  for c in text.chars {
-    if is_in_box and c is ']' | ')' { return true }
-    is_in_box = c is '[' | '(' or (is_in_box and is_no_answer(c))
-  }
-
-  false
-}
-
 // Whether bars part a line into several cells, of which only one has anything in it.
 fn is_blank_row(text: Str) -> Bool {
   cells = text.trim_prefix("|").trim_suffix("|").split('|').list()
-  cells.size > 1 and cells.count(cell => cell.chars.any(c => not is_no_answer(c) and c != '.')) == 1
-}
-
-fn is_no_answer(c: Char) -> Bool {
-  c.is_space()
-    or c == '_'
-    or unicode.category(c) == :dash_punctuation
-    or unicode.is_default_ignorable(c)
+  cells.size > 1
+    and cells.count(cell => cell.chars.any(c => not boxes.is_no_answer(c) and c != '.')) == 1
 }
 
 // A star after a colon may only end bold text, while one in a box or a cell is a tick.
-fn is_blank_mark(c: Char) -> Bool { is_no_answer(c) or c is '.' | '*' }
+fn is_blank_mark(c: Char) -> Bool { boxes.is_no_answer(c) or c is '.' | '*' }
 
 // "Dessert: yes" and "Main: 1" ask for something, though they have no unknown word. A field that's
 // blank doesn't.

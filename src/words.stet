@@ -1,5 +1,6 @@
 // Splits text into words, so that two ways of typing a dish's name compare equal.
 import unicode
+import ./boxes
 
 type Kind = letter | digit | gap | ignored | symbol
 
@@ -17,15 +18,15 @@ fn kind_of(c: Char) -> Kind {
 }
 
 // Returns each run of letters, run of digits and other symbol, in lower case. Symbols are kept
-// because they have meaning: "chicken, salad" isn't "chicken salad", and 🍕 is a dish. Brackets
-// around a blank are a form's empty box, and become ☐.
+// because they have meaning: "chicken, salad" isn't "chicken salad", and 🍕 is a dish. A form's
+// empty box becomes ☐.
 pub fn split(text: Str) -> List<Text> {
   var words = List<Text>(), previous = Kind.gap, is_in_box = false
   for c in unicode.nfkd(unicode.fold_full(text)).chars {
     kind = kind_of(c)
     match kind {
       :ignored => continue
-      :gap => if is_in_box and c is ']' | ')' { words.push("☐") }
+      :gap => if is_in_box and boxes.is_closing(c) { words.push("☐") }
       :symbol => words.push(if c == '&' { "and" } else { "{c}" })
       :letter | :digit => {
         if kind != previous { words.push("") }
@@ -34,7 +35,7 @@ pub fn split(text: Str) -> List<Text> {
     }
 
     previous = kind
-    is_in_box = c is '[' | '(' or (is_in_box and (c.is_space() or c == '_'))
+    is_in_box = boxes.is_opening(c) or (is_in_box and boxes.is_padding(c))
   }
 
   words
