@@ -1,4 +1,5 @@
-// Finds the blanks on a form's row, and whether they've been filled in.
+// Finds the blanks in a line, and whether they've been filled in. form_rows.stet decides what that
+// means for the row.
 part of order_line
 
 // A blank's place in its line.

@@ -1,5 +1,5 @@
 // Finds the dishes that one line of an order asks for. It never guesses at a spelling.
-part blanks
+part blanks, form_rows
 
 import unicode
 import ./boxes
@@ -61,11 +61,8 @@ pub fn read(text: Str, menu: Menu) -> OrderLine {
   line_words = sentence_of(text)
   all_tokens = tokenize(line_words, menu)
   tokens = all_tokens.filter(token => not says_yes(token))
-  is_unfilled = has_dish(tokens) and has_unfilled_blank(text, menu)
-  is_declined = is_declined_field(tokens)
-    and not (is_unfilled or all_tokens.any(says_yes) or boxes.has_marked(text))
-  may_be_blank = is_unfilled or may_be_blank_field(tokens, text) or offers_both_answers(line_words)
-  (dishes, is_understood) = read_tokens(tokens, is_declined, may_be_blank)
+  unchosen = how_unchosen(text, line_words, all_tokens, tokens, menu)
+  (dishes, is_understood) = read_tokens(tokens, unchosen)
   OrderLine {
     text,
     dishes,
@@ -75,7 +72,7 @@ pub fn read(text: Str, menu: Menu) -> OrderLine {
       token => token is :dish(_) | :known(:instead | :no | :unticked | :withdrawal)
     ),
     is_correction: tokens.has(:known(:instead)),
-    is_unchosen: is_declined_field(tokens) or may_be_blank or tokens.has(:known(:unticked)),
+    is_unchosen: unchosen is not none,
     is_short_name: has_dish(tokens)
       and menu.is_short_name(without_list_number(text))
       and not boxes.has_marked(text),
@@ -100,13 +97,14 @@ spec fn is_known(sentence: [Text], word: Int, menu: Menu) -> Bool {
 }
 
 // Returns the dishes, and whether they're all that the line has to say.
-fn read_tokens(tokens: [Token], is_declined: Bool, may_be_blank: Bool) -> (List<Size>, Bool) {
-  claim if tokens.has(:unknown) and not is_declined { not result.1 }
+fn read_tokens(tokens: [Token], unchosen: Unchosen?) -> (List<Size>, Bool) {
+  claim if tokens.has(:unknown) and unchosen != :declined { not result.1 }
 
-  if is_declined { return ([], true) }
-  if tokens.any(token => token is :known(:withdrawal | :unticked)) { return ([], false) }
-  if may_be_blank { return ([], false) }
-  read_clauses(tokens)
+  match unchosen {
+    some(:declined) => ([], true)
+    some(:doubtful) => ([], false)
+    none => if tokens.has(:known(:withdrawal)) { ([], false) } else { read_clauses(tokens) }
+  }
 }
 
 fn sentence_of(text: Str) -> List<Text> { words.split(without_list_number(text)) }
@@ -137,67 +135,6 @@ fn without_list_number(text: Str) -> Str {
   number = first.strip_suffix(".") else first.strip_suffix(")") else return text
   if number.to_u64() is none { text } else { rest }
 }
-
-// Whether a line is a form's field that asks for nothing, such as "[ ] Soup" or "Dessert: none".
-// "No soup" and "Quantity: 0" aren't, since they may take back a dish on another line.
-fn is_declined_field(tokens: [Token]) -> Bool {
-  match tokens {
-    [:known(:unticked), :dish(_)] | [:dish(_), :known(:unticked)] => true
-    [:dish(_), :known(:colon), :known(:no | :unticked)] => true
-    [:known(:label | :quantity), :known(:colon), :known(:no)] => true
-    else => false
-  }
-}
-
-// Whether a row has "yes" beside "no". A mark between them could belong to either.
-fn offers_both_answers(sentence: [Text]) -> Bool {
-  unmarked = sentence
-    .map(word => word[..])
-    .filter(word => word is not ("☐" | ":" | "|") and not vocabulary.is_tick(word))
-  for at in 0..unmarked.size {
-    match unmarked[at..] {
-      ["no" | "n", "yes" | "y", ..] | ["no" | "n", "/" | "or", "yes" | "y", ..] => return true
-      ["yes" | "y", "no" | "n"] | ["yes" | "y", "/" | "or", "no" | "n", ..] => return true
-      ["yes" | "y", "no" | "n", "circle" | "delete" | "tick" | "please", ..] => return true
-
-      // "Yes - no croutons" has only one answer.
-      ["yes" | "y", "no" | "n", next, ..] if not next.chars.any(unicode.is_letter) => return true
-      else => {}
-    }
-  }
-
-  false
-}
-
-// Whether a dish may only be the label of a form's field that has no answer, as in "Soup:",
-// "Soup: -", "[-] Soup" and "| Soup | |". In "Soup: Salad", the answer is missing or is in the next
-// row.
-fn may_be_blank_field(tokens: [Token], text: Str) -> Bool {
-  if not has_dish(tokens) { return false }
-  plain = unicode.nfkd(text)
-  if boxes.has_unmarked(plain) or is_blank_row(without_list_number(plain)) { return true }
-  for at in 0..tokens.size {
-    match tokens[at..] {
-      [:dish(_), :known(:colon), :dish(_), ..] => return true
-      [:dish(_), :known(:colon), ..] if not tokens[at + 2..].has(:known(:colon)) => {
-        if plain.cut_last(':').1 is some(rest) and rest.chars.all(is_blank_mark) { return true }
-      }
-      else => {}
-    }
-  }
-
-  text.ends_with(":")
-}
-
-// Whether bars part a line into several cells, of which only one has anything in it.
-fn is_blank_row(text: Str) -> Bool {
-  cells = text.trim_prefix("|").trim_suffix("|").split('|').list()
-  cells.size > 1
-    and cells.count(cell => cell.chars.any(c => not boxes.is_no_answer(c) and c != '.')) == 1
-}
-
-// A star after a colon may only end bold text, while one in a box or a cell is a tick.
-fn is_blank_mark(c: Char) -> Bool { boxes.is_no_answer(c) or c is '.' | '*' }
 
 // "Dessert: yes" and "Main: 1" ask for something, though they have no unknown word. A field that's
 // blank doesn't.
