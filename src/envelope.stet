@@ -3,7 +3,7 @@ import unicode
 import zone
 import extra/mime { Headers, Mailbox }
 import ./languages { Relation }
-import ./passages
+import ./subjects
 
 // Returns none unless From names exactly one address.
 pub fn sender(headers: Headers) -> Mailbox? {
@@ -27,7 +27,7 @@ pub fn received_at(headers: Headers) -> Moment? {
 // A reply is still one if its sender changed the subject. The subject comes first, because forwards
 // have In-Reply-To too.
 pub fn relation(headers: Headers) -> Relation {
-  by_subject = passages.relation_of(headers.get_text("subject") else "")
+  by_subject = subjects.relation_of(headers.get_text("subject") else "")
   if by_subject == :unrelated and headers.get("in-reply-to") is not none {
     :reply
   } else {
@@ -42,7 +42,7 @@ pub fn message_ids(headers: Headers) -> List<Text> {
 // Returns the IDs of the messages that a reply answers. A forward may name its attachment in the
 // same way, so only the subject can tell them apart.
 pub fn answered_ids(headers: Headers) -> Set<Text> {
-  if passages.relation_of(headers.get_text("subject") else "") != :reply { return Set() }
+  if subjects.relation_of(headers.get_text("subject") else "") != :reply { return Set() }
   Set.of(mime.parse_message_ids(headers.get("in-reply-to") else []))
 }
 
@@ -53,7 +53,7 @@ pub fn is_automatic_reply(headers: Headers) -> Bool {
   is_answer = headers.get("in-reply-to") is not none and relation(headers) == :reply
   submitted.starts_with("auto-replied")
     or (submitted.starts_with("auto-generated") and is_answer)
-    or passages.subject_label(headers.get_text("subject") else "") == "automatic reply"
+    or subjects.label_of(headers.get_text("subject") else "") == "automatic reply"
     or ["x-autoreply", "x-autorespond"].any(name => headers.get(name) is not none)
     or (headers.get("precedence") else []).equals_no_case_ascii("auto_reply")
     or headers.content_type() == "multipart/report"

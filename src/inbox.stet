@@ -8,6 +8,7 @@ import ./mail { Mail }
 import ./menu { Menu }
 import ./order_line { OrderLine }
 import ./passages
+import ./subjects
 import ./vocabulary
 import ./words
 
@@ -87,7 +88,7 @@ fn read_message(bytes: [u8], menu: Menu) -> Mail {
 
   // No dish comes from a quote, hidden text, another version or the server's tag.
   claim every dish in result.dishes {
-    order_line.read(passages.without_server_tag(title), menu).dishes.has(dish)
+    order_line.read(subjects.without_server_tag(title), menu).dishes.has(dish)
       or is_asked_for(dish, found.text.layers, menu)
   }
 
@@ -143,7 +144,7 @@ spec fn accounts_for(mail: Mail, line: Text, menu: Menu) -> Bool {
 
 // A subject that has the server's tag is kept whole, even if the rest of it was understood.
 spec fn keeps_subject(mail: Mail, subject: Text, menu: Menu) -> Bool {
-  (order_line.read(subject, menu).is_understood and passages.without_server_tag(subject) == subject)
+  (order_line.read(subject, menu).is_understood and subjects.without_server_tag(subject) == subject)
     or mail.unmatched.has(subject)
     or mail.asides.has("Subject: {subject}")
 }
@@ -223,15 +224,15 @@ fn add_subject(
   claim adds_to(old mail, mail) and keeps_subject(mail, subject, menu)
   claim every dish in mail.dishes {
     (old mail).dishes.has(dish)
-      or order_line.read(passages.without_server_tag(subject), menu).dishes.has(dish)
+      or order_line.read(subjects.without_server_tag(subject), menu).dishes.has(dish)
   }
 
-  untagged = passages.without_server_tag(subject)
+  untagged = subjects.without_server_tag(subject)
   is_tagged = untagged != subject
   line = OrderLine { ..order_line.read(untagged, menu), text: subject }
   is_only_name = (not line.is_decision and only_names_sender(untagged, names, menu))
     or (line.names_dish() and is_sign_off(untagged, names, menu))
-  if body_weight != :nothing or passages.relation_of(subject) != :unrelated or is_only_name {
+  if body_weight != :nothing or subjects.relation_of(subject) != :unrelated or is_only_name {
     if is_tagged or not line.is_courtesy() { mail.asides.push("Subject: {subject}") }
     return :nothing
   }

@@ -10,6 +10,9 @@ pub table relation_by(prefix: Str) -> Relation {
   else => :unrelated
 }
 
+// Chinese programs end a prefix or a field's name with a full-width colon.
+pub fn with_plain_colons(text: Str) -> Text { text.replace("：", ":") }
+
 pub type HeaderField = sender | date | to | cc | reply_to | subject
 
 pub table header_field(name: Str) -> HeaderField? {

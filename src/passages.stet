@@ -1,6 +1,7 @@
 // Separates what a sender wrote from the text around it, such as a quoted order or a signature.
 import unicode
 import ./languages { HeaderField, Relation }
+import ./subjects
 import ./words
 
 pub data Passages {
@@ -12,72 +13,6 @@ pub data Passages {
 
 // Where a line is. A signature runs until a forwarded message, and an unmarked quote to the end.
 type Place = text | signature | quote
-
-// The first prefix that's known decides, since a server may put its own, such as "EXTERNAL:",
-// first.
-pub fn relation_of(subject: Str) -> Relation {
-  untagged = with_plain_colons(without_tags(subject))
-  (labels, some(_)) = untagged.cut_last(':') else return :unrelated
-  for label in labels.split(':') {
-    relation = languages.relation_by(prefix_in(label))
-    if relation != :unrelated { return relation }
-  }
-
-  :unrelated
-}
-
-fn with_plain_colons(text: Str) -> Text { text.replace("：", ":") }
-
-// Leaves out the server's mark in "*EXT* Re", and the count in "Re[2]".
-fn prefix_in(label: Str) -> Text {
-  words.split(label.cut_last('*').1 else label).filter(word => word.to_u64() is none).join(" ")
-}
-
-// Returns the words before a subject's first colon.
-pub fn subject_label(subject: Str) -> Text? { field_name(without_tags(subject)) }
-
-// Returns the subject that the sender wrote. Each server on the way may have added a tag.
-pub fn without_server_tag(subject: Str) -> Str {
-  var rest = subject
-  while after_server_tag(unicode.trim(rest)) is some(after) { rest = unicode.trim(after) }
-  rest
-}
-
-// The tag is EXTERNAL or EXT, in square brackets, between stars or before a colon.
-fn after_server_tag(subject: Str) -> Str? {
-  stars = subject.bytes.skip(0, "*")
-  (word, rest) = if stars > 0 {
-    (inside, after) = subject[stars..].cut('*')
-    (inside, (try after).trim_prefix("*".repeat(stars - 1)))
-  } else if subject.strip_prefix("[") is some(opened) {
-    (inside, after) = opened.cut(']')
-    (inside, try after)
-  } else {
-    (before, after) = subject.cut(':')
-    (before, try after)
-  }
-
-  if word.trim().lower_ascii()[..] is "external" | "ext" { rest.trim_prefix(":") } else { none }
-}
-
-// Skips the server's tag, and others such as "[Staff]". Brackets with nothing after them are the
-// subject itself, since some programs forward as "[Fwd: Lunch]".
-fn without_tags(tagged: Str) -> Str {
-  subject = without_server_tag(tagged)
-  var depth = 0, last_start = 0
-  for (at, c) in unicode.char_indices(subject) {
-    if c == '[' {
-      if depth == 0 { last_start = at }
-      depth += 1
-    } else if depth == 0 and not c.is_space() {
-      return subject[at..]
-    } else if c == ']' {
-      depth -= 1
-    }
-  }
-
-  subject[last_start..]
-}
 
 // Whether a line is among the asides as it was written, or in a layer without its quote marks.
 spec fn Passages.keeps(self, marked: Text) -> Bool {
@@ -132,7 +67,9 @@ pub fn Passages.add_message(edit self, own_relation: Relation, lines: [Text]) {
     // quotes.
     has_subject = line.starts_with("Subject:") or (at < header_end and field_of(line) == :subject)
     if relation != :reply and marks == depth and has_subject {
-      relation = relation_of(with_plain_colons(line).cut(':').1 else panic("a field has a colon"))
+      relation = subjects.relation_of(
+        languages.with_plain_colons(line).cut(':').1 else panic("a field has a colon")
+      )
     }
 
     // What follows "wrote:" in a forward is the form, unless it's a reply that was forwarded.
@@ -172,7 +109,7 @@ fn ends_groupwise_header(line: Str) -> Bool {
 }
 
 fn field_of(line: Str) -> HeaderField? {
-  languages.header_field(try field_name(with_plain_colons(line)))
+  languages.header_field(try words.label_of(languages.with_plain_colons(line)))
 }
 
 // Outlook doesn't mark each line of the message that it includes, but starts with its header.
@@ -203,7 +140,7 @@ fn is_boilerplate(rest: [Text]) -> Bool {
   line.starts_with("Sent from ")
     or line.starts_with("Get Outlook for ")
     or introduces_quote(rest)
-    or (field_name(line) is some(name) and is_detail(name))
+    or (words.label_of(line) is some(name) and is_detail(name))
 }
 
 // "On Thu, 7 Jan 2027, Ann Lee wrote:" is often wrapped onto a second line.
@@ -224,11 +161,6 @@ table is_detail(field: Str) -> Bool {
   "from" or "to" or "cc" or "reply to" or "date" or "sent" or "subject" => true
   "name" or "email" or "e mail" or "phone" or "department" or "desk" => true
   else => false
-}
-
-fn field_name(line: Str) -> Text? {
-  (label, some(_)) = line.cut(':') else return none
-  words.split(label).join(" ")
 }
 
 // Returns the names that a sender may sign with, which are their full and first names.

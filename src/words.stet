@@ -41,6 +41,12 @@ pub fn split(text: Str) -> List<Text> {
   words
 }
 
+// Returns the words before the first colon, with spaces between them.
+pub fn label_of(text: Str) -> Text? {
+  (label, some(_)) = text.cut(':') else return none
+  split(label).join(" ")
+}
+
 expect split("  Crème-BRÛLÉE\u{a0}(large) ") == ["creme", "brulee", "large"]
 expect split("I’d like 2x mac & cheese!") == ["id", "like", "2", "x", "mac", "and", "cheese", "!"]
 expect split("* so\u{ad}up, 🍕") == ["soup", ",", "🍕"]
