@@ -15,15 +15,26 @@ pub fn with_plain_colons(text: Str) -> Text { text.replace("：", ":") }
 
 pub type HeaderField = sender | date | to | cc | reply_to | subject
 
-pub table header_field(name: Str) -> HeaderField? {
-  "from" or "von" or "de" or "fran" or "fra" or "van" or "da" or "od" or "发件人" => :sender
-  "sent" or "gesendet" or "envoye" or "skickat" or "sendt" or "verzonden" or "inviato" => :date
+pub fn header_field(name: Str) -> HeaderField? { english_field(name) else translated_field(name) }
+
+pub table english_field(name: Str) -> HeaderField? {
+  "from"           => :sender
+  "sent" or "date" => :date
+  "to"             => :to
+  "cc"             => :cc
+  "reply to"       => :reply_to
+  "subject"        => :subject
+  else             => none
+}
+
+table translated_field(name: Str) -> HeaderField? {
+  "von" or "de" or "fran" or "fra" or "van" or "da" or "od" or "发件人" => :sender
+  "gesendet" or "envoye" or "skickat" or "sendt" or "verzonden" or "inviato" => :date
   "enviado" or "enviado el" or "enviado em" or "enviada em" or "wysłano" or "wysłane" => :date
-  "date" or "datum" or "dato" or "fecha" or "data" or "发送时间" or "日期" => :date
-  "to" or "an" or "a" or "till" or "til" or "para" or "aan" or "do" or "收件人" => :to
-  "cc" or "dw" or "抄送"                      => :cc
-  "reply to"                                  => :reply_to
-  "subject" or "betreff" or "objet" or "amne" or "emne" or "asunto" or "onderwerp" => :subject
+  "datum" or "dato" or "fecha" or "data" or "发送时间" or "日期" => :date
+  "an" or "a" or "till" or "til" or "para" or "aan" or "do" or "收件人" => :to
+  "dw" or "抄送"                              => :cc
+  "betreff" or "objet" or "amne" or "emne" or "asunto" or "onderwerp" => :subject
   "oggetto" or "assunto" or "temat" or "主题" => :subject
   else                                        => none
 }

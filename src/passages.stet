@@ -157,10 +157,10 @@ fn says_who_wrote(line: Str) -> Bool {
     or (line.starts_with("--") and line.trim_end_chars("-").ends_with("wrote "))
 }
 
-table is_detail(field: Str) -> Bool {
-  "from" or "to" or "cc" or "reply to" or "date" or "sent" or "subject" => true
-  "name" or "email" or "e mail" or "phone" or "department" or "desk" => true
-  else => false
+// A header's names in other languages are left out, since "A:" or "Do:" may begin an order.
+fn is_detail(field: Str) -> Bool {
+  languages.english_field(field) is not none
+    or field is "name" | "email" | "e mail" | "phone" | "department" | "desk"
 }
 
 // Returns the names that a sender may sign with, which are their full and first names.
