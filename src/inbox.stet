@@ -7,10 +7,8 @@ import ./envelope
 import ./mail { Mail }
 import ./menu { Menu }
 import ./order_line { OrderLine }
-import ./passages
+import ./signatures { Signer, Standing }
 import ./subjects
-import ./vocabulary
-import ./words
 
 // How much a piece of a message says about what its sender wants, from least to most.
 type Weight =
@@ -106,11 +104,11 @@ fn read_message(bytes: [u8], menu: Menu) -> Mail {
     mail.asides.push("From: {field}")
   }
 
-  names = passages.signed_names(mail.name)
-  sign_off_at = content.text.layers[0].find_where(text => is_sign_off(text, names, menu))
-  var weight = add_layers(edit mail, content.text.layers, names, menu, sign_off_at)
+  signer = Signer(mail.name)
+  sign_off_at = signer.find_sign_off(content.text.layers[0], menu)
+  var weight = add_layers(edit mail, content.text.layers, signer, menu, sign_off_at)
   has_sign_off =
-    sign_off_at is not none or content.text.below_dashes.any(text => is_sign_off(text, names, menu))
+    sign_off_at is not none or signer.find_sign_off(content.text.below_dashes, menu) is not none
   for file in content.unread_files {
     mail.unmatched.push("(attachment, not read: {file.name})")
     is_logo = file.kind == :inline_picture and has_sign_off
@@ -118,7 +116,7 @@ fn read_message(bytes: [u8], menu: Menu) -> Mail {
   }
 
   subject = message.headers.get_text("subject") else ""
-  weight = weight.at_least(add_subject(edit mail, subject, names, menu, body_weight: weight))
+  weight = weight.at_least(add_subject(edit mail, subject, signer, menu, body_weight: weight))
   mail.asides.extend(content.text.asides)
   add_other_versions(edit mail, content.other_versions.layers, menu)
   mail.asides.extend(content.other_versions.asides)
@@ -178,7 +176,7 @@ spec fn adds_to(before: Mail, after: Mail) -> Bool {
 fn add_layers(
   edit mail: Mail,
   layers: [List<Text>],
-  names: [Text],
+  signer: Signer,
   menu: Menu,
   sign_off_at: Size?,
 ) -> Weight {
@@ -194,12 +192,12 @@ fn add_layers(
     }
   }
 
-  var weight = add_passage(edit mail, layers[0], names, menu, signature_at: sign_off_at)
+  var weight = add_passage(edit mail, layers[0], signer, menu, sign_off_at)
   for layer in layers[1..] {
     if weight == :decision {
       add_overruled(edit mail, layer)
     } else {
-      weight = weight.at_least(add_passage(edit mail, layer, names, menu, signature_at: none))
+      weight = weight.at_least(add_passage(edit mail, layer, signer, menu, sign_off_at: none))
     }
   }
 
@@ -217,7 +215,7 @@ fn add_overruled(edit mail: Mail, texts: [Text]) {
 fn add_subject(
   edit mail: Mail,
   subject: Text,
-  names: [Text],
+  signer: Signer,
   menu: Menu,
   body_weight: Weight,
 ) -> Weight {
@@ -229,15 +227,16 @@ fn add_subject(
 
   untagged = subjects.without_server_tag(subject)
   is_tagged = untagged != subject
-  line = OrderLine { ..order_line.read(untagged, menu), text: subject }
-  is_only_name = (not line.is_decision and only_names_sender(untagged, names, menu))
-    or (line.names_dish() and is_sign_off(untagged, names, menu))
-  if body_weight != :nothing or subjects.relation_of(subject) != :unrelated or is_only_name {
+  line = order_line.read(untagged, menu)
+  may_be_order = body_weight == :nothing
+    and subjects.relation_of(subject) == :unrelated
+    and not signer.is_all_of(line, menu)
+  if not may_be_order {
     if is_tagged or not line.is_courtesy() { mail.asides.push("Subject: {subject}") }
     return :nothing
   }
 
-  weight = add_line(edit mail, line)
+  weight = add_line(edit mail, OrderLine { ..line, text: subject })
   if is_tagged and not mail.unmatched.has(subject) { mail.asides.push("Subject: {subject}") }
   weight
 }
@@ -260,15 +259,15 @@ fn add_other_versions(edit mail: Mail, layers: [List<Text>], menu: Menu) {
   }
 }
 
-// Adds lines to the order, and returns the greatest of their weights. A line of a signature is
-// listed like any other, in case it's a dish, but has no weight unless it's about one from the
-// menu.
+// Adds lines to the order, and returns the greatest of their weights. Only an ordinary line has
+// any, so one in a signature has weight just if it names a dish from the menu, and not by chance. A
+// footer is still listed if it isn't understood, in case it's a dish that isn't on the menu.
 fn add_passage(
   edit mail: Mail,
   texts: [Text],
-  names: [Text],
+  signer: Signer,
   menu: Menu,
-  signature_at: Size?,
+  sign_off_at: Size?,
 ) -> Weight {
   claim adds_to(old mail, mail)
   claim every dish in mail.dishes {
@@ -282,53 +281,32 @@ fn add_passage(
   }
 
   lines = texts.map(text => order_line.read(text, menu))
-  signature_start = signature_at else lines.size
-  var unchosen_at = Map<Size, Size>()  // each dish's last row that wasn't filled in
-  for at, line in lines {
-    if not line.is_unchosen or (at >= signature_start and is_namesake(line, names, menu)) {
-      continue
-    }
-
-    for dish in line.named { unchosen_at[dish] = at }
-  }
-
+  standings = signer.standings(lines, sign_off_at, menu)
+  headings = headings_among(lines, standings)
   var weight = Weight.nothing
   for at, line in lines {
-    text = line.text
-    if not line.is_decision and only_names_sender(text, names, menu) {
-      mail.asides.push(text)
-      continue
+    match standings[at] {
+      :only_name => mail.asides.push(line.text)
+      :namesake => mail.unmatched.push(line.text)
+      :footer => _ = add_line(edit mail, line)
+      :ordinary if headings.has(at) => mail.unmatched.push(line.text)
+      :ordinary => weight = weight.at_least(add_line(edit mail, line))
     }
-
-    is_in_signature = at >= signature_start
-    is_heading = line.is_short_name and unchosen_at.get(line.named[0]) is some(row) and at < row
-    if is_heading or (is_in_signature and is_namesake(line, names, menu)) {
-      mail.unmatched.push(text)
-      continue
-    }
-
-    line_weight = add_line(edit mail, line)
-    if line.names_dish() or not is_in_signature { weight = weight.at_least(line_weight) }
   }
 
   weight
 }
 
-fn only_names_sender(text: Str, names: [Text], menu: Menu) -> Bool {
-  passages.before_name(text, names) is some(rest) and order_line.read(rest, menu).is_courtesy()
-}
+// Returns the positions of a form's headings. Each is a short name that's alone on its line, above
+// a row for that dish which wasn't chosen. A signature's "Friends of Soup ____" is no such row.
+fn headings_among(lines: [OrderLine], standings: [Standing]) -> Set<Size> {
+  var headings = Set<Size>(), unchosen_below = Set<Size>()
+  for at, line in reverse lines {
+    if line.is_short_name and unchosen_below.has(line.named[0]) { headings.add(at) }
+    if line.is_unchosen and standings[at] == :ordinary { unchosen_below.extend(line.named) }
+  }
 
-// "Ann" and "Thanks, Ann" are sign-offs. "Lunch for Ann" isn't, since her order follows it.
-fn is_sign_off(text: Str, names: [Text], menu: Menu) -> Bool {
-  opening = words.split(passages.before_name(text, names) else return false)
-  (opening.is_empty() or vocabulary.has_role(opening, :greeting))
-    and only_names_sender(text, names, menu)
-}
-
-// Whether a line of a signature has a dish in it only as "Thanks, Tim Curry" and "Fish and Wildlife
-// Division" have.
-fn is_namesake(line: OrderLine, names: [Text], menu: Menu) -> Bool {
-  line.names_dish() and (line.may_be_chance or is_sign_off(line.text, names, menu))
+  headings
 }
 
 // An order counts once for a dish, so a line that repeats one is shown to the cook. So is an

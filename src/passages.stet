@@ -1,5 +1,4 @@
 // Separates what a sender wrote from the text around it, such as a quoted order or a signature.
-import unicode
 import ./languages { Relation }
 import ./mail_lines { Line, without_quote_marks }
 import ./words
@@ -106,26 +105,3 @@ fn Position.announces_quote(self, line: Line) -> Bool {
 
 // Whether a line is in a quote or a signature.
 fn Position.is_outside_text(self, line: Line) -> Bool { @place != :text or @is_marked_quote(line) }
-
-// Returns the names that a sender may sign with, which are their full and first names.
-pub fn signed_names(name: Str) -> List<Text> {
-  match unicode.words(name) {
-    [surname, given, ..] if surname.ends_with(",") => [copy name, copy given]
-    [given, ..] => [copy name, copy given]
-    [] => []
-  }
-}
-
-// Returns what comes before one of these names, if the line ends with it.
-pub fn before_name(line: Str, names: [Text]) -> Str? {
-  // The full stop in "Thanks, Ann." isn't part of the name, while the one in "Ann Lee Jr." is.
-  for text in [line, line.trim_end_chars(full_stops)] {
-    for name in names {
-      if text.strip_suffix(name) is some(rest) { return rest }
-    }
-  }
-
-  none
-}
-
-const full_stops = ascii_set(".!")
