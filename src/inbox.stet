@@ -65,18 +65,12 @@ fn read_message(bytes: [u8], menu: Menu) -> Mail {
   claim has_each_dish_once(result)
   claim if envelope.is_automatic_reply(parsed.headers) { not result.is_order }
 
-  // No line is dropped unless all of its words were understood.
+  // No line is dropped unless all of its words were understood. Every dish that a line names is
+  // counted, unless the line is kept or only declines it.
   spec title = parsed.headers.get_text("subject") else ""
   claim keeps_subject(result, title, menu)
   claim every layer in found.text.layers + found.other_versions.layers {
-    every text in layer {
-      order_line.read(text, menu).is_understood or shows(result, text)
-    }
-  }
-
-  // Every dish that a line names is counted, unless the line is kept or only declines it.
-  claim every layer in found.text.layers + found.other_versions.layers {
-    every text in layer { accounts_for(result, text, menu) }
+    every text in layer { loses_nothing(result, text, menu) }
   }
 
   claim every text in found.text.asides + found.other_versions.asides { result.asides.has(text) }
@@ -134,10 +128,13 @@ spec fn shows(mail: Mail, line: Text) -> Bool {
     or mail.unmatched.has("(other version, not counted) {line}")
 }
 
-spec fn accounts_for(mail: Mail, line: Text, menu: Menu) -> Bool {
+// The line is kept for the sheet. Or else it was understood, and it only declines its dishes or
+// they are all in the order.
+spec fn loses_nothing(mail: Mail, line: Text, menu: Menu) -> Bool {
   shows(mail, line)
-    or order_line.only_declines(line, menu)
-    or every dish in order_line.read(line, menu).named { mail.dishes.has(dish) }
+    or (order_line.read(line, menu).is_understood
+      and (order_line.only_declines(line, menu)
+        or every dish in order_line.read(line, menu).named { mail.dishes.has(dish) }))
 }
 
 // A subject that has the server's tag is kept whole, even if the rest of it was understood.
@@ -186,10 +183,7 @@ fn add_layers(
   }
 
   claim every layer in layers {
-    every text in layer {
-      (order_line.read(text, menu).is_understood or shows(mail, text))
-        and accounts_for(mail, text, menu)
-    }
+    every text in layer { loses_nothing(mail, text, menu) }
   }
 
   var weight = add_passage(edit mail, layers[0], signer, menu, sign_off_at)
@@ -245,10 +239,7 @@ fn add_subject(
 fn add_other_versions(edit mail: Mail, layers: [List<Text>], menu: Menu) {
   claim adds_to(old mail, mail) and mail.dishes == old mail.dishes
   claim every layer in layers {
-    every text in layer {
-      (order_line.read(text, menu).is_understood or shows(mail, text))
-        and accounts_for(mail, text, menu)
-    }
+    every text in layer { loses_nothing(mail, text, menu) }
   }
 
   for layer in layers {
@@ -275,10 +266,7 @@ fn add_passage(
       or any text in texts { order_line.read(text, menu).dishes.has(dish) }
   }
 
-  claim every text in texts {
-    (order_line.read(text, menu).is_understood or shows(mail, text))
-      and accounts_for(mail, text, menu)
-  }
+  claim every text in texts { loses_nothing(mail, text, menu) }
 
   lines = texts.map(text => order_line.read(text, menu))
   standings = signer.standings(lines, sign_off_at, menu)
