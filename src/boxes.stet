@@ -12,10 +12,13 @@ pub fn is_opening(c: Char) -> Bool { c is '[' | '(' }
 pub fn is_closing(c: Char) -> Bool { c is ']' | ')' }
 
 // Whether a box that holds this is still empty.
-pub fn is_padding(c: Char) -> Bool { c.is_space() or c == '_' or unicode.is_default_ignorable(c) }
+pub fn is_padding(c: Char) -> Bool { c.is_space() or c == '_' }
 
-// Whether a box or a cell that holds this is still unanswered.
-pub fn is_no_answer(c: Char) -> Bool { is_padding(c) or unicode.category(c) == :dash_punctuation }
+// Whether a box or a cell that holds this is still unanswered. It includes invisible characters,
+// which `words.split` has left out before it looks for a box.
+pub fn is_no_answer(c: Char) -> Bool {
+  is_padding(c) or unicode.category(c) == :dash_punctuation or unicode.is_default_ignorable(c)
+}
 
 // Whether a box is empty, or has only dashes.
 pub fn has_unmarked(text: Str) -> Bool {

@@ -185,16 +185,17 @@ fn Page.add_text(edit self, text: Str, context: Context) {
 }
 
 fn Page.add_words(edit self, text: Str, context: Context) {
-  if is_blank(text) { @write(text, context) } else { @write(@rows.read(text), context) }
+  if is_blank(text) { return @add_spaces(text) }
+  meaning = @rows.read(text) else return @add_spaces(" ")
+  @write(meaning, context)
 }
 
-// All text that's shown goes through here, so that the row and the controls hear of it.
-fn Page.write(edit self, text: Str, context: Context) {
-  if is_blank(text) {
-    if @gap() == :nothing { @shown.add(text) }
-    return
-  }
+fn Page.add_spaces(edit self, spaces: Str) {
+  if @gap() == :nothing { @shown.add(spaces) }
+}
 
+// All text that's shown and isn't blank goes through here, so the row and the controls hear of it.
+fn Page.write(edit self, text: Str, context: Context) {
   gap = if @controls.awaits_label() { Gap.nothing } else { @gap() }
   if @shown.add_gap(gap, context) is some(start) { @rows.start_text(start) }
   @shown.add(text)

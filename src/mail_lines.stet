@@ -3,8 +3,9 @@ import ./languages { HeaderField, Relation }
 import ./subjects
 import ./words
 
-// Any kind but text begins a message that's included in this one.
+// Each of the last three begins a message that's included in this one.
 pub type Kind =
+  | no_words
   | text
   | forward_heading  // "Forwarded message"
   | divider          // "Original Message", or GroupWise's header
@@ -13,7 +14,6 @@ pub type Kind =
 pub data Line {
   text: Str,    // without its quote marks
   depth: Size,  // how many times it's quoted
-  has_words: Bool,
   kind: Kind,
   is_subject: Bool = false,  // it gives an included message's subject
 }
@@ -23,16 +23,20 @@ pub fn read(marked: [Text]) -> List<Line> {
   claim every at in 0..marked.size { is_line_of(result[at], marked[at]) }
 
   var lines = List<Line>()
+  lines.reserve(marked.size)
   var header_end = 0  // The lines before this one can't begin another header.
   for at, text in marked {
     var line = read_alone(text)
-    if at >= header_end {
-      header_end = at + header_size_of(marked[at..])
-      if at < header_end and line.kind == :text { line.kind = :header }
+    if line.kind != :no_words {
+      if at >= header_end {
+        header_end = at + header_size_of(marked[at..])
+        if at < header_end and line.kind == :text { line.kind = :header }
+      }
+
+      line.is_subject =
+        line.text.starts_with("Subject:") or (at < header_end and field_of(line.text) == :subject)
     }
 
-    line.is_subject =
-      line.text.starts_with("Subject:") or (at < header_end and field_of(line.text) == :subject)
     lines.push(line)
   }
 
@@ -41,19 +45,19 @@ pub fn read(marked: [Text]) -> List<Line> {
 
 pub spec fn is_line_of(line: Line, marked: Text) -> Bool {
   line.text == without_quote_marks(marked).1
-    and line.has_words == not words.split(line.text).is_empty()
+    and (line.kind == :no_words) == words.split(line.text).is_empty()
 }
 
 // Reads what can be told without the lines around it.
 fn read_alone(marked: Str) -> Line {
   (depth, text) = without_quote_marks(marked)
   line_words = words.split(text)
-  has_words = not line_words.is_empty()
+  if line_words.is_empty() { return Line { text, depth, kind: :no_words } }
   if depth_of_groupwise_header(depth, text) is some(outer_depth) {
-    return Line { text, depth: outer_depth, has_words, kind: :divider }
+    return Line { text, depth: outer_depth, kind: :divider }
   }
 
-  Line { text, depth, has_words, kind: kind_of(line_words.join(" ")) }
+  Line { text, depth, kind: kind_of(line_words.join(" ")) }
 }
 
 fn kind_of(phrase: Str) -> Kind {

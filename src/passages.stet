@@ -32,7 +32,7 @@ pub fn Passages.add_message(edit self, own_relation: Relation, lines: [Text]) {
   found = mail_lines.read(lines)
   for at, line in found {
     if position.begins_signature(line) { position.place = :signature }
-    if not line.has_words { continue }
+    if line.kind == :no_words { continue }
     if position.begins_quote(line) {
       position.place = :quote
     } else if position.begins_forward(line) {

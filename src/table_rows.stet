@@ -73,10 +73,11 @@ pub fn Rows.start_value(edit self) { @row.ends_in_empty_cell = true }
 
 pub fn Rows.awaits_value(self) -> Bool { @row.ends_in_empty_cell }
 
-// Takes some text that isn't blank, and returns what it means in its column.
-pub fn Rows.read(edit self, text: Str) -> Text {
+// Takes some text that isn't blank, and returns what it means in its column, or none if it's only a
+// place for a mark.
+pub fn Rows.read(edit self, text: Str) -> Text? {
   edit grid = @tables.last() else return text
-  meaning = grid.columns.read(text) else return " "
+  meaning = try grid.columns.read(text)
   if grid.columns.is_under_heading() { @row.marks = :given }
   meaning
 }
