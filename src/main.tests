@@ -3,7 +3,7 @@ import extra/mbox
 import server/scenarios { CommandResult, run_command }
 import ./drawn_mail { Shape }
 
-const arguments = "orders menu --cutoff 10:30 --date 2020-01-07"
+const arguments = "orders menu --cutoff 10:30 --date 2027-01-06"
 
 fn with_mailbox(mailbox: Str, scene: fn()) {
   menu_text = "Soup = broth\nSalad = greens, mixed leaves\n"
@@ -11,26 +11,11 @@ fn with_mailbox(mailbox: Str, scene: fn()) {
   scenarios.run(main, autostart: false, settings: ["TZ=UTC"], files: files, scene)
 }
 
-// The separator line has the sender's time too, since it's no more to be trusted than Date.
-fn message(sender: Str, received: Str, dated: Str, text: Str) -> Text {
-  """
-    From {sender} Tue Jan  7 {dated} 2020
-    Received: by kitchen; Tue, 7 Jan 2020 {received} +0000
-    Received: by laptop; Tue, 7 Jan 2020 {dated} +0000
-    Date: Tue, 7 Jan 2020 {dated} +0000
-    From: {sender}
-
-    {text}
-
-
-    """
-}
-
 fn counts(soup: Int, salad: Int) -> Text { "\n    {soup}  Soup\n    {salad}  Salad\n\n" }
 
 test "the cutoff is in the kitchen's time zone" with scenarios {
-  mailbox =
-    message("a@x", "09:00:00", "11:00:00", "Soup") + message("a@x", "10:00:00", "08:00:00", "Salad")
+  mailbox = office_mail("a@x", "09:00:00", "Lunch", "\nSoup", dated: "11:00:00")
+    + office_mail("a@x", "10:00:00", "Lunch", "\nSalad", dated: "08:00:00")
   with_mailbox(mailbox, () => {
     expect run_command(arguments).stdout.contains(counts(soup: 0, salad: 1))
     expect run_command("TZ=CET-1 {arguments}").stdout.contains(counts(soup: 1, salad: 0))
@@ -86,7 +71,15 @@ test "the sheet agrees with a plain reading of the spec" (all: List<Sent>) with 
     if sent.soup { text.add("soup\n") }
     if sent.pizza { text.add("pizza{i}\n") }
     if sent.salad { text.add("Salad please\n") }
-    mailbox.add(message(sent.person.written, sent.received.clock, sent.dated.clock, text))
+    mailbox.add(
+      office_mail(
+        sent.person.written,
+        sent.received.clock,
+        "Lunch",
+        "\n{text}",
+        dated: sent.dated.clock,
+      )
+    )
   }
 
   var last = Map<Text, Sent>()
@@ -151,12 +144,17 @@ test "the cutoff is today's unless a date is given" with scenarios {
 }
 
 // A message that the server received at this time. `rest` has any further fields, then a blank line
-// and the body.
-fn office_mail(sender: Str, received: Str, subject: Str, rest: Str) -> Text {
+// and the body. If it's `dated`, that time is wherever its sender could put it, which includes the
+// separator line.
+fn office_mail(sender: Str, received: Str, subject: Str, rest: Str, dated: Str? = none) -> Text {
+  claimed = dated.map(at => {
+    "Received: by laptop; Wed, 6 Jan 2027 {at} +0000\nDate: Wed, 6 Jan 2027 {at} +0000\n"
+  })
+
   """
-    From x Wed Jan  6 09:00:00 2027
-    Received: by mail.example.com; Wed, 6 Jan 2027 {received}:00 +0000
-    From: {sender}
+    From x Wed Jan  6 {dated else "09:00:00"} 2027
+    Received: by mail.example.com; Wed, 6 Jan 2027 {received} +0000
+    {claimed else ""}From: {sender}
     Subject: {subject}
     {rest}
 
@@ -171,7 +169,9 @@ const dee = "Dee Fox <dee@example.com>"
 const eli = "Eli Orr <eli@example.com>"
 const tim = "Tim Curry <tim.curry@example.com>"
 
-fn soup_for_ann() -> Text { office_mail(ann, "09:00", "Lunch", "\nTomato soup please") }
+fn soup_for_ann() -> Text {
+  office_mail(ann, "09:00:00", "Lunch", "\nTomato soup please")
+}
 
 const office_menu = "Tomato soup\nCaesar salad\nChicken curry\n"
 
@@ -207,7 +207,7 @@ fn expect_sheet_for(menu_text: Str, mails: [Text], rulings_text: Str?, rows: Str
 test "a correction is counted without the order that it quotes unmarked" with scenarios {
   reply = office_mail(
     ann,
-    "09:10",
+    "09:10:00",
     "Re: Lunch",
     each(
       "\nCaesar salad instead\nOn Wednesday, {ann} wrote:\nTomato soup please",
@@ -241,10 +241,11 @@ test "a correction is counted without the order that it quotes unmarked" with sc
 test "an unmarked quote runs to the end, but a marked one may have an answer below it"
     with scenarios {
   wrote = "On Wednesday, Kitchen wrote:\n\n"
-  above = office_mail(ann, "09:00", "Lunch", "\nCaesar salad\n\n{wrote}Tomato soup\nChicken curry")
+  above =
+    office_mail(ann, "09:00:00", "Lunch", "\nCaesar salad\n\n{wrote}Tomato soup\nChicken curry")
   below = office_mail(
     bob,
-    "09:05",
+    "09:05:00",
     "Re: Menu",
     "\n{wrote}> Tomato soup\n> Caesar salad\n\nChicken curry please",
   )
@@ -273,8 +274,8 @@ test "a reply or a forward is still one when the server tags its subject" with s
   menu_mail =
     "From: Kitchen\nSent: Wednesday\nSubject: Menu\n\nTomato soup\nCaesar salad\nChicken curry"
   form = "From: Forms\nSent: Wednesday\nSubject: Your form\n\nMain: Chicken curry"
-  reply = office_mail(ann, "09:00", "[EXTERNAL] RE: Menu", "\nPizza please\n\n{menu_mail}\n")
-  forward = office_mail(bob, "09:05", "[EXTERNAL] [Staff] FW: Your form", "\n{form}")
+  reply = office_mail(ann, "09:00:00", "[EXTERNAL] RE: Menu", "\nPizza please\n\n{menu_mail}\n")
+  forward = office_mail(bob, "09:05:00", "[EXTERNAL] [Staff] FW: Your form", "\n{form}")
   expect_sheet([reply, forward], """
         0  Tomato soup
         0  Caesar salad
@@ -300,7 +301,7 @@ test "a reply or a forward is still one when the server tags its subject" with s
 
 test "a thank-you with a signature doesn't cancel lunch" with scenarios {
   text = "\nThanks!\n\nAnn Lee\nSenior Accountant\nPlease do not print this email"
-  expect_sheet([soup_for_ann(), office_mail(ann, "09:10", "Re: Lunch", text)], """
+  expect_sheet([soup_for_ann(), office_mail(ann, "09:10:00", "Re: Lunch", text)], """
         1  Tomato soup
         0  Caesar salad
         0  Chicken curry
@@ -339,7 +340,7 @@ test "a signature and its logo leave the subject as the order" with scenarios {
     --b--
     """
 
-  expect_sheet([office_mail(ann, "09:00", "Chicken curry please", signed)], """
+  expect_sheet([office_mail(ann, "09:00:00", "Chicken curry please", signed)], """
         0  Tomato soup
         0  Caesar salad
         1  Chicken curry
@@ -363,7 +364,7 @@ test "a signature and its logo leave the subject as the order" with scenarios {
 test "a signature doesn't overrule the form below it" with scenarios {
   note = "Thanks, Ann\nPlease do not print this email"
   form = "---------- Forwarded message ---------\nMain: Chicken curry"
-  expect_sheet([office_mail(ann, "09:00", "Fwd: Your form", "\n{note}\n\n{form}")], """
+  expect_sheet([office_mail(ann, "09:00:00", "Fwd: Your form", "\n{note}\n\n{form}")], """
         0  Tomato soup
         0  Caesar salad
         1  Chicken curry
@@ -384,8 +385,8 @@ test "a signature doesn't overrule the form below it" with scenarios {
 }
 
 test "a request above a sign-off still decides, and so does a dish below one" with scenarios {
-  above = office_mail(ann, "09:10", "Lunch", "\nPizza please\n\nAnn Lee\nSenior Accountant")
-  below = office_mail(bob, "09:15", "Lunch", "\nBob Roy\nCaesar salad\nLemon tart")
+  above = office_mail(ann, "09:10:00", "Lunch", "\nPizza please\n\nAnn Lee\nSenior Accountant")
+  below = office_mail(bob, "09:15:00", "Lunch", "\nBob Roy\nCaesar salad\nLemon tart")
   expect_sheet([soup_for_ann(), above, below], """
         0  Tomato soup
         1  Caesar salad
@@ -418,7 +419,7 @@ test "a request above a sign-off still decides, and so does a dish below one" wi
 test "a dish that's only in the plain version is listed" with scenarios {
   versions = ["\nTomato soup\nLemon tart", "Content-Type: text/html\n\n<p>Tomato soup</p>"]
   order = drawn_mail.multipart("alternative", "b", versions.map(part => copy part))
-  expect_sheet([office_mail(ann, "09:00", "Lunch", order)], """
+  expect_sheet([office_mail(ann, "09:00:00", "Lunch", order)], """
         1  Tomato soup
         0  Caesar salad
         0  Chicken curry
@@ -464,7 +465,7 @@ test "in a morning of replies, only what was typed above the sign-off counts" (r
     subject = if reply.is_tagged { "[EXTERNAL] RE: Menu" } else { "Re: Menu" }
     signature = if reply.is_signed { "{reply.sender.first_name}\nSenior Accountant" } else { "" }
     text = "\n{reply.answer.text}\n{signature}\n{reply.quoting.text}"
-    mailbox.add(office_mail(reply.sender.from, "09:00", subject, text))
+    mailbox.add(office_mail(reply.sender.from, "09:00:00", subject, text))
     if reply.answer != :thanks { last[reply.sender] = reply.answer }
   }
 
@@ -506,10 +507,10 @@ fn off_menu_dish(position: Int) -> Text { "Lemon tart {position}b" }
 fn Posted.write(self, position: Int) -> Text {
   var fields = "", lines: List<Text> = ["Hello,"]
   if @received is some(at) {
-    fields.add("Received: by kitchen; 7 Jan 2020 {at.clock} +0000\n")
+    fields.add("Received: by kitchen; 6 Jan 2027 {at.clock} +0000\n")
   }
 
-  fields.add("Date: 7 Jan 2020 {@dated.clock} +0000\n")
+  fields.add("Date: 6 Jan 2027 {@dated.clock} +0000\n")
   if @person is some(person) { fields.add("From: {person.written}\n") }
   if @is_automatic { fields.add("Auto-Submitted: auto-replied\n") }
   if @soup {
@@ -703,7 +704,7 @@ test "a message that's cut or scrambled anywhere is listed, and the others still
   noise: Text,
   keeps_rest: Bool,
 ) with scenarios {
-  header = "Received: by kitchen; 7 Jan 2020 09:00 +0000\nFrom: "
+  header = "Received: by kitchen; 6 Jan 2027 09:00 +0000\nFrom: "
   whole = "{header}bob@x\n{shape.write(["Lemon tart"])}"
   start = whole.first_bytes(Int(at) % whole.size)
   broken = "{start}{noise}{if keeps_rest { whole[start.size..] } else { "" }}"
@@ -731,13 +732,13 @@ const quoted_menu = "Tomato soup\nCaesar salad\nChicken curry"
 
 test "a reply whose subject was changed doesn't order the menu that it quotes" with scenarios {
   quote = "From: Kitchen\nSent: Wednesday\nSubject: Menu\n\n{quoted_menu}"
-  reply = office_mail(ann, "09:00", "Caesar salad", "In-Reply-To: <menu@x>\n\n{quote}")
+  reply = office_mail(ann, "09:00:00", "Caesar salad", "In-Reply-To: <menu@x>\n\n{quote}")
   expect_cooked([reply], soup: 0, salad: 1, curry: 0)
 }
 
 test "a reply doesn't order the menu that it quotes below another kind of header" with scenarios {
   quote = "From: Kitchen\nTo: Staff\nSubject: Menu\nDate: Wednesday\n\n{quoted_menu}"
-  reply = office_mail(ann, "09:00", "Re: Menu", "\nCaesar salad\n\n{quote}")
+  reply = office_mail(ann, "09:00:00", "Re: Menu", "\nCaesar salad\n\n{quote}")
   expect_cooked([reply], soup: 0, salad: 1, curry: 0)
 }
 
@@ -747,24 +748,25 @@ test "the dishes that a form leaves blank aren't cooked" with scenarios {
     "\n[  ] Tomato soup\n[x] Caesar salad\n[\u{a0}] Chicken curry",
   )
 
-  expect_cooked([office_mail(ann, "09:00", "Lunch", form)], soup: 0, salad: 1, curry: 0)
+  expect_cooked([office_mail(ann, "09:00:00", "Lunch", form)], soup: 0, salad: 1, curry: 0)
 }
 
 test "a warmer thank-you doesn't cancel lunch" with scenarios {
   (subject, text) = each(("Re: Lunch", "Thank you very much!"), ("Thanks, Ann", ""))
-  thanks = office_mail(ann, "09:10", subject, "\n{text}")
+  thanks = office_mail(ann, "09:10:00", subject, "\n{text}")
   expect_cooked([soup_for_ann(), thanks], soup: 1, salad: 0, curry: 0)
 }
 
 test "an out-of-office notice doesn't cancel lunch" with scenarios {
   rest = "Auto-Submitted: auto-generated\nIn-Reply-To: <menu@x>\n\nI'm in a workshop until noon."
-  notice = office_mail(ann, "09:10", "Automatic reply: Menu", rest)
+  notice = office_mail(ann, "09:10:00", "Automatic reply: Menu", rest)
   expect_cooked([soup_for_ann(), notice], soup: 1, salad: 0, curry: 0)
 }
 
 test "a dish in a drop-down or a picture's description is on the sheet" with scenarios {
   side = each("Side: <select><option>Lemon tart</select>", "<img alt='Lemon tart'>")
-  order = office_mail(ann, "09:00", "Lunch", "Content-Type: text/html\n\n<p>Tomato soup<p>{side}")
+  order =
+    office_mail(ann, "09:00:00", "Lunch", "Content-Type: text/html\n\n<p>Tomato soup<p>{side}")
   expect_sheet([order], """
         1  Tomato soup
         0  Caesar salad
@@ -786,7 +788,7 @@ test "a dish in a drop-down or a picture's description is on the sheet" with sce
 test "a dish that a style sheet strikes out or hides isn't cooked" with scenarios {
   sheet = "<style>.old \{ text-decoration: line-through } .unused \{ display: none }</style>"
   page = "{sheet}<p class=old>Tomato soup<p>Caesar salad<p class=unused>Chicken curry"
-  order = office_mail(ann, "09:00", "Lunch", "Content-Type: text/html\n\n{page}")
+  order = office_mail(ann, "09:00:00", "Lunch", "Content-Type: text/html\n\n{page}")
   expect_cooked([order], soup: 0, salad: 1, curry: 0)
 }
 
@@ -794,12 +796,12 @@ test "a form's empty cells and dashed boxes are listed, and not cooked" with sce
   forms = [
     office_mail(
       ann,
-      "09:00",
+      "09:00:00",
       "Lunch",
       "\n| Tomato soup | |\n| Caesar salad | x |\n| Chicken curry | |",
     ),
-    office_mail(bob, "09:05", "Lunch", "\n[-] Tomato soup\n[x] Chicken curry"),
-    office_mail(cai, "09:06", "Lunch", "\n| x | Tomato soup | |\n| | Caesar salad | |"),
+    office_mail(bob, "09:05:00", "Lunch", "\n[-] Tomato soup\n[x] Chicken curry"),
+    office_mail(cai, "09:06:00", "Lunch", "\n| x | Tomato soup | |\n| | Caesar salad | |"),
   ]
 
   expect_sheet(forms, """
@@ -848,12 +850,17 @@ test "a digital signature or a contact card doesn't cancel lunch" with scenarios
     soup_for_ann(),
     office_mail(
       ann,
-      "09:10",
+      "09:10:00",
       "Re: Lunch",
       signed_with("Thanks, Ann", "application/pkcs7-signature", "smime.p7s"),
     ),
-    office_mail(bob, "09:15", "Lunch", "\nCaesar salad"),
-    office_mail(bob, "09:20", "Re: Lunch", with_file("mixed", "Thanks!", "text/vcard", "bob.vcf")),
+    office_mail(bob, "09:15:00", "Lunch", "\nCaesar salad"),
+    office_mail(
+      bob,
+      "09:20:00",
+      "Re: Lunch",
+      with_file("mixed", "Thanks!", "text/vcard", "bob.vcf"),
+    ),
   ]
 
   expect_sheet(mails, """
@@ -889,14 +896,14 @@ test "a signed subject is the order, and a file's name doesn't make it a card" w
   mails = [
     office_mail(
       ann,
-      "09:00",
+      "09:00:00",
       "Chicken curry",
       signed_with("Thanks", "application/pgp-signature", "signature.asc"),
     ),
-    office_mail(bob, "09:15", "Lunch", "\nCaesar salad"),
+    office_mail(bob, "09:15:00", "Lunch", "\nCaesar salad"),
     office_mail(
       bob,
-      "09:20",
+      "09:20:00",
       "Re: Lunch",
       with_file("mixed", "Thanks!", "application/pdf", "order.vcf"),
     ),
@@ -931,10 +938,10 @@ test "a signed subject is the order, and a file's name doesn't make it a card" w
 
 test "the server's tag is passed over when the subject is the order" with scenarios {
   mails = [
-    office_mail(ann, "09:00", "[EXTERNAL] Chicken curry", "\n"),
-    office_mail(bob, "09:05", "Lunch", "\nTomato soup"),
-    office_mail(bob, "09:10", "External: Lunch", "\nThanks!"),
-    office_mail(cai, "09:15", "*EXT* Caesar salad please", "\n"),
+    office_mail(ann, "09:00:00", "[EXTERNAL] Chicken curry", "\n"),
+    office_mail(bob, "09:05:00", "Lunch", "\nTomato soup"),
+    office_mail(bob, "09:10:00", "External: Lunch", "\nThanks!"),
+    office_mail(cai, "09:15:00", "*EXT* Caesar salad please", "\n"),
   ]
 
   expect_sheet(mails, """
@@ -965,8 +972,8 @@ test "the server's tag is passed over when the subject is the order" with scenar
 test "a tagged subject that isn't understood is listed whole, and another tag may be a dish"
     with scenarios {
   mails = [
-    office_mail(ann, "09:00", "[EXT] Chicken curry and pizza", "\n"),
-    office_mail(bob, "09:05", "[Pizza] Tomato soup", "\n"),
+    office_mail(ann, "09:00:00", "[EXT] Chicken curry and pizza", "\n"),
+    office_mail(bob, "09:05:00", "[Pizza] Tomato soup", "\n"),
   ]
 
   expect_sheet(mails, """
@@ -995,9 +1002,9 @@ test "a tagged subject that isn't understood is listed whole, and another tag ma
 
 test "a Content-Length that reaches over the next message doesn't swallow it" with scenarios {
   mails = [
-    office_mail(ann, "09:00", "Lunch", "Content-Length: 169\n\nTomato soup"),
-    office_mail(bob, "09:05", "Lunch", "\nChicken curry"),
-    office_mail(cai, "09:06", "Lunch", "\nCaesar salad"),
+    office_mail(ann, "09:00:00", "Lunch", "Content-Length: 169\n\nTomato soup"),
+    office_mail(bob, "09:05:00", "Lunch", "\nChicken curry"),
+    office_mail(cai, "09:06:00", "Lunch", "\nCaesar salad"),
   ]
 
   expect_sheet(mails, """
@@ -1024,9 +1031,9 @@ test "a Content-Length that reaches over the next message doesn't swallow it" wi
 fn unclear_morning() -> List<Text> {
   [
     soup_for_ann(),
-    office_mail(bob, "09:05", "Lunch", "\nThe curry please"),
-    office_mail(ann, "09:10", "Lunch", "\nWhat time is pickup?"),
-    office_mail(cai, "09:15", "Lunch", "\nPizza please"),
+    office_mail(bob, "09:05:00", "Lunch", "\nThe curry please"),
+    office_mail(ann, "09:10:00", "Lunch", "\nWhat time is pickup?"),
+    office_mail(cai, "09:15:00", "Lunch", "\nPizza please"),
   ]
 }
 
@@ -1068,10 +1075,10 @@ test "the cook can name a dish, and let an earlier order stand" with scenarios {
 
 test "only a counted ruling adds portions" with scenarios {
   mails = [
-    office_mail(ann, "09:00", "Lunch", "\n2 x Tomato soup"),
-    office_mail(bob, "09:05", "Lunch", "\nTomato soup"),
-    office_mail(cai, "09:10", "Lunch", "\n3 x Chicken curry"),
-    office_mail(cai, "09:20", "Lunch", "\nChicken curry"),
+    office_mail(ann, "09:00:00", "Lunch", "\n2 x Tomato soup"),
+    office_mail(bob, "09:05:00", "Lunch", "\nTomato soup"),
+    office_mail(cai, "09:10:00", "Lunch", "\n3 x Chicken curry"),
+    office_mail(cai, "09:20:00", "Lunch", "\nChicken curry"),
   ]
 
   text =
@@ -1109,9 +1116,9 @@ test "only a counted ruling adds portions" with scenarios {
 
 test "a ruled message that's late or has no receipt time isn't counted" with scenarios {
   mails = [
-    office_mail(ann, "09:00", "Lunch", "\nTomato soup"),
+    office_mail(ann, "09:00:00", "Lunch", "\nTomato soup"),
     "From x Wed Jan  6 09:00:00 2027\nFrom: {bob}\nSubject: Lunch\n\nThe curry please\n\n",
-    office_mail(ann, "10:30", "Lunch", "\nThe salad please"),
+    office_mail(ann, "10:30:00", "Lunch", "\nThe salad please"),
   ]
 
   expect_ruled_sheet(
@@ -1148,12 +1155,12 @@ test "a ruled message that's late or has no receipt time isn't counted" with sce
 }
 
 test "a ruling overrides the rules on quotes, thanks and signatures" with scenarios {
-  menu_mail = office_mail("Kitchen <kitchen@example.com>", "16:00", "Lunch", "\n{quoted_menu}")
+  menu_mail = office_mail("Kitchen <kitchen@example.com>", "16:00:00", "Lunch", "\n{quoted_menu}")
   mails = [
     menu_mail.replace("Wed, 6 Jan", "Tue, 5 Jan"),
-    office_mail(ann, "09:00", "Lunch", "\nTomato soup"),
-    office_mail(ann, "09:30", "Lunch", "\nThanks\nAnn\nCancel"),
-    office_mail(bob, "09:40", "Lunch", "\nThanks!\n\n> Caesar salad"),
+    office_mail(ann, "09:00:00", "Lunch", "\nTomato soup"),
+    office_mail(ann, "09:30:00", "Lunch", "\nThanks\nAnn\nCancel"),
+    office_mail(bob, "09:40:00", "Lunch", "\nThanks!\n\n> Caesar salad"),
   ]
 
   text = """
@@ -1195,8 +1202,8 @@ test "a ruling overrides the rules on quotes, thanks and signatures" with scenar
 
 test "a later message that can't be read replaces a ruled one" with scenarios {
   mails = [
-    office_mail(ann, "09:00", "Lunch", "\nThe curry please"),
-    office_mail(ann, "09:10", "Lunch", "\nPizza please"),
+    office_mail(ann, "09:00:00", "Lunch", "\nThe curry please"),
+    office_mail(ann, "09:10:00", "Lunch", "\nPizza please"),
   ]
 
   expect_ruled_sheet(
@@ -1243,7 +1250,7 @@ test "a bad ruling prints no sheet, and exits with 2" with scenarios {
 }
 
 test "an empty file of rulings only adds an empty section" with scenarios {
-  with_mailbox(message("a@x", "09:00:00", "09:00:00", "Soup\nPizza"), () => {
+  with_mailbox(office_mail("a@x", "09:00:00", "Lunch", "\nSoup\nPizza", dated: "09:00:00"), () => {
     expect run_command("{arguments} --rulings blank").stdout
       == run_command(arguments).stdout.replace("ALL MAIL", "RULINGS\n  (none)\n\nALL MAIL")
   })
@@ -1253,15 +1260,15 @@ const short_menu = "Tomato soup = soup\nCaesar salad = salad, caesar\nChicken cu
 
 test "a short name orders its dish, in text, in HTML or in the subject" with scenarios {
   mails = [
-    office_mail(ann, "09:00", "Lunch", "\nThe curry please"),
-    office_mail(bob, "09:05", "Soup", "\n"),
+    office_mail(ann, "09:00:00", "Lunch", "\nThe curry please"),
+    office_mail(bob, "09:05:00", "Soup", "\n"),
     office_mail(
       cai,
-      "09:10",
+      "09:10:00",
       "Lunch",
       "Content-Type: text/html; charset=utf-8\n\n<p>CAESAR &amp; soup</p>",
     ),
-    office_mail(dee, "09:15", "Lunch", "\nChicken curry"),
+    office_mail(dee, "09:15:00", "Lunch", "\nChicken curry"),
   ]
 
   expect_sheet_for(short_menu, mails, none, """
@@ -1298,9 +1305,9 @@ test "an order by a short name is replaced or late like any other" with scenario
     """
 
   mails = [
-    office_mail(ann, "09:00", "Lunch", "\nSoup please"),
-    office_mail(ann, "09:10", "Lunch", "\nActually, salad please"),
-    office_mail(ann, "10:30", "Lunch", "\nCurry"),
+    office_mail(ann, "09:00:00", "Lunch", "\nSoup please"),
+    office_mail(ann, "09:10:00", "Lunch", "\nActually, salad please"),
+    office_mail(ann, "10:30:00", "Lunch", "\nCurry"),
   ]
 
   expect_sheet_for(menu_text, mails, none, """
@@ -1332,11 +1339,11 @@ test "the longest name wins, and nothing more is guessed" with scenarios {
     """
 
   mails = [
-    office_mail(ann, "09:00", "Lunch", "\nfish and chips"),
-    office_mail(bob, "09:05", "Lunch", "\nFish please"),
-    office_mail(cai, "09:10", "Lunch", "\nCod & chips and a brulee"),
-    office_mail(dee, "09:15", "Lunch", "\nLamb curry"),
-    office_mail(eli, "09:20", "Lunch", "\nCurries please"),
+    office_mail(ann, "09:00:00", "Lunch", "\nfish and chips"),
+    office_mail(bob, "09:05:00", "Lunch", "\nFish please"),
+    office_mail(cai, "09:10:00", "Lunch", "\nCod & chips and a brulee"),
+    office_mail(dee, "09:15:00", "Lunch", "\nLamb curry"),
+    office_mail(eli, "09:20:00", "Lunch", "\nCurries please"),
   ]
 
   expect_sheet_for(menu_text, mails, none, """
@@ -1373,8 +1380,8 @@ test "the longest name wins, and nothing more is guessed" with scenarios {
 
 test "two names for a dish count once, and a listed line stays as it was written" with scenarios {
   mails = [
-    office_mail(ann, "09:00", "Lunch", "\nCaesar salad\nsalad"),
-    office_mail(bob, "09:05", "Lunch", "\nSoup, no croutons"),
+    office_mail(ann, "09:00:00", "Lunch", "\nCaesar salad\nsalad"),
+    office_mail(bob, "09:05:00", "Lunch", "\nSoup, no croutons"),
   ]
 
   expect_sheet_for(short_menu, mails, none, """
@@ -1402,7 +1409,7 @@ test "two names for a dish count once, and a listed line stays as it was written
 }
 
 test "a ruling may use short names, and is shown with full ones" with scenarios {
-  mails = [office_mail(ann, "09:00", "Lunch", "\nTwo curries, and soup")]
+  mails = [office_mail(ann, "09:00:00", "Lunch", "\nTwo curries, and soup")]
   expect_sheet_for(
     short_menu,
     mails,
@@ -1440,7 +1447,7 @@ test "a wrong menu, or a ruling with two names for a dish, prints no sheet" with
     ("Tomato soup = soup\nChicken curry = curry,\n", "line 2 of the menu"),
   )
 
-  mails = [office_mail(ann, "09:00", "Lunch", "\nTwo curries, and soup")]
+  mails = [office_mail(ann, "09:00:00", "Lunch", "\nTwo curries, and soup")]
   run_office(menu_text, mails, "#1 at 09:00:00 is curry + Chicken curry\n", outcome => {
     expect outcome.stderr.contains(complaint)
     expect outcome == CommandResult { exit_code: 2, stderr: outcome.stderr }
@@ -1452,10 +1459,10 @@ const one_word_menu =
 
 test "a row that offers both yes and no is listed" with scenarios {
   mails = [
-    office_mail(ann, "09:00", "Lunch", "\nCurry\nTomato soup: yes _x_ no ___"),
-    office_mail(bob, "09:01", "Lunch", "\nTomato soup [x] [ ]\nFish pie: X Yes __ No"),
-    office_mail(cai, "09:02", "Lunch", "\nSalad\nDessert: yes _x_ no __"),
-    office_mail(dee, "09:03", "Lunch", "\n[ ] Tomato soup\nFish pie: no\n[x] Chicken curry"),
+    office_mail(ann, "09:00:00", "Lunch", "\nCurry\nTomato soup: yes _x_ no ___"),
+    office_mail(bob, "09:01:00", "Lunch", "\nTomato soup [x] [ ]\nFish pie: X Yes __ No"),
+    office_mail(cai, "09:02:00", "Lunch", "\nSalad\nDessert: yes _x_ no __"),
+    office_mail(dee, "09:03:00", "Lunch", "\n[ ] Tomato soup\nFish pie: no\n[x] Chicken curry"),
   ]
 
   expect_sheet_for(one_word_menu, mails, none, """
@@ -1495,7 +1502,7 @@ test "a row with an unfilled blank is listed, and not cooked" with scenarios {
   mails = [
     office_mail(
       ann,
-      "09:00",
+      "09:00:00",
       "Lunch",
       """
 
@@ -1506,7 +1513,7 @@ test "a row with an unfilled blank is listed, and not cooked" with scenarios {
     ),
     office_mail(
       bob,
-      "09:01",
+      "09:01:00",
       "Lunch",
       """
 
@@ -1518,7 +1525,7 @@ test "a row with an unfilled blank is listed, and not cooked" with scenarios {
         Main: __Chicken curry__
         """,
     ),
-    office_mail(cai, "09:02", "Lunch", "\nTomato soup...\nFish pie ___x"),
+    office_mail(cai, "09:02:00", "Lunch", "\nTomato soup...\nFish pie ___x"),
   ]
 
   expect_sheet_for(one_word_menu, mails, none, """
@@ -1555,10 +1562,10 @@ test "a row with an unfilled blank is listed, and not cooked" with scenarios {
 
 test "a heading above its dish's unticked row is listed, and not cooked" with scenarios {
   mails = [
-    office_mail(ann, "09:00", "Lunch", "\nSoup\n[ ] Tomato soup\n[x] Chicken curry"),
+    office_mail(ann, "09:00:00", "Lunch", "\nSoup\n[ ] Tomato soup\n[x] Chicken curry"),
     office_mail(
       bob,
-      "09:01",
+      "09:01:00",
       "RE: Order form",
       """
         In-Reply-To: <menu@example.com>
@@ -1597,7 +1604,7 @@ test "drop-downs and Word's boxes order the dishes that were chosen" with scenar
   mails = [
     office_mail(
       ann,
-      "09:00",
+      "09:00:00",
       "Lunch",
       """
         Content-Type: text/html; charset=utf-8
@@ -1608,7 +1615,7 @@ test "drop-downs and Word's boxes order the dishes that were chosen" with scenar
     ),
     office_mail(
       bob,
-      "09:01",
+      "09:01:00",
       "Lunch",
       """
         Content-Type: text/html; charset=utf-8
@@ -1649,7 +1656,7 @@ test "a table with Yes and No columns orders the dishes that are marked Yes" wit
     <tr><td>Chicken curry<td>X<td></table>
     """
 
-  expect_sheet([office_mail(ann, "09:00", "Lunch", form)], """
+  expect_sheet([office_mail(ann, "09:00:00", "Lunch", form)], """
         0  Tomato soup
         0  Caesar salad
         1  Chicken curry
@@ -1670,11 +1677,11 @@ test "a table with Yes and No columns orders the dishes that are marked Yes" wit
 
 test "an order that's quoted below a Spanish or a GroupWise header isn't counted" with scenarios {
   mails = [
-    office_mail(ann, "09:00", "Lunch", "\nTomato soup"),
-    office_mail(bob, "09:01", "Lunch", "\nTomato soup"),
+    office_mail(ann, "09:00:00", "Lunch", "\nTomato soup"),
+    office_mail(bob, "09:01:00", "Lunch", "\nTomato soup"),
     office_mail(
       ann,
-      "09:10",
+      "09:10:00",
       "RE: Lunch",
       """
         In-Reply-To: <menu@example.com>
@@ -1693,7 +1700,7 @@ test "an order that's quoted below a Spanish or a GroupWise header isn't counted
     ),
     office_mail(
       bob,
-      "09:11",
+      "09:11:00",
       "Re: Lunch",
       """
         In-Reply-To: <menu@example.com>
@@ -1734,7 +1741,7 @@ test "another language's \"Re:\" doesn't make thanks an order" with scenarios {
   mails = [
     office_mail(
       ann,
-      "09:00",
+      "09:00:00",
       "FW: Order form",
       """
 
@@ -1742,11 +1749,11 @@ test "another language's \"Re:\" doesn't make thanks an order" with scenarios {
         Main: Chicken curry
         """,
     ),
-    office_mail(ann, "09:05", "Lunch", "\nTomato soup instead"),
-    office_mail(bob, "09:06", "Lunch", "\nCaesar salad"),
+    office_mail(ann, "09:05:00", "Lunch", "\nTomato soup instead"),
+    office_mail(bob, "09:06:00", "Lunch", "\nCaesar salad"),
     office_mail(
       ann,
-      "09:10",
+      "09:10:00",
       "R: FW: Order form",
       """
         In-Reply-To: <menu@example.com>
@@ -1758,7 +1765,7 @@ test "another language's \"Re:\" doesn't make thanks an order" with scenarios {
     ),
     office_mail(
       bob,
-      "09:11",
+      "09:11:00",
       "Antw: Lunch",
       """
         In-Reply-To: <menu@example.com>
@@ -1799,11 +1806,11 @@ test "another language's \"Re:\" doesn't make thanks an order" with scenarios {
 
 test "a signature that has a dish's short name in it changes no lunch" with scenarios {
   mails = [
-    office_mail(ann, "09:00", "Lunch", "\nTomato soup"),
-    office_mail(tim, "09:01", "Lunch", "\nTomato soup"),
+    office_mail(ann, "09:00:00", "Lunch", "\nTomato soup"),
+    office_mail(tim, "09:01:00", "Lunch", "\nTomato soup"),
     office_mail(
       ann,
-      "09:10",
+      "09:10:00",
       "Re: Lunch",
       """
         In-Reply-To: <menu@example.com>
@@ -1815,7 +1822,7 @@ test "a signature that has a dish's short name in it changes no lunch" with scen
     ),
     office_mail(
       tim,
-      "09:11",
+      "09:11:00",
       "Re: Lunch",
       """
         In-Reply-To: <menu@example.com>
@@ -1825,7 +1832,7 @@ test "a signature that has a dish's short name in it changes no lunch" with scen
         tim.curry@example.com
         """,
     ),
-    office_mail(bob, "09:12", "Lunch", "\nBob Roy\nChicken curry, no rice\nSalad please"),
+    office_mail(bob, "09:12:00", "Lunch", "\nBob Roy\nChicken curry, no rice\nSalad please"),
   ]
 
   expect_sheet_for(one_word_menu, mails, none, """
@@ -1866,10 +1873,10 @@ test "a signature that has a dish's short name in it changes no lunch" with scen
 
 test "a sign-off changes no lunch, even if it has a dish's full name in it" with scenarios {
   mails = [
-    office_mail(tim, "09:00", "Lunch", "\nSoup"),
+    office_mail(tim, "09:00:00", "Lunch", "\nSoup"),
     office_mail(
       tim,
-      "09:10",
+      "09:10:00",
       "Re: Lunch",
       """
         In-Reply-To: <menu@example.com>
@@ -1909,7 +1916,7 @@ test "a row with no mark under Yes or No is listed, and so is text after an empt
   mails = [
     office_mail(
       ann,
-      "09:00",
+      "09:00:00",
       "Lunch",
       """
         Content-Type: text/html; charset=utf-8
@@ -1922,7 +1929,7 @@ test "a row with no mark under Yes or No is listed, and so is text after an empt
     ),
     office_mail(
       bob,
-      "09:05",
+      "09:05:00",
       "Lunch",
       """
         Content-Type: text/html; charset=utf-8
@@ -1961,7 +1968,7 @@ test "an HTML form's inputs, drop-downs and checkboxes order what was filled in"
   mails = [
     office_mail(
       ann,
-      "09:00",
+      "09:00:00",
       "Lunch",
       """
         Content-Type: text/html; charset=utf-8
@@ -1973,7 +1980,7 @@ test "an HTML form's inputs, drop-downs and checkboxes order what was filled in"
     ),
     office_mail(
       bob,
-      "09:05",
+      "09:05:00",
       "Lunch",
       """
         Content-Type: text/html; charset=utf-8
@@ -1984,7 +1991,7 @@ test "an HTML form's inputs, drop-downs and checkboxes order what was filled in"
     ),
     office_mail(
       cai,
-      "09:10",
+      "09:10:00",
       "Lunch",
       """
         Content-Type: text/html; charset=utf-8
@@ -2025,7 +2032,7 @@ test "struck text, hidden text and another version are shown, and a flowed line 
   mails = [
     office_mail(
       ann,
-      "09:00",
+      "09:00:00",
       "Lunch",
       """
         Content-Type: text/html; charset=utf-8
@@ -2037,7 +2044,7 @@ test "struck text, hidden text and another version are shown, and a flowed line 
     ),
     office_mail(
       bob,
-      "09:05",
+      "09:05:00",
       "Lunch",
       """
         Content-Type: multipart/alternative; boundary=b
@@ -2055,7 +2062,7 @@ test "struck text, hidden text and another version are shown, and a flowed line 
     ),
     office_mail(
       cai,
-      "09:10",
+      "09:10:00",
       "Lunch",
       "Content-Type: text/plain; format=flowed\n\nI'd like the chicken \ncurry please",
     ),
@@ -2093,7 +2100,7 @@ test "a Dutch forward is the order, and an unknown prefix is a reply by its In-R
   mails = [
     office_mail(
       ann,
-      "09:00",
+      "09:00:00",
       "Doorst: Order form",
       """
         In-Reply-To: <menu@example.com>
@@ -2107,7 +2114,7 @@ test "a Dutch forward is the order, and an unknown prefix is a reply by its In-R
     ),
     office_mail(
       bob,
-      "09:05",
+      "09:05:00",
       "Ynt: Menu",
       """
         In-Reply-To: <menu@example.com>
@@ -2153,7 +2160,7 @@ test "an attached form is the order, unless the note above it corrects it" with 
   mails = [
     office_mail(
       ann,
-      "09:00",
+      "09:00:00",
       "Fwd: Your form",
       """
         Content-Type: multipart/mixed; boundary=b
@@ -2173,7 +2180,7 @@ test "an attached form is the order, unless the note above it corrects it" with 
     ),
     office_mail(
       bob,
-      "09:05",
+      "09:05:00",
       "Fwd: Your form",
       """
         Content-Type: multipart/mixed; boundary=b
@@ -2219,13 +2226,13 @@ test "an attached form is the order, unless the note above it corrects it" with 
 test "the server's stamp decides in any time zone, and a tie goes to the later message"
     with scenarios {
   mails = [
-    office_mail(ann, "11:29", "Lunch", "Date: Wed, 6 Jan 2027 12:00:00 +0000\n\nSoup")
-      .replace("11:29:00 +0000", "11:29:59 +0100"),
-    office_mail(ann, "10:30", "Lunch", "Date: Wed, 6 Jan 2027 08:00:00 +0000\n\nCurry"),
-    office_mail(bob, "09:05", "Lunch", "Date: Wed, 6 Jan 2027 09:04:00 +0000\n\nSoup"),
+    office_mail(ann, "11:29:59", "Lunch", "Date: Wed, 6 Jan 2027 12:00:00 +0000\n\nSoup")
+      .replace("11:29:59 +0000", "11:29:59 +0100"),
+    office_mail(ann, "10:30:00", "Lunch", "Date: Wed, 6 Jan 2027 08:00:00 +0000\n\nCurry"),
+    office_mail(bob, "09:05:00", "Lunch", "Date: Wed, 6 Jan 2027 09:04:00 +0000\n\nSoup"),
     office_mail(
       "Bob Roy <BOB@example.com>",
-      "09:05",
+      "09:05:00",
       "Lunch",
       "Date: Wed, 6 Jan 2027 09:01:00 +0000\n\nSalad",
     ),
@@ -2255,15 +2262,20 @@ test "the server's stamp decides in any time zone, and a tie goes to the later m
 test "an automatic reply, a damaged message and one with two senders are each flagged"
     with scenarios {
   mails = [
-    office_mail(ann, "09:00", "Lunch", "\nSoup"),
+    office_mail(ann, "09:00:00", "Lunch", "\nSoup"),
     office_mail(
       ann,
-      "09:10",
+      "09:10:00",
       "Automatic reply: Menu",
       "In-Reply-To: <menu@example.com>\n\nI'm away",
     ),
-    office_mail(bob, "09:15", "Lunch", "Content-Type: multipart/mixed; boundary=b\n\n--b\n\nSalad"),
-    office_mail("cai@example.com, dee@example.com", "09:20", "Lunch", "\nCurry"),
+    office_mail(
+      bob,
+      "09:15:00",
+      "Lunch",
+      "Content-Type: multipart/mixed; boundary=b\n\n--b\n\nSalad",
+    ),
+    office_mail("cai@example.com, dee@example.com", "09:20:00", "Lunch", "\nCurry"),
   ]
 
   expect_sheet_for(three_dishes, mails, none, """
@@ -2298,8 +2310,13 @@ test "an automatic reply, a damaged message and one with two senders are each fl
 }
 
 test "a menu that has only a comment prints no sheet" with scenarios {
-  run_office("# Wednesday\n\n", [office_mail(ann, "09:00", "Lunch", "\nSoup")], none, outcome => {
-    expect outcome.stderr.contains("the menu has no dishes")
-    expect outcome == CommandResult { exit_code: 2, stderr: outcome.stderr }
-  })
+  run_office(
+    "# Wednesday\n\n",
+    [office_mail(ann, "09:00:00", "Lunch", "\nSoup")],
+    none,
+    outcome => {
+      expect outcome.stderr.contains("the menu has no dishes")
+      expect outcome == CommandResult { exit_code: 2, stderr: outcome.stderr }
+    },
+  )
 }
