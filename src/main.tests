@@ -3,31 +3,23 @@ import extra/mbox
 import server/scenarios { CommandResult, run_command }
 import ./drawn_mail { Shape }
 
-const arguments = "orders menu --cutoff 10:30 --date 2027-01-06"
-
-fn with_mailbox(mailbox: Str, scene: fn()) {
-  menu_text = "Soup = broth\nSalad = greens, mixed leaves\n"
-  files = [("orders", mailbox.bytes), ("menu", menu_text.bytes), ("blank", "\n".bytes)]
-  scenarios.run(main, autostart: false, settings: ["TZ=UTC"], files: files, scene)
-}
-
 fn counts(soup: Int, salad: Int) -> Text { "\n    {soup}  Soup\n    {salad}  Salad\n\n" }
 
 test "the cutoff is in the kitchen's time zone" with scenarios {
-  mailbox = office_mail("a@x", "09:00:00", "Lunch", "\nSoup", dated: "11:00:00")
-    + office_mail("a@x", "10:00:00", "Lunch", "\nSalad", dated: "08:00:00")
-  with_mailbox(mailbox, () => {
-    expect run_command(arguments).stdout.contains(counts(soup: 0, salad: 1))
-    expect run_command("TZ=CET-1 {arguments}").stdout.contains(counts(soup: 1, salad: 0))
-  })
+  mails = [
+    office_mail("a@x", "09:00:00", "Lunch", "\nSoup", dated: "11:00:00"),
+    office_mail("a@x", "10:00:00", "Lunch", "\nSalad", dated: "08:00:00"),
+  ]
+
+  expect run(mails, soup_and_salad).stdout.contains(counts(soup: 0, salad: 1))
+  in_paris = run(mails, soup_and_salad, arguments: "TZ=CET-1 {usual_arguments}")
+  expect in_paris.stdout.contains(counts(soup: 1, salad: 0))
 }
 
 test "a run before the cutoff gets a warning" with scenarios {
-  with_mailbox("", () => {
-    expect run_command(arguments).stderr == ""
-    early = run_command("orders menu --cutoff 10:30 --date 2999-01-01")
-    expect early.exit_code == 0 and early.stderr.contains("the cutoff hasn't passed yet")
-  })
+  expect run([]).stderr == ""
+  early = run([], arguments: "orders menu --cutoff 10:30 --date 2999-01-01")
+  expect early.exit_code == 0 and early.stderr.contains("the cutoff hasn't passed yet")
 }
 
 test "bad input prints no sheet, and exits with 2" with scenarios {
@@ -37,15 +29,10 @@ test "bad input prints no sheet, and exits with 2" with scenarios {
     ("missing menu --cutoff 10:30", "no such file"),
     ("orders menu --cutoff 10:30 --rulings missing", "no such file"),
     ("menu menu --cutoff 10:30", "mbox"),
-    ("orders blank --cutoff 10:30", "the menu has no dishes"),
     ("TZ=CET-1CEST,M3.5.0,M10.5.0/3 orders menu --cutoff 02:30 --date 2020-03-29", "clocks change"),
   )
 
-  with_mailbox("", () => {
-    outcome = run_command(command)
-    expect outcome.stderr.contains(complaint)
-    expect outcome == CommandResult { exit_code: 2, stderr: outcome.stderr }
-  })
+  expect_refused(run([], arguments: command), complaint)
 }
 
 table Person | address: Str | written: Str {
@@ -87,60 +74,50 @@ test "the sheet agrees with a plain reading of the spec" (all: List<Sent>) with 
     for sent in all.filter(sent => sent.received == stamp) { last[sent.person.address] = sent }
   }
 
-  with_mailbox(mailbox, () => {
-    printed = run_command(arguments).stdout
-    expect printed.contains(counts(last.count((_, s) => s.soup), last.count((_, s) => s.salad)))
-    for i, sent in all {
-      if not sent.pizza { continue }
-      (above, some(_)) = printed.cut_text("      > pizza{i}\n") else panic("a dish was dropped")
-      expect above.lines().last_where(row => row.ends_with("@x")) == "  {sent.person.address}"
-    }
-  })
+  printed = run([mailbox], soup_and_salad).stdout
+  expect printed.contains(counts(last.count((_, s) => s.soup), last.count((_, s) => s.salad)))
+  for i, sent in all {
+    if not sent.pizza { continue }
+    (above, some(_)) = printed.cut_text("      > pizza{i}\n") else panic("a dish was dropped")
+    expect above.lines().last_where(row => row.ends_with("@x")) == "  {sent.person.address}"
+  }
 }
 
-const example_orders: [u8] = embed "../example/orders.mbox"
-const example_menu: [u8] = embed "../example/menu.txt"
-const example_rulings: [u8] = embed "../example/rulings.txt"
+const example_orders: Str = embed "../example/orders.mbox"
+const example_menu: Str = embed "../example/menu.txt"
+const example_rulings: Str = embed "../example/rulings.txt"
 
 test "the example in README.md" with scenarios {
-  files = [("orders", example_orders), ("menu", example_menu)]
-  scenarios.run(main, autostart: false, settings: ["TZ=UTC"], files: files, () => {
-    printed = run_command("orders menu --cutoff 10:30 --date 2027-01-06").stdout
-    expect printed.starts_with("""
-      PREP SHEET for orders received before 10:30:00 UTC on Wed 6 Jan 2027
-          0  Tomato soup
-          2  Caesar salad
-          1  Fish and chips
-          1  Crème brûlée
+  printed = run([example_orders], example_menu).stdout
+  expect printed.starts_with("""
+    PREP SHEET for orders received before 10:30:00 UTC on Wed 6 Jan 2027
+        0  Tomato soup
+        2  Caesar salad
+        1  Fish and chips
+        1  Crème brûlée
 
-      COULDN'T READ
-        Dee Fox <dee@example.com>, #5 at 10:12:55: found no dish from the menu
+    COULDN'T READ
+      Dee Fox <dee@example.com>, #5 at 10:12:55: found no dish from the menu
 
-      NOT ON THE MENU, OR NOT UNDERSTOOD
-        Bob Roy <bob@example.com>
-          #2 at 09:05:40, counted: Fish and chips
-            > Lemon tart
-      """)
-  })
+    NOT ON THE MENU, OR NOT UNDERSTOOD
+      Bob Roy <bob@example.com>
+        #2 at 09:05:40, counted: Fish and chips
+          > Lemon tart
+    """)
 }
 
 test "the example of a ruling in README.md" with scenarios {
-  files = [("orders", example_orders), ("menu", example_menu), ("rulings", example_rulings)]
-  scenarios.run(main, autostart: false, settings: ["TZ=UTC"], files: files, () => {
-    printed = run_command("orders menu --cutoff 10:30 --date 2027-01-06 --rulings rulings").stdout
-    expect printed.contains("\n    1  Tomato soup (2 portions)\n    3  Caesar salad\n")
-    expect printed.contains("""
-      RULINGS
-        Dee Fox <dee@example.com>, #5 at 10:12:55, counted: 2 x Tomato soup + Caesar salad (ruled); read as: no dish
-      """)
-  })
+  printed = run([example_orders], example_menu, example_rulings).stdout
+  expect printed.contains("\n    1  Tomato soup (2 portions)\n    3  Caesar salad\n")
+  expect printed.contains("""
+    RULINGS
+      Dee Fox <dee@example.com>, #5 at 10:12:55, counted: 2 x Tomato soup + Caesar salad (ruled); read as: no dish
+    """)
 }
 
 test "the cutoff is today's unless a date is given" with scenarios {
-  with_mailbox("", () => {
-    expect run_command("orders menu --cutoff 10:30")
-      == run_command("orders menu --cutoff 10:30 --date {time.date(Clock.now())}")
-  })
+  expect run([], arguments: "orders menu --cutoff 10:30")
+    == run([], arguments: "orders menu --cutoff 10:30 --date {time.date(Clock.now())}")
 }
 
 // A message that the server received at this time. `rest` has any further fields, then a blank line
@@ -173,35 +150,48 @@ fn soup_for_ann() -> Text {
   office_mail(ann, "09:00:00", "Lunch", "\nTomato soup please")
 }
 
-const office_menu = "Tomato soup\nCaesar salad\nChicken curry\n"
+const full_names = "Tomato soup\nCaesar salad\nChicken curry\n"
+const soup_and_salad = "Soup = broth\nSalad = greens, mixed leaves\n"
+const usual_arguments = "orders menu --cutoff 10:30 --date 2027-01-06"
 
-fn run_office(menu_text: Str, mails: [Text], rulings_text: Str?, check: fn(CommandResult)) {
+// Runs the command once, on a new machine that's in UTC and has the files orders and menu.
+fn run(
+  mails: [Text],
+  menu_text: Str = full_names,
+  rulings_text: Str? = none,
+  arguments: Str = usual_arguments,
+) -> CommandResult {
   mailbox = mails.join("")
   files = [("orders", mailbox.bytes), ("menu", menu_text.bytes)]
+  var outcome = CommandResult {}
   scenarios.run(main, autostart: false, settings: ["TZ=UTC"], files: files, () => {
-    var command = "orders menu --cutoff 10:30 --date 2027-01-06"
-    if rulings_text is some(text) {
-      scenarios.write_file("rulings", text)
-      command.add(" --rulings rulings")
-    }
-
-    check(run_command(command))
+    if rulings_text is some(text) { scenarios.write_file("rulings", text) }
+    option = if rulings_text is none { "" } else { " --rulings rulings" }
+    outcome = run_command("{arguments}{option}")
   })
+
+  outcome
 }
 
-fn expect_sheet(mails: [Text], rows: Str) { expect_ruled_sheet(mails, none, rows) }
-
-fn expect_ruled_sheet(mails: [Text], rulings_text: Str?, rows: Str) {
-  expect_sheet_for(office_menu, mails, rulings_text, rows)
+// Expects the command to succeed, and returns all of its sheet below the title.
+fn sheet_for(mails: [Text], menu_text: Str = full_names, rulings_text: Str? = none) -> Text {
+  title = "PREP SHEET for orders received before 10:30:00 UTC on Wed 6 Jan 2027\n"
+  outcome = run(mails, menu_text, rulings_text)
+  expect outcome.exit_code == 0
+  expect outcome.stdout.starts_with(title) and outcome.stdout.ends_with("\n")
+  outcome.stdout.trim_prefix(title).trim_suffix("\n")
 }
 
-// `rows` is all of the sheet below its title.
-fn expect_sheet_for(menu_text: Str, mails: [Text], rulings_text: Str?, rows: Str) {
-  run_office(menu_text, mails, rulings_text, outcome => {
-    title = "PREP SHEET for orders received before 10:30:00 UTC on Wed 6 Jan 2027"
-    expect outcome.exit_code == 0
-    expect outcome.stdout == "{title}\n{rows}\n"
-  })
+// Expects the counts of a morning's soup, salad and curry.
+fn expect_cooked(mails: [Text], soup: Int, salad: Int, curry: Int) {
+  expect sheet_for(mails).lines()[..3].join("|")
+    == "    {soup}  Tomato soup|    {salad}  Caesar salad|    {curry}  Chicken curry"
+}
+
+// Expects no sheet, and an error that has these words.
+fn expect_refused(outcome: CommandResult, complaint: Str) {
+  expect outcome.stderr.contains(complaint)
+  expect outcome == CommandResult { exit_code: 2, stderr: outcome.stderr }
 }
 
 test "a correction is counted without the order that it quotes unmarked" with scenarios {
@@ -219,7 +209,7 @@ test "a correction is counted without the order that it quotes unmarked" with sc
     ),
   )
 
-  expect_sheet([soup_for_ann(), reply], """
+  expect sheet_for([soup_for_ann(), reply]) == """
         0  Tomato soup
         1  Caesar salad
         0  Chicken curry
@@ -235,7 +225,7 @@ test "a correction is counted without the order that it quotes unmarked" with sc
         #1 at 09:00:00, replaced: Tomato soup
         #2 at 09:10:00, counted: Caesar salad
           other text: Subject: Re: Lunch / On Wednesday, Ann Lee <ann@example.com> wrote: / Tomato soup please
-    """)
+    """
 }
 
 test "an unmarked quote runs to the end, but a marked one may have an answer below it"
@@ -249,7 +239,7 @@ test "an unmarked quote runs to the end, but a marked one may have an answer bel
     "Re: Menu",
     "\n{wrote}> Tomato soup\n> Caesar salad\n\nChicken curry please",
   )
-  expect_sheet([above, below], """
+  expect sheet_for([above, below]) == """
         0  Tomato soup
         1  Caesar salad
         1  Chicken curry
@@ -267,7 +257,7 @@ test "an unmarked quote runs to the end, but a marked one may have an answer bel
       Bob Roy <bob@example.com>
         #2 at 09:05:00, counted: Chicken curry
           other text: Subject: Re: Menu / On Wednesday, Kitchen wrote: / > Tomato soup / > Caesar salad
-    """)
+    """
 }
 
 test "a reply or a forward is still one when the server tags its subject" with scenarios {
@@ -276,7 +266,7 @@ test "a reply or a forward is still one when the server tags its subject" with s
   form = "From: Forms\nSent: Wednesday\nSubject: Your form\n\nMain: Chicken curry"
   reply = office_mail(ann, "09:00:00", "[EXTERNAL] RE: Menu", "\nPizza please\n\n{menu_mail}\n")
   forward = office_mail(bob, "09:05:00", "[EXTERNAL] [Staff] FW: Your form", "\n{form}")
-  expect_sheet([reply, forward], """
+  expect sheet_for([reply, forward]) == """
         0  Tomato soup
         0  Caesar salad
         1  Chicken curry
@@ -296,12 +286,12 @@ test "a reply or a forward is still one when the server tags its subject" with s
       Bob Roy <bob@example.com>
         #2 at 09:05:00, counted: Chicken curry
           other text: Subject: [EXTERNAL] [Staff] FW: Your form / From: Forms / Sent: Wednesday / Subject: Your form
-    """)
+    """
 }
 
 test "a thank-you with a signature doesn't cancel lunch" with scenarios {
   text = "\nThanks!\n\nAnn Lee\nSenior Accountant\nPlease do not print this email"
-  expect_sheet([soup_for_ann(), office_mail(ann, "09:10:00", "Re: Lunch", text)], """
+  expect sheet_for([soup_for_ann(), office_mail(ann, "09:10:00", "Re: Lunch", text)]) == """
         1  Tomato soup
         0  Caesar salad
         0  Chicken curry
@@ -320,7 +310,7 @@ test "a thank-you with a signature doesn't cancel lunch" with scenarios {
         #1 at 09:00:00, counted: Tomato soup
         #2 at 09:10:00, not counted: no dish
           other text: Ann Lee / Subject: Re: Lunch
-    """)
+    """
 }
 
 test "a signature and its logo leave the subject as the order" with scenarios {
@@ -340,7 +330,7 @@ test "a signature and its logo leave the subject as the order" with scenarios {
     --b--
     """
 
-  expect_sheet([office_mail(ann, "09:00:00", "Chicken curry please", signed)], """
+  expect sheet_for([office_mail(ann, "09:00:00", "Chicken curry please", signed)]) == """
         0  Tomato soup
         0  Caesar salad
         1  Chicken curry
@@ -358,13 +348,13 @@ test "a signature and its logo leave the subject as the order" with scenarios {
       Ann Lee <ann@example.com>
         #1 at 09:00:00, counted: Chicken curry
           other text: Ann Lee
-    """)
+    """
 }
 
 test "a signature doesn't overrule the form below it" with scenarios {
   note = "Thanks, Ann\nPlease do not print this email"
   form = "---------- Forwarded message ---------\nMain: Chicken curry"
-  expect_sheet([office_mail(ann, "09:00:00", "Fwd: Your form", "\n{note}\n\n{form}")], """
+  expect sheet_for([office_mail(ann, "09:00:00", "Fwd: Your form", "\n{note}\n\n{form}")]) == """
         0  Tomato soup
         0  Caesar salad
         1  Chicken curry
@@ -381,13 +371,13 @@ test "a signature doesn't overrule the form below it" with scenarios {
       Ann Lee <ann@example.com>
         #1 at 09:00:00, counted: Chicken curry
           other text: Thanks, Ann / Subject: Fwd: Your form / ---------- Forwarded message ---------
-    """)
+    """
 }
 
 test "a request above a sign-off still decides, and so does a dish below one" with scenarios {
   above = office_mail(ann, "09:10:00", "Lunch", "\nPizza please\n\nAnn Lee\nSenior Accountant")
   below = office_mail(bob, "09:15:00", "Lunch", "\nBob Roy\nCaesar salad\nLemon tart")
-  expect_sheet([soup_for_ann(), above, below], """
+  expect sheet_for([soup_for_ann(), above, below]) == """
         0  Tomato soup
         1  Caesar salad
         0  Chicken curry
@@ -413,13 +403,13 @@ test "a request above a sign-off still decides, and so does a dish below one" wi
       Bob Roy <bob@example.com>
         #3 at 09:15:00, counted: Caesar salad
           other text: Bob Roy
-    """)
+    """
 }
 
 test "a dish that's only in the plain version is listed" with scenarios {
   versions = ["\nTomato soup\nLemon tart", "Content-Type: text/html\n\n<p>Tomato soup</p>"]
   order = drawn_mail.multipart("alternative", "b", versions.map(part => copy part))
-  expect_sheet([office_mail(ann, "09:00:00", "Lunch", order)], """
+  expect sheet_for([office_mail(ann, "09:00:00", "Lunch", order)]) == """
         1  Tomato soup
         0  Caesar salad
         0  Chicken curry
@@ -435,7 +425,7 @@ test "a dish that's only in the plain version is listed" with scenarios {
     ALL MAIL
       Ann Lee <ann@example.com>
         #1 at 09:00:00, counted: Tomato soup
-    """)
+    """
 }
 
 table Colleague | from: Str                   | first_name: Str {
@@ -469,13 +459,11 @@ test "in a morning of replies, only what was typed above the sign-off counts" (r
     if reply.answer != :thanks { last[reply.sender] = reply.answer }
   }
 
-  with_mailbox(mailbox, () => {
-    printed = run_command("orders menu --cutoff 10:30 --date 2027-01-06").stdout
-    expect printed.contains(
-      counts(last.count((_, a) => a == :soup), last.count((_, a) => a == :salad))
-    )
-    expect printed.count("      > Pizza please\n") == replies.count(reply => reply.answer == :pizza)
-  })
+  printed = run([mailbox], soup_and_salad).stdout
+  expect printed.contains(
+    counts(last.count((_, a) => a == :soup), last.count((_, a) => a == :salad))
+  )
+  expect printed.count("      > Pizza please\n") == replies.count(reply => reply.answer == :pizza)
 }
 
 // What the cook may rule, how the sheet gives it, and its portions of each dish.
@@ -596,14 +584,11 @@ fn expect_all_shown(all: [Posted]) {
 
   soup_row = count_row("Soup", counted.map(portions => portions.0))
   salad_row = count_row("Salad", counted.map(portions => portions.1))
-  with_mailbox(mailbox_of(messages), () => {
-    scenarios.write_file("rulings", lines.reversed().join("\n"))
-    option = if lines.is_empty() { "" } else { " --rulings rulings" }
-    printed = run_command("{arguments}{option}").stdout
-    expect printed.contains("\n{soup_row}\n{salad_row}\n\n")
-    for i, posted in all { expect_shown(printed, posted, i, labels[i]) }
-    if not lines.is_empty() { expect_rulings_shown(printed, all, labels) }
-  })
+  rulings_text: Text? = if lines.is_empty() { none } else { lines.reversed().join("\n") }
+  printed = run([mailbox_of(messages)], soup_and_salad, rulings_text).stdout
+  expect printed.contains("\n{soup_row}\n{salad_row}\n\n")
+  for i, posted in all { expect_shown(printed, posted, i, labels[i]) }
+  if not lines.is_empty() { expect_rulings_shown(printed, all, labels) }
 }
 
 fn count_row(dish: Str, portions: [Int]) -> Text {
@@ -709,23 +694,10 @@ test "a message that's cut or scrambled anywhere is listed, and the others still
   start = whole.first_bytes(Int(at) % whole.size)
   broken = "{start}{noise}{if keeps_rest { whole[start.size..] } else { "" }}"
   mailbox = mailbox_of(["{header}ann@x\n\nSoup", broken, "{header}cat@x\n\nSoup"])
-  with_mailbox(mailbox, () => {
-    rows = rows_under("ALL MAIL", run_command(arguments).stdout)
-    expect rows.has("    #1 at 09:00:00, counted: Soup")
-    expect rows.count(row => row.starts_with("    #2")) == 1
-    expect rows.has("    #3 at 09:00:00, counted: Soup")
-  })
-}
-
-// Expects the counts of a morning's soup, salad and curry.
-fn expect_cooked(mails: [Text], soup: Int, salad: Int, curry: Int) {
-  mailbox = mails.join("")
-  files = [("orders", mailbox.bytes), ("menu", "Tomato soup\nCaesar salad\nChicken curry\n".bytes)]
-  scenarios.run(main, autostart: false, settings: ["TZ=UTC"], files: files, () => {
-    rows =
-      run_command("orders menu --cutoff 10:30 --date 2027-01-06").stdout.lines()[1..4].join("|")
-    expect rows == "    {soup}  Tomato soup|    {salad}  Caesar salad|    {curry}  Chicken curry"
-  })
+  rows = rows_under("ALL MAIL", run([mailbox], soup_and_salad).stdout)
+  expect rows.has("    #1 at 09:00:00, counted: Soup")
+  expect rows.count(row => row.starts_with("    #2")) == 1
+  expect rows.has("    #3 at 09:00:00, counted: Soup")
 }
 
 const quoted_menu = "Tomato soup\nCaesar salad\nChicken curry"
@@ -767,7 +739,7 @@ test "a dish in a drop-down or a picture's description is on the sheet" with sce
   side = each("Side: <select><option>Lemon tart</select>", "<img alt='Lemon tart'>")
   order =
     office_mail(ann, "09:00:00", "Lunch", "Content-Type: text/html\n\n<p>Tomato soup<p>{side}")
-  expect_sheet([order], """
+  expect sheet_for([order]) == """
         1  Tomato soup
         0  Caesar salad
         0  Chicken curry
@@ -782,7 +754,7 @@ test "a dish in a drop-down or a picture's description is on the sheet" with sce
       Ann Lee <ann@example.com>
         #1 at 09:00:00, counted: Tomato soup
           other text: (not shown) Lemon tart
-    """)
+    """
 }
 
 test "a dish that a style sheet strikes out or hides isn't cooked" with scenarios {
@@ -804,7 +776,7 @@ test "a form's empty cells and dashed boxes are listed, and not cooked" with sce
     office_mail(cai, "09:06:00", "Lunch", "\n| x | Tomato soup | |\n| | Caesar salad | |"),
   ]
 
-  expect_sheet(forms, """
+  expect sheet_for(forms) == """
         1  Tomato soup
         1  Caesar salad
         1  Chicken curry
@@ -831,7 +803,7 @@ test "a form's empty cells and dashed boxes are listed, and not cooked" with sce
         #2 at 09:05:00, counted: Chicken curry
       Cai Wu <cai@example.com>
         #3 at 09:06:00, counted: Tomato soup
-    """)
+    """
 }
 
 // A body of this text, and a file of this type.
@@ -863,7 +835,7 @@ test "a digital signature or a contact card doesn't cancel lunch" with scenarios
     ),
   ]
 
-  expect_sheet(mails, """
+  expect sheet_for(mails) == """
         1  Tomato soup
         1  Caesar salad
         0  Chicken curry
@@ -889,7 +861,7 @@ test "a digital signature or a contact card doesn't cancel lunch" with scenarios
         #3 at 09:15:00, counted: Caesar salad
         #4 at 09:20:00, not counted: no dish
           other text: Subject: Re: Lunch
-    """)
+    """
 }
 
 test "a signed subject is the order, and a file's name doesn't make it a card" with scenarios {
@@ -909,7 +881,7 @@ test "a signed subject is the order, and a file's name doesn't make it a card" w
     ),
   ]
 
-  expect_sheet(mails, """
+  expect sheet_for(mails) == """
         0  Tomato soup
         0  Caesar salad
         1  Chicken curry
@@ -933,7 +905,7 @@ test "a signed subject is the order, and a file's name doesn't make it a card" w
         #2 at 09:15:00, replaced: Caesar salad
         #3 at 09:20:00, counted: no dish
           other text: Subject: Re: Lunch
-    """)
+    """
 }
 
 test "the server's tag is passed over when the subject is the order" with scenarios {
@@ -944,7 +916,7 @@ test "the server's tag is passed over when the subject is the order" with scenar
     office_mail(cai, "09:15:00", "*EXT* Caesar salad please", "\n"),
   ]
 
-  expect_sheet(mails, """
+  expect sheet_for(mails) == """
         1  Tomato soup
         1  Caesar salad
         1  Chicken curry
@@ -966,7 +938,7 @@ test "the server's tag is passed over when the subject is the order" with scenar
       Cai Wu <cai@example.com>
         #4 at 09:15:00, counted: Caesar salad
           other text: Subject: *EXT* Caesar salad please
-    """)
+    """
 }
 
 test "a tagged subject that isn't understood is listed whole, and another tag may be a dish"
@@ -976,7 +948,7 @@ test "a tagged subject that isn't understood is listed whole, and another tag ma
     office_mail(bob, "09:05:00", "[Pizza] Tomato soup", "\n"),
   ]
 
-  expect_sheet(mails, """
+  expect sheet_for(mails) == """
         0  Tomato soup
         0  Caesar salad
         1  Chicken curry
@@ -997,7 +969,7 @@ test "a tagged subject that isn't understood is listed whole, and another tag ma
         #1 at 09:00:00, counted: Chicken curry
       Bob Roy <bob@example.com>
         #2 at 09:05:00, counted: no dish
-    """)
+    """
 }
 
 test "a Content-Length that reaches over the next message doesn't swallow it" with scenarios {
@@ -1007,7 +979,7 @@ test "a Content-Length that reaches over the next message doesn't swallow it" wi
     office_mail(cai, "09:06:00", "Lunch", "\nCaesar salad"),
   ]
 
-  expect_sheet(mails, """
+  expect sheet_for(mails) == """
         1  Tomato soup
         1  Caesar salad
         1  Chicken curry
@@ -1025,7 +997,7 @@ test "a Content-Length that reaches over the next message doesn't swallow it" wi
         #2 at 09:05:00, counted: Chicken curry
       Cai Wu <cai@example.com>
         #3 at 09:06:00, counted: Caesar salad
-    """)
+    """
 }
 
 fn unclear_morning() -> List<Text> {
@@ -1039,7 +1011,7 @@ fn unclear_morning() -> List<Text> {
 
 test "the cook can name a dish, and let an earlier order stand" with scenarios {
   text = "#3 at 09:10:00 is not an order\n\n#2 at 09:05:00 is chicken CURRY\n"
-  expect_ruled_sheet(unclear_morning(), text, """
+  expect sheet_for(unclear_morning(), rulings_text: text) == """
         1  Tomato soup
         0  Caesar salad
         1  Chicken curry
@@ -1070,7 +1042,7 @@ test "the cook can name a dish, and let an earlier order stand" with scenarios {
         #2 at 09:05:00, counted: Chicken curry (ruled)
       Cai Wu <cai@example.com>
         #4 at 09:15:00, counted: no dish
-    """)
+    """
 }
 
 test "only a counted ruling adds portions" with scenarios {
@@ -1083,7 +1055,7 @@ test "only a counted ruling adds portions" with scenarios {
 
   text =
     "#1 at 09:00:00 is 1 x Caesar salad + 2 x Tomato soup\n#3 at 09:10:00 is 3 x Chicken curry\n"
-  expect_ruled_sheet(mails, text, """
+  expect sheet_for(mails, rulings_text: text) == """
         2  Tomato soup (3 portions)
         1  Caesar salad
         1  Chicken curry
@@ -1111,7 +1083,7 @@ test "only a counted ruling adds portions" with scenarios {
       Cai Wu <cai@example.com>
         #3 at 09:10:00, replaced: 3 x Chicken curry (ruled)
         #4 at 09:20:00, counted: Chicken curry
-    """)
+    """
 }
 
 test "a ruled message that's late or has no receipt time isn't counted" with scenarios {
@@ -1121,10 +1093,8 @@ test "a ruled message that's late or has no receipt time isn't counted" with sce
     office_mail(ann, "10:30:00", "Lunch", "\nThe salad please"),
   ]
 
-  expect_ruled_sheet(
-    mails,
-    "#2 is Chicken curry\n#3 at 10:30:00 is 2 x Caesar salad\n",
-    """
+  expect sheet_for(mails, rulings_text: "#2 is Chicken curry\n#3 at 10:30:00 is 2 x Caesar salad\n")
+    == """
           1  Tomato soup
           0  Caesar salad
           0  Chicken curry
@@ -1150,8 +1120,7 @@ test "a ruled message that's late or has no receipt time isn't counted" with sce
           #3 at 10:30:00, late: 2 x Caesar salad (ruled)
         Bob Roy <bob@example.com>
           #2, not counted: Chicken curry (ruled)
-      """,
-  )
+      """
 }
 
 test "a ruling overrides the rules on quotes, thanks and signatures" with scenarios {
@@ -1169,7 +1138,7 @@ test "a ruling overrides the rules on quotes, thanks and signatures" with scenar
     #4 at 09:40:00 is Caesar salad
     """
 
-  expect_ruled_sheet(mails, text, """
+  expect sheet_for(mails, rulings_text: text) == """
         0  Tomato soup
         1  Caesar salad
         0  Chicken curry
@@ -1197,7 +1166,7 @@ test "a ruling overrides the rules on quotes, thanks and signatures" with scenar
           other text: > Caesar salad
       Kitchen <kitchen@example.com>
         #1 at 16:00:00 on 5 Jan 2027, not counted: not an order (ruled)
-    """)
+    """
 }
 
 test "a later message that can't be read replaces a ruled one" with scenarios {
@@ -1206,34 +1175,30 @@ test "a later message that can't be read replaces a ruled one" with scenarios {
     office_mail(ann, "09:10:00", "Lunch", "\nPizza please"),
   ]
 
-  expect_ruled_sheet(
-    mails,
-    "#1 at 09:00:00 is Chicken curry\n",
+  expect sheet_for(mails, rulings_text: "#1 at 09:00:00 is Chicken curry\n") == """
+        0  Tomato soup
+        0  Caesar salad
+        0  Chicken curry
+
+    COULDN'T READ
+      Ann Lee <ann@example.com>, #2 at 09:10:00: found no dish from the menu
+        Nothing is counted for them, since it's later than #1 at 09:00:00, replaced: Chicken curry (ruled)
+
+    NOT ON THE MENU, OR NOT UNDERSTOOD
+      Ann Lee <ann@example.com>
+        #1 at 09:00:00, replaced: Chicken curry (ruled)
+          > The curry please
+        #2 at 09:10:00, counted: no dish
+          > Pizza please
+
+    RULINGS
+      Ann Lee <ann@example.com>, #1 at 09:00:00, replaced: Chicken curry (ruled); read as: no dish
+
+    ALL MAIL
+      Ann Lee <ann@example.com>
+        #1 at 09:00:00, replaced: Chicken curry (ruled)
+        #2 at 09:10:00, counted: no dish
     """
-          0  Tomato soup
-          0  Caesar salad
-          0  Chicken curry
-
-      COULDN'T READ
-        Ann Lee <ann@example.com>, #2 at 09:10:00: found no dish from the menu
-          Nothing is counted for them, since it's later than #1 at 09:00:00, replaced: Chicken curry (ruled)
-
-      NOT ON THE MENU, OR NOT UNDERSTOOD
-        Ann Lee <ann@example.com>
-          #1 at 09:00:00, replaced: Chicken curry (ruled)
-            > The curry please
-          #2 at 09:10:00, counted: no dish
-            > Pizza please
-
-      RULINGS
-        Ann Lee <ann@example.com>, #1 at 09:00:00, replaced: Chicken curry (ruled); read as: no dish
-
-      ALL MAIL
-        Ann Lee <ann@example.com>
-          #1 at 09:00:00, replaced: Chicken curry (ruled)
-          #2 at 09:10:00, counted: no dish
-      """,
-  )
 }
 
 test "a bad ruling prints no sheet, and exits with 2" with scenarios {
@@ -1243,17 +1208,13 @@ test "a bad ruling prints no sheet, and exits with 2" with scenarios {
     ("#2 at 09:05:00 is 99 x Chicken curry\n#2 at 09:05:00 is Tomato soup\n", 2),
   )
 
-  run_office(office_menu, unclear_morning(), text, outcome => {
-    expect outcome.stderr.contains("line {line} of the rulings")
-    expect outcome == CommandResult { exit_code: 2, stderr: outcome.stderr }
-  })
+  expect_refused(run(unclear_morning(), rulings_text: text), "line {line} of the rulings")
 }
 
 test "an empty file of rulings only adds an empty section" with scenarios {
-  with_mailbox(office_mail("a@x", "09:00:00", "Lunch", "\nSoup\nPizza", dated: "09:00:00"), () => {
-    expect run_command("{arguments} --rulings blank").stdout
-      == run_command(arguments).stdout.replace("ALL MAIL", "RULINGS\n  (none)\n\nALL MAIL")
-  })
+  mails = [office_mail("a@x", "09:00:00", "Lunch", "\nSoup\nPizza", dated: "09:00:00")]
+  expect run(mails, soup_and_salad, "\n").stdout
+    == run(mails, soup_and_salad).stdout.replace("ALL MAIL", "RULINGS\n  (none)\n\nALL MAIL")
 }
 
 const short_menu = "Tomato soup = soup\nCaesar salad = salad, caesar\nChicken curry = curry\n"
@@ -1271,7 +1232,7 @@ test "a short name orders its dish, in text, in HTML or in the subject" with sce
     office_mail(dee, "09:15:00", "Lunch", "\nChicken curry"),
   ]
 
-  expect_sheet_for(short_menu, mails, none, """
+  expect sheet_for(mails, short_menu) == """
         2  Tomato soup
         1  Caesar salad
         2  Chicken curry
@@ -1291,7 +1252,7 @@ test "a short name orders its dish, in text, in HTML or in the subject" with sce
         #3 at 09:10:00, counted: Caesar salad + Tomato soup
       Dee Fox <dee@example.com>
         #4 at 09:15:00, counted: Chicken curry
-    """)
+    """
 }
 
 test "an order by a short name is replaced or late like any other" with scenarios {
@@ -1310,7 +1271,7 @@ test "an order by a short name is replaced or late like any other" with scenario
     office_mail(ann, "10:30:00", "Lunch", "\nCurry"),
   ]
 
-  expect_sheet_for(menu_text, mails, none, """
+  expect sheet_for(mails, menu_text) == """
         0  Tomato soup
         1  Caesar salad
         0  Chicken curry
@@ -1327,7 +1288,7 @@ test "an order by a short name is replaced or late like any other" with scenario
         #1 at 09:00:00, replaced: Tomato soup
         #2 at 09:10:00, counted: Caesar salad
         #3 at 10:30:00, late: Chicken curry
-    """)
+    """
 }
 
 test "the longest name wins, and nothing more is guessed" with scenarios {
@@ -1346,7 +1307,7 @@ test "the longest name wins, and nothing more is guessed" with scenarios {
     office_mail(eli, "09:20:00", "Lunch", "\nCurries please"),
   ]
 
-  expect_sheet_for(menu_text, mails, none, """
+  expect sheet_for(mails, menu_text) == """
         1  Fish pie
         2  Fish and chips
         0  Chicken curry
@@ -1375,7 +1336,7 @@ test "the longest name wins, and nothing more is guessed" with scenarios {
         #4 at 09:15:00, counted: no dish
       Eli Orr <eli@example.com>
         #5 at 09:20:00, counted: no dish
-    """)
+    """
 }
 
 test "two names for a dish count once, and a listed line stays as it was written" with scenarios {
@@ -1384,7 +1345,7 @@ test "two names for a dish count once, and a listed line stays as it was written
     office_mail(bob, "09:05:00", "Lunch", "\nSoup, no croutons"),
   ]
 
-  expect_sheet_for(short_menu, mails, none, """
+  expect sheet_for(mails, short_menu) == """
         1  Tomato soup
         1  Caesar salad
         0  Chicken curry
@@ -1405,36 +1366,31 @@ test "two names for a dish count once, and a listed line stays as it was written
         #1 at 09:00:00, counted: Caesar salad
       Bob Roy <bob@example.com>
         #2 at 09:05:00, counted: Tomato soup
-    """)
+    """
 }
 
 test "a ruling may use short names, and is shown with full ones" with scenarios {
   mails = [office_mail(ann, "09:00:00", "Lunch", "\nTwo curries, and soup")]
-  expect_sheet_for(
-    short_menu,
-    mails,
-    "#1 at 09:00:00 is 2 x curry + Soup\n",
+  expect sheet_for(mails, short_menu, "#1 at 09:00:00 is 2 x curry + Soup\n") == """
+        1  Tomato soup
+        0  Caesar salad
+        1  Chicken curry (2 portions)
+
+    COULDN'T READ
+      (none)
+
+    NOT ON THE MENU, OR NOT UNDERSTOOD
+      Ann Lee <ann@example.com>
+        #1 at 09:00:00, counted: 2 x Chicken curry + Tomato soup (ruled)
+          > Two curries, and soup
+
+    RULINGS
+      Ann Lee <ann@example.com>, #1 at 09:00:00, counted: 2 x Chicken curry + Tomato soup (ruled); read as: Tomato soup
+
+    ALL MAIL
+      Ann Lee <ann@example.com>
+        #1 at 09:00:00, counted: 2 x Chicken curry + Tomato soup (ruled)
     """
-          1  Tomato soup
-          0  Caesar salad
-          1  Chicken curry (2 portions)
-
-      COULDN'T READ
-        (none)
-
-      NOT ON THE MENU, OR NOT UNDERSTOOD
-        Ann Lee <ann@example.com>
-          #1 at 09:00:00, counted: 2 x Chicken curry + Tomato soup (ruled)
-            > Two curries, and soup
-
-      RULINGS
-        Ann Lee <ann@example.com>, #1 at 09:00:00, counted: 2 x Chicken curry + Tomato soup (ruled); read as: Tomato soup
-
-      ALL MAIL
-        Ann Lee <ann@example.com>
-          #1 at 09:00:00, counted: 2 x Chicken curry + Tomato soup (ruled)
-      """,
-  )
 }
 
 test "a wrong menu, or a ruling with two names for a dish, prints no sheet" with scenarios {
@@ -1448,10 +1404,7 @@ test "a wrong menu, or a ruling with two names for a dish, prints no sheet" with
   )
 
   mails = [office_mail(ann, "09:00:00", "Lunch", "\nTwo curries, and soup")]
-  run_office(menu_text, mails, "#1 at 09:00:00 is curry + Chicken curry\n", outcome => {
-    expect outcome.stderr.contains(complaint)
-    expect outcome == CommandResult { exit_code: 2, stderr: outcome.stderr }
-  })
+  expect_refused(run(mails, menu_text, "#1 at 09:00:00 is curry + Chicken curry\n"), complaint)
 }
 
 const one_word_menu =
@@ -1465,7 +1418,7 @@ test "a row that offers both yes and no is listed" with scenarios {
     office_mail(dee, "09:03:00", "Lunch", "\n[ ] Tomato soup\nFish pie: no\n[x] Chicken curry"),
   ]
 
-  expect_sheet_for(one_word_menu, mails, none, """
+  expect sheet_for(mails, one_word_menu) == """
         0  Tomato soup
         1  Caesar salad
         2  Chicken curry
@@ -1495,7 +1448,7 @@ test "a row that offers both yes and no is listed" with scenarios {
         #3 at 09:02:00, counted: Caesar salad
       Dee Fox <dee@example.com>
         #4 at 09:03:00, counted: Chicken curry
-    """)
+    """
 }
 
 test "a row with an unfilled blank is listed, and not cooked" with scenarios {
@@ -1528,7 +1481,7 @@ test "a row with an unfilled blank is listed, and not cooked" with scenarios {
     office_mail(cai, "09:02:00", "Lunch", "\nTomato soup...\nFish pie ___x"),
   ]
 
-  expect_sheet_for(one_word_menu, mails, none, """
+  expect sheet_for(mails, one_word_menu) == """
         1  Tomato soup
         0  Caesar salad
         2  Chicken curry
@@ -1557,7 +1510,7 @@ test "a row with an unfilled blank is listed, and not cooked" with scenarios {
         #2 at 09:01:00, counted: Chicken curry
       Cai Wu <cai@example.com>
         #3 at 09:02:00, counted: Tomato soup + Fish pie
-    """)
+    """
 }
 
 test "a heading above its dish's unticked row is listed, and not cooked" with scenarios {
@@ -1577,7 +1530,7 @@ test "a heading above its dish's unticked row is listed, and not cooked" with sc
     ),
   ]
 
-  expect_sheet_for(one_word_menu, mails, none, """
+  expect sheet_for(mails, one_word_menu) == """
         1  Tomato soup
         0  Caesar salad
         1  Chicken curry
@@ -1597,7 +1550,7 @@ test "a heading above its dish's unticked row is listed, and not cooked" with sc
       Bob Roy <bob@example.com>
         #2 at 09:01:00, counted: Tomato soup
           other text: Subject: RE: Order form / > [ ] Tomato soup
-    """)
+    """
 }
 
 test "drop-downs and Word's boxes order the dishes that were chosen" with scenarios {
@@ -1626,7 +1579,7 @@ test "drop-downs and Word's boxes order the dishes that were chosen" with scenar
     ),
   ]
 
-  expect_sheet_for(one_word_menu, mails, none, """
+  expect sheet_for(mails, one_word_menu) == """
         0  Tomato soup
         0  Caesar salad
         2  Chicken curry
@@ -1644,7 +1597,7 @@ test "drop-downs and Word's boxes order the dishes that were chosen" with scenar
           other text: (not shown) Yes / (not shown) No
       Bob Roy <bob@example.com>
         #2 at 09:01:00, counted: Chicken curry
-    """)
+    """
 }
 
 test "a table with Yes and No columns orders the dishes that are marked Yes" with scenarios {
@@ -1656,7 +1609,7 @@ test "a table with Yes and No columns orders the dishes that are marked Yes" wit
     <tr><td>Chicken curry<td>X<td></table>
     """
 
-  expect_sheet([office_mail(ann, "09:00:00", "Lunch", form)], """
+  expect sheet_for([office_mail(ann, "09:00:00", "Lunch", form)]) == """
         0  Tomato soup
         0  Caesar salad
         1  Chicken curry
@@ -1672,7 +1625,7 @@ test "a table with Yes and No columns orders the dishes that are marked Yes" wit
     ALL MAIL
       Ann Lee <ann@example.com>
         #1 at 09:00:00, counted: Chicken curry
-    """)
+    """
 }
 
 test "an order that's quoted below a Spanish or a GroupWise header isn't counted" with scenarios {
@@ -1713,7 +1666,7 @@ test "an order that's quoted below a Spanish or a GroupWise header isn't counted
     ),
   ]
 
-  expect_sheet_for(one_word_menu, mails, none, """
+  expect sheet_for(mails, one_word_menu) == """
         0  Tomato soup
         1  Caesar salad
         1  Chicken curry
@@ -1734,7 +1687,7 @@ test "an order that's quoted below a Spanish or a GroupWise header isn't counted
         #2 at 09:01:00, replaced: Tomato soup
         #4 at 09:11:00, counted: Caesar salad
           other text: Subject: Re: Lunch / >>> Bob Roy <bob@example.com> 1/6/2027 9:01 AM >>> / Tomato soup
-    """)
+    """
 }
 
 test "another language's \"Re:\" doesn't make thanks an order" with scenarios {
@@ -1777,7 +1730,7 @@ test "another language's \"Re:\" doesn't make thanks an order" with scenarios {
     ),
   ]
 
-  expect_sheet_for(one_word_menu, mails, none, """
+  expect sheet_for(mails, one_word_menu) == """
         1  Tomato soup
         1  Caesar salad
         0  Chicken curry
@@ -1801,7 +1754,7 @@ test "another language's \"Re:\" doesn't make thanks an order" with scenarios {
         #3 at 09:06:00, counted: Caesar salad
         #5 at 09:11:00, not counted: no dish
           other text: Subject: Antw: Lunch / > Caesar salad
-    """)
+    """
 }
 
 test "a signature that has a dish's short name in it changes no lunch" with scenarios {
@@ -1835,7 +1788,7 @@ test "a signature that has a dish's short name in it changes no lunch" with scen
     office_mail(bob, "09:12:00", "Lunch", "\nBob Roy\nChicken curry, no rice\nSalad please"),
   ]
 
-  expect_sheet_for(one_word_menu, mails, none, """
+  expect sheet_for(mails, one_word_menu) == """
         2  Tomato soup
         1  Caesar salad
         1  Chicken curry
@@ -1868,7 +1821,7 @@ test "a signature that has a dish's short name in it changes no lunch" with scen
         #2 at 09:01:00, counted: Tomato soup
         #4 at 09:11:00, not counted: no dish
           other text: Tim / Subject: Re: Lunch
-    """)
+    """
 }
 
 test "a sign-off changes no lunch, even if it has a dish's full name in it" with scenarios {
@@ -1888,7 +1841,7 @@ test "a sign-off changes no lunch, even if it has a dish's full name in it" with
     ),
   ]
 
-  expect_sheet_for("Soup\nCurry\n", mails, none, """
+  expect sheet_for(mails, "Soup\nCurry\n") == """
         1  Soup
         0  Curry
 
@@ -1906,7 +1859,7 @@ test "a sign-off changes no lunch, even if it has a dish's full name in it" with
         #1 at 09:00:00, counted: Soup
         #2 at 09:10:00, not counted: no dish
           other text: Subject: Re: Lunch
-    """)
+    """
 }
 
 const three_dishes = "Tomato soup = soup\nCaesar salad = salad\nChicken curry = curry\n"
@@ -1939,7 +1892,7 @@ test "a row with no mark under Yes or No is listed, and so is text after an empt
     ),
   ]
 
-  expect_sheet_for(three_dishes, mails, none, """
+  expect sheet_for(mails, three_dishes) == """
         0  Tomato soup
         0  Caesar salad
         1  Chicken curry
@@ -1961,7 +1914,7 @@ test "a row with no mark under Yes or No is listed, and so is text after an empt
         #1 at 09:00:00, counted: Chicken curry
       Bob Roy <bob@example.com>
         #2 at 09:05:00, counted: no dish
-    """)
+    """
 }
 
 test "an HTML form's inputs, drop-downs and checkboxes order what was filled in" with scenarios {
@@ -2002,7 +1955,7 @@ test "an HTML form's inputs, drop-downs and checkboxes order what was filled in"
     ),
   ]
 
-  expect_sheet_for(three_dishes, mails, none, """
+  expect sheet_for(mails, three_dishes) == """
         0  Tomato soup
         1  Caesar salad
         2  Chicken curry
@@ -2024,7 +1977,7 @@ test "an HTML form's inputs, drop-downs and checkboxes order what was filled in"
           other text: (not shown) 1 / (not shown) 0
       Cai Wu <cai@example.com>
         #3 at 09:10:00, counted: Chicken curry
-    """)
+    """
 }
 
 test "struck text, hidden text and another version are shown, and a flowed line is joined"
@@ -2068,7 +2021,7 @@ test "struck text, hidden text and another version are shown, and a flowed line 
     ),
   ]
 
-  expect_sheet_for(three_dishes, mails, none, """
+  expect sheet_for(mails, three_dishes) == """
         1  Tomato soup
         1  Caesar salad
         1  Chicken curry
@@ -2092,7 +2045,7 @@ test "struck text, hidden text and another version are shown, and a flowed line 
         #2 at 09:05:00, counted: Tomato soup
       Cai Wu <cai@example.com>
         #3 at 09:10:00, counted: Chicken curry
-    """)
+    """
 }
 
 test "a Dutch forward is the order, and an unknown prefix is a reply by its In-Reply-To"
@@ -2131,7 +2084,7 @@ test "a Dutch forward is the order, and an unknown prefix is a reply by its In-R
     ),
   ]
 
-  expect_sheet_for(three_dishes, mails, none, """
+  expect sheet_for(mails, three_dishes) == """
         0  Tomato soup
         1  Caesar salad
         1  Chicken curry
@@ -2153,7 +2106,7 @@ test "a Dutch forward is the order, and an unknown prefix is a reply by its In-R
       Bob Roy <bob@example.com>
         #2 at 09:05:00, counted: Caesar salad
           other text: Subject: Ynt: Menu / From: Kitchen / Sent: Wednesday / Subject: Menu / Tomato soup / Chicken curry
-    """)
+    """
 }
 
 test "an attached form is the order, unless the note above it corrects it" with scenarios {
@@ -2200,7 +2153,7 @@ test "an attached form is the order, unless the note above it corrects it" with 
     ),
   ]
 
-  expect_sheet_for(three_dishes, mails, none, """
+  expect sheet_for(mails, three_dishes) == """
         0  Tomato soup
         1  Caesar salad
         1  Chicken curry
@@ -2220,7 +2173,7 @@ test "an attached form is the order, unless the note above it corrects it" with 
       Bob Roy <bob@example.com>
         #2 at 09:05:00, counted: Caesar salad
           other text: Subject: Fwd: Your form / Subject: Your form
-    """)
+    """
 }
 
 test "the server's stamp decides in any time zone, and a tie goes to the later message"
@@ -2238,7 +2191,7 @@ test "the server's stamp decides in any time zone, and a tie goes to the later m
     ),
   ]
 
-  expect_sheet_for(three_dishes, mails, none, """
+  expect sheet_for(mails, three_dishes) == """
         1  Tomato soup
         1  Caesar salad
         0  Chicken curry
@@ -2256,7 +2209,7 @@ test "the server's stamp decides in any time zone, and a tie goes to the later m
       Bob Roy <bob@example.com>
         #3 at 09:05:00, replaced: Tomato soup
         #4 at 09:05:00, counted: Caesar salad
-    """)
+    """
 }
 
 test "an automatic reply, a damaged message and one with two senders are each flagged"
@@ -2278,7 +2231,7 @@ test "an automatic reply, a damaged message and one with two senders are each fl
     office_mail("cai@example.com, dee@example.com", "09:20:00", "Lunch", "\nCurry"),
   ]
 
-  expect_sheet_for(three_dishes, mails, none, """
+  expect sheet_for(mails, three_dishes) == """
         1  Tomato soup
         0  Caesar salad
         0  Chicken curry
@@ -2306,17 +2259,10 @@ test "an automatic reply, a damaged message and one with two senders are each fl
           other text: Subject: Automatic reply: Menu
       Bob Roy <bob@example.com>
         #3 at 09:15:00, counted: no dish
-    """)
+    """
 }
 
-test "a menu that has only a comment prints no sheet" with scenarios {
-  run_office(
-    "# Wednesday\n\n",
-    [office_mail(ann, "09:00:00", "Lunch", "\nSoup")],
-    none,
-    outcome => {
-      expect outcome.stderr.contains("the menu has no dishes")
-      expect outcome == CommandResult { exit_code: 2, stderr: outcome.stderr }
-    },
-  )
+test "a menu that's blank, or has only a comment, prints no sheet" with scenarios {
+  mails = [office_mail(ann, "09:00:00", "Lunch", "\nSoup")]
+  expect_refused(run(mails, each("\n", "# Wednesday\n\n")), "the menu has no dishes")
 }
