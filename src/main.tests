@@ -123,7 +123,13 @@ test "the cutoff is today's unless a date is given" with scenarios {
 // A message that the server received at this time. `rest` has any further fields, then a blank line
 // and the body. If it's `dated`, that time is wherever its sender could put it, which includes the
 // separator line.
-fn office_mail(sender: Str, received: Str, subject: Str, rest: Str, dated: Str? = none) -> Text {
+pub fn office_mail(
+  sender: Str,
+  received: Str,
+  subject: Str,
+  rest: Str,
+  dated: Str? = none,
+) -> Text {
   claimed = dated.map(at => {
     "Received: by laptop; Wed, 6 Jan 2027 {at} +0000\nDate: Wed, 6 Jan 2027 {at} +0000\n"
   })
@@ -139,23 +145,23 @@ fn office_mail(sender: Str, received: Str, subject: Str, rest: Str, dated: Str? 
     """
 }
 
-const ann = "Ann Lee <ann@example.com>"
-const bob = "Bob Roy <bob@example.com>"
-const cai = "Cai Wu <cai@example.com>"
+pub const ann = "Ann Lee <ann@example.com>"
+pub const bob = "Bob Roy <bob@example.com>"
+pub const cai = "Cai Wu <cai@example.com>"
 const dee = "Dee Fox <dee@example.com>"
 const eli = "Eli Orr <eli@example.com>"
 const tim = "Tim Curry <tim.curry@example.com>"
 
-fn soup_for_ann() -> Text {
+pub fn soup_for_ann() -> Text {
   office_mail(ann, "09:00:00", "Lunch", "\nTomato soup please")
 }
 
 const full_names = "Tomato soup\nCaesar salad\nChicken curry\n"
-const soup_and_salad = "Soup = broth\nSalad = greens, mixed leaves\n"
+pub const soup_and_salad = "Soup = broth\nSalad = greens, mixed leaves\n"
 const usual_arguments = "orders menu --cutoff 10:30 --date 2027-01-06"
 
 // Runs the command once, on a new machine that's in UTC and has the files orders and menu.
-fn run(
+pub fn run(
   mails: [Text],
   menu_text: Str = full_names,
   rulings_text: Str? = none,
@@ -174,7 +180,7 @@ fn run(
 }
 
 // Expects the command to succeed, and returns all of its sheet below the title.
-fn sheet_for(mails: [Text], menu_text: Str = full_names, rulings_text: Str? = none) -> Text {
+pub fn sheet_for(mails: [Text], menu_text: Str = full_names, rulings_text: Str? = none) -> Text {
   title = "PREP SHEET for orders received before 10:30:00 UTC on Wed 6 Jan 2027\n"
   outcome = run(mails, menu_text, rulings_text)
   expect outcome.exit_code == 0
@@ -189,7 +195,7 @@ fn expect_cooked(mails: [Text], soup: Int, salad: Int, curry: Int) {
 }
 
 // Expects no sheet, and an error that has these words.
-fn expect_refused(outcome: CommandResult, complaint: Str) {
+pub fn expect_refused(outcome: CommandResult, complaint: Str) {
   expect outcome.stderr.contains(complaint)
   expect outcome == CommandResult { exit_code: 2, stderr: outcome.stderr }
 }
@@ -700,7 +706,7 @@ test "a message that's cut or scrambled anywhere is listed, and the others still
   expect rows.has("    #3 at 09:00:00, counted: Soup")
 }
 
-const quoted_menu = "Tomato soup\nCaesar salad\nChicken curry"
+pub const quoted_menu = "Tomato soup\nCaesar salad\nChicken curry"
 
 test "a reply whose subject was changed doesn't order the menu that it quotes" with scenarios {
   quote = "From: Kitchen\nSent: Wednesday\nSubject: Menu\n\n{quoted_menu}"
@@ -1000,224 +1006,7 @@ test "a Content-Length that reaches over the next message doesn't swallow it" wi
     """
 }
 
-fn unclear_morning() -> List<Text> {
-  [
-    soup_for_ann(),
-    office_mail(bob, "09:05:00", "Lunch", "\nThe curry please"),
-    office_mail(ann, "09:10:00", "Lunch", "\nWhat time is pickup?"),
-    office_mail(cai, "09:15:00", "Lunch", "\nPizza please"),
-  ]
-}
-
-test "the cook can name a dish, and let an earlier order stand" with scenarios {
-  text = "#3 at 09:10:00 is not an order\n\n#2 at 09:05:00 is chicken CURRY\n"
-  expect sheet_for(unclear_morning(), rulings_text: text) == """
-        1  Tomato soup
-        0  Caesar salad
-        1  Chicken curry
-
-    COULDN'T READ
-      Cai Wu <cai@example.com>, #4 at 09:15:00: found no dish from the menu
-
-    NOT ON THE MENU, OR NOT UNDERSTOOD
-      Ann Lee <ann@example.com>
-        #3 at 09:10:00, not counted: not an order (ruled)
-          > What time is pickup?
-      Bob Roy <bob@example.com>
-        #2 at 09:05:00, counted: Chicken curry (ruled)
-          > The curry please
-      Cai Wu <cai@example.com>
-        #4 at 09:15:00, counted: no dish
-          > Pizza please
-
-    RULINGS
-      Bob Roy <bob@example.com>, #2 at 09:05:00, counted: Chicken curry (ruled); read as: no dish
-      Ann Lee <ann@example.com>, #3 at 09:10:00, not counted: not an order (ruled); read as: no dish
-
-    ALL MAIL
-      Ann Lee <ann@example.com>
-        #1 at 09:00:00, counted: Tomato soup
-        #3 at 09:10:00, not counted: not an order (ruled)
-      Bob Roy <bob@example.com>
-        #2 at 09:05:00, counted: Chicken curry (ruled)
-      Cai Wu <cai@example.com>
-        #4 at 09:15:00, counted: no dish
-    """
-}
-
-test "only a counted ruling adds portions" with scenarios {
-  mails = [
-    office_mail(ann, "09:00:00", "Lunch", "\n2 x Tomato soup"),
-    office_mail(bob, "09:05:00", "Lunch", "\nTomato soup"),
-    office_mail(cai, "09:10:00", "Lunch", "\n3 x Chicken curry"),
-    office_mail(cai, "09:20:00", "Lunch", "\nChicken curry"),
-  ]
-
-  text =
-    "#1 at 09:00:00 is 1 x Caesar salad + 2 x Tomato soup\n#3 at 09:10:00 is 3 x Chicken curry\n"
-  expect sheet_for(mails, rulings_text: text) == """
-        2  Tomato soup (3 portions)
-        1  Caesar salad
-        1  Chicken curry
-
-    COULDN'T READ
-      (none)
-
-    NOT ON THE MENU, OR NOT UNDERSTOOD
-      Ann Lee <ann@example.com>
-        #1 at 09:00:00, counted: Caesar salad + 2 x Tomato soup (ruled)
-          > 2 x Tomato soup
-      Cai Wu <cai@example.com>
-        #3 at 09:10:00, replaced: 3 x Chicken curry (ruled)
-          > 3 x Chicken curry
-
-    RULINGS
-      Ann Lee <ann@example.com>, #1 at 09:00:00, counted: Caesar salad + 2 x Tomato soup (ruled); read as: Tomato soup
-      Cai Wu <cai@example.com>, #3 at 09:10:00, replaced: 3 x Chicken curry (ruled); read as: Chicken curry
-
-    ALL MAIL
-      Ann Lee <ann@example.com>
-        #1 at 09:00:00, counted: Caesar salad + 2 x Tomato soup (ruled)
-      Bob Roy <bob@example.com>
-        #2 at 09:05:00, counted: Tomato soup
-      Cai Wu <cai@example.com>
-        #3 at 09:10:00, replaced: 3 x Chicken curry (ruled)
-        #4 at 09:20:00, counted: Chicken curry
-    """
-}
-
-test "a ruled message that's late or has no receipt time isn't counted" with scenarios {
-  mails = [
-    office_mail(ann, "09:00:00", "Lunch", "\nTomato soup"),
-    "From x Wed Jan  6 09:00:00 2027\nFrom: {bob}\nSubject: Lunch\n\nThe curry please\n\n",
-    office_mail(ann, "10:30:00", "Lunch", "\nThe salad please"),
-  ]
-
-  expect sheet_for(mails, rulings_text: "#2 is Chicken curry\n#3 at 10:30:00 is 2 x Caesar salad\n")
-    == """
-          1  Tomato soup
-          0  Caesar salad
-          0  Chicken curry
-
-      COULDN'T READ
-        Bob Roy <bob@example.com>, #2: it has no receipt time from the server
-
-      NOT ON THE MENU, OR NOT UNDERSTOOD
-        Ann Lee <ann@example.com>
-          #3 at 10:30:00, late: 2 x Caesar salad (ruled)
-            > The salad please
-        Bob Roy <bob@example.com>
-          #2, not counted: Chicken curry (ruled)
-            > The curry please
-
-      RULINGS
-        Bob Roy <bob@example.com>, #2, not counted: Chicken curry (ruled); read as: no dish
-        Ann Lee <ann@example.com>, #3 at 10:30:00, late: 2 x Caesar salad (ruled); read as: no dish
-
-      ALL MAIL
-        Ann Lee <ann@example.com>
-          #1 at 09:00:00, counted: Tomato soup
-          #3 at 10:30:00, late: 2 x Caesar salad (ruled)
-        Bob Roy <bob@example.com>
-          #2, not counted: Chicken curry (ruled)
-      """
-}
-
-test "a ruling overrides the rules on quotes, thanks and signatures" with scenarios {
-  menu_mail = office_mail("Kitchen <kitchen@example.com>", "16:00:00", "Lunch", "\n{quoted_menu}")
-  mails = [
-    menu_mail.replace("Wed, 6 Jan", "Tue, 5 Jan"),
-    office_mail(ann, "09:00:00", "Lunch", "\nTomato soup"),
-    office_mail(ann, "09:30:00", "Lunch", "\nThanks\nAnn\nCancel"),
-    office_mail(bob, "09:40:00", "Lunch", "\nThanks!\n\n> Caesar salad"),
-  ]
-
-  text = """
-    #1 at 16:00:00 on 5 Jan 2027 is not an order
-    #3 at 09:30:00 is Nothing
-    #4 at 09:40:00 is Caesar salad
-    """
-
-  expect sheet_for(mails, rulings_text: text) == """
-        0  Tomato soup
-        1  Caesar salad
-        0  Chicken curry
-
-    COULDN'T READ
-      (none)
-
-    NOT ON THE MENU, OR NOT UNDERSTOOD
-      Ann Lee <ann@example.com>
-        #3 at 09:30:00, counted: no dish (ruled)
-          > Cancel
-
-    RULINGS
-      Kitchen <kitchen@example.com>, #1 at 16:00:00 on 5 Jan 2027, not counted: not an order (ruled); read as: Tomato soup + Caesar salad + Chicken curry
-      Ann Lee <ann@example.com>, #3 at 09:30:00, counted: no dish (ruled); read as: no dish
-      Bob Roy <bob@example.com>, #4 at 09:40:00, counted: Caesar salad (ruled); read as: no dish
-
-    ALL MAIL
-      Ann Lee <ann@example.com>
-        #2 at 09:00:00, replaced: Tomato soup
-        #3 at 09:30:00, counted: no dish (ruled)
-          other text: Ann
-      Bob Roy <bob@example.com>
-        #4 at 09:40:00, counted: Caesar salad (ruled)
-          other text: > Caesar salad
-      Kitchen <kitchen@example.com>
-        #1 at 16:00:00 on 5 Jan 2027, not counted: not an order (ruled)
-    """
-}
-
-test "a later message that can't be read replaces a ruled one" with scenarios {
-  mails = [
-    office_mail(ann, "09:00:00", "Lunch", "\nThe curry please"),
-    office_mail(ann, "09:10:00", "Lunch", "\nPizza please"),
-  ]
-
-  expect sheet_for(mails, rulings_text: "#1 at 09:00:00 is Chicken curry\n") == """
-        0  Tomato soup
-        0  Caesar salad
-        0  Chicken curry
-
-    COULDN'T READ
-      Ann Lee <ann@example.com>, #2 at 09:10:00: found no dish from the menu
-        Nothing is counted for them, since it's later than #1 at 09:00:00, replaced: Chicken curry (ruled)
-
-    NOT ON THE MENU, OR NOT UNDERSTOOD
-      Ann Lee <ann@example.com>
-        #1 at 09:00:00, replaced: Chicken curry (ruled)
-          > The curry please
-        #2 at 09:10:00, counted: no dish
-          > Pizza please
-
-    RULINGS
-      Ann Lee <ann@example.com>, #1 at 09:00:00, replaced: Chicken curry (ruled); read as: no dish
-
-    ALL MAIL
-      Ann Lee <ann@example.com>
-        #1 at 09:00:00, replaced: Chicken curry (ruled)
-        #2 at 09:10:00, counted: no dish
-    """
-}
-
-test "a bad ruling prints no sheet, and exits with 2" with scenarios {
-  (text, line) = each(
-    ("#3 at 09:10:00 is not an order\n\n#2 at 09:05:01 is Chicken curry\n", 3),
-    ("#4 at 09:15:00 is Tomato soup + Pizza\n#9 at 09:05:00 is nothing\n", 1),
-    ("#2 at 09:05:00 is 99 x Chicken curry\n#2 at 09:05:00 is Tomato soup\n", 2),
-  )
-
-  expect_refused(run(unclear_morning(), rulings_text: text), "line {line} of the rulings")
-}
-
-test "an empty file of rulings only adds an empty section" with scenarios {
-  mails = [office_mail("a@x", "09:00:00", "Lunch", "\nSoup\nPizza", dated: "09:00:00")]
-  expect run(mails, soup_and_salad, "\n").stdout
-    == run(mails, soup_and_salad).stdout.replace("ALL MAIL", "RULINGS\n  (none)\n\nALL MAIL")
-}
-
-const short_menu = "Tomato soup = soup\nCaesar salad = salad, caesar\nChicken curry = curry\n"
+pub const short_menu = "Tomato soup = soup\nCaesar salad = salad, caesar\nChicken curry = curry\n"
 
 test "a short name orders its dish, in text, in HTML or in the subject" with scenarios {
   mails = [
@@ -1366,30 +1155,6 @@ test "two names for a dish count once, and a listed line stays as it was written
         #1 at 09:00:00, counted: Caesar salad
       Bob Roy <bob@example.com>
         #2 at 09:05:00, counted: Tomato soup
-    """
-}
-
-test "a ruling may use short names, and is shown with full ones" with scenarios {
-  mails = [office_mail(ann, "09:00:00", "Lunch", "\nTwo curries, and soup")]
-  expect sheet_for(mails, short_menu, "#1 at 09:00:00 is 2 x curry + Soup\n") == """
-        1  Tomato soup
-        0  Caesar salad
-        1  Chicken curry (2 portions)
-
-    COULDN'T READ
-      (none)
-
-    NOT ON THE MENU, OR NOT UNDERSTOOD
-      Ann Lee <ann@example.com>
-        #1 at 09:00:00, counted: 2 x Chicken curry + Tomato soup (ruled)
-          > Two curries, and soup
-
-    RULINGS
-      Ann Lee <ann@example.com>, #1 at 09:00:00, counted: 2 x Chicken curry + Tomato soup (ruled); read as: Tomato soup
-
-    ALL MAIL
-      Ann Lee <ann@example.com>
-        #1 at 09:00:00, counted: 2 x Chicken curry + Tomato soup (ruled)
     """
 }
 
