@@ -2,24 +2,7 @@
 import server/scenarios { CommandResult, run_command }
 import ./drawn_mail
 
-fn counts(soup: Int, salad: Int) -> Text { "\n    {soup}  Soup\n    {salad}  Salad\n\n" }
-
-test "the cutoff is in the kitchen's time zone" with scenarios {
-  mails = [
-    office_mail("a@x", "09:00:00", "Lunch", "\nSoup", dated: "11:00:00"),
-    office_mail("a@x", "10:00:00", "Lunch", "\nSalad", dated: "08:00:00"),
-  ]
-
-  expect run(mails, soup_and_salad).stdout.contains(counts(soup: 0, salad: 1))
-  in_paris = run(mails, soup_and_salad, arguments: "TZ=CET-1 {usual_arguments}")
-  expect in_paris.stdout.contains(counts(soup: 1, salad: 0))
-}
-
-test "a run before the cutoff gets a warning" with scenarios {
-  expect run([]).stderr == ""
-  early = run([], arguments: "orders menu --cutoff 10:30 --date 2999-01-01")
-  expect early.exit_code == 0 and early.stderr.contains("the cutoff hasn't passed yet")
-}
+pub fn counts(soup: Int, salad: Int) -> Text { "\n    {soup}  Soup\n    {salad}  Salad\n\n" }
 
 test "bad input prints no sheet, and exits with 2" with scenarios {
   (command, complaint) = each(
@@ -46,40 +29,6 @@ pub table Stamp | clock: Str {
   just_in       | "10:29:59"
   on_cutoff     | "10:30:00"
   late          | "11:00:00"
-}
-
-data Sent { person: Person, received: Stamp, dated: Stamp, soup: Bool, salad: Bool, pizza: Bool }
-
-test "the sheet agrees with a plain reading of the spec" (all: List<Sent>) with scenarios {
-  var mailbox = ""
-  for i, sent in all {
-    var text = "Cancel my last order\n"
-    if sent.soup { text.add("soup\n") }
-    if sent.pizza { text.add("pizza{i}\n") }
-    if sent.salad { text.add("Salad please\n") }
-    mailbox.add(
-      office_mail(
-        sent.person.written,
-        sent.received.clock,
-        "Lunch",
-        "\n{text}",
-        dated: sent.dated.clock,
-      )
-    )
-  }
-
-  var last = Map<Text, Sent>()
-  for stamp in [Stamp.early, Stamp.just_in] {
-    for sent in all.filter(sent => sent.received == stamp) { last[sent.person.address] = sent }
-  }
-
-  printed = run([mailbox], soup_and_salad).stdout
-  expect printed.contains(counts(last.count((_, s) => s.soup), last.count((_, s) => s.salad)))
-  for i, sent in all {
-    if not sent.pizza { continue }
-    (above, some(_)) = printed.cut_text("      > pizza{i}\n") else panic("a dish was dropped")
-    expect above.lines().last_where(row => row.ends_with("@x")) == "  {sent.person.address}"
-  }
 }
 
 const example_orders: Str = embed "../example/orders.mbox"
@@ -112,11 +61,6 @@ test "the example of a ruling in README.md" with scenarios {
     RULINGS
       Dee Fox <dee@example.com>, #5 at 10:12:55, counted: 2 x Tomato soup + Caesar salad (ruled); read as: no dish
     """)
-}
-
-test "the cutoff is today's unless a date is given" with scenarios {
-  expect run([], arguments: "orders menu --cutoff 10:30")
-    == run([], arguments: "orders menu --cutoff 10:30 --date {time.date(Clock.now())}")
 }
 
 // A message that the server received at this time. `rest` has any further fields, then a blank line
@@ -157,7 +101,7 @@ pub fn soup_for_ann() -> Text {
 
 const full_names = "Tomato soup\nCaesar salad\nChicken curry\n"
 pub const soup_and_salad = "Soup = broth\nSalad = greens, mixed leaves\n"
-const usual_arguments = "orders menu --cutoff 10:30 --date 2027-01-06"
+pub const usual_arguments = "orders menu --cutoff 10:30 --date 2027-01-06"
 
 // Runs the command once, on a new machine that's in UTC and has the files orders and menu.
 pub fn run(
@@ -188,7 +132,7 @@ pub fn sheet_for(mails: [Text], menu_text: Str = full_names, rulings_text: Str? 
 }
 
 // Expects the counts of a morning's soup, salad and curry.
-fn expect_cooked(mails: [Text], soup: Int, salad: Int, curry: Int) {
+pub fn expect_cooked(mails: [Text], soup: Int, salad: Int, curry: Int) {
   expect sheet_for(mails).lines()[..3].join("|")
     == "    {soup}  Tomato soup|    {salad}  Caesar salad|    {curry}  Chicken curry"
 }
@@ -500,12 +444,6 @@ test "a warmer thank-you doesn't cancel lunch" with scenarios {
   expect_cooked([soup_for_ann(), thanks], soup: 1, salad: 0, curry: 0)
 }
 
-test "an out-of-office notice doesn't cancel lunch" with scenarios {
-  rest = "Auto-Submitted: auto-generated\nIn-Reply-To: <menu@x>\n\nI'm in a workshop until noon."
-  notice = office_mail(ann, "09:10:00", "Automatic reply: Menu", rest)
-  expect_cooked([soup_for_ann(), notice], soup: 1, salad: 0, curry: 0)
-}
-
 test "a dish in a drop-down or a picture's description is on the sheet" with scenarios {
   side = each("Side: <select><option>Lemon tart</select>", "<img alt='Lemon tart'>")
   order =
@@ -740,34 +678,6 @@ test "a tagged subject that isn't understood is listed whole, and another tag ma
         #1 at 09:00:00, counted: Chicken curry
       Bob Roy <bob@example.com>
         #2 at 09:05:00, counted: no dish
-    """
-}
-
-test "a Content-Length that reaches over the next message doesn't swallow it" with scenarios {
-  mails = [
-    office_mail(ann, "09:00:00", "Lunch", "Content-Length: 169\n\nTomato soup"),
-    office_mail(bob, "09:05:00", "Lunch", "\nChicken curry"),
-    office_mail(cai, "09:06:00", "Lunch", "\nCaesar salad"),
-  ]
-
-  expect sheet_for(mails) == """
-        1  Tomato soup
-        1  Caesar salad
-        1  Chicken curry
-
-    COULDN'T READ
-      (none)
-
-    NOT ON THE MENU, OR NOT UNDERSTOOD
-      (none)
-
-    ALL MAIL
-      Ann Lee <ann@example.com>
-        #1 at 09:00:00, counted: Tomato soup
-      Bob Roy <bob@example.com>
-        #2 at 09:05:00, counted: Chicken curry
-      Cai Wu <cai@example.com>
-        #3 at 09:06:00, counted: Caesar salad
     """
 }
 
@@ -1392,7 +1302,7 @@ test "a sign-off changes no lunch, even if it has a dish's full name in it" with
     """
 }
 
-const three_dishes = "Tomato soup = soup\nCaesar salad = salad\nChicken curry = curry\n"
+pub const three_dishes = "Tomato soup = soup\nCaesar salad = salad\nChicken curry = curry\n"
 
 test "a row with no mark under Yes or No is listed, and so is text after an empty cell"
     with scenarios {
@@ -1703,92 +1613,6 @@ test "an attached form is the order, unless the note above it corrects it" with 
       Bob Roy <bob@example.com>
         #2 at 09:05:00, counted: Caesar salad
           other text: Subject: Fwd: Your form / Subject: Your form
-    """
-}
-
-test "the server's stamp decides in any time zone, and a tie goes to the later message"
-    with scenarios {
-  mails = [
-    office_mail(ann, "11:29:59", "Lunch", "Date: Wed, 6 Jan 2027 12:00:00 +0000\n\nSoup")
-      .replace("11:29:59 +0000", "11:29:59 +0100"),
-    office_mail(ann, "10:30:00", "Lunch", "Date: Wed, 6 Jan 2027 08:00:00 +0000\n\nCurry"),
-    office_mail(bob, "09:05:00", "Lunch", "Date: Wed, 6 Jan 2027 09:04:00 +0000\n\nSoup"),
-    office_mail(
-      "Bob Roy <BOB@example.com>",
-      "09:05:00",
-      "Lunch",
-      "Date: Wed, 6 Jan 2027 09:01:00 +0000\n\nSalad",
-    ),
-  ]
-
-  expect sheet_for(mails, three_dishes) == """
-        1  Tomato soup
-        1  Caesar salad
-        0  Chicken curry
-
-    COULDN'T READ
-      (none)
-
-    NOT ON THE MENU, OR NOT UNDERSTOOD
-      (none)
-
-    ALL MAIL
-      Ann Lee <ann@example.com>
-        #1 at 10:29:59, counted: Tomato soup
-        #2 at 10:30:00, late: Chicken curry
-      Bob Roy <bob@example.com>
-        #3 at 09:05:00, replaced: Tomato soup
-        #4 at 09:05:00, counted: Caesar salad
-    """
-}
-
-test "an automatic reply, a damaged message and one with two senders are each flagged"
-    with scenarios {
-  mails = [
-    office_mail(ann, "09:00:00", "Lunch", "\nSoup"),
-    office_mail(
-      ann,
-      "09:10:00",
-      "Automatic reply: Menu",
-      "In-Reply-To: <menu@example.com>\n\nI'm away",
-    ),
-    office_mail(
-      bob,
-      "09:15:00",
-      "Lunch",
-      "Content-Type: multipart/mixed; boundary=b\n\n--b\n\nSalad",
-    ),
-    office_mail("cai@example.com, dee@example.com", "09:20:00", "Lunch", "\nCurry"),
-  ]
-
-  expect sheet_for(mails, three_dishes) == """
-        1  Tomato soup
-        0  Caesar salad
-        0  Chicken curry
-
-    COULDN'T READ
-      (unknown sender), #4 at 09:20:00: it doesn't have exactly one From address
-      Ann Lee <ann@example.com>, #2 at 09:10:00: it doesn't look like an order, so it replaces nothing
-      Bob Roy <bob@example.com>, #3 at 09:15:00: it's damaged
-
-    NOT ON THE MENU, OR NOT UNDERSTOOD
-      Ann Lee <ann@example.com>
-        #2 at 09:10:00, not counted: no dish
-          > I'm away
-      Bob Roy <bob@example.com>
-        #3 at 09:15:00, counted: no dish
-          > Salad
-
-    ALL MAIL
-      (unknown sender)
-        #4 at 09:20:00, not counted: Chicken curry
-          other text: From: cai@example.com, dee@example.com
-      Ann Lee <ann@example.com>
-        #1 at 09:00:00, counted: Tomato soup
-        #2 at 09:10:00, not counted: no dish
-          other text: Subject: Automatic reply: Menu
-      Bob Roy <bob@example.com>
-        #3 at 09:15:00, counted: no dish
     """
 }
 
