@@ -143,35 +143,6 @@ pub fn expect_refused(outcome: CommandResult, complaint: Str) {
   expect outcome == CommandResult { exit_code: 2, stderr: outcome.stderr }
 }
 
-test "a reply or a forward is still one when the server tags its subject" with scenarios {
-  menu_mail =
-    "From: Kitchen\nSent: Wednesday\nSubject: Menu\n\nTomato soup\nCaesar salad\nChicken curry"
-  form = "From: Forms\nSent: Wednesday\nSubject: Your form\n\nMain: Chicken curry"
-  reply = office_mail(ann, "09:00:00", "[EXTERNAL] RE: Menu", "\nPizza please\n\n{menu_mail}\n")
-  forward = office_mail(bob, "09:05:00", "[EXTERNAL] [Staff] FW: Your form", "\n{form}")
-  expect sheet_for([reply, forward]) == """
-        0  Tomato soup
-        0  Caesar salad
-        1  Chicken curry
-
-    COULDN'T READ
-      Ann Lee <ann@example.com>, #1 at 09:00:00: found no dish from the menu
-
-    NOT ON THE MENU, OR NOT UNDERSTOOD
-      Ann Lee <ann@example.com>
-        #1 at 09:00:00, counted: no dish
-          > Pizza please
-
-    ALL MAIL
-      Ann Lee <ann@example.com>
-        #1 at 09:00:00, counted: no dish
-          other text: Subject: [EXTERNAL] RE: Menu / From: Kitchen / Sent: Wednesday / Subject: Menu / Tomato soup / Caesar salad / Chicken curry
-      Bob Roy <bob@example.com>
-        #2 at 09:05:00, counted: Chicken curry
-          other text: Subject: [EXTERNAL] [Staff] FW: Your form / From: Forms / Sent: Wednesday / Subject: Your form
-    """
-}
-
 test "a thank-you with a signature doesn't cancel lunch" with scenarios {
   text = "\nThanks!\n\nAnn Lee\nSenior Accountant\nPlease do not print this email"
   expect sheet_for([soup_for_ann(), office_mail(ann, "09:10:00", "Re: Lunch", text)]) == """
@@ -501,70 +472,6 @@ test "a signed subject is the order, and a file's name doesn't make it a card" w
     """
 }
 
-test "the server's tag is passed over when the subject is the order" with scenarios {
-  mails = [
-    office_mail(ann, "09:00:00", "[EXTERNAL] Chicken curry", "\n"),
-    office_mail(bob, "09:05:00", "Lunch", "\nTomato soup"),
-    office_mail(bob, "09:10:00", "External: Lunch", "\nThanks!"),
-    office_mail(cai, "09:15:00", "*EXT* Caesar salad please", "\n"),
-  ]
-
-  expect sheet_for(mails) == """
-        1  Tomato soup
-        1  Caesar salad
-        1  Chicken curry
-
-    COULDN'T READ
-      Bob Roy <bob@example.com>, #3 at 09:10:00: it doesn't look like an order, so it replaces nothing
-
-    NOT ON THE MENU, OR NOT UNDERSTOOD
-      (none)
-
-    ALL MAIL
-      Ann Lee <ann@example.com>
-        #1 at 09:00:00, counted: Chicken curry
-          other text: Subject: [EXTERNAL] Chicken curry
-      Bob Roy <bob@example.com>
-        #2 at 09:05:00, counted: Tomato soup
-        #3 at 09:10:00, not counted: no dish
-          other text: Subject: External: Lunch
-      Cai Wu <cai@example.com>
-        #4 at 09:15:00, counted: Caesar salad
-          other text: Subject: *EXT* Caesar salad please
-    """
-}
-
-test "a tagged subject that isn't understood is listed whole, and another tag may be a dish"
-    with scenarios {
-  mails = [
-    office_mail(ann, "09:00:00", "[EXT] Chicken curry and pizza", "\n"),
-    office_mail(bob, "09:05:00", "[Pizza] Tomato soup", "\n"),
-  ]
-
-  expect sheet_for(mails) == """
-        0  Tomato soup
-        0  Caesar salad
-        1  Chicken curry
-
-    COULDN'T READ
-      Bob Roy <bob@example.com>, #2 at 09:05:00: found no dish from the menu
-
-    NOT ON THE MENU, OR NOT UNDERSTOOD
-      Ann Lee <ann@example.com>
-        #1 at 09:00:00, counted: Chicken curry
-          > [EXT] Chicken curry and pizza
-      Bob Roy <bob@example.com>
-        #2 at 09:05:00, counted: no dish
-          > [Pizza] Tomato soup
-
-    ALL MAIL
-      Ann Lee <ann@example.com>
-        #1 at 09:00:00, counted: Chicken curry
-      Bob Roy <bob@example.com>
-        #2 at 09:05:00, counted: no dish
-    """
-}
-
 pub const short_menu = "Tomato soup = soup\nCaesar salad = salad, caesar\nChicken curry = curry\n"
 
 test "a short name orders its dish, in text, in HTML or in the subject" with scenarios {
@@ -731,7 +638,7 @@ test "a wrong menu, or a ruling with two names for a dish, prints no sheet" with
   expect_refused(run(mails, menu_text, "#1 at 09:00:00 is curry + Chicken curry\n"), complaint)
 }
 
-const one_word_menu =
+pub const one_word_menu =
   "Tomato soup = soup\nCaesar salad = salad\nChicken curry = curry\nFish pie = fish\n"
 
 test "a row that offers both yes and no is listed" with scenarios {
@@ -949,135 +856,6 @@ test "a table with Yes and No columns orders the dishes that are marked Yes" wit
     ALL MAIL
       Ann Lee <ann@example.com>
         #1 at 09:00:00, counted: Chicken curry
-    """
-}
-
-test "an order that's quoted below a Spanish or a GroupWise header isn't counted" with scenarios {
-  mails = [
-    office_mail(ann, "09:00:00", "Lunch", "\nTomato soup"),
-    office_mail(bob, "09:01:00", "Lunch", "\nTomato soup"),
-    office_mail(
-      ann,
-      "09:10:00",
-      "RE: Lunch",
-      """
-        In-Reply-To: <menu@example.com>
-        Content-Type: text/plain; charset=utf-8
-
-        Chicken curry instead
-
-        ________________________________
-        De: Ann Lee <ann@example.com>
-        Enviado el: miércoles, 6 de enero de 2027 9:00
-        Para: Kitchen
-        Asunto: Lunch
-
-        Tomato soup
-        """,
-    ),
-    office_mail(
-      bob,
-      "09:11:00",
-      "Re: Lunch",
-      """
-        In-Reply-To: <menu@example.com>
-
-        Caesar salad instead
-
-        >>> Bob Roy <bob@example.com> 1/6/2027 9:01 AM >>>
-        Tomato soup
-        """,
-    ),
-  ]
-
-  expect sheet_for(mails, one_word_menu) == """
-        0  Tomato soup
-        1  Caesar salad
-        1  Chicken curry
-        0  Fish pie
-
-    COULDN'T READ
-      (none)
-
-    NOT ON THE MENU, OR NOT UNDERSTOOD
-      (none)
-
-    ALL MAIL
-      Ann Lee <ann@example.com>
-        #1 at 09:00:00, replaced: Tomato soup
-        #3 at 09:10:00, counted: Chicken curry
-          other text: Subject: RE: Lunch / De: Ann Lee <ann@example.com> / Enviado el: miércoles, 6 de enero de 2027 9:00 / Para: Kitchen / Asunto: Lunch / Tomato soup
-      Bob Roy <bob@example.com>
-        #2 at 09:01:00, replaced: Tomato soup
-        #4 at 09:11:00, counted: Caesar salad
-          other text: Subject: Re: Lunch / >>> Bob Roy <bob@example.com> 1/6/2027 9:01 AM >>> / Tomato soup
-    """
-}
-
-test "another language's \"Re:\" doesn't make thanks an order" with scenarios {
-  mails = [
-    office_mail(
-      ann,
-      "09:00:00",
-      "FW: Order form",
-      """
-
-        ---------- Forwarded message ---------
-        Main: Chicken curry
-        """,
-    ),
-    office_mail(ann, "09:05:00", "Lunch", "\nTomato soup instead"),
-    office_mail(bob, "09:06:00", "Lunch", "\nCaesar salad"),
-    office_mail(
-      ann,
-      "09:10:00",
-      "R: FW: Order form",
-      """
-        In-Reply-To: <menu@example.com>
-
-        Thanks
-
-        > Main: Chicken curry
-        """,
-    ),
-    office_mail(
-      bob,
-      "09:11:00",
-      "Antw: Lunch",
-      """
-        In-Reply-To: <menu@example.com>
-
-        Thanks
-
-        > Caesar salad
-        """,
-    ),
-  ]
-
-  expect sheet_for(mails, one_word_menu) == """
-        1  Tomato soup
-        1  Caesar salad
-        0  Chicken curry
-        0  Fish pie
-
-    COULDN'T READ
-      Ann Lee <ann@example.com>, #4 at 09:10:00: it doesn't look like an order, so it replaces nothing
-      Bob Roy <bob@example.com>, #5 at 09:11:00: it doesn't look like an order, so it replaces nothing
-
-    NOT ON THE MENU, OR NOT UNDERSTOOD
-      (none)
-
-    ALL MAIL
-      Ann Lee <ann@example.com>
-        #1 at 09:00:00, replaced: Chicken curry
-          other text: Subject: FW: Order form / ---------- Forwarded message ---------
-        #2 at 09:05:00, counted: Tomato soup
-        #4 at 09:10:00, not counted: no dish
-          other text: Subject: R: FW: Order form / > Main: Chicken curry
-      Bob Roy <bob@example.com>
-        #3 at 09:06:00, counted: Caesar salad
-        #5 at 09:11:00, not counted: no dish
-          other text: Subject: Antw: Lunch / > Caesar salad
     """
 }
 
@@ -1369,67 +1147,6 @@ test "struck text, hidden text and another version are shown, and a flowed line 
         #2 at 09:05:00, counted: Tomato soup
       Cai Wu <cai@example.com>
         #3 at 09:10:00, counted: Chicken curry
-    """
-}
-
-test "a Dutch forward is the order, and an unknown prefix is a reply by its In-Reply-To"
-    with scenarios {
-  mails = [
-    office_mail(
-      ann,
-      "09:00:00",
-      "Doorst: Order form",
-      """
-        In-Reply-To: <menu@example.com>
-
-        Van: Forms
-        Verzonden: woensdag
-        Onderwerp: Order form
-
-        Main: Chicken curry
-        """,
-    ),
-    office_mail(
-      bob,
-      "09:05:00",
-      "Ynt: Menu",
-      """
-        In-Reply-To: <menu@example.com>
-
-        Salad please
-
-        From: Kitchen
-        Sent: Wednesday
-        Subject: Menu
-
-        Tomato soup
-        Chicken curry
-        """,
-    ),
-  ]
-
-  expect sheet_for(mails, three_dishes) == """
-        0  Tomato soup
-        1  Caesar salad
-        1  Chicken curry
-
-    COULDN'T READ
-      (none)
-
-    NOT ON THE MENU, OR NOT UNDERSTOOD
-      Ann Lee <ann@example.com>
-        #1 at 09:00:00, counted: Chicken curry
-          > Van: Forms
-          > Verzonden: woensdag
-          > Onderwerp: Order form
-
-    ALL MAIL
-      Ann Lee <ann@example.com>
-        #1 at 09:00:00, counted: Chicken curry
-          other text: Subject: Doorst: Order form
-      Bob Roy <bob@example.com>
-        #2 at 09:05:00, counted: Caesar salad
-          other text: Subject: Ynt: Menu / From: Kitchen / Sent: Wednesday / Subject: Menu / Tomato soup / Chicken curry
     """
 }
 
