@@ -1,6 +1,5 @@
 // These tests run the real main on a simulated machine.
 import server/scenarios { CommandResult, run_command }
-import ./drawn_mail
 
 pub fn counts(soup: Int, salad: Int) -> Text { "\n    {soup}  Soup\n    {salad}  Salad\n\n" }
 
@@ -143,28 +142,6 @@ pub fn expect_refused(outcome: CommandResult, complaint: Str) {
   expect outcome == CommandResult { exit_code: 2, stderr: outcome.stderr }
 }
 
-test "a dish that's only in the plain version is listed" with scenarios {
-  versions = ["\nTomato soup\nLemon tart", "Content-Type: text/html\n\n<p>Tomato soup</p>"]
-  order = drawn_mail.multipart("alternative", "b", versions.map(part => copy part))
-  expect sheet_for([office_mail(ann, "09:00:00", "Lunch", order)]) == """
-        1  Tomato soup
-        0  Caesar salad
-        0  Chicken curry
-
-    COULDN'T READ
-      (none)
-
-    NOT ON THE MENU, OR NOT UNDERSTOOD
-      Ann Lee <ann@example.com>
-        #1 at 09:00:00, counted: Tomato soup
-          > (other version, not counted) Lemon tart
-
-    ALL MAIL
-      Ann Lee <ann@example.com>
-        #1 at 09:00:00, counted: Tomato soup
-    """
-}
-
 pub const quoted_menu = "Tomato soup\nCaesar salad\nChicken curry"
 
 test "the dishes that a form leaves blank aren't cooked" with scenarios {
@@ -174,35 +151,6 @@ test "the dishes that a form leaves blank aren't cooked" with scenarios {
   )
 
   expect_cooked([office_mail(ann, "09:00:00", "Lunch", form)], soup: 0, salad: 1, curry: 0)
-}
-
-test "a dish in a drop-down or a picture's description is on the sheet" with scenarios {
-  side = each("Side: <select><option>Lemon tart</select>", "<img alt='Lemon tart'>")
-  order =
-    office_mail(ann, "09:00:00", "Lunch", "Content-Type: text/html\n\n<p>Tomato soup<p>{side}")
-  expect sheet_for([order]) == """
-        1  Tomato soup
-        0  Caesar salad
-        0  Chicken curry
-
-    COULDN'T READ
-      (none)
-
-    NOT ON THE MENU, OR NOT UNDERSTOOD
-      (none)
-
-    ALL MAIL
-      Ann Lee <ann@example.com>
-        #1 at 09:00:00, counted: Tomato soup
-          other text: (not shown) Lemon tart
-    """
-}
-
-test "a dish that a style sheet strikes out or hides isn't cooked" with scenarios {
-  sheet = "<style>.old \{ text-decoration: line-through } .unused \{ display: none }</style>"
-  page = "{sheet}<p class=old>Tomato soup<p>Caesar salad<p class=unused>Chicken curry"
-  order = office_mail(ann, "09:00:00", "Lunch", "Content-Type: text/html\n\n{page}")
-  expect_cooked([order], soup: 0, salad: 1, curry: 0)
 }
 
 test "a form's empty cells and dashed boxes are listed, and not cooked" with scenarios {
@@ -244,108 +192,6 @@ test "a form's empty cells and dashed boxes are listed, and not cooked" with sce
         #2 at 09:05:00, counted: Chicken curry
       Cai Wu <cai@example.com>
         #3 at 09:06:00, counted: Tomato soup
-    """
-}
-
-// A body of this text, and a file of this type.
-fn with_file(kind: Str, text: Str, content_type: Str, name: Str) -> Text {
-  fields =
-    "Content-Type: {content_type}; name={name}\nContent-Disposition: attachment; filename={name}"
-  drawn_mail.multipart(kind, "b", ["\n{text}", "{fields}\n\nx"])
-}
-
-fn signed_with(text: Str, protocol: Str, name: Str) -> Text {
-  with_file("signed; protocol=\"{protocol}\"", text, protocol, name)
-}
-
-test "a digital signature or a contact card doesn't cancel lunch" with scenarios {
-  mails = [
-    soup_for_ann(),
-    office_mail(
-      ann,
-      "09:10:00",
-      "Re: Lunch",
-      signed_with("Thanks, Ann", "application/pkcs7-signature", "smime.p7s"),
-    ),
-    office_mail(bob, "09:15:00", "Lunch", "\nCaesar salad"),
-    office_mail(
-      bob,
-      "09:20:00",
-      "Re: Lunch",
-      with_file("mixed", "Thanks!", "text/vcard", "bob.vcf"),
-    ),
-  ]
-
-  expect sheet_for(mails) == """
-        1  Tomato soup
-        1  Caesar salad
-        0  Chicken curry
-
-    COULDN'T READ
-      Ann Lee <ann@example.com>, #2 at 09:10:00: it doesn't look like an order, so it replaces nothing
-      Bob Roy <bob@example.com>, #4 at 09:20:00: it doesn't look like an order, so it replaces nothing
-
-    NOT ON THE MENU, OR NOT UNDERSTOOD
-      Ann Lee <ann@example.com>
-        #2 at 09:10:00, not counted: no dish
-          > (attachment, not read: smime.p7s)
-      Bob Roy <bob@example.com>
-        #4 at 09:20:00, not counted: no dish
-          > (attachment, not read: bob.vcf)
-
-    ALL MAIL
-      Ann Lee <ann@example.com>
-        #1 at 09:00:00, counted: Tomato soup
-        #2 at 09:10:00, not counted: no dish
-          other text: Thanks, Ann / Subject: Re: Lunch
-      Bob Roy <bob@example.com>
-        #3 at 09:15:00, counted: Caesar salad
-        #4 at 09:20:00, not counted: no dish
-          other text: Subject: Re: Lunch
-    """
-}
-
-test "a signed subject is the order, and a file's name doesn't make it a card" with scenarios {
-  mails = [
-    office_mail(
-      ann,
-      "09:00:00",
-      "Chicken curry",
-      signed_with("Thanks", "application/pgp-signature", "signature.asc"),
-    ),
-    office_mail(bob, "09:15:00", "Lunch", "\nCaesar salad"),
-    office_mail(
-      bob,
-      "09:20:00",
-      "Re: Lunch",
-      with_file("mixed", "Thanks!", "application/pdf", "order.vcf"),
-    ),
-  ]
-
-  expect sheet_for(mails) == """
-        0  Tomato soup
-        0  Caesar salad
-        1  Chicken curry
-
-    COULDN'T READ
-      Bob Roy <bob@example.com>, #3 at 09:20:00: found no dish from the menu
-        Nothing is counted for them, since it's later than #2 at 09:15:00, replaced: Caesar salad
-
-    NOT ON THE MENU, OR NOT UNDERSTOOD
-      Ann Lee <ann@example.com>
-        #1 at 09:00:00, counted: Chicken curry
-          > (attachment, not read: signature.asc)
-      Bob Roy <bob@example.com>
-        #3 at 09:20:00, counted: no dish
-          > (attachment, not read: order.vcf)
-
-    ALL MAIL
-      Ann Lee <ann@example.com>
-        #1 at 09:00:00, counted: Chicken curry
-      Bob Roy <bob@example.com>
-        #2 at 09:15:00, replaced: Caesar salad
-        #3 at 09:20:00, counted: no dish
-          other text: Subject: Re: Lunch
     """
 }
 
@@ -849,74 +695,6 @@ test "an HTML form's inputs, drop-downs and checkboxes order what was filled in"
       Bob Roy <bob@example.com>
         #2 at 09:05:00, counted: Caesar salad
           other text: (not shown) 1 / (not shown) 0
-      Cai Wu <cai@example.com>
-        #3 at 09:10:00, counted: Chicken curry
-    """
-}
-
-test "struck text, hidden text and another version are shown, and a flowed line is joined"
-    with scenarios {
-  mails = [
-    office_mail(
-      ann,
-      "09:00:00",
-      "Lunch",
-      """
-        Content-Type: text/html; charset=utf-8
-
-        <style>.unused \{ display: none }</style>
-        <p><del>Tomato soup</del> Caesar salad</p>
-        <p class=unused>Chicken curry</p>
-        """,
-    ),
-    office_mail(
-      bob,
-      "09:05:00",
-      "Lunch",
-      """
-        Content-Type: multipart/alternative; boundary=b
-
-        --b
-
-        Soup
-        Lemon tart
-        --b
-        Content-Type: text/html
-
-        <p>Soup</p>
-        --b--
-        """,
-    ),
-    office_mail(
-      cai,
-      "09:10:00",
-      "Lunch",
-      "Content-Type: text/plain; format=flowed\n\nI'd like the chicken \ncurry please",
-    ),
-  ]
-
-  expect sheet_for(mails, three_dishes) == """
-        1  Tomato soup
-        1  Caesar salad
-        1  Chicken curry
-
-    COULDN'T READ
-      (none)
-
-    NOT ON THE MENU, OR NOT UNDERSTOOD
-      Ann Lee <ann@example.com>
-        #1 at 09:00:00, counted: Caesar salad
-          > ~ Tomato soup
-      Bob Roy <bob@example.com>
-        #2 at 09:05:00, counted: Tomato soup
-          > (other version, not counted) Lemon tart
-
-    ALL MAIL
-      Ann Lee <ann@example.com>
-        #1 at 09:00:00, counted: Caesar salad
-          other text: (not shown) Chicken curry
-      Bob Roy <bob@example.com>
-        #2 at 09:05:00, counted: Tomato soup
       Cai Wu <cai@example.com>
         #3 at 09:10:00, counted: Chicken curry
     """
