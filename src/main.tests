@@ -90,7 +90,7 @@ pub fn office_mail(
 pub const ann = "Ann Lee <ann@example.com>"
 pub const bob = "Bob Roy <bob@example.com>"
 pub const cai = "Cai Wu <cai@example.com>"
-const dee = "Dee Fox <dee@example.com>"
+pub const dee = "Dee Fox <dee@example.com>"
 const eli = "Eli Orr <eli@example.com>"
 pub const tim = "Tim Curry <tim.curry@example.com>"
 
@@ -143,58 +143,6 @@ pub fn expect_refused(outcome: CommandResult, complaint: Str) {
 }
 
 pub const quoted_menu = "Tomato soup\nCaesar salad\nChicken curry"
-
-test "the dishes that a form leaves blank aren't cooked" with scenarios {
-  form = each(
-    "\nTomato soup: ____\nCaesar salad: 1\nChicken curry: -",
-    "\n[  ] Tomato soup\n[x] Caesar salad\n[\u{a0}] Chicken curry",
-  )
-
-  expect_cooked([office_mail(ann, "09:00:00", "Lunch", form)], soup: 0, salad: 1, curry: 0)
-}
-
-test "a form's empty cells and dashed boxes are listed, and not cooked" with scenarios {
-  forms = [
-    office_mail(
-      ann,
-      "09:00:00",
-      "Lunch",
-      "\n| Tomato soup | |\n| Caesar salad | x |\n| Chicken curry | |",
-    ),
-    office_mail(bob, "09:05:00", "Lunch", "\n[-] Tomato soup\n[x] Chicken curry"),
-    office_mail(cai, "09:06:00", "Lunch", "\n| x | Tomato soup | |\n| | Caesar salad | |"),
-  ]
-
-  expect sheet_for(forms) == """
-        1  Tomato soup
-        1  Caesar salad
-        1  Chicken curry
-
-    COULDN'T READ
-      (none)
-
-    NOT ON THE MENU, OR NOT UNDERSTOOD
-      Ann Lee <ann@example.com>
-        #1 at 09:00:00, counted: Caesar salad
-          > | Tomato soup | |
-          > | Chicken curry | |
-      Bob Roy <bob@example.com>
-        #2 at 09:05:00, counted: Chicken curry
-          > [-] Tomato soup
-      Cai Wu <cai@example.com>
-        #3 at 09:06:00, counted: Tomato soup
-          > | | Caesar salad | |
-
-    ALL MAIL
-      Ann Lee <ann@example.com>
-        #1 at 09:00:00, counted: Caesar salad
-      Bob Roy <bob@example.com>
-        #2 at 09:05:00, counted: Chicken curry
-      Cai Wu <cai@example.com>
-        #3 at 09:06:00, counted: Tomato soup
-    """
-}
-
 pub const short_menu = "Tomato soup = soup\nCaesar salad = salad, caesar\nChicken curry = curry\n"
 
 test "a short name orders its dish, in text, in HTML or in the subject" with scenarios {
@@ -364,341 +312,7 @@ test "a wrong menu, or a ruling with two names for a dish, prints no sheet" with
 pub const one_word_menu =
   "Tomato soup = soup\nCaesar salad = salad\nChicken curry = curry\nFish pie = fish\n"
 
-test "a row that offers both yes and no is listed" with scenarios {
-  mails = [
-    office_mail(ann, "09:00:00", "Lunch", "\nCurry\nTomato soup: yes _x_ no ___"),
-    office_mail(bob, "09:01:00", "Lunch", "\nTomato soup [x] [ ]\nFish pie: X Yes __ No"),
-    office_mail(cai, "09:02:00", "Lunch", "\nSalad\nDessert: yes _x_ no __"),
-    office_mail(dee, "09:03:00", "Lunch", "\n[ ] Tomato soup\nFish pie: no\n[x] Chicken curry"),
-  ]
-
-  expect sheet_for(mails, one_word_menu) == """
-        0  Tomato soup
-        1  Caesar salad
-        2  Chicken curry
-        0  Fish pie
-
-    COULDN'T READ
-      Bob Roy <bob@example.com>, #2 at 09:01:00: found no dish from the menu
-
-    NOT ON THE MENU, OR NOT UNDERSTOOD
-      Ann Lee <ann@example.com>
-        #1 at 09:00:00, counted: Chicken curry
-          > Tomato soup: yes _x_ no ___
-      Bob Roy <bob@example.com>
-        #2 at 09:01:00, counted: no dish
-          > Tomato soup [x] [ ]
-          > Fish pie: X Yes __ No
-      Cai Wu <cai@example.com>
-        #3 at 09:02:00, counted: Caesar salad
-          > Dessert: yes _x_ no __
-
-    ALL MAIL
-      Ann Lee <ann@example.com>
-        #1 at 09:00:00, counted: Chicken curry
-      Bob Roy <bob@example.com>
-        #2 at 09:01:00, counted: no dish
-      Cai Wu <cai@example.com>
-        #3 at 09:02:00, counted: Caesar salad
-      Dee Fox <dee@example.com>
-        #4 at 09:03:00, counted: Chicken curry
-    """
-}
-
-test "a row with an unfilled blank is listed, and not cooked" with scenarios {
-  mails = [
-    office_mail(
-      ann,
-      "09:00:00",
-      "Lunch",
-      """
-
-        Tomato soup________
-        Caesar salad________
-        Chicken curry___x____
-        """,
-    ),
-    office_mail(
-      bob,
-      "09:01:00",
-      "Lunch",
-      """
-
-        ____Tomato soup
-        Caesar salad ..........
-        Starter: Tomato soup ___
-        Fish pie, £3 ___
-        \{ } Salad
-        Main: __Chicken curry__
-        """,
-    ),
-    office_mail(cai, "09:02:00", "Lunch", "\nTomato soup...\nFish pie ___x"),
-  ]
-
-  expect sheet_for(mails, one_word_menu) == """
-        1  Tomato soup
-        0  Caesar salad
-        2  Chicken curry
-        1  Fish pie
-
-    COULDN'T READ
-      (none)
-
-    NOT ON THE MENU, OR NOT UNDERSTOOD
-      Ann Lee <ann@example.com>
-        #1 at 09:00:00, counted: Chicken curry
-          > Tomato soup________
-          > Caesar salad________
-      Bob Roy <bob@example.com>
-        #2 at 09:01:00, counted: Chicken curry
-          > ____Tomato soup
-          > Caesar salad ..........
-          > Starter: Tomato soup ___
-          > Fish pie, £3 ___
-          > \{ } Salad
-
-    ALL MAIL
-      Ann Lee <ann@example.com>
-        #1 at 09:00:00, counted: Chicken curry
-      Bob Roy <bob@example.com>
-        #2 at 09:01:00, counted: Chicken curry
-      Cai Wu <cai@example.com>
-        #3 at 09:02:00, counted: Tomato soup + Fish pie
-    """
-}
-
-test "a heading above its dish's unticked row is listed, and not cooked" with scenarios {
-  mails = [
-    office_mail(ann, "09:00:00", "Lunch", "\nSoup\n[ ] Tomato soup\n[x] Chicken curry"),
-    office_mail(
-      bob,
-      "09:01:00",
-      "RE: Order form",
-      """
-        In-Reply-To: <menu@example.com>
-
-        Soup
-
-        > [ ] Tomato soup
-        """,
-    ),
-  ]
-
-  expect sheet_for(mails, one_word_menu) == """
-        1  Tomato soup
-        0  Caesar salad
-        1  Chicken curry
-        0  Fish pie
-
-    COULDN'T READ
-      (none)
-
-    NOT ON THE MENU, OR NOT UNDERSTOOD
-      Ann Lee <ann@example.com>
-        #1 at 09:00:00, counted: Chicken curry
-          > Soup
-
-    ALL MAIL
-      Ann Lee <ann@example.com>
-        #1 at 09:00:00, counted: Chicken curry
-      Bob Roy <bob@example.com>
-        #2 at 09:01:00, counted: Tomato soup
-          other text: Subject: RE: Order form / > [ ] Tomato soup
-    """
-}
-
-test "drop-downs and Word's boxes order the dishes that were chosen" with scenarios {
-  mails = [
-    office_mail(
-      ann,
-      "09:00:00",
-      "Lunch",
-      """
-        Content-Type: text/html; charset=utf-8
-
-        <p>Tomato soup <select><option>Yes<option selected>No</select></p>
-        <p>Chicken curry: <select><option selected>Yes<option>No</select></p>
-        """,
-    ),
-    office_mail(
-      bob,
-      "09:01:00",
-      "Lunch",
-      """
-        Content-Type: text/html; charset=utf-8
-
-        <p><span style="font-family:Wingdings">&uml;</span> Tomato soup</p>
-        <p><span style="font-family:Wingdings">&thorn;</span> Chicken curry</p>
-        """,
-    ),
-  ]
-
-  expect sheet_for(mails, one_word_menu) == """
-        0  Tomato soup
-        0  Caesar salad
-        2  Chicken curry
-        0  Fish pie
-
-    COULDN'T READ
-      (none)
-
-    NOT ON THE MENU, OR NOT UNDERSTOOD
-      (none)
-
-    ALL MAIL
-      Ann Lee <ann@example.com>
-        #1 at 09:00:00, counted: Chicken curry
-          other text: (not shown) Yes / (not shown) No
-      Bob Roy <bob@example.com>
-        #2 at 09:01:00, counted: Chicken curry
-    """
-}
-
-test "a table with Yes and No columns orders the dishes that are marked Yes" with scenarios {
-  form = """
-    Content-Type: text/html
-
-    <table><tr><th>Dish<th>Yes<th>No
-    <tr><td>Tomato soup<td><td>X
-    <tr><td>Chicken curry<td>X<td></table>
-    """
-
-  expect sheet_for([office_mail(ann, "09:00:00", "Lunch", form)]) == """
-        0  Tomato soup
-        0  Caesar salad
-        1  Chicken curry
-
-    COULDN'T READ
-      (none)
-
-    NOT ON THE MENU, OR NOT UNDERSTOOD
-      Ann Lee <ann@example.com>
-        #1 at 09:00:00, counted: Chicken curry
-          > Dish: Yes: No
-
-    ALL MAIL
-      Ann Lee <ann@example.com>
-        #1 at 09:00:00, counted: Chicken curry
-    """
-}
-
 pub const three_dishes = "Tomato soup = soup\nCaesar salad = salad\nChicken curry = curry\n"
-
-test "a row with no mark under Yes or No is listed, and so is text after an empty cell"
-    with scenarios {
-  mails = [
-    office_mail(
-      ann,
-      "09:00:00",
-      "Lunch",
-      """
-        Content-Type: text/html; charset=utf-8
-
-        <table><tr><th>Dish<th>Yes<th>No
-        <tr><td>Tomato soup<td><td>X
-        <tr><td>Caesar salad<td><td>
-        <tr><td>Chicken curry<td>X<td></table>
-        """,
-    ),
-    office_mail(
-      bob,
-      "09:05:00",
-      "Lunch",
-      """
-        Content-Type: text/html; charset=utf-8
-
-        <table><tr><td></td><td>Soup and salad</td></tr></table>
-        """,
-    ),
-  ]
-
-  expect sheet_for(mails, three_dishes) == """
-        0  Tomato soup
-        0  Caesar salad
-        1  Chicken curry
-
-    COULDN'T READ
-      Bob Roy <bob@example.com>, #2 at 09:05:00: found no dish from the menu
-
-    NOT ON THE MENU, OR NOT UNDERSTOOD
-      Ann Lee <ann@example.com>
-        #1 at 09:00:00, counted: Chicken curry
-          > Dish: Yes: No
-          > Caesar salad:
-      Bob Roy <bob@example.com>
-        #2 at 09:05:00, counted: no dish
-          > ___ Soup and salad
-
-    ALL MAIL
-      Ann Lee <ann@example.com>
-        #1 at 09:00:00, counted: Chicken curry
-      Bob Roy <bob@example.com>
-        #2 at 09:05:00, counted: no dish
-    """
-}
-
-test "an HTML form's inputs, drop-downs and checkboxes order what was filled in" with scenarios {
-  mails = [
-    office_mail(
-      ann,
-      "09:00:00",
-      "Lunch",
-      """
-        Content-Type: text/html; charset=utf-8
-
-        <p>Tomato soup <input></p>
-        <p>Caesar salad <textarea></textarea></p>
-        <p>Chicken curry <input value=1></p>
-        """,
-    ),
-    office_mail(
-      bob,
-      "09:05:00",
-      "Lunch",
-      """
-        Content-Type: text/html; charset=utf-8
-
-        <p>Tomato soup <select><option selected>0<option>1</select></p>
-        <p>Caesar salad <select><option>0<option selected>1</select></p>
-        """,
-    ),
-    office_mail(
-      cai,
-      "09:10:00",
-      "Lunch",
-      """
-        Content-Type: text/html; charset=utf-8
-
-        <p><input type=checkbox> Tomato soup</p>
-        <p><input type=checkbox checked> Chicken curry</p>
-        """,
-    ),
-  ]
-
-  expect sheet_for(mails, three_dishes) == """
-        0  Tomato soup
-        1  Caesar salad
-        2  Chicken curry
-
-    COULDN'T READ
-      (none)
-
-    NOT ON THE MENU, OR NOT UNDERSTOOD
-      Ann Lee <ann@example.com>
-        #1 at 09:00:00, counted: Chicken curry
-          > Tomato soup ___
-          > Caesar salad ___
-
-    ALL MAIL
-      Ann Lee <ann@example.com>
-        #1 at 09:00:00, counted: Chicken curry
-      Bob Roy <bob@example.com>
-        #2 at 09:05:00, counted: Caesar salad
-          other text: (not shown) 1 / (not shown) 0
-      Cai Wu <cai@example.com>
-        #3 at 09:10:00, counted: Chicken curry
-    """
-}
 
 test "a menu that's blank, or has only a comment, prints no sheet" with scenarios {
   mails = [office_mail(ann, "09:00:00", "Lunch", "\nSoup")]
