@@ -1,34 +1,6 @@
-// These tests run the real main on a simulated machine.
+// Runs the real main on a simulated machine. This file has README.md's examples, the test of bad
+// input, and the helpers for command_tests/, which has a file for each rule.
 import server/scenarios { CommandResult, run_command }
-
-pub fn counts(soup: Int, salad: Int) -> Text { "\n    {soup}  Soup\n    {salad}  Salad\n\n" }
-
-test "bad input prints no sheet, and exits with 2" with scenarios {
-  (command, complaint) = each(
-    ("orders menu", "--cutoff"),
-    ("orders menu --cutoff 25:00", "--cutoff"),
-    ("missing menu --cutoff 10:30", "no such file"),
-    ("orders menu --cutoff 10:30 --rulings missing", "no such file"),
-    ("menu menu --cutoff 10:30", "mbox"),
-    ("TZ=CET-1CEST,M3.5.0,M10.5.0/3 orders menu --cutoff 02:30 --date 2020-03-29", "clocks change"),
-  )
-
-  expect_refused(run([], arguments: command), complaint)
-}
-
-pub table Person | address: Str | written: Str {
-  ann            | "ann@x"      | "ann@x"
-  loud_ann       | "ann@x"      | "ANN@X"
-  bob            | "bob@x"      | "bob@x"
-  cat            | "cat@x"      | "cat@x"
-}
-
-pub table Stamp | clock: Str {
-  early         | "08:00:00"
-  just_in       | "10:29:59"
-  on_cutoff     | "10:30:00"
-  late          | "11:00:00"
-}
 
 const example_orders: Str = embed "../example/orders.mbox"
 const example_menu: Str = embed "../example/menu.txt"
@@ -62,6 +34,41 @@ test "the example of a ruling in README.md" with scenarios {
     """)
 }
 
+test "bad input prints no sheet, and exits with 2" with scenarios {
+  (command, complaint) = each(
+    ("orders menu", "--cutoff"),
+    ("orders menu --cutoff 25:00", "--cutoff"),
+    ("missing menu --cutoff 10:30", "no such file"),
+    ("orders menu --cutoff 10:30 --rulings missing", "no such file"),
+    ("menu menu --cutoff 10:30", "mbox"),
+    ("TZ=CET-1CEST,M3.5.0,M10.5.0/3 orders menu --cutoff 02:30 --date 2020-03-29", "clocks change"),
+  )
+
+  expect_refused(run([], arguments: command), complaint)
+}
+
+pub const ann = "Ann Lee <ann@example.com>"
+pub const bob = "Bob Roy <bob@example.com>"
+pub const cai = "Cai Wu <cai@example.com>"
+pub const dee = "Dee Fox <dee@example.com>"
+pub const eli = "Eli Orr <eli@example.com>"
+pub const tim = "Tim Curry <tim.curry@example.com>"
+
+// Generated mail has few senders and times, so that its messages often share them.
+pub table Person | address: Str | written: Str {
+  ann            | "ann@x"      | "ann@x"
+  loud_ann       | "ann@x"      | "ANN@X"
+  bob            | "bob@x"      | "bob@x"
+  cat            | "cat@x"      | "cat@x"
+}
+
+pub table Stamp | clock: Str {
+  early         | "08:00:00"
+  just_in       | "10:29:59"
+  on_cutoff     | "10:30:00"
+  late          | "11:00:00"
+}
+
 // A message that the server received at this time. `rest` has any further fields, then a blank line
 // and the body. If it's `dated`, that time is wherever its sender could put it, which includes the
 // separator line.
@@ -87,19 +94,21 @@ pub fn office_mail(
     """
 }
 
-pub const ann = "Ann Lee <ann@example.com>"
-pub const bob = "Bob Roy <bob@example.com>"
-pub const cai = "Cai Wu <cai@example.com>"
-pub const dee = "Dee Fox <dee@example.com>"
-pub const eli = "Eli Orr <eli@example.com>"
-pub const tim = "Tim Curry <tim.curry@example.com>"
-
 pub fn soup_for_ann() -> Text {
   office_mail(ann, "09:00:00", "Lunch", "\nTomato soup please")
 }
 
+pub const quoted_menu = "Tomato soup\nCaesar salad\nChicken curry"
+
+// The menus that tests choose from.
 const full_names = "Tomato soup\nCaesar salad\nChicken curry\n"
+pub const three_dishes = "Tomato soup = soup\nCaesar salad = salad\nChicken curry = curry\n"
+pub const short_menu = "Tomato soup = soup\nCaesar salad = salad, caesar\nChicken curry = curry\n"
 pub const soup_and_salad = "Soup = broth\nSalad = greens, mixed leaves\n"
+
+pub const one_word_menu =
+  "Tomato soup = soup\nCaesar salad = salad\nChicken curry = curry\nFish pie = fish\n"
+
 pub const usual_arguments = "orders menu --cutoff 10:30 --date 2027-01-06"
 
 // Runs the command once, on a new machine that's in UTC and has the files orders and menu.
@@ -136,16 +145,11 @@ pub fn expect_cooked(mails: [Text], soup: Int, salad: Int, curry: Int) {
     == "    {soup}  Tomato soup|    {salad}  Caesar salad|    {curry}  Chicken curry"
 }
 
+// The rows of counts for the menu `soup_and_salad`.
+pub fn counts(soup: Int, salad: Int) -> Text { "\n    {soup}  Soup\n    {salad}  Salad\n\n" }
+
 // Expects no sheet, and an error that has these words.
 pub fn expect_refused(outcome: CommandResult, complaint: Str) {
   expect outcome.stderr.contains(complaint)
   expect outcome == CommandResult { exit_code: 2, stderr: outcome.stderr }
 }
-
-pub const quoted_menu = "Tomato soup\nCaesar salad\nChicken curry"
-pub const short_menu = "Tomato soup = soup\nCaesar salad = salad, caesar\nChicken curry = curry\n"
-
-pub const one_word_menu =
-  "Tomato soup = soup\nCaesar salad = salad\nChicken curry = curry\nFish pie = fish\n"
-
-pub const three_dishes = "Tomato soup = soup\nCaesar salad = salad\nChicken curry = curry\n"
