@@ -68,7 +68,7 @@ fn laid_out(layout: Layout, lines: [Text]) -> Text {
 
 fn page(lines: [Text], before: Str, after: Str) -> Text {
   blocks = lines.map(line => "{before}{line.replace("<", "&lt;")}{after}")
-  "Content-Type: text/html\n\n{blocks.join("\n")}"
+  html(blocks.join("\n"))
 }
 
 fn versions(parts: [Text]) -> Text { multipart("alternative", "versions", parts) }
@@ -87,4 +87,9 @@ fn damaged(damage: Damage, part: Str) -> Text {
 pub fn multipart(kind: Str, boundary: Str, parts: [Text]) -> Text {
   content = parts.map(part => "--{boundary}\n{part}\n").join("")
   "Content-Type: multipart/{kind}; boundary={boundary}\n\n{content}--{boundary}--"
+}
+
+// A part, or a message's Content field and body, that's this HTML.
+pub fn html(source: Str, charset: Str? = none) -> Text {
+  "Content-Type: text/html{charset.map(name => "; charset={name}") else ""}\n\n{source}"
 }

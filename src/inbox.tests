@@ -1,4 +1,4 @@
-import ./drawn_mail
+import ./drawn_mail { html, multipart }
 
 const soup = 0
 const salad = 1
@@ -150,18 +150,7 @@ test "each message is read as it would be alone, whatever the others hold" (all:
 }
 
 fn alternatives(plain: Str, page: Str) -> Text {
-  """
-    Content-Type: multipart/alternative; boundary=b
-
-    --b
-
-    {plain}
-    --b
-    Content-Type: text/html
-
-    {page}
-    --b--
-    """
+  multipart("alternative", "b", ["\n{plain}", html(page)])
 }
 
 test "one version of an order is read, and that's the HTML unless it's blank" {
@@ -189,7 +178,7 @@ test "versions that differ only in their layout add nothing to the sheet" {
     ("Salad\n> Pizza,\n> please", "Salad<blockquote>Pizza, please</blockquote>"),
   )
 
-  expect from_ann(alternatives(plain, page)) == from_ann("Content-Type: text/html\n\n{page}")
+  expect from_ann(alternatives(plain, page)) == from_ann(html(page))
 }
 
 test "a quote or a signature that's only in the other version is other text" {
@@ -236,19 +225,8 @@ test "a line that begins like a quote's heading is still the sender's" {
 const form = "Name: Ann Lee\nMain: Tomato soup\nSide: Pizza\n[ ] Salad"
 
 fn attached(note: Str, content_type: Str, content: Str) -> Text {
-  """
-    Content-Type: multipart/mixed; boundary=outer
-
-    --outer
-
-    {note}
-    --outer
-    Content-Type: {content_type}
-    Content-Disposition: attachment; filename=form
-
-    {content}
-    --outer--
-    """
+  disposition = "Content-Disposition: attachment; filename=form"
+  with_part(note, "Content-Type: {content_type}\n{disposition}\n\n{content}")
 }
 
 // The form, as each kind of mail program forwards it under this note.
@@ -263,7 +241,7 @@ fn forwards(note: Str) -> List<Text> {
     "\n{note}\n> On Thu, Forms wrote:\n> {quoted}",
     "\n{note}\nOn Thu, Forms wrote:\n{header}{form}",
     attached(note, "text/plain", "Ann Lee wrote:\n{form}"),
-    "Content-Type: text/html\n\n<pre>{note}</pre><blockquote><pre>{form}</pre></blockquote>",
+    html("<pre>{note}</pre><blockquote><pre>{form}</pre></blockquote>"),
     attached(note, "message/rfc822", "Received: by x; 1 Jan 2020 00:00 +0000\n{header}{form}"),
     attached(note, "text/html", "<pre>{form}</pre>"),
   ]
@@ -337,7 +315,7 @@ fn bodies(lines: [Str]) -> List<Text> {
     none => "<div>{line.replace("<", "&lt;")}<br></div>"
   })
 
-  ["\n{lines.join("\n")}", "Content-Type: text/html\n\n{blocks.join("")}"]
+  ["\n{lines.join("\n")}", html(blocks.join(""))]
 }
 
 // Expects a quote to change nothing in the order above it, and to be printed as other text.
@@ -511,9 +489,7 @@ const logo = "Content-Type: image/png; name=logo.png\nContent-Disposition: INLIN
 const listed_logo = "(attachment, not read: logo.png)"
 
 // A body of this text, followed by a part that has its own header.
-fn with_part(text: Str, part: Str) -> Text {
-  "Content-Type: multipart/mixed; boundary=m\n\n--m\n\n{text}\n--m\n{part}\n--m--"
-}
+fn with_part(text: Str, part: Str) -> Text { multipart("mixed", "outer", ["\n{text}", copy part]) }
 
 // Each way for a message to go on below the sender's own lines.
 fn endings(own: Str) -> List<Text> {
@@ -608,7 +584,7 @@ fn with_credentials(part: Str, credentials: [Credential]) -> Text {
   var whole = copy part
   for i, credential in credentials {
     file = "Content-Type: {credential.content_type}; name=order.txt\n\nTomato soup"
-    whole = drawn_mail.multipart(credential.kind, "c{i}.", [whole, file])
+    whole = multipart(credential.kind, "c{i}.", [whole, file])
   }
 
   whole
@@ -630,7 +606,7 @@ test "a digital signature or a contact card is listed, and changes nothing else 
   )
 
   parts: List<Text> = [copy part, with_credentials(part, credentials)]
-  forms = each(parts, parts.map(inner => drawn_mail.multipart("mixed", "f", [
+  forms = each(parts, parts.map(inner => multipart("mixed", "f", [
     "\nHi",
     "Content-Type: message/rfc822\n\n{inner}",
   ])))
@@ -662,7 +638,7 @@ test "whatever the other version says, it changes no order, and its own dish is 
   page = "<p>Hi<p>{typed.map(line => line.text).join("<p>")}"
   lines = before.map(part => part.text) + ["Pizza"] + after.map(part => part.text)
   mail = from_ann(subject + alternatives(lines.join("\n"), page))
-  alone = from_ann("{subject}Content-Type: text/html\n\n{page}")
+  alone = from_ann(subject + html(page))
   expect mail.dishes == alone.dishes and mail.is_order == alone.is_order
   expect (mail.unmatched + mail.asides).any(text => text.ends_with("Pizza"))
 }
@@ -770,11 +746,10 @@ test "however a forward's header is arranged, its form is the order" (
 }
 
 test "an HTML quote is one in a table's cell, and inside another quote" {
-  page = "Content-Type: text/html\n\n"
   in_cell = "<table><tr><td>Salad<td><blockquote>Tomato soup</blockquote></table>"
   reply =
     "From: Ann<br>Date: today<br>Subject: Re: Menu<p>Salad<blockquote>Tomato soup</blockquote>"
-  text = each("Re: Menu\n{page}{in_cell}", "Fwd: Menu\n{page}<blockquote>{reply}</blockquote>")
+  text = each("Re: Menu\n{html(in_cell)}", "Fwd: Menu\n{html("<blockquote>{reply}</blockquote>")}")
   expect from_ann("Subject: {text}").dishes == [salad]
 }
 
@@ -816,7 +791,7 @@ test "however a form's rows are drawn, the order is the ones that were filled in
     lines.push(text.replace("DISH", day_menu().dishes[dish].name))
   }
 
-  expect from_ann("Content-Type: text/html\n\n<div>{lines.join("</div><div>")}").dishes == wanted
+  expect from_ann(html("<div>{lines.join("</div><div>")}")).dishes == wanted
   if lines.all(line => not line.has('<')) {
     expect from_ann("\n\n{lines.join("\n")}").dishes == wanted
   }
@@ -859,18 +834,18 @@ test "an empty cell that only lays out a page takes no dish away" {
     "<td><tr><td>Salad",
   )
 
-  mail = from_ann("Content-Type: text/html\n\n<table><tr>{cells}</table>")
+  mail = from_ann(html("<table><tr>{cells}</table>"))
   expect mail.dishes == [salad] and mail.unmatched.is_empty()
 }
 
 test "a form whose dishes head its columns is listed, and not counted" (marks: [Bool; 2]) {
   cells = marks.map(is_wanted => if is_wanted { "<td>x" } else { "<td>" }).join("")
-  mail = from_ann("Content-Type: text/html\n\n<table><tr><th>Tomato soup<th>Salad<tr>{cells}")
+  mail = from_ann(html("<table><tr><th>Tomato soup<th>Salad<tr>{cells}"))
   expect mail.is_order and mail.dishes.is_empty() and mail.unmatched.has("Tomato soup: Salad")
 }
 
 test "an empty box that's apart from its dish is shown to the cook" {
-  text = each("\nSalad\n[ ]", "Content-Type: text/html\n\n<p>Salad<p><input type=checkbox></p>Hi")
+  text = each("\nSalad\n[ ]", html("<p>Salad<p><input type=checkbox></p>Hi"))
   expect from_ann(text).unmatched == ["[ ]"]
 }
 
@@ -972,12 +947,11 @@ test "whatever HTML hides, it's kept for the cook and decides nothing" (
     veiled.add("<div>{veil.markup.replace("TEXT", "{dish} {i}.")}</div>")
   }
 
-  html = "Content-Type: text/html\n\n"
-  parts: List<Text> = [html + page, html + veiled]
+  parts: List<Text> = [html(page), html(veiled)]
   forms = each(
     parts,
     parts.map(part => attached("", "message/rfc822", part)),
-    parts.map(part => drawn_mail.multipart("alternative", "b", [part, "{html}Hi"])),
+    parts.map(part => multipart("alternative", "b", [part, html("Hi")])),
     [alternatives("Hi", page), alternatives("Hi", veiled)],
   )
 
@@ -1017,7 +991,7 @@ test "two names side by side count once if they're one dish's, and else not at a
 
 test "a row that's left blank isn't cooked, whichever names it has" {
   row = each(Row.all).blank.replace("DISH", each("Caesar", "Salad (Caesar)", "Salad: Caesar"))
-  expect from_ann("Content-Type: text/html\n\n<div>{row}</div>").dishes.is_empty()
+  expect from_ann(html("<div>{row}</div>")).dishes.is_empty()
 }
 
 fn from_name(name: Str, rest: Str) -> Mail {
@@ -1180,7 +1154,7 @@ table Placing | text: Str {
 
 // A row of HTML, and of plain text too if it has no tag.
 fn row_bodies(row: Str) -> List<Text> {
-  page = "Content-Type: text/html\n\n<p>{row}</p>"
+  page = html("<p>{row}</p>")
   if row.has('<') { [page] } else { [page, "\n{row}"] }
 }
 
@@ -1270,7 +1244,7 @@ test "headings that are short names add nothing to the rows that were filled in"
     lines.push(text.replace("DISH", day_menu().dishes[dish].name))
   }
 
-  page = "Content-Type: text/html\n\n<div>{lines.join("</div><div>")}"
+  page = html("<div>{lines.join("</div><div>")}")
   mail = from_ann(each(page, attached("", "message/rfc822", page)))
   expect mail.dishes == wanted
   for dish, heading in headings { expect mail.unmatched.has(heading) != wanted.has(dish) }
@@ -1315,7 +1289,7 @@ test "whatever its controls, a form orders the chosen dishes and passes over the
     page.add("<div>{row.replace("DISH", day_menu().dishes[dish].name + price)}</div>")
   }
 
-  mail = from_ann("Content-Type: text/html\n\n{page}")
+  mail = from_ann(html(page))
   expect mail.is_order and mail.dishes == wanted
   expect mail.unmatched.size == if price == "" { 0 } else { 3 }
 }
@@ -1323,7 +1297,7 @@ test "whatever its controls, a form orders the chosen dishes and passes over the
 test "a drop-down's choice may be the dish itself, whatever its label" {
   label = each("Main:", "Caesar:", "Choose your dish")
   row = "{label} <select><option selected>Salad</select> Dessert: <select><option selected>None"
-  mail = from_ann("Content-Type: text/html\n\n{row}")
+  mail = from_ann(html(row))
   expect mail.dishes == [salad]
 }
 
@@ -1334,7 +1308,7 @@ test "only a font of symbols makes a letter a box" {
     "<font face=Wingdings></font>o",
   )
 
-  expect from_ann("Content-Type: text/html\n\n{row} Salad").unmatched == ["o Salad"]
+  expect from_ann(html("{row} Salad")).unmatched == ["o Salad"]
 }
 
 // What a cell under Yes or No holds when it's marked, and when it isn't.
@@ -1376,7 +1350,7 @@ test "under Yes and No, a dish is cooked if just Yes is marked, and listed unles
   }
 
   grid = "<table>{page}</table>"
-  mail = from_ann("Content-Type: text/html\n\n{each(grid, "<table><tr><td><td>{grid}</table>")}")
+  mail = from_ann(html(each(grid, "<table><tr><td><td>{grid}</table>")))
   for dish, (is_yes, is_no) in rows {
     is_listed = mail.unmatched.any(line => line.contains(day_menu().dishes[dish].name))
     expect mail.dishes.has(dish) == (is_yes and not is_no)
@@ -1387,7 +1361,7 @@ test "under Yes and No, a dish is cooked if just Yes is marked, and listed unles
 
 test "Yes and No columns end with their table, and any words in them are kept" {
   grid = "<table><tr><th>Dish<th>Yes<th>No<tr><td>Tomato soup<td><td>Pie instead</table>"
-  mail = from_ann("Content-Type: text/html\n\n{grid}<table><tr><td>Salad<td><td>X</table>")
+  mail = from_ann(html("{grid}<table><tr><td>Salad<td><td>X</table>"))
   expect mail.dishes == [salad] and mail.unmatched.any(line => line.ends_with("Pie instead"))
 }
 
@@ -1397,7 +1371,7 @@ test "rows that a tall cell may have moved out of their columns are listed, and 
     "<th rowspan=2>Dish<th colspan=2>Wanted<tr><th>No<th>Yes<tr>",
   )
 
-  mail = from_ann("Content-Type: text/html\n\n<table><tr>{rows}<td>Salad<td><td>X</table>")
+  mail = from_ann(html("<table><tr>{rows}<td>Salad<td><td>X</table>"))
   expect mail.dishes.is_empty() and mail.unmatched.any(line => line.contains("Salad"))
 }
 
@@ -1503,8 +1477,8 @@ test "a row isn't cooked because of how its form words its instructions or draws
   text = each(
     "\nSalad: Yes No (circle one)",
     "\nSalad: Yes No (please delete one)",
-    "Content-Type: text/html\n\n<font face=Wingdings>&uml;Salad</font>",
-    "Content-Type: text/html\n\n<table><tr><th>Dish<th>Yes:<th>No:<tr><td>Salad<td><td>X</table>",
+    html("<font face=Wingdings>&uml;Salad</font>"),
+    html("<table><tr><th>Dish<th>Yes:<th>No:<tr><td>Salad<td><td>X</table>"),
   )
 
   expect from_ann(text).dishes.is_empty()

@@ -1,17 +1,13 @@
 // The menu, and the full and short names that stand for its dishes.
 import server/scenarios
+import ../drawn_mail { html }
 import ../main { ann, bob, cai, dee, eli, expect_refused, office_mail, run, sheet_for, short_menu }
 
 test "a short name orders its dish, in text, in HTML or in the subject" with scenarios {
   mails = [
     office_mail(ann, "09:00:00", "Lunch", "\nThe curry please"),
     office_mail(bob, "09:05:00", "Soup", "\n"),
-    office_mail(
-      cai,
-      "09:10:00",
-      "Lunch",
-      "Content-Type: text/html; charset=utf-8\n\n<p>CAESAR &amp; soup</p>",
-    ),
+    office_mail(cai, "09:10:00", "Lunch", html("<p>CAESAR &amp; soup</p>", charset: "utf-8")),
     office_mail(dee, "09:15:00", "Lunch", "\nChicken curry"),
   ]
 

@@ -1,5 +1,6 @@
 // An HTML form orders only what its controls and columns chose.
 import server/scenarios
+import ../drawn_mail { html }
 import ../main { ann, bob, cai, office_mail, one_word_menu, sheet_for, three_dishes }
 
 test "an HTML form's inputs, drop-downs and checkboxes order what was filled in" with scenarios {
@@ -8,35 +9,38 @@ test "an HTML form's inputs, drop-downs and checkboxes order what was filled in"
       ann,
       "09:00:00",
       "Lunch",
-      """
-        Content-Type: text/html; charset=utf-8
-
-        <p>Tomato soup <input></p>
-        <p>Caesar salad <textarea></textarea></p>
-        <p>Chicken curry <input value=1></p>
-        """,
+      html(
+        """
+          <p>Tomato soup <input></p>
+          <p>Caesar salad <textarea></textarea></p>
+          <p>Chicken curry <input value=1></p>
+          """,
+        charset: "utf-8",
+      ),
     ),
     office_mail(
       bob,
       "09:05:00",
       "Lunch",
-      """
-        Content-Type: text/html; charset=utf-8
-
-        <p>Tomato soup <select><option selected>0<option>1</select></p>
-        <p>Caesar salad <select><option>0<option selected>1</select></p>
-        """,
+      html(
+        """
+          <p>Tomato soup <select><option selected>0<option>1</select></p>
+          <p>Caesar salad <select><option>0<option selected>1</select></p>
+          """,
+        charset: "utf-8",
+      ),
     ),
     office_mail(
       cai,
       "09:10:00",
       "Lunch",
-      """
-        Content-Type: text/html; charset=utf-8
-
-        <p><input type=checkbox> Tomato soup</p>
-        <p><input type=checkbox checked> Chicken curry</p>
-        """,
+      html(
+        """
+          <p><input type=checkbox> Tomato soup</p>
+          <p><input type=checkbox checked> Chicken curry</p>
+          """,
+        charset: "utf-8",
+      ),
     ),
   ]
 
@@ -71,23 +75,25 @@ test "drop-downs and Word's boxes order the dishes that were chosen" with scenar
       ann,
       "09:00:00",
       "Lunch",
-      """
-        Content-Type: text/html; charset=utf-8
-
-        <p>Tomato soup <select><option>Yes<option selected>No</select></p>
-        <p>Chicken curry: <select><option selected>Yes<option>No</select></p>
-        """,
+      html(
+        """
+          <p>Tomato soup <select><option>Yes<option selected>No</select></p>
+          <p>Chicken curry: <select><option selected>Yes<option>No</select></p>
+          """,
+        charset: "utf-8",
+      ),
     ),
     office_mail(
       bob,
       "09:01:00",
       "Lunch",
-      """
-        Content-Type: text/html; charset=utf-8
-
-        <p><span style="font-family:Wingdings">&uml;</span> Tomato soup</p>
-        <p><span style="font-family:Wingdings">&thorn;</span> Chicken curry</p>
-        """,
+      html(
+        """
+          <p><span style="font-family:Wingdings">&uml;</span> Tomato soup</p>
+          <p><span style="font-family:Wingdings">&thorn;</span> Chicken curry</p>
+          """,
+        charset: "utf-8",
+      ),
     ),
   ]
 
@@ -113,13 +119,11 @@ test "drop-downs and Word's boxes order the dishes that were chosen" with scenar
 }
 
 test "a table with Yes and No columns orders the dishes that are marked Yes" with scenarios {
-  form = """
-    Content-Type: text/html
-
+  form = html("""
     <table><tr><th>Dish<th>Yes<th>No
     <tr><td>Tomato soup<td><td>X
     <tr><td>Chicken curry<td>X<td></table>
-    """
+    """)
 
   expect sheet_for([office_mail(ann, "09:00:00", "Lunch", form)]) == """
         0  Tomato soup
@@ -147,24 +151,21 @@ test "a row with no mark under Yes or No is listed, and so is text after an empt
       ann,
       "09:00:00",
       "Lunch",
-      """
-        Content-Type: text/html; charset=utf-8
-
-        <table><tr><th>Dish<th>Yes<th>No
-        <tr><td>Tomato soup<td><td>X
-        <tr><td>Caesar salad<td><td>
-        <tr><td>Chicken curry<td>X<td></table>
-        """,
+      html(
+        """
+          <table><tr><th>Dish<th>Yes<th>No
+          <tr><td>Tomato soup<td><td>X
+          <tr><td>Caesar salad<td><td>
+          <tr><td>Chicken curry<td>X<td></table>
+          """,
+        charset: "utf-8",
+      ),
     ),
     office_mail(
       bob,
       "09:05:00",
       "Lunch",
-      """
-        Content-Type: text/html; charset=utf-8
-
-        <table><tr><td></td><td>Soup and salad</td></tr></table>
-        """,
+      html("<table><tr><td></td><td>Soup and salad</td></tr></table>", charset: "utf-8"),
     ),
   ]
 

@@ -1,5 +1,6 @@
 // A reply's quote is never ordered.
 import server/scenarios
+import ../drawn_mail { html }
 import ../main {
   ann, bob, counts, expect_cooked, office_mail, quoted_menu, run, sheet_for, soup_and_salad,
   soup_for_ann,
@@ -12,11 +13,12 @@ test "a correction is counted without the order that it quotes unmarked" with sc
     "Re: Lunch",
     each(
       "\nCaesar salad instead\nOn Wednesday, {ann} wrote:\nTomato soup please",
-      """
-        Content-Type: text/html; charset=utf-8
-
-        <div>Caesar salad instead</div><div><div>On Wednesday, Ann Lee &lt;ann@example.com&gt; wrote:</div><div><br></div><div>Tomato soup please</div></div>
-        """,
+      html(
+        """
+          <div>Caesar salad instead</div><div><div>On Wednesday, Ann Lee &lt;ann@example.com&gt; wrote:</div><div><br></div><div>Tomato soup please</div></div>
+          """,
+        charset: "utf-8",
+      ),
     ),
   )
 

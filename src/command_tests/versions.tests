@@ -1,10 +1,10 @@
 // Text that's hidden, struck out or only in another version is shown, and not counted.
 import server/scenarios
-import ../drawn_mail
+import ../drawn_mail { html }
 import ../main { ann, bob, cai, expect_cooked, office_mail, sheet_for, three_dishes }
 
 test "a dish that's only in the plain version is listed" with scenarios {
-  versions = ["\nTomato soup\nLemon tart", "Content-Type: text/html\n\n<p>Tomato soup</p>"]
+  versions = ["\nTomato soup\nLemon tart", html("<p>Tomato soup</p>")]
   order = drawn_mail.multipart("alternative", "b", versions.map(part => copy part))
   expect sheet_for([office_mail(ann, "09:00:00", "Lunch", order)]) == """
         1  Tomato soup
@@ -27,8 +27,7 @@ test "a dish that's only in the plain version is listed" with scenarios {
 
 test "a dish in a drop-down or a picture's description is on the sheet" with scenarios {
   side = each("Side: <select><option>Lemon tart</select>", "<img alt='Lemon tart'>")
-  order =
-    office_mail(ann, "09:00:00", "Lunch", "Content-Type: text/html\n\n<p>Tomato soup<p>{side}")
+  order = office_mail(ann, "09:00:00", "Lunch", html("<p>Tomato soup<p>{side}"))
   expect sheet_for([order]) == """
         1  Tomato soup
         0  Caesar salad
@@ -50,7 +49,7 @@ test "a dish in a drop-down or a picture's description is on the sheet" with sce
 test "a dish that a style sheet strikes out or hides isn't cooked" with scenarios {
   sheet = "<style>.old \{ text-decoration: line-through } .unused \{ display: none }</style>"
   page = "{sheet}<p class=old>Tomato soup<p>Caesar salad<p class=unused>Chicken curry"
-  order = office_mail(ann, "09:00:00", "Lunch", "Content-Type: text/html\n\n{page}")
+  order = office_mail(ann, "09:00:00", "Lunch", html(page))
   expect_cooked([order], soup: 0, salad: 1, curry: 0)
 }
 
@@ -61,13 +60,14 @@ test "struck text, hidden text and another version are shown, and a flowed line 
       ann,
       "09:00:00",
       "Lunch",
-      """
-        Content-Type: text/html; charset=utf-8
-
-        <style>.unused \{ display: none }</style>
-        <p><del>Tomato soup</del> Caesar salad</p>
-        <p class=unused>Chicken curry</p>
-        """,
+      html(
+        """
+          <style>.unused \{ display: none }</style>
+          <p><del>Tomato soup</del> Caesar salad</p>
+          <p class=unused>Chicken curry</p>
+          """,
+        charset: "utf-8",
+      ),
     ),
     office_mail(
       bob,
