@@ -318,12 +318,14 @@ fn bodies(lines: [Str]) -> List<Text> {
   ["\n{lines.join("\n")}", html(blocks.join(""))]
 }
 
-// Expects a quote to change nothing in the order above it, and to be printed as other text.
-fn expect_only_quoted(subject: Str, typed: [Typed], quote: [Str]) {
+// Expects a quote to change nothing in the order that was typed, and to be printed as other text.
+// It's tried below that order in plain text and in HTML, unless a body is given that has both.
+fn expect_quote_unread(header: Str, typed: [Typed], quote: [Str], body: Text? = none) {
   own = typed.map(line => line.text)
-  alone = from_ann("Subject: {subject}\n\n{own.join("\n")}")
-  for text in bodies(own + quote) {
-    mail = from_ann("Subject: {subject}\n{text}")
+  alone = from_ann("{header}\n{own.join("\n")}")
+  texts: List<Text> = if body is some(given) { [given] } else { bodies(own + quote) }
+  for text in texts {
+    mail = from_ann(header + text)
     expect mail == Mail { ..alone, asides: mail.asides }
     expect quote.all(line => line is "" | "--" or mail.asides.any(aside => aside == line))
   }
@@ -340,7 +342,7 @@ test "whatever an unmarked quote holds, the order is what was typed above it" (
   // A marked first line would make it the other kind of quote.
   opening = if first is :quote | :signature { "Tomato soup" } else { first.text }
   quoted = [opening] + rest.map(part => part.text) + ["Tomato soup"]
-  expect_only_quoted(subject, typed, heading.lines() + quoted)
+  expect_quote_unread("Subject: {subject}\n", typed, heading.lines() + quoted)
 }
 
 test "whatever a marked quote holds, an answer below it counts" (quoted: List<Fragment>) {
@@ -384,7 +386,7 @@ test "whatever a reply quotes below its header, the order is what was typed abov
   )
 
   quoted = ["Tomato soup"] + rest.map(part => part.text)
-  expect_only_quoted(tagged(tags, "RE: Menu"), typed, header.lines() + quoted)
+  expect_quote_unread("Subject: {tagged(tags, "RE: Menu")}\n", typed, header.lines() + quoted)
 }
 
 test "tags make no difference to a forwarded reply" (tags: List<Tag>) {
@@ -654,6 +656,8 @@ table ReplyMark | subject: Str       | fields: Str {
   blank         | ""                 | "In-Reply-To: <menu@x>\n"
 }
 
+fn ReplyMark.header(self) -> Text { "Subject: {@subject}\n{@fields}" }
+
 // A field that a quoted header may have, besides its sender and its date.
 table QuotedField | text: Str {
   to              | "To: Ann <ann@x>,\nBob <bob@x>,\nCat <cat@x>"
@@ -671,14 +675,6 @@ fn quoted_header(fields: [QuotedField], from_at: u8, date_at: u8) -> List<Str> {
   texts.flat_map(text => text.lines())
 }
 
-// Expects a reply to order what it would without its quote, and the quote's dish to be printed.
-fn expect_quote_unread(mark: ReplyMark, own: Str, rest: Str) {
-  header = "Subject: {mark.subject}\n{mark.fields}"
-  (mail, alone) = (from_ann(header + rest), from_ann("{header}\n{own}"))
-  expect mail == Mail { ..alone, asides: mail.asides }
-  expect mail.asides.has("Tomato soup")
-}
-
 test "whatever marks a reply, and however its quote's header is arranged, the quote isn't ordered" (
   mark: ReplyMark,
   typed: List<Typed>,
@@ -686,9 +682,8 @@ test "whatever marks a reply, and however its quote's header is arranged, the qu
   from_at: u8,
   date_at: u8,
 ) {
-  own = typed.map(line => line.text)
-  lines = own + quoted_header(fields, from_at, date_at) + ["Tomato soup"]
-  expect_quote_unread(mark, own.join("\n"), each(bodies(lines)))
+  quote = quoted_header(fields, from_at, date_at) + ["Tomato soup"]
+  expect_quote_unread(mark.header(), typed, quote)
 }
 
 test "however a reply introduces its quote, the quote isn't ordered" (
@@ -704,16 +699,15 @@ test "however a reply introduces its quote, the quote isn't ordered" (
     "Fra: Kitchen\nSendt: onsdag",
   )
 
-  own = typed.map(line => line.text).join("\n")
-  expect_quote_unread(mark, own, "\n{own}\n{heading}\nTomato soup")
+  expect_quote_unread(mark.header(), typed, heading.lines() + ["Tomato soup"])
 }
 
 const attached_menu = "Message-ID: <menu@x>\nSubject: Menu\n\nTomato soup"
 
 test "a reply that attaches the message it answers is only quoting it" (typed: List<Typed>) {
   own = typed.map(line => line.text).join("\n")
-  rest = "In-Reply-To: <menu@x>\n{attached(own, "message/rfc822", attached_menu)}"
-  expect_quote_unread(:prefix, own, rest)
+  body = "In-Reply-To: <menu@x>\n{attached(own, "message/rfc822", attached_menu)}"
+  expect_quote_unread(ReplyMark.prefix.header(), typed, ["Tomato soup"], body)
 }
 
 test "any other attached message is a form" {
