@@ -651,10 +651,13 @@ table ReplyMark | subject: Str       | fields: Str {
   numbered      | "Re[2]: Menu"      | ""
   warned        | "EXTERNAL: RE: Hi" | ""
   starred       | "*EXT* Re: Menu"   | ""
-  unknown       | "Odp: Menu"        | "In-Reply-To: <menu@x>\n"
+  unknown       | "Ynt: Menu"        | "In-Reply-To: <menu@x>\n"
   changed       | "Creme brulee"     | "In-Reply-To: <menu@x>\n"
   blank         | ""                 | "In-Reply-To: <menu@x>\n"
 }
+
+// If that prefix becomes known, its row needs another.
+expect subjects.relation_of(ReplyMark.unknown.subject) == :unrelated
 
 fn ReplyMark.header(self) -> Text { "Subject: {@subject}\n{@fields}" }
 
