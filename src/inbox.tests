@@ -188,24 +188,6 @@ test "a quote or a signature that's only in the other version is other text" {
   expect mail.unmatched.is_empty() and mail.asides == ["> Pizza", "Accounts"]
 }
 
-test "the order that a reply quotes isn't counted" {
-  quote = each(
-    "On Thu, 7 Jan 2027, Ann Lee\n<ann@example.com> wrote:\n> Tomato soup",
-    "-----Original Message-----\nTomato soup",
-    "________\nFrom: Ann Lee\nSent: Thursday\nSubject: Lunch\n\nTomato soup",
-  )
-
-  mail = from_ann("Subject: Re: Tomato soup\n\nSalad instead\n\n{quote}")
-  expect mail.dishes == [salad] and mail.unmatched.is_empty()
-  expect mail.asides.any(line => line.trim_prefix("> ") == "Tomato soup")
-  expect from_ann("Subject: Re: Tomato soup\n\nPizza\n\n{quote}").dishes.is_empty()
-  expect not from_ann("Subject: Re: Tomato soup\n\nThanks, Ann\n\n{quote}").is_order
-}
-
-test "an answer may come below the quote" {
-  expect from_ann("Subject: Re: Menu\n\n> Tomato soup\n> Salad\nSalad").dishes == [salad]
-}
-
 test "a signature is set aside, but kept" {
   mail = from_ann("\nSalad\nAnn Lee\nSent from my phone\n-- \nAccounts\nPS pizza")
   expect mail.dishes == [salad] and mail.unmatched.is_empty()
@@ -219,12 +201,7 @@ test "the subject is the order only if the body has none" {
   expect mail.dishes.is_empty() and mail.asides == ["Subject: Salad"]
 }
 
-test "a line that begins like a quote's heading is still the sender's" {
-  mail = from_ann("\nOn second thoughts, salad\n\nOn Thu, Ann wrote:\n> Tomato soup")
-  expect mail.dishes == [salad]
-}
-
-const form = "Name: Ann Lee\nMain: Tomato soup\nSide: Pizza\n[ ] Salad"
+pub const form = "Name: Ann Lee\nMain: Tomato soup\nSide: Pizza\n[ ] Salad"
 
 pub fn attached(note: Str, content_type: Str, content: Str) -> Text {
   disposition = "Content-Disposition: attachment; filename=form"
@@ -232,7 +209,7 @@ pub fn attached(note: Str, content_type: Str, content: Str) -> Text {
 }
 
 // The form, as each kind of mail program forwards it under this note.
-fn forwards(note: Str) -> List<Text> {
+pub fn forwards(note: Str) -> List<Text> {
   header = "From: Forms <forms@example.com>\nDate: 7 Jan 2027\nSubject: Your form\n\n"
   quoted = (header + form).replace("\n", "\n> ")
   [
@@ -249,40 +226,16 @@ fn forwards(note: Str) -> List<Text> {
   ]
 }
 
-test "a forwarded form is the order of whoever forwarded it" {
-  mail = from_ann("Subject: Fwd: Your form\n{each(forwards("See below"))}")
-  expect mail.dishes == [soup] and mail.unmatched == ["See below", "Side: Pizza"]
-  expect mail.sender == "ann@example.com" and mail.received_at == from_ann("").received_at
-}
-
-test "what follows an unmarked heading in a forward is no quote" {
-  expect from_ann("Subject: Fwd: Your form\n\nOn Thu, Forms wrote:\n{form}").dishes == [soup]
-}
-
-test "a note above a forwarded form overrules it, and the form is shown" {
-  (note, dishes) =
-    each(("Salad please", copy [salad][..]), ("Pizza instead", []), ("Cancel this", []))
-  mail = from_ann("Subject: Fwd: Your form\n{each(forwards(note))}")
-  expect mail.dishes == dishes and mail.unmatched.has("(forwarded, not counted) Side: Pizza")
-}
-
-test "what a forwarded reply quotes isn't counted" {
-  inner = "From: Ann\nSent: Thursday\nSubject: Re: Lunch\nPizza\n"
-  quote = each("> Salad", "From: Ann\nSent: Wednesday\nSalad", "Ann wrote:\nSalad")
-  mail = from_ann("Subject: FW: Lunch\n\n{inner}{quote}")
-  expect mail.dishes.is_empty() and mail.unmatched == ["Pizza"]
-}
-
-table Fragment | text: Str {
-  dish         | "Salad"
-  heading      | "Begin forwarded message:"
-  original     | "-----Original Message-----"
-  from         | "From: Ann"
-  sent         | "Sent: today"
-  reply        | "Subject: Re: lunch"
-  quote        | "> Thanks"
-  signature    | "--"
-  wrote        | "Ann wrote:"
+pub table Fragment | text: Str {
+  dish             | "Salad"
+  heading          | "Begin forwarded message:"
+  original         | "-----Original Message-----"
+  from             | "From: Ann"
+  sent             | "Sent: today"
+  reply            | "Subject: Re: lunch"
+  quote            | "> Thanks"
+  signature        | "--"
+  wrote            | "Ann wrote:"
 }
 
 test "a dish that isn't on the menu is kept, wherever it is" (
@@ -301,13 +254,13 @@ test "a second thought within one order is shown to the cook" {
 }
 
 // A line that a sender types.
-table Typed | text: Str {
-  on_menu   | "Salad please"
-  off_menu  | "Lemon tart"
-  thanks    | "Thanks!"
-  cancel    | "Cancel my order"
-  name      | "Ann Lee"
-  dashes    | "--"
+pub table Typed | text: Str {
+  on_menu       | "Salad please"
+  off_menu      | "Lemon tart"
+  thanks        | "Thanks!"
+  cancel        | "Cancel my order"
+  name          | "Ann Lee"
+  dashes        | "--"
 }
 
 // A body of these lines, in plain text and in HTML.
@@ -320,50 +273,17 @@ pub fn bodies(lines: [Str]) -> List<Text> {
   ["\n{lines.join("\n")}", html(blocks.join(""))]
 }
 
-// Expects a quote to change nothing in the order that was typed, and to be printed as other text.
-// It's tried below that order in plain text and in HTML, unless a body is given that has both.
-fn expect_quote_unread(header: Str, typed: [Typed], quote: [Str], body: Text? = none) {
-  own = typed.map(line => line.text)
-  alone = from_ann("{header}\n{own.join("\n")}")
-  texts: List<Text> = if body is some(given) { [given] } else { bodies(own + quote) }
-  for text in texts {
-    mail = from_ann(header + text)
-    expect mail == Mail { ..alone, asides: mail.asides }
-    expect quote.all(line => line is "" | "--" or mail.asides.any(aside => aside == line))
-  }
-}
-
-test "whatever an unmarked quote holds, the order is what was typed above it" (
-  typed: List<Typed>,
-  first: Fragment,
-  rest: List<Fragment>,
-) {
-  subject = each("Re: Lunch", "Lunch", "Creme brulee", "")
-  heading = each("On Thu, Ann Lee <ann@example.com> wrote:", "On Thu, Ann\n<a@x> wrote:\n\n--")
-
-  // A marked first line would make it the other kind of quote.
-  opening = if first is :quote | :signature { "Tomato soup" } else { first.text }
-  quoted = [opening] + rest.map(part => part.text) + ["Tomato soup"]
-  expect_quote_unread("Subject: {subject}\n", typed, heading.lines() + quoted)
-}
-
-test "whatever a marked quote holds, an answer below it counts" (quoted: List<Fragment>) {
-  marked = quoted.map(part => "> {part.text}")
-  lines = ["Ann wrote:", "> Tomato soup"] + marked.map(line => line[..]) + ["Salad"]
-  expect from_ann("Subject: {each("Re: Menu", "Lunch")}\n{each(bodies(lines))}").dishes == [salad]
-}
-
 // What a server or a mailing list puts in front of a subject.
-table Tag  | text: Str {
-  external | "[EXTERNAL] "
-  unspaced | "[Staff]"
-  colon    | "[Caution: outside sender]\u{a0}"
-  prefix   | "[Fwd: list] "
-  nested   | "[ext [2]] "
-  empty    | "[] "
+pub table Tag | text: Str {
+  external    | "[EXTERNAL] "
+  unspaced    | "[Staff]"
+  colon       | "[Caution: outside sender]\u{a0}"
+  prefix      | "[Fwd: list] "
+  nested      | "[ext [2]] "
+  empty       | "[] "
 }
 
-fn tagged(tags: [Tag], subject: Str) -> Text { tags.map(tag => tag.text).join("") + subject }
+pub fn tagged(tags: [Tag], subject: Str) -> Text { tags.map(tag => tag.text).join("") + subject }
 
 test "tags make no difference to how a message's lines are read" (
   tags: List<Tag>,
@@ -374,21 +294,6 @@ test "tags make no difference to how a message's lines are read" (
   plain = from_ann("Subject: {subject}\n\n{text}")
   mail = from_ann("Subject: {tagged(tags, subject)}\n\n{text}")
   expect mail == Mail { ..plain, asides: ["Subject: {tagged(tags, subject)}"] + plain.asides[1..] }
-}
-
-test "whatever a reply quotes below its header, the order is what was typed above it" (
-  tags: List<Tag>,
-  typed: List<Typed>,
-  rest: List<Fragment>,
-) {
-  header = each(
-    "From: Kitchen\nSent: Wednesday\nSubject: Menu",
-    "Subject: Menu\nFrom: Kitchen\nDate: Wednesday",
-    "-----Original Message-----",
-  )
-
-  quoted = ["Tomato soup"] + rest.map(part => part.text)
-  expect_quote_unread("Subject: {tagged(tags, "RE: Menu")}\n", typed, header.lines() + quoted)
 }
 
 test "tags make no difference to a forwarded reply" (tags: List<Tag>) {
@@ -647,109 +552,21 @@ test "whatever the other version says, it changes no order, and its own dish is 
   expect (mail.unmatched + mail.asides).any(text => text.ends_with("Pizza"))
 }
 
-// What shows that a message is a reply.
-table ReplyMark | subject: Str       | fields: Str {
-  prefix        | "Re: Menu"         | ""
-  numbered      | "Re[2]: Menu"      | ""
-  warned        | "EXTERNAL: RE: Hi" | ""
-  starred       | "*EXT* Re: Menu"   | ""
-  unknown       | "Ynt: Menu"        | "In-Reply-To: <menu@x>\n"
-  changed       | "Creme brulee"     | "In-Reply-To: <menu@x>\n"
-  blank         | ""                 | "In-Reply-To: <menu@x>\n"
-}
-
-// If that prefix becomes known, its row needs another.
-expect subjects.relation_of(ReplyMark.unknown.subject) == :unrelated
-
-fn ReplyMark.header(self) -> Text { "Subject: {@subject}\n{@fields}" }
-
 // A field that a quoted header may have, besides its sender and its date.
-table QuotedField | text: Str {
-  to              | "To: Ann <ann@x>,\nBob <bob@x>,\nCat <cat@x>"
-  cc              | "Cc: Staff"
-  reply_to        | "Reply-To: orders@x"
-  subject         | "Subject: Menu"
+pub table QuotedField | text: Str {
+  to                  | "To: Ann <ann@x>,\nBob <bob@x>,\nCat <cat@x>"
+  cc                  | "Cc: Staff"
+  reply_to            | "Reply-To: orders@x"
+  subject             | "Subject: Menu"
 }
 
 // Returns a header that has these fields in this order, with From and Date anywhere among them.
-fn quoted_header(fields: [QuotedField], from_at: u8, date_at: u8) -> List<Str> {
+pub fn quoted_header(fields: [QuotedField], from_at: u8, date_at: u8) -> List<Str> {
   var texts = List<Str>()
   for field in fields { texts.push_unique(field.text) }
   texts.insert(Int(from_at) % (texts.size + 1), "From: Kitchen")
   texts.insert(Int(date_at) % (texts.size + 1), "Date: Wednesday")
   texts.flat_map(text => text.lines())
-}
-
-test "whatever marks a reply, and however its quote's header is arranged, the quote isn't ordered" (
-  mark: ReplyMark,
-  typed: List<Typed>,
-  fields: List<QuotedField>,
-  from_at: u8,
-  date_at: u8,
-) {
-  quote = quoted_header(fields, from_at, date_at) + ["Tomato soup"]
-  expect_quote_unread(mark.header(), typed, quote)
-}
-
-test "however a reply introduces its quote, the quote isn't ordered" (
-  mark: ReplyMark,
-  typed: List<Typed>,
-) {
-  heading = each(
-    "-----Original Message-----",
-    "---- Kitchen wrote ----",
-    "Von: Kitchen\nGesendet: Mittwoch",
-    "De : Kitchen\nEnvoyé : mercredi",
-    "Från: Kitchen\nSkickat: onsdag",
-    "Fra: Kitchen\nSendt: onsdag",
-  )
-
-  expect_quote_unread(mark.header(), typed, heading.lines() + ["Tomato soup"])
-}
-
-const attached_menu = "Message-ID: <menu@x>\nSubject: Menu\n\nTomato soup"
-
-test "a reply that attaches the message it answers is only quoting it" (typed: List<Typed>) {
-  own = typed.map(line => line.text).join("\n")
-  body = "In-Reply-To: <menu@x>\n{attached(own, "message/rfc822", attached_menu)}"
-  expect_quote_unread(ReplyMark.prefix.header(), typed, ["Tomato soup"], body)
-}
-
-test "any other attached message is a form" {
-  header = each(
-    "Subject: Re: Menu\nIn-Reply-To: <other@x>",
-    "Subject: Fwd: Menu\nIn-Reply-To: <menu@x>",
-    "Subject: Lunch\nIn-Reply-To: <menu@x>",
-  )
-
-  expect from_ann("{header}\n{attached("", "message/rfc822", attached_menu)}").dishes == [soup]
-}
-
-// Mail programs put In-Reply-To on forwards too.
-test "however a forward's header is arranged, its form is the order" (
-  fields: List<QuotedField>,
-  from_at: u8,
-  date_at: u8,
-) {
-  (subject, heading) = each(
-    ("FW: Form", ""),
-    ("EXTERNAL: FW: Form", ""),
-    ("*EXT* Fwd: Re: Form", ""),
-    ("Lunch", "---------- Forwarded message ---------"),
-  )
-
-  header =
-    quoted_header(fields, from_at, date_at).join("\n").replace("Menu", each("Form", "Re: Form"))
-  mail = from_ann("Subject: {subject}\nIn-Reply-To: <form@x>\n\n{heading}\n{header}\n{form}")
-  expect mail.dishes == [soup]
-}
-
-test "an HTML quote is one in a table's cell, and inside another quote" {
-  in_cell = "<table><tr><td>Salad<td><blockquote>Tomato soup</blockquote></table>"
-  reply =
-    "From: Ann<br>Date: today<br>Subject: Re: Menu<p>Salad<blockquote>Tomato soup</blockquote>"
-  text = each("Re: Menu\n{html(in_cell)}", "Fwd: Menu\n{html("<blockquote>{reply}</blockquote>")}")
-  expect from_ann("Subject: {text}").dishes == [salad]
 }
 
 // Ways to say thanks or goodbye, taken from office mail and not from the vocabulary.
