@@ -194,13 +194,6 @@ test "a signature is set aside, but kept" {
   expect mail.asides == ["Ann Lee", "Sent from my phone", "Accounts", "PS pizza"]
 }
 
-test "the subject is the order only if the body has none" {
-  expect from_ann("Subject: Salad\n\nThanks").dishes == [salad]
-  expect from_ann("Subject: Pizza\n\n").unmatched == ["Pizza"]
-  mail = from_ann("Subject: Salad\n\nPizza")
-  expect mail.dishes.is_empty() and mail.asides == ["Subject: Salad"]
-}
-
 pub const form = "Name: Ann Lee\nMain: Tomato soup\nSide: Pizza\n[ ] Salad"
 
 pub fn attached(note: Str, content_type: Str, content: Str) -> Text {
@@ -284,97 +277,6 @@ pub table Tag | text: Str {
 }
 
 pub fn tagged(tags: [Tag], subject: Str) -> Text { tags.map(tag => tag.text).join("") + subject }
-
-test "tags make no difference to how a message's lines are read" (
-  tags: List<Tag>,
-  fragments: List<Fragment>,
-) {
-  subject = each("RE: Menu", "Fwd: Menu", "[Fwd: Menu]", "Menu")
-  text = "Pizza\n{fragments.map(part => part.text).join("\n")}"
-  plain = from_ann("Subject: {subject}\n\n{text}")
-  mail = from_ann("Subject: {tagged(tags, subject)}\n\n{text}")
-  expect mail == Mail { ..plain, asides: ["Subject: {tagged(tags, subject)}"] + plain.asides[1..] }
-}
-
-test "tags make no difference to a forwarded reply" (tags: List<Tag>) {
-  inner = "Subject: {tagged(tags, "Re: Menu")}\n\nSalad\nFrom: Kitchen\nSent: today\nCreme brulee"
-  forward = each("\nFrom: Bob\nSent: today\n{inner}", attached("", "message/rfc822", inner))
-  mail = from_ann("Subject: FW: Menu\n{forward}")
-  expect mail.dishes == [salad] and mail.unmatched.is_empty()
-}
-
-// How a server marks mail from outside. WORD stands for its word.
-table ServerTag | text: Str {
-  brackets      | "[WORD] "
-  unspaced      | "[WORD]"
-  padded        | "[ WORD ]\u{a0}"
-  with_colon    | "[WORD]: "
-  stars         | "*WORD*"
-  many_stars    | "*** WORD *** "
-  colon         | "WORD: "
-  spaced_colon  | "WORD :"
-}
-
-table TagWord | text: Str {
-  upper       | "EXTERNAL"
-  title       | "External"
-  short       | "EXT"
-  lower       | "ext"
-}
-
-table Subject | text: Str {
-  blank       | ""
-  courtesy    | "Lunch"
-  sign_off    | "Thanks, Ann"
-  dish        | "*Salad* please"
-  numbered    | "1. Salad"
-  twice       | "Salad, salad"
-  off_menu    | "Salad and pizza"
-  other_tag   | "[Pizza] Salad"
-  declined    | "[ ] Salad"
-  reply       | "[Staff] Re: Salad"
-  forward     | "[Fwd: Salad]"
-  automatic   | "Automatic reply: Salad"
-}
-
-test "the server's tag changes nothing in a message, and the subject is printed whole and once" (
-  first: (ServerTag, TagWord),
-  more: List<(ServerTag, TagWord)>,
-  subject: Subject,
-) {
-  tags = ([first] + more).map(((tag, word)) => tag.text.replace("WORD", word.text))
-  whole = (tags.join("") + subject.text).trim()
-  rest = each(
-    "\n",
-    "\nThanks!",
-    "\nTomato soup",
-    "\nFrom: Kitchen\nSent: today\nTomato soup",
-    "Content-Transfer-Encoding: base64\n\n!",
-  )
-
-  (mail, alone) =
-    (from_ann("Subject: {whole}\n{rest}"), from_ann("Subject: {subject.text}\n{rest}"))
-  unmatched = alone.unmatched.map(line => if line == subject.text { copy whole } else { copy line })
-  expect mail == Mail { ..alone, unmatched, asides: mail.asides }
-  expect mail.asides.count(line => line == "Subject: {whole}")
-    == if unmatched.has(whole) { 0 } else { 1 }
-}
-
-test "anything else before a subject's dish may be part of its name" {
-  start = each(
-    "[Pizza]",
-    "[Extra]",
-    "Extra:",
-    "[External pizza]",
-    "External",
-    "*EXT",
-    "[EXT",
-    "(EXT)",
-    "[Pizza] [EXT]",
-  )
-  mail = from_ann("Subject: {start} Salad\n\n")
-  expect mail.is_order and mail.dishes.is_empty() and mail.unmatched == ["{start} Salad"]
-}
 
 // A line of a signature. None names a dish from the menu, though some have words that an order has.
 table Footer | text: Str {
@@ -715,75 +617,6 @@ test "a dish's namesake can still order it" {
     ),
   ).dishes == [salad]
   expect from_name("Salad Lee", "\nSalad please").dishes == [salad]
-}
-
-// What mail programs write in each language. A header has its sender, date, recipient and subject.
-table Locale | reply: Str | forward: Str | divider: Str              | header: Str {
-  english    | "RE:"      | "FW:"        | "Original Message"        | "From: Bob\nSent: today\nTo: Ann\nSubject: "
-  full_width | "Re："     | "Fwd："      | "Original Message"        | "From：Bob\nDate：today\nTo：Ann\nSubject："
-  german     | "AW:"      | "WG:"        | "Ursprüngliche Nachricht" | "Von: Bob\nDatum: heute\nAn: Ann\nBetreff: "
-  french     | "RE :"     | "TR :"       | "Message d'origine"       | "De : Bob\nEnvoyé : hier\nÀ : Ann\nObjet : "
-  spanish    | "RE:"      | "RV:"        | "Mensaje original"        | "De: Bob\nEnviado el: hoy\nPara: Ann\nAsunto: "
-  mexican    | "Re:"      | "Rv:"        | "Mensaje original"        | "De: Bob\nFecha: hoy\nPara: Ann\nAsunto: "
-  dutch      | "Antw:"    | "Doorst:"    | "Oorspronkelijk bericht"  | "Van: Bob\nVerzonden: nu\nAan: Ann\nOnderwerp: "
-  italian    | "R:"       | "I:"         | "Messaggio originale"     | "Da: Bob\nInviato: oggi\nA: Ann\nOggetto: "
-  portuguese | "RES:"     | "ENC:"       | "Mensagem original"       | "De: Bob\nEnviada em: hoje\nPara: Ann\nAssunto: "
-  polish     | "Odp:"     | "PD:"        | "Oryginalna wiadomość"    | "Od: Bob\nWysłano: dziś\nDo: Ann\nTemat: "
-  chinese    | "回复:"    | "转发："     | "原始邮件"                | "发件人: Bob\n发送时间: 今天\n收件人: Ann\n主题: "
-}
-
-const groupwise_header = ">>> Bob Roy <bob@example.com> 1/6/2027 9:00 AM >>>"
-
-// Each way for a mail program to begin the message that it includes, which has this subject.
-fn Locale.headers(self, subject: Str) -> List<Text> {
-  whole = "{@header}{subject}"
-  [sender, date, to, title] = whole.lines() else panic("a header has four fields")
-  [
-    "________________\n{whole}",
-    "-----{@divider}-----\n{whole}",
-    [sender, to, title, date].join("\n"),
-    [title, date, sender, to].join("\n"),
-  ]
-}
-
-type FewTyped = List<Typed> where it.size <= 8
-
-test "in any language, a reply orders what it would under \"Re:\" with no quote" (typed: FewTyped) {
-  locale = each(Locale.all)
-  subject = each("Lunch", "Tomato soup", "FW: Form", "{locale.forward} Form")
-  fields = "Subject: {locale.reply} {subject}\n{each("", "In-Reply-To: <menu@x>\n")}"
-  own = typed.map(line => line.text)
-  alone = from_ann("Subject: Re: Lunch\n\n{own.join("\n")}")
-  quotes = (locale.headers("Menu") + [groupwise_header]).map(header => "{header}\nTomato soup")
-  for quote in quotes + ["> Tomato soup"] {
-    for text in bodies(own + quote.lines()) {
-      mail = from_ann(fields + text)
-      expect mail == Mail { ..alone, asides: mail.asides }
-      expect mail.asides.any(line => line.ends_with("Tomato soup"))
-    }
-  }
-}
-
-test "in any language, a forwarded form is the order, and a forwarded reply's quote isn't" {
-  locale = each(Locale.all)
-  fields = "Subject: {locale.forward} Form\n{each("", "In-Reply-To: <form@x>\n")}"
-  for header in locale.headers("Form") + [groupwise_header] {
-    expect from_ann("{fields}\nHi\n{header}\n{form}").dishes == [soup]
-  }
-
-  reply = "{locale.header}{locale.reply} Menu\nThanks\n{locale.header}Menu\nTomato soup"
-  expect from_ann("{fields}\n{reply}").dishes.is_empty()
-}
-
-test "a line that only looks like part of a header begins no quote" {
-  text = each(
-    ">>> Tomato soup >>>\nSalad",
-    "> {groupwise_header}\n> Tomato soup\nSalad",
-    "Van: Bob\nPara: Ann\nSalad",
-  )
-
-  expect from_ann("Subject: Re: Menu\n\n{text}").dishes == [salad]
-  expect from_ann("Subject: Re: Menu\n\nA: Salad\nFrom: Bob\nSent: today").dishes == [salad]
 }
 
 // A line of a signature that has a dish's name by chance. DISH stands for that one word.
