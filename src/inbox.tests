@@ -62,17 +62,6 @@ test "a damaged order's lines are shown even if they're in none of its parts" {
   expect mail.is_damaged and mail.dishes.is_empty() and mail.asides == ["Lemon tart"]
 }
 
-test "an attached message whose parts can't be found is named like any unread attachment" {
-  inner = "Content-Type: multipart/mixed; boundary=b\n\nLemon tart"
-  mail = from_ann(attached("Salad", "message/rfc822", inner))
-  expect mail.dishes == [salad] and mail.unmatched == ["(attachment, not read: multipart/mixed)"]
-}
-
-test "an attachment that can't be read is named" {
-  mail = from_ann("Content-Type: application/pdf; name=order.pdf\n\n%PDF")
-  expect mail.is_order and mail.unmatched == ["(attachment, not read: order.pdf)"]
-}
-
 test "thanks and automatic replies aren't orders, but a cancellation is" {
   expect not from_ann(each("\nThanks!", "\n", "Auto-Submitted: auto-replied\n\nI'm away")).is_order
   expect from_ann(
@@ -83,11 +72,6 @@ test "thanks and automatic replies aren't orders, but a cancellation is" {
 test "a From that isn't one address is shown, so the cook can tell whose order it is" {
   mail = read_one("From: a@x, b@x\n\nPizza")
   expect mail.sender is none and mail.asides == ["From: a@x, b@x"] and mail.unmatched == ["Pizza"]
-}
-
-test "text that has a file name is read once" {
-  mail = from_ann("Content-Type: text/plain; name=order.txt\n\nSalad\nPizza")
-  expect mail.dishes == [salad] and mail.unmatched == ["Pizza"]
 }
 
 test "a mailbox is read in order, past a message that makes no sense" {
@@ -151,41 +135,8 @@ test "each message is read as it would be alone, whatever the others hold" (all:
   expect read(mailbox, day_menu()) == alone
 }
 
-fn alternatives(plain: Str, page: Str) -> Text {
+pub fn alternatives(plain: Str, page: Str) -> Text {
   multipart("alternative", "b", ["\n{plain}", html(page)])
-}
-
-test "one version of an order is read, and that's the HTML unless it's blank" {
-  mail = from_ann(alternatives("Tomato soup Salad", "<del>Tomato soup</del> Salad"))
-  expect mail.dishes == [salad] and mail.unmatched == ["~ Tomato soup"]
-  expect from_ann(alternatives("Salad", "<p></p>")).dishes == [salad]
-}
-
-test "a line that's only in the version that isn't read is listed, and not counted" {
-  (plain, page) = each(
-    ("Lemon tart", "Tomato soup"),
-    ("Salad", "Tomato soup"),
-    ("Soup", "Tomato soup"),
-    ("Lemon tart", "Tomato soup<p hidden>Lemon tart"),
-  )
-
-  mail = from_ann(alternatives("Hi,\nTomato soup\n{plain}", page))
-  expect mail.dishes == [soup] and mail.unmatched == ["(other version, not counted) {plain}"]
-}
-
-test "versions that differ only in their layout add nothing to the sheet" {
-  (plain, page) = each(
-    ("I'd like the tomato\nsoup, *please*", "I'd like the tomato soup, <b>please</b>"),
-    ("Main    Salad", "<table><tr><td>Main<td>Salad</table>"),
-    ("Salad\n> Pizza,\n> please", "Salad<blockquote>Pizza, please</blockquote>"),
-  )
-
-  expect from_ann(alternatives(plain, page)) == from_ann(html(page))
-}
-
-test "a quote or a signature that's only in the other version is other text" {
-  mail = from_ann(alternatives("Salad\n> Pizza\n-- \nAccounts", "Salad"))
-  expect mail.unmatched.is_empty() and mail.asides == ["> Pizza", "Accounts"]
 }
 
 pub const form = "Name: Ann Lee\nMain: Tomato soup\nSide: Pizza\n[ ] Salad"
@@ -279,92 +230,6 @@ pub fn with_part(text: Str, part: Str) -> Text {
   multipart("mixed", "outer", ["\n{text}", copy part])
 }
 
-test "any other attachment may be an order, despite a sign-off" {
-  part = each(
-    "Content-Type: image/png\nContent-Disposition: attachment\n\nx",
-    "Content-Type: image/png\n\nx",
-    "Content-Type: application/pdf\nContent-Disposition: inline\n\nx",
-    "Content-Type: message/rfc822\n\n{logo}",
-  )
-
-  mail = from_ann("Subject: Salad\n{with_part("Thanks, Ann", part)}")
-  expect mail.is_order and mail.dishes.is_empty()
-}
-
-// What a mail program adds to say who sent a message, and the multipart that it's added in.
-table Credential | kind: Str | content_type: Str {
-  smime          | "signed"  | "application/pkcs7-signature"
-  old_smime      | "signed"  | "Application/X-PKCS7-Signature; smime-type=signed-data"
-  pgp            | "signed"  | "application/pgp-signature"
-  loose_pgp      | "mixed"   | "application/pgp-signature"
-  card           | "mixed"   | "text/vcard; charset=utf-8"
-  old_card       | "related" | "TEXT/X-VCARD"
-}
-
-// Adds each of these around the last. Their names and contents look like an order's.
-fn with_credentials(part: Str, credentials: [Credential]) -> Text {
-  var whole = copy part
-  for i, credential in credentials {
-    file = "Content-Type: {credential.content_type}; name=order.txt\n\nTomato soup"
-    whole = multipart(credential.kind, "c{i}.", [whole, file])
-  }
-
-  whole
-}
-
-test "a digital signature or a contact card is listed, and changes nothing else in any message" (
-  typed: List<Typed>,
-  first: Credential,
-  second: Credential?,
-) {
-  credentials = [first] + [second].filter_map(credential => credential)
-  subject = "Subject: {each("Re: Lunch", "Fwd: Your form", "Creme brulee", "Lunch")}\n"
-  text = typed.map(line => line.text).join("\n")
-  part = each(
-    "\n{text}",
-    alternatives(text, "<pre>{text}</pre>"),
-    with_part(text, logo),
-    attached(text, "text/plain", form),
-  )
-
-  parts: List<Text> = [copy part, with_credentials(part, credentials)]
-  forms = each(parts, parts.map(inner => multipart("mixed", "f", [
-    "\nHi",
-    "Content-Type: message/rfc822\n\n{inner}",
-  ])))
-  (alone, mail) = (from_ann(subject + forms[0]), from_ann(subject + forms[1]))
-  listed = credentials.map(_ => copy "(attachment, not read: order.txt)")
-  expect mail == Mail { ..alone, unmatched: alone.unmatched + listed }
-}
-
-test "a file that's only named like a signature or a card may be an order, as may encrypted mail" {
-  content_type = each(
-    "application/octet-stream",
-    "application/pkcs7-mime; smime-type=enveloped-data",
-    "application/pkcs7-mime; smime-type=signed-data",
-    "application/pgp-encrypted",
-    "text/calendar",
-  )
-
-  file = "Content-Type: {content_type}; name={each("smime.p7s", "signature.asc", "ann.vcf")}\n\nx"
-  mail = from_ann("Subject: Salad\n{with_part("Thanks, Ann", file)}")
-  expect mail.is_order and mail.dishes.is_empty()
-}
-
-test "whatever the other version says, it changes no order, and its own dish is kept" (
-  typed: List<Typed>,
-  before: List<Fragment>,
-  after: List<Fragment>,
-) {
-  subject = "Subject: {each("Re: Lunch", "Fwd: Your form", "Creme brulee")}\n"
-  page = "<p>Hi<p>{typed.map(line => line.text).join("<p>")}"
-  lines = before.map(part => part.text) + ["Pizza"] + after.map(part => part.text)
-  mail = from_ann(subject + alternatives(lines.join("\n"), page))
-  alone = from_ann(subject + html(page))
-  expect mail.dishes == alone.dishes and mail.is_order == alone.is_order
-  expect (mail.unmatched + mail.asides).any(text => text.ends_with("Pizza"))
-}
-
 // A field that a quoted header may have, besides its sender and its date.
 pub table QuotedField | text: Str {
   to                  | "To: Ann <ann@x>,\nBob <bob@x>,\nCat <cat@x>"
@@ -410,40 +275,4 @@ test "a form's own mail, an automatic forward and a person who's away are still 
   )
 
   expect from_ann("{fields}\n\nSalad").is_order
-}
-
-// Markup that keeps the text after it from being read, or may. TEXT stands for that text.
-table Veil    | markup: Str {
-  hidden      | "<p hidden>TEXT</p>"
-  undisplayed | "<div style='display:none'><b>TEXT</b></div>"
-  shown_again | "<div style='visibility:hidden'><p style='visibility:visible'>TEXT</div>"
-  unclosed    | "<p><span hidden>x<p>TEXT</span>"
-  choice      | "<select><option>TEXT<option>Pie</select>"
-  picture     | "<img alt='TEXT'>"
-  field       | "<div hidden><input value='TEXT'></div>"
-  title       | "<title>TEXT</title>"
-}
-
-test "whatever HTML hides, it's kept for the cook and decides nothing" (
-  typed: List<Typed>,
-  veils: List<Veil>,
-) {
-  dish = each("Salad", "Lemon tart")
-  page = typed.map(line => "<div>{line.text}</div>").join("")
-  var veiled = copy page
-  for i, veil in veils {
-    veiled.add("<div>{veil.markup.replace("TEXT", "{dish} {i}.")}</div>")
-  }
-
-  parts: List<Text> = [html(page), html(veiled)]
-  forms = each(
-    parts,
-    parts.map(part => attached("", "message/rfc822", part)),
-    parts.map(part => multipart("alternative", "b", [part, html("Hi")])),
-    [alternatives("Hi", page), alternatives("Hi", veiled)],
-  )
-
-  (alone, mail) = (from_ann(forms[0]), from_ann(forms[1]))
-  expect mail == Mail { ..alone, asides: mail.asides }
-  for i in 0..veils.size { expect mail.asides.any(text => text.contains("{dish} {i}.")) }
 }
