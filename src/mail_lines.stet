@@ -18,34 +18,25 @@ pub data Line {
   is_subject: Bool = false,  // it gives an included message's subject
 }
 
-pub fn read(marked: [Text]) -> List<Line> {
-  claim result.size == marked.size
-  claim every at in 0..marked.size { is_line_of(result[at], marked[at]) }
+// Reads a message's lines in order.
+pub type Reader { header_end: Size = 0 }  // The lines before this one can't begin another header.
 
-  var lines = List<Line>()
-  lines.reserve(marked.size)
-  var header_end = 0  // The lines before this one can't begin another header.
-  for at, text in marked {
-    var line = read_alone(text)
-    if line.kind != :no_words {
-      if at >= header_end {
-        header_end = at + header_size_of(marked[at..])
-        if at < header_end and line.kind == :text { line.kind = :header }
-      }
+pub fn Reader.new() -> Reader { Reader {} }
 
-      line.is_subject =
-        line.text.starts_with("Subject:") or (at < header_end and field_of(line.text) == :subject)
-    }
+pub fn Reader.read(edit self, marked: [Text], at: Size) -> Line {
+  claim result.text == without_quote_marks(marked[at]).1
+  claim (result.kind == :no_words) == words.split(result.text).is_empty()
 
-    lines.push(line)
+  var line = read_alone(marked[at])
+  if line.kind == :no_words { return line }
+  if at >= @header_end {
+    @header_end = at + header_size_of(marked[at..])
+    if at < @header_end and line.kind == :text { line.kind = :header }
   }
 
-  lines
-}
-
-pub spec fn is_line_of(line: Line, marked: Text) -> Bool {
-  line.text == without_quote_marks(marked).1
-    and (line.kind == :no_words) == words.split(line.text).is_empty()
+  line.is_subject =
+    line.text.starts_with("Subject:") or (at < @header_end and field_of(line.text) == :subject)
+  line
 }
 
 // Reads what can be told without the lines around it.
@@ -121,13 +112,13 @@ pub fn Line.says_who_wrote(self) -> Bool {
 }
 
 // Whether a line was added by a mail program, or is a form's field about a person. `next` is the
-// text of the line below it.
+// line below it.
 pub fn is_boilerplate(line: Line, next: Str?) -> Bool {
   line.kind is :forward_heading | :divider
     or line.text.starts_with("Sent from ")
     or line.text.starts_with("Get Outlook for ")
     or line.says_who_wrote()
-    or (next is some(below) and wraps_who_wrote(line.text, below))
+    or (next is some(below) and wraps_who_wrote(line.text, without_quote_marks(below).1))
     or (words.label_of(line.text) is some(name) and is_detail(name))
 }
 

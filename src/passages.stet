@@ -29,8 +29,9 @@ pub fn Passages.add_message(edit self, own_relation: Relation, lines: [Text]) {
   if own_relation == :forward { @is_forward = true }
   var position = Position { relation: own_relation, is_under_forward: @is_forward }
   @layers.push([])
-  found = mail_lines.read(lines)
-  for at, line in found {
+  var reader = mail_lines.Reader.new()
+  for at, marked in lines {
+    line = reader.read(lines, at)
     if position.begins_signature(line) { position.place = :signature }
     if line.kind == :no_words { continue }
     if position.begins_quote(line) {
@@ -45,8 +46,8 @@ pub fn Passages.add_message(edit self, own_relation: Relation, lines: [Text]) {
 
     is_own_signature = position.place == :signature and line.depth == 0 and @layers.size == 1
     if is_own_signature { @below_dashes.push(line.text) }
-    if position.is_outside_text(line) or mail_lines.is_boilerplate(line, found.get(at + 1)?.text) {
-      @asides.push(lines[at])
+    if position.is_outside_text(line) or mail_lines.is_boilerplate(line, lines.get(at + 1)) {
+      @asides.push(marked)
     } else {
       @layers[@layers.size - 1].push(line.text)
     }
